@@ -1,0 +1,35 @@
+# Notes
+
+## Open questions
+The brief leaves these open. Each says what the forum does today.
+
+1. **How much may the count of matching members give away?** The brief asks both for that count and for private lists, and an exact count does tell an asker that somebody has such a line. In a very small forum they may guess who. A moderator could also disable a member and watch the count of their own query fall, though that signs the member out. Today the count is exact, names nobody, and is only given for a query that has been posted for all to see.
+2. **Who is a "current" member?** Anyone who hasn't left and hasn't been disabled, however long ago they last signed in.
+3. **How far does a link reach?** It joins just the two spellings that it names. Linking Knowles to Noles doesn't join Knowles to Nolles, which only sounds like Noles, and two links don't make a third.
+4. **May a member undo a dismissal?** No, since the brief says that only a new reply brings a thread back. They can still read it, under Dismissed.
+5. **Which counties?** The historic counties of Britain and Ireland are picked from a list. Elsewhere a member types the county and picks its state or country, so two ways of spelling such a county are two places.
+
+## Rules that always hold
+Who may do what:
+- A **visitor** can join or sign in, and sees nothing that members have written.
+- A **member** keeps a research list, reads every thread, posts queries and replies, dismisses threads from their own front page, and suggests spellings to link.
+- A **moderator** also links and unlinks spellings, removes any query or reply, and invites or disables members.
+- An **admin** also gives out roles.
+
+Matching:
+- A thread matches one of my lines only when the county is the same, the years overlap, and the surnames share a Soundex code or a moderator's link.
+- Every thread that matches one of my lines is on my front page, however old it is, unless I've dismissed it.
+- A thread that I've dismissed comes back only when it gets a new reply. Editing it, linking spellings or changing my lines doesn't bring it back.
+- Only a moderator links or unlinks spellings.
+
+Privacy:
+- Nobody else sees my research list or what I've dismissed, not even a moderator or an admin, and nobody else can change them.
+- Only the asker sees how many members match a query. That counts each current member once, never counts the asker, and never says who they are.
+
+Posts:
+- Nobody posts in my name, and nobody else changes my words.
+- Only I or a moderator can remove what I posted, so an asker can't delete a query while it has replies.
+
+## Other rules that a member would notice
+- Years run from 1000 to 2100, and both ends count, so 1800–1850 overlaps 1850–1900.
+- Soundex is the American census kind. Case, accents, spaces, hyphens and apostrophes make no difference, and a surname has to be written in Latin letters.
