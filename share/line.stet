@@ -1,0 +1,17 @@
+// A line is a surname in one county over a span of years. Members list the lines that they're
+// researching, and each query is labeled with one.
+
+// A form shows the message that follows each `where`.
+pub type Surname = Text where not it.is_blank() and it.char_count() <= 40, "Enter a surname."
+pub type County = Text where not it.is_blank() and it.char_count() <= 80, "Enter a county."
+pub type Year = Int where 1000 <= it <= 2100, "Enter a year from 1000 to 2100."
+
+// Both years are part of the span.
+pub data Line { surname: Surname, county: County, first_year: Year, last_year: Year }
+  where first_year <= last_year, "The first year can't be after the last."
+
+pub fn Line.years(self) -> Text {
+  if @first_year == @last_year { "{@first_year}" } else { "{@first_year}–{@last_year}" }
+}
+
+pub fn Line.summary(self) -> Text { "{@surname} of {@county}, {@years()}" }

@@ -1,0 +1,17 @@
+// The rules about how the saved data may change. Each says whether one change, from `before` to
+// `after`, has kept it. `State.rules` puts every change through all of them.
+import ./state { State }
+
+// Who is making the change.
+pub data Actor { id: Text, is_moderator: Bool }
+
+// A moderator names the people whom they invite.
+pub fn sets_own_name(before: State, after: State, actor: Actor) -> Bool {
+  actor.is_moderator or after.names.all_changes(before.names, (id, _, _) => id == actor.id)
+}
+
+pub fn changes_own_lines(before: State, after: State, actor: Actor) -> Bool {
+  after.lines.all_changes(before.lines, (key, _, new_row) => {
+    key.0 == actor.id and (new_row is not some(row) or row.owner == actor.id)
+  })
+}

@@ -1,0 +1,44 @@
+// These tests break each rule on purpose. The mutations never do, so nothing else would notice if
+// a rule were weakened or left out of `State.rules`.
+import server/private_rows { Private }
+import server/saved_state
+import ../share/line { Line }
+import ./roles { Role }
+import ./state { Interest }
+
+fn smiths() -> Line {
+  Line { surname: "Smith", county: "Kent, England", first_year: 1800, last_year: 1850 }
+}
+
+fn forum() -> State {
+  var db = State {}
+  db.lines.insert(("ann", 1), Private("ann", Interest { line: smiths() }))
+  db
+}
+
+// Returns whether the rules let this person make this edit to the forum. Mo is a moderator.
+fn is_allowed(user_id: Str, make_edit: fn(edit State)) -> Bool {
+  before = forum()
+  role = if user_id == "mo" { Role.staff } else { Role.member }
+  var after = copy before, tx = saved_state.fake_tx(user_id, Moment.epoch(), role.rank())
+  make_edit(edit after)
+  saved_state.run_rules(before, after, edit tx)
+  tx.broken_rule is none
+}
+
+test "only a moderator sets someone else's name" {
+  expect is_allowed(each("ann", "mo"), db => db.names.put("ann", "Ann"))
+  expect not is_allowed("bo", db => db.names.put("ann", "Ann"))
+}
+
+test "only its owner changes a research list" {
+  who = each("ann", "bo", "mo")
+  expect is_allowed(who, db => db.lines.put(("ann", 2), Private("ann", Interest {
+    line: smiths(),
+  }))) == (who == "ann")
+
+  expect is_allowed(who, db => db.lines.remove(("ann", 1))) == (who == "ann")
+  expect not is_allowed(who, db => db.lines.put(("ann", 1), Private("bo", Interest {
+    line: smiths(),
+  })))
+}
