@@ -3,7 +3,10 @@
 import server/backend { User }
 import server/private_rows { Private }
 import ../share/line { Line }
+import ./roles { Role }
 import ./state { State }
+
+pub fn is_moderator(user: User) -> Bool { user.role >= Role.moderator.rank() }
 
 // Returns none if the row is someone else's.
 pub fn own<T>(user: User, stored: Private<T>) -> read T? {

@@ -19,7 +19,7 @@ fn forum() -> State {
 // Returns whether the rules let this person make this edit to the forum. Mo is a moderator.
 fn is_allowed(user_id: Str, make_edit: fn(edit State)) -> Bool {
   before = forum()
-  role = if user_id == "mo" { Role.staff } else { Role.member }
+  role = if user_id == "mo" { Role.moderator } else { Role.member }
   var after = copy before, tx = saved_state.fake_tx(user_id, Moment.epoch(), role.rank())
   make_edit(edit after)
   saved_state.run_rules(before, after, edit tx)

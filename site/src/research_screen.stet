@@ -2,14 +2,13 @@
 import editing { Draft }
 import ../../share/line { Line }
 import ../../src/research
-import ./layout { Layout }
 import ./line_fields { LineFields }
+import ./shell { Shell }
 
-view ResearchScreen() at "/" in Layout {
+view ResearchScreen() at "/" in Shell {
   live lines = await Server.research.list()
 
   <h1>"My research"</h1>
-  <button on.click={Server.sign_out("/")}>"Sign out"</button>
   <NewLineForm/>
   <ul class="list">
     for own in @lines { <li>{own.line.summary()}</li> }
