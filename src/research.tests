@@ -15,6 +15,7 @@ test "a member's lines are listed for them alone, and outlast a restart" with sc
     ann = joined("ann")
     tab = ann.open_tab("/")
     fill_line(tab, "Smith", "Kent, England", 1800, 1850)
+    expect tab.is_visible("Soundex S530")
     tab.click("Add line")
     expect tab.texts(css("main li")) == ["Smith of Kent, England, 1800–1850"]
     expect tab.value("Surname") == ""
