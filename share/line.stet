@@ -1,13 +1,13 @@
 // A line is a surname in one county over a span of years. Members list the lines that they're
 // researching, and each query is labeled with one.
-import text_search
+import ./counties
 import ./soundex
 
 // A form shows the message that follows each `where`.
 pub type Surname = Text
   where is_surname(it), "Enter one surname, in up to 40 letters of the Latin alphabet."
 
-pub type County = Text where not it.is_blank() and it.char_count() <= 80, "Enter a county."
+pub type County = Text where counties.is_county(it), "Choose a county from the list."
 pub type Year = Int where 1000 <= it <= 2100, "Enter a year from 1000 to 2100."
 
 // Both years are part of the span.
@@ -22,6 +22,5 @@ pub fn Line.summary(self) -> Text { "{@surname} of {@county}, {@years()}" }
 
 // Soundex skips whatever it can't code, so "Smith/Jones" would quietly be taken for one name.
 pub fn is_surname(name: Str) -> Bool {
-  is_plain = text_search.fold(name).bytes.all(byte => byte is 'a'..='z' | ' ' | '-' | '\'' | '.')
-  is_plain and name.char_count() <= 40 and not soundex.spelling(name).is_empty()
+  soundex.is_plain(name) and name.char_count() <= 40 and not soundex.spelling(name).is_empty()
 }

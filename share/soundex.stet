@@ -13,6 +13,11 @@ pub fn spelling(name: Str) -> Text {
   letters
 }
 
+// Whether a name has only Latin letters, and the marks that are written between them.
+pub fn is_plain(name: Str) -> Bool {
+  text_search.fold(name).bytes.all(byte => byte is 'a'..='z' | ' ' | '-' | '\'' | '.')
+}
+
 // A vowel parts two consonants that sound alike, so both count. H and W don't part them.
 type Sound = consonant(digit: u8) | vowel | silent
 

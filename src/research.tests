@@ -39,3 +39,21 @@ test "years that are backward or out of range are explained" with scenarios, tes
     expect tab.is_visible("Enter a year from 1000 to 2100.") and tab.value("Surname") == "Smith"
   })
 }
+
+test "a county is completed as it's typed, and an unknown one is refused"
+    with scenarios, test_tabs {
+  play(() => {
+    tab = joined("ann").open_tab("/")
+    fill_line(tab, "Smith", "Atlantis", 1800, 1850)
+    tab.click("Add line")
+    expect tab.is_visible("Choose a county from the list.")
+
+    tab.type("County", "ross, oh")
+    tab.click("Ross, Ohio")
+    tab.click("Add line")
+    fill_line(tab, "Pugh", "salop", 1700, 1750)
+    tab.click("Add line")
+    expect tab.texts(css("main li"))
+      == ["Smith of Ross, Ohio, 1800–1850", "Pugh of Shropshire, England, 1700–1750"]
+  })
+}

@@ -1,6 +1,8 @@
 // The fields of a line, for a research list or a query's label.
 import editing { Draft }
-import ../../share/line { Line }
+import widgets/combobox
+import ../../share/counties
+import ../../share/line { County, Line }
 import ./labels { SoundCode }
 import ./layout { Field }
 
@@ -12,8 +14,36 @@ pub view LineFields(edit line: Draft<Line>) {
         <small class="muted">"Soundex " <SoundCode surname={surname}/></small>
       }
     </div>
-    <Field label="County" value={edit @line.county} required/>
+    <CountyField county={edit @line.county}/>
     <Field label="From year" value={edit @line.first_year} inputmode="numeric" required/>
     <Field label="To year" value={edit @line.last_year} inputmode="numeric" required/>
+  </div>
+}
+
+view CountyField(edit county: Draft<County>) {
+  live options = counties.suggest(@county.text())
+
+  // Someone who types "Kent" and moves on shouldn't have to come back and pick it.
+  fn settle() {
+    if @county.value() is none and @options is [only] { editing.enter(edit @county, only) }
+  }
+
+  <div>
+    <label>
+      "County"
+      <combobox.Combobox
+        text={@county.text()}
+        options={@options}
+        mode={:auto_highlight}
+        no_options="Outside Britain and Ireland, add a comma and the state or country, as in Ross, Ohio."
+        placeholder="Kent, England or Ross, Ohio"
+        form-part={edit @county}
+        on.input={editing.enter(edit @county, value)}
+        on.pick={editing.enter(edit @county, value)}
+        on.blur={settle()}
+      >
+        view row(name) { {name} }
+      </combobox.Combobox>
+    </label>
   </div>
 }

@@ -1,0 +1,83 @@
+// A county is written with its country or state, as in "Kent, England" or "Kent, Michigan", so
+// that two of the same name are never confused.
+import ./gazetteer
+import ./soundex { spelling }
+
+// A place in the gazetteer, and the spelling of each name that finds it.
+data Entry { name: Text, spellings: List<Text> }
+
+const listed: List<Entry> = gazetteer.historic_counties.flat_map(((country, names)) => {
+  entries(names).map(entry => Entry { ..entry, name: "{entry.name}, {country}" })
+})
+
+const regions: List<Entry> = entries(gazetteer.regions)
+
+fn entries(text: Str) -> List<Entry> {
+  text.split(',').list().map(names => Entry {
+    name: names.cut('/').0.trim(),
+    spellings: names.split('/').list().map(name => spelling(name)),
+  })
+}
+
+// Returns the letters of a county's name that matter. "Co. Cork" is "Cork", and "Saint Louis
+// County" is "St. Louis".
+fn core_of(name: Str) -> Text {
+  var core = ""
+  for word in name.words() {
+    letters = spelling(word)
+    if letters == "SAINT" {
+      core.add("ST")
+    } else if letters != "COUNTY" and letters != "CO" {
+      core.add(letters)
+    }
+  }
+
+  core
+}
+
+pub fn is_county(text: Str) -> Bool {
+  if listed.any(entry => entry.name == text) { return true }
+  (name, some(region)) = text.cut_text(", ") else return false
+  is_plain_name(name) and regions.any(entry => entry.name == region)
+}
+
+fn is_plain_name(name: Str) -> Bool {
+  soundex.is_plain(name) and name.char_count() <= 50 and not core_of(name).is_empty()
+}
+
+// Two counties are the same place when they have the same key.
+pub fn key(county: Str) -> Text {
+  (name, region) = county.cut(',')
+  "{core_of(name)},{spelling(region else "")}"
+}
+
+// Returns the counties that someone may mean by what they've typed so far.
+pub fn suggest(typed: Str) -> List<Text> {
+  (name, region) = typed.cut(',')
+  (name_start, region_start) = (core_of(name), spelling(region else ""))
+  var found = List<Text>()
+  for entry in listed {
+    country = spelling(entry.name.cut(',').1 else "")
+    if entry.is_found_by(name_start) and country.starts_with(region_start) {
+      found.push(entry.name)
+    }
+  }
+
+  if region is none or not is_plain_name(name) { return found }
+
+  // "MA" is Massachusetts before it's the start of Maine.
+  var fitting = regions.filter(entry => entry.is_found_by(region_start))
+  fitting.sort_by(entry => not entry.spellings.has(region_start))
+  found + fitting.map(entry => "{capitalized(name)}, {entry.name}")
+}
+
+fn Entry.is_found_by(self, start: Str) -> Bool { @spellings.any(it => it.starts_with(start)) }
+
+fn capitalized(name: Str) -> Text {
+  words = name.words().list().map(word => {
+    first = word.first_bytes(1)
+    first.upper_ascii() + word[first.size..]
+  })
+
+  words.join(" ")
+}

@@ -1,0 +1,43 @@
+test "the gazetteer has each country's historic counties, and no two share a key" {
+  counts = ["England", "Wales", "Scotland", "Ireland"].map(country => {
+    listed.count(entry => entry.name.ends_with(", {country}"))
+  })
+
+  expect counts == [40, 13, 33, 32]  // England's are its 39, and London.
+  expect Set.of(listed.map(entry => key(entry.name))).size == listed.size
+  expect Set.of(regions.map(entry => key("Ross, {entry.name}"))).size == regions.size
+}
+
+test "a county is on the list, or else in a state or country that is" {
+  expect is_county(each("Kent, England", "Cork, Ireland", "Kent, Michigan", "Østfold, Norway"))
+  expect not is_county(each("", "Kent", "Kemt, England", "Kent, UK", "Ross, OH", "County, Ohio"))
+  expect not is_county("Chillicothe, Ross, Ohio")
+}
+
+test "a place is the same however its name is dressed" {
+  expect key(each("Ross County, Ohio", "ross, Ohio", "Ross Co., Ohio")) == key("Ross, Ohio")
+  expect key("Saint Louis, Missouri") == key("St. Louis, Missouri")
+  expect key("De Kalb, Georgia") == key("DeKalb, Georgia")
+}
+
+test "counties of one name in two states are different places" {
+  expect key("Kent, England") != key("Kent, Michigan")
+  expect key("Ohio West, Virginia") != key("Ohio, West Virginia")
+}
+
+test "a county is suggested by the start of its name, or of an old or short one" {
+  expect suggest(each("york", "Yorks", "yorkshire, eng")) == ["Yorkshire, England"]
+  expect suggest("Salop") == ["Shropshire, England"]
+  expect suggest(each("Co. Cork", "County Cork")) == ["Cork, Ireland"]
+  expect suggest("king's") == ["Offaly, Ireland"]
+  expect suggest("ross, oh") == ["Ross, Ohio"]
+  expect suggest("van wert, Ohio") == ["Van Wert, Ohio"]
+  expect suggest("Weld, CO") == ["Weld, Colorado", "Weld, Connecticut"]
+  expect suggest("Essex, MA")[0] == "Essex, Massachusetts"
+  expect suggest("Atlantis").is_empty()
+}
+
+test "whatever is suggested is accepted" (name: Text, has_comma: Bool) {
+  typed = if has_comma { "{name}, " } else { name }
+  expect suggest(typed).all(county => is_county(county))
+}
