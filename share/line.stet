@@ -20,6 +20,12 @@ pub fn Line.years(self) -> Text {
 
 pub fn Line.summary(self) -> Text { "{@surname} of {@county}, {@years()}" }
 
+pub fn Line.is_same_as(self, other: Line) -> Bool {
+  soundex.spelling(@surname) == soundex.spelling(other.surname)
+    and counties.key(@county) == counties.key(other.county)
+    and (@first_year, @last_year) == (other.first_year, other.last_year)
+}
+
 // Soundex skips whatever it can't code, so "Smith/Jones" would quietly be taken for one name.
 pub fn is_surname(name: Str) -> Bool {
   soundex.is_plain(name) and name.char_count() <= 40 and not soundex.spelling(name).is_empty()

@@ -14,6 +14,7 @@
 .me { display: flex; align-items: center; gap: 0.5rem; color: inherit; text-decoration: none }
 
 .line-fields { display: grid; grid-template-columns: 3fr 4fr 7rem 7rem; gap: 1rem; align-items: start }
+.line-editor { width: 50rem; max-width: calc(100vw - 2rem); white-space: normal; text-align: start }
 
 @media (width < 48rem) {
   .line-fields { grid-template-columns: 1fr 1fr }

@@ -1,5 +1,6 @@
 // Who may see and do what. Queries and mutations get their rows from these functions, and don't
 // test the user themselves.
+import calls
 import server/backend { User }
 import server/private_rows { Private }
 import ../share/line { Line }
@@ -31,4 +32,12 @@ pub fn own_lines(db: State, user: User) -> List<OwnLine> {
   }
 
   lines
+}
+
+pub fn own_line(db: State, user: User, number: Int) -> Line {
+  if db.lines.get((user.id, number)) is some(stored) and own(user, stored) is some(interest) {
+    return interest.line
+  }
+
+  fail calls.not_found("That line is no longer on your list.")
 }

@@ -1,9 +1,12 @@
+import calls { Edit, Seen }
 import server/access_test { Customer }
-import server/scenarios { anonymous }
+import server/scenarios { TestClient, anonymous }
 import server/two_worlds
 import ./account { joined, signed_in }
 import ./main { play }
 import ./people { invited }
+import ./samples { kent }
+import ./research
 
 // This fails if a user can see or change what's another's, or use what's only for staff. It finds
 // each export by itself. What the forum is meant to share is listed here.
@@ -21,6 +24,7 @@ test "only a moderator can tell what a member's email address is" with scenarios
   set_time_limit(5m)
   two_worlds.run(play, worlds => {
     (admin, (bo, _)) = (signed_in("admin"), invited("bo"))
+    take_part(bo)
     _ = worlds.secretly_either(
       owner: admin,
       outsiders: [bo, anonymous()],
@@ -28,6 +32,29 @@ test "only a moderator can tell what a member's email address is" with scenarios
       () => admin.post_call(Server.people.invite("Ann", "amy@example.com", :member)),
     )
   })
+}
+
+test "nobody can tell that a member has a line, not even an admin" with scenarios {
+  set_time_limit(5m)
+  two_worlds.run(play, worlds => {
+    (ann, bo, admin) = (joined("ann"), joined("bo"), signed_in("admin"))
+    _ = worlds.secretly(
+      owner: ann,
+      outsiders: [copy bo, copy admin, anonymous()],
+      () => ann.post_call(Server.research.add(kent("Smith"))),
+    )
+
+    take_part(bo)
+    take_part(admin)
+  })
+}
+
+// Makes the calls whose arguments `two_worlds` can't make up, so that their replies are compared.
+fn take_part(member: TestClient) {
+  member.send(Server.research.add(kent("Smith")))
+  _ = member.send(Server.research.change(1, Edit.of(kent("Smith"), kent("Smyth"))))
+  member.send(Server.research.add(kent("Jones")))
+  member.send(Server.research.remove(Seen.of(OwnLine { number: 2, line: kent("Jones") })))
 }
 
 // List what a lower role may use after `except`, so that a route that's added later is refused too.
@@ -43,6 +70,8 @@ fn set_up_users(name: Str) -> Customer {
   expect signed_out.post("/_calls/sign_out", "").status() == 204
   ((moderator, _), (leaver, leaver_id)) =
     (invited("moderator-{name}", :moderator), invited("left-{name}", :moderator))
+  for member in [copy user, copy leaver] { member.send(Server.research.add(kent(name))) }
+  _ = user.send(Server.research.change(1, Edit.of(kent(name), kent(name, 1700))))
   Customer {
     people: [user],
     staff: [copy admin, copy moderator],  // They may see every user's data.

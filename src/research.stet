@@ -1,13 +1,38 @@
 // A member's own research list, which nobody else can see.
+import calls { Edit, Seen }
 import server/backend { User }
 import server/private_rows { Private }
 import ../share/line { Line }
 import ./access { OwnLine }
-import ./state { Interest, State }
+import ./state { Interest, max_lines, State }
 
 export query list(user: User, db: State) -> List<OwnLine> { access.own_lines(db, user) }
 
 export mutation add(user: User, edit db: State, line: Line) {
-  last_number = access.own_lines(db, user).last()?.number else 0
-  db.lines.insert((user.id, last_number + 1), Private(user.id, Interest { line }))
+  if db.lines.count_under(user.id) >= max_lines {
+    fail calls.invalid("Your list has room for {max_lines} lines. Remove one to add another.")
+  }
+
+  number = (access.own_lines(db, user).last()?.number else 0) + 1
+  save(edit db, user, number, line)
+}
+
+export mutation change(user: User, edit db: State, number: Int, change: Edit<Line>) -> Line {
+  line = change.over(access.own_line(db, user, number))
+  save(edit db, user, number, line)
+  line
+}
+
+export mutation remove(user: User, edit db: State, seen: Seen<OwnLine>) {
+  number = seen.value.number
+  seen.check_unchanged(OwnLine { number, line: access.own_line(db, user, number) })
+  db.lines.remove((user.id, number))
+}
+
+fn save(edit db: State, user: User, number: Int, line: Line) {
+  if access.own_lines(db, user).any(own => own.number != number and own.line.is_same_as(line)) {
+    fail calls.invalid("That line is already on your list.")
+  }
+
+  db.lines.put((user.id, number), Private(user.id, Interest { line }))
 }

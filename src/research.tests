@@ -1,13 +1,18 @@
-import test_tabs { BrowserTab, css }
+import test_tabs { BrowserTab, css, role }
 import server/scenarios { anonymous, kill, start }
 import ./account { joined }
 import ./main { play }
+import ./samples { kent }
 
 pub fn fill_line(tab: BrowserTab, surname: Str, county: Str, first_year: Int, last_year: Int) {
-  tab.type("Surname", surname)
-  tab.type("County", county)
+  tab.type(role(:field, "Surname"), surname)
+  tab.type(role(:field, "County"), county)
   tab.type("From year", "{first_year}")
   tab.type("To year", "{last_year}")
+}
+
+fn column(tab: BrowserTab, number: Int) -> List<Text> {
+  tab.texts(css("tbody td:nth-child({number})"))
 }
 
 test "a member's lines are listed for them alone, and outlast a restart" with scenarios, test_tabs {
@@ -17,8 +22,9 @@ test "a member's lines are listed for them alone, and outlast a restart" with sc
     fill_line(tab, "Smith", "Kent, England", 1800, 1850)
     expect tab.is_visible("Soundex S530")
     tab.click("Add line")
-    expect tab.texts(css("main li")) == ["Smith of Kent, England, 1800–1850"]
-    expect tab.value("Surname") == ""
+    expect [1, 2, 3, 4].flat_map(number => column(tab, number))
+      == ["Smith", "S530", "Kent, England", "1800–1850"]
+    expect tab.value(role(:field, "Surname")) == ""
 
     kill()
     start([])
@@ -36,7 +42,8 @@ test "years that are backward or out of range are explained" with scenarios, tes
     expect tab.is_visible("The first year can't be after the last.")
     tab.type("To year", "18500")
     tab.click("Add line")
-    expect tab.is_visible("Enter a year from 1000 to 2100.") and tab.value("Surname") == "Smith"
+    expect tab.is_visible("Enter a year from 1000 to 2100.")
+      and tab.value(role(:field, "Surname")) == "Smith"
   })
 }
 
@@ -48,12 +55,53 @@ test "a county is completed as it's typed, and an unknown one is refused"
     tab.click("Add line")
     expect tab.is_visible("Choose a county from the list.")
 
-    tab.type("County", "ross, oh")
+    tab.type(role(:field, "County"), "ross, oh")
     tab.click("Ross, Ohio")
     tab.click("Add line")
     fill_line(tab, "Pugh", "salop", 1700, 1750)
     tab.click("Add line")
-    expect tab.texts(css("main li"))
-      == ["Smith of Ross, Ohio, 1800–1850", "Pugh of Shropshire, England, 1700–1750"]
+    expect column(tab, 3) == ["Shropshire, England", "Ross, Ohio"]
+  })
+}
+
+test "a member edits a line, and then removes it" with scenarios, test_tabs {
+  play(() => {
+    ann = joined("ann")
+    ann.send(Server.research.add(kent("Smith")))
+    ann.send(Server.research.add(kent("Jones")))
+    tab = ann.open_tab("/")
+    tab.click("Edit Smith of Kent, England, 1800–1850")
+    tab.type(css("dialog .line-fields > :last-child input"), "1900")
+    tab.click("Save")
+    expect column(tab, 4) == ["1800–1850", "1800–1900"]
+
+    tab.click("Remove Smith of Kent, England, 1800–1900")
+    tab.click("Remove")
+    expect column(tab, 1) == ["Jones"]
+  })
+}
+
+test "a line isn't listed twice, and a list has a limit" with scenarios {
+  play(() => {
+    ann = joined("ann")
+    ann.send(Server.research.add(kent("O'Brien")))
+    expect ann.send(Server.research.add(kent("obrien"))) fails e
+      and e.message == "That line is already on your list."
+
+    for year in 1801..=1999 { ann.send(Server.research.add(kent("O'Brien", year, year))) }
+    expect ann.send(Server.research.add(kent("Jones"))) fails e and e.message.contains("200 lines")
+  })
+}
+
+test "a screen that's out of date doesn't overwrite or remove a line" with scenarios {
+  play(() => {
+    ann = joined("ann")
+    ann.send(Server.research.add(kent("Smith")))
+    _ = ann.send(Server.research.change(1, Edit.of(kent("Smith"), kent("Smyth"))))
+    expect ann.send(Server.research.change(1, Edit.of(kent("Smith"), kent("Jones")))) fails _
+    stale = OwnLine { number: 1, line: kent("Smith") }
+    expect ann.send(Server.research.remove(Seen.of(stale))) fails e
+      and e.code == "changed_elsewhere"
+    expect ann.send(Server.research.list()) == [OwnLine { number: 1, line: kent("Smyth") }]
   })
 }

@@ -1,6 +1,6 @@
 // The rules about how the saved data may change. Each says whether one change, from `before` to
 // `after`, has kept it. `State.rules` puts every change through all of them.
-import ./state { State }
+import ./state { max_lines, State }
 
 // Who is making the change.
 pub data Actor { id: Text, is_moderator: Bool }
@@ -13,5 +13,11 @@ pub fn sets_own_name(before: State, after: State, actor: Actor) -> Bool {
 pub fn changes_own_lines(before: State, after: State, actor: Actor) -> Bool {
   after.lines.all_changes(before.lines, (key, _, new_row) => {
     key.0 == actor.id and (new_row is not some(row) or row.owner == actor.id)
+  })
+}
+
+pub fn lists_fit(before: State, after: State) -> Bool {
+  after.lines.all_changes(before.lines, (key, old_row, _) => {
+    old_row is not none or after.lines.count_under(key.0) <= max_lines
   })
 }

@@ -2,17 +2,13 @@
 // a rule were weakened or left out of `State.rules`.
 import server/private_rows { Private }
 import server/saved_state
-import ../share/line { Line }
 import ./roles { Role }
+import ./samples { kent }
 import ./state { Interest }
-
-fn smiths() -> Line {
-  Line { surname: "Smith", county: "Kent, England", first_year: 1800, last_year: 1850 }
-}
 
 fn forum() -> State {
   var db = State {}
-  db.lines.insert(("ann", 1), Private("ann", Interest { line: smiths() }))
+  db.lines.insert(("ann", 1), Private("ann", Interest { line: kent("Smith") }))
   db
 }
 
@@ -34,11 +30,22 @@ test "only a moderator sets someone else's name" {
 test "only its owner changes a research list" {
   who = each("ann", "bo", "mo")
   expect is_allowed(who, db => db.lines.put(("ann", 2), Private("ann", Interest {
-    line: smiths(),
+    line: kent("Smith"),
   }))) == (who == "ann")
 
   expect is_allowed(who, db => db.lines.remove(("ann", 1))) == (who == "ann")
   expect not is_allowed(who, db => db.lines.put(("ann", 1), Private("bo", Interest {
-    line: smiths(),
+    line: kent("Smith"),
   })))
+}
+
+test "a research list stays within its limit" {
+  size = each(200, 201)
+  is_saved = is_allowed("bo", db => {
+    for number in 1..=size {
+      db.lines.put(("bo", number), Private("bo", Interest { line: kent("Smith") }))
+    }
+  })
+
+  expect is_saved == (size == 200)
 }

@@ -12,6 +12,9 @@ import ./rules
 pub type UserName = Text
   where not it.is_blank() and it.char_count() <= 100, "Enter a name of up to 100 characters."
 
+// A front page is worked out from every line on the list, so this keeps it quick.
+pub const max_lines = 200
+
 // One entry on a research list.
 pub data Interest { line: Line }
 
@@ -59,5 +62,6 @@ pub State is saved_state.Stored {
       "only its owner changes a research list",
       rules.changes_own_lines(before, after, actor),
     )
+    tx.guard_rule("a research list stays within its limit", rules.lists_fit(before, after))
   }
 }

@@ -1,0 +1,10 @@
+// Values that many tests start from.
+import ../share/line { County, Line, Surname, Year }
+
+pub fn line_in(county: County, surname: Surname, first_year: Year, last_year: Year) -> Line {
+  Line { surname, county, first_year, last_year }
+}
+
+pub fn kent(surname: Surname, first_year: Year = 1800, last_year: Year = 1850) -> Line {
+  line_in("Kent, England", surname, first_year, last_year)
+}
