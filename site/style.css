@@ -13,6 +13,17 @@
 .brand { font-family: var(--font-heading); font-size: 1.25rem }
 .me { display: flex; align-items: center; gap: 0.5rem; color: inherit; text-decoration: none }
 
+h2, h3 { font-family: var(--font-heading) }
+h1, h2, h3 { overflow-wrap: anywhere }
+.prose { font-family: var(--font-heading); font-size: 1.125rem; line-height: 1.55; white-space: pre-wrap; overflow-wrap: anywhere }
+textarea.long { min-height: 12rem }
+
+.with-aside { display: grid; grid-template-columns: minmax(0, 1fr) 19rem; gap: 2rem; align-items: start }
+
+@media (width < 60rem) {
+  .with-aside { grid-template-columns: minmax(0, 1fr) }
+}
+
 .line-fields { display: grid; grid-template-columns: 3fr 4fr 7rem 7rem; gap: 1rem; align-items: start }
 .line-editor { width: 50rem; max-width: calc(100vw - 2rem); white-space: normal; text-align: start }
 

@@ -5,7 +5,7 @@ import server/backend { User }
 import server/private_rows { Private }
 import ../share/line { Line }
 import ./roles { Role }
-import ./state { State }
+import ./state { State, Thread }
 
 pub fn is_moderator(user: User) -> Bool { user.role >= Role.moderator.rank() }
 
@@ -40,4 +40,13 @@ pub fn own_line(db: State, user: User, number: Int) -> Line {
   }
 
   fail calls.not_found("That line is no longer on your list.")
+}
+
+// ## Threads
+
+pub type ThreadAction = read
+
+// Returns the thread if `user` may do `action` to it. Otherwise the page shows why they may not.
+pub fn thread(db: State, _user: User, number: Int, _action: ThreadAction) -> Thread {
+  db.threads.get(number) else fail calls.not_found("That query has been removed, or never existed.")
 }

@@ -5,7 +5,8 @@ import server/two_worlds
 import ./account { joined, signed_in }
 import ./main { play }
 import ./people { invited }
-import ./samples { kent }
+import ./samples { about, kent }
+import ./threads
 import ./research
 
 // This fails if a user can see or change what's another's, or use what's only for staff. It finds
@@ -15,6 +16,7 @@ test "each route keeps users apart" with scenarios {
   access_test.run(play, set_up_users, [
     :shared("/_calls/account/join"),
     :shared("/_calls/reset/*"),
+    :shared("/_calls/threads/one"),
   ])
 }
 
@@ -55,6 +57,7 @@ fn take_part(member: TestClient) {
   _ = member.send(Server.research.change(1, Edit.of(kent("Smith"), kent("Smyth"))))
   member.send(Server.research.add(kent("Jones")))
   member.send(Server.research.remove(Seen.of(OwnLine { number: 2, line: kent("Jones") })))
+  _ = member.send(Server.threads.ask(about(kent("Brown"))))
 }
 
 // List what a lower role may use after `except`, so that a route that's added later is refused too.
@@ -72,6 +75,7 @@ fn set_up_users(name: Str) -> Customer {
     (invited("moderator-{name}", :moderator), invited("left-{name}", :moderator))
   for member in [copy user, copy leaver] { member.send(Server.research.add(kent(name))) }
   _ = user.send(Server.research.change(1, Edit.of(kent(name), kent(name, 1700))))
+  _ = user.send(Server.threads.ask(about(kent("Brown"), "Asked by {name}")))
   Customer {
     people: [user],
     staff: [copy admin, copy moderator],  // They may see every user's data.

@@ -21,3 +21,12 @@ pub fn lists_fit(before: State, after: State) -> Bool {
     old_row is not none or after.lines.count_under(key.0) <= max_lines
   })
 }
+
+pub fn asks_as_self(before: State, after: State, actor: Actor) -> Bool {
+  after.threads.all_changes(before.threads, (_, old_thread, new_thread) => {
+    thread = new_thread else return true
+    previous = old_thread else return thread.asker_id == actor.id
+    thread.asker_id == previous.asker_id
+      and (thread.asker_id == actor.id or thread.question == previous.question)
+  })
+}

@@ -3,12 +3,18 @@
 import server/private_rows { Private }
 import server/saved_state
 import ./roles { Role }
-import ./samples { kent }
-import ./state { Interest }
+import ./samples { about, kent }
+import ./state { Interest, Thread }
 
+fn thread_by(asker_id: Str) -> Thread {
+  Thread { asker_id, question: about(kent("Smith")), asked_at: Moment.epoch() }
+}
+
+// Ann has a line, and has asked query 1.
 fn forum() -> State {
   var db = State {}
   db.lines.insert(("ann", 1), Private("ann", Interest { line: kent("Smith") }))
+  db.threads.insert(1, thread_by("ann"))
   db
 }
 
@@ -48,4 +54,12 @@ test "a research list stays within its limit" {
   })
 
   expect is_saved == (size == 200)
+}
+
+test "only its asker writes or edits a query" {
+  who = each("ann", "bo", "mo")
+  expect is_allowed(who, db => db.threads.put(2, thread_by("ann"))) == (who == "ann")
+  expect is_allowed(who, db => _ = db.threads.update(1, it => { it.question.title = "Other" }))
+    == (who == "ann")
+  expect not is_allowed(who, db => db.threads.put(1, thread_by("bo")))
 }

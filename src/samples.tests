@@ -1,5 +1,6 @@
 // Values that many tests start from.
 import ../share/line { County, Line, Surname, Year }
+import ../share/post { Question, Title }
 
 pub fn line_in(county: County, surname: Surname, first_year: Year, last_year: Year) -> Line {
   Line { surname, county, first_year, last_year }
@@ -7,4 +8,8 @@ pub fn line_in(county: County, surname: Surname, first_year: Year, last_year: Ye
 
 pub fn kent(surname: Surname, first_year: Year = 1800, last_year: Year = 1850) -> Line {
   line_in("Kent, England", surname, first_year, last_year)
+}
+
+pub fn about(line: Line, title: Title = "Who were they?") -> Question {
+  Question { line, title, body: "I've tried the parish registers." }
 }

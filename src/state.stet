@@ -5,6 +5,7 @@ import server/private_rows { Private }
 import server/saved_state
 import server/store
 import ../share/line { Line }
+import ../share/post { Question }
 import ./roles { Role }
 import ./rules
 
@@ -18,6 +19,8 @@ pub const max_lines = 200
 // One entry on a research list.
 pub data Interest { line: Line }
 
+pub data Thread { asker_id: Text, question: Question, asked_at: Moment }
+
 pub type State {
   // By member id. Show these to others, and not email addresses.
   pub names: store.Table<Text, UserName> = store.Table(),
@@ -25,6 +28,9 @@ pub type State {
   // By member id and a number. Each member's lines are numbered apart from everyone else's, so
   // that a gap can't tell anyone about another list.
   pub lines: store.Table<(Text, Int), Private<Interest>> = store.Table(),
+
+  pub threads: store.Table<Int, Thread> = store.Table(),  // by number
+  pub last_thread: Int = 0,  // A number is never used again, even if its thread is removed.
 }
 
 pub State is store.Tables
@@ -51,7 +57,7 @@ pub State is saved_state.Stored {
   // nothing is saved. rules.stet spells each one out.
   fn rules(before: State, after: State, edit tx: saved_state.Tx) {
     // A new table won't compile until it's listed here, which is a reminder to give it a rule.
-    State { names: _, lines: _ } = after
+    State { names: _, lines: _, threads: _, last_thread: _ } = after
     actor = rules.Actor { id: tx.user_id, is_moderator: tx.role >= Role.moderator.rank() }
 
     tx.guard_rule(
@@ -63,5 +69,9 @@ pub State is saved_state.Stored {
       rules.changes_own_lines(before, after, actor),
     )
     tx.guard_rule("a research list stays within its limit", rules.lists_fit(before, after))
+    tx.guard_rule(
+      "only its asker writes or edits a query",
+      rules.asks_as_self(before, after, actor),
+    )
   }
 }

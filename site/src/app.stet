@@ -4,9 +4,11 @@ import calls { CallError }
 import site
 import ./layout { Layout }
 import ./account_screen
+import ./ask_screens
 import ./people_screen
 import ./research_screen
 import ./reset_screens
+import ./thread_screen
 import ./welcome { Welcome }
 
 // The page's settings, which an ordinary app leaves as they are.

@@ -1,4 +1,24 @@
-// The small pieces that show a line, wherever it appears.
+// The small pieces that label a line or a post, wherever it appears.
+import avatar { Avatar }
+import icons { Icon }
+import locale
+import ../../share/line { Line }
 import ../../share/soundex
 
 pub view SoundCode(surname: Str) { <code class="sound-code">{soundex.code(surname)}</code> }
+
+pub view LineLabel(line: Line) {
+  <p class="line-label">
+    <span><strong>{line.surname}</strong> " " <SoundCode surname={line.surname}/></span>
+    <span><Icon name={icons.map_pin}/>{line.county}</span>
+    <span><Icon name={icons.calendar_range}/>{line.years()}</span>
+  </p>
+}
+
+pub view Byline(name: Str, at: Moment) {
+  <p class="byline">
+    <Avatar name={name}/>
+    <strong>{name}</strong>
+    <span class="muted">{locale.moment_date(at, :long)}</span>
+  </p>
+}

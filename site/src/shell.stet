@@ -16,6 +16,7 @@ pub view Shell(children: view()) in Layout {
       <a class="brand" href="/"><Icon name={icons.tree_deciduous}/>"Cousins"</a>
       <nav>
         <NavLink href="/" section=""><Icon name={icons.notebook_pen}/>"My research"</NavLink>
+        <NavLink href="/ask" section="ask"><Icon name={icons.feather}/>"Ask"</NavLink>
         if @me.is_moderator {
           <NavLink href="/people" section="people"><Icon name={icons.users}/>"People"</NavLink>
         }

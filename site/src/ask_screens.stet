@@ -1,0 +1,56 @@
+// Writing a query.
+import drafts
+import editing { Draft }
+import router
+import ../../share/post { Question }
+import ../../src/threads
+import ./layout { Field }
+import ./line_fields { LineFields }
+import ./shell { Shell }
+
+view AskScreen() at "/ask" in Shell {
+  var draft = Draft<Question>.blank()
+
+  <title>"Ask a query"</title>
+  <header>
+    <hgroup>
+      <h1>"Ask a query"</h1>
+      <p>
+        "It will be on the front page of everyone whose research matches it, now or in years to come."
+      </p>
+    </hgroup>
+  </header>
+  <form
+    class="card"
+    edits={edit @draft}
+    key={1}
+    on.submit={
+      number = await Server.threads.ask(form)
+      form.reset()
+      router.push("/queries/{number}")
+    }
+  >
+    <QuestionFields question={edit @draft}/>
+    <drafts.Autosave name="query"/>
+    <footer><button class="primary">"Post query"</button></footer>
+  </form>
+}
+
+view QuestionFields(edit question: Draft<Question>) {
+  <LineFields line={edit @question.line}/>
+  <Field
+    label="Title"
+    value={edit @question.title}
+    placeholder="Who were the parents of Hannah Smith, baptized at Wye in 1812?"
+    required
+  />
+  <div>
+    <label>
+      "What you know, and what you're looking for"
+      <textarea class="long" value={edit @question.body} required></textarea>
+    </label>
+    <small class="muted">
+      "Give names, dates and parishes, and say which records you've tried. Every member can read this, so leave out details of living people."
+    </small>
+  </div>
+}
