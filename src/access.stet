@@ -5,7 +5,7 @@ import server/backend { User }
 import server/private_rows { Private }
 import ../share/line { Line }
 import ./roles { Role }
-import ./state { State, Thread }
+import ./state { Reply, State, Thread }
 
 pub fn is_moderator(user: User) -> Bool { user.role >= Role.moderator.rank() }
 
@@ -44,9 +44,33 @@ pub fn own_line(db: State, user: User, number: Int) -> Line {
 
 // ## Threads
 
-pub type ThreadAction = read
+pub type ThreadAction = read | reply
 
 // Returns the thread if `user` may do `action` to it. Otherwise the page shows why they may not.
 pub fn thread(db: State, _user: User, number: Int, _action: ThreadAction) -> Thread {
   db.threads.get(number) else fail calls.not_found("That query has been removed, or never existed.")
+}
+
+// ## Replies
+
+pub type ReplyAction = change | remove
+
+// Returns why `user` may not do `action` to this reply, or none if they may. The thread's page asks
+// this too, so it offers only what the server would allow.
+pub fn reply_refusal(user: User, saved: Reply, action: ReplyAction) -> Str? {
+  reply_rules(action, is_author: saved.author_id == user.id, moderates: is_moderator(user))
+}
+
+// The first row that matches wins.
+table reply_rules(action: ReplyAction, is_author: Bool, moderates: Bool) -> Str? {
+  _       | true | _    => none
+  :change | _    | _    => "Only its author can edit a reply."
+  :remove | _    | true => none
+  :remove | _    | _    => "Only its author or a moderator can remove a reply."
+}
+
+pub fn reply(db: State, user: User, thread: Int, number: Int, action: ReplyAction) -> Reply {
+  saved = db.replies.get((thread, number)) else fail calls.not_found("That reply has been removed.")
+  if reply_refusal(user, saved, action) is some(reason) { fail calls.forbidden(reason) }
+  saved
 }

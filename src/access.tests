@@ -7,6 +7,7 @@ import ./main { play }
 import ./people { invited }
 import ./samples { about, kent }
 import ./threads
+import ./replies
 import ./research
 
 // This fails if a user can see or change what's another's, or use what's only for staff. It finds
@@ -17,6 +18,8 @@ test "each route keeps users apart" with scenarios {
     :shared("/_calls/account/join"),
     :shared("/_calls/reset/*"),
     :shared("/_calls/threads/one"),
+    :shared("/_calls/replies/list"),
+    :shared("/_calls/replies/add"),
   ])
 }
 
@@ -75,7 +78,9 @@ fn set_up_users(name: Str) -> Customer {
     (invited("moderator-{name}", :moderator), invited("left-{name}", :moderator))
   for member in [copy user, copy leaver] { member.send(Server.research.add(kent(name))) }
   _ = user.send(Server.research.change(1, Edit.of(kent(name), kent(name, 1700))))
-  _ = user.send(Server.threads.ask(about(kent("Brown"), "Asked by {name}")))
+  thread = user.send(Server.threads.ask(about(kent("Brown"), "Asked by {name}")))
+  user.send(Server.replies.add(thread, "From {name}"))
+  _ = user.send(Server.replies.change(thread, 1, Edit.of("From {name}", "Love from {name}")))
   Customer {
     people: [user],
     staff: [copy admin, copy moderator],  // They may see every user's data.

@@ -30,3 +30,29 @@ pub fn asks_as_self(before: State, after: State, actor: Actor) -> Bool {
       and (thread.asker_id == actor.id or thread.question == previous.question)
   })
 }
+
+pub fn replies_as_self(before: State, after: State, actor: Actor) -> Bool {
+  after.replies.all_changes(before.replies, (_, old_reply, new_reply) => {
+    was_own = old_reply is not some(previous) or previous.author_id == actor.id
+    match new_reply {
+      some(reply) => was_own and reply.author_id == actor.id
+      none => was_own or actor.is_moderator
+    }
+  })
+}
+
+// This is what lets a number say whether a reply is new.
+pub fn reply_numbers_rise(before: State, after: State) -> Bool {
+  never_falls = after.threads.all_changes(before.threads, (_, old_thread, new_thread) => {
+    previous = old_thread else return true
+    new_thread is not some(thread) or thread.last_reply >= previous.last_reply
+  })
+
+  never_falls and after.replies.all_changes(before.replies, (key, old_reply, _) => {
+    if old_reply is not none { return true }
+    (thread, number) = key
+    before.threads.get(thread) is some(previous)
+      and after.threads.get(thread) is some(current)
+      and previous.last_reply < number <= current.last_reply
+  })
+}

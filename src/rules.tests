@@ -4,17 +4,28 @@ import server/private_rows { Private }
 import server/saved_state
 import ./roles { Role }
 import ./samples { about, kent }
-import ./state { Interest, Thread }
+import ./state { Interest, Reply, Thread }
 
 fn thread_by(asker_id: Str) -> Thread {
-  Thread { asker_id, question: about(kent("Smith")), asked_at: Moment.epoch() }
+  Thread {
+    asker_id,
+    question: about(kent("Smith")),
+    asked_at: Moment.epoch(),
+    active_at: Moment.epoch(),
+  }
 }
 
-// Ann has a line, and has asked query 1.
+fn add_reply(edit db: State, author_id: Str, number: Int) {
+  db.replies.put((1, number), Reply { author_id, body: "Try Wye.", sent_at: Moment.epoch() })
+  _ = db.threads.update(1, thread => { thread.last_reply = max(thread.last_reply, number) })
+}
+
+// Ann has a line, and has asked query 1. Its first reply has been removed, and its second is Bo's.
 fn forum() -> State {
   var db = State {}
   db.lines.insert(("ann", 1), Private("ann", Interest { line: kent("Smith") }))
   db.threads.insert(1, thread_by("ann"))
+  add_reply(edit db, "bo", 2)
   db
 }
 
@@ -61,5 +72,19 @@ test "only its asker writes or edits a query" {
   expect is_allowed(who, db => db.threads.put(2, thread_by("ann"))) == (who == "ann")
   expect is_allowed(who, db => _ = db.threads.update(1, it => { it.question.title = "Other" }))
     == (who == "ann")
-  expect not is_allowed(who, db => db.threads.put(1, thread_by("bo")))
+  expect not is_allowed(who, db => _ = db.threads.update(1, it => { it.asker_id = "bo" }))
+}
+
+test "only its author writes or edits a reply, and only they or a moderator remove it" {
+  who = each("ann", "bo", "mo")
+  expect is_allowed(who, db => add_reply(edit db, "bo", 3)) == (who == "bo")
+  expect is_allowed(who, db => _ = db.replies.update((1, 2), it => { it.body = "No." }))
+    == (who == "bo")
+  expect not is_allowed(who, db => add_reply(edit db, "mo", 2))
+  expect is_allowed(who, db => db.replies.remove((1, 2))) == (who != "ann")
+}
+
+test "each new reply has a higher number than any before it" {
+  expect not is_allowed("bo", db => add_reply(edit db, "bo", 1))
+  expect not is_allowed("ann", db => _ = db.threads.update(1, it => { it.last_reply = 1 }))
 }

@@ -5,7 +5,7 @@ import server/private_rows { Private }
 import server/saved_state
 import server/store
 import ../share/line { Line }
-import ../share/post { Question }
+import ../share/post { Body, Question }
 import ./roles { Role }
 import ./rules
 
@@ -19,7 +19,15 @@ pub const max_lines = 200
 // One entry on a research list.
 pub data Interest { line: Line }
 
-pub data Thread { asker_id: Text, question: Question, asked_at: Moment }
+pub data Thread {
+  asker_id: Text,
+  question: Question,
+  asked_at: Moment,
+  active_at: Moment,    // when its latest reply was sent, or else when it was asked
+  last_reply: Int = 0,  // A reply's number is never used again, even if it's removed.
+}
+
+pub data Reply { author_id: Text, body: Body, sent_at: Moment, is_edited: Bool = false }
 
 pub type State {
   // By member id. Show these to others, and not email addresses.
@@ -31,9 +39,14 @@ pub type State {
 
   pub threads: store.Table<Int, Thread> = store.Table(),  // by number
   pub last_thread: Int = 0,  // A number is never used again, even if its thread is removed.
+  pub replies: store.Table<(Int, Int), Reply> = store.Table(),  // by thread and number
 }
 
 pub State is store.Tables
+
+pub fn State.latest_reply(self, thread: Int) -> Reply? {
+  @replies.all().under(thread).reversed().limit(1).values().first()
+}
 
 pub const database = saved_state.Database<State>.new()
 
@@ -57,7 +70,7 @@ pub State is saved_state.Stored {
   // nothing is saved. rules.stet spells each one out.
   fn rules(before: State, after: State, edit tx: saved_state.Tx) {
     // A new table won't compile until it's listed here, which is a reminder to give it a rule.
-    State { names: _, lines: _, threads: _, last_thread: _ } = after
+    State { names: _, lines: _, threads: _, last_thread: _, replies: _ } = after
     actor = rules.Actor { id: tx.user_id, is_moderator: tx.role >= Role.moderator.rank() }
 
     tx.guard_rule(
@@ -72,6 +85,14 @@ pub State is saved_state.Stored {
     tx.guard_rule(
       "only its asker writes or edits a query",
       rules.asks_as_self(before, after, actor),
+    )
+    tx.guard_rule(
+      "only its author writes or edits a reply, and only they or a moderator remove it",
+      rules.replies_as_self(before, after, actor),
+    )
+    tx.guard_rule(
+      "each new reply has a higher number than any before it",
+      rules.reply_numbers_rise(before, after),
     )
   }
 }

@@ -19,7 +19,8 @@ export query one(user: User, db: State, number: Int) -> ThreadPage {
 
 // Returns the new thread's number.
 export mutation ask(user: User, edit db: State, edit tx: Tx, question: Question) -> Int {
+  thread = Thread { asker_id: user.id, question, asked_at: tx.now, active_at: tx.now }
   db.last_thread += 1
-  db.threads.insert(db.last_thread, Thread { asker_id: user.id, question, asked_at: tx.now })
+  db.threads.insert(db.last_thread, thread)
   db.last_thread
 }

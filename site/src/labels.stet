@@ -15,10 +15,12 @@ pub view LineLabel(line: Line) {
   </p>
 }
 
-pub view Byline(name: Str, at: Moment) {
+pub view Byline(name: Str, at: Moment, is_edited: Bool = false) {
   <p class="byline">
     <Avatar name={name}/>
     <strong>{name}</strong>
-    <span class="muted">{locale.moment_date(at, :long)}</span>
+    <span class="muted">
+      {locale.moment_date(at, :long)} if is_edited { ", edited" }
+    </span>
   </p>
 }

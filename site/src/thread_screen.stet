@@ -1,15 +1,19 @@
 // One thread: its query, and the replies.
+import ../../src/replies
 import ../../src/threads { ThreadPage }
 import ./labels { Byline, LineLabel }
+import ./reply_views { Replies }
 import ./shell { Shell }
 
 view ThreadScreen(number: Int) at "/queries/{number}" in Shell {
   live thread = await Server.threads.one(number)
+  live shown_replies = await Server.replies.list(number)
 
   <title>{@thread.question.title}</title>
   <div class="with-aside">
     <div class="stack thread">
       <QueryPost thread={@thread}/>
+      <Replies thread={number} shown={@shown_replies}/>
     </div>
   </div>
 }

@@ -1,0 +1,71 @@
+// Replying to a query.
+import calls { Edit, Seen }
+import server/backend { Tx, User }
+import ../share/post { Body }
+import ./access
+import ./account
+import ./state { Reply, State }
+
+// A reply as someone saw it when they chose to remove it.
+pub data SeenReply { thread: Int, number: Int, body: Body }
+
+pub data ShownReply {
+  key number: Int,
+  body: Body,
+  author: Text,
+  is_by_asker: Bool,
+  sent_at: Moment,
+  is_edited: Bool,
+  may_edit: Bool,
+  may_remove: Bool,
+}
+
+// A thread's replies, oldest first.
+export query list(user: User, db: State, thread: Int) -> List<ShownReply> {
+  asker_id = access.thread(db, user, thread, :read).asker_id
+  db.replies.all().under(thread).to_list().map(((key, reply)) => ShownReply {
+    number: key.1,
+    body: reply.body,
+    author: account.name_of(db, reply.author_id),
+    is_by_asker: reply.author_id == asker_id,
+    sent_at: reply.sent_at,
+    is_edited: reply.is_edited,
+    may_edit: access.reply_refusal(user, reply, :change) is none,
+    may_remove: access.reply_refusal(user, reply, :remove) is none,
+  })
+}
+
+export mutation add(user: User, edit db: State, edit tx: Tx, thread: Int, body: Body) {
+  var saved = access.thread(db, user, thread, :reply)
+  saved.last_reply += 1
+  saved.active_at = tx.now
+  db.replies.insert((thread, saved.last_reply), Reply { author_id: user.id, body, sent_at: tx.now })
+  db.threads.put(thread, saved)
+}
+
+export mutation change(
+  user: User,
+  edit db: State,
+  thread: Int,
+  number: Int,
+  change: Edit<Body>,
+) -> Body {
+  reply = access.reply(db, user, thread, number, :change)
+  body = change.over(reply.body)
+  if body != reply.body {
+    db.replies.put((thread, number), Reply { ..reply, body, is_edited: true })
+  }
+
+  body
+}
+
+export mutation remove(user: User, edit db: State, seen: Seen<SeenReply>) {
+  SeenReply { thread, number, .. } = seen.value
+  reply = access.reply(db, user, thread, number, :remove)
+  seen.check_unchanged(SeenReply { thread, number, body: reply.body })
+  db.replies.remove((thread, number))
+
+  // A reply that has gone shouldn't hold its thread at the top of the lists.
+  latest = db.latest_reply(thread)?.sent_at
+  _ = db.threads.update(thread, saved => { saved.active_at = latest else saved.asked_at })
+}
