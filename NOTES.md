@@ -33,4 +33,6 @@ Posts:
 ## Other rules that a member would notice
 - Years run from 1000 to 2100, and both ends count, so 1800–1850 overlaps 1850–1900.
 - A research list has up to 200 lines, and none of them twice.
+- An asker can mark their query as solved. It goes on matching, since a cousin would still want to read it.
+- A query or a reply that has been edited says so. One that's removed is gone for good.
 - Soundex is the American census kind. Case, accents, spaces, hyphens and apostrophes make no difference, and a surname has to be written in Latin letters.

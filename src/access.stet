@@ -44,24 +44,60 @@ pub fn own_line(db: State, user: User, number: Int) -> Line {
 
 // ## Threads
 
-pub type ThreadAction = read | reply
+pub type ThreadAction = read | reply | change | remove
+
+// Returns why `user` may not do `action` to this thread, or none if they may. Its page asks this
+// too, so it offers only what the server would allow.
+pub fn thread_refusal(
+  db: State,
+  user: User,
+  number: Int,
+  saved: Thread,
+  action: ThreadAction,
+) -> Str? {
+  thread_rules(
+    action,
+    is_asker: saved.asker_id == user.id,
+    moderates: is_moderator(user),
+    has_replies: db.replies.count_under(number) > 0,
+  )
+}
+
+// The first row that matches wins.
+table thread_rules(
+  action: ThreadAction,
+  is_asker: Bool,
+  moderates: Bool,
+  has_replies: Bool,
+) -> Str? {
+  :read or :reply | _    | _    | _     => none
+  :change         | true | _    | _     => none
+  :change         | _    | _    | _     => "Only its asker can change a query."
+  :remove         | _    | true | _     => none
+  :remove         | true | _    | false => none
+  :remove         | true | _    | true  => "This query has replies, so only a moderator can remove it."
+  :remove         | _    | _    | _     => "Only its asker or a moderator can remove a query."
+}
 
 // Returns the thread if `user` may do `action` to it. Otherwise the page shows why they may not.
-pub fn thread(db: State, _user: User, number: Int, _action: ThreadAction) -> Thread {
-  db.threads.get(number) else fail calls.not_found("That query has been removed, or never existed.")
+pub fn thread(db: State, user: User, number: Int, action: ThreadAction) -> Thread {
+  saved = db.threads.get(number)
+    else fail calls.not_found("That query has been removed, or never existed.")
+  if thread_refusal(db, user, number, saved, action) is some(reason) {
+    fail calls.forbidden(reason)
+  }
+
+  saved
 }
 
 // ## Replies
 
 pub type ReplyAction = change | remove
 
-// Returns why `user` may not do `action` to this reply, or none if they may. The thread's page asks
-// this too, so it offers only what the server would allow.
 pub fn reply_refusal(user: User, saved: Reply, action: ReplyAction) -> Str? {
   reply_rules(action, is_author: saved.author_id == user.id, moderates: is_moderator(user))
 }
 
-// The first row that matches wins.
 table reply_rules(action: ReplyAction, is_author: Bool, moderates: Bool) -> Str? {
   _       | true | _    => none
   :change | _    | _    => "Only its author can edit a reply."

@@ -60,7 +60,8 @@ fn take_part(member: TestClient) {
   _ = member.send(Server.research.change(1, Edit.of(kent("Smith"), kent("Smyth"))))
   member.send(Server.research.add(kent("Jones")))
   member.send(Server.research.remove(Seen.of(OwnLine { number: 2, line: kent("Jones") })))
-  _ = member.send(Server.threads.ask(about(kent("Brown"))))
+  number = member.send(Server.threads.ask(about(kent("Brown"))))
+  member.send(Server.threads.remove(threads.as_seen(member, number)))
 }
 
 // List what a lower role may use after `except`, so that a route that's added later is refused too.
@@ -78,9 +79,16 @@ fn set_up_users(name: Str) -> Customer {
     (invited("moderator-{name}", :moderator), invited("left-{name}", :moderator))
   for member in [copy user, copy leaver] { member.send(Server.research.add(kent(name))) }
   _ = user.send(Server.research.change(1, Edit.of(kent(name), kent(name, 1700))))
-  thread = user.send(Server.threads.ask(about(kent("Brown"), "Asked by {name}")))
+  question = about(kent("Brown"), "Asked by {name}")
+  thread = user.send(Server.threads.ask(question))
+  _ = user.send(
+    Server.threads.change(thread, Edit.of(question, about(kent("Browne"), question.title)))
+  )
   user.send(Server.replies.add(thread, "From {name}"))
   _ = user.send(Server.replies.change(thread, 1, Edit.of("From {name}", "Love from {name}")))
+
+  // This has no replies, so it can be removed.
+  _ = threads.as_seen(user, user.send(Server.threads.ask(question)))
   Customer {
     people: [user],
     staff: [copy admin, copy moderator],  // They may see every user's data.

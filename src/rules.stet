@@ -26,9 +26,17 @@ pub fn asks_as_self(before: State, after: State, actor: Actor) -> Bool {
   after.threads.all_changes(before.threads, (_, old_thread, new_thread) => {
     thread = new_thread else return true
     previous = old_thread else return thread.asker_id == actor.id
-    thread.asker_id == previous.asker_id
-      and (thread.asker_id == actor.id or thread.question == previous.question)
+    is_as_it_was = thread.question == previous.question and thread.is_solved == previous.is_solved
+    thread.asker_id == previous.asker_id and (thread.asker_id == actor.id or is_as_it_was)
   })
+}
+
+pub fn removes_own_query(before: State, after: State, actor: Actor) -> Bool {
+  actor.is_moderator
+    or after.threads.all_changes(before.threads, (number, old_thread, new_thread) => {
+      new_thread is not none
+        or (old_thread?.asker_id == actor.id and before.replies.count_under(number) == 0)
+    })
 }
 
 pub fn replies_as_self(before: State, after: State, actor: Actor) -> Bool {
@@ -55,4 +63,15 @@ pub fn reply_numbers_rise(before: State, after: State) -> Bool {
       and after.threads.get(thread) is some(current)
       and previous.last_reply < number <= current.last_reply
   })
+}
+
+// This can be broken either by saving a reply or by removing a thread.
+pub fn replies_have_threads(before: State, after: State) -> Bool {
+  after.replies.all_changes(
+    before.replies,
+    (key, _, reply) => reply is none or after.threads.has(key.0),
+  )
+    and after.threads.all_changes(before.threads, (number, _, thread) => {
+      thread is not none or after.replies.count_under(number) == 0
+    })
 }

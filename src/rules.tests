@@ -20,12 +20,14 @@ fn add_reply(edit db: State, author_id: Str, number: Int) {
   _ = db.threads.update(1, thread => { thread.last_reply = max(thread.last_reply, number) })
 }
 
-// Ann has a line, and has asked query 1. Its first reply has been removed, and its second is Bo's.
+// Ann has a line, and has asked two queries. The first has lost its reply 1, and its reply 2 is
+// Bo's. The second has none.
 fn forum() -> State {
   var db = State {}
   db.lines.insert(("ann", 1), Private("ann", Interest { line: kent("Smith") }))
   db.threads.insert(1, thread_by("ann"))
   add_reply(edit db, "bo", 2)
+  db.threads.insert(2, thread_by("ann"))
   db
 }
 
@@ -69,8 +71,10 @@ test "a research list stays within its limit" {
 
 test "only its asker writes or edits a query" {
   who = each("ann", "bo", "mo")
-  expect is_allowed(who, db => db.threads.put(2, thread_by("ann"))) == (who == "ann")
+  expect is_allowed(who, db => db.threads.put(3, thread_by("ann"))) == (who == "ann")
   expect is_allowed(who, db => _ = db.threads.update(1, it => { it.question.title = "Other" }))
+    == (who == "ann")
+  expect is_allowed(who, db => _ = db.threads.update(1, it => { it.is_solved = true }))
     == (who == "ann")
   expect not is_allowed(who, db => _ = db.threads.update(1, it => { it.asker_id = "bo" }))
 }
@@ -88,3 +92,14 @@ test "each new reply has a higher number than any before it" {
   expect not is_allowed("bo", db => add_reply(edit db, "bo", 1))
   expect not is_allowed("ann", db => _ = db.threads.update(1, it => { it.last_reply = 1 }))
 }
+
+test "only a moderator removes a query that's someone else's, or has replies" {
+  who = each("ann", "bo", "mo")
+  expect is_allowed(who, db => db.threads.remove(2)) == (who != "bo")
+  expect is_allowed(who, db => {
+    db.threads.remove(1)
+    db.replies.remove((1, 2))
+  }) == (who == "mo")
+}
+
+test "every reply's thread exists" { expect not is_allowed("mo", db => db.threads.remove(1)) }

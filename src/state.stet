@@ -25,6 +25,8 @@ pub data Thread {
   asked_at: Moment,
   active_at: Moment,    // when its latest reply was sent, or else when it was asked
   last_reply: Int = 0,  // A reply's number is never used again, even if it's removed.
+  is_edited: Bool = false,
+  is_solved: Bool = false,
 }
 
 pub data Reply { author_id: Text, body: Body, sent_at: Moment, is_edited: Bool = false }
@@ -87,6 +89,10 @@ pub State is saved_state.Stored {
       rules.asks_as_self(before, after, actor),
     )
     tx.guard_rule(
+      "only a moderator removes a query that's someone else's, or has replies",
+      rules.removes_own_query(before, after, actor),
+    )
+    tx.guard_rule(
       "only its author writes or edits a reply, and only they or a moderator remove it",
       rules.replies_as_self(before, after, actor),
     )
@@ -94,5 +100,10 @@ pub State is saved_state.Stored {
       "each new reply has a higher number than any before it",
       rules.reply_numbers_rise(before, after),
     )
+  }
+
+  // These are also tested on the rows that a new release starts with.
+  fn invariants(before: State, after: State, edit checks: saved_state.Checks) {
+    checks.guard_rule("every reply's thread exists", rules.replies_have_threads(before, after))
   }
 }

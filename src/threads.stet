@@ -1,20 +1,44 @@
-// Asking a query, and reading its thread.
+// Asking a query, reading it, and changing it afterward.
+import calls { Edit, Seen }
 import server/backend { Tx, User }
 import ../share/post { Question }
 import ./access
 import ./account
 import ./state { State, Thread }
 
-pub data ThreadPage { number: Int, question: Question, asker: Text, asked_at: Moment }
+// A thread as someone saw it when they chose to remove it.
+pub data SeenThread { number: Int, question: Question, last_reply: Int }
+
+fn SeenThread.new(number: Int, thread: Thread) -> SeenThread {
+  SeenThread { number, question: thread.question, last_reply: thread.last_reply }
+}
+
+pub data ThreadPage {
+  thread: SeenThread,
+  asker: Text,
+  asked_at: Moment,
+  is_edited: Bool,
+  is_solved: Bool,
+  may_change: Bool,
+  may_remove: Bool,
+}
 
 export query one(user: User, db: State, number: Int) -> ThreadPage {
   thread = access.thread(db, user, number, :read)
   ThreadPage {
-    number,
-    question: thread.question,
+    thread: SeenThread(number, thread),
     asker: account.name_of(db, thread.asker_id),
     asked_at: thread.asked_at,
+    is_edited: thread.is_edited,
+    is_solved: thread.is_solved,
+    may_change: access.thread_refusal(db, user, number, thread, :change) is none,
+    may_remove: access.thread_refusal(db, user, number, thread, :remove) is none,
   }
+}
+
+// Gives the query to its asker to edit, and refuses anyone else before they start typing.
+export query to_change(user: User, db: State, number: Int) -> Question {
+  access.thread(db, user, number, :change).question
 }
 
 // Returns the new thread's number.
@@ -23,4 +47,32 @@ export mutation ask(user: User, edit db: State, edit tx: Tx, question: Question)
   db.last_thread += 1
   db.threads.insert(db.last_thread, thread)
   db.last_thread
+}
+
+export mutation change(
+  user: User,
+  edit db: State,
+  number: Int,
+  change: Edit<Question>,
+) -> Question {
+  thread = access.thread(db, user, number, :change)
+  question = change.over(thread.question)
+  if question != thread.question {
+    db.threads.put(number, Thread { ..thread, question, is_edited: true })
+  }
+
+  question
+}
+
+export mutation set_solved(user: User, edit db: State, number: Int, is_solved: Bool) {
+  thread = access.thread(db, user, number, :change)
+  db.threads.put(number, Thread { ..thread, is_solved })
+}
+
+export mutation remove(user: User, edit db: State, seen: Seen<SeenThread>) {
+  number = seen.value.number
+  thread = access.thread(db, user, number, :remove)
+  seen.check_unchanged(SeenThread(number, thread))
+  _ = db.replies.remove_range(:under(number))
+  db.threads.remove(number)
 }

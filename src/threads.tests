@@ -1,7 +1,9 @@
 import test_tabs { css }
-import server/scenarios { anonymous, wait }
+import server/scenarios { TestClient, anonymous, wait }
 import ./account { joined }
 import ./main { play }
+import ./people { invited }
+import ./replies
 import ./research { fill_line }
 import ./samples { about, kent }
 
@@ -33,5 +35,63 @@ test "every member can read a thread, and no visitor can" with test_tabs {
 
     tab.visit("/queries/99")
     expect tab.is_visible("That query has been removed, or never existed.")
+  })
+}
+
+pub fn as_seen(member: TestClient, number: Int) -> Seen<SeenThread> {
+  Seen.of(member.send(Server.threads.one(number)).thread)
+}
+
+test "an asker edits their query, marks it as solved, and removes it" with test_tabs {
+  play(() => {
+    ann = joined("ann")
+    _ = ann.send(Server.threads.ask(about(kent("Smith"))))
+    tab = ann.open_tab("/queries/1")
+    tab.click("Edit query")
+    tab.type("Title", "Who was Hannah?")
+    tab.click("Save")
+    expect tab.texts(css("h1")) == ["Who was Hannah?"] and tab.has_text(css(".byline"), "edited")
+
+    tab.click("Mark as solved")
+    expect tab.is_visible("Solved")
+    tab.click("Remove query")
+    tab.click("Remove")
+    expect tab.address() == "/" and tab.is_visible("The query has been removed.")
+    expect ann.send(Server.threads.ask(about(kent("Jones")))) == 2
+  })
+}
+
+test "nobody else changes a query, not even a moderator" with test_tabs {
+  play(() => {
+    question = about(kent("Smith"))
+    _ = joined("ann").send(Server.threads.ask(question))
+    (other, _) = invited("bo", each(:member, :moderator))
+    changing = Server.threads.change(1, Edit.of(question, about(kent("Jones"))))
+    expect other.send(changing) fails e and e.kind is :forbidden
+    expect other.send(Server.threads.set_solved(1, true)) fails e and e.kind is :forbidden
+
+    tab = other.open_tab("/queries/1")
+    expect not tab.is_visible("Edit query") and not tab.is_visible("Mark as solved")
+    tab.visit("/queries/1/edit")
+    expect tab.is_visible("Only its asker can change a query.")
+  })
+}
+
+test "once a query has a reply, only a moderator can remove it" {
+  play(() => {
+    (ann, bo, (mo, _)) = (joined("ann"), joined("bo"), invited("mo", :moderator))
+    _ = ann.send(Server.threads.ask(about(kent("Smith"))))
+    before_reply = as_seen(ann, 1)
+    expect bo.send(Server.threads.remove(before_reply)) fails e and e.kind is :forbidden
+
+    bo.send(Server.replies.add(1, "Try Wye."))
+    expect not ann.send(Server.threads.one(1)).may_remove
+    expect ann.send(Server.threads.remove(before_reply)) fails e
+      and e.message == "This query has replies, so only a moderator can remove it."
+    expect mo.send(Server.threads.remove(before_reply)) fails e and e.code == "changed_elsewhere"
+
+    mo.send(Server.threads.remove(as_seen(mo, 1)))
+    expect bo.send(Server.replies.add(1, "Or Chilham.")) fails e
+      and e.message == "That query has been removed, or never existed."
   })
 }

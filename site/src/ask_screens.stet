@@ -1,4 +1,4 @@
-// Writing a query.
+// Writing a query, and editing it.
 import drafts
 import editing { Draft }
 import router
@@ -33,6 +33,29 @@ view AskScreen() at "/ask" in Shell {
     <QuestionFields question={edit @draft}/>
     <drafts.Autosave name="query"/>
     <footer><button class="primary">"Post query"</button></footer>
+  </form>
+}
+
+view EditScreen(number: Int) at "/queries/{number}/edit" in Shell {
+  live question = await Server.threads.to_change(number)
+  var draft = Draft.of(@question)
+
+  <title>"Edit your query"</title>
+  <h1>"Edit your query"</h1>
+  <form
+    class="card"
+    edits={edit @draft}
+    key={number}
+    on.submit={
+      await Server.threads.change(number, form)
+      router.push("/queries/{number}")
+    }
+  >
+    <QuestionFields question={edit @draft}/>
+    <footer>
+      <button class="primary">"Save"</button>
+      <button type="button" on.click={router.push("/queries/{number}")}>"Cancel"</button>
+    </footer>
   </form>
 }
 

@@ -1,30 +1,76 @@
 // One thread: its query, and the replies.
+import calls
+import router
+import widgets/dialog
+import widgets/toasts
 import ../../src/replies
-import ../../src/threads { ThreadPage }
+import ../../src/threads { SeenThread, ThreadPage }
 import ./labels { Byline, LineLabel }
 import ./reply_views { Replies }
 import ./shell { Shell }
 
 view ThreadScreen(number: Int) at "/queries/{number}" in Shell {
-  live thread = await Server.threads.one(number)
+  live page = await Server.threads.one(number)
   live shown_replies = await Server.replies.list(number)
 
-  <title>{@thread.question.title}</title>
+  <title>{@page.thread.question.title}</title>
   <div class="with-aside">
-    <div class="stack thread">
-      <QueryPost thread={@thread}/>
+    <div class="stack">
+      <QueryPost page={@page}/>
       <Replies thread={number} shown={@shown_replies}/>
     </div>
   </div>
 }
 
-view QueryPost(thread: ThreadPage) {
+view QueryPost(page: ThreadPage) {
+  live question = page.thread.question
+
   <article class="card stack query">
-    <h1>{thread.question.title}</h1>
-    <LineLabel line={thread.question.line}/>
-    <p class="prose">{thread.question.body}</p>
+    <p class="row muted">
+      "Query no. {page.thread.number}"
+      if page.is_solved { <span class="badge success">"Solved"</span> }
+    </p>
+    <h1>{@question.title}</h1>
+    <LineLabel line={@question.line}/>
+    <p class="prose">{@question.body}</p>
     <footer class="row">
-      <Byline name={thread.asker} at={thread.asked_at}/>
+      <Byline name={page.asker} at={page.asked_at} is_edited={page.is_edited}/>
+      <div class="row end">
+        if page.may_change {
+          <AskerButtons number={page.thread.number} is_solved={page.is_solved}/>
+        }
+        if page.may_remove { <RemoveButton thread={page.thread}/> }
+      </div>
     </footer>
   </article>
+}
+
+view AskerButtons(number: Int, is_solved: Bool) {
+  <button class="ghost small" on.click={await Server.threads.set_solved(number, not is_solved)}>
+    if is_solved { "Mark as unsolved" } else { "Mark as solved" }
+  </button>
+  <a class="button ghost small" href="/queries/{number}/edit" aria-label="Edit query">"Edit"</a>
+}
+
+view RemoveButton(thread: SeenThread) {
+  live decision = calls.deciding_on(thread)
+
+  <button
+    class="ghost small"
+    aria-label="Remove query"
+    on.click={
+      if await dialog.confirm(
+        "Remove this query?",
+        detail: "Any replies go with it, and it can't be brought back.",
+        accept: "Remove",
+        is_destructive: true,
+      ) {
+        await Server.threads.remove(@decision.seen)
+        toasts.show("The query has been removed.")
+        router.push("/")
+      }
+    }
+  >
+    "Remove"
+  </button>
 }
