@@ -35,4 +35,5 @@ Posts:
 - A research list has up to 200 lines, and none of them twice.
 - An asker can mark their query as solved. It goes on matching, since a cousin would still want to read it.
 - A query or a reply that has been edited says so. One that's removed is gone for good.
+- Two spellings that share a code can't be linked, since they match already.
 - Soundex is the American census kind. Case, accents, spaces, hyphens and apostrophes make no difference, and a surname has to be written in Latin letters.

@@ -20,6 +20,9 @@ textarea.long { min-height: 12rem }
 
 .with-aside { display: grid; grid-template-columns: minmax(0, 1fr) 19rem; gap: 2rem; align-items: start }
 
+.aside { --gap: 0.6rem; font-size: 0.94rem }
+.aside h2 { font-size: 1.1rem }
+
 @media (width < 60rem) {
   .with-aside { grid-template-columns: minmax(0, 1fr) }
 }

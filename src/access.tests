@@ -20,6 +20,7 @@ test "each route keeps users apart" with scenarios {
     :shared("/_calls/threads/one"),
     :shared("/_calls/replies/list"),
     :shared("/_calls/replies/add"),
+    :shared("/_calls/spellings/links"),
   ])
 }
 
@@ -92,7 +93,7 @@ fn set_up_users(name: Str) -> Customer {
   Customer {
     people: [user],
     staff: [copy admin, copy moderator],  // They may see every user's data.
-    staff_only: ["/_calls/people/*"],
+    staff_only: ["/_calls/people/*", "/_calls/spellings/link", "/_calls/spellings/unlink"],
     refused: [(signed_out, "/_calls/account/me"), (moderator, only_for_admins)],
     leavers: [(leaver, admin.new_call(Server.people.set_disabled(leaver_id, true)))],
   }

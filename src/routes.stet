@@ -7,6 +7,7 @@ import ./people
 import ./replies
 import ./research
 import ./reset
+import ./spellings
 import ./state { database }
 import ./threads
 
@@ -24,6 +25,7 @@ pub fn add(edit router: backend.Router) {
   replies.add_routes(edit router)
   research.add_routes(edit router)
   reset.add_routes(edit router)
+  spellings.add_routes(edit router)
   threads.add_routes(edit router)
   backend.add_sign_out(edit router, database)
   router.background(() => account_mail.send_codes(database))

@@ -65,6 +65,10 @@ pub fn reply_numbers_rise(before: State, after: State) -> Bool {
   })
 }
 
+pub fn links_as_moderator(before: State, after: State, actor: Actor) -> Bool {
+  actor.is_moderator or after.links.all_changes(before.links, (_, _, _) => false)
+}
+
 // This can be broken either by saving a reply or by removing a thread.
 pub fn replies_have_threads(before: State, after: State) -> Bool {
   after.replies.all_changes(

@@ -2,9 +2,10 @@
 // a rule were weakened or left out of `State.rules`.
 import server/private_rows { Private }
 import server/saved_state
+import ../share/pair { Pair }
 import ./roles { Role }
-import ./samples { about, kent }
-import ./state { Interest, Reply, Thread }
+import ./samples { about, kent, knowles }
+import ./state { Interest, Link, Reply, Thread }
 
 fn thread_by(asker_id: Str) -> Thread {
   Thread {
@@ -20,6 +21,10 @@ fn add_reply(edit db: State, author_id: Str, number: Int) {
   _ = db.threads.update(1, thread => { thread.last_reply = max(thread.last_reply, number) })
 }
 
+pub fn add_link(edit db: State, pair: Pair) {
+  db.links.put(pair.key(), Link { pair, moderator_id: "mo", linked_at: Moment.epoch() })
+}
+
 // Ann has a line, and has asked two queries. The first has lost its reply 1, and its reply 2 is
 // Bo's. The second has none.
 fn forum() -> State {
@@ -28,6 +33,7 @@ fn forum() -> State {
   db.threads.insert(1, thread_by("ann"))
   add_reply(edit db, "bo", 2)
   db.threads.insert(2, thread_by("ann"))
+  add_link(edit db, knowles())
   db
 }
 
@@ -103,3 +109,10 @@ test "only a moderator removes a query that's someone else's, or has replies" {
 }
 
 test "every reply's thread exists" { expect not is_allowed("mo", db => db.threads.remove(1)) }
+
+test "only a moderator links or unlinks spellings" {
+  who = each("ann", "mo")
+  expect is_allowed(who, db => add_link(edit db, Pair { first: "Rice", second: "Price" }))
+    == (who == "mo")
+  expect is_allowed(who, db => db.links.remove(knowles().key())) == (who == "mo")
+}

@@ -1,5 +1,6 @@
 // Values that many tests start from.
 import ../share/line { County, Line, Surname, Year }
+import ../share/pair { Pair }
 import ../share/post { Question, Title }
 
 pub fn line_in(county: County, surname: Surname, first_year: Year, last_year: Year) -> Line {
@@ -13,3 +14,6 @@ pub fn kent(surname: Surname, first_year: Year = 1800, last_year: Year = 1850) -
 pub fn about(line: Line, title: Title = "Who were they?") -> Question {
   Question { line, title, body: "I've tried the parish registers." }
 }
+
+// These are K542 and N420.
+pub fn knowles() -> Pair { Pair { first: "Knowles", second: "Noles" } }

@@ -5,6 +5,7 @@ import server/private_rows { Private }
 import server/saved_state
 import server/store
 import ../share/line { Line }
+import ../share/pair { Pair, PairKey }
 import ../share/post { Body, Question }
 import ./roles { Role }
 import ./rules
@@ -31,6 +32,8 @@ pub data Thread {
 
 pub data Reply { author_id: Text, body: Body, sent_at: Moment, is_edited: Bool = false }
 
+pub data Link { pair: Pair, moderator_id: Text, linked_at: Moment }
+
 pub type State {
   // By member id. Show these to others, and not email addresses.
   pub names: store.Table<Text, UserName> = store.Table(),
@@ -42,6 +45,8 @@ pub type State {
   pub threads: store.Table<Int, Thread> = store.Table(),  // by number
   pub last_thread: Int = 0,  // A number is never used again, even if its thread is removed.
   pub replies: store.Table<(Int, Int), Reply> = store.Table(),  // by thread and number
+
+  pub links: store.Table<PairKey, Link> = store.Table(),
 }
 
 pub State is store.Tables
@@ -72,7 +77,7 @@ pub State is saved_state.Stored {
   // nothing is saved. rules.stet spells each one out.
   fn rules(before: State, after: State, edit tx: saved_state.Tx) {
     // A new table won't compile until it's listed here, which is a reminder to give it a rule.
-    State { names: _, lines: _, threads: _, last_thread: _, replies: _ } = after
+    State { names: _, lines: _, threads: _, last_thread: _, replies: _, links: _ } = after
     actor = rules.Actor { id: tx.user_id, is_moderator: tx.role >= Role.moderator.rank() }
 
     tx.guard_rule(
@@ -99,6 +104,10 @@ pub State is saved_state.Stored {
     tx.guard_rule(
       "each new reply has a higher number than any before it",
       rules.reply_numbers_rise(before, after),
+    )
+    tx.guard_rule(
+      "only a moderator links or unlinks spellings",
+      rules.links_as_moderator(before, after, actor),
     )
   }
 

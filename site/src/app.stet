@@ -8,6 +8,7 @@ import ./ask_screens
 import ./people_screen
 import ./research_screen
 import ./reset_screens
+import ./spellings_screen
 import ./thread_screen
 import ./welcome { Welcome }
 

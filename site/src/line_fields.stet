@@ -2,21 +2,25 @@
 import editing { Draft }
 import widgets/combobox
 import ../../share/counties
-import ../../share/line { County, Line }
+import ../../share/line { County, Line, Surname }
 import ./labels { SoundCode }
 import ./layout { Field }
 
 pub view LineFields(edit line: Draft<Line>) {
   <div class="line-fields">
-    <div>
-      <Field label="Surname" value={edit @line.surname} required autocomplete="off"/>
-      if @line.surname.value() is some(surname) {
-        <small class="muted">"Soundex " <SoundCode surname={surname}/></small>
-      }
-    </div>
+    <SurnameField label="Surname" surname={edit @line.surname}/>
     <CountyField county={edit @line.county}/>
     <Field label="From year" value={edit @line.first_year} inputmode="numeric" required/>
     <Field label="To year" value={edit @line.last_year} inputmode="numeric" required/>
+  </div>
+}
+
+pub view SurnameField(label: Str, edit surname: Draft<Surname>) {
+  <div>
+    <Field label={label} value={edit @surname} required autocomplete="off"/>
+    if @surname.value() is some(surname) {
+      <small class="muted">"Soundex " <SoundCode surname={surname}/></small>
+    }
   </div>
 }
 

@@ -17,6 +17,9 @@ pub view Shell(children: view()) in Layout {
       <nav>
         <NavLink href="/" section=""><Icon name={icons.notebook_pen}/>"My research"</NavLink>
         <NavLink href="/ask" section="ask"><Icon name={icons.feather}/>"Ask"</NavLink>
+        <NavLink href="/spellings" section="spellings">
+          <Icon name={icons.link}/>"Spellings"
+        </NavLink>
         if @me.is_moderator {
           <NavLink href="/people" section="people"><Icon name={icons.users}/>"People"</NavLink>
         }

@@ -1,0 +1,68 @@
+// The table of linked spellings.
+import fields
+import locale
+import extra/data_table { DataTable }
+import widgets/dialog
+import ../../share/pair { Pair }
+import ../../src/spellings { ShownLink }
+import ./labels { SoundCode }
+
+data Row { first: Text, second: Text, note: Text, moderator: Text, linked_at: Moment }
+Row is fields.Fields
+
+fn Row.new(link: ShownLink) -> Row {
+  Pair { first, second, note } = link.pair
+  Row { first, second, note, moderator: link.moderator, linked_at: link.linked_at }
+}
+
+pub view LinkTable(links: List<ShownLink>, is_moderator: Bool) {
+  live columns = [
+    data_table.column("first", "Spelling"),
+    data_table.column("second", "Linked with"),
+    data_table.column("note", "Why", sortable: false, cell_class: "wrap"),
+    data_table.column("moderator", "Linked by"),
+    data_table.column("linked_at", "On"),
+    data_table.actions_column("Actions", width: 100),
+  ].filter(column => is_moderator or not column.is_actions)
+
+  live rows = links.map(link => Row(link))
+  live table =
+    data_table.table(@rows, row => "{row.first}/{row.second}", @columns, default_sort: "first")
+
+  <DataTable table={@table} label="Linked spellings" empty="No spellings have been linked yet.">
+    view cell(row, field) {
+      link = links.first_where(it => it.pair.first == row.first and it.pair.second == row.second)
+        else return
+      match field {
+        "first" => <Spelling surname={row.first}/>
+        "second" => <Spelling surname={row.second}/>
+        "linked_at" => "{locale.moment_date(row.linked_at)}"
+        "actions" => <UnlinkButton pair={link.pair}/>
+        else => "{@table.cell_text(row, field)}"
+      }
+    }
+  </DataTable>
+}
+
+view Spelling(surname: Str) {
+  <span><strong>{surname}</strong> " " <SoundCode surname={surname}/></span>
+}
+
+view UnlinkButton(pair: Pair) {
+  <button
+    class="ghost small"
+    aria-label="Unlink {pair.names()}"
+    on.click={
+      if await dialog.confirm(
+        "Unlink {pair.names()}?",
+        detail: "They'll stop matching, on every front page.",
+        accept: "Unlink",
+        is_destructive: true,
+      ) {
+        await Server.spellings.unlink(pair)
+      }
+    }
+  >
+    "Unlink"
+  </button>
+}

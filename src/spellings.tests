@@ -1,0 +1,60 @@
+import test_tabs { BrowserTab, css }
+import server/scenarios
+import ./account { joined }
+import ./main { play }
+import ./people { invited }
+import ./samples { knowles }
+
+with scenarios
+
+pub fn compare(tab: BrowserTab, one: Str, other: Str) {
+  tab.type("One spelling", one)
+  tab.type("Another spelling", other)
+}
+
+test "a moderator links two spellings that the code misses, and unlinks them" with test_tabs {
+  play(() => {
+    tab = invited("mo", :moderator).0.open_tab("/spellings")
+    compare(tab, "Smith", "Smyth")
+    expect tab.is_visible("These match, since both are S530.") and not tab.is_visible("Link them")
+
+    compare(tab, "Knowles", "Noles")
+    expect tab.is_visible("These have different codes, so they don't match.")
+    tab.type("Why they're one name (optional)", "A silent K")
+    tab.click("Link them")
+    expect tab.texts(css("tbody td"))
+      == ["Knowles K542", "Noles N420", "A silent K", "mo", "Mar 1, 2027", "Unlink"]
+
+    compare(tab, "noles", "KNOWLES")
+    expect tab.is_visible("These match, since a moderator has linked them.")
+    tab.click("Unlink Knowles and Noles")
+    tab.click("Unlink")
+    expect tab.is_visible("These have different codes, so they don't match.")
+  })
+}
+
+test "a member reads the links, but can't make or remove one" with test_tabs {
+  play(() => {
+    (ann, (mo, _)) = (joined("ann"), invited("mo", :moderator))
+    expect ann.send(Server.spellings.link(knowles())) fails e and e.kind is :forbidden
+    mo.send(Server.spellings.link(knowles()))
+    expect ann.send(Server.spellings.unlink(knowles())) fails e and e.kind is :forbidden
+
+    tab = ann.open_tab("/spellings")
+    compare(tab, "Thompson", "Thomson")
+    expect tab.is_visible("Knowles")
+      and not tab.is_visible("Unlink")
+      and not tab.is_visible("Link them")
+  })
+}
+
+test "a link that would add nothing is refused" {
+  play(() => {
+    (mo, _) = invited("mo", :moderator)
+    mo.send(Server.spellings.link(knowles()))
+    expect mo.send(Server.spellings.link(Pair { first: "noles", second: "Knowles" })) fails e
+      and e.message == "noles and Knowles are already linked."
+    expect mo.send(Server.spellings.link(Pair { first: "Smith", second: "Smyth" })) fails e
+      and e.message == "Smith and Smyth already match, since both are S530."
+  })
+}
