@@ -4,15 +4,22 @@ import server/members
 import server/private_rows { Private }
 import server/saved_state
 import server/store
+import ../share/counties
 import ../share/line { Line }
 import ../share/pair { Pair, PairKey }
 import ../share/post { Body, Question }
+import ../share/soundex
 import ./roles { Role }
 import ./rules
 
 // A form shows the message that follows each `where`.
 pub type UserName = Text
   where not it.is_blank() and it.char_count() <= 100, "Enter a name of up to 100 characters."
+
+// Lines are filed by their county and their Soundex code.
+pub type Bucket = (Text, Text)
+
+pub fn bucket_of(line: Line) -> Bucket { (counties.key(line.county), soundex.code(line.surname)) }
 
 // A front page is worked out from every line on the list, so this keeps it quick.
 pub const max_lines = 200
@@ -30,9 +37,26 @@ pub data Thread {
   is_solved: Bool = false,
 }
 
+pub data ThreadIndexes { bucket: store.Index<Bucket> }
+
+pub ThreadIndexes is store.Indexes<Int, Thread> {
+  fn add_keys(edit self, _number: Int, thread: Thread) {
+    @bucket.add(bucket_of(thread.question.line))
+  }
+}
+
 pub data Reply { author_id: Text, body: Body, sent_at: Moment, is_edited: Bool = false }
 
 pub data Link { pair: Pair, moderator_id: Text, linked_at: Moment }
+
+pub data LinkIndexes { spelling: store.Index<Text> }
+
+pub LinkIndexes is store.Indexes<PairKey, Link> {
+  fn add_keys(edit self, key: PairKey, _link: Link) {
+    @spelling.add(key.0)
+    @spelling.add(key.1)
+  }
+}
 
 pub type State {
   // By member id. Show these to others, and not email addresses.
@@ -42,11 +66,11 @@ pub type State {
   // that a gap can't tell anyone about another list.
   pub lines: store.Table<(Text, Int), Private<Interest>> = store.Table(),
 
-  pub threads: store.Table<Int, Thread> = store.Table(),  // by number
+  pub threads: store.Table<Int, Thread, store.InMemory, ThreadIndexes> = store.Table(),  // by number
   pub last_thread: Int = 0,  // A number is never used again, even if its thread is removed.
   pub replies: store.Table<(Int, Int), Reply> = store.Table(),  // by thread and number
 
-  pub links: store.Table<PairKey, Link> = store.Table(),
+  pub links: store.Table<PairKey, Link, store.InMemory, LinkIndexes> = store.Table(),
 }
 
 pub State is store.Tables

@@ -1,0 +1,104 @@
+import ../share/line { County, Surname }
+import ../share/pair { Pair }
+import ./rules { add_link }
+import ./samples { about, kent, knowles, line_in }
+import ./state { Thread }
+
+fn with_link() -> State {
+  var db = State {}
+  add_link(edit db, knowles())
+  db
+}
+
+fn likeness(line: Line, label: Line) -> Likeness? {
+  found = compare(with_link(), line, label)
+  expect compare(with_link(), label, line) == found
+  found
+}
+
+test "surnames match by their spelling, their code or a link" {
+  expect likeness(kent("O'Brien"), kent("obrien")) == :same_spelling
+  expect likeness(kent("Smith"), kent("Smyth")) == :same_code
+  expect likeness(kent("Knowles"), kent("NOLES")) == :linked
+  expect likeness(kent("Smith"), kent("Jones")) is none
+}
+
+test "a link joins only the two spellings that it names" {
+  expect likeness(kent("Knowles"), kent("Nolles")) is none
+
+  var db = with_link()
+  add_link(edit db, Pair { first: "Noles", second: "Oles" })
+  expect compare(db, kent("Knowles"), kent("Oles")) is none
+}
+
+test "one shared year is enough, and none isn't" {
+  surname = each("Knowles", "Noles")
+  expect likeness(kent("Knowles", 1800, 1850), kent(surname, 1850, 1900)) is not none
+  expect likeness(kent("Knowles", 1000, 2100), kent(surname, 1825, 1825)) is not none
+  expect likeness(kent("Knowles", 1800, 1850), kent(surname, 1851, 1900)) is none
+}
+
+test "nothing matches in another county" {
+  county: County = each("Sussex, England", "Kent, Michigan")
+  expect likeness(kent("Knowles"), line_in(county, each("Knowles", "Noles"), 1800, 1850)) is none
+}
+
+// ## A slow model
+// It has its own answers for a few surnames and counties, and shares no code with the forum.
+
+table Name | surname: Str | code: Str {
+  knowles  | "Knowles"    | "K542"
+  knolls   | "Knolls"     | "K542"
+  noles    | "Noles"      | "N420"
+  nolles   | "Nolles"     | "N420"
+  oles     | "Oles"       | "O420"
+}
+
+table Place   | county: Str         | id: Int {
+  ross        | "Ross, Ohio"        | 1
+  ross_county | "Ross County, Ohio" | 1
+  kent        | "Kent, England"     | 2
+}
+
+type Few = Int where 0 <= it <= 3
+
+pub data Sketch { name: Name, place: Place, start: Few, length: Few }
+
+pub fn Sketch.line(self) -> Line {
+  line_in(County(@place.county), Surname(@name.surname), 1800 + @start, 1800 + @start + @length)
+}
+
+pub data Joined { one: Name, other: Name }
+
+pub fn Joined.pair(self) -> Pair {
+  Pair { first: Surname(@one.surname), second: Surname(@other.surname) }
+}
+
+pub fn model_matches(a: Sketch, b: Sketch, links: [Joined]) -> Bool {
+  share_year = any year in a.start..=a.start + a.length { b.start <= year <= b.start + b.length }
+  is_linked = links.has(Joined { one: a.name, other: b.name })
+    or links.has(Joined { one: b.name, other: a.name })
+  a.place.id == b.place.id and share_year and (a.name.code == b.name.code or is_linked)
+}
+
+test "the search finds just what the model does, each once" (
+  line: Sketch,
+  labels: List<Sketch>,
+  links: List<Joined>,
+) {
+  var db = State {}, expected = List<Int>()
+  for link in links { add_link(edit db, link.pair()) }
+  for number, label in labels {
+    at = Moment.epoch()
+    db.threads.put(number, Thread {
+      asker_id: "ann",
+      question: about(label.line()),
+      asked_at: at,
+      active_at: at,
+    })
+
+    if model_matches(line, label, links) { expected.push(number) }
+  }
+
+  expect threads_for(db, line.line()).sorted() == expected
+}
