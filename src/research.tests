@@ -18,7 +18,7 @@ fn column(tab: BrowserTab, number: Int) -> List<Text> {
 test "a member's lines are listed for them alone, and outlast a restart" with scenarios, test_tabs {
   play(() => {
     ann = joined("ann")
-    tab = ann.open_tab("/")
+    tab = ann.open_tab("/research")
     fill_line(tab, "Smith", "Kent, England", 1800, 1850)
     expect tab.is_visible("Soundex S530")
     tab.click("Add line")
@@ -36,7 +36,7 @@ test "a member's lines are listed for them alone, and outlast a restart" with sc
 
 test "years that are backward or out of range are explained" with scenarios, test_tabs {
   play(() => {
-    tab = joined("ann").open_tab("/")
+    tab = joined("ann").open_tab("/research")
     fill_line(tab, "Smith", "Kent, England", 1850, 1800)
     tab.click("Add line")
     expect tab.is_visible("The first year can't be after the last.")
@@ -50,7 +50,7 @@ test "years that are backward or out of range are explained" with scenarios, tes
 test "a county is completed as it's typed, and an unknown one is refused"
     with scenarios, test_tabs {
   play(() => {
-    tab = joined("ann").open_tab("/")
+    tab = joined("ann").open_tab("/research")
     fill_line(tab, "Smith", "Atlantis", 1800, 1850)
     tab.click("Add line")
     expect tab.is_visible("Choose a county from the list.")
@@ -69,7 +69,7 @@ test "a member edits a line, and then removes it" with scenarios, test_tabs {
     ann = joined("ann")
     ann.send(Server.research.add(kent("Smith")))
     ann.send(Server.research.add(kent("Jones")))
-    tab = ann.open_tab("/")
+    tab = ann.open_tab("/research")
     tab.click("Edit Smith of Kent, England, 1800–1850")
     tab.type(css("dialog .line-fields > :last-child input"), "1900")
     tab.click("Save")

@@ -66,7 +66,8 @@ pub type State {
   // that a gap can't tell anyone about another list.
   pub lines: store.Table<(Text, Int), Private<Interest>> = store.Table(),
 
-  pub threads: store.Table<Int, Thread, store.InMemory, ThreadIndexes> = store.Table(),  // by number
+  // by number
+  pub threads: store.Table<Int, Thread, store.InMemory, ThreadIndexes> = store.Table(),
   pub last_thread: Int = 0,  // A number is never used again, even if its thread is removed.
   pub replies: store.Table<(Int, Int), Reply> = store.Table(),  // by thread and number
 

@@ -13,7 +13,7 @@ import ./labels { SoundCode }
 import ./line_fields { LineFields }
 import ./shell { Shell }
 
-view ResearchScreen() at "/" in Shell {
+view ResearchScreen() at "/research" in Shell {
   live lines = await Server.research.list()
 
   <title>"My research"</title>

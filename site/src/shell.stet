@@ -15,8 +15,10 @@ pub view Shell(children: view()) in Layout {
     <header>
       <a class="brand" href="/"><Icon name={icons.tree_deciduous}/>"Cousins"</a>
       <nav>
-        <NavLink href="/" section=""><Icon name={icons.notebook_pen}/>"My research"</NavLink>
-        <NavLink href="/ask" section="ask"><Icon name={icons.feather}/>"Ask"</NavLink>
+        <NavLink href="/" section=""><Icon name={icons.mailbox}/>"For you"</NavLink>
+        <NavLink href="/research" section="research">
+          <Icon name={icons.notebook_pen}/>"My research"
+        </NavLink>
         <NavLink href="/spellings" section="spellings">
           <Icon name={icons.link}/>"Spellings"
         </NavLink>

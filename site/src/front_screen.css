@@ -1,0 +1,16 @@
+.line-filter { display: grid; gap: 2px; margin-inline: -0.6rem }
+.line-filter small { display: block }
+
+.line-filter a {
+  display: flex;
+  align-items: center;
+  justify-content: space-between;
+  gap: 0.75rem;
+  padding: 0.45rem 0.6rem;
+  border-radius: var(--radius);
+  color: inherit;
+  text-decoration: none;
+}
+
+.line-filter a:hover { background: var(--secondary) }
+.line-filter a[aria-current] { background: var(--accent) }

@@ -1,0 +1,112 @@
+import test_tabs { BrowserTab, css }
+import server/scenarios { TestClient, becomes_true, wait }
+import ../share/post { Title }
+import ./account { joined }
+import ./main { play }
+import ./people { invited }
+import ./replies
+import ./research { fill_line }
+import ./samples { about, kent, knowles, line_in }
+import ./spellings
+import ./threads
+
+with scenarios
+
+pub fn ask(member: TestClient, line: Line, title: Title) {
+  _ = member.send(Server.threads.ask(about(line, title)))
+}
+
+// Returns a new member who is researching these lines.
+pub fn researcher(name: Str, lines: [Line]) -> TestClient {
+  member = joined(name)
+  for line in lines { member.send(Server.research.add(line)) }
+  member
+}
+
+pub fn titles(tab: BrowserTab) -> List<Text> { tab.texts(css(".thread-card h2")) }
+
+test "a query from years ago greets a newcomer as soon as they list the line" with test_tabs {
+  play(() => {
+    ask(joined("ann"), kent("Smyth", 1825, 1899), "Who was Hannah?")
+    wait(24h * 365 * 3)
+    tab = joined("bo").open_tab("/")
+    fill_line(tab, "Smith", "Kent, England", 1800, 1849)
+    tab.click("Add line")
+    expect titles(tab) == ["Who was Hannah?"]
+    expect tab.texts(css(".history > span"))
+      == ["Asked by ann 3 years ago", "Waiting for a first reply"]
+    expect tab.is_visible(
+      "Smyth sounds like your Smith, since both are S530. You share the years 1825–1849."
+    )
+
+    // The scale is the hundred years from 1800.
+    expect tab.attribute(css(".track:nth-child(2) .bar"), "style")
+      == "margin-inline-start: 25%; width: 75%;"
+    expect tab.attribute(css(".track:nth-child(5) .bar"), "style")
+      == "margin-inline-start: 0%; width: 50%;"
+  })
+}
+
+test "only matches are shown, each once, and each line has its count" with test_tabs {
+  play(() => {
+    ann = joined("ann")
+    ask(ann, kent("Smith", 1840, 1860), "Both Smith lines")
+    ask(ann, kent("Smythe", 1880, 1890), "The later Smiths")
+    ask(ann, kent("Smith", 1700, 1799), "Too early")
+    ask(ann, line_in("Kent, Michigan", "Smith", 1800, 1850), "Another Kent")
+    ask(ann, kent("Brown"), "Another name")
+    lines = [kent("Smith", 1800, 1850), kent("Smyth", 1855, 1900), kent("Jones")]
+    tab = researcher("bo", lines).open_tab("/")
+    expect titles(tab) == ["The later Smiths", "Both Smith lines"]
+    expect tab.texts(css(".line-filter strong")) == ["All lines", "Jones", "Smith", "Smyth"]
+    expect tab.texts(css(".line-filter .badge")) == ["2", "0", "1", "2"]
+
+    tab.click("Smith of Kent, England, 1800–1850")
+    expect titles(tab) == ["Both Smith lines"] and tab.count(css(".reason")) == 2
+    tab.click("Jones of Kent, England, 1800–1850")
+    expect titles(tab).is_empty() and tab.has_text(css("main"), "Nothing is waiting just now.")
+  })
+}
+
+test "a reply lifts its thread to the top, until it's removed" with test_tabs {
+  play(() => {
+    ann = joined("ann")
+    ask(ann, kent("Smith"), "Older")
+    wait(1h)
+    ask(ann, kent("Smith"), "Newer")
+    wait(1h)
+    ann.send(Server.replies.add(1, "Any news?"))
+    wait(2h)
+    tab = researcher("bo", [kent("Smith")]).open_tab("/")
+    expect titles(tab) == ["Older", "Newer"] and tab.is_visible("1 reply, from ann 2 hours ago")
+
+    ann.send(replies.removal(1, 1, "Any news?"))
+    expect becomes_true(15s, () => titles(tab) == ["Newer", "Older"])
+  })
+}
+
+test "a link brings a thread to an open front page, and unlinking takes it off" with test_tabs {
+  play(() => {
+    (mo, _) = invited("mo", :moderator)
+    ask(mo, kent("Noles", 1850, 1850), "A miller")
+    tab = researcher("bo", [kent("Knowles")]).open_tab("/")
+    expect titles(tab).is_empty()
+
+    mo.send(Server.spellings.link(knowles()))
+    expect becomes_true(15s, () => titles(tab) == ["A miller"])
+    expect tab.is_visible("A moderator linked Noles with your Knowles. You share the year 1850.")
+    mo.send(Server.spellings.unlink(knowles()))
+    expect becomes_true(15s, () => titles(tab).is_empty())
+  })
+}
+
+test "the oldest matches are on the next page" with test_tabs {
+  play(() => {
+    ann = researcher("ann", [kent("Smith")])
+    for number in 1..=22 { ask(ann, kent("Smith"), "Query {number}") }
+    tab = ann.open_tab("/")
+    expect titles(tab).size == 20 and titles(tab)[19] == "Query 3"
+    tab.click("Next page")
+    expect titles(tab) == ["Query 2", "Query 1"]
+  })
+}
