@@ -33,6 +33,9 @@ Posts:
 ## Other rules that a member would notice
 - Years run from 1000 to 2100, and both ends count, so 1800–1850 overlaps 1850–1900.
 - A research list has up to 200 lines, and none of them twice.
+- A front page has the member's own queries too if they match. It's in order of the latest reply, or else of asking.
+- Any new reply brings a dismissed thread back, even the member's own. If that reply is removed, the thread is dismissed again.
+- A dismissal is refused if a reply has come that the member's screen didn't have.
 - An asker can mark their query as solved. It goes on matching, since a cousin would still want to read it.
 - A query or a reply that has been edited says so. One that's removed is gone for good.
 - Two spellings that share a code can't be linked, since they match already.

@@ -5,7 +5,7 @@ import server/backend { User }
 import server/private_rows { Private }
 import ../share/line { Line }
 import ./roles { Role }
-import ./state { Reply, State, Thread }
+import ./state { Dismissal, Reply, State, Thread }
 
 pub fn is_moderator(user: User) -> Bool { user.role >= Role.moderator.rank() }
 
@@ -40,6 +40,13 @@ pub fn own_line(db: State, user: User, number: Int) -> Line {
   }
 
   fail calls.not_found("That line is no longer on your list.")
+}
+
+// ## Dismissals
+
+pub fn own_dismissal(db: State, user: User, thread: Int) -> Dismissal? {
+  stored = try db.dismissals.get((user.id, thread))
+  own(user, stored)
 }
 
 // ## Threads

@@ -3,6 +3,8 @@ import server/access_test { Customer }
 import server/scenarios { TestClient, anonymous }
 import server/two_worlds
 import ./account { joined, signed_in }
+import ./dismissals { dismissal }
+import ./front_page { ask, researcher }
 import ./main { play }
 import ./people { invited }
 import ./samples { about, kent }
@@ -20,6 +22,7 @@ test "each route keeps users apart" with scenarios {
     :shared("/_calls/threads/one"),
     :shared("/_calls/replies/list"),
     :shared("/_calls/replies/add"),
+    :shared("/_calls/dismissals/dismiss"),  // Anyone may dismiss any thread, for themselves.
     :shared("/_calls/spellings/links"),
   ])
 }
@@ -55,6 +58,22 @@ test "nobody can tell that a member has a line, not even an admin" with scenario
   })
 }
 
+test "nobody can tell what a member has dismissed" with scenarios {
+  set_time_limit(5m)
+  two_worlds.run(play, worlds => {
+    (ann, bo, admin) = (researcher("ann", [kent("Brown")]), joined("bo"), signed_in("admin"))
+    ask(bo, kent("Brown"), "A miller")
+    _ = worlds.secretly(
+      owner: ann,
+      outsiders: [copy bo, copy admin, anonymous()],
+      () => ann.post_call(dismissal(1, 0)),
+    )
+
+    take_part(bo)
+    take_part(admin)
+  })
+}
+
 // Makes the calls whose arguments `two_worlds` can't make up, so that their replies are compared.
 fn take_part(member: TestClient) {
   member.send(Server.research.add(kent("Smith")))
@@ -62,6 +81,7 @@ fn take_part(member: TestClient) {
   member.send(Server.research.add(kent("Jones")))
   member.send(Server.research.remove(Seen.of(OwnLine { number: 2, line: kent("Jones") })))
   number = member.send(Server.threads.ask(about(kent("Brown"))))
+  member.send(dismissal(number, 0))
   member.send(Server.threads.remove(threads.as_seen(member, number)))
 }
 

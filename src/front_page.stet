@@ -2,6 +2,7 @@
 import server/backend { User }
 import ../share/line { Line }
 import ./access { OwnLine }
+import ./dismissals { Standing }
 import ./listing { Paging, Summary }
 import ./matching { Likeness }
 import ./state { State }
@@ -9,32 +10,75 @@ import ./state { State }
 // One of the member's own lines that a thread matches.
 pub data Reason { key line_number: Int, line: Line, likeness: Likeness }
 
-pub data Card { summary: Summary, reasons: List<Reason> }
-pub data LineCount { own: OwnLine, count: Int }
-pub data FrontPage { cards: List<Card>, paging: Paging, lines: List<LineCount>, match_count: Int }
+pub type Shelf = waiting | dismissed
 
-// `line` narrows the cards to those that match one of the member's lines.
-export query get(user: User, db: State, line: Int?, page: Int) -> FrontPage {
+pub data Card { summary: Summary, reasons: List<Reason>, standing: Standing }
+
+// `count` leaves out the threads that have been dismissed.
+pub data LineCount { own: OwnLine, count: Int }
+
+pub data FrontPage {
+  cards: List<Card>,
+  paging: Paging,
+  waiting_count: Int,
+  dismissed_count: Int,
+  lines: List<LineCount>,
+  all_lines_count: Int,
+}
+
+// `line` narrows the cards, and the two shelves' counts, to one of the member's lines.
+export query get(user: User, db: State, shelf: Shelf, line: Int?, page: Int) -> FrontPage {
   lines = access.own_lines(db, user)
-  var counts = List<LineCount>(), every_match = Set<Int>(), chosen = Set<Int>()
+  matches = matches_for(db, user, lines)
+  chosen = matches.filter(it => line is none or line == it.line_number)
+  newest_first = threads_on(shelf, chosen).sorted_by(number => listing.recency(db, number))
+  (shown, paging) = listing.page_of(newest_first, page)
+  FrontPage {
+    cards: shown.map(number => card(db, user, lines, number)),
+    paging,
+    waiting_count: threads_on(:waiting, chosen).size,
+    dismissed_count: threads_on(:dismissed, chosen).size,
+    lines: lines.map(own => LineCount {
+      own,
+      count: matches.count(it => it.line_number == own.number and it.shelf is :waiting),
+    }),
+    all_lines_count: threads_on(:waiting, matches).size,
+  }
+}
+
+// A thread has one of these for each of the member's lines that it matches.
+data Match { line_number: Int, thread: Int, shelf: Shelf }
+
+fn matches_for(db: State, user: User, lines: [OwnLine]) -> List<Match> {
+  var matches = List<Match>()
   for own in lines {
-    numbers = matching.threads_for(db, own.line)
-    counts.push(LineCount { own, count: numbers.size })
-    for number in numbers {
-      every_match.add(number)
-      if line is none or line == own.number { chosen.add(number) }
+    for thread in matching.threads_for(db, own.line) {
+      shelf: Shelf = if dismissals.standing(db, user, thread) is :dismissed {
+        :dismissed
+      } else {
+        :waiting
+      }
+
+      matches.push(Match { line_number: own.number, thread, shelf })
     }
   }
 
-  (shown, paging) =
-    listing.page_of(chosen.keys().sorted_by(number => listing.recency(db, number)), page)
-  cards = shown.map(number => card(db, lines, number))
-  FrontPage { cards, paging, lines: counts, match_count: every_match.size }
+  matches
 }
 
-fn card(db: State, lines: [OwnLine], number: Int) -> Card {
+fn threads_on(shelf: Shelf, matches: [Match]) -> List<Int> {
+  var threads = Set<Int>()
+  for found in matches {
+    if found.shelf == shelf { threads.add(found.thread) }
+  }
+
+  threads.keys()
+}
+
+fn card(db: State, user: User, lines: [OwnLine], number: Int) -> Card {
   summary = listing.summary(db, number)
-  Card { reasons: reasons_for(db, lines, summary.line), summary }
+  reasons = reasons_for(db, lines, summary.line)
+  Card { summary, reasons, standing: dismissals.standing(db, user, number) }
 }
 
 fn reasons_for(db: State, lines: [OwnLine], label: Line) -> List<Reason> {

@@ -13,6 +13,7 @@ pub data Summary {
   asker: Text,
   asked_at: Moment,
   reply_count: Int,
+  last_reply: Int,
   latest_reply: LatestReply?,
   is_solved: Bool,
 }
@@ -27,6 +28,7 @@ pub fn summary(db: State, number: Int) -> Summary {
     asker: account.name_of(db, thread.asker_id),
     asked_at: thread.asked_at,
     reply_count: db.replies.count_under(number),
+    last_reply: thread.last_reply,
     latest_reply: db.latest_reply(number).map(reply => LatestReply {
       author: account.name_of(db, reply.author_id),
       sent_at: reply.sent_at,

@@ -17,7 +17,8 @@ import ./people
 import ./routes
 import ./state { database }
 
-// Only these functions can look inside a research list, whatever is added to the program later.
+// Only these functions can look inside a research list or a dismissal, whatever is added to the
+// program later.
 claim never uses private_rows.read_as except [access.own]
 
 fn main() {

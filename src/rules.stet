@@ -1,6 +1,7 @@
 // The rules about how the saved data may change. Each says whether one change, from `before` to
 // `after`, has kept it. `State.rules` puts every change through all of them.
-import ./state { max_lines, State }
+import server/private_rows { Private }
+import ./state { Dismissal, max_lines, State }
 
 // Who is making the change.
 pub data Actor { id: Text, is_moderator: Bool }
@@ -19,6 +20,16 @@ pub fn changes_own_lines(before: State, after: State, actor: Actor) -> Bool {
 pub fn lists_fit(before: State, after: State) -> Bool {
   after.lines.all_changes(before.lines, (key, old_row, _) => {
     old_row is not none or after.lines.count_under(key.0) <= max_lines
+  })
+}
+
+pub fn dismisses_for_self(before: State, after: State, actor: Actor) -> Bool {
+  after.dismissals.all_changes(before.dismissals, (key, _, new_row) => {
+    (member_id, number) = key
+    member_id == actor.id
+      and new_row is some(row)
+      and after.threads.get(number) is some(thread)
+      and row == Private(member_id, Dismissal { last_reply: thread.last_reply })
   })
 }
 

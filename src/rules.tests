@@ -5,7 +5,7 @@ import server/saved_state
 import ../share/pair { Pair }
 import ./roles { Role }
 import ./samples { about, kent, knowles }
-import ./state { Interest, Link, Reply, Thread }
+import ./state { Dismissal, Interest, Link, Reply, Thread }
 
 fn thread_by(asker_id: Str) -> Thread {
   Thread {
@@ -25,8 +25,12 @@ pub fn add_link(edit db: State, pair: Pair) {
   db.links.put(pair.key(), Link { pair, moderator_id: "mo", linked_at: Moment.epoch() })
 }
 
+fn dismiss(edit db: State, member_id: Str, thread: Int, last_reply: Int) {
+  db.dismissals.put((member_id, thread), Private(member_id, Dismissal { last_reply }))
+}
+
 // Ann has a line, and has asked two queries. The first has lost its reply 1, and its reply 2 is
-// Bo's. The second has none.
+// Bo's. The second has none, and she has dismissed it.
 fn forum() -> State {
   var db = State {}
   db.lines.insert(("ann", 1), Private("ann", Interest { line: kent("Smith") }))
@@ -34,6 +38,7 @@ fn forum() -> State {
   add_reply(edit db, "bo", 2)
   db.threads.insert(2, thread_by("ann"))
   add_link(edit db, knowles())
+  dismiss(edit db, "ann", 2, 0)
   db
 }
 
@@ -115,4 +120,11 @@ test "only a moderator links or unlinks spellings" {
   expect is_allowed(who, db => add_link(edit db, Pair { first: "Rice", second: "Price" }))
     == (who == "mo")
   expect is_allowed(who, db => db.links.remove(knowles().key())) == (who == "mo")
+}
+
+test "a member dismisses a thread only for themselves, as it stands, and can't undo that" {
+  who = each("ann", "bo", "mo")
+  expect is_allowed(who, db => dismiss(edit db, "ann", 1, 2)) == (who == "ann")
+  expect not is_allowed(who, db => dismiss(edit db, "ann", 1, each(1, 3)))
+  expect not is_allowed(who, db => db.dismissals.remove(("ann", 2)))
 }

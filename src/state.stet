@@ -27,6 +27,9 @@ pub const max_lines = 200
 // One entry on a research list.
 pub data Interest { line: Line }
 
+// `last_reply` is what the thread's was when the member dismissed it.
+pub data Dismissal { last_reply: Int }
+
 pub data Thread {
   asker_id: Text,
   question: Question,
@@ -66,6 +69,9 @@ pub type State {
   // that a gap can't tell anyone about another list.
   pub lines: store.Table<(Text, Int), Private<Interest>> = store.Table(),
 
+  // By member id and thread.
+  pub dismissals: store.Table<(Text, Int), Private<Dismissal>> = store.Table(),
+
   // by number
   pub threads: store.Table<Int, Thread, store.InMemory, ThreadIndexes> = store.Table(),
   pub last_thread: Int = 0,  // A number is never used again, even if its thread is removed.
@@ -102,7 +108,8 @@ pub State is saved_state.Stored {
   // nothing is saved. rules.stet spells each one out.
   fn rules(before: State, after: State, edit tx: saved_state.Tx) {
     // A new table won't compile until it's listed here, which is a reminder to give it a rule.
-    State { names: _, lines: _, threads: _, last_thread: _, replies: _, links: _ } = after
+    State { names: _, lines: _, dismissals: _, threads: _, last_thread: _, replies: _, links: _ } =
+      after
     actor = rules.Actor { id: tx.user_id, is_moderator: tx.role >= Role.moderator.rank() }
 
     tx.guard_rule(
@@ -114,6 +121,10 @@ pub State is saved_state.Stored {
       rules.changes_own_lines(before, after, actor),
     )
     tx.guard_rule("a research list stays within its limit", rules.lists_fit(before, after))
+    tx.guard_rule(
+      "a member dismisses a thread only for themselves, as it stands, and can't undo that",
+      rules.dismisses_for_self(before, after, actor),
+    )
     tx.guard_rule(
       "only its asker writes or edits a query",
       rules.asks_as_self(before, after, actor),

@@ -1,13 +1,20 @@
 // A member's front page.
 import icons { Icon }
-import ../../src/front_page { FrontPage, LineCount }
+import widgets/tabs
+import ../../src/dismissals { Progress }
+import ../../src/front_page { Card, LineCount, Shelf }
+import ./dismiss_button { DismissButton }
 import ./reason_view { ReasonView }
 import ./research_screen { NewLineForm }
 import ./shell { Shell }
 import ./thread_card { Pages, ThreadCard }
 
-view FrontScreen(line: Int? = none, edit page: Int = 1) at "/" in Shell {
-  live front = await Server.front_page.get(line, @page)
+view FrontScreen(
+  line: Int? = none,
+  edit shelf: Shelf = :waiting,
+  edit page: Int = 1,
+) at "/" in Shell {
+  live front = await Server.front_page.get(@shelf, line, @page)
 
   <title>"Waiting for you"</title>
   if @front.lines.is_empty() {
@@ -22,10 +29,27 @@ view FrontScreen(line: Int? = none, edit page: Int = 1) at "/" in Shell {
     </header>
     <div class="with-aside">
       <div class="stack">
-        <Matches front={@front}/>
+        <tabs.Tabs
+          id="shelves"
+          aria-label="Matches"
+          items={Shelf.all}
+          selected={@shelf}
+          on.select={(@shelf, @page) = (value, 1)}
+        >
+          view label(tab) {
+            match tab {
+              :waiting => "Waiting ({@front.waiting_count})"
+              :dismissed => "Dismissed ({@front.dismissed_count})"
+            }
+          }
+        </tabs.Tabs>
+        <tabs.Panel id="shelves" class="stack">
+          if @front.cards.is_empty() { <EmptyShelf shelf={@shelf}/> }
+          for card in @front.cards key card.summary.number { <MatchCard card={card}/> }
+        </tabs.Panel>
         <Pages paging={@front.paging} page={edit @page}/>
       </div>
-      <LineFilter lines={@front.lines} total={@front.match_count} chosen={line}/>
+      <LineFilter lines={@front.lines} total={@front.all_lines_count} chosen={line}/>
     </div>
   }
 }
@@ -42,20 +66,36 @@ view FirstLine() {
   <NewLineForm/>
 }
 
-view Matches(front: FrontPage) {
-  if front.cards.is_empty() {
-    <div class="empty">
-      <Icon name={icons.hourglass}/>
-      <p>
+view EmptyShelf(shelf: Shelf) {
+  <div class="empty">
+    <Icon name={icons.hourglass}/>
+    match shelf {
+      :waiting => <p>
         "Nothing is waiting just now. Ask a query of your own, and it will wait for the next cousin to arrive."
       </p>
-    </div>
-  }
-  for card in front.cards key card.summary.number {
-    <ThreadCard summary={card.summary}>
-      for reason in card.reasons { <ReasonView reason={reason} label={card.summary.line}/> }
-    </ThreadCard>
-  }
+      :dismissed => <p>"A query that you dismiss is kept here until it gets a new reply."</p>
+    }
+  </div>
+}
+
+view MatchCard(card: Card) {
+  live summary = card.summary
+
+  <ThreadCard summary={@summary}>
+    view badges() {
+      if card.standing is :returned { <span class="badge warning">"Back with a new reply"</span> }
+    }
+    view buttons() {
+      if card.standing is not :dismissed {
+        <DismissButton
+          class="ghost small"
+          aria-label="Dismiss {@summary.title}"
+          progress={Progress { thread: @summary.number, last_reply: @summary.last_reply }}
+        />
+      }
+    }
+    for reason in card.reasons { <ReasonView reason={reason} label={@summary.line}/> }
+  </ThreadCard>
 }
 
 view LineFilter(lines: List<LineCount>, total: Int, chosen: Int?) {

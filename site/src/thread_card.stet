@@ -5,13 +5,14 @@ import widgets/relative_time { RelativeTime }
 import ../../src/listing { Paging, Summary }
 import ./labels { LineLabel }
 
-// `children` go between the excerpt and the footer, and `buttons` at the footer's end.
-pub view ThreadCard(summary: Summary, children: view(), buttons: view()) {
+// `badges` follow the label, `children` the excerpt, and `buttons` end the footer.
+pub view ThreadCard(summary: Summary, badges: view(), children: view(), buttons: view()) {
   <article class="card stack thread-card">
     <h2><a href="/queries/{summary.number}">{summary.title}</a></h2>
     <div class="row">
       <LineLabel line={summary.line}/>
       if summary.is_solved { <span class="badge success">"Solved"</span> }
+      badges()
     </div>
     <p class="excerpt">{summary.excerpt}</p>
     children()

@@ -1,0 +1,36 @@
+// Putting a thread aside until it gets a new reply. Nobody else can tell that a member has.
+import calls { Seen }
+import server/backend { User }
+import server/private_rows { Private }
+import ./access
+import ./state { Dismissal, State }
+
+// How far a thread had got when a member chose to dismiss it.
+pub data Progress { thread: Int, last_reply: Int }
+
+// Where a thread stands with one member. One that has `returned` has had a reply since they
+// dismissed it.
+pub type Standing = undismissed | dismissed | returned
+
+// A reply that came in meanwhile may be the one that they've been waiting for, so it's never
+// dismissed unseen.
+export mutation dismiss(user: User, edit db: State, seen: Seen<Progress>) {
+  thread = seen.value.thread
+  last_reply = access.thread(db, user, thread, :read).last_reply
+  seen.check_unchanged(
+    Progress { thread, last_reply },
+    message: "This query has just had a reply, so it wasn't dismissed.",
+  )
+
+  db.dismissals.put((user.id, thread), Private(user.id, Dismissal { last_reply }))
+}
+
+pub fn standing(db: State, user: User, thread: Int) -> Standing {
+  dismissal = access.own_dismissal(db, user, thread) else return :undismissed
+  if has_reply_after(db, thread, dismissal.last_reply) { :returned } else { :dismissed }
+}
+
+// This looks for the reply itself, so that spam that has been removed doesn't bring a thread back.
+fn has_reply_after(db: State, thread: Int, number: Int) -> Bool {
+  db.replies.all().under(thread).reversed().limit(1).keys().any(key => key.1 > number)
+}
