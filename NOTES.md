@@ -36,6 +36,7 @@ Posts:
 - A front page has the member's own queries too if they match. It's in order of the latest reply, or else of asking.
 - Any new reply brings a dismissed thread back, even the member's own. If that reply is removed, the thread is dismissed again.
 - A dismissal is refused if a reply has come that the member's screen didn't have.
+- A member who has dismissed a query is still in its count, or else the count would give the dismissal away.
 - An asker can mark their query as solved. It goes on matching, since a cousin would still want to read it.
 - A query or a reply that has been edited says so. One that's removed is gone for good.
 - Two spellings that share a code can't be linked, since they match already.

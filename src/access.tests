@@ -43,10 +43,14 @@ test "only a moderator can tell what a member's email address is" with scenarios
   })
 }
 
-test "nobody can tell that a member has a line, not even an admin" with scenarios {
+// An asker's count is meant to tell them that somebody matches. Ann's new line lies within one that
+// she already has, so it changes no count, and nothing at all may differ.
+test "apart from an asker's count, nobody can tell that a member has a line" with scenarios {
   set_time_limit(5m)
   two_worlds.run(play, worlds => {
     (ann, bo, admin) = (joined("ann"), joined("bo"), signed_in("admin"))
+    ann.send(Server.research.add(kent("Smith", 1000, 2100)))
+    ask(bo, kent("Smith"), "A miller")
     _ = worlds.secretly(
       owner: ann,
       outsiders: [copy bo, copy admin, anonymous()],
@@ -54,6 +58,22 @@ test "nobody can tell that a member has a line, not even an admin" with scenario
     )
 
     take_part(bo)
+    take_part(admin)
+  })
+}
+
+test "an asker learns that one member matches, but not which, or by what line" with scenarios {
+  set_time_limit(5m)
+  two_worlds.run(play, worlds => {
+    (ann, bo, admin) = (joined("ann"), joined("bo"), signed_in("admin"))
+    ask(admin, kent("Smith"), "A miller")
+    _ = worlds.secretly_either(
+      owner: ann,
+      outsiders: [copy admin, anonymous()],
+      () => ann.post_call(Server.research.add(kent("Smith"))),
+      () => bo.post_call(Server.research.add(kent("Smyth", 1700, 1800))),
+    )
+
     take_part(admin)
   })
 }

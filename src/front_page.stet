@@ -81,7 +81,7 @@ fn card(db: State, user: User, lines: [OwnLine], number: Int) -> Card {
   Card { summary, reasons, standing: dismissals.standing(db, user, number) }
 }
 
-fn reasons_for(db: State, lines: [OwnLine], label: Line) -> List<Reason> {
+pub fn reasons_for(db: State, lines: [OwnLine], label: Line) -> List<Reason> {
   lines.filter_map(own => {
     Reason {
       line_number: own.number,

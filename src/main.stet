@@ -13,13 +13,14 @@ import server/http
 import server/private_rows
 import server/saved_state
 import ./access
+import ./cousins
 import ./people
 import ./routes
 import ./state { database }
 
 // Only these functions can look inside a research list or a dismissal, whatever is added to the
 // program later.
-claim never uses private_rows.read_as except [access.own]
+claim never uses private_rows.read_as except [access.own, cousins.count]
 
 fn main() {
   system.private_file_modes()  // so that this machine's other users can't read what it saves

@@ -57,6 +57,11 @@ test "only a moderator sets someone else's name" {
   expect not is_allowed("bo", db => db.names.put("ann", "Ann"))
 }
 
+test "only a moderator ends or restores a membership" {
+  who = each("bo", "mo")
+  expect is_allowed(who, db => db.former_members.put("ann", Moment.epoch())) == (who == "mo")
+}
+
 test "only its owner changes a research list" {
   who = each("ann", "bo", "mo")
   expect is_allowed(who, db => db.lines.put(("ann", 2), Private("ann", Interest {

@@ -27,6 +27,15 @@ pub const max_lines = 200
 // One entry on a research list.
 pub data Interest { line: Line }
 
+pub data InterestIndexes { bucket: store.Index<Bucket> }
+
+pub InterestIndexes is store.Indexes<(Text, Int), Private<Interest>> {
+  fn add_keys(edit self, _key: (Text, Int), stored: Private<Interest>) {
+    bucket = bucket_of(stored.read_for_index(@bucket).line)
+    @bucket.add(bucket)
+  }
+}
+
 // `last_reply` is what the thread's was when the member dismissed it.
 pub data Dismissal { last_reply: Int }
 
@@ -65,9 +74,14 @@ pub type State {
   // By member id. Show these to others, and not email addresses.
   pub names: store.Table<Text, UserName> = store.Table(),
 
+  // When each disabled member was disabled. A query can't see accounts, so this is kept beside
+  // them.
+  pub former_members: store.Table<Text, Moment> = store.Table(),
+
   // By member id and a number. Each member's lines are numbered apart from everyone else's, so
   // that a gap can't tell anyone about another list.
-  pub lines: store.Table<(Text, Int), Private<Interest>> = store.Table(),
+  pub lines: store.Table<(Text, Int), Private<Interest>, store.InMemory, InterestIndexes> =
+    store.Table(),
 
   // By member id and thread.
   pub dismissals: store.Table<(Text, Int), Private<Dismissal>> = store.Table(),
@@ -108,13 +122,26 @@ pub State is saved_state.Stored {
   // nothing is saved. rules.stet spells each one out.
   fn rules(before: State, after: State, edit tx: saved_state.Tx) {
     // A new table won't compile until it's listed here, which is a reminder to give it a rule.
-    State { names: _, lines: _, dismissals: _, threads: _, last_thread: _, replies: _, links: _ } =
-      after
+    State {
+      names: _,
+      former_members: _,
+      lines: _,
+      dismissals: _,
+      threads: _,
+      last_thread: _,
+      replies: _,
+      links: _,
+    } = after
+
     actor = rules.Actor { id: tx.user_id, is_moderator: tx.role >= Role.moderator.rank() }
 
     tx.guard_rule(
       "only a moderator sets someone else's name",
       rules.sets_own_name(before, after, actor),
+    )
+    tx.guard_rule(
+      "only a moderator ends or restores a membership",
+      rules.moderates_membership(before, after, actor),
     )
     tx.guard_rule(
       "only its owner changes a research list",

@@ -4,6 +4,9 @@ import server/backend { Tx, User }
 import ../share/post { Question }
 import ./access
 import ./account
+import ./cousins
+import ./dismissals { Standing }
+import ./front_page { Reason }
 import ./state { State, Thread }
 
 // A thread as someone saw it when they chose to remove it.
@@ -21,6 +24,9 @@ pub data ThreadPage {
   is_solved: Bool,
   may_change: Bool,
   may_remove: Bool,
+  cousin_count: Size?,  // only for the asker
+  reasons: List<Reason>,
+  standing: Standing,
 }
 
 export query one(user: User, db: State, number: Int) -> ThreadPage {
@@ -33,6 +39,9 @@ export query one(user: User, db: State, number: Int) -> ThreadPage {
     is_solved: thread.is_solved,
     may_change: access.thread_refusal(db, user, number, thread, :change) is none,
     may_remove: access.thread_refusal(db, user, number, thread, :remove) is none,
+    cousin_count: cousins.count(db, user, thread),
+    reasons: front_page.reasons_for(db, access.own_lines(db, user), thread.question.line),
+    standing: dismissals.standing(db, user, number),
   }
 }
 

@@ -8,6 +8,7 @@ import ../../src/threads { SeenThread, ThreadPage }
 import ./labels { Byline, LineLabel }
 import ./reply_views { Replies }
 import ./shell { Shell }
+import ./thread_aside { ThreadAside }
 
 view ThreadScreen(number: Int) at "/queries/{number}" in Shell {
   live page = await Server.threads.one(number)
@@ -19,6 +20,7 @@ view ThreadScreen(number: Int) at "/queries/{number}" in Shell {
       <QueryPost page={@page}/>
       <Replies thread={number} shown={@shown_replies}/>
     </div>
+    <ThreadAside page={@page}/>
   </div>
 }
 

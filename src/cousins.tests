@@ -1,0 +1,91 @@
+import test_tabs { BrowserTab, css }
+import server/private_rows { Private }
+import server/scenarios { TestClient, becomes_true }
+import ./account { joined }
+import ./dismissals { dismissal }
+import ./front_page { ask, researcher }
+import ./main { play }
+import ./matching { Joined, Sketch, model_matches }
+import ./people { invited }
+import ./research
+import ./rules { add_link }
+import ./samples { about, kent, knowles, line_in }
+import ./spellings
+import ./state { Interest }
+import ./threads
+
+fn count_for(member: TestClient) -> Size? { member.send(Server.threads.one(1)).cousin_count }
+
+fn figure(tab: BrowserTab) -> List<Text> { tab.texts(css(".figure")) }
+
+test "an asker sees each matching member counted once, and not themselves"
+    with scenarios, test_tabs {
+  play(() => {
+    ann = researcher("ann", [kent("Knowles")])
+    ask(ann, kent("Knowles"), "A miller")
+    tab = ann.open_tab("/queries/1")
+    expect figure(tab) == ["0 members match your query"]
+
+    bo = researcher("bo", [kent("Knowles"), kent("Knolls")])
+    _ = researcher("cy", [kent("Noles")])
+    _ = researcher("di", [
+      kent("Knowles", 1851, 1900),
+      line_in("Essex, England", "Knowles", 1800, 1850),
+    ])
+    bo.send(dismissal(1, 0))
+    expect becomes_true(15s, () => figure(tab) == ["1 member matches your query"])
+
+    invited("mo", :moderator).0.send(Server.spellings.link(knowles()))
+    expect becomes_true(15s, () => figure(tab) == ["2 members match your query"])
+  })
+}
+
+test "nobody but the asker is given the count, and a disabled member isn't in it" with scenarios {
+  play(() => {
+    (ann, (bo, bo_id), (mo, _)) = (joined("ann"), invited("bo"), invited("mo", :moderator))
+    ask(ann, kent("Smith"), "A miller")
+    bo.send(Server.research.add(kent("Smyth")))
+    expect count_for(ann) == 1 and count_for(bo) is none and count_for(mo) is none
+
+    mo.send(Server.people.set_disabled(bo_id, true))
+    expect count_for(ann) == 0
+    mo.send(Server.people.set_disabled(bo_id, false))
+    expect count_for(ann) == 1
+  })
+}
+
+test "a reader takes up a query's line, and can then dismiss it from its page"
+    with scenarios, test_tabs {
+  play(() => {
+    ann = joined("ann")
+    ask(ann, kent("Smith"), "A miller")
+    tab = joined("bo").open_tab("/queries/1")
+    expect tab.count(css(".cousins")) == 0
+    tab.click("Add this line to my research")
+    expect tab.is_visible("Matches your Smith line. You share the years 1800–1850.")
+    expect count_for(ann) == 1
+
+    tab.click(css("aside button"))
+    expect tab.is_visible("You've dismissed this query. It will come back if it gets a new reply.")
+  })
+}
+
+type Member = asker | former | bo | cy | di
+
+test "the members are just those that the model finds" (
+  label: Sketch,
+  lines: List<(Member, Sketch)>,
+  links: List<Joined>,
+) {
+  var db = State {}, expected = Set<Text>()
+  db.former_members.put("former", Moment.epoch())
+  for link in links { add_link(edit db, link.pair()) }
+  for number, (member, line) in lines {
+    db.lines.put((member.name, number), Private(member.name, Interest { line: line.line() }))
+    if member is :bo | :cy | :di and model_matches(line, label, links) { expected.add(member.name) }
+  }
+
+  at = Moment.epoch()
+  thread = Thread { asker_id: "asker", question: about(label.line()), asked_at: at, active_at: at }
+  expect matching_members(db, thread) == expected
+}
