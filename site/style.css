@@ -20,7 +20,8 @@ textarea.long { min-height: 12rem }
 
 .with-aside { display: grid; grid-template-columns: minmax(0, 1fr) 19rem; gap: 2rem; align-items: start }
 
-.aside { --gap: 0.6rem; font-size: 0.94rem }
+.with-aside > aside { --gap: 1.75rem }
+.with-aside .aside { --gap: 0.6rem; font-size: 0.94rem }
 .aside h2 { font-size: 1.1rem }
 
 @media (width < 60rem) {

@@ -19,6 +19,7 @@ test "each route keeps users apart" with scenarios {
   access_test.run(play, set_up_users, [
     :shared("/_calls/account/join"),
     :shared("/_calls/reset/*"),
+    :shared("/_calls/browse/search"),
     :shared("/_calls/threads/one"),
     :shared("/_calls/replies/list"),
     :shared("/_calls/replies/add"),

@@ -15,12 +15,15 @@ pub fn compare(db: State, line: Line, label: Line) -> Likeness? {
 
   if line.last_year < label.first_year or label.last_year < line.first_year { return none }
   if counties.key(line.county) != counties.key(label.county) { return none }
-  if soundex.code(line.surname) != soundex.code(label.surname) {
-    return if db.links.has(pair.key_of(line.surname, label.surname)) { :linked } else { none }
+  likeness(db, line.surname, label.surname)
+}
+
+pub fn likeness(db: State, one: Str, other: Str) -> Likeness? {
+  if soundex.code(one) != soundex.code(other) {
+    return if db.links.has(pair.key_of(one, other)) { :linked } else { none }
   }
 
-  is_same = soundex.spelling(line.surname) == soundex.spelling(label.surname)
-  if is_same { :same_spelling } else { :same_code }
+  if soundex.spelling(one) == soundex.spelling(other) { :same_spelling } else { :same_code }
 }
 
 // The brief's rule, as it's worded there.

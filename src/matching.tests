@@ -10,21 +10,21 @@ fn with_link() -> State {
   db
 }
 
-fn likeness(line: Line, label: Line) -> Likeness? {
+fn verdict(line: Line, label: Line) -> Likeness? {
   found = compare(with_link(), line, label)
   expect compare(with_link(), label, line) == found
   found
 }
 
 test "surnames match by their spelling, their code or a link" {
-  expect likeness(kent("O'Brien"), kent("obrien")) == :same_spelling
-  expect likeness(kent("Smith"), kent("Smyth")) == :same_code
-  expect likeness(kent("Knowles"), kent("NOLES")) == :linked
-  expect likeness(kent("Smith"), kent("Jones")) is none
+  expect verdict(kent("O'Brien"), kent("obrien")) == :same_spelling
+  expect verdict(kent("Smith"), kent("Smyth")) == :same_code
+  expect verdict(kent("Knowles"), kent("NOLES")) == :linked
+  expect verdict(kent("Smith"), kent("Jones")) is none
 }
 
 test "a link joins only the two spellings that it names" {
-  expect likeness(kent("Knowles"), kent("Nolles")) is none
+  expect verdict(kent("Knowles"), kent("Nolles")) is none
 
   var db = with_link()
   add_link(edit db, Pair { first: "Noles", second: "Oles" })
@@ -33,14 +33,14 @@ test "a link joins only the two spellings that it names" {
 
 test "one shared year is enough, and none isn't" {
   surname = each("Knowles", "Noles")
-  expect likeness(kent("Knowles", 1800, 1850), kent(surname, 1850, 1900)) is not none
-  expect likeness(kent("Knowles", 1000, 2100), kent(surname, 1825, 1825)) is not none
-  expect likeness(kent("Knowles", 1800, 1850), kent(surname, 1851, 1900)) is none
+  expect verdict(kent("Knowles", 1800, 1850), kent(surname, 1850, 1900)) is not none
+  expect verdict(kent("Knowles", 1000, 2100), kent(surname, 1825, 1825)) is not none
+  expect verdict(kent("Knowles", 1800, 1850), kent(surname, 1851, 1900)) is none
 }
 
 test "nothing matches in another county" {
   county: County = each("Sussex, England", "Kent, Michigan")
-  expect likeness(kent("Knowles"), line_in(county, each("Knowles", "Noles"), 1800, 1850)) is none
+  expect verdict(kent("Knowles"), line_in(county, each("Knowles", "Noles"), 1800, 1850)) is none
 }
 
 // ## A slow model

@@ -49,11 +49,12 @@ pub data Thread {
   is_solved: Bool = false,
 }
 
-pub data ThreadIndexes { bucket: store.Index<Bucket> }
+pub data ThreadIndexes { bucket: store.Index<Bucket>, active_at: store.Index<Moment> }
 
 pub ThreadIndexes is store.Indexes<Int, Thread> {
   fn add_keys(edit self, _number: Int, thread: Thread) {
     @bucket.add(bucket_of(thread.question.line))
+    @active_at.add(thread.active_at)
   }
 }
 

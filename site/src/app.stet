@@ -5,6 +5,7 @@ import site
 import ./layout { Layout }
 import ./account_screen
 import ./ask_screens
+import ./browse_screen
 import ./front_screen
 import ./people_screen
 import ./research_screen

@@ -1,9 +1,11 @@
 // A member's front page.
 import icons { Icon }
 import widgets/tabs
+import ../../src/browse
 import ../../src/dismissals { Progress }
-import ../../src/front_page { Card, LineCount, Shelf }
+import ../../src/front_page { Card, Shelf }
 import ./dismiss_button { DismissButton }
+import ./front_aside { LineFilter, OwnQueries }
 import ./reason_view { ReasonView }
 import ./research_screen { NewLineForm }
 import ./shell { Shell }
@@ -15,6 +17,7 @@ view FrontScreen(
   edit page: Int = 1,
 ) at "/" in Shell {
   live front = await Server.front_page.get(@shelf, line, @page)
+  live asked = await Server.browse.search(:mine, "", "", 1)
 
   <title>"Waiting for you"</title>
   if @front.lines.is_empty() {
@@ -49,7 +52,10 @@ view FrontScreen(
         </tabs.Panel>
         <Pages paging={@front.paging} page={edit @page}/>
       </div>
-      <LineFilter lines={@front.lines} total={@front.all_lines_count} chosen={line}/>
+      <aside class="stack">
+        <LineFilter lines={@front.lines} total={@front.all_lines_count} chosen={line}/>
+        if not @asked.threads.is_empty() { <OwnQueries asked={@asked}/> }
+      </aside>
     </div>
   }
 }
@@ -96,32 +102,4 @@ view MatchCard(card: Card) {
     }
     for reason in card.reasons { <ReasonView reason={reason} label={@summary.line}/> }
   </ThreadCard>
-}
-
-view LineFilter(lines: List<LineCount>, total: Int, chosen: Int?) {
-  <aside class="stack aside">
-    <h2>"Your lines"</h2>
-    <nav class="line-filter" aria-label="Your lines">
-      <a href="/" aria-current={if chosen is none { "true" }}>
-        <strong>"All lines"</strong>
-        <span class="badge">"{total}"</span>
-      </a>
-      for counted in lines.sorted_by(it => it.own.line.surname.lower_ascii())
-          key counted.own.number {
-        own = counted.own
-        <a
-          href="/?line={own.number}"
-          aria-label={own.line.summary()}
-          aria-current={if chosen == own.number { "true" }}
-        >
-          <div>
-            <strong>{own.line.surname}</strong>
-            <small class="muted">"{own.line.county}, {own.line.years()}"</small>
-          </div>
-          <span class="badge" class.primary={counted.count > 0}>"{counted.count}"</span>
-        </a>
-      }
-    </nav>
-    <a href="/research">"Add or edit lines"</a>
-  </aside>
 }

@@ -24,3 +24,9 @@ pub view Byline(name: Str, at: Moment, is_edited: Bool = false) {
     </span>
   </p>
 }
+
+pub table members_matching(count: Size) -> Text {
+  0    => "No members match yet"
+  1    => "1 member matches"
+  else => "{count} members match"
+}

@@ -16,6 +16,9 @@ pub view Shell(children: view()) in Layout {
       <a class="brand" href="/"><Icon name={icons.tree_deciduous}/>"Cousins"</a>
       <nav>
         <NavLink href="/" section=""><Icon name={icons.mailbox}/>"For you"</NavLink>
+        <NavLink href="/queries" section="queries">
+          <Icon name={icons.scroll_text}/>"Queries"
+        </NavLink>
         <NavLink href="/research" section="research">
           <Icon name={icons.notebook_pen}/>"My research"
         </NavLink>

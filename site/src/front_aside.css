@@ -1,5 +1,5 @@
 .line-filter { display: grid; gap: 2px; margin-inline: -0.6rem }
-.line-filter small { display: block }
+small { display: block }
 
 .line-filter a {
   display: flex;
@@ -14,3 +14,7 @@
 
 .line-filter a:hover { background: var(--secondary) }
 .line-filter a[aria-current] { background: var(--accent) }
+
+.own-queries ul { padding: 0; list-style: none }
+.own-queries li a { font-family: var(--font-heading); font-size: 1.05rem; line-height: 1.25; color: inherit; text-decoration: none }
+.own-queries li a:hover { text-decoration: underline }

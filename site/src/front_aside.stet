@@ -1,0 +1,55 @@
+// What goes beside a front page: the member's lines, and the queries that they've asked.
+import ../../src/browse { Results }
+import ../../src/front_page { LineCount }
+import ./labels { members_matching }
+
+pub view LineFilter(lines: List<LineCount>, total: Int, chosen: Int?) {
+  <section class="stack aside">
+    <h2>"Your lines"</h2>
+    <nav class="line-filter" aria-label="Your lines">
+      <a href="/" aria-current={if chosen is none { "true" }}>
+        <strong>"All lines"</strong>
+        <span class="badge">"{total}"</span>
+      </a>
+      for counted in lines.sorted_by(it => it.own.line.surname.lower_ascii())
+          key counted.own.number {
+        own = counted.own
+        <a
+          href="/?line={own.number}"
+          aria-label={own.line.summary()}
+          aria-current={if chosen == own.number { "true" }}
+        >
+          <div>
+            <strong>{own.line.surname}</strong>
+            <small class="muted">"{own.line.county}, {own.line.years()}"</small>
+          </div>
+          <span class="badge" class.primary={counted.count > 0}>"{counted.count}"</span>
+        </a>
+      }
+    </nav>
+    <a href="/research">"Add or edit lines"</a>
+  </section>
+}
+
+const most_shown = 3
+
+pub view OwnQueries(asked: Results) {
+  <section class="stack aside own-queries">
+    <h2>"Your queries"</h2>
+    <ul class="stack">
+      for listed in asked.threads[..min(most_shown, asked.threads.size)] key listed.summary.number {
+        summary = listed.summary
+        <li>
+          <a href="/queries/{summary.number}">{summary.title}</a>
+          <small class="muted">
+            if listed.cousin_count is some(count) { "{members_matching(count)} · " }
+            {summary.reply_count.with_noun("reply", "replies")}
+          </small>
+        </li>
+      }
+    </ul>
+    if asked.paging.total > most_shown {
+      <a href="/queries?scope=mine">"See all {asked.paging.total}"</a>
+    }
+  </section>
+}

@@ -1,0 +1,65 @@
+// Looking through all the threads, whether or not they match one's research.
+import text_search
+import server/backend { User }
+import ./access
+import ./cousins
+import ./listing { Paging, Summary }
+import ./matching
+import ./state { State, Thread }
+
+pub type Scope = everything | unanswered | mine
+
+pub type SearchText = Text where it.char_count() <= 200, "Search for up to 200 characters."
+
+// `cousin_count` is only given for the user's own queries.
+pub data Listed { summary: Summary, cousin_count: Size? }
+
+pub data Results { threads: List<Listed>, paging: Paging }
+
+// `surname` finds labels as a research line would, and each of `words` has to be in the query.
+// Either may be blank. The most recently active threads come first.
+export query search(
+  user: User,
+  db: State,
+  scope: Scope,
+  surname: SearchText,
+  words: SearchText,
+  page: Int,
+) -> Results {
+  wanted = text_search.fold(words).words().list().map(word => Text(word))
+  var found = List<Int>()
+  for row in db.threads.all_by(it => it.active_at).reversed() {
+    number = row.key()
+    is_found = row.read(thread => {
+      is_in_scope(db, user, scope, number, thread)
+        and (surname.is_blank()
+          or matching.likeness(db, surname, thread.question.line.surname) is not none)
+        and has_words(thread, wanted)
+    })
+
+    if is_found { found.push(number) }
+  }
+
+  (shown, paging) = listing.page_of(found, page)
+  Results { threads: shown.map(number => listed(db, user, number)), paging }
+}
+
+fn is_in_scope(db: State, user: User, scope: Scope, number: Int, thread: Thread) -> Bool {
+  match scope {
+    :everything => true
+    :unanswered => not thread.is_solved and db.replies.count_under(number) == 0
+    :mine => thread.asker_id == user.id
+  }
+}
+
+fn has_words(thread: Thread, folded_words: [Text]) -> Bool {
+  if folded_words.is_empty() { return true }
+  question = thread.question
+  text = text_search.fold("{question.line.summary()} {question.title} {question.body}")
+  folded_words.all(word => text.contains(word))
+}
+
+fn listed(db: State, user: User, number: Int) -> Listed {
+  thread = access.thread(db, user, number, :read)
+  Listed { summary: listing.summary(db, number), cousin_count: cousins.count(db, user, thread) }
+}

@@ -1,0 +1,64 @@
+import test_tabs { css }
+import server/scenarios { TestClient, wait }
+import ./account { joined }
+import ./front_page { ask, researcher, titles }
+import ./main { play }
+import ./people { invited }
+import ./replies
+import ./samples { kent, knowles, line_in }
+import ./spellings
+import ./threads
+import ./research
+
+with scenarios
+
+// Returns Ann, who has asked the first two of four queries. Bo is researching one of her lines.
+fn ann_in_a_forum() -> TestClient {
+  (ann, bo) = (joined("ann"), researcher("bo", [kent("Knolls")]))
+  ask(ann, kent("Knowles"), "A miller")
+  ask(ann, line_in("Cork, Ireland", "Noles", 1700, 1750), "A café owner")
+  ask(bo, kent("Knolls"), "A miller's wife")
+  ask(bo, kent("Smith"), "A sailor")
+  bo.send(Server.threads.set_solved(4, true))
+  wait(1m)
+  bo.send(Server.replies.add(1, "Try Wye."))
+  ann
+}
+
+test "queries are listed by their latest activity, and can be narrowed" with test_tabs {
+  play(() => {
+    tab = ann_in_a_forum().open_tab("/queries")
+    expect titles(tab) == ["A miller", "A sailor", "A miller's wife", "A café owner"]
+    expect tab.is_visible("4 queries")
+    tab.click("Unanswered")
+    expect titles(tab) == ["A miller's wife", "A café owner"]
+    tab.click("Asked by me")
+    expect titles(tab) == ["A miller", "A café owner"]
+    expect tab.texts(css(".thread-card .badge")) == ["1 member matches", "No members match yet"]
+  })
+}
+
+test "a search follows sounds and links, and needs every word" with test_tabs {
+  play(() => {
+    tab = ann_in_a_forum().open_tab("/queries")
+    invited("mo", :moderator).0.send(Server.spellings.link(knowles()))
+    tab.type("A surname, however it's spelled", "knowles")
+    wait(1s)
+    expect titles(tab) == ["A miller", "A miller's wife", "A café owner"]
+    tab.type("A county, a parish or any words", "CAFE cork registers")
+    wait(1s)
+    expect titles(tab) == ["A café owner"] and tab.is_visible("1 query")
+    tab.type("A county, a parish or any words", "cafe kent")
+    wait(1s)
+    expect titles(tab).is_empty() and tab.has_text(css("main"), "No queries were found.")
+  })
+}
+
+test "an asker's own queries are beside their front page, with their counts" with test_tabs {
+  play(() => {
+    ann = ann_in_a_forum()
+    ann.send(Server.research.add(kent("Jones")))
+    expect ann.open_tab("/").texts(css(".own-queries li"))
+      == ["A miller 1 member matches · 1 reply", "A café owner No members match yet · 0 replies"]
+  })
+}
