@@ -16,11 +16,15 @@
 h2, h3 { font-family: var(--font-heading) }
 h1, h2, h3 { overflow-wrap: anywhere }
 .prose { font-family: var(--font-heading); font-size: 1.125rem; line-height: 1.55; white-space: pre-wrap; overflow-wrap: anywhere }
+article.stack :is(p, h1, h2, header, footer) { margin-block: 0 }
+article.stack h1 { text-wrap: pretty }
+p.alert { max-width: none }
+form.card > footer { margin-block-start: 0; padding-block-start: 0; border: 0 }
 textarea.long { min-height: 12rem }
 
 .with-aside { display: grid; grid-template-columns: minmax(0, 1fr) 19rem; gap: 2rem; align-items: start }
 
-.with-aside > aside { --gap: 1.75rem }
+.with-aside > aside:not(.aside) { --gap: 1.75rem }
 .with-aside .aside { --gap: 0.6rem; font-size: 0.94rem }
 .aside h2 { font-size: 1.1rem }
 
@@ -28,10 +32,15 @@ textarea.long { min-height: 12rem }
   .with-aside { grid-template-columns: minmax(0, 1fr) }
 }
 
-.line-fields { display: grid; grid-template-columns: 3fr 4fr 7rem 7rem; gap: 1rem; align-items: start }
+.line-fields { display: grid; grid-template-columns: 3fr 4fr 6.5rem 6.5rem; gap: 1rem; align-items: start }
+form.new-line { max-width: none; grid-template-columns: 1fr auto; align-items: start; gap: 1rem }
+form.new-line > button { margin-block-start: 1.85rem }
+form.new-line > .form-error { grid-column: 1 / -1 }
 .line-editor { width: 50rem; max-width: calc(100vw - 2rem); white-space: normal; text-align: start }
 
 @media (width < 48rem) {
+  form.new-line { grid-template-columns: 1fr }
+  form.new-line > button { margin-block-start: 0 }
   .line-fields { grid-template-columns: 1fr 1fr }
   .line-fields > :nth-child(-n + 2) { grid-column: span 2 }
 }

@@ -20,20 +20,23 @@ view AskScreen() at "/ask" in Shell {
       </p>
     </hgroup>
   </header>
-  <form
-    class="card"
-    edits={edit @draft}
-    key={1}
-    on.submit={
-      number = await Server.threads.ask(form)
-      form.reset()
-      router.push("/queries/{number}")
-    }
-  >
-    <QuestionFields question={edit @draft}/>
-    <drafts.Autosave name="query"/>
-    <footer><button class="primary">"Post query"</button></footer>
-  </form>
+  <div class="with-aside">
+    <form
+      class="card"
+      edits={edit @draft}
+      key={1}
+      on.submit={
+        number = await Server.threads.ask(form)
+        form.reset()
+        router.push("/queries/{number}")
+      }
+    >
+      <QuestionFields question={edit @draft}/>
+      <drafts.Autosave name="query"/>
+      <footer><button class="primary">"Post query"</button></footer>
+    </form>
+    <Advice/>
+  </div>
 }
 
 view EditScreen(number: Int) at "/queries/{number}/edit" in Shell {
@@ -42,21 +45,24 @@ view EditScreen(number: Int) at "/queries/{number}/edit" in Shell {
 
   <title>"Edit your query"</title>
   <h1>"Edit your query"</h1>
-  <form
-    class="card"
-    edits={edit @draft}
-    key={number}
-    on.submit={
-      await Server.threads.change(number, form)
-      router.push("/queries/{number}")
-    }
-  >
-    <QuestionFields question={edit @draft}/>
-    <footer>
-      <button class="primary">"Save"</button>
-      <button type="button" on.click={router.push("/queries/{number}")}>"Cancel"</button>
-    </footer>
-  </form>
+  <div class="with-aside">
+    <form
+      class="card"
+      edits={edit @draft}
+      key={number}
+      on.submit={
+        await Server.threads.change(number, form)
+        router.push("/queries/{number}")
+      }
+    >
+      <QuestionFields question={edit @draft}/>
+      <footer>
+        <button class="primary">"Save"</button>
+        <button type="button" on.click={router.push("/queries/{number}")}>"Cancel"</button>
+      </footer>
+    </form>
+    <Advice/>
+  </div>
 }
 
 view QuestionFields(edit question: Draft<Question>) {
@@ -72,8 +78,17 @@ view QuestionFields(edit question: Draft<Question>) {
       "What you know, and what you're looking for"
       <textarea class="long" value={edit @question.body} required></textarea>
     </label>
-    <small class="muted">
-      "Give names, dates and parishes, and say which records you've tried. Every member can read this, so leave out details of living people."
-    </small>
   </div>
+}
+
+view Advice() {
+  <aside class="stack aside">
+    <h2>"A query that gets answered"</h2>
+    <p>
+      <strong>"Label it generously."</strong>
+      " Only the surname, county and years decide who sees it, so cover the family's whole time there."
+    </p>
+    <p><strong>"Give names, dates and parishes,"</strong>" and say which records you've tried."</p>
+    <p><strong>"Leave out living people."</strong>" Every member can read what you post."</p>
+  </aside>
 }

@@ -64,7 +64,7 @@ view ResultList(results: Results) {
     <ThreadCard summary={listed.summary}>
       view badges() {
         if listed.cousin_count is some(count) {
-          <span class="badge primary">{members_matching(count)}</span>
+          <span class="badge" class.primary={count > 0}>{members_matching(count)}</span>
         }
       }
     </ThreadCard>

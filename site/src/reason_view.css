@@ -5,7 +5,7 @@
   gap: 0.5rem 1.5rem;
   padding: 0.6rem 0.8rem;
   border-radius: var(--radius);
-  background: var(--selected);
+  background: light-dark(#eff3e8, #232a22);
   font-size: 0.9rem;
 }
 

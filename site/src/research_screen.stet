@@ -34,7 +34,7 @@ pub view NewLineForm() {
   var draft = Draft<Line>.blank()
 
   <form
-    class="card"
+    class="card new-line"
     edits={edit @draft}
     key={1}
     on.submit={
@@ -43,7 +43,7 @@ pub view NewLineForm() {
     }
   >
     <LineFields line={edit @draft}/>
-    <footer><button class="primary">"Add line"</button></footer>
+    <button class="primary">"Add line"</button>
   </form>
 }
 
