@@ -30,6 +30,7 @@ test "a query from years ago greets a newcomer as soon as they list the line" wi
     ask(joined("ann"), kent("Smyth", 1825, 1899), "Who was Hannah?")
     wait(24h * 365 * 3)
     tab = joined("bo").open_tab("/")
+    expect tab.is_visible("Who are you looking for?") and tab.count(css(".reason")) == 0
     fill_line(tab, "Smith", "Kent, England", 1800, 1849)
     tab.click("Add line")
     expect titles(tab) == ["Who was Hannah?"]

@@ -1,6 +1,7 @@
 import test_tabs { BrowserTab, css, role }
 import server/scenarios { anonymous, kill, start }
 import ./account { joined }
+import ./front_page { ask, researcher, titles }
 import ./main { play }
 import ./samples { kent }
 
@@ -70,13 +71,15 @@ test "a member edits a line, and then removes it" with scenarios, test_tabs {
     ann.send(Server.research.add(kent("Smith")))
     ann.send(Server.research.add(kent("Jones")))
     tab = ann.open_tab("/research")
-    tab.click("Edit Smith of Kent, England, 1800–1850")
+    tab.click("Actions for Smith of Kent, England, 1800–1850")
+    tab.click("Edit")
     tab.type(css("dialog .line-fields > :last-child input"), "1900")
     tab.click("Save")
     expect column(tab, 4) == ["1800–1850", "1800–1900"]
 
-    tab.click("Remove Smith of Kent, England, 1800–1900")
+    tab.click("Actions for Smith of Kent, England, 1800–1900")
     tab.click("Remove")
+    tab.click(role(:button, "Remove"))
     expect column(tab, 1) == ["Jones"]
   })
 }
@@ -103,5 +106,22 @@ test "a screen that's out of date doesn't overwrite or remove a line" with scena
     expect ann.send(Server.research.remove(Seen.of(stale))) fails e
       and e.code == "changed_elsewhere"
     expect ann.send(Server.research.list()) == [OwnLine { number: 1, line: kent("Smyth") }]
+  })
+}
+
+test "a line leads to its matches, and to a new query that it labels" with scenarios, test_tabs {
+  play(() => {
+    ann = researcher("ann", [kent("Smith"), kent("Jones", 1700, 1750)])
+    ask(joined("bo"), kent("Smyth"), "A miller")
+    tab = ann.open_tab("/research")
+    expect column(tab, 5) == ["None", "1 query"]
+    tab.click("1 query")
+    expect tab.address() == "/?line=1" and titles(tab) == ["A miller"]
+
+    tab.back()
+    tab.click("Actions for Jones of Kent, England, 1700–1750")
+    tab.click("Ask about this line")
+    expect ["Surname", "County", "From year", "To year"].map(label => tab.value(label))
+      == ["Jones", "Kent, England", "1700", "1750"]
   })
 }

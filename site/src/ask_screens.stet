@@ -3,13 +3,18 @@ import drafts
 import editing { Draft }
 import router
 import ../../share/post { Question }
+import ../../src/research
 import ../../src/threads
 import ./layout { Field }
 import ./line_fields { LineFields }
 import ./shell { Shell }
 
-view AskScreen() at "/ask" in Shell {
-  var draft = Draft<Question>.blank()
+// `line` is the number of one of the member's lines, to start the label from.
+view AskScreen(line: Int? = none) at "/ask" in Shell {
+  live lines = await Server.research.list()
+  var draft = Draft<Question>.blank().preset((edit new) => {
+    if @lines.first_where(it => line == it.number) is some(own) { new.line.set(own.line) }
+  })
 
   <title>"Ask a query"</title>
   <header>

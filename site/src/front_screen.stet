@@ -1,7 +1,7 @@
 // A member's front page.
 import icons { Icon }
 import widgets/tabs
-import ../../src/browse
+import ../../src/browse { Results }
 import ../../src/dismissals { Progress }
 import ../../src/front_page { Card, Shelf }
 import ./dismiss_button { DismissButton }
@@ -21,7 +21,7 @@ view FrontScreen(
 
   <title>"Waiting for you"</title>
   if @front.lines.is_empty() {
-    <FirstLine/>
+    <FirstLine asked={@asked}/>
   } else {
     <header>
       <hgroup>
@@ -60,7 +60,9 @@ view FrontScreen(
   }
 }
 
-view FirstLine() {
+view FirstLine(asked: Results) {
+  live latest = Server.browse.search(:everything, "", "", 1)
+
   <header>
     <hgroup>
       <h1>"Who are you looking for?"</h1>
@@ -70,6 +72,17 @@ view FirstLine() {
     </hgroup>
   </header>
   <NewLineForm/>
+  if @latest is some(results) and not results.threads.is_empty() {
+    <div class="with-aside">
+      <div class="stack">
+        <p class="muted">"Meanwhile, here's what others have been discussing."</p>
+        for listed in results.threads[..min(3, results.threads.size)] key listed.summary.number {
+          <ThreadCard summary={listed.summary}/>
+        }
+      </div>
+      if not asked.threads.is_empty() { <aside><OwnQueries asked={asked}/></aside> }
+    </div>
+  }
 }
 
 view EmptyShelf(shelf: Shelf) {
