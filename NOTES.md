@@ -37,6 +37,7 @@ Posts:
 - Any new reply brings a dismissed thread back, even the member's own. If that reply is removed, the thread is dismissed again.
 - A dismissal is refused if a reply has come that the member's screen didn't have.
 - A member who has dismissed a query is still in its count, or else the count would give the dismissal away.
+- A reply is mailed to the asker and to everyone else who has replied, unless they've turned that off. One that follows its author's own reply within a day isn't mailed.
 - An asker can mark their query as solved. It goes on matching, since a cousin would still want to read it.
 - A query or a reply that has been edited says so. One that's removed is gone for good.
 - Two spellings that share a code can't be linked, since they match already.

@@ -8,6 +8,7 @@
   --font-heading: "Iowan Old Style", "Palatino Linotype", Palatino, Charter, Georgia, serif;
   --radius: 6px;
   --background: light-dark(#faf7f0, #191815);
+  --match-background: light-dark(#eff3e8, #232a22);
 }
 
 .brand { font-family: var(--font-heading); font-size: 1.25rem }

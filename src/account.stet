@@ -1,6 +1,6 @@
 // Joining, signing in, and a user's own account.
 import calls
-import server/backend { Password, Session, User }
+import server/backend { Password, Session, Tx, User }
 import ../share/joining { anyone_may_join }
 import ./access
 import ./account_mail
@@ -11,14 +11,19 @@ pub type UserName = state.UserName
 
 pub fn name_of(db: State, user_id: Str) -> Text { db.names.get(user_id) else "" }
 
-pub data Me { name: Text, is_moderator: Bool, is_admin: Bool }
+pub data Me { name: Text, is_moderator: Bool, is_admin: Bool, wants_mail: Bool }
 
 export query me(user: User, db: State) -> Me {
   Me {
     name: name_of(db, user.id),
     is_moderator: access.is_moderator(user),
     is_admin: user.role >= Role.admin.rank(),
+    wants_mail: not db.mail_refusals.has(user.id),
   }
+}
+
+export mutation set_wants_mail(user: User, edit db: State, edit tx: Tx, wants_mail: Bool) {
+  if wants_mail { db.mail_refusals.remove(user.id) } else { db.mail_refusals.put(user.id, tx.now) }
 }
 
 // The page calls this twice: the first call mails a code, and the second brings it. Without that, a

@@ -4,6 +4,7 @@ import server/backend { Tx, User }
 import ../share/post { Body }
 import ./access
 import ./account
+import ./reply_mail
 import ./state { Reply, State }
 
 // A reply as someone saw it when they chose to remove it.
@@ -39,6 +40,7 @@ export mutation add(user: User, edit db: State, edit tx: Tx, thread: Int, body: 
   var saved = access.thread(db, user, thread, :reply)
   saved.last_reply += 1
   saved.active_at = tx.now
+  reply_mail.queue(db, edit tx, thread, saved.last_reply, user.id)
   db.replies.insert((thread, saved.last_reply), Reply { author_id: user.id, body, sent_at: tx.now })
   db.threads.put(thread, saved)
 }

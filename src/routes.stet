@@ -8,6 +8,7 @@ import ./dismissals
 import ./front_page
 import ./people
 import ./replies
+import ./reply_mail
 import ./research
 import ./reset
 import ./spellings
@@ -36,6 +37,7 @@ pub fn add(edit router: backend.Router) {
   backend.add_sign_out(edit router, database)
   router.background(() => account_mail.send_codes(database))
   router.background(() => account_mail.send_links(database))
+  router.background(() => reply_mail.send_all())
 }
 
 // Says who sent each request.

@@ -15,6 +15,10 @@ pub fn moderates_membership(before: State, after: State, actor: Actor) -> Bool {
   actor.is_moderator or after.former_members.all_changes(before.former_members, (_, _, _) => false)
 }
 
+pub fn chooses_own_mail(before: State, after: State, actor: Actor) -> Bool {
+  after.mail_refusals.all_changes(before.mail_refusals, (id, _, _) => id == actor.id)
+}
+
 pub fn changes_own_lines(before: State, after: State, actor: Actor) -> Bool {
   after.lines.all_changes(before.lines, (key, _, new_row) => {
     key.0 == actor.id and (new_row is not some(row) or row.owner == actor.id)

@@ -62,6 +62,11 @@ test "only a moderator ends or restores a membership" {
   expect is_allowed(who, db => db.former_members.put("ann", Moment.epoch())) == (who == "mo")
 }
 
+test "only a member chooses whether they're mailed" {
+  who = each("ann", "bo", "mo")
+  expect is_allowed(who, db => db.mail_refusals.put("ann", Moment.epoch())) == (who == "ann")
+}
+
 test "only its owner changes a research list" {
   who = each("ann", "bo", "mo")
   expect is_allowed(who, db => db.lines.put(("ann", 2), Private("ann", Interest {

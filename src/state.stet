@@ -79,6 +79,9 @@ pub type State {
   // them.
   pub former_members: store.Table<Text, Moment> = store.Table(),
 
+  // When each member who wants no mail about replies said so.
+  pub mail_refusals: store.Table<Text, Moment> = store.Table(),
+
   // By member id and a number. Each member's lines are numbered apart from everyone else's, so
   // that a gap can't tell anyone about another list.
   pub lines: store.Table<(Text, Int), Private<Interest>, store.InMemory, InterestIndexes> =
@@ -126,6 +129,7 @@ pub State is saved_state.Stored {
     State {
       names: _,
       former_members: _,
+      mail_refusals: _,
       lines: _,
       dismissals: _,
       threads: _,
@@ -143,6 +147,10 @@ pub State is saved_state.Stored {
     tx.guard_rule(
       "only a moderator ends or restores a membership",
       rules.moderates_membership(before, after, actor),
+    )
+    tx.guard_rule(
+      "only a member chooses whether they're mailed",
+      rules.chooses_own_mail(before, after, actor),
     )
     tx.guard_rule(
       "only its owner changes a research list",

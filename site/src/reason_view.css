@@ -5,7 +5,7 @@
   gap: 0.5rem 1.5rem;
   padding: 0.6rem 0.8rem;
   border-radius: var(--radius);
-  background: light-dark(#eff3e8, #232a22);
+  background: var(--match-background);
   font-size: 0.9rem;
 }
 

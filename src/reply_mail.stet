@@ -1,0 +1,94 @@
+// An asker may have stopped visiting long before a cousin arrives, so a reply is mailed to everyone
+// else who has written in its thread.
+import error
+import json { Json }
+import smtp
+import server/backend { Tx }
+import server/jobs
+import server/mail
+import ./account
+import ./mail_settings { Mailer }
+import ./state { database, State }
+
+// A job holds no address or text, so that nothing is sent after it has been removed.
+data Notice { member_id: Text, thread: Int, reply: Int }
+Notice is Json { is_saved = true }
+
+data Notices {}
+
+Notices is jobs.Queue {
+  name = "reply_notices"
+  Value = Notice
+}
+
+// A run of replies by one member is mailed no more often than this, so it can't flood a mailbox.
+const quiet_time = 24h
+
+// Call this in the change that saves the reply, before it does so.
+pub fn queue(db: State, edit tx: Tx, thread: Int, reply: Int, author_id: Str) {
+  if db.latest_reply(thread) is some(previous)
+      and previous.author_id == author_id
+      and tx.now - previous.sent_at < quiet_time {
+    return
+  }
+
+  for member_id in participants(db, thread) {
+    if member_id != author_id {
+      Notices {}.add(edit tx, member_id, Notice { member_id, thread, reply })
+    }
+  }
+}
+
+fn participants(db: State, thread: Int) -> Set<Text> {
+  var ids = Set<Text>()
+  if db.threads.get(thread) is some(saved) { ids.add(saved.asker_id) }
+  for reply in db.replies.all().under(thread).values() { ids.add(reply.author_id) }
+  ids
+}
+
+// Sends the mail until the server stops. account_mail.stet logs what's wrong with the settings.
+pub fn send_all() {
+  (mailer, site_url) = (mail_settings.mailer(), mail_settings.site_url()) catch _ { return }
+  Notices {}.run_calls(database, :one_peer, job => send(mailer, site_url, job.value))
+}
+
+fn send(mailer: Mailer, site_url: Href, notice: Notice) {
+  letter = letter_for(database.state(), site_url, notice) else return
+  member = database.members().get(notice.member_id) else return
+  address = smtp.Address.parse_international(member.name)
+    else fail jobs.give_up(error.other("the member's address can't be mailed"))
+
+  message = smtp.Mail {
+    sender: smtp.Mailbox { name: "Queries That Wait for Cousins", address: mailer.sender },
+    to: [smtp.Mailbox { name: "", address }],
+    subject: letter.subject,
+    text: letter.text,
+  }
+
+  with mail.Transport = mailer.relay { jobs.require_sent(mail.try_send("", message)) }
+}
+
+data Letter { subject: Text, text: Text }
+
+// Returns none if the reply has gone, or the member shouldn't be mailed.
+fn letter_for(db: State, site_url: Href, notice: Notice) -> Letter? {
+  if db.former_members.has(notice.member_id) or db.mail_refusals.has(notice.member_id) {
+    return none
+  }
+
+  thread = try db.threads.get(notice.thread)
+  reply = try db.replies.get((notice.thread, notice.reply))
+  thread_link: Href = "{site_url}/queries/{notice.thread}"
+  account_link: Href = "{site_url}/account"
+  Letter {
+    subject: "A reply about {thread.question.line.summary()}",
+    text: """
+      {account.name_of(db, reply.author_id)} has replied to "{thread.question.title}":
+
+      {reply.body}
+
+      To read the thread or to answer, open {thread_link}
+      To stop these emails, open {account_link}
+      """,
+  }
+}
