@@ -27,7 +27,7 @@ Privacy:
 - Only the asker sees how many members match a query. That counts each current member once, never counts the asker, and never says who they are.
 
 Posts:
-- Nobody posts in my name, and nobody else changes my words.
+- Nobody else posts under my account, or changes my words.
 - Only I or a moderator can remove what I posted, so an asker can't delete a query while it has replies.
 
 ## Other rules that a member would notice
@@ -38,6 +38,8 @@ Posts:
 - A dismissal is refused if a reply has come that the member's screen didn't have.
 - A member who has dismissed a query is still in its count, or else the count would give the dismissal away.
 - A reply is mailed to the asker and to everyone else who has replied, unless they've turned that off. One that follows its author's own reply within a day isn't mailed.
+- Leaving erases a member's account, research list and dismissals. Their posts stay, under their name. A moderator or an admin has to give up the role first.
+- Members can change their names, and two may have the same one.
 - An asker can mark their query as solved. It goes on matching, since a cousin would still want to read it.
 - A query or a reply that has been edited says so. One that's removed is gone for good.
 - Two spellings that share a code can't be linked, since they match already.

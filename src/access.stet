@@ -9,6 +9,13 @@ import ./state { Dismissal, Reply, State, Thread }
 
 pub fn is_moderator(user: User) -> Bool { user.role >= Role.moderator.rank() }
 
+// Otherwise the last admin could leave, with nobody to give out roles.
+pub fn check_may_leave(user: User) {
+  if is_moderator(user) {
+    fail calls.forbidden("Before you leave, ask an admin to make you an ordinary member.")
+  }
+}
+
 // Returns none if the row is someone else's.
 pub fn own<T>(user: User, stored: Private<T>) -> read T? {
   from stored

@@ -1,6 +1,7 @@
 // Joining, signing in, and a user's own account.
-import calls
+import calls { Edit }
 import server/backend { Password, Session, Tx, User }
+import server/members
 import ../share/joining { anyone_may_join }
 import ./access
 import ./account_mail
@@ -11,15 +12,25 @@ pub type UserName = state.UserName
 
 pub fn name_of(db: State, user_id: Str) -> Text { db.names.get(user_id) else "" }
 
-pub data Me { name: Text, is_moderator: Bool, is_admin: Bool, wants_mail: Bool }
+fn own_name(db: State, user: User) -> UserName {
+  db.names.get(user.id) else panic("every account is saved with a name")
+}
+
+pub data Me { name: UserName, is_moderator: Bool, is_admin: Bool, wants_mail: Bool }
 
 export query me(user: User, db: State) -> Me {
   Me {
-    name: name_of(db, user.id),
+    name: own_name(db, user),
     is_moderator: access.is_moderator(user),
     is_admin: user.role >= Role.admin.rank(),
     wants_mail: not db.mail_refusals.has(user.id),
   }
+}
+
+export mutation rename(user: User, edit db: State, change: Edit<UserName>) -> UserName {
+  name = change.over(own_name(db, user))
+  db.names.put(user.id, name)
+  name
 }
 
 export mutation set_wants_mail(user: User, edit db: State, edit tx: Tx, wants_mail: Bool) {
@@ -59,4 +70,14 @@ export mutation change_password(
   new_password: Password,
 ) {
   backend.change_password(edit session, user, old_password, new_password, database, (_, _) => {})
+}
+
+// Closes the account, and erases what was private to it. Posts stay, since others rely on them.
+export mutation leave(user: User, edit db: State, edit tx: Tx) {
+  access.check_may_leave(user)
+  members.remove_account(edit tx, user.id, members.as_self(), database)
+  db.former_members.put(user.id, tx.now)
+  db.mail_refusals.remove(user.id)
+  _ = db.lines.remove_range(:under(user.id))
+  _ = db.dismissals.remove_range(:under(user.id))
 }

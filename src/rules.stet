@@ -12,7 +12,11 @@ pub fn sets_own_name(before: State, after: State, actor: Actor) -> Bool {
 }
 
 pub fn moderates_membership(before: State, after: State, actor: Actor) -> Bool {
-  actor.is_moderator or after.former_members.all_changes(before.former_members, (_, _, _) => false)
+  actor.is_moderator
+    or after.former_members.all_changes(
+      before.former_members,
+      (id, _, since) => id == actor.id and since is not none,
+    )
 }
 
 pub fn chooses_own_mail(before: State, after: State, actor: Actor) -> Bool {
@@ -31,12 +35,13 @@ pub fn lists_fit(before: State, after: State) -> Bool {
   })
 }
 
+// A member's dismissals are only erased when they leave.
 pub fn dismisses_for_self(before: State, after: State, actor: Actor) -> Bool {
   after.dismissals.all_changes(before.dismissals, (key, _, new_row) => {
     (member_id, number) = key
-    member_id == actor.id
-      and new_row is some(row)
-      and after.threads.get(number) is some(thread)
+    if member_id != actor.id { return false }
+    row = new_row else return after.former_members.has(member_id)
+    after.threads.get(number) is some(thread)
       and row == Private(member_id, Dismissal { last_reply: thread.last_reply })
   })
 }

@@ -30,7 +30,7 @@ fn dismiss(edit db: State, member_id: Str, thread: Int, last_reply: Int) {
 }
 
 // Ann has a line, and has asked two queries. The first has lost its reply 1, and its reply 2 is
-// Bo's. The second has none, and she has dismissed it.
+// Bo's. The second has none, and she has dismissed it. Cy has been disabled.
 fn forum() -> State {
   var db = State {}
   db.lines.insert(("ann", 1), Private("ann", Interest { line: kent("Smith") }))
@@ -39,6 +39,7 @@ fn forum() -> State {
   db.threads.insert(2, thread_by("ann"))
   add_link(edit db, knowles())
   dismiss(edit db, "ann", 2, 0)
+  db.former_members.insert("cy", Moment.epoch())
   db
 }
 
@@ -57,9 +58,11 @@ test "only a moderator sets someone else's name" {
   expect not is_allowed("bo", db => db.names.put("ann", "Ann"))
 }
 
-test "only a moderator ends or restores a membership" {
-  who = each("bo", "mo")
-  expect is_allowed(who, db => db.former_members.put("ann", Moment.epoch())) == (who == "mo")
+test "only a moderator ends someone else's membership, or restores one" {
+  who = each("ann", "bo", "cy", "mo")
+  expect is_allowed(who, db => db.former_members.put("ann", Moment.epoch()))
+    == (who == "ann" or who == "mo")
+  expect is_allowed(who, db => db.former_members.remove("cy")) == (who == "mo")
 }
 
 test "only a member chooses whether they're mailed" {

@@ -75,8 +75,8 @@ pub type State {
   // By member id. Show these to others, and not email addresses.
   pub names: store.Table<Text, UserName> = store.Table(),
 
-  // When each disabled member was disabled. A query can't see accounts, so this is kept beside
-  // them.
+  // When each former member left or was disabled. A query can't see accounts, so this is kept
+  // beside them.
   pub former_members: store.Table<Text, Moment> = store.Table(),
 
   // When each member who wants no mail about replies said so.
@@ -145,7 +145,7 @@ pub State is saved_state.Stored {
       rules.sets_own_name(before, after, actor),
     )
     tx.guard_rule(
-      "only a moderator ends or restores a membership",
+      "only a moderator ends someone else's membership, or restores one",
       rules.moderates_membership(before, after, actor),
     )
     tx.guard_rule(

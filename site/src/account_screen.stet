@@ -1,5 +1,8 @@
 // A user's own account.
-import ../../src/account
+import editing { Draft }
+import widgets/dialog
+import widgets/toasts
+import ../../src/account { UserName }
 import ./layout { Field }
 import ./shell { Shell }
 
@@ -8,10 +11,30 @@ view AccountScreen() at "/account" in Shell {
 
   <title>"Your account"</title>
   <h1>"Your account"</h1>
-  <div class="columns account">
-    <div class="stack"><MailChoice wants_mail={@me.wants_mail}/></div>
-    <PasswordForm/>
+  <div class="columns">
+    <div class="stack"><NameForm name={@me.name}/> <MailChoice wants_mail={@me.wants_mail}/></div>
+    <div class="stack">
+      <PasswordForm/> if not @me.is_moderator { <Leaving/> }
+    </div>
   </div>
+}
+
+view NameForm(name: UserName) {
+  var draft = Draft.of(name)
+
+  <form
+    class="card"
+    edits={edit @draft}
+    key={1}
+    on.submit={
+      await Server.account.rename(form)
+      toasts.show("Your name has been changed.", kind: :success)
+    }
+  >
+    <h2>"Name"</h2>
+    <Field label="The name on your posts" value={edit @draft} required autocomplete="name"/>
+    <button>"Change name"</button>
+  </form>
 }
 
 view MailChoice(wants_mail: Bool) {
@@ -62,9 +85,33 @@ view PasswordForm() {
       required
       autocomplete="new-password"
     />
-    <button class="primary">"Change password"</button>
+    <button>"Change password"</button>
     <p role="status">
       if @is_changed { "Your password has been changed." }
     </p>
   </form>
+}
+
+view Leaving() {
+  live consequences = "Your account and your research list will be erased. Your queries and replies will stay, under your name."
+
+  action leave() {
+    skip if running
+
+    if await dialog.confirm(
+      "Leave for good?",
+      detail: @consequences,
+      accept: "Leave",
+      is_destructive: true,
+    ) {
+      await Server.account.leave()
+      Server.sign_out("/")
+    }
+  }
+
+  <section class="card stack">
+    <h2>"Leaving"</h2>
+    <p class="muted">{@consequences}</p>
+    <button on.click={leave()}>"Leave the forum"</button>
+  </section>
 }
