@@ -40,6 +40,7 @@ Posts:
 - A reply is mailed to the asker and to everyone else who has replied, unless they've turned that off. One that follows its author's own reply within a day isn't mailed.
 - Leaving erases a member's account, research list and dismissals. Their posts stay, under their name. A moderator or an admin has to give up the role first.
 - Members can change their names, and two may have the same one.
+- A suggested link is seen by its member, and by moderators, who aren't told whose it is. A member may have 20 waiting.
 - An asker can mark their query as solved. It goes on matching, since a cousin would still want to read it.
 - A query or a reply that has been edited says so. One that's removed is gone for good.
 - Two spellings that share a code can't be linked, since they match already.

@@ -4,6 +4,7 @@ import calls
 import server/backend { User }
 import server/private_rows { Private }
 import ../share/line { Line }
+import ../share/pair { Pair }
 import ./roles { Role }
 import ./state { Dismissal, Reply, State, Thread }
 
@@ -123,4 +124,19 @@ pub fn reply(db: State, user: User, thread: Int, number: Int, action: ReplyActio
   saved = db.replies.get((thread, number)) else fail calls.not_found("That reply has been removed.")
   if reply_refusal(user, saved, action) is some(reason) { fail calls.forbidden(reason) }
   saved
+}
+
+// ## Suggestions
+
+// A suggestion hints at what its member is researching. So other members don't see it, and
+// moderators aren't told whose it is.
+pub fn suggestions(db: State, user: User) -> List<Pair> {
+  rows = if is_moderator(user) {
+    db.suggestions.all().values()
+  } else {
+    db.suggestions.all().under(user.id).values()
+  }
+
+  // They're saved in the order of their members, which would show who had made which.
+  rows.map(row => copy row.pair).sorted_by(it => (it.key(), copy it.note, it.names()))
 }

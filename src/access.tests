@@ -2,12 +2,14 @@ import calls { Edit, Seen }
 import server/access_test { Customer }
 import server/scenarios { TestClient, anonymous }
 import server/two_worlds
+import ../share/pair { Pair }
 import ./account { joined, signed_in }
 import ./dismissals { dismissal }
 import ./front_page { ask, researcher }
 import ./main { play }
 import ./people { invited }
-import ./samples { about, kent }
+import ./samples { about, kent, knowles }
+import ./spellings
 import ./threads
 import ./replies
 import ./research
@@ -95,6 +97,24 @@ test "nobody can tell what a member has dismissed" with scenarios {
   })
 }
 
+test "a moderator can't tell who made a suggestion, and a member sees nobody else's"
+    with scenarios {
+  set_time_limit(5m)
+  two_worlds.run(play, worlds => {
+    (ann, bo, cy, admin) = (joined("ann"), joined("bo"), joined("cy"), signed_in("admin"))
+    bo.send(Server.spellings.suggest(Pair { first: "Price", second: "Rice" }))
+    _ = worlds.secretly_either(
+      owner: ann,
+      outsiders: [copy admin],
+      () => ann.post_call(Server.spellings.suggest(knowles())),
+      () => cy.post_call(Server.spellings.suggest(knowles())),
+    )
+
+    expect bo.send(Server.spellings.suggestions()).size == 1
+    take_part(admin)
+  })
+}
+
 // Makes the calls whose arguments `two_worlds` can't make up, so that their replies are compared.
 fn take_part(member: TestClient) {
   member.send(Server.research.add(kent("Smith")))
@@ -134,7 +154,10 @@ fn set_up_users(name: Str) -> Customer {
   Customer {
     people: [user],
     staff: [copy admin, copy moderator],  // They may see every user's data.
-    staff_only: ["/_calls/people/*", "/_calls/spellings/link", "/_calls/spellings/unlink"],
+    staff_only: [
+      "/_calls/people/*", "/_calls/spellings/link", "/_calls/spellings/unlink",
+      "/_calls/spellings/decline",
+    ],
     refused: [(signed_out, "/_calls/account/me"), (moderator, only_for_admins)],
     leavers: [(leaver, admin.new_call(Server.people.set_disabled(leaver_id, true)))],
   }

@@ -16,7 +16,13 @@ fn own_name(db: State, user: User) -> UserName {
   db.names.get(user.id) else panic("every account is saved with a name")
 }
 
-pub data Me { name: UserName, is_moderator: Bool, is_admin: Bool, wants_mail: Bool }
+pub data Me {
+  name: UserName,
+  is_moderator: Bool,
+  is_admin: Bool,
+  wants_mail: Bool,
+  suggestions_to_settle: Int,
+}
 
 export query me(user: User, db: State) -> Me {
   Me {
@@ -24,6 +30,7 @@ export query me(user: User, db: State) -> Me {
     is_moderator: access.is_moderator(user),
     is_admin: user.role >= Role.admin.rank(),
     wants_mail: not db.mail_refusals.has(user.id),
+    suggestions_to_settle: if access.is_moderator(user) { db.suggestions.size() } else { 0 },
   }
 }
 
@@ -80,4 +87,5 @@ export mutation leave(user: User, edit db: State, edit tx: Tx) {
   db.mail_refusals.remove(user.id)
   _ = db.lines.remove_range(:under(user.id))
   _ = db.dismissals.remove_range(:under(user.id))
+  _ = db.suggestions.remove_range(:under(user.id))
 }

@@ -93,6 +93,12 @@ pub fn links_as_moderator(before: State, after: State, actor: Actor) -> Bool {
   actor.is_moderator or after.links.all_changes(before.links, (_, _, _) => false)
 }
 
+pub fn suggests_as_self(before: State, after: State, actor: Actor) -> Bool {
+  after.suggestions.all_changes(before.suggestions, (key, _, suggestion) => {
+    key.0 == actor.id or (suggestion is none and actor.is_moderator)
+  })
+}
+
 // This can be broken either by saving a reply or by removing a thread.
 pub fn replies_have_threads(before: State, after: State) -> Bool {
   after.replies.all_changes(

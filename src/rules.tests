@@ -5,7 +5,7 @@ import server/saved_state
 import ../share/pair { Pair }
 import ./roles { Role }
 import ./samples { about, kent, knowles }
-import ./state { Dismissal, Interest, Link, Reply, Thread }
+import ./state { Dismissal, Interest, Link, Reply, Suggestion, Thread }
 
 fn thread_by(asker_id: Str) -> Thread {
   Thread {
@@ -29,8 +29,8 @@ fn dismiss(edit db: State, member_id: Str, thread: Int, last_reply: Int) {
   db.dismissals.put((member_id, thread), Private(member_id, Dismissal { last_reply }))
 }
 
-// Ann has a line, and has asked two queries. The first has lost its reply 1, and its reply 2 is
-// Bo's. The second has none, and she has dismissed it. Cy has been disabled.
+// Ann has a line and a suggestion, and has asked two queries. The first has lost its reply 1, and
+// its reply 2 is Bo's. The second has none, and she has dismissed it. Cy has been disabled.
 fn forum() -> State {
   var db = State {}
   db.lines.insert(("ann", 1), Private("ann", Interest { line: kent("Smith") }))
@@ -40,6 +40,7 @@ fn forum() -> State {
   add_link(edit db, knowles())
   dismiss(edit db, "ann", 2, 0)
   db.former_members.insert("cy", Moment.epoch())
+  db.suggestions.insert(("ann", "A", "B"), Suggestion { pair: knowles() })
   db
 }
 
@@ -140,4 +141,10 @@ test "a member dismisses a thread only for themselves, as it stands, and can't u
   expect is_allowed(who, db => dismiss(edit db, "ann", 1, 2)) == (who == "ann")
   expect not is_allowed(who, db => dismiss(edit db, "ann", 1, each(1, 3)))
   expect not is_allowed(who, db => db.dismissals.remove(("ann", 2)))
+}
+
+test "a member suggests only for themselves, and only a moderator settles another's suggestion" {
+  (who, suggestion) = (each("ann", "bo", "mo"), Suggestion { pair: knowles() })
+  expect is_allowed(who, db => db.suggestions.put(("ann", "C", "D"), suggestion)) == (who == "ann")
+  expect is_allowed(who, db => db.suggestions.remove(("ann", "A", "B"))) == (who != "bo")
 }

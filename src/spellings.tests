@@ -1,5 +1,6 @@
 import test_tabs { BrowserTab, css }
 import server/scenarios
+import ../share/line { Surname }
 import ./account { joined }
 import ./main { play }
 import ./people { invited }
@@ -56,5 +57,41 @@ test "a link that would add nothing is refused" {
       and e.message == "noles and Knowles are already linked."
     expect mo.send(Server.spellings.link(Pair { first: "Smith", second: "Smyth" })) fails e
       and e.message == "Smith and Smyth already match, since both are S530."
+  })
+}
+
+test "members suggest links, and a moderator makes one and declines another" with test_tabs {
+  play(() => {
+    (ann, bo, (mo, _)) = (joined("ann"), joined("bo"), invited("mo", :moderator))
+    bo.send(Server.spellings.suggest(Pair { first: "Price", second: "Rice" }))
+    bo.send(Server.spellings.suggest(Pair { first: "Noles", second: "Knowles" }))
+    tab = ann.open_tab("/spellings")
+    compare(tab, "Knowles", "Noles")
+    tab.click("Suggest a link")
+    expect tab.texts(css(".suggestions strong")) == ["Knowles and Noles"]
+    expect tab.count(css(".suggestions button, nav .badge")) == 0
+    expect ann.send(Server.spellings.links()).is_empty()
+    expect ann.send(Server.spellings.decline(knowles())) fails e and e.kind is :forbidden
+
+    desk = mo.open_tab("/spellings")
+    expect desk.texts(css("nav .badge")) == ["3"]
+    desk.click("Link Knowles and Noles")
+    expect desk.texts(css(".suggestions strong")) == ["Price and Rice"]
+    desk.click("Decline Price and Rice")
+    expect bo.send(Server.spellings.suggestions()).is_empty()
+    expect ann.send(Server.spellings.links()).map(link => copy link.pair) == [knowles()]
+  })
+}
+
+test "a member may have twenty suggestions waiting" {
+  play(() => {
+    ann = joined("ann")
+    for size in 1..=21 {
+      pair = Pair { first: "Smith", second: Surname("a".repeat(size)) }
+      expect ann.post_call(Server.spellings.suggest(pair)).status()
+        == if size <= 20 { 200 } else { 400 }
+    }
+
+    expect ann.send(Server.spellings.suggestions()).size == 20
   })
 }

@@ -71,6 +71,8 @@ pub LinkIndexes is store.Indexes<PairKey, Link> {
   }
 }
 
+pub data Suggestion { pair: Pair }
+
 pub type State {
   // By member id. Show these to others, and not email addresses.
   pub names: store.Table<Text, UserName> = store.Table(),
@@ -96,6 +98,9 @@ pub type State {
   pub replies: store.Table<(Int, Int), Reply> = store.Table(),  // by thread and number
 
   pub links: store.Table<PairKey, Link, store.InMemory, LinkIndexes> = store.Table(),
+
+  // The links that members have asked for, by member id and then the pair's key.
+  pub suggestions: store.Table<(Text, Text, Text), Suggestion> = store.Table(),
 }
 
 pub State is store.Tables
@@ -136,6 +141,7 @@ pub State is saved_state.Stored {
       last_thread: _,
       replies: _,
       links: _,
+      suggestions: _,
     } = after
 
     actor = rules.Actor { id: tx.user_id, is_moderator: tx.role >= Role.moderator.rank() }
@@ -180,6 +186,10 @@ pub State is saved_state.Stored {
     tx.guard_rule(
       "only a moderator links or unlinks spellings",
       rules.links_as_moderator(before, after, actor),
+    )
+    tx.guard_rule(
+      "a member suggests only for themselves, and only a moderator settles another's suggestion",
+      rules.suggests_as_self(before, after, actor),
     )
   }
 

@@ -24,6 +24,9 @@ pub view Shell(children: view()) in Layout {
         </NavLink>
         <NavLink href="/spellings" section="spellings">
           <Icon name={icons.link}/>"Spellings"
+          if @me.suggestions_to_settle > 0 {
+            <span class="badge warning">"{@me.suggestions_to_settle}"</span>
+          }
         </NavLink>
         if @me.is_moderator {
           <NavLink href="/people" section="people"><Icon name={icons.users}/>"People"</NavLink>

@@ -9,10 +9,12 @@ import ./layout { Field }
 import ./line_fields { SurnameField }
 import ./link_table { LinkTable }
 import ./shell { Shell }
+import ./suggestion_list { Suggestions }
 
 view SpellingsScreen() at "/spellings" in Shell {
   live me = await Server.account.me()
   live links = await Server.spellings.links()
+  live suggested = await Server.spellings.suggestions()
 
   <title>"Spellings"</title>
   <header>
@@ -27,6 +29,9 @@ view SpellingsScreen() at "/spellings" in Shell {
     <CompareForm links={@links} is_moderator={@me.is_moderator}/>
     <SoundexKey/>
   </div>
+  if not @suggested.is_empty() {
+    <Suggestions pairs={@suggested} is_moderator={@me.is_moderator}/>
+  }
   <section>
     <h2>"Linked spellings"</h2>
     <LinkTable links={@links} is_moderator={@me.is_moderator}/>
@@ -52,8 +57,13 @@ view CompareForm(links: List<ShownLink>, is_moderator: Bool) {
     key={1}
     on.submit={
       if @verdict is not :apart { return }
-      await Server.spellings.link(form)
-      toasts.show("They're linked, and will match from now on.", kind: :success)
+      if is_moderator {
+        await Server.spellings.link(form)
+        toasts.show("They're linked, and will match from now on.", kind: :success)
+      } else {
+        await Server.spellings.suggest(form)
+        toasts.show("Thank you. A moderator will take a look.", kind: :success)
+      }
       form.reset()
     }
   >
@@ -70,9 +80,18 @@ view CompareForm(links: List<ShownLink>, is_moderator: Bool) {
         :apart => <p class="alert warning">"These have different codes, so they don't match."</p>
       }
     </div>
-    if @verdict is :apart and is_moderator {
+    if @verdict is :apart {
       <Field label="Why they're one name (optional)" value={edit @draft.note}/>
-      <footer><button class="primary">"Link them"</button></footer>
+      if not is_moderator {
+        <small class="muted">
+          "Moderators see your suggestion without your name. If they link the two, every member can read your reason."
+        </small>
+      }
+      <footer>
+        <button class="primary">
+          if is_moderator { "Link them" } else { "Suggest a link" }
+        </button>
+      </footer>
     }
   </form>
 }
