@@ -99,11 +99,11 @@ pub fn suggests_as_self(before: State, after: State, actor: Actor) -> Bool {
   })
 }
 
-// This can be broken either by saving a reply or by removing a thread.
+// This can be broken either by adding a reply or by removing a thread.
 pub fn replies_have_threads(before: State, after: State) -> Bool {
   after.replies.all_changes(
     before.replies,
-    (key, _, reply) => reply is none or after.threads.has(key.0),
+    (key, old_reply, _) => old_reply is not none or after.threads.has(key.0),
   )
     and after.threads.all_changes(before.threads, (number, _, thread) => {
       thread is not none or after.replies.count_under(number) == 0

@@ -128,7 +128,8 @@ pub State is saved_state.Stored {
   staff_role = Role.moderator.rank()  // The lowest rank for an export that takes `Staff`.
 
   // This runs after every change, whichever mutation, job or sign-up made it. If a rule is broken,
-  // nothing is saved. rules.stet spells each one out.
+  // nothing is saved. rules.stet spells each one out, and `proved require` has `stet prove` show
+  // that no mutation can break it.
   fn rules(before: State, after: State, edit tx: saved_state.Tx) {
     // A new table won't compile until it's listed here, which is a reminder to give it a rule.
     State {
@@ -146,55 +147,81 @@ pub State is saved_state.Stored {
 
     actor = rules.Actor { id: tx.user_id, is_moderator: tx.role >= Role.moderator.rank() }
 
-    tx.guard_rule(
+    kept_names = tx.keeps_rule(
       "only a moderator sets someone else's name",
       rules.sets_own_name(before, after, actor),
     )
-    tx.guard_rule(
+    proved require kept_names
+
+    kept_memberships = tx.keeps_rule(
       "only a moderator ends someone else's membership, or restores one",
       rules.moderates_membership(before, after, actor),
     )
-    tx.guard_rule(
+    proved require kept_memberships
+
+    kept_mail_choices = tx.keeps_rule(
       "only a member chooses whether they're mailed",
       rules.chooses_own_mail(before, after, actor),
     )
-    tx.guard_rule(
+    proved require kept_mail_choices
+
+    kept_lists = tx.keeps_rule(
       "only its owner changes a research list",
       rules.changes_own_lines(before, after, actor),
     )
-    tx.guard_rule("a research list stays within its limit", rules.lists_fit(before, after))
-    tx.guard_rule(
+    proved require kept_lists
+
+    kept_list_limit =
+      tx.keeps_rule("a research list stays within its limit", rules.lists_fit(before, after))
+    proved require kept_list_limit
+
+    kept_dismissals = tx.keeps_rule(
       "a member dismisses a thread only for themselves, as it stands, and can't undo that",
       rules.dismisses_for_self(before, after, actor),
     )
-    tx.guard_rule(
+    proved require kept_dismissals
+
+    kept_queries = tx.keeps_rule(
       "only its asker writes or edits a query",
       rules.asks_as_self(before, after, actor),
     )
-    tx.guard_rule(
+    proved require kept_queries
+
+    kept_removals = tx.keeps_rule(
       "only a moderator removes a query that's someone else's, or has replies",
       rules.removes_own_query(before, after, actor),
     )
-    tx.guard_rule(
+    proved require kept_removals
+
+    kept_replies = tx.keeps_rule(
       "only its author writes or edits a reply, and only they or a moderator remove it",
       rules.replies_as_self(before, after, actor),
     )
-    tx.guard_rule(
+    proved require kept_replies
+
+    kept_reply_numbers = tx.keeps_rule(
       "each new reply has a higher number than any before it",
       rules.reply_numbers_rise(before, after),
     )
-    tx.guard_rule(
+    proved require kept_reply_numbers
+
+    kept_links = tx.keeps_rule(
       "only a moderator links or unlinks spellings",
       rules.links_as_moderator(before, after, actor),
     )
-    tx.guard_rule(
+    proved require kept_links
+
+    kept_suggestions = tx.keeps_rule(
       "a member suggests only for themselves, and only a moderator settles another's suggestion",
       rules.suggests_as_self(before, after, actor),
     )
+    proved require kept_suggestions
   }
 
   // These are also tested on the rows that a new release starts with.
   fn invariants(before: State, after: State, edit checks: saved_state.Checks) {
-    checks.guard_rule("every reply's thread exists", rules.replies_have_threads(before, after))
+    kept =
+      checks.keeps_rule("every reply's thread exists", rules.replies_have_threads(before, after))
+    proved require kept
   }
 }
