@@ -34,8 +34,9 @@ table sound_of(letter: u8) -> Sound {
 }
 
 // Returns "" for a name that has no letters.
-pub fn code(name: Str) -> Text {
-  letters = spelling(name)
+pub fn code(name: Str) -> Text { code_of_spelling(spelling(name)) }
+
+pub fn code_of_spelling(letters: Str) -> Text {
   first = letters.bytes.first() else return ""
   var coded = "", previous = sound_of(first)
   coded.push(first)

@@ -32,22 +32,30 @@ pub data OwnLine { key number: Int, line: Line }
 
 // The user's research list, in the order that they wrote it.
 pub fn own_lines(db: State, user: User) -> List<OwnLine> {
-  var lines = List<OwnLine>()
-  for (key, stored) in db.lines.all().under(user.id).to_list() {
-    if own(user, stored) is some(interest) {
-      lines.push(OwnLine { number: key.1, line: interest.line })
-    }
+  claim every listed in result { line_at(db, user, listed.number) == listed.line }
+  claim every number: Int {
+    if line_at(db, user, number) is some(line) { result.has(OwnLine { number, line }) }
   }
 
-  lines
+  db.lines.all()
+    .under(user.id)
+    .keys()
+    .filter_map(((_, number)) => { OwnLine { number, line: try find_line(db, user, number) } })
+}
+
+fn find_line(db: State, user: User, number: Int) -> Line? {
+  claim result == line_at(db, user, number)
+
+  stored = try db.lines.get((user.id, number))
+  own(user, stored)?.line
+}
+
+pub spec fn line_at(db: State, user: User, number: Int) -> Line? {
+  own(user, try db.lines.row((user.id, number)))?.line
 }
 
 pub fn own_line(db: State, user: User, number: Int) -> Line {
-  if db.lines.get((user.id, number)) is some(stored) and own(user, stored) is some(interest) {
-    return interest.line
-  }
-
-  fail calls.not_found("That line is no longer on your list.")
+  find_line(db, user, number) else fail calls.not_found("That line is no longer on your list.")
 }
 
 // ## Dismissals

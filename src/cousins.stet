@@ -1,9 +1,10 @@
 // How many members match a query. This is the only code that reads other people's research lists,
 // and all that it gives out is a number.
 import server/backend { User }
-import server/private_rows
+import server/private_rows { Private }
+import ../share/line { Line }
 import ./matching
-import ./state { State, Thread }
+import ./state { Bucket, Interest, State, Thread, bucket_of }
 
 // Returns none for anyone but the asker.
 pub fn count(db: State, user: User, thread: Thread) -> Size? {
@@ -13,16 +14,84 @@ pub fn count(db: State, user: User, thread: Thread) -> Size? {
 }
 
 fn matching_members(db: State, thread: Thread) -> Set<Text> {
-  var members = Set<Text>()
-  for bucket in matching.buckets_near(db, thread.question.line) {
-    for stored in db.lines.all_with_key(it => it.bucket, bucket).values() {
-      if stored.owner == thread.asker_id or db.former_members.has(stored.owner) { continue }
-      interest = stored.read(private_rows.read_as(stored.owner)) else never
-      if matching.compare(db, interest.line, thread.question.line) is not none {
-        members.add(stored.owner)
+  claim every id: Text {
+    result.has(id)
+      == (id != thread.asker_id
+        and db.former_members.row(id) is none
+        and researches(db, id, thread.question.line))
+  }
+
+  Set.of(
+    researchers(db, thread.question.line)
+      .filter(id => id != thread.asker_id and not db.former_members.has(id))
+  )
+}
+
+// One of the member's lines matches the label.
+spec fn researches(db: State, member_id: Text, label: Line) -> Bool {
+  any key: (Text, Int) {
+    line_matches(db, key, label) and db.lines.row(key)?.owner == member_id
+  }
+}
+
+// Every saved line has a bucket, since it's indexed by that, but the prover has to be told.
+spec fn line_matches(db: State, key: (Text, Int), label: Line) -> Bool {
+  db.lines.row(key) is some(stored)
+    and bucket_of(line_of(stored)) returns _
+    and matching.is_match(db, label, line_of(stored))
+}
+
+// Returns the owner of each line that matches the label.
+fn researchers(db: State, label: Line) -> List<Text> {
+  claim every id: Text { result.has(id) == researches(db, id, label) }
+
+  near = lines_near(db, label)
+  var owners = List<Text>()
+  for done, key in near {
+    invariant every id in owners { researches(db, id, label) }
+    invariant every seen in near[..done] {
+      if line_matches(db, seen, label) and db.lines.row(seen) is some(row) { owners.has(row.owner) }
+    }
+
+    stored = db.lines.get(key) else continue
+    if matching.compare(db, label, line_of(stored)) is not none { owners.push(stored.owner) }
+  }
+
+  owners
+}
+
+fn lines_near(db: State, label: Line) -> List<(Text, Int)> {
+  claim every key: (Text, Int) {
+    if line_matches(db, key, label) { result.has(key) }
+  }
+
+  buckets = matching.buckets_near(db, label)
+  var near = List<(Text, Int)>()
+  for done, bucket in buckets {
+    invariant every key: (Text, Int) {
+      if db.lines.row(key) is some(stored) and buckets[..done].has(bucket_of(line_of(stored))) {
+        near.has(key)
       }
+    }
+
+    near.append(lines_in(db, bucket))
+  }
+
+  near
+}
+
+fn lines_in(db: State, bucket: Bucket) -> List<(Text, Int)> {
+  claim every key: (Text, Int) {
+    if db.lines.row(key) is some(stored) and bucket_of(line_of(stored)) == bucket {
+      result.has(key)
     }
   }
 
-  members
+  db.lines.all_with_key(it => it.bucket, bucket).keys()
+}
+
+fn line_of(stored: Private<Interest>) -> read Line {
+  from stored
+
+  (stored.read(private_rows.read_as(stored.owner)) else never).line
 }

@@ -1,5 +1,4 @@
 import test_tabs { BrowserTab, css }
-import server/private_rows { Private }
 import server/scenarios { TestClient, becomes_true }
 import ./account { joined }
 import ./dismissals { dismissal }
@@ -11,7 +10,6 @@ import ./research
 import ./rules { add_link }
 import ./samples { about, kent, knowles, line_in }
 import ./spellings
-import ./state { Interest }
 import ./threads
 
 fn count_for(member: TestClient) -> Size? { member.send(Server.threads.one(1)).cousin_count }

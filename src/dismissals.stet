@@ -26,11 +26,26 @@ export mutation dismiss(user: User, edit db: State, seen: Seen<Progress>) {
 }
 
 pub fn standing(db: State, user: User, thread: Int) -> Standing {
+  claim (result is :dismissed) == is_dismissed(db, user, thread)
+
   dismissal = access.own_dismissal(db, user, thread) else return :undismissed
   if has_reply_after(db, thread, dismissal.last_reply) { :returned } else { :dismissed }
 }
 
 // This looks for the reply itself, so that spam that has been removed doesn't bring a thread back.
 fn has_reply_after(db: State, thread: Int, number: Int) -> Bool {
-  db.replies.all().under(thread).reversed().limit(1).keys().any(key => key.1 > number)
+  claim result == any key: (Int, Int) {
+    key.0 == thread and key.1 > number and db.replies.row(key) is not none
+  }
+
+  db.replies.all().under(thread).keys().any(key => key.1 > number)
+}
+
+// The member has dismissed the thread, and it has no reply that came after that.
+pub spec fn is_dismissed(db: State, user: User, thread: Int) -> Bool {
+  db.dismissals.row((user.id, thread)) is some(stored)
+    and access.own(user, stored) is some(dismissal)
+    and every key: (Int, Int) {
+      if key.0 == thread and db.replies.row(key) is not none { key.1 <= dismissal.last_reply }
+    }
 }

@@ -58,6 +58,8 @@ pub data Paging { page: Size, page_count: Size, total: Size }
 
 // A page past the end gives the last one, since a list can shrink while it's on the screen.
 pub fn page_of<T: Copy + Owned>(items: [T], wanted: Int) -> (List<T>, Paging) {
+  claim if result.1.page_count == 1 { identical(result.0[..], items) }
+
   page_count = max(1, items.size.ceil_div(page_size))
   page = wanted.clamp(1, page_count)
   shown = items[(page - 1) * page_size..min(items.size, page * page_size)]
