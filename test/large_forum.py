@@ -1,0 +1,112 @@
+#!/usr/bin/env python3
+"""Fills the built server with a large forum, and checks its answers before and after a restart.
+
+The forum has 10,000 queries, a research list at its limit, and a long thread of the longest
+replies. Each timing is printed, and none is judged, since machines differ.
+"""
+import contextlib
+import json
+import os
+import subprocess
+import time
+import urllib.error
+import urllib.request
+import uuid
+from concurrent.futures import ThreadPoolExecutor
+
+ADMIN = {"email": "admin@example.com", "password": "a-long-password"}
+COUNTIES = ["Kent, England", "Yorkshire, England", "Cork, Ireland", "Ross, Ohio"]
+
+# No two of these 125 surnames share a code.
+SURNAMES = [f"{a}a{b}e{c}" for a in "BCDFG" for b in "bdlmr" for c in "bdlmr"]
+
+browser = urllib.request.build_opener(
+    urllib.request.ProxyHandler({}), urllib.request.HTTPCookieProcessor()
+)
+
+
+def call(name, **arguments):
+    request = urllib.request.Request(
+        f"{os.environ['URL']}/_calls/{name}",
+        json.dumps(arguments).encode(),
+        {
+            "content-type": "application/json",
+            "origin": os.environ["URL"],
+            "idempotency-key": str(uuid.uuid4()),
+        },
+    )
+    with browser.open(request, timeout=60) as reply:
+        return json.loads(reply.read() or "null")
+
+
+def timed(name, **arguments):
+    start = time.monotonic()
+    result = call(name, **arguments)
+    print(f"{(time.monotonic() - start) * 1000:5.0f} ms  {name} {arguments}")
+    return result
+
+
+@contextlib.contextmanager
+def running_server():
+    settings = {"ADMIN_EMAIL": ADMIN["email"], "ADMIN_PASSWORD": ADMIN["password"], "DATA": "data"}
+    with open("server.log", "a") as log:
+        server = subprocess.Popen([os.environ["PROGRAM"]], env=os.environ | settings, stderr=log)
+    try:
+        wait_until_healthy()
+        call("account/sign_in", **ADMIN)
+        yield
+    finally:
+        server.terminate()
+        server.wait()
+
+
+def wait_until_healthy():
+    for _ in range(600):
+        with contextlib.suppress(urllib.error.URLError, ConnectionError):
+            return browser.open(f"{os.environ['URL']}/healthz").close()
+        time.sleep(0.1)
+    raise SystemExit("The server didn't start.")
+
+
+def line(number, first_year, last_year):
+    return {
+        "surname": SURNAMES[number % 125],
+        "county": COUNTIES[number // 125 % 4],
+        "first_year": first_year,
+        "last_year": last_year,
+    }
+
+
+def ask(number):
+    """Each of the 500 families has 20 queries, one for each decade from 1700."""
+    decade = 1700 + number // 500 * 10
+    body = "Baptized at the parish church. " * 30 + f"Folio {number:05}"
+    question = {"line": line(number, decade, decade + 9), "title": "Who?", "body": body}
+    call("threads/ask", question=question)
+
+
+def fill():
+    with ThreadPoolExecutor(16) as pool:
+        list(pool.map(ask, range(10_000)))
+    for number in range(200):
+        call("research/add", line=line(number, 1759, 1850))
+    for _ in range(100):
+        call("replies/add", thread=1, body="𝔄" * 10_000)
+
+
+def check():
+    # Each of the 200 lines touches the eleven decades from 1750 to 1850.
+    front = timed("front_page/get", shelf="waiting", line=None, page=1)
+    assert (front["waiting_count"], len(front["cards"])) == (2200, 20)
+    for surname, words, total in [("", "", 10_000), ("Bobbibb", "", 80), ("", "folio 00042", 1)]:
+        found = timed("browse/search", scope="everything", surname=surname, words=words, page=1)
+        assert found["paging"]["total"] == total, found["paging"]
+    assert timed("browse/search", scope="mine", surname="", words="", page=1)["threads"]
+    assert len(timed("replies/list", thread=1)) == 100
+
+
+with running_server():
+    fill()
+    check()
+with running_server():
+    check()
