@@ -27,7 +27,7 @@ fn core_of(name: Str) -> Text {
     letters = spelling(word)
     if letters == "SAINT" {
       core.add("ST")
-    } else if letters != "COUNTY" and letters != "CO" {
+    } else if letters is not "COUNTY" | "CO" | "PARISH" {
       core.add(letters)
     }
   }
@@ -54,7 +54,10 @@ pub fn key(county: Str) -> Text {
 // Returns the counties that someone may mean by what they've typed so far.
 pub fn suggest(typed: Str) -> List<Text> {
   (name, region) = typed.cut(',')
-  (name_start, region_start) = (core_of(name), spelling(region else ""))
+  region_start = spelling(region else "")
+
+  // By itself, "Co" is the start of Cork or Cornwall, and isn't short for County.
+  name_start = if core_of(name).is_empty() { spelling(name) } else { core_of(name) }
   var found = List<Text>()
   for entry in listed {
     country = spelling(entry.name.cut(',').1 else "")

@@ -17,6 +17,7 @@ test "a county is on the list, or else in a state or country that is" {
 test "a place is the same however its name is dressed" {
   expect key(each("Ross County, Ohio", "ross, Ohio", "Ross Co., Ohio")) == key("Ross, Ohio")
   expect key("Saint Louis, Missouri") == key("St. Louis, Missouri")
+  expect key("Orleans Parish, Louisiana") == key("Orleans, Louisiana")
   expect key("De Kalb, Georgia") == key("DeKalb, Georgia")
 }
 
@@ -29,6 +30,7 @@ test "a county is suggested by the start of its name, or of an old or short one"
   expect suggest(each("york", "Yorks", "yorkshire, eng")) == ["Yorkshire, England"]
   expect suggest("Salop") == ["Shropshire, England"]
   expect suggest(each("Co. Cork", "County Cork")) == ["Cork, Ireland"]
+  expect suggest("Co") == ["Cornwall, England", "Cork, Ireland"]
   expect suggest("king's") == ["Offaly, Ireland"]
   expect suggest("ross, oh") == ["Ross, Ohio"]
   expect suggest("van wert, Ohio") == ["Van Wert, Ohio"]

@@ -1,6 +1,7 @@
 // Looking through all the threads, whether or not they match one's research.
 import text_search
 import server/backend { User }
+import ../share/soundex
 import ./access
 import ./cousins
 import ./listing { Paging, Summary }
@@ -32,8 +33,7 @@ export query search(
     number = row.key()
     is_found = row.read(thread => {
       is_in_scope(db, user, scope, number, thread)
-        and (surname.is_blank()
-          or matching.likeness(db, surname, thread.question.line.surname) is not none)
+        and has_surname(db, thread, surname)
         and has_words(thread, wanted)
     })
 
@@ -50,6 +50,14 @@ fn is_in_scope(db: State, user: User, scope: Scope, number: Int, thread: Thread)
     :unanswered => not thread.is_solved and db.replies.count_under(number) == 0
     :mine => thread.asker_id == user.id
   }
+}
+
+// The start of a surname is enough, so that the list narrows as it's typed.
+fn has_surname(db: State, thread: Thread, typed: Str) -> Bool {
+  if typed.is_blank() { return true }
+  (surname, start) = (thread.question.line.surname, soundex.spelling(typed))
+  if start.is_empty() { return false }
+  soundex.spelling(surname).starts_with(start) or matching.likeness(db, typed, surname) is not none
 }
 
 fn has_words(thread: Thread, folded_words: [Text]) -> Bool {

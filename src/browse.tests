@@ -42,6 +42,9 @@ test "a search follows sounds and links, and needs every word" with test_tabs {
   play(() => {
     tab = ann_in_a_forum().open_tab("/queries")
     invited("mo", :moderator).0.send(Server.spellings.link(knowles()))
+    tab.type("A surname, however it's spelled", "kno")
+    wait(1s)
+    expect titles(tab) == ["A miller", "A miller's wife"]
     tab.type("A surname, however it's spelled", "knowles")
     wait(1s)
     expect titles(tab) == ["A miller", "A miller's wife", "A café owner"]
