@@ -20,6 +20,11 @@ pub fn Line.years(self) -> Text {
 
 pub fn Line.summary(self) -> Text { "{@surname} of {@county}, {@years()}" }
 
+// A phone's keyboard adds a space after a word, which would show in the middle of a sentence.
+pub fn Line.tidied(self) -> Line {
+  Line { ..self, surname: Surname.of(@surname.trim()) else @surname }
+}
+
 pub fn Line.is_same_as(self, other: Line) -> Bool {
   soundex.spelling(@surname) == soundex.spelling(other.surname)
     and counties.key(@county) == counties.key(other.county)

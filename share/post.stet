@@ -10,3 +10,5 @@ pub type Body = Text
 
 // The query that begins a thread. `line` is its label, by which it's matched.
 pub data Question { line: Line, title: Title, body: Body }
+
+pub fn Question.tidied(self) -> Question { Question { ..self, line: @line.tidied() } }

@@ -2,7 +2,7 @@
 import test_tabs { BrowserTab, open_tab }
 import server/scenarios {
   Checkpoint, Reply, TestClient, anonymous, as_user, becomes_true, checkpoint, last_as_reply,
-  stored_rows,
+  stored_rows, wait,
 }
 import ./dismissals { dismissal }
 import ./front_page { ask, researcher }
@@ -115,6 +115,10 @@ test "a member who leaves is no longer counted, and their posts stay" with scena
     expect ann.send(Server.threads.one(1)).cousin_count == 0
     expect ann.send(Server.replies.list(1))[0].author == "bo"
     expect stored_rows("lines").is_empty() and stored_rows("dismissals").is_empty()
+
+    wait(1h)
+    _ = researcher("bo", [kent("Smith")])  // He comes back, with the same address.
+    expect ann.send(Server.threads.one(1)).cousin_count == 1
   })
 }
 

@@ -14,11 +14,11 @@ export mutation add(user: User, edit db: State, line: Line) {
   }
 
   number = (access.own_lines(db, user).last()?.number else 0) + 1
-  save(edit db, user, number, line)
+  save(edit db, user, number, line.tidied())
 }
 
 export mutation change(user: User, edit db: State, number: Int, change: Edit<Line>) -> Line {
-  line = change.over(access.own_line(db, user, number))
+  line = change.over(access.own_line(db, user, number)).tidied()
   save(edit db, user, number, line)
   line
 }

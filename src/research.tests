@@ -125,3 +125,12 @@ test "a line leads to its matches, and to a new query that it labels" with scena
       == ["Jones", "Kent, England", "1700", "1750"]
   })
 }
+
+test "spaces around a surname aren't saved" with scenarios {
+  play(() => {
+    ann = researcher("ann", [kent("Smith ")])
+    ask(ann, kent(" Smyth"), "A miller")
+    card = copy ann.send(Server.front_page.get(:waiting, none, 1)).cards[0]
+    expect card.summary.line == kent("Smyth") and card.reasons[0].line == kent("Smith")
+  })
+}

@@ -52,7 +52,13 @@ export query to_change(user: User, db: State, number: Int) -> Question {
 
 // Returns the new thread's number.
 export mutation ask(user: User, edit db: State, edit tx: Tx, question: Question) -> Int {
-  thread = Thread { asker_id: user.id, question, asked_at: tx.now, active_at: tx.now }
+  thread = Thread {
+    asker_id: user.id,
+    question: question.tidied(),
+    asked_at: tx.now,
+    active_at: tx.now,
+  }
+
   db.last_thread += 1
   db.threads.insert(db.last_thread, thread)
   db.last_thread
@@ -65,7 +71,7 @@ export mutation change(
   change: Edit<Question>,
 ) -> Question {
   thread = access.thread(db, user, number, :change)
-  question = change.over(thread.question)
+  question = change.over(thread.question).tidied()
   if question != thread.question {
     db.threads.put(number, Thread { ..thread, question, is_edited: true })
   }
