@@ -13,6 +13,13 @@
 
 .brand { font-family: var(--font-heading); font-size: 1.25rem }
 .me { display: flex; align-items: center; gap: 0.5rem; color: inherit; text-decoration: none }
+.me > .wide-only { max-width: 12rem; overflow: hidden; text-overflow: ellipsis; white-space: nowrap }
+
+/* On a tablet, the bar only has room for the links' words. */
+@media (48rem <= width < 72rem) {
+  .me > .wide-only, .shell > header nav svg { display: none }
+  .shell > header nav a { padding-inline: 0.45rem; font-size: 0.9rem }
+}
 
 h2, h3 { font-family: var(--font-heading) }
 h1, h2, h3 { overflow-wrap: anywhere }
@@ -45,6 +52,10 @@ form.new-line > .form-error { grid-column: 1 / -1 }
   .line-fields { grid-template-columns: 1fr 1fr }
   .line-fields > :nth-child(-n + 2) { grid-column: span 2 }
 }
+
+.dead-end { display: grid; place-content: center; justify-items: center; gap: 1.5rem; min-height: 80dvh; padding: 1.5rem; text-align: center }
+.dead-end > h1 { margin: 0 }
+.dead-end > svg { width: 3.5rem; height: 3.5rem; color: var(--primary-text) }
 
 .sign-in { width: 100%; max-width: 24rem; margin-inline: auto }
 .signed-out { visibility: hidden }

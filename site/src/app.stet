@@ -1,6 +1,7 @@
 // The page. Each screen is a view with an address. To add one, write it in a file of its own and
 // import that file here.
 import calls { CallError }
+import icons { Icon }
 import site
 import ./layout { Layout }
 import ./account_screen
@@ -24,9 +25,10 @@ view ErrorPage(error: CallError) at else in Layout {
   if error.kind is :signed_out and not Server.session_ended {
     <Welcome/>
   } else {
-    <main class="flow narrow">
+    <div class="dead-end">
+      <Icon name={icons.tree_deciduous}/>
       <h1>{error.message}</h1>
-      <a href="/">"Go to your front page"</a>
-    </main>
+      <a class="button primary" href="/">"Go to your front page"</a>
+    </div>
   }
 }

@@ -91,7 +91,7 @@ view Advice() {
     <h2>"A query that gets answered"</h2>
     <p>
       <strong>"Label it generously."</strong>
-      " Only the surname, county and years decide who sees it, so cover the family's whole time there."
+      " Only the surname, county and years decide whom it reaches, so cover the family's whole time there."
     </p>
     <p><strong>"Give names, dates and parishes,"</strong>" and say which records you've tried."</p>
     <p><strong>"Leave out living people."</strong>" Every member can read what you post."</p>

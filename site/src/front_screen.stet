@@ -61,8 +61,6 @@ view FrontScreen(
 }
 
 view FirstLine(asked: Results) {
-  live latest = Server.browse.search(:everything, "", "", 1)
-
   <header>
     <hgroup>
       <h1>"Who are you looking for?"</h1>
@@ -72,17 +70,26 @@ view FirstLine(asked: Results) {
     </hgroup>
   </header>
   <NewLineForm/>
-  if @latest is some(results) and not results.threads.is_empty() {
-    <div class="with-aside">
-      <div class="stack">
-        <p class="muted">"Meanwhile, here's what others have been discussing."</p>
-        for listed in results.threads[..min(3, results.threads.size)] key listed.summary.number {
-          <ThreadCard summary={listed.summary}/>
-        }
-      </div>
-      if not asked.threads.is_empty() { <aside><OwnQueries asked={asked}/></aside> }
-    </div>
-  }
+  <h2>"A query finds you when it has"</h2>
+  <div class="columns conditions">
+    <Condition title="A surname like yours">
+      "Smyth finds Smith, since they sound alike, and moderators link "
+      <a href="/spellings">"other spellings"</a>
+      "."
+    </Condition>
+    <Condition title="The same county">
+      "Go by the county as it was then. If the family moved, add a line for each."
+    </Condition>
+    <Condition title="Years in common">
+      "One shared year is enough, so a rough guess will do."
+    </Condition>
+  </div>
+  <p>"You can also " <a href="/queries">"look through every query"</a> "."</p>
+  if not asked.threads.is_empty() { <OwnQueries asked={asked}/> }
+}
+
+view Condition(title: Str, children: view()) {
+  <div><h3>{title}</h3><p class="muted">children()</p></div>
 }
 
 view EmptyShelf(shelf: Shelf) {

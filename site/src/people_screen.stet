@@ -50,7 +50,7 @@ view PeopleTable(everyone: List<Person>, is_admin: Bool) {
   live columns = [
     data_table.column("name", "Name"),
     data_table.column("email", "Email"),
-    data_table.column("role", "Role", filter: true),
+    data_table.column("role", "Role", filter: true, cell_class: "card-top"),
     data_table.column("status", "Status", filter: true),
     data_table.actions_column("Actions"),
   ]

@@ -9,7 +9,7 @@
   font-size: 0.9rem;
 }
 
-.reason > p { flex: 100 1 14rem }
+.reason > p { flex: 100 1 14rem; margin: 0 }
 
 .bars {
   display: grid;

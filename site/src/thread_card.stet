@@ -40,7 +40,7 @@ view ReplyCount(summary: Summary) {
       "from {latest.author} "
       <RelativeTime at={latest.sent_at} is_past={true}/>
     </span>
-  } else {
+  } else if not summary.is_solved {
     <span class="waiting"><Icon name={icons.hourglass}/>"Waiting for a first reply"</span>
   }
 }
