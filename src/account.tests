@@ -9,7 +9,8 @@ import ./front_page { ask, researcher }
 import ./main { play }
 import ./people { invited }
 import ./replies
-import ./samples { kent }
+import ./samples { kent, knowles }
+import ./spellings
 import ./threads
 import ./research
 
@@ -105,7 +106,9 @@ test "a member who leaves is no longer counted, and their posts stay" with scena
     ask(ann, kent("Smith"), "A miller")
     bo.send(Server.replies.add(1, "Try Wye."))
     bo.send(dismissal(1, 1))
-    expect stored_rows("lines").size == 1 and stored_rows("dismissals").size == 1
+    bo.send(Server.spellings.suggest(knowles()))
+    private_tables = ["lines", "dismissals", "suggestions"]
+    expect private_tables.all(name => stored_rows(name).size == 1)
     tab = bo.open_tab("/account")
     tab.click("Leave the forum")
     tab.click("Leave")
@@ -114,7 +117,7 @@ test "a member who leaves is no longer counted, and their posts stay" with scena
     expect bo.send(Server.research.list()) fails e and e.kind is :signed_out
     expect ann.send(Server.threads.one(1)).cousin_count == 0
     expect ann.send(Server.replies.list(1))[0].author == "bo"
-    expect stored_rows("lines").is_empty() and stored_rows("dismissals").is_empty()
+    expect private_tables.all(name => stored_rows(name).is_empty())
 
     wait(1h)
     _ = researcher("bo", [kent("Smith")])  // He comes back, with the same address.

@@ -1,7 +1,8 @@
-import test_tabs { BrowserTab, css }
+import test_tabs { BrowserTab, css, role }
 import server/scenarios { TestClient, becomes_true, wait }
 import ../share/post { Title }
 import ./account { joined }
+import ./dismissals { dismissal }
 import ./main { play }
 import ./people { invited }
 import ./replies
@@ -109,5 +110,45 @@ test "the oldest matches are on the next page" with test_tabs {
     expect titles(tab).size == 20 and titles(tab)[19] == "Query 3"
     tab.click("Next page")
     expect titles(tab) == ["Query 2", "Query 1"]
+  })
+}
+
+test "the tabs count the chosen line's matches, and the side counts them all" with test_tabs {
+  play(() => {
+    ann = joined("ann")
+    for number in 1..=7 {
+      ask(ann, kent(if number <= 3 { "Smith" } else { "Jones" }), "Query {number}")
+    }
+
+    bo = researcher("bo", [kent("Smith"), kent("Jones")])
+    for number in [1, 4] { bo.send(dismissal(number, 0)) }
+    tab = bo.open_tab("/")
+    expect tab.texts(role(:tab)) == ["Waiting (5)", "Dismissed (2)"]
+    tab.click("Smith of Kent, England, 1800–1850")
+    expect tab.texts(role(:tab)) == ["Waiting (2)", "Dismissed (1)"]
+    expect tab.texts(css(".line-filter .badge")) == ["5", "3", "2"]
+
+    asker = ann.open_tab("/")
+    expect asker.texts(css(".own-queries li a")) == ["Query 7", "Query 6", "Query 5"]
+    asker.click("See all 7")
+    expect titles(asker).size == 7
+  })
+}
+
+test "a card leaves out a reply that was removed, and can still be dismissed" with test_tabs {
+  play(() => {
+    (ann, bo, cy) = (joined("ann"), researcher("bo", [kent("Smith")]), joined("cy"))
+    ask(ann, kent("Smith"), "A miller")
+    wait(48h)
+    bo.send(Server.replies.add(1, "Try Wye."))
+    cy.send(Server.replies.add(1, "Or Chilham."))
+    wait(2h)
+    ann.send(Server.replies.add(1, "Oops"))
+    ann.send(replies.removal(1, 3, "Oops"))
+    tab = bo.open_tab("/")
+    expect tab.texts(css(".history > span"))
+      == ["Asked by ann 2 days ago", "2 replies, the latest from cy 2 hours ago"]
+    tab.click("Dismiss A miller")
+    expect titles(tab).is_empty()
   })
 }

@@ -54,6 +54,8 @@ test "an asker edits their query, marks it as solved, and removes it" with test_
 
     tab.click("Mark as solved")
     expect tab.is_visible("Solved")
+    tab.click("Mark as unsolved")
+    expect not tab.is_visible("Solved")
     tab.click("Remove query")
     tab.click("Remove")
     expect tab.address() == "/" and tab.is_visible("The query has been removed.")
