@@ -3,7 +3,7 @@
 ## Open questions
 The brief leaves these open. Each says what the forum does today.
 
-1. **How much may the count of matching members give away?** The brief asks both for that count and for private lists, and an exact count does tell an asker that somebody has such a line. In a very small forum they may guess who. A moderator could also disable a member and watch the count of their own query fall, though that signs the member out. Today the count is exact, names nobody, and is only given for a query that has been posted for all to see.
+1. **How much may the count of matching members give away?** The brief asks both for that count and for private lists, and an exact count does tell an asker that somebody has such a line. In a very small forum they may guess who. A moderator could also disable a member and watch the count of their own query fall, though that signs the member out. Today the count is exact, names nobody, and is only given for a query that has been posted for all to see. An asker can still relabel theirs and look again.
 2. **Who is a "current" member?** Anyone who hasn't left and hasn't been disabled, however long ago they last signed in.
 3. **How far does a link reach?** It joins just the two spellings that it names. Linking Knowles to Noles doesn't join Knowles to Nolles, which only sounds like Noles, and two links don't make a third.
 4. **May a member undo a dismissal?** No, since the brief says that only a new reply brings a thread back. They can still read it, under Dismissed.
@@ -13,7 +13,7 @@ The brief leaves these open. Each says what the forum does today.
 Who may do what:
 - A **visitor** can join or sign in, and sees nothing that members have written.
 - A **member** keeps a research list, reads every thread, posts queries and replies, dismisses threads from their own front page, and suggests spellings to link.
-- A **moderator** also links and unlinks spellings, removes any query or reply, and invites or disables members.
+- A **moderator** also links and unlinks spellings, removes any query or reply, sees members' email addresses, and invites or disables members.
 - An **admin** also gives out roles.
 
 Matching:
@@ -44,4 +44,6 @@ Posts:
 - An asker can mark their query as solved. It goes on matching, since a cousin would still want to read it.
 - A query or a reply that has been edited says so. One that's removed is gone for good.
 - Two spellings that share a code can't be linked, since they match already.
+- A county is the same with or without "County", "Co." or "Parish", and "Saint" is "St".
+- A search by surname finds labels that sound like it, are linked to it or begin with it. A search by words looks in queries, and not in replies.
 - Soundex is the American census kind. Case, accents, spaces, hyphens and apostrophes make no difference, and a surname has to be written in Latin letters.

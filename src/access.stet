@@ -1,5 +1,5 @@
-// Who may see and do what. Queries and mutations get their rows from these functions, and don't
-// test the user themselves.
+// Who may see and do what. Every member may read the threads, replies and links. For any other row,
+// or to change one, a query or a mutation asks here. cousins.stet alone reads other people's lines.
 import calls
 import server/backend { User }
 import server/private_rows { Private }

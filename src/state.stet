@@ -92,7 +92,7 @@ pub type State {
   // By member id and thread.
   pub dismissals: store.Table<(Text, Int), Private<Dismissal>> = store.Table(),
 
-  // by number
+  // By number.
   pub threads: store.Table<Int, Thread, store.InMemory, ThreadIndexes> = store.Table(),
   pub last_thread: Int = 0,  // A number is never used again, even if its thread is removed.
   pub replies: store.Table<(Int, Int), Reply> = store.Table(),  // by thread and number
@@ -117,7 +117,7 @@ pub const store_options: saved_state.Options = saved_state.Options {
     token_transport: :cookie,
     names: :confirmed_emails,
     // So that an admin who leaves can be removed by another. Any admin can then demote or disable
-    // the rest, so say that in your README.
+    // the rest.
     top_role: Role.admin.rank(),
   },
 }
