@@ -2,6 +2,7 @@
 import server/backend { User }
 import ../share/line { Line }
 import ./access { OwnLine }
+import ./counting
 import ./dismissals { Standing }
 import ./listing { Paging, Summary }
 import ./matching { Likeness }
@@ -28,34 +29,84 @@ pub data FrontPage {
 
 // `line` narrows the cards, and the two shelves' counts, to one of the member's lines.
 export query get(user: User, db: State, shelf: Shelf, line: Int?, page: Int) -> FrontPage {
-  claim succeeds and every card in result.cards { belongs_on(db, user, shelf, card.summary.number) }
-  claim if succeeds and line is none and result.paging.page_count == 1 {
+  claim succeeds and result.paging.is_for(on_shelf(db, user, shelf, line).size, page)
+  claim if succeeds {
     every thread: Int {
-      if belongs_on(db, user, shelf, thread) {
-        result.cards.any(card => card.summary.number == thread)
-      }
+      result.cards.any(card => card.summary.number == thread)
+        == (belongs_on(db, user, shelf, line, thread)
+          and listing.page_at(place_of(db, user, shelf, line, thread)) == result.paging.page)
     }
   }
 
+  claim if succeeds {
+    result.cards.strictly_sorted((a, b) => listing.is_ahead(db, a.summary.number, b.summary.number))
+  }
+
+  claim if succeeds {
+    result.waiting_count == on_shelf(db, user, :waiting, line).size
+      and result.dismissed_count == on_shelf(db, user, :dismissed, line).size
+      and result.all_lines_count == on_shelf(db, user, :waiting, none).size
+      and every it in result.lines { it.count == on_shelf(db, user, :waiting, it.own.number).size }
+  }
+
+  lines = access.own_lines(db, user)
   matches = matches_for(db, user)
-  chosen = matches.filter(it => line is none or line == it.line_number)
-  (cards, paging) = page_of_cards(db, user, threads_on(shelf, chosen), page)
+  (shown, paging) = listing.page_of(in_order(db, user, matches, shelf, line), page)
   FrontPage {
-    cards,
+    cards: shown.map(number => card(db, user, lines, number)),
     paging,
-    waiting_count: threads_on(:waiting, chosen).size,
-    dismissed_count: threads_on(:dismissed, chosen).size,
-    lines: access.own_lines(db, user).map(own => LineCount {
+    waiting_count: threads_on(db, user, matches, :waiting, line).size,
+    dismissed_count: threads_on(db, user, matches, :dismissed, line).size,
+    lines: lines.map(own => LineCount {
       own,
-      count: matches.count(it => it.line_number == own.number and it.shelf is :waiting),
+      count: threads_on(db, user, matches, :waiting, own.number).size,
     }),
-    all_lines_count: threads_on(:waiting, matches).size,
+    all_lines_count: threads_on(db, user, matches, :waiting, none).size,
   }
 }
 
-// The thread matches one of the member's lines, and this is the shelf for it.
-spec fn belongs_on(db: State, user: User, shelf: Shelf, thread: Int) -> Bool {
-  any line_number: Int { is_true(db, user, Match { line_number, thread, shelf }) }
+// However old a match is, the front page offers its page, and it's there.
+pub proof fn no_match_is_lost(
+  db: State,
+  user: User,
+  shelf: Shelf,
+  line: Int?,
+  thread: Int,
+  page: Int,
+) {
+  require belongs_on(db, user, shelf, line, thread)
+
+  spec its_page = listing.page_at(place_of(db, user, shelf, line, thread))
+  claim if get(user, db, shelf, line, page) returns front {
+    1 <= its_page <= front.paging.page_count
+      and (page != its_page or front.cards.any(card => card.summary.number == thread))
+  }
+}
+
+// The thread matches one of the member's lines, or the one that they chose, and this is its shelf.
+spec fn belongs_on(db: State, user: User, shelf: Shelf, line: Int?, thread: Int) -> Bool {
+  any line_number: Int {
+    (line is none or line == line_number)
+      and is_true(db, user, Match { line_number, thread, shelf })
+  }
+}
+
+spec fn on_shelf(db: State, user: User, shelf: Shelf, line: Int?) -> [Int] {
+  opaque
+
+  claim every thread in result { belongs_on(db, user, shelf, line, thread) }
+  claim every thread: Int {
+    if belongs_on(db, user, shelf, line, thread) { result.has(thread) }
+  }
+
+  claim result.all_distinct(thread => thread)
+
+  db.threads.contents().keys().filter(thread => belongs_on(db, user, shelf, line, thread))
+}
+
+// How many of the shelf's threads come before this one.
+spec fn place_of(db: State, user: User, shelf: Shelf, line: Int?, thread: Int) -> Int {
+  on_shelf(db, user, shelf, line).filter(other => listing.is_ahead(db, other, thread)).size
 }
 
 // A thread has one of these for each of the member's lines that it matches.
@@ -100,24 +151,50 @@ fn shelf_for(db: State, user: User, thread: Int) -> Shelf {
   if dismissals.standing(db, user, thread) is :dismissed { :dismissed } else { :waiting }
 }
 
-fn threads_on(shelf: Shelf, matches: [Match]) -> List<Int> {
-  claim every thread in result { matches.any(it => it.thread == thread and it.shelf == shelf) }
-  claim every found in matches {
-    if found.shelf == shelf { result.has(found.thread) }
+fn threads_on(db: State, user: User, matches: [Match], shelf: Shelf, line: Int?) -> List<Int> {
+  proved require every found: Match { matches.has(found) == is_true(db, user, found) }
+  claim every thread: Int {
+    result.has(thread) == belongs_on(db, user, shelf, line, thread)
   }
 
-  Set.of(matches.filter(it => it.shelf == shelf).map(it => it.thread)).keys()
+  claim result.all_distinct(thread => thread)
+  claim result.size == on_shelf(db, user, shelf, line).size
+
+  chosen = matches.filter(it => it.shelf == shelf and (line is none or line == it.line_number))
+  threads = Set.of(chosen.map(it => it.thread)).keys()
+  prove every thread: Int {
+    threads.has(thread) == belongs_on(db, user, shelf, line, thread)
+  }
+
+  proof counting.same_members_same_size(threads, on_shelf(db, user, shelf, line))
+  threads
 }
 
-fn page_of_cards(db: State, user: User, threads: [Int], page: Int) -> (List<Card>, Paging) {
-  claim every card in result.0 { threads.has(card.summary.number) }
-  claim if result.1.page_count == 1 {
-    every thread in threads { result.0.any(card => card.summary.number == thread) }
+fn in_order(db: State, user: User, matches: [Match], shelf: Shelf, line: Int?) -> List<Int> {
+  proved require every found: Match { matches.has(found) == is_true(db, user, found) }
+  claim every thread: Int {
+    result.has(thread) == belongs_on(db, user, shelf, line, thread)
   }
 
-  lines = access.own_lines(db, user)
-  (shown, paging) = listing.page_of(threads.sorted_by(number => listing.recency(db, number)), page)
-  (shown.map(number => card(db, user, lines, number)), paging)
+  claim result.size == on_shelf(db, user, shelf, line).size
+  claim result.strictly_sorted((a, b) => listing.is_ahead(db, a, b))
+  claim every place, thread in result { place_of(db, user, shelf, line, thread) == place }
+
+  threads =
+    threads_on(db, user, matches, shelf, line).sorted_by(number => listing.recency(db, number))
+  prove threads.strictly_sorted((a, b) => listing.is_ahead(db, a, b))
+  prove every place, thread in threads { place_of(db, user, shelf, line, thread) == place } by {
+    spec ahead =
+      on_shelf(db, user, shelf, line).filter(other => listing.is_ahead(db, other, thread))
+    prove ahead.all_distinct(it => it)
+    prove threads[..place].all_distinct(it => it)
+    prove every other in threads[..place] { ahead.has(other) }
+    prove every other in ahead { threads.has(other) }
+    prove every other in ahead { threads[..place].has(other) }
+    counting.same_members_same_size(threads[..place], ahead)
+  }
+
+  threads
 }
 
 fn card(db: State, user: User, lines: [OwnLine], number: Int) -> Card {

@@ -113,6 +113,35 @@ test "the oldest matches are on the next page" with test_tabs {
   })
 }
 
+// The numbers of the cards on each page that the first one offers.
+fn pages_of(member: TestClient, shelf: Shelf, line: Int?) -> List<List<Int>> {
+  page_count = member.send(Server.front_page.get(shelf, line, 1)).paging.page_count
+  List.filled_by(page_count, i => {
+    member.send(Server.front_page.get(shelf, line, i + 1)).cards.map(card => card.summary.number)
+  })
+}
+
+test "each shelf and each line has pages of its own, which reach the oldest match" {
+  play(() => {
+    ann = researcher("ann", [kent("Smith"), kent("Jones")])
+    for number in 1..=63 {
+      ask(ann, kent(if number % 3 == 0 { "Jones" } else { "Smith" }), "Query {number}")
+    }
+
+    newest_first = List.filled_by(63, i => 63 - i)
+    (joneses, smiths) = (newest_first.filter(n => n % 3 == 0), newest_first.filter(n => n % 3 != 0))
+    expect pages_of(ann, :waiting, none).map(page => page.size) == [20, 20, 20, 3]
+    expect pages_of(ann, :waiting, none).flat_map(page => copy page) == newest_first
+    expect pages_of(ann, :waiting, 2) == [joneses[..20], [3]]
+    expect pages_of(ann, :waiting, 99) == [[]]
+
+    for number in joneses { ann.send(dismissal(number, 0)) }
+    expect pages_of(ann, :waiting, none) == [smiths[..20], smiths[20..40], [2, 1]]
+    expect pages_of(ann, :dismissed, none) == [joneses[..20], [3]]
+    expect pages_of(ann, :dismissed, 1) == [[]]
+  })
+}
+
 test "the tabs count the chosen line's matches, and the side counts them all" with test_tabs {
   play(() => {
     ann = joined("ann")

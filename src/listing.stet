@@ -47,18 +47,41 @@ fn excerpt_of(body: Str) -> Text {
 
 // A key that sorts the most recently active threads first.
 pub fn recency(db: State, number: Int) -> (Int, Int) {
-  active_ms = db.threads.read(number, thread => thread.active_at.ms()) else 0
-  (-active_ms, -number)
+  latest = db.threads.read(number, thread => thread.active_at.ms()) else 0
+  (-latest, -number)
 }
+
+// Of two threads that were last active at the same moment, the one that was asked later is ahead.
+pub spec fn is_ahead(db: State, one: Int, other: Int) -> Bool {
+  (active_ms(db, one), one) > (active_ms(db, other), other)
+}
+
+spec fn active_ms(db: State, number: Int) -> Int { db.threads.row(number)?.active_at.ms() else 0 }
 
 const page_size = 20
 
 // `total` counts the items on every page.
 pub data Paging { page: Size, page_count: Size, total: Size }
 
+// There are just enough pages for the items, and each can be asked for by its number.
+pub spec fn Paging.is_for(self, total: Int, wanted: Int) -> Bool {
+  has_room = total <= @page_count * page_size
+  has_none_to_spare = @page_count == 1 or (@page_count - 1) * page_size < total
+  @total == total
+    and has_room
+    and has_none_to_spare
+    and 1 <= @page <= @page_count
+    and @page == max(1, min(wanted, @page_count))
+}
+
+// The page of an item that has `place` others before it.
+pub spec fn page_at(place: Int) -> Int { place / page_size + 1 }
+
 // A page past the end gives the last one, since a list can shrink while it's on the screen.
 pub fn page_of<T: Copy + Owned>(items: [T], wanted: Int) -> (List<T>, Paging) {
-  claim if result.1.page_count == 1 { identical(result.0[..], items) }
+  claim result.1.is_for(items.size, wanted)
+  spec start = (result.1.page - 1) * page_size
+  claim identical(result.0[..], items[start..min(items.size, start + page_size)])
 
   page_count = max(1, items.size.ceil_div(page_size))
   page = wanted.clamp(1, page_count)
