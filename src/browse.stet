@@ -27,9 +27,16 @@ export query search(
   words: SearchText,
   page: Int,
 ) -> Results {
+  claim succeeds
+  claim if succeeds {
+    every it in result.threads { has_right_count(db, user, it) }
+  }
+
   wanted = text_search.fold(words).words().list().map(word => Text(word))
   var found = List<Int>()
   for row in db.threads.all_by(it => it.active_at).reversed() {
+    invariant every number in found { db.threads.row(number) is not none }
+
     number = row.key()
     is_found = row.read(thread => {
       is_in_scope(db, user, scope, number, thread)
@@ -68,6 +75,15 @@ fn has_words(thread: Thread, folded_words: [Text]) -> Bool {
 }
 
 fn listed(db: State, user: User, number: Int) -> Listed {
+  claim succeeds == (db.threads.row(number) is not none)
+  claim if succeeds { has_right_count(db, user, result) }
+
   thread = access.thread(db, user, number, :read)
   Listed { summary: listing.summary(db, number), cousin_count: cousins.count(db, user, thread) }
+}
+
+spec fn has_right_count(db: State, user: User, shown: Listed) -> Bool {
+  db.threads.row(shown.summary.number) is some(thread)
+    and shown.summary.line == thread.question.line
+    and cousins.is_right_count(db, user, thread, shown.cousin_count)
 }

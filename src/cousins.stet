@@ -3,23 +3,51 @@
 import server/backend { User }
 import server/private_rows { Private }
 import ../share/line { Line }
+import ./counting
 import ./matching
 import ./state { Bucket, Interest, State, Thread, bucket_of }
 
 // Returns none for anyone but the asker.
 pub fn count(db: State, user: User, thread: Thread) -> Size? {
-  claim (result is not none) == (thread.asker_id == user.id)
+  claim is_right_count(db, user, thread, result)
 
-  if thread.asker_id == user.id { matching_members(db, thread).size } else { none }
+  if thread.asker_id != user.id { return none }
+  members = matching_members(db, thread)
+  proof counting.same_members_same_size(members.keys(), cousins_of(db, thread))
+  members.size
+}
+
+// The asker is told how many cousins their query has, and nobody else is told anything.
+pub spec fn is_right_count(db: State, user: User, thread: Thread, figure: Size?) -> Bool {
+  match figure {
+    some(number) => thread.asker_id == user.id and number == cousins_of(db, thread).size
+    none => thread.asker_id != user.id
+  }
+}
+
+pub spec fn cousins_of(db: State, thread: Thread) -> [Text] {
+  opaque
+
+  claim every id in result { is_cousin(db, thread, id) }
+  claim every id: Text {
+    if is_cousin(db, thread, id) { result.has(id) }
+  }
+
+  claim result.all_distinct(id => id)
+
+  owners = SpecSet.of(db.lines.entries().map(((_, stored)) => stored.owner))
+  owners.keys().filter(id => is_cousin(db, thread, id))
+}
+
+// A current member, other than the asker, who has a line that matches the query.
+spec fn is_cousin(db: State, thread: Thread, id: Text) -> Bool {
+  id != thread.asker_id
+    and db.former_members.row(id) is none
+    and researches(db, id, thread.question.line)
 }
 
 fn matching_members(db: State, thread: Thread) -> Set<Text> {
-  claim every id: Text {
-    result.has(id)
-      == (id != thread.asker_id
-        and db.former_members.row(id) is none
-        and researches(db, id, thread.question.line))
-  }
+  claim every id: Text { result.has(id) == is_cousin(db, thread, id) }
 
   Set.of(
     researchers(db, thread.question.line)

@@ -1,6 +1,9 @@
+import calls { Edit, Seen }
 import test_tabs { BrowserTab, css }
 import server/scenarios { TestClient, becomes_true }
+import ./access { OwnLine }
 import ./account { joined }
+import ./browse
 import ./dismissals { dismissal }
 import ./front_page { ask, researcher }
 import ./main { play }
@@ -13,6 +16,10 @@ import ./spellings
 import ./threads
 
 fn count_for(member: TestClient) -> Size? { member.send(Server.threads.one(1)).cousin_count }
+
+fn listed_counts(member: TestClient) -> List<Size?> {
+  member.send(Server.browse.search(:everything, "", "", 1)).threads.map(it => it.cousin_count)
+}
 
 fn figure(tab: BrowserTab) -> List<Text> { tab.texts(css(".figure")) }
 
@@ -49,6 +56,23 @@ test "nobody but the asker is given the count, and a disabled member isn't in it
     expect count_for(ann) == 0
     mo.send(Server.people.set_disabled(bo_id, false))
     expect count_for(ann) == 1
+  })
+}
+
+test "a count follows the lines and the label, and is the same in a search" with scenarios {
+  play(() => {
+    (ann, bo) = (joined("ann"), researcher("bo", [kent("Smith"), kent("Jones")]))
+    _ = researcher("cy", [kent("Jones")])
+    ask(ann, kent("Smith"), "Who were they?")
+    ask(bo, kent("Jones"), "A baker")
+    expect listed_counts(ann) == [none, 1] and listed_counts(bo) == [1, none]
+
+    _ = bo.send(Server.research.change(1, Edit.of(kent("Smith"), kent("Smith", 1851, 1900))))
+    expect count_for(ann) == 0 and listed_counts(ann) == [none, 0]
+    _ = ann.send(Server.threads.change(1, Edit.of(about(kent("Smith")), about(kent("Jones")))))
+    expect count_for(ann) == 2 and listed_counts(ann) == [none, 2]
+    bo.send(Server.research.remove(Seen.of(OwnLine { number: 2, line: kent("Jones") })))
+    expect count_for(ann) == 1 and listed_counts(ann) == [none, 1]
   })
 }
 

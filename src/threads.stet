@@ -30,6 +30,13 @@ pub data ThreadPage {
 }
 
 export query one(user: User, db: State, number: Int) -> ThreadPage {
+  claim succeeds == (db.threads.row(number) is not none)
+  claim if succeeds and db.threads.row(number) is some(saved) {
+    result.thread.question == saved.question
+      and cousins.is_right_count(db, user, saved, result.cousin_count)
+      and (result.standing is :dismissed) == dismissals.is_dismissed(db, user, number)
+  }
+
   thread = access.thread(db, user, number, :read)
   ThreadPage {
     thread: SeenThread(number, thread),
