@@ -17,6 +17,12 @@ pub fn check_may_leave(user: User) {
   }
 }
 
+// Leaving or being disabled ends a member's sessions, so this is a second lock, which the proofs
+// can see.
+pub fn check_is_current(db: State, user: User) {
+  if db.former_members.has(user.id) { fail calls.forbidden("Your account is no longer open.") }
+}
+
 // Returns none if the row is someone else's.
 pub fn own<T>(user: User, stored: Private<T>) -> read T? {
   from stored

@@ -6,6 +6,7 @@ import ../share/joining { anyone_may_join }
 import ./access
 import ./account_mail
 import ./roles { Role }
+import ./rules
 import ./state { database, State }
 
 pub type UserName = state.UserName
@@ -81,8 +82,12 @@ export mutation change_password(
 
 // Closes the account, and erases what was private to it. Posts stay, since others rely on them.
 export mutation leave(user: User, edit db: State, edit tx: Tx) {
+  claim before members.remove_account(_, closed, _, _) { closed == user.id }
+  claim if succeeds { rules.is_recorded(db, tx.members, user.id) }
+
   access.check_may_leave(user)
   members.remove_account(edit tx, user.id, members.as_self(), database)
+  if tx.members.get(user.id) is not none { panic("the account has just been removed") }
   db.former_members.put(user.id, tx.now)
   db.mail_refusals.remove(user.id)
   _ = db.lines.remove_range(:under(user.id))

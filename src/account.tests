@@ -1,4 +1,5 @@
 // Scenes get their users from `joined`, `signed_in` and `join_by_form`, and from people.tests.
+import tasks
 import test_tabs { BrowserTab, open_tab }
 import server/scenarios {
   Checkpoint, Reply, TestClient, anonymous, as_user, becomes_true, checkpoint, last_as_reply,
@@ -122,6 +123,23 @@ test "a member who leaves is no longer counted, and their posts stay" with scena
     wait(1h)
     _ = researcher("bo", [kent("Smith")])  // He comes back, with the same address.
     expect ann.send(Server.threads.one(1)).cousin_count == 1
+  })
+}
+
+test "a line or a dismissal that races its member's leaving isn't left behind" with scenarios {
+  play(() => {
+    simulate(only: [], () => {
+      bo = joined("bo")
+      ask(bo, kent("Smith"), "A miller")
+      replies = tasks.map_index(3, i => match i {
+        0 => bo.post_call(Server.research.add(kent("Smith")))
+        1 => bo.post_call(Server.account.leave())
+        else => bo.post_call(dismissal(1, 0))
+      })
+
+      expect replies[1].status() == 200 and replies.all(reply => reply.status() is 200 | 401)
+      expect stored_rows("lines").is_empty() and stored_rows("dismissals").is_empty()
+    })
   })
 }
 

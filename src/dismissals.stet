@@ -15,6 +15,7 @@ pub type Standing = undismissed | dismissed | returned
 // A reply that came in meanwhile may be the one that they've been waiting for, so it's never
 // dismissed unseen.
 export mutation dismiss(user: User, edit db: State, seen: Seen<Progress>) {
+  access.check_is_current(db, user)
   thread = seen.value.thread
   last_reply = access.thread(db, user, thread, :read).last_reply
   seen.check_unchanged(

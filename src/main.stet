@@ -10,9 +10,11 @@ import server/compression
 import server/config
 import server/earlier_pages
 import server/http
+import server/members
 import server/private_rows
 import server/saved_state
 import ./access
+import ./account
 import ./cousins
 import ./people
 import ./routes
@@ -21,6 +23,13 @@ import ./state { database }
 // Only these functions can look inside a research list or a dismissal, whatever is added to the
 // program later.
 claim never uses private_rows.read_as except [access.own, cousins.count]
+
+// Only these mutations close, disable or enable an account, and each records that it has.
+claim never uses members.remove_account except [account.leave]
+claim never uses members.delete_account
+claim never uses members.withdraw_invitation except [people.withdraw]
+claim never uses members.disable except [people.set_disabled]
+claim never uses members.enable except [people.set_disabled]
 
 fn main() {
   system.private_file_modes()  // so that this machine's other users can't read what it saves

@@ -12,6 +12,7 @@ import ./account { UserName }
 import ./account_mail
 import ./roles
 import ./roles { Role }
+import ./rules
 import ./state { database, State }
 
 // If the role went to whoever joined first, a stranger could take over a new server. If no admin
@@ -70,7 +71,11 @@ Invitation is backend.Change {
 
 // Removes someone who hasn't accepted, which ends their link and frees their address.
 export mutation withdraw(staff: Staff, edit db: State, edit tx: Tx, id: Text) {
+  claim before members.withdraw_invitation(_, closed, _, _) { closed == id }
+  claim if succeeds { rules.is_recorded(db, tx.members, id) }
+
   members.withdraw_invitation(edit tx, id, members.as_staff(staff), database)
+  if tx.members.get(id) is not none { panic("the account has just been removed") }
   db.names.remove(id)
   db.former_members.remove(id)
 }
@@ -88,6 +93,10 @@ export mutation set_disabled(
   id: Text,
   is_disabled: Bool,
 ) {
+  claim before members.disable(_, changed, _, _) { changed == id }
+  claim before members.enable(_, changed, _, _) { changed == id }
+  claim if succeeds { rules.is_recorded(db, tx.members, id) }
+
   if is_disabled {
     members.disable(edit tx, id, members.as_staff(staff), database)
     db.former_members.put(id, tx.now)
@@ -95,4 +104,6 @@ export mutation set_disabled(
     members.enable(edit tx, id, members.as_staff(staff), database)
     db.former_members.remove(id)
   }
+
+  if tx.members.get(id)?.disabled != is_disabled { panic("the account has just been changed") }
 }

@@ -1,5 +1,5 @@
 import test_tabs { css }
-import server/scenarios { TestClient, anonymous, checkpoint }
+import server/scenarios { TestClient, anonymous, checkpoint, stored_rows }
 import ./account { mailed_code, signed_in }
 import ./main { play }
 import ./people
@@ -61,5 +61,40 @@ test "an admin can disable another, even the first, but not themselves" with sce
     ann.send(Server.people.set_disabled(id_of(ann, "admin"), true))
     expect first.send(Server.people.list()) fails e and e.kind is :signed_out
     expect ann.send(Server.people.set_disabled(ann_id, true)) fails e and e.kind is :forbidden
+  })
+}
+
+type Decision = invite | disable | enable | withdraw
+
+test "whatever is done to an invitation, the former members are the disabled ones" with scenarios {
+  play(() => {
+    admin = signed_in("admin")
+    inviting = Server.people.invite("ann", "ann@example.com", :member)
+    admin.send(inviting)
+    id = id_of(admin, "ann")
+    admin.send(Server.people.set_disabled(id, true))
+    for _ in 0..2 {
+      reply = match each(Decision.invite, :disable, :enable, :withdraw) {
+        :invite => admin.post_call(inviting)
+        :disable => admin.post_call(Server.people.set_disabled(id, true))
+        :enable => admin.post_call(Server.people.set_disabled(id, false))
+        :withdraw => admin.post_call(Server.people.withdraw(id))
+      }
+
+      expect reply.status() < 500
+      disabled = admin.send(Server.people.list()).count(person => person.is_disabled)
+      expect stored_rows("former_members").size == disabled
+    }
+  })
+}
+
+test "someone who has left can't be enabled, disabled or withdrawn" with scenarios {
+  play(() => {
+    ((ann, id), admin) = (invited("ann"), signed_in("admin"))
+    ann.send(Server.account.leave())
+    expect admin.send(Server.people.set_disabled(id, each(true, false))) fails e
+      and e.kind is :not_found
+    expect admin.send(Server.people.withdraw(id)) fails e and e.kind is :not_found
+    expect stored_rows("former_members").size == 1 and stored_rows("names").size == 2
   })
 }

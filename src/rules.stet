@@ -1,5 +1,6 @@
 // The rules about how the saved data may change. Each says whether one change, from `before` to
 // `after`, has kept it. `State.rules` puts every change through all of them.
+import server/members { Members }
 import server/private_rows { Private }
 import ./state { Dismissal, max_lines, State }
 
@@ -16,6 +17,49 @@ pub fn moderates_membership(before: State, after: State, actor: Actor) -> Bool {
     or after.former_members.all_changes(
       before.former_members,
       (id, _, since) => id == actor.id and since is not none,
+    )
+}
+
+// A rule can't tell which accounts a change has edited. So main.stet lists the mutations that may
+// close, disable or enable one, and each of those claims `is_recorded`.
+pub fn follows_accounts(before: State, after: State, accounts: Members) -> Bool {
+  after.former_members.all_changes(
+    before.former_members,
+    (id, _, _) => is_recorded(after, accounts, id),
+  )
+}
+
+// Whether `former_members` says the same of this person as their account does. Someone whose
+// invitation was withdrawn has no account and no name, and isn't a former member.
+pub fn is_recorded(db: State, accounts: Members, id: Text) -> Bool {
+  match accounts.get(id) {
+    some(account) => db.former_members.has(id) == account.disabled
+    none => db.former_members.has(id) or not db.names.has(id)
+  }
+}
+
+// Someone who has been disabled keeps their rows, but can't add to them either.
+pub fn leavers_keep_nothing(before: State, after: State, accounts: Members) -> Bool {
+  is_erased = after.former_members.all_changes(before.former_members, (id, _, since) => {
+    has_left = since is not none and accounts.get(id) is none
+    not has_left
+      or (after.lines.count_under(id) == 0
+        and after.dismissals.count_under(id) == 0
+        and after.suggestions.count_under(id) == 0)
+  })
+
+  is_erased
+    and after.lines.all_changes(
+      before.lines,
+      (key, _, row) => row is none or not after.former_members.has(key.0),
+    )
+    and after.dismissals.all_changes(
+      before.dismissals,
+      (key, _, row) => row is none or not after.former_members.has(key.0),
+    )
+    and after.suggestions.all_changes(
+      before.suggestions,
+      (key, _, row) => row is none or not after.former_members.has(key.0),
     )
 }
 
@@ -36,11 +80,12 @@ pub fn lists_fit(before: State, after: State) -> Bool {
 }
 
 // A member's dismissals are only erased when they leave.
-pub fn dismisses_for_self(before: State, after: State, actor: Actor) -> Bool {
+pub fn dismisses_for_self(before: State, after: State, actor: Actor, accounts: Members) -> Bool {
   after.dismissals.all_changes(before.dismissals, (key, _, new_row) => {
     (member_id, number) = key
     if member_id != actor.id { return false }
-    row = new_row else return after.former_members.has(member_id)
+    row = new_row
+      else return after.former_members.has(member_id) and accounts.get(member_id) is none
     after.threads.get(number) is some(thread)
       and row == Private(member_id, Dismissal { last_reply: thread.last_reply })
   })

@@ -1,11 +1,12 @@
 // These tests break each rule on purpose. The mutations never do, so nothing else would notice if
 // a rule were weakened or left out of `State.rules`.
+import server/members
 import server/private_rows { Private }
 import server/saved_state
 import ../share/pair { Pair }
 import ./roles { Role }
 import ./samples { about, kent, knowles }
-import ./state { Dismissal, Interest, Link, Reply, Suggestion, Thread }
+import ./state { database, Dismissal, Interest, Link, Reply, Suggestion, Thread }
 
 fn thread_by(asker_id: Str) -> Thread {
   Thread {
@@ -60,10 +61,84 @@ test "only a moderator sets someone else's name" {
 }
 
 test "only a moderator ends someone else's membership, or restores one" {
-  who = each("ann", "bo", "cy", "mo")
-  expect is_allowed(who, db => db.former_members.put("ann", Moment.epoch()))
-    == (who == "ann" or who == "mo")
+  who = each("bo", "cy", "di", "mo")
+  expect is_allowed(who, db => db.former_members.put("di", Moment.epoch()))
+    == (who == "di" or who == "mo")
   expect is_allowed(who, db => db.former_members.remove("cy")) == (who == "mo")
+}
+
+// What a change has done to an account.
+type Fate = open | disabled | closed
+
+// Di is a moderator with a real account, a line, a dismissal and a suggestion. Returns whether the
+// rules let her make this edit, which is given her id.
+fn is_allowed_to_di(fate: Fate, was_former: Bool = false, make_edit: fn(edit State, Text)) -> Bool {
+  var tx = saved_state.fake_tx("", Moment.epoch(), Role.moderator.rank())
+  id = copy members.add_account(edit tx, "di@example.com", members.no_password(), database).id
+  saved_state.act_as(edit tx, id)
+  match fate {
+    :open => {}
+    :disabled => members.disable(edit tx, id, members.allowed_by_app(), database)
+    :closed => members.remove_account(edit tx, id, members.allowed_by_app(), database)
+  }
+
+  var before = forum()
+  before.names.put(id, "Di")
+  add_private_rows(edit before, id, PrivateRow.all, 1)
+  if was_former { before.former_members.put(id, Moment.epoch()) }
+  var after = copy before
+  make_edit(edit after, id)
+  saved_state.run_rules(before, after, edit tx)
+  tx.broken_rule is none
+}
+
+type PrivateRow = line | dismissal | suggestion
+
+fn add_private_rows(edit db: State, id: Text, rows: [PrivateRow], number: Int) {
+  if rows.has(:line) {
+    db.lines.put((id, number), Private(id, Interest { line: kent("Smith") }))
+  }
+
+  if rows.has(:dismissal) {
+    dismiss(edit db, id, number, db.threads.get(number)?.last_reply else 0)
+  }
+
+  if rows.has(:suggestion) {
+    db.suggestions.put((id, "A", "{number}"), Suggestion { pair: knowles() })
+  }
+}
+
+fn mark_as_former(edit db: State, id: Text, erased: [PrivateRow]) {
+  db.former_members.put(id, Moment.epoch())
+  if erased.has(:line) { db.lines.remove((id, 1)) }
+  if erased.has(:dismissal) { db.dismissals.remove((id, 1)) }
+  if erased.has(:suggestion) { db.suggestions.remove((id, "A", "1")) }
+}
+
+test "a member is only recorded as former, or restored, along with their account" {
+  fate = each(Fate.open, :disabled, :closed)
+  expect is_allowed_to_di(fate, (db, id) => mark_as_former(edit db, id, [])) == (fate is :disabled)
+  expect is_allowed_to_di(fate, was_former: true, (db, id) => db.former_members.remove(id))
+    == (fate is :open)
+}
+
+test "dismissals are only erased once the account has gone" {
+  fate = each(Fate.open, :disabled, :closed)
+  expect is_allowed_to_di(fate, (db, id) => mark_as_former(edit db, id, PrivateRow.all))
+    == (fate is :closed)
+}
+
+test "someone who has left has no research list, dismissals or suggestions" {
+  row = each(PrivateRow.line, :dismissal, :suggestion)
+  others = PrivateRow.all.filter(it => it != row)
+  expect not is_allowed_to_di(:closed, (db, id) => mark_as_former(edit db, id, others))
+
+  fate = each(Fate.open, :disabled, :closed)
+  expect is_allowed_to_di(
+    fate,
+    was_former: fate is not :open,
+    (db, id) => add_private_rows(edit db, id, [row], 2),
+  ) == (fate is :open)
 }
 
 test "only a member chooses whether they're mailed" {

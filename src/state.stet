@@ -78,7 +78,7 @@ pub type State {
   pub names: store.Table<Text, UserName> = store.Table(),
 
   // When each former member left or was disabled. A query can't see accounts, so this is kept
-  // beside them.
+  // beside them, and `rules.follows_accounts` ties the two together.
   pub former_members: store.Table<Text, Moment> = store.Table(),
 
   // When each member who wants no mail about replies said so.
@@ -159,6 +159,18 @@ pub State is saved_state.Stored {
     )
     proved require kept_memberships
 
+    kept_accounts = tx.keeps_rule(
+      "a member is only recorded as former, or restored, along with their account",
+      rules.follows_accounts(before, after, tx.members),
+    )
+    proved require kept_accounts
+
+    kept_erasure = tx.keeps_rule(
+      "someone who has left has no research list, dismissals or suggestions",
+      rules.leavers_keep_nothing(before, after, tx.members),
+    )
+    proved require kept_erasure
+
     kept_mail_choices = tx.keeps_rule(
       "only a member chooses whether they're mailed",
       rules.chooses_own_mail(before, after, actor),
@@ -177,7 +189,7 @@ pub State is saved_state.Stored {
 
     kept_dismissals = tx.keeps_rule(
       "a member dismisses a thread only for themselves, as it stands, and can't undo that",
-      rules.dismisses_for_self(before, after, actor),
+      rules.dismisses_for_self(before, after, actor, tx.members),
     )
     proved require kept_dismissals
 
