@@ -27,7 +27,7 @@ export mutation dismiss(user: User, edit db: State, seen: Seen<Progress>) {
 }
 
 pub fn standing(db: State, user: User, thread: Int) -> Standing {
-  claim (result is :dismissed) == is_dismissed(db, user, thread)
+  claim (result is :dismissed) == is_dismissed(db, user.id, thread)
 
   dismissal = access.own_dismissal(db, user, thread) else return :undismissed
   if has_reply_after(db, thread, dismissal.last_reply) { :returned } else { :dismissed }
@@ -43,9 +43,9 @@ fn has_reply_after(db: State, thread: Int, number: Int) -> Bool {
 }
 
 // The member has dismissed the thread, and it has no reply that came after that.
-pub spec fn is_dismissed(db: State, user: User, thread: Int) -> Bool {
-  db.dismissals.row((user.id, thread)) is some(stored)
-    and access.own(user, stored) is some(dismissal)
+pub spec fn is_dismissed(db: State, member_id: Text, thread: Int) -> Bool {
+  db.dismissals.row((member_id, thread)) is some(stored)
+    and stored.read(private_rows.read_as(member_id)) is some(dismissal)
     and every key: (Int, Int) {
       if key.0 == thread and db.replies.row(key) is not none { key.1 <= dismissal.last_reply }
     }

@@ -83,6 +83,18 @@ test "a reply that's removed no longer brings a thread back" {
   })
 }
 
+test "the dismissal of a removed query doesn't hide the next one, even after a restart" {
+  play(() => {
+    (ann, bo) = ann_and_bo()
+    bo.send(dismissal(1, 0))
+    ann.send(Server.threads.remove(threads.as_seen(ann, 1)))
+    kill()
+    start([])
+    ask(ann, kent("Knowles"), "A baker")
+    expect waiting_for(bo) == [2]
+  })
+}
+
 test "a dismissal is one member's, and can be repeated after the thread returns" {
   play(() => {
     ((ann, bo), cy) = (ann_and_bo(), researcher("cy", [kent("Knowles")]))

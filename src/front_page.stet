@@ -115,7 +115,7 @@ data Match { line_number: Int, thread: Int, shelf: Shelf }
 spec fn is_true(db: State, user: User, found: Match) -> Bool {
   access.line_at(db, user, found.line_number) is some(line)
     and matching.thread_matches(db, line, found.thread)
-    and (found.shelf is :dismissed) == dismissals.is_dismissed(db, user, found.thread)
+    and (found.shelf is :dismissed) == dismissals.is_dismissed(db, user.id, found.thread)
 }
 
 fn matches_for(db: State, user: User) -> List<Match> {
@@ -146,7 +146,7 @@ fn matches_of_line(db: State, user: User, own: OwnLine) -> List<Match> {
 }
 
 fn shelf_for(db: State, user: User, thread: Int) -> Shelf {
-  claim (result is :dismissed) == dismissals.is_dismissed(db, user, thread)
+  claim (result is :dismissed) == dismissals.is_dismissed(db, user.id, thread)
 
   if dismissals.standing(db, user, thread) is :dismissed { :dismissed } else { :waiting }
 }

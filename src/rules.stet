@@ -2,6 +2,7 @@
 // `after`, has kept it. `State.rules` puts every change through all of them.
 import server/members { Members }
 import server/private_rows { Private }
+import ./dismissals
 import ./state { Dismissal, max_lines, State }
 
 // Who is making the change.
@@ -118,6 +119,14 @@ pub fn replies_as_self(before: State, after: State, actor: Actor) -> Bool {
   })
 }
 
+// A dismissal outlives its thread, so a number that was used again would hide a new query.
+pub fn thread_numbers_rise(before: State, after: State) -> Bool {
+  after.last_thread >= before.last_thread
+    and after.threads.all_changes(before.threads, (number, old_thread, _) => {
+      old_thread is not none or before.last_thread < number <= after.last_thread
+    })
+}
+
 // This is what lets a number say whether a reply is new.
 pub fn reply_numbers_rise(before: State, after: State) -> Bool {
   never_falls = after.threads.all_changes(before.threads, (_, old_thread, new_thread) => {
@@ -153,4 +162,58 @@ pub fn replies_have_threads(before: State, after: State) -> Bool {
     and after.threads.all_changes(before.threads, (number, _, thread) => {
       thread is not none or after.replies.count_under(number) == 0
     })
+}
+
+pub fn numbers_were_given_out(db: State) -> Bool {
+  claim if result { is_valid(db) }
+
+  db.threads.all().keys().all(number => number <= db.last_thread)
+    and db.dismissals.all().keys().all(((_, number)) => number <= db.last_thread)
+    and db.replies.all().keys().all(((number, reply)) => {
+      db.threads.get(number) is some(thread) and reply <= thread.last_reply
+    })
+}
+
+// ## What the rules add up to
+
+// No saved number is higher than the counter that gave it out.
+pub spec fn is_valid(db: State) -> Bool {
+  (every number: Int {
+    if db.threads.row(number) is not none { number <= db.last_thread }
+  })
+    and (every key: (Text, Int) {
+      if db.dismissals.row(key) is not none { key.1 <= db.last_thread }
+    })
+    and every key: (Int, Int) {
+      if db.replies.row(key) is not none {
+        db.threads.row(key.0) is some(thread) and key.1 <= thread.last_reply
+      }
+    }
+}
+
+pub proof fn a_new_forum_is_valid() { claim is_valid(State {}) }
+
+// Nobody misses a new query because they once dismissed another.
+pub spec fn new_threads_are_undismissed(before: State, after: State) -> Bool {
+  every key: (Text, Int) {
+    if before.threads.row(key.1) is none and after.threads.row(key.1) is not none {
+      before.dismissals.row(key) is none
+    }
+  }
+}
+
+// A thread stays dismissed unless this very change gives it a reply, or closes the member's
+// account.
+pub spec fn only_replies_bring_back(before: State, after: State, accounts: Members) -> Bool {
+  every key: (Text, Int) {
+    (member_id, thread) = key
+    if dismissals.is_dismissed(before, member_id, thread)
+        and not dismissals.is_dismissed(after, member_id, thread) {
+      accounts.get(member_id) is none or any reply: (Int, Int) {
+        reply.0 == thread
+          and before.replies.row(reply) is none
+          and after.replies.row(reply) is not none
+      }
+    }
+  }
 }

@@ -17,6 +17,11 @@ fn thread_by(asker_id: Str) -> Thread {
   }
 }
 
+fn add_thread(edit db: State, asker_id: Str, number: Int) {
+  db.threads.put(number, thread_by(asker_id))
+  db.last_thread = max(db.last_thread, number)
+}
+
 fn add_reply(edit db: State, author_id: Str, number: Int) {
   db.replies.put((1, number), Reply { author_id, body: "Try Wye.", sent_at: Moment.epoch() })
   _ = db.threads.update(1, thread => { thread.last_reply = max(thread.last_reply, number) })
@@ -31,15 +36,17 @@ fn dismiss(edit db: State, member_id: Str, thread: Int, last_reply: Int) {
 }
 
 // Ann has a line and a suggestion, and has asked two queries. The first has lost its reply 1, and
-// its reply 2 is Bo's. The second has none, and she has dismissed it. Cy has been disabled.
+// its reply 2 is Bo's. The second has none, and she has dismissed it. She also dismissed a third,
+// which has been removed. Cy has been disabled.
 fn forum() -> State {
-  var db = State {}
+  var db = State { last_thread: 3 }
   db.lines.insert(("ann", 1), Private("ann", Interest { line: kent("Smith") }))
   db.threads.insert(1, thread_by("ann"))
   add_reply(edit db, "bo", 2)
   db.threads.insert(2, thread_by("ann"))
   add_link(edit db, knowles())
   dismiss(edit db, "ann", 2, 0)
+  dismiss(edit db, "ann", 3, 0)
   db.former_members.insert("cy", Moment.epoch())
   db.suggestions.insert(("ann", "A", "B"), Suggestion { pair: knowles() })
   db
@@ -171,7 +178,7 @@ test "a research list stays within its limit" {
 
 test "only its asker writes or edits a query" {
   who = each("ann", "bo", "mo")
-  expect is_allowed(who, db => db.threads.put(3, thread_by("ann"))) == (who == "ann")
+  expect is_allowed(who, db => add_thread(edit db, "ann", 4)) == (who == "ann")
   expect is_allowed(who, db => _ = db.threads.update(1, it => { it.question.title = "Other" }))
     == (who == "ann")
   expect is_allowed(who, db => _ = db.threads.update(1, it => { it.is_solved = true }))
@@ -186,6 +193,25 @@ test "only its author writes or edits a reply, and only they or a moderator remo
     == (who == "bo")
   expect not is_allowed(who, db => add_reply(edit db, "mo", 2))
   expect is_allowed(who, db => db.replies.remove((1, 2))) == (who != "ann")
+}
+
+test "each new thread has a higher number than any before it" {
+  number = each(0, 3, 4)
+  expect is_allowed("bo", db => add_thread(edit db, "bo", number)) == (number == 4)
+  expect not is_allowed("bo", db => db.threads.put(4, thread_by("bo")))
+  expect not is_allowed("mo", db => { db.last_thread = 2 })
+}
+
+test "a start refuses a number that's higher than its counter" {
+  var db = forum()
+  expect numbers_were_given_out(db)
+  match each("thread", "dismissal", "reply") {
+    "thread" => db.threads.put(4, thread_by("bo"))
+    "dismissal" => dismiss(edit db, "bo", 4, 0)
+    else => _ = db.threads.update(1, thread => { thread.last_reply = 1 })
+  }
+
+  expect not numbers_were_given_out(db)
 }
 
 test "each new reply has a higher number than any before it" {

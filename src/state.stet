@@ -211,6 +211,12 @@ pub State is saved_state.Stored {
     )
     proved require kept_replies
 
+    kept_thread_numbers = tx.keeps_rule(
+      "each new thread has a higher number than any before it",
+      rules.thread_numbers_rise(before, after),
+    )
+    proved require kept_thread_numbers
+
     kept_reply_numbers = tx.keeps_rule(
       "each new reply has a higher number than any before it",
       rules.reply_numbers_rise(before, after),
@@ -228,6 +234,15 @@ pub State is saved_state.Stored {
       rules.suggests_as_self(before, after, actor),
     )
     proved require kept_suggestions
+
+    // These never run. They say what the rules above are for, in case those allow too much.
+    if not tx.skips_proof {
+      proved require if rules.is_valid(before) { rules.is_valid(after) }
+      proved require if rules.is_valid(before) { rules.new_threads_are_undismissed(before, after) }
+      proved require if rules.is_valid(before) {
+        rules.only_replies_bring_back(before, after, tx.members)
+      }
+    }
   }
 
   // These are also tested on the rows that a new release starts with.
@@ -235,5 +250,10 @@ pub State is saved_state.Stored {
     kept =
       checks.keeps_rule("every reply's thread exists", rules.replies_have_threads(before, after))
     proved require kept
+
+    // A start begins from an empty `before`. A change needn't walk the tables, since each is proved
+    // to leave the numbers valid.
+    numbers_fit = before.last_thread != 0 or rules.numbers_were_given_out(after)
+    checks.guard_rule("no number is higher than its counter", numbers_fit)
   }
 }
