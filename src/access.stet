@@ -43,10 +43,27 @@ pub fn own_lines(db: State, user: User) -> List<OwnLine> {
     if line_at(db, user, number) is some(line) { result.has(OwnLine { number, line }) }
   }
 
-  db.lines.all()
-    .under(user.id)
-    .keys()
-    .filter_map(((_, number)) => { OwnLine { number, line: try find_line(db, user, number) } })
+  claim result.strictly_sorted((one, other) => one.number < other.number)
+
+  keys = db.lines.keys_in(:under(user.id))
+  numbers = keys.map(key => key.1)
+  prove numbers.strictly_sorted((one, other) => one < other)
+  var lines = List<OwnLine>()
+  for done, number in numbers {
+    invariant every listed in lines { line_at(db, user, listed.number) == listed.line }
+    invariant every seen in numbers[..done] {
+      if line_at(db, user, seen) is some(line) { lines.has(OwnLine { number: seen, line }) }
+    }
+
+    invariant lines.strictly_sorted((one, other) => one.number < other.number)
+    invariant every listed in lines {
+      every later in numbers[done..] { listed.number < later }
+    }
+
+    if find_line(db, user, number) is some(line) { lines.push(OwnLine { number, line }) }
+  }
+
+  lines
 }
 
 fn find_line(db: State, user: User, number: Int) -> Line? {

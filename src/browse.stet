@@ -32,6 +32,13 @@ export query search(
     every it in result.threads { has_right_count(db, user, it) }
   }
 
+  (shown, paging) = listing.page_of(find(db, user, scope, surname, words), page)
+  Results { threads: shown.map(number => listed(db, user, number)), paging }
+}
+
+fn find(db: State, user: User, scope: Scope, surname: Str, words: Str) -> List<Int> {
+  claim every number in result { db.threads.row(number) is not none }
+
   wanted = text_search.fold(words).words().list().map(word => Text(word))
   var found = List<Int>()
   for row in db.threads.all_by(it => it.active_at).reversed() {
@@ -47,8 +54,7 @@ export query search(
     if is_found { found.push(number) }
   }
 
-  (shown, paging) = listing.page_of(found, page)
-  Results { threads: shown.map(number => listed(db, user, number)), paging }
+  found
 }
 
 fn is_in_scope(db: State, user: User, scope: Scope, number: Int, thread: Thread) -> Bool {

@@ -27,7 +27,7 @@ export mutation dismiss(user: User, edit db: State, seen: Seen<Progress>) {
 }
 
 pub fn standing(db: State, user: User, thread: Int) -> Standing {
-  claim (result is :dismissed) == is_dismissed(db, user.id, thread)
+  claim result == standing_of(db, user.id, thread)
 
   dismissal = access.own_dismissal(db, user, thread) else return :undismissed
   if has_reply_after(db, thread, dismissal.last_reply) { :returned } else { :dismissed }
@@ -40,6 +40,11 @@ fn has_reply_after(db: State, thread: Int, number: Int) -> Bool {
   }
 
   db.replies.all().under(thread).keys().any(key => key.1 > number)
+}
+
+pub spec fn standing_of(db: State, member_id: Text, thread: Int) -> Standing {
+  if is_dismissed(db, member_id, thread) { return :dismissed }
+  if db.dismissals.row((member_id, thread))?.owner == member_id { :returned } else { :undismissed }
 }
 
 // The member has dismissed the thread, and it has no reply that came after that.

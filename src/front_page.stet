@@ -29,40 +29,43 @@ pub data FrontPage {
 
 // `line` narrows the cards, and the two shelves' counts, to one of the member's lines.
 export query get(user: User, db: State, shelf: Shelf, line: Int?, page: Int) -> FrontPage {
-  claim succeeds and result.paging.is_for(on_shelf(db, user, shelf, line).size, page)
-  claim if succeeds {
-    every thread: Int {
-      result.cards.any(card => card.summary.number == thread)
-        == (belongs_on(db, user, shelf, line, thread)
-          and listing.page_at(place_of(db, user, shelf, line, thread)) == result.paging.page)
-    }
-  }
+  claim succeeds and is_right_page(db, user, shelf, line, page, result)
 
-  claim if succeeds {
-    result.cards.strictly_sorted((a, b) => listing.is_ahead(db, a.summary.number, b.summary.number))
-  }
-
-  claim if succeeds {
-    result.waiting_count == on_shelf(db, user, :waiting, line).size
-      and result.dismissed_count == on_shelf(db, user, :dismissed, line).size
-      and result.all_lines_count == on_shelf(db, user, :waiting, none).size
-      and every it in result.lines { it.count == on_shelf(db, user, :waiting, it.own.number).size }
-  }
-
+  // All that's private is read here, which lets privacy.stet prove that it's the member's own.
   lines = access.own_lines(db, user)
-  matches = matches_for(db, user)
-  (shown, paging) = listing.page_of(in_order(db, user, matches, shelf, line), page)
-  FrontPage {
-    cards: shown.map(number => card(db, user, lines, number)),
-    paging,
-    waiting_count: threads_on(db, user, matches, :waiting, line).size,
-    dismissed_count: threads_on(db, user, matches, :dismissed, line).size,
-    lines: lines.map(own => LineCount {
-      own,
-      count: threads_on(db, user, matches, :waiting, own.number).size,
-    }),
-    all_lines_count: threads_on(db, user, matches, :waiting, none).size,
+  lay_out(db, user, lines, matches_for(db, user, lines), shelf, line, page)
+}
+
+spec fn is_right_page(
+  db: State,
+  user: User,
+  shelf: Shelf,
+  line: Int?,
+  wanted: Int,
+  front: FrontPage,
+) -> Bool {
+  has_its_threads = every thread: Int {
+    front.cards.any(card => card.summary.number == thread)
+      == (belongs_on(db, user, shelf, line, thread)
+        and listing.page_at(place_of(db, user, shelf, line, thread)) == front.paging.page)
   }
+
+  is_in_order =
+    front.cards.strictly_sorted((a, b) => listing.is_ahead(db, a.summary.number, b.summary.number))
+  has_right_badges = every card in front.cards {
+    card.standing == dismissals.standing_of(db, user.id, card.summary.number)
+  }
+
+  has_right_totals = front.waiting_count == on_shelf(db, user, :waiting, line).size
+    and front.dismissed_count == on_shelf(db, user, :dismissed, line).size
+    and front.all_lines_count == on_shelf(db, user, :waiting, none).size
+    and every it in front.lines { it.count == on_shelf(db, user, :waiting, it.own.number).size }
+
+  front.paging.is_for(on_shelf(db, user, shelf, line).size, wanted)
+    and has_its_threads
+    and is_in_order
+    and has_right_badges
+    and has_right_totals
 }
 
 // However old a match is, the front page offers its page, and it's there.
@@ -85,9 +88,10 @@ pub proof fn no_match_is_lost(
 
 // The thread matches one of the member's lines, or the one that they chose, and this is its shelf.
 spec fn belongs_on(db: State, user: User, shelf: Shelf, line: Int?, thread: Int) -> Bool {
-  any line_number: Int {
+  standing = dismissals.standing_of(db, user.id, thread)
+  (shelf is :dismissed) == dismissals.is_dismissed(db, user.id, thread) and any line_number: Int {
     (line is none or line == line_number)
-      and is_true(db, user, Match { line_number, thread, shelf })
+      and is_true(db, user, Match { line_number, thread, standing })
   }
 }
 
@@ -110,49 +114,96 @@ spec fn place_of(db: State, user: User, shelf: Shelf, line: Int?, thread: Int) -
 }
 
 // A thread has one of these for each of the member's lines that it matches.
-data Match { line_number: Int, thread: Int, shelf: Shelf }
+data Match { line_number: Int, thread: Int, standing: Standing }
 
 spec fn is_true(db: State, user: User, found: Match) -> Bool {
   access.line_at(db, user, found.line_number) is some(line)
     and matching.thread_matches(db, line, found.thread)
-    and (found.shelf is :dismissed) == dismissals.is_dismissed(db, user.id, found.thread)
+    and found.standing == dismissals.standing_of(db, user.id, found.thread)
 }
 
-fn matches_for(db: State, user: User) -> List<Match> {
-  claim every found: Match { result.has(found) == is_true(db, user, found) }
+spec fn are_all_matches(db: State, user: User, matches: [Match]) -> Bool {
+  every found: Match { matches.has(found) == is_true(db, user, found) }
+}
 
-  lines = access.own_lines(db, user)
-  var matches = List<Match>()
+fn matches_for(db: State, user: User, lines: [OwnLine]) -> List<Match> {
+  proved require every own in lines { access.line_at(db, user, own.number) == own.line }
+  proved require every number: Int {
+    if access.line_at(db, user, number) is some(line) { lines.has(OwnLine { number, line }) }
+  }
+
+  claim are_all_matches(db, user, result)
+
+  threads_by_line(db, lines).map(((line_number, thread)) => Match {
+    line_number,
+    thread,
+    standing: dismissals.standing(db, user, thread),
+  })
+}
+
+// Pairs each line's number with each thread that it matches.
+fn threads_by_line(db: State, lines: [OwnLine]) -> List<(Int, Int)> {
+  claim every pair in result {
+    lines.any(own => own.number == pair.0 and matching.thread_matches(db, own.line, pair.1))
+  }
+
+  claim every own in lines {
+    every thread: Int {
+      if matching.thread_matches(db, own.line, thread) { result.has((own.number, thread)) }
+    }
+  }
+
+  var pairs = List<(Int, Int)>()
   for done, own in lines {
-    invariant every found: Match {
-      matches.has(found)
-        == (is_true(db, user, found) and lines[..done].any(it => it.number == found.line_number))
+    invariant every pair in pairs {
+      lines.any(it => it.number == pair.0 and matching.thread_matches(db, it.line, pair.1))
     }
 
-    matches.append(matches_of_line(db, user, own))
+    invariant every seen in lines[..done] {
+      every thread: Int {
+        if matching.thread_matches(db, seen.line, thread) { pairs.has((seen.number, thread)) }
+      }
+    }
+
+    pairs.append(matching.threads_for(db, own.line).map(thread => (own.number, thread)))
   }
 
-  matches
+  pairs
 }
 
-fn matches_of_line(db: State, user: User, own: OwnLine) -> List<Match> {
-  proved require access.line_at(db, user, own.number) == own.line
-  claim every found: Match {
-    result.has(found) == (is_true(db, user, found) and found.line_number == own.number)
+fn lay_out(
+  db: State,
+  user: User,
+  lines: [OwnLine],
+  matches: [Match],
+  shelf: Shelf,
+  line: Int?,
+  page: Int,
+) -> FrontPage {
+  proved require are_all_matches(db, user, matches)
+  claim is_right_page(db, user, shelf, line, page, result)
+
+  (shown, paging) = listing.page_of(in_order(db, user, matches, shelf, line), page)
+  cards = shown.map(number => card(db, user, lines, matches, number))
+  prove every it in cards {
+    it.standing == dismissals.standing_of(db, user.id, it.summary.number)
   }
 
-  matching.threads_for(db, own.line)
-    .map(thread => Match { line_number: own.number, thread, shelf: shelf_for(db, user, thread) })
-}
-
-fn shelf_for(db: State, user: User, thread: Int) -> Shelf {
-  claim (result is :dismissed) == dismissals.is_dismissed(db, user.id, thread)
-
-  if dismissals.standing(db, user, thread) is :dismissed { :dismissed } else { :waiting }
+  FrontPage {
+    cards,
+    paging,
+    waiting_count: threads_on(db, user, matches, :waiting, line).size,
+    dismissed_count: threads_on(db, user, matches, :dismissed, line).size,
+    lines: lines.map(own => LineCount {
+      own,
+      count: threads_on(db, user, matches, :waiting, own.number).size,
+    }),
+    all_lines_count: threads_on(db, user, matches, :waiting, none).size,
+  }
 }
 
 fn threads_on(db: State, user: User, matches: [Match], shelf: Shelf, line: Int?) -> List<Int> {
-  proved require every found: Match { matches.has(found) == is_true(db, user, found) }
+  proved require are_all_matches(db, user, matches)
   claim every thread: Int {
     result.has(thread) == belongs_on(db, user, shelf, line, thread)
   }
@@ -160,7 +211,10 @@ fn threads_on(db: State, user: User, matches: [Match], shelf: Shelf, line: Int?)
   claim result.all_distinct(thread => thread)
   claim result.size == on_shelf(db, user, shelf, line).size
 
-  chosen = matches.filter(it => it.shelf == shelf and (line is none or line == it.line_number))
+  chosen = matches.filter(
+    it => (it.standing is :dismissed) == (shelf is :dismissed)
+      and (line is none or line == it.line_number)
+  )
   threads = Set.of(chosen.map(it => it.thread)).keys()
   prove every thread: Int {
     threads.has(thread) == belongs_on(db, user, shelf, line, thread)
@@ -171,7 +225,7 @@ fn threads_on(db: State, user: User, matches: [Match], shelf: Shelf, line: Int?)
 }
 
 fn in_order(db: State, user: User, matches: [Match], shelf: Shelf, line: Int?) -> List<Int> {
-  proved require every found: Match { matches.has(found) == is_true(db, user, found) }
+  proved require are_all_matches(db, user, matches)
   claim every thread: Int {
     result.has(thread) == belongs_on(db, user, shelf, line, thread)
   }
@@ -197,12 +251,16 @@ fn in_order(db: State, user: User, matches: [Match], shelf: Shelf, line: Int?) -
   threads
 }
 
-fn card(db: State, user: User, lines: [OwnLine], number: Int) -> Card {
+fn card(db: State, user: User, lines: [OwnLine], matches: [Match], number: Int) -> Card {
+  proved require are_all_matches(db, user, matches)
+  proved require matches.any(it => it.thread == number)
   claim result.summary.number == number
+  claim result.standing == dismissals.standing_of(db, user.id, number)
 
+  found = matches.first_where(it => it.thread == number) else never
   summary = listing.summary(db, number)
   reasons = reasons_for(db, lines, summary.line)
-  Card { summary, reasons, standing: dismissals.standing(db, user, number) }
+  Card { summary, reasons, standing: found.standing }
 }
 
 pub fn reasons_for(db: State, lines: [OwnLine], label: Line) -> List<Reason> {

@@ -17,6 +17,7 @@ import ./access
 import ./account
 import ./cousins
 import ./people
+import ./privacy
 import ./routes
 import ./state { database }
 

@@ -34,7 +34,7 @@ export query one(user: User, db: State, number: Int) -> ThreadPage {
   claim if succeeds and db.threads.row(number) is some(saved) {
     result.thread.question == saved.question
       and cousins.is_right_count(db, user, saved, result.cousin_count)
-      and (result.standing is :dismissed) == dismissals.is_dismissed(db, user.id, number)
+      and result.standing == dismissals.standing_of(db, user.id, number)
   }
 
   thread = access.thread(db, user, number, :read)
