@@ -1,19 +1,32 @@
 // Proves that what a member is sent doesn't depend on anyone else's research list or dismissals,
-// apart from the counts of their own queries. Each proof calls an export in two forums that differ
-// only in those secrets, and compares the replies. Nothing calls this code.
-import server/backend { User }
-import ./access
-import ./account
+// apart from the counts of their own queries. Each proof is named after an export, which it calls
+// in two forums that differ only in those secrets. Nothing calls this code.
+import calls { Edit, Seen }
+import server/backend { Staff, Tx, User }
+import ../share/line { Line }
+import ../share/pair { Pair }
+import ../share/post { Body, Question }
+import ./access { OwnLine }
+import ./account { UserName }
+import ./counting
+import ./dismissals { Progress }
+import ./people
 import ./browse { Scope, SearchText }
 import ./cousins
 import ./front_page { Shelf }
-import ./replies
+import ./replies { SeenReply }
 import ./research
 import ./spellings
 import ./state { State }
-import ./threads
+import ./threads { SeenThread }
 
-// Returns the forum as it would be if its lines and dismissals were those of `secrets`.
+// Any user in any forum, and any other lines and dismissals that the rest of its members might have
+// had. Only those two tables of `secrets` are used.
+pub type Trial { user: User, db: State, secrets: State, tx: Tx }
+  claim agree_on_own_rows(@db, @secrets, @user)
+
+fn Trial.other(self) -> State { with_secrets(@db, @secrets) }
+
 fn with_secrets(db: State, secrets: State) -> State {
   var other = copy db
   other.lines = copy secrets.lines
@@ -21,7 +34,6 @@ fn with_secrets(db: State, secrets: State) -> State {
   other
 }
 
-// The user's own lines and dismissals are the same in both. Everyone else's may differ in any way.
 spec fn agree_on_own_rows(one: State, other: State, user: User) -> Bool {
   every number: Int {
     key = (user.id, number)
@@ -46,64 +58,242 @@ fn outcome<T, E>(call: fn() -> T fails E) -> Outcome<T, E> {
   :replied(call() catch refusal { return :refused(refusal) })
 }
 
-fn same_reply<T, E>(one: State, other: State, call: fn(State) -> T fails E) -> ProofOnly<Bool> {
-  (first, second) = (outcome(() => call(one)), outcome(() => call(other)))
+fn Trial.same_reply<T, E>(self, query: fn(State) -> T fails E) -> ProofOnly<Bool> {
+  other = @other()
+  (first, second) = (outcome(() => query(@db)), outcome(() => query(other)))
   proof_only(identical(first, second))
+}
+
+// The forums also have to end up differing only in those secrets, or else the mutation could copy
+// one to where a query would find it.
+fn Trial.same_effect<T, E>(
+  self,
+  mutation: fn(edit State, edit Tx) -> T fails E,
+) -> ProofOnly<Bool> {
+  var db = copy @db, tx = copy @tx, other = @other(), other_tx = copy @tx
+
+  // allow(lost-edit): a proof saves nothing
+  (first, second) =
+    (outcome(() => mutation(edit db, edit tx)), outcome(() => mutation(edit other, edit other_tx)))
+  expected = with_secrets(db, other)
+  proof_only(
+    identical(first, second) and identical(other, expected) and agree_on_own_rows(db, other, @user)
+  )
+}
+
+// A step for the proofs of the exports that read the user's own list.
+fn compare_own_lists(one: State, other: State, user: User) {
+  proved require agree_on_own_rows(one, other, user)
+  claim identical(access.own_lines(one, user), access.own_lines(other, user))
+
+  (first, second) = (access.own_lines(one, user), access.own_lines(other, user))
+  prove every own in first {
+    access.line_at(other, user, own.number) == own.line and second.has(own)
+  }
+
+  prove every own in second {
+    access.line_at(one, user, own.number) == own.line and first.has(own)
+  }
+
+  proof same_members_sorted(first, second, (a, b) => a.number < b.number)
 }
 
 // ## Queries
 
-// These don't give away even a count.
-pub type Query =
-  | account_me
-  | front_page_get(shelf: Shelf, line: Int?, page: Int)
-  | replies_list(thread: Int)
-  | research_list
-  | spellings_links
-  | spellings_suggestions
-  | threads_to_change(number: Int)
-
-pub fn query_tells_nothing(db: State, secrets: State, user: User, query: Query) -> ProofOnly<Bool>
-    fails nothing {
-  proved require agree_on_own_rows(db, secrets, user)
+pub fn account_me(trial: Trial) -> ProofOnly<Bool> fails nothing {
   claim result
 
-  other = with_secrets(db, secrets)
-  (lines, other_lines) = (access.own_lines(db, user), access.own_lines(other, user))
-  prove identical(lines, other_lines)
-  match query {
-    :account_me => same_reply(db, other, it => account.me(user, it))
-    :front_page_get(shelf, line, page) =>
-      same_reply(db, other, it => front_page.get(user, it, shelf, line, page))
-    :replies_list(thread) => same_reply(db, other, it => replies.list(user, it, thread))
-    :research_list => same_reply(db, other, it => research.list(user, it))
-    :spellings_links => same_reply(db, other, it => spellings.links(user, it))
-    :spellings_suggestions => same_reply(db, other, it => spellings.suggestions(user, it))
-    :threads_to_change(number) => same_reply(db, other, it => threads.to_change(user, it, number))
-  }
+  trial.same_reply(db => account.me(trial.user, db))
 }
 
-pub type CountingQuery =
-  | browse_search(scope: Scope, surname: SearchText, words: SearchText, page: Int)
-  | threads_one(number: Int)
-
-pub fn query_tells_only_own_counts(
-  db: State,
-  secrets: State,
-  user: User,
-  query: CountingQuery,
+pub fn browse_search(
+  trial: Trial,
+  scope: Scope,
+  surname: SearchText,
+  words: SearchText,
+  page: Int,
 ) -> ProofOnly<Bool> fails nothing {
-  proved require agree_on_own_rows(db, secrets, user)
   claim result
 
-  other = with_secrets(db, secrets)
-  (lines, other_lines) = (access.own_lines(db, user), access.own_lines(other, user))
-  prove identical(lines, other_lines)
-  is_same = match query {
-    :browse_search(scope, surname, words, page) =>
-      same_reply(db, other, it => browse.search(user, it, scope, surname, words, page))
-    :threads_one(number) => same_reply(db, other, it => threads.one(user, it, number))
+  other = trial.other()
+  is_same = trial.same_reply(db => browse.search(trial.user, db, scope, surname, words, page))
+  proof_only(is_same or not agree_on_own_counts(trial.db, other, trial.user))
+}
+
+pub fn front_page_get(trial: Trial, shelf: Shelf, line: Int?, page: Int) -> ProofOnly<Bool>
+    fails nothing {
+  claim result
+
+  (other, id) = (trial.other(), trial.user.id)
+  compare_own_lists(trial.db, other, trial.user)
+  prove every thread: Int {
+    dismissals.standing_of(trial.db, id, thread) == dismissals.standing_of(other, id, thread)
   }
 
-  proof_only(not agree_on_own_counts(db, other, user) or is_same)
+  trial.same_reply(db => front_page.get(trial.user, db, shelf, line, page))
+}
+
+pub fn replies_list(trial: Trial, thread: Int) -> ProofOnly<Bool> fails nothing {
+  claim result
+
+  trial.same_reply(db => replies.list(trial.user, db, thread))
+}
+
+pub fn research_list(trial: Trial) -> ProofOnly<Bool> fails nothing {
+  claim result
+
+  compare_own_lists(trial.db, trial.other(), trial.user)
+  trial.same_reply(db => research.list(trial.user, db))
+}
+
+pub fn spellings_links(trial: Trial) -> ProofOnly<Bool> fails nothing {
+  claim result
+
+  trial.same_reply(db => spellings.links(trial.user, db))
+}
+
+pub fn spellings_suggestions(trial: Trial) -> ProofOnly<Bool> fails nothing {
+  claim result
+
+  trial.same_reply(db => spellings.suggestions(trial.user, db))
+}
+
+pub fn threads_one(trial: Trial, number: Int) -> ProofOnly<Bool> fails nothing {
+  claim result
+
+  other = trial.other()
+  compare_own_lists(trial.db, other, trial.user)
+  is_same = trial.same_reply(db => threads.one(trial.user, db, number))
+  proof_only(is_same or not agree_on_own_counts(trial.db, other, trial.user))
+}
+
+pub fn threads_to_change(trial: Trial, number: Int) -> ProofOnly<Bool> fails nothing {
+  claim result
+
+  trial.same_reply(db => threads.to_change(trial.user, db, number))
+}
+
+// ## Mutations
+
+pub fn account_rename(trial: Trial, change: Edit<UserName>) -> ProofOnly<Bool> fails nothing {
+  claim result
+
+  trial.same_effect((db, _) => account.rename(trial.user, edit db, change))
+}
+
+pub fn account_set_wants_mail(trial: Trial, wants_mail: Bool) -> ProofOnly<Bool> fails nothing {
+  claim result
+
+  trial.same_effect((db, tx) => account.set_wants_mail(trial.user, edit db, edit tx, wants_mail))
+}
+
+pub fn dismissals_dismiss(trial: Trial, seen: Seen<Progress>) -> ProofOnly<Bool> fails nothing {
+  claim result
+
+  trial.same_effect((db, _) => dismissals.dismiss(trial.user, edit db, seen))
+}
+
+pub fn replies_add(trial: Trial, thread: Int, body: Body) -> ProofOnly<Bool> fails nothing {
+  claim result
+
+  trial.same_effect((db, tx) => replies.add(trial.user, edit db, edit tx, thread, body))
+}
+
+pub fn replies_change(trial: Trial, thread: Int, number: Int, change: Edit<Body>) -> ProofOnly<Bool>
+    fails nothing {
+  claim result
+
+  trial.same_effect((db, _) => replies.change(trial.user, edit db, thread, number, change))
+}
+
+pub fn replies_remove(trial: Trial, seen: Seen<SeenReply>) -> ProofOnly<Bool> fails nothing {
+  claim result
+
+  trial.same_effect((db, _) => replies.remove(trial.user, edit db, seen))
+}
+
+pub fn research_add(trial: Trial, line: Line) -> ProofOnly<Bool> fails nothing {
+  claim result
+
+  other = trial.other()
+  compare_own_lists(trial.db, other, trial.user)
+
+  // The limit on a list counts only the user's own lines.
+  id = trial.user.id
+  (keys, other_keys) = (trial.db.lines.keys_in(:under(id)), other.lines.keys_in(:under(id)))
+  prove every key in keys {
+    other.lines.row((id, key.1)) is not none and other_keys.has(key)
+  }
+
+  prove every key in other_keys {
+    trial.db.lines.row((id, key.1)) is not none and keys.has(key)
+  }
+
+  proof counting.same_members_same_size(keys, other_keys)
+
+  trial.same_effect((db, _) => research.add(trial.user, edit db, line))
+}
+
+pub fn research_change(trial: Trial, number: Int, change: Edit<Line>) -> ProofOnly<Bool>
+    fails nothing {
+  claim result
+
+  compare_own_lists(trial.db, trial.other(), trial.user)
+  trial.same_effect((db, _) => research.change(trial.user, edit db, number, change))
+}
+
+pub fn research_remove(trial: Trial, seen: Seen<OwnLine>) -> ProofOnly<Bool> fails nothing {
+  claim result
+
+  trial.same_effect((db, _) => research.remove(trial.user, edit db, seen))
+}
+
+pub fn spellings_decline(trial: Trial, staff: Staff, pair: Pair) -> ProofOnly<Bool> fails nothing {
+  claim result
+
+  trial.same_effect((db, _) => spellings.decline(staff, edit db, pair))
+}
+
+pub fn spellings_link(trial: Trial, staff: Staff, pair: Pair) -> ProofOnly<Bool> fails nothing {
+  claim result
+
+  trial.same_effect((db, tx) => spellings.link(staff, edit db, edit tx, pair))
+}
+
+pub fn spellings_suggest(trial: Trial, pair: Pair) -> ProofOnly<Bool> fails nothing {
+  claim result
+
+  trial.same_effect((db, _) => spellings.suggest(trial.user, edit db, pair))
+}
+
+pub fn spellings_unlink(trial: Trial, staff: Staff, pair: Pair) -> ProofOnly<Bool> fails nothing {
+  claim result
+
+  trial.same_effect((db, _) => spellings.unlink(staff, edit db, pair))
+}
+
+pub fn threads_ask(trial: Trial, question: Question) -> ProofOnly<Bool> fails nothing {
+  claim result
+
+  trial.same_effect((db, tx) => threads.ask(trial.user, edit db, edit tx, question))
+}
+
+pub fn threads_change(trial: Trial, number: Int, change: Edit<Question>) -> ProofOnly<Bool>
+    fails nothing {
+  claim result
+
+  trial.same_effect((db, _) => threads.change(trial.user, edit db, number, change))
+}
+
+pub fn threads_remove(trial: Trial, seen: Seen<SeenThread>) -> ProofOnly<Bool> fails nothing {
+  claim result
+
+  trial.same_effect((db, _) => threads.remove(trial.user, edit db, seen))
+}
+
+pub fn threads_set_solved(trial: Trial, number: Int, is_solved: Bool) -> ProofOnly<Bool>
+    fails nothing {
+  claim result
+
+  trial.same_effect((db, _) => threads.set_solved(trial.user, edit db, number, is_solved))
 }

@@ -40,8 +40,9 @@ export mutation add(user: User, edit db: State, edit tx: Tx, thread: Int, body: 
   var saved = access.thread(db, user, thread, :reply)
   saved.last_reply += 1
   saved.active_at = tx.now
+  reply = Reply { author_id: user.id, body, sent_at: tx.now }
   reply_mail.queue(db, edit tx, thread, saved.last_reply, user.id)
-  db.replies.insert((thread, saved.last_reply), Reply { author_id: user.id, body, sent_at: tx.now })
+  db.replies.insert((thread, saved.last_reply), reply)
   db.threads.put(thread, saved)
 }
 

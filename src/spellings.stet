@@ -1,6 +1,7 @@
 // The links between spellings that Soundex misses. Every member can read them, and suggest more.
 import calls
 import server/backend { Staff, Tx, User }
+import server/store
 import ../share/pair { Pair }
 import ../share/soundex
 import ./access
@@ -20,7 +21,7 @@ export query links(_: User, db: State) -> List<ShownLink> {
 export mutation link(moderator: Staff, edit db: State, edit tx: Tx, pair: Pair) {
   check_is_needed(db, pair)
   db.links.insert(pair.key(), Link { pair, moderator_id: moderator.id, linked_at: tx.now })
-  remove_suggestions(edit db, pair)
+  remove_suggestions(edit db.suggestions, pair)
 }
 
 export mutation unlink(_: Staff, edit db: State, pair: Pair) { db.links.remove(pair.key()) }
@@ -43,13 +44,15 @@ export mutation suggest(user: User, edit db: State, pair: Pair) {
   }
 }
 
-export mutation decline(_: Staff, edit db: State, pair: Pair) { remove_suggestions(edit db, pair) }
+export mutation decline(_: Staff, edit db: State, pair: Pair) {
+  remove_suggestions(edit db.suggestions, pair)
+}
 
 // Several members may have suggested the same pair.
-fn remove_suggestions(edit db: State, pair: Pair) {
+fn remove_suggestions(edit suggested: store.Table<(Text, Text, Text), Suggestion>, pair: Pair) {
   settled = pair.key()
-  for key in db.suggestions.all().keys() {
-    if (key.1, key.2) == settled { db.suggestions.remove(key) }
+  for key in suggested.all().keys() {
+    if (key.1, key.2) == settled { suggested.remove(key) }
   }
 }
 
