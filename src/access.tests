@@ -8,7 +8,8 @@ import ./dismissals { dismissal }
 import ./front_page { ask, researcher }
 import ./main { play }
 import ./people { invited }
-import ./samples { about, kent, knowles }
+import ./browse { SearchText }
+import ./samples { about, kent, knowles, line_in }
 import ./spellings
 import ./threads
 import ./replies
@@ -65,6 +66,58 @@ test "apart from an asker's count, nobody can tell that a member has a line" wit
   })
 }
 
+// In the next three scenes no query matches the secret line, and only Ann researches its code and
+// its county. So they'd catch a reply that told what's being researched.
+fn pugh() -> Line { line_in("Shropshire, England", "Pugh", 1700, 1750) }
+
+fn walsh() -> Line { line_in("Cork, Ireland", "Walsh", 1900, 1920) }
+
+// Ann begins with these lines, and then makes the call in one world only.
+fn check_is_secret<T: Owned>(lines: [Line], call: calls.ExportCall<T>) {
+  two_worlds.run(play, worlds => {
+    (ann, bo, admin) = (researcher("ann", lines), joined("bo"), signed_in("admin"))
+    ask(bo, kent("Smith"), "A miller")
+    reply = worlds.secretly(
+      owner: ann,
+      outsiders: [copy bo, copy admin, anonymous()],
+      () => ann.post_call(call),
+    )
+    expect reply.status() == 200
+    for member in [bo, admin] {
+      take_part(member)
+      fish_for(member, pugh())
+    }
+  })
+}
+
+// Does all that a member can with a line, short of asking a query that would match it.
+fn fish_for(member: TestClient, line: Line) {
+  _ = member.send(
+    Server.browse.search(:everything, SearchText(line.surname), SearchText(line.county), 1)
+  )
+  member.send(Server.spellings.suggest(Pair { first: line.surname, second: "Hugh" }))
+  ask(member, Line { ..line, first_year: 2000, last_year: 2000 }, "Too late")
+  ask(member, Line { ..line, county: "Devon, England" }, "Elsewhere")
+  ask(member, Line { ..line, surname: "Brown" }, "Another name")
+  member.send(Server.research.add(line))
+  member.send(Server.research.remove(Seen.of(OwnLine { number: 2, line })))
+}
+
+test "nobody can tell that a member has begun a list, if no query matches it" with scenarios {
+  set_time_limit(5m)
+  check_is_secret([], Server.research.add(pugh()))
+}
+
+test "nobody can tell that a member has changed a line to another family" with scenarios {
+  set_time_limit(5m)
+  check_is_secret([pugh()], Server.research.change(1, Edit.of(pugh(), walsh())))
+}
+
+test "nobody can tell that a member has removed a line" with scenarios {
+  set_time_limit(5m)
+  check_is_secret([pugh()], Server.research.remove(Seen.of(OwnLine { number: 1, line: pugh() })))
+}
+
 test "an asker learns that one member matches, but not which, or by what line" with scenarios {
   set_time_limit(5m)
   two_worlds.run(play, worlds => {
@@ -94,6 +147,18 @@ test "nobody can tell what a member has dismissed" with scenarios {
 
     take_part(bo)
     take_part(admin)
+  })
+}
+
+test "a visitor can't tell what members have written" with scenarios {
+  set_time_limit(5m)
+  two_worlds.run(play, worlds => {
+    (ann, admin) = (joined("ann"), signed_in("admin"))
+    _ = worlds.secretly(owner: ann, outsiders: [anonymous()], () => {
+      ask(ann, kent("Smith"), "A miller")
+      admin.send(Server.spellings.link(knowles()))
+      ann.post_call(Server.replies.add(1, "Any news?"))
+    })
   })
 }
 
