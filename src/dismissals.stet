@@ -3,6 +3,7 @@ import calls { Seen }
 import server/backend { User }
 import server/private_rows { Private }
 import ./access
+import ./rules
 import ./state { Dismissal, State }
 
 // How far a thread had got when a member chose to dismiss it.
@@ -15,6 +16,8 @@ pub type Standing = undismissed | dismissed | returned
 // A reply that came in meanwhile may be the one that they've been waiting for, so it's never
 // dismissed unseen.
 export mutation dismiss(user: User, edit db: State, seen: Seen<Progress>) {
+  claim if succeeds and rules.is_valid(old db) { is_dismissed(db, user.id, seen.value.thread) }
+
   access.check_is_current(db, user)
   thread = seen.value.thread
   last_reply = access.thread(db, user, thread, :read).last_reply

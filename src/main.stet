@@ -32,6 +32,9 @@ claim never uses members.withdraw_invitation except [people.withdraw]
 claim never uses members.disable except [people.set_disabled]
 claim never uses members.enable except [people.set_disabled]
 
+// Only this function sets a role, and it claims that nobody but an admin gives one out.
+claim never uses members.set_role except [people.give_role]
+
 fn main() {
   system.private_file_modes()  // so that this machine's other users can't read what it saves
   host = settings.host("HOST") else "127.0.0.1"

@@ -64,7 +64,7 @@ Invitation is backend.Change {
   fn save(self, staff: Staff, edit db: State, edit tx: Tx) {
     if @role is not :member { roles.check_at_least(staff.role, :admin) }
     member = password_reset.invite(edit tx, @email, members.as_staff(staff), database)
-    members.set_role(edit tx, member.id, @role.rank(), members.as_staff(staff), database)
+    give_role(staff, edit tx, member.id, @role)
     db.names.put(member.id, @name)
   }
 }
@@ -82,6 +82,15 @@ export mutation withdraw(staff: Staff, edit db: State, edit tx: Tx, id: Text) {
 
 export mutation set_role(staff: Staff, edit _db: State, edit tx: Tx, id: Text, role: Role) {
   roles.check_at_least(staff.role, :admin)
+  give_role(staff, edit tx, id, role)
+}
+
+pub fn give_role(staff: Staff, edit tx: Tx, id: Str, role: Role) {
+  proved require role is :member or staff.role >= Role.admin.rank()
+  claim before members.set_role(_, _, rank, _, _) {
+    rank == Role.member.rank() or staff.role >= Role.admin.rank()
+  }
+
   members.set_role(edit tx, id, role.rank(), members.as_staff(staff), database)
 }
 

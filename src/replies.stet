@@ -37,6 +37,12 @@ export query list(user: User, db: State, thread: Int) -> List<ShownReply> {
 }
 
 export mutation add(user: User, edit db: State, edit tx: Tx, thread: Int, body: Body) {
+  claim succeeds == ((old db).threads.row(thread) is not none)
+  claim if succeeds {
+    db.threads.row(thread) is some(current)
+      and db.replies.row((thread, current.last_reply))?.body == body
+  }
+
   var saved = access.thread(db, user, thread, :reply)
   saved.last_reply += 1
   saved.active_at = tx.now

@@ -59,6 +59,8 @@ export query to_change(user: User, db: State, number: Int) -> Question {
 
 // Returns the new thread's number.
 export mutation ask(user: User, edit db: State, edit tx: Tx, question: Question) -> Int {
+  claim succeeds and db.threads.row(result) is some(saved) and saved.question == question.tidied()
+
   thread = Thread {
     asker_id: user.id,
     question: question.tidied(),
