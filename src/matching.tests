@@ -68,11 +68,17 @@ pub fn Sketch.line(self) -> Line {
   line_in(County(@place.county), Surname(@name.surname), 1800 + @start, 1800 + @start + @length)
 }
 
+pub fn Sketch.is_same_as(self, other: Sketch) -> Bool {
+  (@name, @place.id, @start, @length) == (other.name, other.place.id, other.start, other.length)
+}
+
 pub data Joined { one: Name, other: Name }
 
 pub fn Joined.pair(self) -> Pair {
   Pair { first: Surname(@one.surname), second: Surname(@other.surname) }
 }
+
+pub fn Joined.shares_code(self) -> Bool { @one.code == @other.code }
 
 pub fn model_matches(a: Sketch, b: Sketch, links: [Joined]) -> Bool {
   share_year = any year in a.start..=a.start + a.length { b.start <= year <= b.start + b.length }

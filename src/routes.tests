@@ -1,0 +1,197 @@
+// Runs generated histories on the real server and on a slow model of the brief, and compares every
+// member's front page and counts after each step.
+import calls { Edit, Seen }
+import server/scenarios { TestClient, kill, start }
+import ./access { OwnLine }
+import ./account { signed_in }
+import ./dismissals { dismissal }
+import ./front_page { Shelf }
+import ./main { play }
+import ./matching { Joined, Sketch, model_matches }
+import ./people { invited }
+import ./replies
+import ./samples { about }
+import ./threads
+
+type Member = ann | bo | cy
+
+// A step that needs a line, a thread or a reply takes the oldest or the newest that there is.
+type Step =
+  | add_line(Member, Sketch)
+  | remove_line(Member)
+  | ask(Member, Sketch)
+  | relabel(is_newest: Bool, label: Sketch)
+  | remove_thread(is_newest: Bool)
+  | reply(is_newest: Bool)
+  | remove_reply(is_newest: Bool)
+  | dismiss(Member, is_newest: Bool)
+  | link_or_unlink(Joined)
+  | disable_or_enable(Member)
+  | crash
+
+type Steps = List<Step> where it.size <= 20
+
+// `replies` has the time of each one, and `dismissals` the time of each member's latest.
+data ModelThread {
+  number: Int,
+  asker: Member,
+  label: Sketch,
+  replies: List<Int> = [],
+  dismissals: Map<Member, Int> = Map(),
+}
+
+data Model {
+  now: Int = 0,
+  lines: List<(Member, Sketch)> = [],
+  threads: List<ModelThread> = [],
+  links: List<Joined> = [],
+  disabled: List<Member> = [],
+}
+
+fn Model.matches(self, member: Member, thread: ModelThread) -> Bool {
+  @lines.any(((owner, line)) => owner == member and model_matches(line, thread.label, @links))
+}
+
+fn Model.shelf(self, member: Member, shelf: Shelf) -> List<Int> {
+  @threads
+    .filter(thread => {
+      is_dismissed =
+        thread.dismissals.get(member) is some(time) and thread.replies.all(sent => sent < time)
+      @matches(member, thread) and is_dismissed == (shelf is :dismissed)
+    })
+    .map(thread => thread.number)
+}
+
+fn Model.count(self, member: Member, thread: ModelThread) -> Size? {
+  if member != thread.asker { return none }
+  Member.all.count(
+    other => other != member and not @disabled.has(other) and @matches(other, thread)
+  )
+}
+
+fn Model.position(self, is_newest: Bool) -> Int? {
+  if @threads.is_empty() { none } else if is_newest { @threads.size - 1 } else { 0 }
+}
+
+data Forum { admin: TestClient, clients: List<TestClient>, ids: List<Text> }
+
+// Returns none if the member can't sign in.
+fn Forum.client(self, model: Model, member: Member) -> TestClient? {
+  if model.disabled.has(member) { none } else { copy @clients[Int(member)] }
+}
+
+fn Forum.take_step(edit self, edit model: Model, step: Step) {
+  model.now += 1
+  match step {
+    :add_line(member, line) => {
+      client = @client(model, member) else return
+      is_listed = model.lines.any(((owner, it)) => owner == member and it.is_same_as(line))
+      expect client.post_call(Server.research.add(line.line())).status()
+        == if is_listed { 400 } else { 200 }
+      if not is_listed { model.lines.push((member, line)) }
+    }
+    :remove_line(member) => {
+      client = @client(model, member) else return
+      at = model.lines.find_where(((owner, _)) => owner == member) else return
+      client.send(Server.research.remove(Seen.of(client.send(Server.research.list())[0])))
+      model.lines.remove(at)
+    }
+    :ask(asker, label) => {
+      client = @client(model, asker) else return
+      number = client.send(Server.threads.ask(about(label.line())))
+      model.threads.push(ModelThread { number, asker, label })
+    }
+    :relabel(is_newest, label) => {
+      at = model.position(is_newest) else return
+      thread = copy model.threads[at]
+      client = @client(model, thread.asker) else return
+      change = Edit.of(about(thread.label.line()), about(label.line()))
+      _ = client.send(Server.threads.change(thread.number, change))
+      model.threads[at].label = label
+    }
+    :remove_thread(is_newest) => {
+      at = model.position(is_newest) else return
+      @admin.send(Server.threads.remove(threads.as_seen(@admin, model.threads[at].number)))
+      model.threads.remove(at)
+    }
+    :reply(is_newest) => {
+      at = model.position(is_newest) else return
+      @admin.send(Server.replies.add(model.threads[at].number, "Try Wye."))
+      model.threads[at].replies.push(model.now)
+    }
+    :remove_reply(is_newest) => {
+      at = model.position(is_newest) else return
+      number = model.threads[at].number
+      latest = copy @admin.send(Server.replies.list(number)).last() else return
+      @admin.send(replies.removal(number, latest.number, latest.body))
+      _ = model.threads[at].replies.pop()
+    }
+    :dismiss(member, is_newest) => {
+      client = @client(model, member) else return
+      at = model.position(is_newest) else return
+      number = model.threads[at].number
+      client.send(dismissal(number, client.send(Server.threads.one(number)).thread.last_reply))
+      model.threads[at].dismissals[member] = model.now
+    }
+    :link_or_unlink(link) => {
+      if link.shares_code() { return }
+      reversed = Joined { one: link.other, other: link.one }
+      if model.links.has(link) or model.links.has(reversed) {
+        @admin.send(Server.spellings.unlink(link.pair()))
+        model.links.retain(it => it != link and it != reversed)
+      } else {
+        @admin.send(Server.spellings.link(link.pair()))
+        model.links.push(link)
+      }
+    }
+    :disable_or_enable(member) => {
+      was_disabled = model.disabled.has(member)
+      @admin.send(Server.people.set_disabled(@ids[Int(member)], not was_disabled))
+      if was_disabled {
+        model.disabled.retain(it => it != member)
+        @clients[Int(member)] = signed_in(member.name)
+      } else {
+        model.disabled.push(member)
+      }
+    }
+    :crash => {
+      kill()
+      start([])
+    }
+  }
+}
+
+fn Forum.compare(self, model: Model) {
+  for member in Member.all {
+    client = @client(model, member) else continue
+    for shelf in Shelf.all {
+      cards = client.send(Server.front_page.get(shelf, none, 1)).cards
+      expect cards.map(card => card.summary.number).sorted() == model.shelf(member, shelf)
+    }
+
+    listed = client.send(Server.browse.search(:everything, "", "", 1)).threads
+    expect listed.sorted_by(it => it.summary.number).map(it => it.cousin_count)
+      == model.threads.map(thread => model.count(member, thread))
+  }
+}
+
+// Generated lines seldom match, so each history begins with a query that everyone's line does.
+test "after any history, each front page and count is the model's" (shared: Sketch, steps: Steps)
+    with scenarios {
+  set_time_limit(5m)
+  play(() => {
+    people = Member.all.map(member => invited(member.name))
+    var forum = Forum {
+      admin: signed_in("admin"),
+      clients: people.map(it => copy it.0),
+      ids: people.map(it => copy it.1),
+    }
+
+    var model = Model {}
+    opening = Member.all.map(member => Step.add_line(member, shared)) + [Step.ask(:ann, shared)]
+    for step in opening + steps {
+      forum.take_step(edit model, step)
+      forum.compare(model)
+    }
+  })
+}
