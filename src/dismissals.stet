@@ -17,6 +17,7 @@ pub type Standing = undismissed | dismissed | returned
 // dismissed unseen.
 export mutation dismiss(user: User, edit db: State, seen: Seen<Progress>) {
   claim if succeeds and rules.is_valid(old db) { is_dismissed(db, user.id, seen.value.thread) }
+  claim identical(db, State { ..old db, dismissals: db.dismissals })
 
   access.check_is_current(db, user)
   thread = seen.value.thread

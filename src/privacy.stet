@@ -8,11 +8,10 @@ import ../share/pair { Pair }
 import ../share/post { Body, Question }
 import ./access { OwnLine }
 import ./account { UserName }
-import ./counting
-import ./dismissals { Progress }
-import ./people
 import ./browse { Scope, SearchText }
+import ./counting
 import ./cousins
+import ./dismissals { Progress }
 import ./front_page { Shelf }
 import ./replies { SeenReply }
 import ./research
@@ -173,43 +172,13 @@ pub fn threads_to_change(trial: Trial, number: Int) -> ProofOnly<Bool> fails not
   trial.same_reply(db => threads.to_change(trial.user, db, number))
 }
 
-// ## Mutations
-
-pub fn account_rename(trial: Trial, change: Edit<UserName>) -> ProofOnly<Bool> fails nothing {
-  claim result
-
-  trial.same_effect((db, _) => account.rename(trial.user, edit db, change))
-}
-
-pub fn account_set_wants_mail(trial: Trial, wants_mail: Bool) -> ProofOnly<Bool> fails nothing {
-  claim result
-
-  trial.same_effect((db, tx) => account.set_wants_mail(trial.user, edit db, edit tx, wants_mail))
-}
+// ## Mutations of what's private
+// Each of these also claims, where it's written, that it changes no other table.
 
 pub fn dismissals_dismiss(trial: Trial, seen: Seen<Progress>) -> ProofOnly<Bool> fails nothing {
   claim result
 
   trial.same_effect((db, _) => dismissals.dismiss(trial.user, edit db, seen))
-}
-
-pub fn replies_add(trial: Trial, thread: Int, body: Body) -> ProofOnly<Bool> fails nothing {
-  claim result
-
-  trial.same_effect((db, tx) => replies.add(trial.user, edit db, edit tx, thread, body))
-}
-
-pub fn replies_change(trial: Trial, thread: Int, number: Int, change: Edit<Body>) -> ProofOnly<Bool>
-    fails nothing {
-  claim result
-
-  trial.same_effect((db, _) => replies.change(trial.user, edit db, thread, number, change))
-}
-
-pub fn replies_remove(trial: Trial, seen: Seen<SeenReply>) -> ProofOnly<Bool> fails nothing {
-  claim result
-
-  trial.same_effect((db, _) => replies.remove(trial.user, edit db, seen))
 }
 
 pub fn research_add(trial: Trial, line: Line) -> ProofOnly<Bool> fails nothing {
@@ -248,6 +217,49 @@ pub fn research_remove(trial: Trial, seen: Seen<OwnLine>) -> ProofOnly<Bool> fai
   trial.same_effect((db, _) => research.remove(trial.user, edit db, seen))
 }
 
+// ## Other mutations
+// The caller may be anyone, so these don't even publish the caller's own secrets.
+
+pub fn account_rename(trial: Trial, caller: User, change: Edit<UserName>) -> ProofOnly<Bool>
+    fails nothing {
+  claim result
+
+  trial.same_effect((db, _) => account.rename(caller, edit db, change))
+}
+
+pub fn account_set_wants_mail(trial: Trial, caller: User, wants_mail: Bool) -> ProofOnly<Bool>
+    fails nothing {
+  claim result
+
+  trial.same_effect((db, tx) => account.set_wants_mail(caller, edit db, edit tx, wants_mail))
+}
+
+pub fn replies_add(trial: Trial, caller: User, thread: Int, body: Body) -> ProofOnly<Bool>
+    fails nothing {
+  claim result
+
+  trial.same_effect((db, tx) => replies.add(caller, edit db, edit tx, thread, body))
+}
+
+pub fn replies_change(
+  trial: Trial,
+  caller: User,
+  thread: Int,
+  number: Int,
+  change: Edit<Body>,
+) -> ProofOnly<Bool> fails nothing {
+  claim result
+
+  trial.same_effect((db, _) => replies.change(caller, edit db, thread, number, change))
+}
+
+pub fn replies_remove(trial: Trial, caller: User, seen: Seen<SeenReply>) -> ProofOnly<Bool>
+    fails nothing {
+  claim result
+
+  trial.same_effect((db, _) => replies.remove(caller, edit db, seen))
+}
+
 pub fn spellings_decline(trial: Trial, staff: Staff, pair: Pair) -> ProofOnly<Bool> fails nothing {
   claim result
 
@@ -260,10 +272,10 @@ pub fn spellings_link(trial: Trial, staff: Staff, pair: Pair) -> ProofOnly<Bool>
   trial.same_effect((db, tx) => spellings.link(staff, edit db, edit tx, pair))
 }
 
-pub fn spellings_suggest(trial: Trial, pair: Pair) -> ProofOnly<Bool> fails nothing {
+pub fn spellings_suggest(trial: Trial, caller: User, pair: Pair) -> ProofOnly<Bool> fails nothing {
   claim result
 
-  trial.same_effect((db, _) => spellings.suggest(trial.user, edit db, pair))
+  trial.same_effect((db, _) => spellings.suggest(caller, edit db, pair))
 }
 
 pub fn spellings_unlink(trial: Trial, staff: Staff, pair: Pair) -> ProofOnly<Bool> fails nothing {
@@ -272,28 +284,38 @@ pub fn spellings_unlink(trial: Trial, staff: Staff, pair: Pair) -> ProofOnly<Boo
   trial.same_effect((db, _) => spellings.unlink(staff, edit db, pair))
 }
 
-pub fn threads_ask(trial: Trial, question: Question) -> ProofOnly<Bool> fails nothing {
-  claim result
-
-  trial.same_effect((db, tx) => threads.ask(trial.user, edit db, edit tx, question))
-}
-
-pub fn threads_change(trial: Trial, number: Int, change: Edit<Question>) -> ProofOnly<Bool>
+pub fn threads_ask(trial: Trial, caller: User, question: Question) -> ProofOnly<Bool>
     fails nothing {
   claim result
 
-  trial.same_effect((db, _) => threads.change(trial.user, edit db, number, change))
+  trial.same_effect((db, tx) => threads.ask(caller, edit db, edit tx, question))
 }
 
-pub fn threads_remove(trial: Trial, seen: Seen<SeenThread>) -> ProofOnly<Bool> fails nothing {
+pub fn threads_change(
+  trial: Trial,
+  caller: User,
+  number: Int,
+  change: Edit<Question>,
+) -> ProofOnly<Bool> fails nothing {
   claim result
 
-  trial.same_effect((db, _) => threads.remove(trial.user, edit db, seen))
+  trial.same_effect((db, _) => threads.change(caller, edit db, number, change))
 }
 
-pub fn threads_set_solved(trial: Trial, number: Int, is_solved: Bool) -> ProofOnly<Bool>
+pub fn threads_remove(trial: Trial, caller: User, seen: Seen<SeenThread>) -> ProofOnly<Bool>
     fails nothing {
   claim result
 
-  trial.same_effect((db, _) => threads.set_solved(trial.user, edit db, number, is_solved))
+  trial.same_effect((db, _) => threads.remove(caller, edit db, seen))
+}
+
+pub fn threads_set_solved(
+  trial: Trial,
+  caller: User,
+  number: Int,
+  is_solved: Bool,
+) -> ProofOnly<Bool> fails nothing {
+  claim result
+
+  trial.same_effect((db, _) => threads.set_solved(caller, edit db, number, is_solved))
 }

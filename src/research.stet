@@ -9,6 +9,8 @@ import ./state { Interest, max_lines, State }
 export query list(user: User, db: State) -> List<OwnLine> { access.own_lines(db, user) }
 
 export mutation add(user: User, edit db: State, line: Line) {
+  claim changes_only_lines(old db, db)
+
   if db.lines.count_under(user.id) >= max_lines {
     fail calls.invalid("Your list has room for {max_lines} lines. Remove one to add another.")
   }
@@ -18,12 +20,16 @@ export mutation add(user: User, edit db: State, line: Line) {
 }
 
 export mutation change(user: User, edit db: State, number: Int, change: Edit<Line>) -> Line {
+  claim changes_only_lines(old db, db)
+
   line = change.over(access.own_line(db, user, number)).tidied()
   save(edit db, user, number, line)
   line
 }
 
 export mutation remove(user: User, edit db: State, seen: Seen<OwnLine>) {
+  claim changes_only_lines(old db, db)
+
   number = seen.value.number
   seen.check_unchanged(OwnLine { number, line: access.own_line(db, user, number) })
   db.lines.remove((user.id, number))
@@ -38,4 +44,9 @@ fn save(edit db: State, user: User, number: Int, line: Line) {
   }
 
   db.lines.put((user.id, number), Private(user.id, Interest { line }))
+}
+
+// So nothing about a line is saved where others could read it.
+spec fn changes_only_lines(before: State, after: State) -> Bool {
+  identical(after, State { ..before, lines: after.lines })
 }

@@ -2,7 +2,6 @@
 // member's front page and counts after each step.
 import calls { Edit, Seen }
 import server/scenarios { TestClient, kill, start }
-import ./access { OwnLine }
 import ./account { signed_in }
 import ./dismissals { dismissal }
 import ./front_page { Shelf }
