@@ -20,11 +20,13 @@ Matching:
 - A thread matches one of my lines only when the county is the same, the years overlap, and the surnames share a Soundex code or a moderator's link.
 - Every thread that matches one of my lines is on my front page, however old it is, unless I've dismissed it.
 - A thread that I've dismissed comes back only when it gets a new reply. Editing it, linking spellings or changing my lines doesn't bring it back.
+- A query's number is never used again, so dismissing one never hides another.
 - Only a moderator links or unlinks spellings.
 
 Privacy:
 - Nobody else sees my research list or what I've dismissed, not even a moderator or an admin, and nobody else can change them.
 - Only the asker sees how many members match a query. That counts each current member once, never counts the asker, and never says who they are.
+- Someone who has left has no account, research list, dismissals or suggestions. Someone who has been disabled keeps theirs.
 
 Posts:
 - Nobody else posts under my account, or changes my words.
@@ -38,7 +40,7 @@ Posts:
 - A dismissal is refused if a reply has come that the member's screen didn't have.
 - A member who has dismissed a query is still in its count, or else the count would give the dismissal away.
 - A reply is mailed to the asker and to everyone else who has replied, unless they've turned that off. One that follows its author's own reply within a day isn't mailed.
-- Leaving erases a member's account, research list and dismissals. Their posts stay, under their name. A moderator or an admin has to give up the role first.
+- When a member leaves, their posts stay, under their name. A moderator or an admin has to give up the role before leaving.
 - Members can change their names, and two may have the same one.
 - A suggested link is seen by its member, and by moderators, who aren't told whose it is. A member may have 20 waiting.
 - An asker can mark their query as solved. It goes on matching, since a cousin would still want to read it.

@@ -15,25 +15,34 @@ Then open http://127.0.0.1:8081. This needs Node 22.15 or later. Anyone can join
     stet accept                       # records the saved types, after they change
 
 ## What's proved
-These take the store's library on trust, and are about calls that return.
+These are about the server. They take its libraries on trust, including that sign-in finds the right member, and say nothing of a call that panics.
 
 - **Matching.** A line matches a query exactly when their counties are the same, their years overlap, and their surnames share a code or a link. Working out a Soundex code, and telling that two counties or two spellings are the same, are only tested.
-- **The front page.** Every match that the server sends fits one of that member's lines. It's under Dismissed exactly when they've dismissed it and it has no later reply. Whenever the server gives the list for all their lines as a single page, no match is missing from it. Longer lists, narrowing to one line, the order and the totals are only tested.
-- **The count.** The members who are counted for a query are exactly those with a matching line, apart from the asker and anyone recorded as a former member. The function that counts them answers only the asker. That the screens get their figure from it, and that leaving or being disabled is recorded, are only tested.
-- **Changes.** No mutation can change another member's research list or dismissals, undo a dismissal (unless its member is leaving), post under another's account or edit their words. Only a moderator can link or unlink spellings, remove another's post, or remove a query that has replies. `State.rules` in src/state.stet has the whole list. That people can do what they're allowed to is only tested.
+- **The front page.** However old a match is, it's on exactly one of the pages that the server offers, and nothing else is on them. That holds for all of a member's lines together and for each alone. A match is under Dismissed exactly when they've dismissed it and it has no later reply. The cards are in order of each thread's saved time of activity, and the totals are exact. Setting that time, and a card's words and reasons, are only tested.
+- **The count.** On a thread's page and in a search, the asker is sent exactly the number of other members who have a matching line and aren't recorded as former. Nobody else is sent a number.
+- **Privacy.** Whatever lines and dismissals the other members have, a member gets the same reply or refusal, as long as the counts of their own queries are the same. That goes for moderators and admins too. No mutation copies a line or a dismissal to another table. src/privacy.stet proves this for each export about research, threads, replies, dismissals, spellings, search, or a member's own name and mail choice. It leaves out joining, signing in, passwords, leaving and People, and also mail and how long a reply takes. The count does tell an asker that somebody matches, which is the first question in NOTES.md.
+- **Dismissals.** A dismissed thread stays dismissed through every change, unless that change gives it a reply or closes the member's account. A thread's number is never used again, so an old dismissal can't hide a new query.
+- **Former members.** Only three mutations close, disable or enable an account, and each records that it has. None can record it without the account's agreeing. Someone who leaves keeps no lines, dismissals or suggestions, and no former member can add any.
+- **Changes.** No mutation can change another member's research list or dismissals, post under another's account or edit their words. Only a moderator can link or unlink spellings, remove another's post, or remove a query that has replies. `State.rules` in src/state.stet has the whole list, and no change skips it. Only an admin can give out a role, apart from the admin whom the settings add.
+- **Accepting.** A well-formed query, or a reply to a thread that exists, is accepted by its mutation and saved. A line or a dismissal is saved if it's accepted. That people can do the rest of what they're allowed to is only tested.
 
 The compiler also checks that only two functions can open a row of a research list or a dismissal: one for its owner, and the one that counts.
 
+## What's checked as it runs
+- The prover can't see into the library's accounts. So each of those three mutations checks, on every call, that the account really has been closed, disabled or enabled, and otherwise saves nothing.
+- The proofs about dismissals need saved numbers to be no higher than their counters. Each change is proved to keep that true, and a release checks it when it starts on rows that another has saved. It also checks that every reply has a thread. The other rules are about changes, so older rows aren't checked against them.
+
 ## What's only tested
-- **Privacy.** Scenes are played twice, with and without a line or a dismissal, and what the others are sent has to be the same. The count does tell an asker that somebody matches, which is the first question in NOTES.md. Whoever runs the server can read its data.
+- **The rest of privacy.** Scenes are played twice, with a different secret, and what the others are sent has to be the same. The secrets are a line that's added, changed or removed, a dismissal, an address, who made a suggestion, and for a visitor, what members have written. The scenes can't try setting a password by a mailed link. Whoever runs the server can read its data.
+- Generated histories of lines, queries, replies, links, dismissals, disabling and crashes, against a model of the brief (src/routes.tests). That includes a new reply bringing a thread back.
 - Soundex, against the National Archives' examples and a second implementation.
-- The screens, search, mail and accounts, with stale pages, races, lost replies and crashes.
+- The screens, what a search finds, mail and accounts, with stale pages, races, lost replies and crashes.
 - A forum of 10,000 queries, in the built server (test/large_forum.py).
 
 Nothing limits how often a member posts, so a moderator has to disable one who floods the forum, and remove their posts one by one.
 
 ## Finding your way
-- src/ is the server. Start with state.stet for the data, rules.stet for how it may change, access.stet for who may see it, and matching.stet.
+- src/ is the server. Start with state.stet for the data, rules.stet for how it may change, access.stet for who may see it, and matching.stet. privacy.stet has only proofs.
 - share/ is for both sides: lines, Soundex and the gazetteer of counties.
 - site/ is the page, which starts in site/src/app.stet.
 
