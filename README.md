@@ -20,9 +20,9 @@ These are about the server. They take its libraries on trust, including that sig
 - **Matching.** A line matches a query exactly when their counties are the same, their years overlap, and their surnames share a code or a link. Working out a Soundex code, and telling that two counties or two spellings are the same, are only tested.
 - **The front page.** However old a match is, it's on exactly one of the pages that the server offers, and nothing else is on them. That holds for all of a member's lines together and for each alone. A match is under Dismissed exactly when they've dismissed it and it has no later reply. The cards are in order of each thread's saved time of activity, and the totals are exact. Setting that time, and a card's words and reasons, are only tested.
 - **The count.** On a thread's page and in a search, the asker is sent exactly the number of other members who have a matching line and aren't recorded as former. Nobody else is sent a number.
-- **Privacy.** Whatever lines and dismissals the other members have, a member gets the same reply or refusal, as long as the counts of their own queries are the same. That goes for moderators and admins too. No mutation copies a line or a dismissal to another table. src/privacy.stet proves this for each export about research, threads, replies, dismissals, spellings, search, or a member's own name and mail choice. It leaves out joining, signing in, passwords, leaving and People, and also mail and how long a reply takes. The count does tell an asker that somebody matches, which is the first question in NOTES.md.
+- **Privacy.** Whatever lines and dismissals the other members have, a member gets the same reply or refusal, as long as the counts of their own queries are the same. That goes for moderators and admins too. src/privacy.stet proves this for each export about the front page, research, threads, replies, dismissals, spellings, search, or a member's own name and mail choice. None of those copies a line or a dismissal to another table, either. The proofs leave out joining, signing in, passwords, leaving and People, and also mail and how long a reply takes. The count does tell an asker that somebody matches, which is the first question in NOTES.md.
 - **Dismissals.** A dismissed thread stays dismissed through every change, unless that change gives it a reply or closes the member's account. A thread's number is never used again, so an old dismissal can't hide a new query.
-- **Former members.** Only three mutations close, disable or enable an account, and each records that it has. None can record it without the account's agreeing. Someone who leaves keeps no lines, dismissals or suggestions, and no former member can add any.
+- **Former members.** Only three mutations close, disable or enable an account, and each records that it has. No mutation can record or restore a former member unless their account agrees. Someone who leaves keeps no lines, dismissals or suggestions, and no former member can add any.
 - **Changes.** No mutation can change another member's research list or dismissals, post under another's account or edit their words. Only a moderator can link or unlink spellings, remove another's post, or remove a query that has replies. `State.rules` in src/state.stet has the whole list, and no change skips it. Only an admin can give out a role, apart from the admin whom the settings add.
 - **Accepting.** A well-formed query, or a reply to a thread that exists, is accepted by its mutation and saved. A line or a dismissal is saved if it's accepted. That people can do the rest of what they're allowed to is only tested.
 
