@@ -65,6 +65,20 @@ test "a county is completed as it's typed, and an unknown one is refused"
   })
 }
 
+test "a county isn't completed with a country that the member didn't name"
+    with scenarios, test_tabs {
+  play(() => {
+    tab = joined("ann").open_tab("/research")
+    fill_line(tab, "Smith", "Kent, UK", 1800, 1850)
+    tab.click("Add line")
+    expect column(tab, 3) == ["Kent, England"]
+
+    fill_line(tab, "Jones", "Cumberland, Aus", 1800, 1850)
+    tab.click("Add line")
+    expect tab.is_visible("Choose a county from the list.") and column(tab, 1) == ["Smith"]
+  })
+}
+
 test "a member edits a line, and then removes it" with scenarios, test_tabs {
   play(() => {
     ann = joined("ann")
