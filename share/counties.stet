@@ -74,6 +74,12 @@ pub fn suggest(typed: Str) -> List<Text> {
   found + fitting.map(entry => "{capitalized(name)}, {entry.name}")
 }
 
+// Returns the county to fill in for someone who has typed this and moved on without picking one.
+pub fn meant_by(typed: Str) -> Text? {
+  [only] = suggest(typed) else return none
+  only
+}
+
 fn Entry.is_found_by(self, start: Str) -> Bool { @spellings.any(it => it.starts_with(start)) }
 
 fn capitalized(name: Str) -> Text {

@@ -43,3 +43,30 @@ test "whatever is suggested is accepted" (name: Text, has_comma: Bool) {
   typed = if has_comma { "{name}, " } else { name }
   expect suggest(typed).all(county => is_county(county))
 }
+
+test "no way of writing a British or Irish county's country sends it abroad" {
+  (country, ways) = each(
+    ("England", "England/Eng/UK/U.K./GB/Britain/Great Britain/United Kingdom"),
+    ("Wales", "Wales/UK/GB/United Kingdom"),
+    ("Scotland", "Scotland/Scot/UK/GB/United Kingdom"),
+    ("Ireland", "Ireland/Ire/Éire/NI/N. Ireland/Northern Ireland/UK"),
+  )
+
+  for entry in listed.filter(it => it.name.ends_with(country)) {
+    for way in ways.split('/') {
+      offered = suggest("{entry.name.cut(',').0}, {way}")
+      expect offered.has(entry.name) and offered.all(name => listed.any(it => it.name == name))
+    }
+  }
+}
+
+test "a typed county is only filled in with a state or country that was named in full" {
+  for region in regions {
+    for size in 0..=region.name.size {
+      typed = region.name[..size]
+      meant = meant_by("Lake, {typed}") else continue
+      named = regions.filter(it => it.spellings.has(spelling(typed)))
+      expect named.map(it => "Lake, {it.name}") == [meant]
+    }
+  }
+}

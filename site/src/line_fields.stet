@@ -29,7 +29,9 @@ view CountyField(edit county: Draft<County>) {
 
   // Someone who types "Kent" and moves on shouldn't have to come back and pick it.
   fn settle() {
-    if @county.value() is none and @options is [only] { editing.enter(edit @county, only) }
+    if @county.value() is none and counties.meant_by(@county.text()) is some(meant) {
+      editing.enter(edit @county, meant)
+    }
   }
 
   <div>
