@@ -6,17 +6,22 @@ import ./soundex { spelling }
 // A place in the gazetteer, and the spelling of each name that finds it.
 data Entry { name: Text, spellings: List<Text> }
 
-const listed: List<Entry> = gazetteer.historic_counties.flat_map(((country, names)) => {
-  entries(names).map(entry => Entry { ..entry, name: "{entry.name}, {country}" })
+data Listed { name: Text, county: Entry, country: Entry }
+
+const listed: List<Listed> = gazetteer.historic_counties.flat_map(((country_names, names)) => {
+  country = entry_for(country_names)
+  entries(names).map(county => Listed { name: "{county.name}, {country.name}", county, country })
 })
 
 const regions: List<Entry> = entries(gazetteer.regions)
 
-fn entries(text: Str) -> List<Entry> {
-  text.split(',').list().map(names => Entry {
+fn entries(text: Str) -> List<Entry> { text.split(',').list().map(names => entry_for(names)) }
+
+fn entry_for(names: Str) -> Entry {
+  Entry {
     name: names.cut('/').0.trim(),
     spellings: names.split('/').list().map(name => spelling(name)),
-  })
+  }
 }
 
 // Returns the letters of a county's name that matter. "Co. Cork" is "Cork", and "Saint Louis
@@ -58,15 +63,13 @@ pub fn suggest(typed: Str) -> List<Text> {
 
   // By itself, "Co" is the start of Cork or Cornwall, and isn't short for County.
   name_start = if core_of(name).is_empty() { spelling(name) } else { core_of(name) }
-  var found = List<Text>()
-  for entry in listed {
-    country = spelling(entry.name.cut(',').1 else "")
-    if entry.is_found_by(name_start) and country.starts_with(region_start) {
-      found.push(entry.name)
-    }
-  }
-
+  found = listed
+    .filter(it => it.county.is_found_by(name_start) and it.country.is_found_by(region_start))
+    .map(it => copy it.name)
   if region is none or not is_plain_name(name) { return found }
+
+  // "UK" isn't the start of Ukraine.
+  if listed.any(it => it.country.spellings.has(region_start)) { return found }
 
   // "MA" is Massachusetts before it's the start of Maine.
   var fitting = regions.filter(entry => entry.is_found_by(region_start))
@@ -75,9 +78,12 @@ pub fn suggest(typed: Str) -> List<Text> {
 }
 
 // Returns the county to fill in for someone who has typed this and moved on without picking one.
+// Any name is accepted abroad, so the start of a region isn't enough: "Aus" may not be Austria.
 pub fn meant_by(typed: Str) -> Text? {
   [only] = suggest(typed) else return none
-  only
+  region = spelling(typed.cut(',').1 else "")
+  is_sure = listed.any(it => it.name == only) or regions.any(it => it.spellings.has(region))
+  if is_sure { only } else { none }
 }
 
 fn Entry.is_found_by(self, start: Str) -> Bool { @spellings.any(it => it.starts_with(start)) }

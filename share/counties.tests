@@ -36,7 +36,15 @@ test "a county is suggested by the start of its name, or of an old or short one"
   expect suggest("van wert, Ohio") == ["Van Wert, Ohio"]
   expect suggest("Weld, CO") == ["Weld, Colorado", "Weld, Connecticut"]
   expect suggest("Essex, MA")[0] == "Essex, Massachusetts"
+  expect suggest("Perth, WA") == ["Perth, Washington", "Perth, Western Australia"]
   expect suggest("Atlantis").is_empty()
+}
+
+test "a county that can only be one place is filled in" {
+  expect meant_by(each("salop", "Salop, Eng", "Shropshire, UK")) == "Shropshire, England"
+  expect meant_by(each("ross, oh", "Ross, Ohio ")) == "Ross, Ohio"
+  expect meant_by("Poltava, Ukraine") == "Poltava, Ukraine"
+  expect meant_by(each("", "Co", "Medway, UK", "Perth, WA")) is none
 }
 
 test "whatever is suggested is accepted" (name: Text, has_comma: Bool) {

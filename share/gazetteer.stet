@@ -2,13 +2,15 @@
 // here, but never changed or removed.
 
 // The historic counties, under which the records of Britain and Ireland are kept. A slash comes
-// before each other name that a county can be looked up by.
+// before each other name that a place can be looked up by.
 pub const historic_counties: List<(Text, Text)> = [
-  ("England", england),
-  ("Wales", wales),
-  ("Scotland", scotland),
-  ("Ireland", ireland),
+  ("England/{britain}", england),
+  ("Wales/{britain}", wales),
+  ("Scotland/{britain}", scotland),
+  ("Ireland/Eire/Northern Ireland/N. Ireland/NI/United Kingdom/UK", ireland),
 ]
+
+const britain = "Britain/Great Britain/GB/United Kingdom/UK"
 
 const england = """
   Bedfordshire/Beds, Berkshire, Buckinghamshire/Bucks, Cambridgeshire/Cambs, Cheshire, Cornwall,
@@ -56,7 +58,8 @@ pub const regions = """
   Alberta, British Columbia/BC, Manitoba, New Brunswick/NB, Newfoundland, Nova Scotia/NS, Ontario,
   Prince Edward Island/PEI, Quebec, Saskatchewan,
 
-  New South Wales/NSW, Queensland/QLD, South Australia, Tasmania, Victoria, Western Australia,
+  New South Wales/NSW, Queensland/QLD, South Australia/SA, Tasmania, Victoria,
+  Western Australia/WA,
 
   Argentina, Austria, Barbados, Belarus, Belgium, Brazil, Channel Islands, China, Croatia, Czechia,
   Denmark, Estonia, Finland, France, Germany, Ghana, Greece, Hungary, Iceland, India, Isle of Man,
