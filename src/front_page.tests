@@ -70,6 +70,14 @@ test "only matches are shown, each once, and each line has its count" with test_
   })
 }
 
+test "a query finds a cousin who writes the Saint in its county another way" {
+  play(() => {
+    ask(joined("ann"), line_in("Saint-Maurice, Quebec", "Roy", 1800, 1850), "A miller")
+    bo = researcher("bo", [line_in("St-Maurice, Quebec", "Roy", 1800, 1850)])
+    expect pages_of(bo, :waiting, none) == [[1]]
+  })
+}
+
 test "a reply lifts its thread to the top, until it's removed" with test_tabs {
   play(() => {
     ann = joined("ann")
