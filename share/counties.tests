@@ -21,6 +21,21 @@ test "a place is the same however its name is dressed" {
   expect key("De Kalb, Georgia") == key("DeKalb, Georgia")
 }
 
+test "it makes no difference what's between the words of a county's name" {
+  (plain, dressed) = each(
+    ("St Maurice", "Saint Maurice"),
+    ("Ste Genevieve", "Sainte Genevieve"),
+    ("Seine St Denis", "Seine Saint Denis"),
+    ("St Louis", "SAINT LOUIS COUNTY"),
+    ("Van Wert", "Co Van Wert"),
+    ("Orleans", "Orleans Parish"),
+  )
+
+  gap = each(" ", "  ", "-", " - ", "–", ".", ". ", "\u{a0}")
+  county = "{dressed.replace(" ", gap)}, Ohio"
+  expect is_county(county) and key(county) == key("{plain}, Ohio")
+}
+
 test "counties of one name in two states are different places" {
   expect key("Kent, England") != key("Kent, Michigan")
   expect key("Ohio West, Virginia") != key("Ohio, West Virginia")
