@@ -47,6 +47,6 @@ Posts:
 - A query or a reply that has been edited says so. One that's removed is gone for good.
 - Two spellings that share a code can't be linked, since they match already.
 - A county that's typed and not picked is filled in if it can only be one place. Outside Britain and Ireland, that takes the whole name of its state or country, or a usual abbreviation.
-- A county is the same with or without "County", "Co." or "Parish", and "Saint" is "St".
+- A county is the same with or without "County", "Co." or "Parish", and "Saint" and "Sainte" are "St" and "Ste". Spaces, hyphens and dots make no difference.
 - A search by surname finds labels that sound like it, are linked to it or begin with it. A search by words looks in queries, and not in replies.
 - Soundex is the American census kind. Case, accents, spaces, hyphens and apostrophes make no difference, and a surname has to be written in Latin letters.

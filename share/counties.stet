@@ -1,5 +1,6 @@
 // A county is written with its country or state, as in "Kent, England" or "Kent, Michigan", so
 // that two of the same name are never confused.
+import text_search
 import ./gazetteer
 import ./soundex { spelling }
 
@@ -27,18 +28,12 @@ fn entry_for(names: Str) -> Entry {
 // Returns the letters of a county's name that matter. "Co. Cork" is "Cork", and "Saint Louis
 // County" is "St. Louis".
 fn core_of(name: Str) -> Text {
-  var core = ""
-  for word in name.words() {
-    letters = spelling(word)
-    if letters == "SAINT" {
-      core.add("ST")
-    } else if letters is not "COUNTY" | "CO" | "PARISH" {
-      core.add(letters)
-    }
-  }
-
-  core
+  spaced = text_search.fold(name).replace("-", " ").replace(".", " ")
+  words = spaced.words().list().filter(word => is_part_of_name(word))
+  spelling(words.join("")).replace("SAINT", "ST")
 }
+
+fn is_part_of_name(word: Str) -> Bool { spelling(word) is not "" | "COUNTY" | "CO" | "PARISH" }
 
 pub fn is_county(text: Str) -> Bool {
   if listed.any(entry => entry.name == text) { return true }
@@ -46,8 +41,11 @@ pub fn is_county(text: Str) -> Bool {
   is_plain_name(name) and regions.any(entry => entry.name == region)
 }
 
+// Saved lines are checked against this, so it must never refuse a name that it once accepted.
 fn is_plain_name(name: Str) -> Bool {
-  soundex.is_plain(name) and name.char_count() <= 50 and not core_of(name).is_empty()
+  soundex.is_plain(name)
+    and name.char_count() <= 50
+    and name.words().list().any(word => is_part_of_name(word))
 }
 
 // Two counties are the same place when they have the same key.
