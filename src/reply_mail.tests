@@ -48,6 +48,21 @@ test "those who have written in a thread are mailed, but not for each of a run o
   })
 }
 
+test "a member can't flood a mailbox by removing each reply once it's mailed" {
+  play(() => {
+    (ann, bo, cy) = (joined("ann"), joined("bo"), joined("cy"))
+    ask(ann, kent("Smith"), "A miller")
+    for number in 1..=30 {
+      expect mailed_after_reply(bo).size == if number <= 10 { 1 } else { 0 }
+      bo.send(replies.removal(1, number, "Try Wye."))
+    }
+
+    expect mailed_after_reply(cy) == ["ann"]
+    wait(25h)
+    expect mailed_after_reply(bo) == ["ann", "cy"]
+  })
+}
+
 test "a member turns the mail off and on, and one who is disabled gets none" with test_tabs {
   play(() => {
     ((ann, ann_id), bo, (cy, _)) = (invited("ann"), joined("bo"), invited("cy", :moderator))
