@@ -1,6 +1,7 @@
 import test_tabs
 import server/scenarios { Checkpoint, TestClient, checkpoint, last_as_reply, wait }
-import ./account { joined }
+import ../share/post { Body }
+import ./account { joined, signed_in }
 import ./front_page { ask, researcher }
 import ./main { play }
 import ./people { invited }
@@ -75,5 +76,60 @@ test "a member turns the mail off and on, and one who is disabled gets none" wit
 
     cy.send(Server.people.set_disabled(ann_id, true))
     expect mailed_after_reply(bo) == ["cy"]
+  })
+}
+
+// ## Generated histories
+// Ann asks a query and stays away, while Bo and Cy reply and the admin removes replies.
+
+type Author = bo | cy
+type Step = reply(Author) | remove(is_newest: Bool)
+type Steps = List<Step> where it.size <= 5
+
+data Forum { admin: TestClient, authors: List<TestClient>, replies_sent: Int = 0 }
+
+fn Forum.new() -> Forum {
+  ask(joined("ann"), kent("Smith"), "A miller")
+  Forum { admin: signed_in("admin"), authors: Author.all.map(author => joined(author.name)) }
+}
+
+fn Forum.take_step(edit self, step: Step) {
+  match step {
+    :reply(author) => {
+      @replies_sent += 1
+      @authors[Int(author)].send(Server.replies.add(1, Body("Reply {@replies_sent}")))
+    }
+    :remove(is_newest) => {
+      shown = @admin.send(Server.replies.list(1))
+      reply = (if is_newest { shown.last() } else { shown.first() }) else return
+      @admin.send(replies.removal(1, reply.number, reply.body))
+    }
+  }
+
+  wait(1s)
+}
+
+// The words of each of the author's replies that Ann has been mailed.
+fn mailed_to_ann(since: Checkpoint, author: Author) -> List<Text> {
+  mails = since.outgoing_calls("MAIL ann@example.com")
+    .map(it => last_as_reply([it]).body.lines().map(line => Text(line)))
+  mails.filter(lines => lines[0].starts_with(author.name)).map(lines => copy lines[2])
+}
+
+test "whatever is repeated in a thread, nobody is sent over ten mails a day by one member" (
+  steps: Steps,
+) {
+  set_time_limit(5m)
+  play(() => {
+    var forum = Forum()
+    since = checkpoint()
+    for _ in 0..11 {
+      for step in steps { forum.take_step(step) }
+    }
+
+    for author in Author.all {
+      mail_count = mailed_to_ann(since, author).size
+      expect mail_count <= 10 and (mail_count > 0) == steps.has(:reply(author))
+    }
   })
 }
