@@ -6,6 +6,7 @@ import smtp
 import server/backend { Tx }
 import server/jobs
 import server/mail
+import server/rate
 import ./account
 import ./mail_settings { Mailer }
 import ./state { database, State }
@@ -21,8 +22,12 @@ Notices is jobs.Queue {
   Value = Notice
 }
 
-// A run of replies by one member is mailed no more often than this, so it can't flood a mailbox.
+// A reply isn't mailed if it follows its author's own this closely.
 const quiet_time = 24h
+
+// What one member's replies in one thread may send to another. That a reply has been removed makes
+// no difference, so nobody can flood a mailbox by posting and removing.
+const allowance = rate.Rate { name: "reply_mails", n: 10, per: 24h }
 
 // Call this in the change that saves the reply, before it does so.
 pub fn queue(db: State, edit tx: Tx, thread: Int, reply: Int, author_id: Str) {
@@ -49,11 +54,17 @@ fn participants(db: State, thread: Int) -> Set<Text> {
 // Sends the mail until the server stops. account_mail.stet logs what's wrong with the settings.
 pub fn send_all() {
   (mailer, site_url) = (mail_settings.mailer(), mail_settings.site_url()) catch _ { return }
-  Notices {}.run_calls(database, :one_peer, job => send(mailer, site_url, job.value))
+  Notices {}.run_calls(database, :one_peer, job => send(mailer, site_url, job))
 }
 
-fn send(mailer: Mailer, site_url: Href, notice: Notice) {
+fn send(mailer: Mailer, site_url: Href, job: jobs.Job<Notice>) {
+  notice = job.value
   letter = letter_for(database.state(), site_url, notice) else return
+
+  // Only the first try counts, or else an outage would use up the allowance.
+  key = "{notice.thread} {letter.author_id} {notice.member_id}"
+  if job.earlier_tries == 0 and not rate.spend(allowance, key, 1) { return }
+
   member = database.members().get(notice.member_id) else return
   address = smtp.Address.parse_international(member.name)
     else fail jobs.give_up(error.other("the member's address can't be mailed"))
@@ -68,7 +79,7 @@ fn send(mailer: Mailer, site_url: Href, notice: Notice) {
   with mail.Transport = mailer.relay { jobs.require_sent(mail.try_send("", message)) }
 }
 
-data Letter { subject: Text, text: Text }
+data Letter { author_id: Text, subject: Text, text: Text }
 
 // Returns none if the reply has gone, or the member shouldn't be mailed.
 fn letter_for(db: State, site_url: Href, notice: Notice) -> Letter? {
@@ -81,6 +92,7 @@ fn letter_for(db: State, site_url: Href, notice: Notice) -> Letter? {
   thread_link: Href = "{site_url}/queries/{notice.thread}"
   account_link: Href = "{site_url}/account"
   Letter {
+    author_id: reply.author_id,
     subject: "A reply about {thread.question.line.summary()}",
     text: """
       {account.name_of(db, reply.author_id)} has replied to "{thread.question.title}":

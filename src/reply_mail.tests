@@ -64,6 +64,21 @@ test "a member can't flood a mailbox by removing each reply once it's mailed" {
   })
 }
 
+test "a long conversation is mailed up to the limit, which is each thread's own" {
+  play(() => {
+    (ann, bo) = (joined("ann"), joined("bo"))
+    for _ in 0..2 { ask(ann, kent("Smith"), "A miller") }
+    for _ in 0..10 {
+      expect mailed_after_reply(bo) == ["ann"] and mailed_after_reply(ann) == ["bo"]
+    }
+
+    since = checkpoint()
+    bo.send(Server.replies.add(2, "Try Wye."))
+    wait(1m)
+    expect since.outgoing_calls("MAIL ann@example.com").size == 1
+  })
+}
+
 test "a member turns the mail off and on, and one who is disabled gets none" with test_tabs {
   play(() => {
     ((ann, ann_id), bo, (cy, _)) = (invited("ann"), joined("bo"), invited("cy", :moderator))
