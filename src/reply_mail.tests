@@ -1,5 +1,5 @@
 import test_tabs
-import server/scenarios { Checkpoint, TestClient, checkpoint, last_as_reply, wait }
+import server/scenarios { Checkpoint, TestClient, checkpoint, last_as_reply, set_peer, wait }
 import ../share/post { Body }
 import ./account { joined, signed_in }
 import ./front_page { ask, researcher }
@@ -76,6 +76,23 @@ test "a long conversation is mailed up to the limit, which is each thread's own"
     bo.send(Server.replies.add(2, "Try Wye."))
     wait(1m)
     expect since.outgoing_calls("MAIL ann@example.com").size == 1
+  })
+}
+
+test "a reply is still mailed if the one before it is removed while mail is down" {
+  play(() => {
+    (ann, bo) = (joined("ann"), joined("bo"))
+    ask(ann, kent("Smith"), "A miller")
+    set_peer("smtp", :down)
+    bo.send(Server.replies.add(1, "Try Wey."))
+    bo.send(Server.replies.add(1, "Try Wye."))
+    wait(1m)
+    bo.send(replies.removal(1, 1, "Try Wey."))
+
+    since = checkpoint()
+    set_peer("smtp", :ok)
+    wait(1h)
+    expect mailed_to_ann(since, :bo) == ["Try Wye."]
   })
 }
 
