@@ -165,3 +165,28 @@ test "whatever is repeated in a thread, nobody is sent over ten mails a day by o
     }
   })
 }
+
+test "after an outage, an asker hears from everyone whose reply is left, and of nothing removed" (
+  steps: Steps,
+) {
+  set_time_limit(5m)
+  play(() => {
+    var forum = Forum()
+    set_peer("smtp", :down)
+
+    // Generated steps seldom make a run of replies, so each history begins with one.
+    opening: List<Step> = [:reply(:bo), :reply(:bo)]
+    for step in opening + steps { forum.take_step(step) }
+
+    since = checkpoint()
+    set_peer("smtp", :ok)
+    wait(1h)
+    left = forum.admin.send(Server.replies.list(1))
+    for author in Author.all {
+      (mailed, written) =
+        (mailed_to_ann(since, author), left.filter(it => it.author == author.name))
+      expect mailed.is_empty() == written.is_empty()
+      expect mailed.all(words => written.any(it => it.body == words))
+    }
+  })
+}
