@@ -40,6 +40,7 @@ Posts:
 - A dismissal is refused if a reply has come that the member's screen didn't have.
 - A member who has dismissed a query is still in its count, or else the count would give the dismissal away.
 - A reply is mailed to the asker and to everyone else who has replied, unless they've turned that off. One that follows its author's own reply within a day isn't mailed, unless that one has been removed. Nobody is mailed more than ten of one member's replies in one thread in a day, though a restart begins that count again.
+- A reply that's removed before its mail has gone out isn't sent. If the next reply is by the same member, that's sent in its place, and may then arrive twice.
 - When a member leaves, their posts stay, under their name. A moderator or an admin has to give up the role before leaving.
 - Members can change their names, and two may have the same one.
 - A suggested link is seen by its member, and by moderators, who aren't told whose it is. A member may have 20 waiting.

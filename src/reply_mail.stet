@@ -9,10 +9,10 @@ import server/mail
 import server/rate
 import ./account
 import ./mail_settings { Mailer }
-import ./state { database, State }
+import ./state { database, Reply, State }
 
 // A job holds no address or text, so that nothing is sent after it has been removed.
-data Notice { member_id: Text, thread: Int, reply: Int }
+data Notice { member_id: Text, thread: Int, reply: Int, author_id: Text = "" }
 Notice is Json { is_saved = true }
 
 data Notices {}
@@ -39,7 +39,7 @@ pub fn queue(db: State, edit tx: Tx, thread: Int, reply: Int, author_id: Str) {
 
   for member_id in participants(db, thread) {
     if member_id != author_id {
-      Notices {}.add(edit tx, member_id, Notice { member_id, thread, reply })
+      Notices {}.add(edit tx, member_id, Notice { member_id, thread, reply, author_id })
     }
   }
 }
@@ -62,7 +62,7 @@ fn send(mailer: Mailer, site_url: Href, job: jobs.Job<Notice>) {
   letter = letter_for(database.state(), site_url, notice) else return
 
   // Only the first try counts, or else an outage would use up the allowance.
-  key = "{notice.thread} {letter.author_id} {notice.member_id}"
+  key = "{notice.thread} {notice.author_id} {notice.member_id}"
   if job.earlier_tries == 0 and not rate.spend(allowance, key, 1) { return }
 
   member = database.members().get(notice.member_id) else return
@@ -79,7 +79,7 @@ fn send(mailer: Mailer, site_url: Href, job: jobs.Job<Notice>) {
   with mail.Transport = mailer.relay { jobs.require_sent(mail.try_send("", message)) }
 }
 
-data Letter { author_id: Text, subject: Text, text: Text }
+data Letter { subject: Text, text: Text }
 
 // Returns none if the reply has gone, or the member shouldn't be mailed.
 fn letter_for(db: State, site_url: Href, notice: Notice) -> Letter? {
@@ -88,11 +88,10 @@ fn letter_for(db: State, site_url: Href, notice: Notice) -> Letter? {
   }
 
   thread = try db.threads.get(notice.thread)
-  reply = try db.replies.get((notice.thread, notice.reply))
+  reply = try reply_for(db, notice)
   thread_link: Href = "{site_url}/queries/{notice.thread}"
   account_link: Href = "{site_url}/account"
   Letter {
-    author_id: reply.author_id,
     subject: "A reply about {thread.question.line.summary()}",
     text: """
       {account.name_of(db, reply.author_id)} has replied to "{thread.question.title}":
@@ -103,4 +102,13 @@ fn letter_for(db: State, site_url: Href, notice: Notice) -> Letter? {
       To stop these emails, open {account_link}
       """,
   }
+}
+
+// The rest of a run have no notices of their own, so if its first reply has been removed, the next
+// is sent in its place.
+fn reply_for(db: State, notice: Notice) -> Reply? {
+  if db.replies.get((notice.thread, notice.reply)) is some(reply) { return reply }
+  later =
+    db.replies.all().under(notice.thread).after((notice.thread, notice.reply)).limit(1).values()
+  later.first_where(it => it.author_id == notice.author_id)
 }
