@@ -2,11 +2,13 @@
 """Fills the built server with a large forum, and checks its answers before and after a restart.
 
 The forum has 10,000 queries, a research list at its limit, and a long thread of the longest
-replies. Each timing is printed, and none is judged, since machines differ.
+replies. Last, one thread is flooded with more than a request has the memory to hold. Each timing
+is printed, and none is judged, since machines differ.
 """
 import contextlib
 import json
 import os
+import re
 import subprocess
 import time
 import urllib.error
@@ -25,7 +27,7 @@ browser = urllib.request.build_opener(
 )
 
 
-def call(name, **arguments):
+def call(name, /, **arguments):
     request = urllib.request.Request(
         f"{os.environ['URL']}/_calls/{name}",
         json.dumps(arguments).encode(),
@@ -48,7 +50,12 @@ def timed(name, **arguments):
 
 @contextlib.contextmanager
 def running_server():
-    settings = {"ADMIN_EMAIL": ADMIN["email"], "ADMIN_PASSWORD": ADMIN["password"], "DATA": "data"}
+    settings = {
+        "ADMIN_EMAIL": ADMIN["email"],
+        "ADMIN_PASSWORD": ADMIN["password"],
+        "DATA": "data",
+        "SMTP": "log",
+    }
     with open("server.log", "a") as log:
         server = subprocess.Popen([os.environ["PROGRAM"]], env=os.environ | settings, stderr=log)
     try:
@@ -66,6 +73,17 @@ def wait_until_healthy():
             return browser.open(f"{os.environ['URL']}/healthz").close()
         time.sleep(0.1)
     raise SystemExit("The server didn't start.")
+
+
+def join(name):
+    details = {"name": name, "email": f"{name}@example.com", "password": "a-long-password"}
+    call("account/join", code=None, **details)
+    for _ in range(600):
+        with open("server.log") as log:
+            if mailed := re.search(r"mail: +(\w{4}-\w{4}-\w{4})", log.read()):
+                return call("account/join", code=mailed[1], **details)
+        time.sleep(0.1)
+    raise SystemExit("No code was mailed.")
 
 
 def line(number, first_year, last_year):
@@ -105,8 +123,20 @@ def check():
     assert len(timed("replies/list", thread=1)) == 100
 
 
+def check_flooded_thread():
+    """Its 7,000 replies come to 280 MB. It can still be answered, read and removed."""
+    with ThreadPoolExecutor(16) as pool:
+        list(pool.map(lambda _: call("replies/add", thread=2, body="𝔄" * 10_000), range(7000)))
+    join("ann")
+    timed("replies/add", thread=2, body="Try Wye.")
+    assert timed("replies/list", thread=2)[-1]["body"] == "Try Wye."
+    call("account/sign_in", **ADMIN)
+    call("threads/remove", seen=timed("threads/one", number=2)["thread"])
+
+
 with running_server():
     fill()
     check()
 with running_server():
     check()
+    check_flooded_thread()
