@@ -58,7 +58,7 @@ pub spec fn is_ahead(db: State, one: Int, other: Int) -> Bool {
 
 spec fn active_ms(db: State, number: Int) -> Int { db.threads.row(number)?.active_at.ms() else 0 }
 
-const page_size = 20
+pub const page_size = 20
 
 // `total` counts the items on every page.
 pub data Paging { page: Size, page_count: Size, total: Size }

@@ -4,6 +4,7 @@ import server/backend { Tx, User }
 import ../share/post { Body }
 import ./access
 import ./account
+import ./listing
 import ./reply_mail
 import ./state { Reply, State }
 
@@ -23,6 +24,9 @@ pub data ShownReply {
 
 // A thread's replies, oldest first.
 export query list(user: User, db: State, thread: Int) -> List<ShownReply> {
+  // However many replies there are, a thread's page stays small enough to send.
+  claim if succeeds { result.size <= listing.page_size }
+
   asker_id = access.thread(db, user, thread, :read).asker_id
   db.replies.all().under(thread).to_list().map(((key, reply)) => ShownReply {
     number: key.1,
