@@ -36,6 +36,7 @@ Posts:
 - Years run from 1000 to 2100, and both ends count, so 1800–1850 overlaps 1850–1900.
 - A research list has up to 200 lines, and none of them twice.
 - A front page has the member's own queries too if they match. It's in order of the latest reply, or else of asking.
+- A thread shows 20 replies to a page, oldest first. Posting one goes to the last page.
 - Any new reply brings a dismissed thread back, even the member's own. If that reply is removed, the thread is dismissed again.
 - A dismissal is refused if a reply has come that the member's screen didn't have.
 - A member who has dismissed a query is still in its count, or else the count would give the dismissal away.

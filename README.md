@@ -37,7 +37,7 @@ The compiler also checks that only two functions can open a row of a research li
 - Generated histories of lines, queries, replies, links, dismissals, disabling and crashes, against a model of the brief (src/routes.tests). That includes a new reply bringing a thread back.
 - Soundex, against the National Archives' examples and a second implementation.
 - The screens, what a search finds, mail and accounts, with stale pages, races, lost replies and crashes.
-- A forum of 10,000 queries, in the built server (test/large_forum.py).
+- A forum of 10,000 queries, and a thread with 280 MB of replies, in the built server (test/large_forum.py).
 
 Nothing limits how often a member posts, so a moderator has to disable one who floods the forum, and remove their posts one by one.
 

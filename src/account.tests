@@ -117,7 +117,7 @@ test "a member who leaves is no longer counted, and their posts stay" with scena
 
     expect bo.send(Server.research.list()) fails e and e.kind is :signed_out
     expect ann.send(Server.threads.one(1)).cousin_count == 0
-    expect ann.send(Server.replies.list(1))[0].author == "bo"
+    expect ann.send(Server.replies.list(1, 1)).replies[0].author == "bo"
     expect private_tables.all(name => stored_rows(name).is_empty())
 
     wait(1h)

@@ -132,10 +132,10 @@ pub fn front_page_get(trial: Trial, shelf: Shelf, line: Int?, page: Int) -> Proo
   trial.same_reply(db => front_page.get(trial.user, db, shelf, line, page))
 }
 
-pub fn replies_list(trial: Trial, thread: Int) -> ProofOnly<Bool> fails nothing {
+pub fn replies_list(trial: Trial, thread: Int, page: Int) -> ProofOnly<Bool> fails nothing {
   claim result
 
-  trial.same_reply(db => replies.list(trial.user, db, thread))
+  trial.same_reply(db => replies.list(trial.user, db, thread, page))
 }
 
 pub fn research_list(trial: Trial) -> ProofOnly<Bool> fails nothing {

@@ -4,7 +4,7 @@ import server/backend { Tx, User }
 import ../share/post { Body }
 import ./access
 import ./account
-import ./listing
+import ./listing { Paging }
 import ./reply_mail
 import ./state { Reply, State }
 
@@ -22,13 +22,24 @@ pub data ShownReply {
   may_remove: Bool,
 }
 
-// A thread's replies, oldest first.
-export query list(user: User, db: State, thread: Int) -> List<ShownReply> {
+pub data ReplyPage { replies: List<ShownReply>, paging: Paging }
+
+// A page of a thread's replies, oldest first.
+export query list(user: User, db: State, thread: Int, page: Int) -> ReplyPage {
   // However many replies there are, a thread's page stays small enough to send.
-  claim if succeeds { result.size <= listing.page_size }
+  claim if succeeds { result.replies.size <= listing.page_size }
+  claim if succeeds {
+    result.paging.is_for(db.replies.count_in(:under(thread)), page)
+  }
 
   asker_id = access.thread(db, user, thread, :read).asker_id
-  db.replies.all().under(thread).to_list().map(((key, reply)) => ShownReply {
+  (keys, paging) = listing.page_of(db.replies.keys_in(:under(thread)), page)
+  ReplyPage { replies: keys.map(key => shown(db, user, key, asker_id)), paging }
+}
+
+fn shown(db: State, user: User, key: (Int, Int), asker_id: Str) -> ShownReply {
+  reply = db.replies.get(key) else panic("only replies that exist are listed")
+  ShownReply {
     number: key.1,
     body: reply.body,
     author: account.name_of(db, reply.author_id),
@@ -37,7 +48,7 @@ export query list(user: User, db: State, thread: Int) -> List<ShownReply> {
     is_edited: reply.is_edited,
     may_edit: access.reply_refusal(user, reply, :change) is none,
     may_remove: access.reply_refusal(user, reply, :remove) is none,
-  })
+  }
 }
 
 export mutation add(user: User, edit db: State, edit tx: Tx, thread: Int, body: Body) {

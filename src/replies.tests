@@ -28,12 +28,33 @@ test "replies are listed in order, and appear on a page that's open" with test_t
     expect tab.is_visible("1 reply")
     tab.type("Your reply", "Thank you!")
     tab.click("Post reply")
-    expect tab.value("Your reply") == ""
+    expect tab.value("Your reply") == "" and tab.address() == "/queries/1"
 
     bo.send(Server.replies.add(1, "You're welcome."))
     expect becomes_true(15s, () => tab.is_visible("3 replies"))
     expect tab.texts(css(".reply .prose")) == ["Try Wye.", "Thank you!", "You're welcome."]
     expect tab.texts(css(".reply strong, .reply .badge")) == ["bo", "ann", "Asker", "bo"]
+  })
+}
+
+test "a long thread has pages, and a member who replies is taken to their reply" with test_tabs {
+  play(() => {
+    (ann, bo) = ann_and_bo()
+    for number in 2..=40 { bo.send(Server.replies.add(1, Body("Reply {number}"))) }
+    tab = ann.open_tab("/queries/1")
+    expect tab.is_visible("40 replies") and tab.count(css(".reply")) == 20
+    expect tab.texts(css(".reply .prose"))[19] == "Reply 20"
+
+    tab.type("Your reply", "Thank you!")
+    tab.click("Next page")
+    expect tab.texts(css(".reply .prose")) == List.filled_by(20, i => "Reply {21 + i}")
+    tab.click("Post reply")
+    expect tab.texts(css(".reply .prose")) == ["Thank you!"]
+    expect tab.address() == "/queries/1?page=3"
+
+    tab.click("Remove reply 41")
+    tab.click("Remove")
+    expect tab.texts(css(".reply .prose")).last() == "Reply 40"
   })
 }
 
@@ -56,7 +77,7 @@ test "only its author edits a reply, and only they or a moderator remove it" {
       each(("ann", false, false), ("bo", true, true), ("mo", false, true))
     (ann, bo) = ann_and_bo()
     member = if who == "ann" { ann } else if who == "bo" { bo } else { invited("mo", :moderator).0 }
-    shown = copy member.send(Server.replies.list(1))[0]
+    shown = copy member.send(Server.replies.list(1, 1)).replies[0]
     expect (shown.may_edit, shown.may_remove) == (may_edit, may_remove)
 
     editing = Server.replies.change(1, 1, Edit.of(shown.body, shown.body))
@@ -80,7 +101,7 @@ test "four members reply at once, and every reply is kept under its own number" 
       (ann, _) = ann_and_bo()
       others = ["cy", "di", "ed", "flo"].map(name => joined(name))
       _ = tasks.map_index(others.size, i => others[i].post_call(Server.replies.add(1, "Me too.")))
-      shown = ann.send(Server.replies.list(1))
+      shown = ann.send(Server.replies.list(1, 1)).replies
       expect shown.map(reply => reply.number) == [1, 2, 3, 4, 5]
       expect shown.map(reply => copy reply.author).sorted() == ["bo", "cy", "di", "ed", "flo"]
     })
@@ -93,6 +114,6 @@ test "a reply is saved once, even if the server crashes or its disk fails" {
     same_call = ann.with_header("idempotency-key", "thanks")
     _ = simulate(() => same_call.post_call(Server.replies.add(1, "Thank you!")))
     same_call.send(Server.replies.add(1, "Thank you!"))
-    expect ann.send(Server.replies.list(1)).size == 2
+    expect ann.send(Server.replies.list(1, 1)).replies.size == 2
   })
 }

@@ -47,7 +47,7 @@ pub fn queue(db: State, edit tx: Tx, thread: Int, reply: Int, author_id: Str) {
 fn participants(db: State, thread: Int) -> Set<Text> {
   var ids = Set<Text>()
   if db.threads.get(thread) is some(saved) { ids.add(saved.asker_id) }
-  for reply in db.replies.all().under(thread).values() { ids.add(reply.author_id) }
+  for row in db.replies.all().under(thread) { ids.add(row.read(reply => copy reply.author_id)) }
   ids
 }
 

@@ -132,7 +132,8 @@ fn Forum.take_step(edit self, step: Step) {
       @authors[Int(author)].send(Server.replies.add(1, Body("Reply {@replies_sent}")))
     }
     :remove(is_newest) => {
-      shown = @admin.send(Server.replies.list(1))
+      shown =
+        @admin.send(Server.replies.list(1, if is_newest { Int.max_value() } else { 1 })).replies
       reply = (if is_newest { shown.last() } else { shown.first() }) else return
       @admin.send(replies.removal(1, reply.number, reply.body))
     }
@@ -181,7 +182,7 @@ test "after an outage, an asker hears from everyone whose reply is left, and of 
     since = checkpoint()
     set_peer("smtp", :ok)
     wait(1h)
-    left = forum.admin.send(Server.replies.list(1))
+    left = forum.admin.send(Server.replies.list(1, 1)).replies
     for author in Author.all {
       (mailed, written) =
         (mailed_to_ann(since, author), left.filter(it => it.author == author.name))

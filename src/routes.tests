@@ -121,7 +121,7 @@ fn Forum.take_step(edit self, edit model: Model, step: Step) {
     :remove_reply(is_newest) => {
       at = model.position(is_newest) else return
       number = model.threads[at].number
-      latest = copy @admin.send(Server.replies.list(number)).last() else return
+      latest = copy @admin.send(Server.replies.list(number, 1)).replies.last() else return
       @admin.send(replies.removal(number, latest.number, latest.body))
       _ = model.threads[at].replies.pop()
     }

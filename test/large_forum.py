@@ -120,7 +120,7 @@ def check():
         found = timed("browse/search", scope="everything", surname=surname, words=words, page=1)
         assert found["paging"]["total"] == total, found["paging"]
     assert timed("browse/search", scope="mine", surname="", words="", page=1)["threads"]
-    assert len(timed("replies/list", thread=1)) == 100
+    assert timed("replies/list", thread=1, page=1)["paging"]["total"] == 100
 
 
 def check_flooded_thread():
@@ -129,7 +129,7 @@ def check_flooded_thread():
         list(pool.map(lambda _: call("replies/add", thread=2, body="𝔄" * 10_000), range(7000)))
     join("ann")
     timed("replies/add", thread=2, body="Try Wye.")
-    assert timed("replies/list", thread=2)[-1]["body"] == "Try Wye."
+    assert timed("replies/list", thread=2, page=351)["replies"][-1]["body"] == "Try Wye."
     call("account/sign_in", **ADMIN)
     call("threads/remove", seen=timed("threads/one", number=2)["thread"])
 

@@ -7,14 +7,13 @@ import ../../share/post { Body }
 import ../../src/replies { SeenReply, ShownReply }
 import ./labels { Byline }
 
-pub view Replies(thread: Int, shown: List<ShownReply>) {
+pub view Replies(thread: Int, shown: List<ShownReply>, total: Int) {
   if shown.is_empty() {
     <h2>"No replies yet"</h2>
   } else {
-    <h2>{shown.size.with_noun("reply", "replies")}</h2>
+    <h2>{total.with_noun("reply", "replies")}</h2>
   }
   for reply in shown { <ReplyPost thread={thread} reply={reply}/> }
-  <ReplyForm thread={thread}/>
 }
 
 view ReplyPost(thread: Int, reply: ShownReply) {
@@ -89,7 +88,7 @@ view ReplyEditor(thread: Int, reply: ShownReply, on.close) {
   </form>
 }
 
-view ReplyForm(thread: Int) {
+pub view ReplyForm(thread: Int, on.post) {
   var draft = Draft<Body>.blank()
 
   <form
@@ -99,6 +98,7 @@ view ReplyForm(thread: Int) {
     on.submit={
       await Server.replies.add(thread, form)
       form.reset()
+      await on.post()
     }
   >
     <div>

@@ -6,21 +6,24 @@ import widgets/toasts
 import ../../src/replies
 import ../../src/threads { SeenThread, ThreadPage }
 import ./labels { Byline, LineLabel }
-import ./reply_views { Replies }
+import ./reply_views { Replies, ReplyForm }
 import ./shell { Shell }
 import ./thread_aside { ThreadAside }
+import ./thread_card { Pages }
 
-view ThreadScreen(number: Int) at "/queries/{number}" in Shell {
-  live page = await Server.threads.one(number)
-  live shown_replies = await Server.replies.list(number)
+view ThreadScreen(number: Int, edit page: Int = 1) at "/queries/{number}" in Shell {
+  live query = await Server.threads.one(number)
+  live shown = await Server.replies.list(number, @page)
 
-  <title>{@page.thread.question.title}</title>
+  <title>{@query.thread.question.title}</title>
   <div class="with-aside">
     <div class="stack">
-      <QueryPost page={@page}/>
-      <Replies thread={number} shown={@shown_replies}/>
+      <QueryPost page={@query}/>
+      <Replies thread={number} shown={@shown.replies} total={@shown.paging.total}/>
+      <Pages paging={@shown.paging} page={edit @page}/>
+      <ReplyForm thread={number} on.post={@page = @shown.paging.page_count}/>
     </div>
-    <ThreadAside page={@page}/>
+    <ThreadAside page={@query}/>
   </div>
 }
 
