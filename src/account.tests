@@ -1,6 +1,6 @@
 // Scenes get their users from `joined`, `signed_in` and `join_by_form`, and from people.tests.
 import tasks
-import test_tabs { BrowserTab, open_tab }
+import test_tabs { BrowserTab, css, open_tab }
 import server/scenarios {
   Checkpoint, Reply, TestClient, anonymous, as_user, becomes_true, checkpoint, last_as_reply,
   stored_rows, wait,
@@ -98,6 +98,15 @@ test "a member's new name is on their earlier posts" with scenarios, test_tabs {
     tab.type("The name on your posts", "Ann Smith")
     tab.click("Change name")
     expect joined("bo").send(Server.threads.one(1)).asker == "Ann Smith"
+  })
+}
+
+test "a long name doesn't push another member's front page sideways" with scenarios, test_tabs {
+  play(() => {
+    ann = joined("ann")
+    _ = ann.send(Server.account.rename(Edit.of("ann", UserName("W".repeat(100)))))
+    ask(ann, kent("Smith"), "A miller")
+    expect not researcher("bo", [kent("Smith")]).open_tab("/").overflows_horizontally(css("html"))
   })
 }
 
