@@ -1,6 +1,16 @@
 // Scenes run the real main on a simulated network, disk and clock.
+import calls { Edit }
+import test_tabs { css }
 import server/scenarios
-import ./account { joined }  // so that stet eval has it
+import ../share/line { County, Surname }
+import ../share/pair { Note, Pair }
+import ../share/post { Body, Question, Title }
+import ./account { UserName, joined, signed_in }
+import ./replies
+import ./research
+import ./samples { line_in }
+import ./spellings
+import ./threads
 
 // Starts the server and runs a scene. Put any settings that the server needs here, as in "LIMIT=5".
 pub fn play(scene: fn()) {
@@ -13,4 +23,39 @@ pub fn play(scene: fn()) {
   ]
 
   scenarios.run(main, settings: settings, scene)
+}
+
+test "every screen fits, with the longest word that each field allows" with scenarios, test_tabs {
+  set_time_limit(5m)
+  play(() => {
+    (ann, admin) = (joined("ann"), signed_in("admin"))
+    (surname, body) = (Surname("W".repeat(40)), Body("W".repeat(10_000)))
+    label = line_in(County("{"W".repeat(50)}, Ohio"), surname, 1800, 1850)
+    _ = ann.send(Server.account.rename(Edit.of("ann", UserName("W".repeat(100)))))
+    for member in [copy ann, copy admin] {
+      member.send(Server.research.add(label))
+      _ = member.send(Server.threads.ask(Question {
+        line: label,
+        title: Title("W".repeat(140)),
+        body,
+      }))
+    }
+
+    ann.send(Server.replies.add(1, body))
+    pair = Pair { first: surname, second: Surname("M".repeat(40)), note: Note("W".repeat(200)) }
+    ann.send(Server.spellings.suggest(pair))
+    admin.send(Server.spellings.link(Pair { ..pair, second: Surname("O".repeat(40)) }))
+
+    tab = admin.open_tab("/")
+    var too_wide = List<Text>()
+    for width in [390, 1280] {
+      tab.resize(width, 800)
+      for address in ["/", "/queries", "/queries/1", "/research", "/spellings", "/people"] {
+        tab.visit(address)
+        if tab.overflows_horizontally(css("html")) { too_wide.push("{address} at {width}") }
+      }
+    }
+
+    expect too_wide == []
+  })
 }
