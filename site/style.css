@@ -22,8 +22,10 @@
 }
 
 h2, h3 { font-family: var(--font-heading) }
-h1, h2, h3 { overflow-wrap: anywhere }
-.prose { font-family: var(--font-heading); font-size: 1.125rem; line-height: 1.55; white-space: pre-wrap; overflow-wrap: anywhere }
+
+/* Whatever a member writes may be one long word. */
+h1, h2, h3, article, aside { overflow-wrap: anywhere }
+.prose { font-family: var(--font-heading); font-size: 1.125rem; line-height: 1.55; white-space: pre-wrap }
 article.stack :is(p, h1, h2, header, footer) { margin-block: 0 }
 article.stack h1 { text-wrap: pretty }
 p.alert { max-width: none }
