@@ -18,15 +18,16 @@ Then open http://127.0.0.1:8081. This needs Node 22.15 or later. Anyone can join
 These are about the server. They take its libraries on trust, including that sign-in finds the right member, and say nothing of a call that panics.
 
 - **Matching.** A line matches a query exactly when their counties are the same, their years overlap, and their surnames share a code or a link. Working out a Soundex code, and telling that two counties or two spellings are the same, are only tested.
-- **The front page.** However old a match is, it's on exactly one of the pages that the server offers, and nothing else is on them. That holds for all of a member's lines together and for each alone. A match is under Dismissed exactly when they've dismissed it and it has no later reply. The cards are in order of each thread's saved time of activity, and the totals are exact. Setting that time, and a card's words and reasons, are only tested.
+- **The front page.** However old a match is, it's on exactly one of the pages that the server offers, and nothing else is on them. That holds for all of a member's lines together and for each alone. A match is under Dismissed exactly when they've dismissed it and it has no later reply. The cards are in order of each thread's saved time of activity, the totals are exact, and every one of the member's lines is sent with them. Setting that time, and a card's words and reasons, are only tested.
 - **The count.** On a thread's page and in a search, the asker is sent exactly the number of other members who have a matching line and aren't recorded as former. Nobody else is sent a number.
 - **Privacy.** Whatever lines and dismissals the other members have, a member gets the same reply or refusal, as long as the counts of their own queries are the same. That goes for moderators and admins too. src/privacy.stet proves this for each export about the front page, research, threads, replies, dismissals, spellings, search, or a member's own name and mail choice. None of those copies a line or a dismissal to another table, either. The proofs leave out joining, signing in, passwords, leaving and People, and also mail and how long a reply takes. The count does tell an asker that somebody matches, which is the first question in NOTES.md.
-- **Dismissals.** A dismissed thread stays dismissed through every change, unless that change gives it a reply or closes the member's account. A thread's number is never used again, so an old dismissal can't hide a new query.
+- **Dismissals.** A dismissed thread stays dismissed through every change, unless that change gives it a reply or closes the member's account. A thread's number is never used again, so an old dismissal can't hide a new query. That a new reply does bring a thread back is only tested.
 - **Former members.** Only three mutations close, disable or enable an account, and each records that it has. No mutation can record or restore a former member unless their account agrees. Someone who leaves keeps no lines, dismissals or suggestions, and no former member can add any.
-- **Changes.** No mutation can change another member's research list or dismissals, post under another's account or edit their words. Only a moderator can link or unlink spellings, remove another's post, or remove a query that has replies. `State.rules` in src/state.stet has the whole list, and no change skips it. Only an admin can give out a role, apart from the admin whom the settings add.
-- **Accepting.** A well-formed query, or a reply to a thread that exists, is accepted by its mutation and saved. A line or a dismissal is saved if it's accepted. That people can do the rest of what they're allowed to is only tested.
+- **Changes.** No mutation can change another member's research list or dismissals, post under another's account or edit their words. Only a moderator can link or unlink spellings, remove another's post, or remove a query that has replies. `State.rules` in src/state.stet has the whole list, and no change skips it. Only an admin can give out a role, apart from the admin whom the settings add. The rules would let a moderator change anyone's name, and only the library's check on an invitation keeps that to people who haven't yet accepted one.
+- **Long threads.** A thread's replies are sent at most 20 at a time, with the right total and enough pages. Which replies are on a page is only tested.
+- **Accepting.** A well-formed query, or a reply to a thread that exists, is accepted by its mutation and saved. A dismissal is saved if it's accepted. So is adding, changing or removing a line, and the rest of that list stays as it was. That people can do the rest of what they're allowed to is only tested.
 
-The compiler also checks that only two functions can open a row of a research list or a dismissal: one for its owner, and the one that counts.
+The compiler also checks that only two functions can open a row of a research list or a dismissal: one for its owner, and the one that counts. That doesn't cover the tables' keys and index, which show whose each row is, a line's county and code, and a dismissal's thread. Only the privacy proofs and tests cover those. It checks too that nothing makes a line or a dismissal to save, apart from adding or changing a line, and dismissing.
 
 ## What's checked as it runs
 - The prover can't see into the library's accounts. So each of those three mutations checks, on every call, that the account really has been closed, disabled or enabled, and otherwise saves nothing.

@@ -61,11 +61,19 @@ spec fn is_right_page(
     and front.all_lines_count == on_shelf(db, user, :waiting, none).size
     and every it in front.lines { it.count == on_shelf(db, user, :waiting, it.own.number).size }
 
+  // The page takes an empty list for a newcomer's, and shows no cards.
+  has_every_line = every number: Int {
+    if access.line_at(db, user, number) is some(listed) {
+      front.lines.any(it => it.own == OwnLine { number, line: listed })
+    }
+  }
+
   front.paging.is_for(on_shelf(db, user, shelf, line).size, wanted)
     and has_its_threads
     and is_in_order
     and has_right_badges
     and has_right_totals
+    and has_every_line
 }
 
 // However old a match is, the front page offers its page, and it's there.
@@ -181,6 +189,12 @@ fn lay_out(
   page: Int,
 ) -> FrontPage {
   proved require are_all_matches(db, user, matches)
+  proved require every number: Int {
+    if access.line_at(db, user, number) is some(listed) {
+      lines.has(OwnLine { number, line: listed })
+    }
+  }
+
   claim is_right_page(db, user, shelf, line, page, result)
 
   (shown, paging) = listing.page_of(in_order(db, user, matches, shelf, line), page)

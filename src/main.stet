@@ -16,14 +16,25 @@ import server/saved_state
 import ./access
 import ./account
 import ./cousins
+import ./dismissals
 import ./people
 import ./privacy
+import ./research
 import ./routes
+import ./rules
 import ./state { database }
 
 // Only these functions can look inside a research list or a dismissal, whatever is added to the
 // program later.
 claim never uses private_rows.read_as except [access.own, cousins.count]
+
+// Only these make a line or a dismissal, so nothing else can hide a thread from a member.
+claim never uses private_rows.Private.new except [
+  research.add,
+  research.change,
+  dismissals.dismiss,
+  rules.dismisses_for_self,
+]
 
 // Only these mutations close, disable or enable an account, and each records that it has.
 claim never uses members.remove_account except [account.leave]
