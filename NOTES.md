@@ -3,11 +3,12 @@
 ## Open questions
 The brief leaves these open. Each says what the forum does today.
 
-1. **How much may the count of matching members give away?** The brief asks both for that count and for private lists, and an exact count does tell an asker that somebody has such a line. In a very small forum they may guess who. A moderator could also disable a member and watch the count of their own query fall, though that signs the member out. Today the count is exact, names nobody, and is only given for a query that has been posted for all to see. An asker can still relabel theirs and look again.
+1. **Should a disabled member stay in the counts? Decide this before the forum opens.** The brief asks for private lists and for a count of current members, and today a moderator can use the second to break the first. They post queries, disable a member for a moment, and see which counts fall. That gives the member's counties, surname codes and exact years, and the member only notices that they've been signed out. Going on counting disabled members would stop it, but then a count would include people who can't reply. Either way, a count tells any asker that somebody has a line, as often as they care to relabel, and they may guess who in a small forum, or just after someone joins or leaves. Only a rough or delayed count would blunt that. Today it's exact and immediate.
 2. **Who is a "current" member?** Anyone who hasn't left and hasn't been disabled, however long ago they last signed in.
 3. **How far does a link reach?** It joins just the two spellings that it names. Linking Knowles to Noles doesn't join Knowles to Nolles, which only sounds like Noles, and two links don't make a third.
 4. **May a member undo a dismissal?** No, since the brief says that only a new reply brings a thread back. They can still read it, under Dismissed.
 5. **Which counties?** The historic counties of Britain and Ireland are picked from a list. Elsewhere a member types the county and picks its state or country, so two ways of spelling such a county are two places.
+6. **Should posting have a limit?** Today it has none, and anyone can join. One account can post 10,000 queries in a few seconds, which buries the real ones on matching front pages, and enough long ones would fill the server's memory. A moderator can disable the account, but has to remove its posts one by one. The alternative is a daily quota, and a way to remove all of one member's posts.
 
 ## Rules that always hold
 Who may do what:
@@ -24,7 +25,7 @@ Matching:
 - Only a moderator links or unlinks spellings.
 
 Privacy:
-- Nobody else sees my research list or what I've dismissed, not even a moderator or an admin, and nobody else can change them.
+- Nobody else is shown my research list or what I've dismissed, not even a moderator or an admin, and nobody else can change them. The first question has what can be worked out from the counts.
 - Only the asker sees how many members match a query. That counts each current member once, never counts the asker, and never says who they are.
 - Someone who has left has no account, research list, dismissals or suggestions. Someone who has been disabled keeps theirs.
 

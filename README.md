@@ -20,7 +20,7 @@ These are about the server. They take its libraries on trust, including that sig
 - **Matching.** A line matches a query exactly when their counties are the same, their years overlap, and their surnames share a code or a link. Working out a Soundex code, and telling that two counties or two spellings are the same, are only tested.
 - **The front page.** However old a match is, it's on exactly one of the pages that the server offers, and nothing else is on them. That holds for all of a member's lines together and for each alone. A match is under Dismissed exactly when they've dismissed it and it has no later reply. The cards are in order of each thread's saved time of activity, the totals are exact, and every one of the member's lines is sent with them. Setting that time, and a card's words and reasons, are only tested.
 - **The count.** On a thread's page and in a search, the asker is sent exactly the number of other members who have a matching line and aren't recorded as former. Nobody else is sent a number.
-- **Privacy.** Whatever lines and dismissals the other members have, a member gets the same reply or refusal, as long as the counts of their own queries are the same. That goes for moderators and admins too. src/privacy.stet proves this for each export about the front page, research, threads, replies, dismissals, spellings, search, or a member's own name and mail choice. None of those copies a line or a dismissal to another table, either. The proofs leave out joining, signing in, passwords, leaving and People, and also mail and how long a reply takes. The count does tell an asker that somebody matches, which is the first question in NOTES.md.
+- **Privacy.** Whatever lines and dismissals the other members have, a member gets the same reply or refusal, as long as the counts of their own queries are the same. That goes for moderators and admins too. src/privacy.stet proves this for each export about the front page, research, threads, replies, dismissals, spellings, search, or a member's own name and mail choice. None of those copies a line or a dismissal to another table, either. The proofs leave out joining, signing in, passwords, leaving and People, and also mail and how long a reply takes. **The counts aren't private, and a moderator can work out a member's lines from them,** by disabling that member for a moment. That's the first question in NOTES.md.
 - **Dismissals.** A dismissed thread stays dismissed through every change, unless that change gives it a reply or closes the member's account. A thread's number is never used again, so an old dismissal can't hide a new query. That a new reply does bring a thread back is only tested.
 - **Former members.** Only three mutations close, disable or enable an account, and each records that it has. No mutation can record or restore a former member unless their account agrees. Someone who leaves keeps no lines, dismissals or suggestions, and no former member can add any.
 - **Changes.** No mutation can change another member's research list or dismissals, post under another's account or edit their words. Only a moderator can link or unlink spellings, remove another's post, or remove a query that has replies. `State.rules` in src/state.stet has the whole list, and no change skips it. Only an admin can give out a role, apart from the admin whom the settings add. The rules would let a moderator change anyone's name, and only the library's check on an invitation keeps that to people who haven't yet accepted one.
@@ -37,10 +37,8 @@ The compiler also checks that only two functions can open a row of a research li
 - **The rest of privacy.** Scenes are played twice, with a different secret, and what the others are sent has to be the same. The secrets are a line that's added, changed or removed, a dismissal, an address, who made a suggestion, and for a visitor, what members have written. The scenes can't try setting a password by a mailed link. Whoever runs the server can read its data.
 - Generated histories of lines, queries, replies, links, dismissals, disabling and crashes, against a model of the brief (src/routes.tests). That includes a new reply bringing a thread back.
 - Soundex, against the National Archives' examples and a second implementation.
-- The screens, what a search finds, mail and accounts, with stale pages, races, lost replies and crashes.
+- The screens, what a search finds, mail and accounts, with stale pages, races, lost replies and crashes. Mail is also tried on generated histories of replies and removals, with and without an outage.
 - A forum of 10,000 queries, and a thread with 280 MB of replies, in the built server (test/large_forum.py).
-
-Nothing limits how often a member posts, so a moderator has to disable one who floods the forum, and remove their posts one by one.
 
 ## Finding your way
 - src/ is the server. Start with state.stet for the data, rules.stet for how it may change, access.stet for who may see it, and matching.stet. privacy.stet has only proofs.

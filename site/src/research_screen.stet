@@ -17,7 +17,7 @@ view ResearchScreen() at "/research" in Shell {
       <h1>"My research"</h1>
       <p>
         <Icon name={icons.lock}/>
-        " Only you can see this list. Askers are told how many members match their query, but never who."
+        " Only you can see this list. Askers are told how many members match their query, and not who, though a count can give a line away."
       </p>
     </hgroup>
   </header>
