@@ -58,7 +58,22 @@ pub fn buckets_near(db: State, line: Line) -> List<Bucket> {
   county = counties.key(line.county)
   spelling = soundex.spelling(line.surname)
   spellings = linked_spellings(db, spelling) + [spelling]
-  Set.of(spellings.map(it => (copy county, soundex.code_of_spelling(it)))).keys()
+  buckets = Set.of(spellings.map(it => (copy county, soundex.code_of_spelling(it)))).keys()
+
+  // A label that matches has this line's code, or else one of the linked spellings.
+  prove buckets.has(bucket_of(line))
+  prove every label: Line {
+    if is_match(db, line, label) { buckets.has(bucket_of(label)) }
+  } by {
+    if is_match(db, line, label) and soundex.code(label.surname) != soundex.code(line.surname) {
+      spec other = soundex.spelling(label.surname)
+      prove spellings.has(other)
+      prove buckets.has((county, soundex.code_of_spelling(other)))
+      prove bucket_of(label) == (county, soundex.code_of_spelling(other))
+    }
+  }
+
+  buckets
 }
 
 fn linked_spellings(db: State, spelling: Text) -> List<Text> {
