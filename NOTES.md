@@ -5,10 +5,7 @@ The brief leaves these open. Each says what the forum does today.
 
 1. **Should a disabled member stay in the counts? Decide this before the forum opens.** The brief asks for private lists and for a count of current members, and today a moderator can use the second to break the first. They post queries, disable a member for a moment, and see which counts fall. That gives the member's counties, surname codes and exact years, and the member only notices that they've been signed out. Going on counting disabled members would stop it, but then a count would include people who can't reply. Either way, a count tells any asker that somebody has a line, as often as they care to relabel, and they may guess who in a small forum, or just after someone joins or leaves. Only a rough or delayed count would blunt that. Today it's exact and immediate.
 2. **Who is a "current" member?** Anyone who hasn't left and hasn't been disabled, however long ago they last signed in.
-3. **How far does a link reach?** It joins just the two spellings that it names. Linking Knowles to Noles doesn't join Knowles to Nolles, which only sounds like Noles, and two links don't make a third.
-4. **May a member undo a dismissal?** No, since the brief says that only a new reply brings a thread back. They can still read it, under Dismissed.
-5. **Which counties?** The historic counties of Britain and Ireland are picked from a list. Elsewhere a member types the county and picks its state or country, so two ways of spelling such a county are two places.
-6. **Should posting have a limit?** Today it has none, and anyone can join. One account can post 10,000 queries in a few seconds, which buries the real ones on matching front pages, and enough long ones would fill the server's memory. A moderator can disable the account, but has to remove its posts one by one. The alternative is a daily quota, and a way to remove all of one member's posts.
+3. **Should posting have a limit?** Today it has none, and anyone can join. One account can post 10,000 queries in a few seconds, which buries the real ones on matching front pages, and enough long ones would fill the server's memory. A moderator can disable the account, but has to remove its posts one by one. The alternative is a daily quota, and a way to remove all of one member's posts.
 
 ## Rules that always hold
 Who may do what:
@@ -30,6 +27,7 @@ Privacy:
 - Someone who has left has no account, research list, dismissals or suggestions. Someone who has been disabled keeps theirs.
 
 Posts:
+- Nobody else changes my name once I've joined, even after I've left. A moderator only names someone who is still invited.
 - Nobody else posts under my account, or changes my words.
 - Only I or a moderator can remove what I posted, so an asker can't delete a query while it has replies.
 
@@ -38,6 +36,8 @@ Posts:
 - A research list has up to 200 lines, and none of them twice.
 - A front page has the member's own queries too if they match. It's in order of the latest reply, or else of asking.
 - A thread shows 20 replies to a page, oldest first. Posting one goes to the last page.
+- On a narrow screen, the choice of a line is above the cards, and takes one row however long the list is.
+- A member can't undo a dismissal, but can still read the thread under Dismissed.
 - Any new reply brings a dismissed thread back, even the member's own. If that reply is removed, the thread is dismissed again.
 - A dismissal is refused if a reply has come that the member's screen didn't have.
 - A member who has dismissed a query is still in its count, or else the count would give the dismissal away.
@@ -48,6 +48,7 @@ Posts:
 - A suggested link is seen by its member, and by moderators, who aren't told whose it is. A member may have 20 waiting.
 - An asker can mark their query as solved. It goes on matching, since a cousin would still want to read it.
 - A query or a reply that has been edited says so. One that's removed is gone for good.
+- A link joins just the two spellings that it names. Linking Knowles to Noles doesn't join Knowles to Nolles, which only sounds like Noles, and two links don't make a third.
 - Two spellings that share a code can't be linked, since they match already.
 - A county that's typed and not picked is filled in if it can only be one place. Outside Britain and Ireland, that takes the whole name of its state or country, or a usual abbreviation.
 - A county is the same with or without "County", "Co." or "Parish", and "Saint" and "Sainte" are "St" and "Ste". Spaces, hyphens and dots make no difference.

@@ -4,6 +4,8 @@ A family history forum where an old question resurfaces when someone arrives who
 
 Members keep a private list of the lines that they're researching, and post queries that are labeled the same way. Each front page shows the threads that match, however old, and says why. Askers see how many members match, and are mailed when somebody replies. Members suggest spellings that Soundex misses, and moderators link them. SPEC.md is the brief, and NOTES.md has the rules and the open questions.
 
+The historic counties of Britain and Ireland are picked from a list. Elsewhere a member types the county and picks its state or country, so two spellings of a typed county are two places.
+
 ## Starting it
 
     ADMIN_EMAIL=you@example.com ADMIN_PASSWORD=a-long-password stet run --watch
