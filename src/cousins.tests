@@ -1,8 +1,8 @@
 import calls { Edit, Seen }
 import test_tabs { BrowserTab, css }
-import server/scenarios { TestClient, becomes_true }
+import server/scenarios { TestClient, anonymous, becomes_true, kill, start }
 import ./access { OwnLine }
-import ./account { joined }
+import ./account { joined, signed_in }
 import ./browse
 import ./dismissals { dismissal }
 import ./front_page { ask, researcher }
@@ -56,6 +56,27 @@ test "nobody but the asker is given the count, and a disabled member isn't in it
     expect count_for(ann) == 0
     mo.send(Server.people.set_disabled(bo_id, false))
     expect count_for(ann) == 1
+  })
+}
+
+test "a moderator can't find a member's years by disabling them" with scenarios {
+  play(() => {
+    ((bo, bo_id), (mo, _)) = (invited("bo"), invited("mo", :moderator))
+    bo.send(Server.research.add(kent("Smith", 1812, 1847)))
+    for year in [1811, 1812, 1847, 1848] { ask(mo, kent("Smith", year, year), "In {year}") }
+    expect listed_counts(mo) == [0, 1, 1, 0]
+
+    mo.send(Server.people.set_disabled(bo_id, true))
+    expect listed_counts(mo) == [0, 1, 1, 0]
+    kill()
+    start([])
+    expect listed_counts(mo) == [0, 1, 1, 0]
+    expect anonymous().send(Server.account.sign_in("bo@example.com", "a-password")) fails _
+    mo.send(Server.people.set_disabled(bo_id, false))
+    expect listed_counts(mo) == [0, 1, 1, 0]
+
+    signed_in("bo").send(Server.account.leave())
+    expect listed_counts(mo) == [0, 0, 0, 0]
   })
 }
 
