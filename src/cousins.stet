@@ -25,6 +25,21 @@ pub spec fn is_right_count(db: State, user: User, thread: Thread, figure: Size?)
   }
 }
 
+// Whoever could move one member in or out of the counts could read that member's list from them.
+// So no count depends on anything about an account, whichever mutation changes that.
+pub proof fn only_research_moves_a_count(one: State, other: State, user: User, thread: Thread) {
+  require have_same_research(one, other)
+  claim count(one, user, thread) == count(other, user, thread)
+
+  prove every id: Text { is_cousin(one, thread, id) == is_cousin(other, thread, id) }
+
+  counting.same_members_same_size(cousins_of(one, thread), cousins_of(other, thread))
+}
+
+pub spec fn have_same_research(one: State, other: State) -> Bool {
+  identical(one.lines, other.lines) and identical(one.links, other.links)
+}
+
 pub spec fn cousins_of(db: State, thread: Thread) -> [Text] {
   opaque
 

@@ -10,6 +10,7 @@ import server/password_reset
 import ./account
 import ./account { UserName }
 import ./account_mail
+import ./cousins
 import ./roles
 import ./roles { Role }
 import ./rules
@@ -25,6 +26,11 @@ pub fn add_first_admin() {
     Role.admin.rank(),
     (draft, admin) => { draft.state.names.insert(admin.id, "Admin") },
   )
+}
+
+// Each mutation here claims this. `cousins.only_research_moves_a_count` says why it's enough.
+spec fn moves_no_count(before: State, after: State) -> Bool {
+  cousins.have_same_research(before, after) and identical(after.threads, before.threads)
 }
 
 pub data Person {
@@ -62,6 +68,8 @@ data Invitation { name: UserName, email: Text, role: Role }
 
 Invitation is backend.Change {
   fn save(self, staff: Staff, edit db: State, edit tx: Tx) {
+    claim moves_no_count(old db, db)
+
     if @role is not :member { roles.check_at_least(staff.role, :admin) }
     member = password_reset.invite(edit tx, @email, members.as_staff(staff), database)
     give_role(staff, edit tx, member.id, @role)
@@ -73,6 +81,7 @@ Invitation is backend.Change {
 export mutation withdraw(staff: Staff, edit db: State, edit tx: Tx, id: Text) {
   claim before members.withdraw_invitation(_, closed, _, _) { closed == id }
   claim if succeeds { rules.is_recorded(db, tx.members, id) }
+  claim moves_no_count(old db, db)
 
   members.withdraw_invitation(edit tx, id, members.as_staff(staff), database)
   if tx.members.get(id) is not none { panic("the account has just been removed") }
@@ -80,7 +89,9 @@ export mutation withdraw(staff: Staff, edit db: State, edit tx: Tx, id: Text) {
   db.former_members.remove(id)
 }
 
-export mutation set_role(staff: Staff, edit _db: State, edit tx: Tx, id: Text, role: Role) {
+export mutation set_role(staff: Staff, edit db: State, edit tx: Tx, id: Text, role: Role) {
+  claim moves_no_count(old db, db)
+
   roles.check_at_least(staff.role, :admin)
   give_role(staff, edit tx, id, role)
 }
@@ -105,6 +116,7 @@ export mutation set_disabled(
   claim before members.disable(_, changed, _, _) { changed == id }
   claim before members.enable(_, changed, _, _) { changed == id }
   claim if succeeds { rules.is_recorded(db, tx.members, id) }
+  claim moves_no_count(old db, db)
 
   if is_disabled {
     members.disable(edit tx, id, members.as_staff(staff), database)
