@@ -3,9 +3,7 @@
 ## Open questions
 The brief leaves these open. Each says what the forum does today.
 
-1. **Should a disabled member stay in the counts? Decide this before the forum opens.** The brief asks for private lists and for a count of current members, and today a moderator can use the second to break the first. They post queries, disable a member for a moment, and see which counts fall. That gives the member's counties, surname codes and exact years, and the member only notices that they've been signed out. Going on counting disabled members would stop it, but then a count would include people who can't reply. Either way, a count tells any asker that somebody has a line, as often as they care to relabel, and they may guess who in a small forum, or just after someone joins or leaves. Only a rough or delayed count would blunt that. Today it's exact and immediate.
-2. **Who is a "current" member?** Anyone who hasn't left and hasn't been disabled, however long ago they last signed in.
-3. **Should posting have a limit?** Today it has none, and anyone can join. One account can post 10,000 queries in a few seconds, which buries the real ones on matching front pages, and enough long ones would fill the server's memory. A moderator can disable the account, but has to remove its posts one by one. The alternative is a daily quota, and a way to remove all of one member's posts.
+1. **Should posting have a limit?** Today it has none, and anyone can join. One account can post 10,000 queries in a few seconds, which buries the real ones on matching front pages, and enough long ones would fill the server's memory. A moderator can disable the account, but has to remove its posts one by one. The alternative is a daily quota, and a way to remove all of one member's posts.
 
 ## Rules that always hold
 Who may do what:
@@ -22,8 +20,11 @@ Matching:
 - Only a moderator links or unlinks spellings.
 
 Privacy:
-- Nobody else is shown my research list or what I've dismissed, not even a moderator or an admin, and nobody else can change them. The first question has what can be worked out from the counts.
+- Nobody else is shown my research list or what I've dismissed, not even a moderator or an admin, and nobody else can change them. README.md says what can be guessed from a count.
 - Only the asker sees how many members match a query. That counts each current member once, never counts the asker, and never says who they are.
+- A member is current from joining until they leave, even while they're disabled, and however long ago they last signed in.
+- Nothing that a moderator or an admin does to someone's account changes any query's count.
+- A disabled member can't sign in, and gets no mail.
 - Someone who has left has no account, research list, dismissals or suggestions. Someone who has been disabled keeps theirs.
 
 Posts:

@@ -4,6 +4,8 @@ A family history forum where an old question resurfaces when someone arrives who
 
 Members keep a private list of the lines that they're researching, and post queries that are labeled the same way. Each front page shows the threads that match, however old, and says why. Askers see how many members match, and are mailed when somebody replies. Members suggest spellings that Soundex misses, and moderators link them. SPEC.md is the brief, and NOTES.md has the rules and the open questions.
 
+A count is exact and immediate, and has limits. It may include disabled members, who can't reply. It also shows that somebody has such a line, so an asker may guess who in a small forum, or just after someone joins or leaves.
+
 The historic counties of Britain and Ireland are picked from a list. Elsewhere a member types the county and picks its state or country, so two spellings of a typed county are two places.
 
 ## Starting it
@@ -21,10 +23,10 @@ These are about the server. They take its libraries on trust, including that sig
 
 - **Matching.** A line matches a query exactly when their counties are the same, their years overlap, and their surnames share a code or a link. Working out a Soundex code, and telling that two counties or two spellings are the same, are only tested.
 - **The front page.** However old a match is, it's on exactly one of the pages that the server offers, and nothing else is on them. That holds for all of a member's lines together and for each alone. A match is under Dismissed exactly when they've dismissed it and it has no later reply. The cards are in order of each thread's saved time of activity, the totals are exact, and every one of the member's lines is sent with them. Setting that time, and a card's words and reasons, are only tested.
-- **The count.** On a thread's page and in a search, the asker is sent exactly the number of other members who have a matching line and aren't recorded as former. Nobody else is sent a number.
-- **Privacy.** Whatever lines and dismissals the other members have, a member gets the same reply or refusal, as long as the counts of their own queries are the same. That goes for moderators and admins too. src/privacy.stet proves this for each export about the front page, research, threads, replies, dismissals, spellings, search, or a member's own name and mail choice. None of those copies a line or a dismissal to another table, either. The proofs leave out joining, signing in, passwords, leaving and People, and also mail and how long a reply takes. **The counts aren't private, and a moderator can work out a member's lines from them,** by disabling that member for a moment. That's the first question in NOTES.md.
+- **The count.** On a thread's page and in a search, the asker is sent exactly the number of other members who have a matching line, whether or not they're disabled. Nobody else is sent a number. A count depends only on the query, the lists and the links, and inviting, withdrawing, disabling, enabling or giving a role changes none of those.
+- **Privacy.** Whatever lines and dismissals the other members have, a member gets the same reply or refusal, as long as the counts of their own queries are the same. That goes for moderators and admins too. src/privacy.stet proves this for each export about the front page, research, threads, replies, dismissals, spellings, search, or a member's own name and mail choice. None of those copies a line or a dismissal to another table, either. The proofs leave out joining, signing in, passwords, leaving and People, and also mail and how long a reply takes.
 - **Dismissals.** A dismissed thread stays dismissed through every change, unless that change gives it a reply or closes the member's account. A thread's number is never used again, so an old dismissal can't hide a new query. That a new reply does bring a thread back is only tested.
-- **Former members.** Only three mutations close, disable or enable an account, and each records that it has. No mutation can record or restore a former member unless their account agrees. Someone who leaves keeps no lines, dismissals or suggestions, and no former member can add any.
+- **Leaving and disabling.** Only three mutations close, disable or enable an account, and each records that it has. No mutation can make or remove that record unless the account agrees. Someone who leaves keeps no lines, dismissals or suggestions, and nobody who has left or is disabled can add any.
 - **Changes.** No mutation can change another member's research list or dismissals, post under another's account or edit their words. Only a moderator can link or unlink spellings, remove another's post, or remove a query that has replies. `State.rules` in src/state.stet has the whole list, and no change skips it. Only an admin can give out a role, apart from the admin whom the settings add. The rules would let a moderator change anyone's name, and only the library's check on an invitation keeps that to people who haven't yet accepted one.
 - **Long threads.** No more of a thread's replies are sent at once than fit on a page, and the total and the number of pages are right. That a page holds 20, and which those are, are only tested.
 - **Accepting.** A well-formed query, or a reply to a thread that exists, is accepted by its mutation and saved. A dismissal is saved if it's accepted. So is adding, changing or removing a line, and the rest of that list stays as it was. That people can do the rest of what they're allowed to is only tested.

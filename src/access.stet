@@ -19,7 +19,7 @@ pub fn check_may_leave(user: User) {
 
 // Leaving or being disabled ends a member's sessions, so this is a second lock, which the proofs
 // can see.
-pub fn check_is_current(db: State, user: User) {
+pub fn check_is_active(db: State, user: User) {
   if db.former_members.has(user.id) { fail calls.forbidden("Your account is no longer open.") }
 }
 

@@ -54,20 +54,16 @@ pub spec fn cousins_of(db: State, thread: Thread) -> [Text] {
   owners.keys().filter(id => is_cousin(db, thread, id))
 }
 
-// A current member, other than the asker, who has a line that matches the query.
+// A member, other than the asker, who has a line that matches the query. They may be disabled, but
+// they haven't left, since leaving erases a list.
 spec fn is_cousin(db: State, thread: Thread, id: Text) -> Bool {
-  id != thread.asker_id
-    and db.former_members.row(id) is none
-    and researches(db, id, thread.question.line)
+  id != thread.asker_id and researches(db, id, thread.question.line)
 }
 
 fn matching_members(db: State, thread: Thread) -> Set<Text> {
   claim every id: Text { result.has(id) == is_cousin(db, thread, id) }
 
-  Set.of(
-    researchers(db, thread.question.line)
-      .filter(id => id != thread.asker_id and not db.former_members.has(id))
-  )
+  Set.of(researchers(db, thread.question.line).filter(id => id != thread.asker_id))
 }
 
 // One of the member's lines matches the label.

@@ -45,7 +45,8 @@ test "an asker sees each matching member counted once, and not themselves"
   })
 }
 
-test "nobody but the asker is given the count, and a disabled member isn't in it" with scenarios {
+test "nobody but the asker is given the count, and a disabled member is still in it"
+    with scenarios {
   play(() => {
     (ann, (bo, bo_id), (mo, _)) = (joined("ann"), invited("bo"), invited("mo", :moderator))
     ask(ann, kent("Smith"), "A miller")
@@ -53,7 +54,7 @@ test "nobody but the asker is given the count, and a disabled member isn't in it
     expect count_for(ann) == 1 and count_for(bo) is none and count_for(mo) is none
 
     mo.send(Server.people.set_disabled(bo_id, true))
-    expect count_for(ann) == 0
+    expect count_for(ann) == 1
     mo.send(Server.people.set_disabled(bo_id, false))
     expect count_for(ann) == 1
   })
@@ -113,7 +114,7 @@ test "a reader takes up a query's line, and can then dismiss it from its page"
   })
 }
 
-type Member = asker | former | bo | cy | di
+type Member = asker | disabled | bo | cy | di
 
 test "the members are just those that the model finds" (
   label: Sketch,
@@ -121,11 +122,11 @@ test "the members are just those that the model finds" (
   links: List<Joined>,
 ) {
   var db = State {}, expected = Set<Text>()
-  db.former_members.put("former", Moment.epoch())
+  db.former_members.put("disabled", Moment.epoch())
   for link in links { add_link(edit db, link.pair()) }
   for number, (member, line) in lines {
     db.lines.put((member.name, number), Private(member.name, Interest { line: line.line() }))
-    if member is :bo | :cy | :di and model_matches(line, label, links) { expected.add(member.name) }
+    if member is not :asker and model_matches(line, label, links) { expected.add(member.name) }
   }
 
   at = Moment.epoch()

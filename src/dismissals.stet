@@ -19,7 +19,7 @@ export mutation dismiss(user: User, edit db: State, seen: Seen<Progress>) {
   claim if succeeds and rules.is_valid(old db) { is_dismissed(db, user.id, seen.value.thread) }
   claim identical(db, State { ..old db, dismissals: db.dismissals })
 
-  access.check_is_current(db, user)
+  access.check_is_active(db, user)
   thread = seen.value.thread
   last_reply = access.thread(db, user, thread, :read).last_reply
   seen.check_unchanged(

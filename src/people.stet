@@ -105,7 +105,7 @@ pub fn give_role(staff: Staff, edit tx: Tx, id: Str, role: Role) {
   members.set_role(edit tx, id, role.rank(), members.as_staff(staff), database)
 }
 
-// For someone who has left. They're signed out and can't sign in, and their rows stay.
+// A disabled member is signed out and can't sign in. Their rows stay, and they're still counted.
 export mutation set_disabled(
   staff: Staff,
   edit db: State,

@@ -37,7 +37,9 @@ test "an admin invites someone as a moderator, demotes them, and disables them"
     office.click("Make member")
     expect ann.send(Server.people.list()) fails e and e.kind is :forbidden
     office.click("Actions for ann@example.com")
+    expect office.texts(css("tbody tr:last-child td"))[3] == "active"
     office.click("Disable")
+    expect office.has_text(css("hgroup"), "They're still counted for queries")
     expect office.texts(css("tbody tr:last-child td"))
       == ["ann", "ann@example.com", "member", "disabled", ""]
     expect ann.send(Server.people.list()) fails e and e.kind is :signed_out

@@ -46,7 +46,7 @@ export mutation remove(user: User, edit db: State, seen: Seen<OwnLine>) {
 fn save(edit db: State, user: User, number: Int, line: Line) {
   claim if succeeds { sets_line(old db, db, user, number, line) }
 
-  access.check_is_current(db, user)
+  access.check_is_active(db, user)
   if access.own_lines(db, user).any(own => own.number != number and own.line.is_same_as(line)) {
     fail calls.invalid("That line is already on your list.")
   }

@@ -63,9 +63,7 @@ fn Model.shelf(self, member: Member, shelf: Shelf) -> List<Int> {
 
 fn Model.count(self, member: Member, thread: ModelThread) -> Size? {
   if member != thread.asker { return none }
-  Member.all.count(
-    other => other != member and not @disabled.has(other) and @matches(other, thread)
-  )
+  Member.all.count(other => other != member and @matches(other, thread))
 }
 
 fn Model.position(self, is_newest: Bool) -> Int? {

@@ -33,7 +33,7 @@ const max_suggestions = 20
 
 // Suggesting a pair again replaces the reason that was given for it.
 export mutation suggest(user: User, edit db: State, pair: Pair) {
-  access.check_is_current(db, user)
+  access.check_is_active(db, user)
   check_is_needed(db, pair)
   (one, other) = pair.key()
   db.suggestions.put((user.id, one, other), Suggestion { pair })

@@ -77,8 +77,9 @@ pub type State {
   // By member id. Show these to others, and not email addresses.
   pub names: store.Table<Text, UserName> = store.Table(),
 
-  // When each former member left or was disabled. A query can't see accounts, so this is kept
-  // beside them, and `rules.follows_accounts` ties the two together.
+  // When each of those who can't sign in left or was disabled. A query can't see accounts, so this
+  // is kept beside them, and `rules.follows_accounts` ties the two together. A disabled member is
+  // still counted for queries, so no count may read this.
   pub former_members: store.Table<Text, Moment> = store.Table(),
 
   // When each member who wants no mail about replies said so.

@@ -21,7 +21,7 @@ view PeopleScreen() at "/people" in Shell {
   <header>
     <hgroup>
       <h1>"People"</h1>
-      <p>"A disabled member can't sign in, and isn't counted for any query. Their posts stay."</p>
+      <p>"A disabled member can't sign in, and gets no mail. They're still counted for queries, and their posts stay."</p>
     </hgroup>
     <button class="primary" on.click={@is_inviting = true}>"Invite someone"</button>
   </header>
@@ -40,7 +40,7 @@ fn Row.new(person: Person) -> Row {
   } else if person.is_invited {
     "invited"
   } else {
-    "current"
+    "active"
   }
 
   Row { id: person.id, name: person.name, email: person.email, role: person.role.name, status }
