@@ -27,14 +27,15 @@ These are about the server. They take its libraries on trust, including that sig
 - **Privacy.** Whatever lines and dismissals the other members have, a member gets the same reply or refusal, as long as the counts of their own queries are the same. That goes for moderators and admins too. src/privacy.stet proves this for each export about the front page, research, threads, replies, dismissals, spellings, search, or a member's own name and mail choice. None of those copies a line or a dismissal to another table, either. The proofs leave out joining, signing in, passwords, leaving and People, and also mail and how long a reply takes.
 - **Dismissals.** A dismissed thread stays dismissed through every change, unless that change gives it a reply or closes the member's account. A thread's number is never used again, so an old dismissal can't hide a new query. That a new reply does bring a thread back is only tested.
 - **Leaving and disabling.** Only three mutations close, disable or enable an account, and each records that it has. No mutation can make or remove that record unless the account agrees. Someone who leaves keeps no lines, dismissals or suggestions, and nobody who has left or is disabled can add any.
-- **Changes.** No mutation can change another member's research list or dismissals, post under another's account or edit their words. Only a moderator can link or unlink spellings, remove another's post, or remove a query that has replies. `State.rules` in src/state.stet has the whole list, and no change skips it. Only an admin can give out a role, apart from the admin whom the settings add. The rules would let a moderator change anyone's name, and only the library's check on an invitation keeps that to people who haven't yet accepted one.
+- **Changes.** No mutation can change another member's research list or dismissals, post under another's account or edit their words. Only a moderator can link or unlink spellings, remove another's post, or remove a query that has replies. `State.rules` in src/state.stet has the whole list, and no change skips it. Only an admin can give out a role, apart from the admin whom the settings add.
+- **Names.** No mutation can give someone else a name unless a moderator makes it and their account is still invited. Nor can it erase someone else's name while they have an account that has joined, or are recorded as having left.
 - **Long threads.** No more of a thread's replies are sent at once than fit on a page, and the total and the number of pages are right. That a page holds 20, and which those are, are only tested.
 - **Accepting.** A well-formed query, or a reply to a thread that exists, is accepted by its mutation and saved. A dismissal is saved if it's accepted. So is adding, changing or removing a line, and the rest of that list stays as it was. That people can do the rest of what they're allowed to is only tested.
 
 The compiler also checks that only two functions can open a row of a research list or a dismissal: one for its owner, and the one that counts. That doesn't cover the tables' keys and index, which show whose each row is, a line's county and code, and a dismissal's thread. Only the privacy proofs and tests cover those. It checks too that nothing makes a line or a dismissal to save, apart from adding or changing a line, and dismissing.
 
 ## What's checked as it runs
-- The prover can't see into the library's accounts. So each of those three mutations checks, on every call, that the account really has been closed, disabled or enabled, and otherwise saves nothing.
+- The prover can't see into the library's accounts. So each of those three mutations checks, on every call, that the account really has been closed, disabled or enabled, and otherwise saves nothing. Inviting checks in the same way that the account is still invited.
 - The proofs about dismissals need saved numbers to be no higher than their counters. Each change is proved to keep that true, and a release checks it when it starts on rows that another has saved. It also checks that every reply has a thread. The other rules are about changes, so older rows aren't checked against them.
 
 ## What's only tested

@@ -73,6 +73,7 @@ Invitation is backend.Change {
     if @role is not :member { roles.check_at_least(staff.role, :admin) }
     member = password_reset.invite(edit tx, @email, members.as_staff(staff), database)
     give_role(staff, edit tx, member.id, @role)
+    if tx.members.get(member.id)?.invited != true { panic("they have just been invited") }
     db.names.put(member.id, @name)
   }
 }

@@ -1,10 +1,13 @@
 import test_tabs { css }
 import server/scenarios { TestClient, anonymous, checkpoint, stored_rows }
 import ./account { mailed_code, signed_in }
+import ./front_page { ask }
 import ./main { play }
 import ./people
 import ./reset
 import ./roles { Role }
+import ./samples { kent }
+import ./threads
 
 // Returns someone whom the admin has invited, and their account's id.
 pub fn invited(name: Str, role: Role = :member) -> (TestClient, Text) {
@@ -63,6 +66,29 @@ test "an admin can disable another, even the first, but not themselves" with sce
     ann.send(Server.people.set_disabled(id_of(ann, "admin"), true))
     expect first.send(Server.people.list()) fails e and e.kind is :signed_out
     expect ann.send(Server.people.set_disabled(ann_id, true)) fails e and e.kind is :forbidden
+  })
+}
+
+test "a member who is disabled and enabled keeps their name" with scenarios {
+  play(() => {
+    ((bo, bo_id), (mo, _)) = (invited("bo"), invited("mo", :moderator))
+    ask(bo, kent("Smith"), "A miller")
+    for is_disabled in [true, false] {
+      mo.send(Server.people.set_disabled(bo_id, is_disabled))
+      expect mo.send(Server.threads.one(1)).asker == "bo"
+      expect mo.send(Server.people.list()).first_where(it => it.id == bo_id)?.name == "bo"
+    }
+  })
+}
+
+test "inviting someone again renames them, but only until they've joined" with scenarios {
+  play(() => {
+    (admin, _) = (signed_in("admin"), invited("bo"))
+    expect admin.send(Server.people.invite("Robert", "bo@example.com", :member)) fails _
+    admin.send(Server.people.invite("An", "ann@example.com", :member))
+    admin.send(Server.people.invite("Ann", "ann@example.com", :member))
+    expect admin.send(Server.people.list()).map(it => copy it.name).sorted()
+      == ["Admin", "Ann", "bo"]
   })
 }
 

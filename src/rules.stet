@@ -8,9 +8,17 @@ import ./state { Dismissal, max_lines, State }
 // Who is making the change.
 pub data Actor { id: Text, is_moderator: Bool }
 
-// A moderator names the people whom they invite.
-pub fn sets_own_name(before: State, after: State, actor: Actor) -> Bool {
-  actor.is_moderator or after.names.all_changes(before.names, (id, _, _) => id == actor.id)
+// A moderator names the people whom they invite, and a name goes when its invitation is withdrawn.
+// Someone who has left has no account either, but is recorded as former.
+pub fn sets_own_name(before: State, after: State, actor: Actor, accounts: Members) -> Bool {
+  after.names.all_changes(before.names, (id, _, name) => {
+    is_invitation = match accounts.get(id) {
+      some(account) => account.invited
+      none => name is none and not after.former_members.has(id)
+    }
+
+    id == actor.id or (actor.is_moderator and is_invitation)
+  })
 }
 
 pub fn moderates_membership(before: State, after: State, actor: Actor) -> Bool {

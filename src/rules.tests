@@ -1,5 +1,6 @@
 // These tests break each rule on purpose. The mutations never do, so nothing else would notice if
 // a rule were weakened or left out of `State.rules`.
+import system
 import server/members
 import server/private_rows { Private }
 import server/saved_state
@@ -62,9 +63,43 @@ fn is_allowed(user_id: Str, make_edit: fn(edit State)) -> Bool {
   tx.broken_rule is none
 }
 
-test "only a moderator sets someone else's name" {
-  expect is_allowed(each("ann", "mo"), db => db.names.put("ann", "Ann"))
-  expect not is_allowed("bo", db => db.names.put("ann", "Ann"))
+test "a member sets their own name, and nobody names someone who has no account" {
+  who = each("ann", "bo", "mo")
+  expect is_allowed(who, db => db.names.put("ann", "Ann")) == (who == "ann")
+}
+
+// An account is invited until it has a password, and only an open store can hash one.
+fn chosen_password() -> members.PasswordHash {
+  with Fs, Disk, FileInfo, FileControl = system.FakeDisk.new() {
+    with saved_state.Store = database.open_in("data", state.store_options) {
+      members.hash_password("a-password", database)
+    }
+  }
+}
+
+type Stage = invited | joined | disabled | left
+
+test "only a moderator changes someone else's name, and only while they're invited" {
+  (role, stage) =
+    (each(Role.member, :moderator, :admin), each(Stage.invited, :joined, :disabled, :left))
+  var before = State {}, tx = saved_state.fake_tx("mo", Moment.epoch(), role.rank())
+  password = if stage is :invited { members.no_password() } else { chosen_password() }
+  id = copy members.add_account(edit tx, "di@example.com", password, database).id
+  before.names.put(id, "Di")
+  if stage is :disabled {
+    members.disable(edit tx, id, members.allowed_by_app(), database)
+  }
+
+  if stage is :left {
+    members.remove_account(edit tx, id, members.allowed_by_app(), database)
+  }
+
+  if stage is :disabled | :left { before.former_members.put(id, Moment.epoch()) }
+
+  var after = copy before
+  if each(true, false) { after.names.put(id, "Restored member") } else { after.names.remove(id) }
+  saved_state.run_rules(before, after, edit tx)
+  expect (tx.broken_rule is none) == (role is not :member and stage is :invited)
 }
 
 test "only a moderator ends someone else's membership, or restores one" {

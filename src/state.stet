@@ -149,8 +149,8 @@ pub State is saved_state.Stored {
     actor = rules.Actor { id: tx.user_id, is_moderator: tx.role >= Role.moderator.rank() }
 
     kept_names = tx.keeps_rule(
-      "only a moderator sets someone else's name",
-      rules.sets_own_name(before, after, actor),
+      "nobody else sets a member's name, though a moderator names someone who is still invited",
+      rules.sets_own_name(before, after, actor, tx.members),
     )
     proved require kept_names
 
