@@ -78,6 +78,25 @@ test "a query finds a cousin who writes the Saint in its county another way" {
   })
 }
 
+test "a line with Þ is shown as it was written, and matches Th" with test_tabs {
+  play(() => {
+    (ann, tab) = (joined("ann"), joined("bo").open_tab("/research"))
+    fill_line(tab, "Þórsson", "Þingeyjarsýsla, Iceland", 1800, 1850)
+    tab.click("Add line")
+    expect tab.texts(css("tbody td:nth-child(-n + 3)"))
+      == ["Þórsson", "T625", "Þingeyjarsýsla, Iceland"]
+
+    ask(ann, line_in("Thingeyjarsysla, Iceland", "Thorsson", 1840, 1860), "A farmer")
+    expect ann.send(Server.threads.one(1)).cousin_count == 1
+    tab.visit("/")
+    expect titles(tab) == ["A farmer"]
+
+    tab.visit("/research")
+    tab.type(role(:field, "Surname"), "Hafþórsson")
+    expect tab.is_visible("Soundex H136")
+  })
+}
+
 test "a reply lifts its thread to the top, until it's removed" with test_tabs {
   play(() => {
     ann = joined("ann")
