@@ -55,3 +55,4 @@ Posts:
 - A county is the same with or without "County", "Co." or "Parish", and "Saint" and "Sainte" are "St" and "Ste". Spaces, hyphens and dots make no difference.
 - A search by surname finds labels that sound like it, are linked to it or begin with it. A search by words looks in queries, and not in replies.
 - Soundex is the American census kind. Case, accents, spaces, hyphens and apostrophes make no difference, and a surname has to be written in Latin letters.
+- Þ and þ match as "th" in a surname, a county or a search, and are shown as they were written.

@@ -1,6 +1,5 @@
 // A county is written with its country or state, as in "Kent, England" or "Kent, Michigan", so
 // that two of the same name are never confused.
-import text_search
 import ./gazetteer
 import ./soundex { spelling }
 
@@ -28,7 +27,7 @@ fn entry_for(names: Str) -> Entry {
 // Returns the letters of a county's name that matter. "Co. Cork" is "Cork", and "Saint Louis
 // County" is "St. Louis".
 fn core_of(name: Str) -> Text {
-  spaced = text_search.fold(name).replace("-", " ").replace(".", " ")
+  spaced = soundex.fold(name).replace("-", " ").replace(".", " ")
   words = spaced.words().list().filter(word => is_part_of_name(word))
   spelling(words.join("")).replace("SAINT", "ST")
 }

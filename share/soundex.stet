@@ -2,11 +2,14 @@
 // digit for each of its next three consonant sounds, so that Smith and Smyth are both S530.
 import text_search
 
+// Returns the text in lower case and without accents, and with "th" for Þ.
+pub fn fold(text: Str) -> Text { text_search.fold(text).replace("þ", "th") }
+
 // Returns just the letters of a name, in capitals and without accents. "O'Brien" and "Obrien" are
 // the same spelling.
 pub fn spelling(name: Str) -> Text {
   var letters = ""
-  for byte in text_search.fold(name).upper_ascii().bytes {
+  for byte in fold(name).upper_ascii().bytes {
     if byte is 'A'..='Z' { letters.push(byte) }
   }
 
@@ -15,7 +18,7 @@ pub fn spelling(name: Str) -> Text {
 
 // Whether a name has only Latin letters, and the marks that are written between them.
 pub fn is_plain(name: Str) -> Bool {
-  text_search.fold(name).bytes.all(byte => byte is 'a'..='z' | ' ' | '-' | '\'' | '.')
+  fold(name).bytes.all(byte => byte is 'a'..='z' | ' ' | '-' | '\'' | '.')
 }
 
 // A vowel parts two consonants that sound alike, so both count. H and W don't part them.

@@ -1,5 +1,4 @@
 // Looking through all the threads, whether or not they match one's research.
-import text_search
 import server/backend { User }
 import ../share/soundex
 import ./access
@@ -39,7 +38,7 @@ export query search(
 fn find(db: State, user: User, scope: Scope, surname: Str, words: Str) -> List<Int> {
   claim every number in result { db.threads.row(number) is not none }
 
-  wanted = text_search.fold(words).words().list().map(word => Text(word))
+  wanted = soundex.fold(words).words().list().map(word => Text(word))
   var found = List<Int>()
   for row in db.threads.all_by(it => it.active_at).reversed() {
     invariant every number in found { db.threads.row(number) is not none }
@@ -76,7 +75,7 @@ fn has_surname(db: State, thread: Thread, typed: Str) -> Bool {
 fn has_words(thread: Thread, folded_words: [Text]) -> Bool {
   if folded_words.is_empty() { return true }
   question = thread.question
-  text = text_search.fold("{question.line.summary()} {question.title} {question.body}")
+  text = soundex.fold("{question.line.summary()} {question.title} {question.body}")
   folded_words.all(word => text.contains(word))
 }
 

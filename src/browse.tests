@@ -57,6 +57,19 @@ test "a search follows sounds and links, and needs every word" with test_tabs {
   })
 }
 
+test "a search takes Þ and th for each other, in a surname and in a county" {
+  play(() => {
+    ann = joined("ann")
+    ask(ann, line_in("Þingeyjarsýsla, Iceland", "Þórsson", 1800, 1850), "A farmer")
+    ask(ann, line_in("Thingeyjarsysla, Iceland", "Thorsson", 1800, 1850), "A priest")
+    ask(ann, line_in("Ingeyjarsysla, Iceland", "Orsson", 1800, 1850), "A stranger")
+    for (surname, words) in [("þór", ""), ("Thor", ""), ("", "Þingey"), ("", "thingey")] {
+      found = ann.send(Server.browse.search(:everything, SearchText(surname), SearchText(words), 1))
+      expect found.threads.map(it => it.summary.number) == [2, 1]
+    }
+  })
+}
+
 test "an asker's own queries are beside their front page, with their counts" with test_tabs {
   play(() => {
     ann = ann_in_a_forum()

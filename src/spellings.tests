@@ -34,6 +34,20 @@ test "a moderator links two spellings that the code misses, and unlinks them" wi
   })
 }
 
+test "a search of the links takes Þ and th for each other" with test_tabs {
+  play(() => {
+    (mo, _) = invited("mo", :moderator)
+    mo.send(Server.spellings.link(Pair { first: "Þórsson", second: "Dorson" }))
+    mo.send(Server.spellings.link(Pair { first: "Forson", second: "Thorsson" }))
+    mo.send(Server.spellings.link(knowles()))
+    tab = mo.open_tab("/spellings")
+    for typed in ["Þórs", "thors"] {
+      tab.type(css("input[type=search]"), typed)
+      expect tab.texts(css("tbody strong")) == ["Forson", "Thorsson", "Þórsson", "Dorson"]
+    }
+  })
+}
+
 test "a member reads the links, but can't make or remove one" with test_tabs {
   play(() => {
     (ann, (mo, _)) = (joined("ann"), invited("mo", :moderator))

@@ -4,20 +4,24 @@ import locale
 import extra/data_table { DataTable }
 import widgets/dialog
 import ../../share/pair { Pair }
+import ../../share/soundex
 import ../../src/spellings { ShownLink }
 import ./labels { SoundCode }
 
-data Row { first: Text, second: Text, note: Text, moderator: Text, linked_at: Moment }
+// The table's search takes Þ for a letter of its own, so `aliases` has the surnames both ways.
+data Row { first: Text, second: Text, aliases: Text, note: Text, moderator: Text, linked_at: Moment }
 Row is fields.Fields
 
 fn Row.new(link: ShownLink) -> Row {
   Pair { first, second, note } = link.pair
-  Row { first, second, note, moderator: link.moderator, linked_at: link.linked_at }
+  with_th = soundex.fold("{first} {second}")
+  aliases = "{with_th} {with_th.replace("th", "þ")}"
+  Row { first, second, aliases, note, moderator: link.moderator, linked_at: link.linked_at }
 }
 
 pub view LinkTable(links: List<ShownLink>, is_moderator: Bool) {
   live columns = [
-    data_table.column("first", "Spelling"),
+    data_table.column("first", "Spelling", also_shows: ["aliases"]),
     data_table.column("second", "Linked with"),
     data_table.column("note", "Why", sortable: false, cell_class: "wrap"),
     data_table.column("moderator", "Linked by"),
