@@ -1,0 +1,90 @@
+import calls { Edit }
+import test_tabs { css, open_blank_tab }
+import server/scenarios { TestClient, checkpoint, kill, start, wait }
+import ./account { joined, sign_in_by_form }
+import ./dismissals { dismissal, waiting_for }
+import ./front_page { ask, researcher }
+import ./main { play }
+import ./people { invited }
+import ./replies
+import ./research { fill_line }
+import ./samples { about, kent }
+import ./threads
+
+const query_words = "What you know, and what you're looking for"
+
+test "a member's 21st query in 24 hours is refused, and they're told when to post it"
+    with scenarios, test_tabs {
+  play(() => {
+    ann = joined("ann")
+    ask(ann, kent("Smith"), "Who were they?")
+    wait(6h)  // to 15:00
+    for _ in 0..19 { ask(ann, kent("Smith"), "A miller") }
+    ann.send(Server.threads.remove(threads.as_seen(ann, 20)))
+    kill()
+    start([])
+
+    wait(17h + 59m)  // to 08:59
+    tab = ann.open_tab("/ask")
+    fill_line(tab, "Smith", "Kent, England", 1800, 1850)
+    tab.type("Title", "Who was Hannah?")
+    tab.type(query_words, "Baptized at Wye.")
+    tab.click("Post query")
+    expect tab.texts(css(".form-error"))
+      == ["You can post 20 queries in 24 hours. You can post your next on Mar 2, 2027, 9:00 AM."]
+    expect tab.value("Title") == "Who was Hannah?" and tab.value(query_words) == "Baptized at Wye."
+    _ = ann.send(Server.threads.change(1, Edit.of(about(kent("Smith")), about(kent("Smyth")))))
+    ann.send(Server.replies.add(1, "Any news?"))
+
+    wait(2m)
+    tab.click("Post query")
+    expect tab.address() == "/queries/21"
+    tab.visit("/ask")
+    fill_line(tab, "Smith", "Kent, England", 1800, 1850)
+    tab.type("Title", "Who was John?")
+    tab.type(query_words, "Buried at Wye.")
+    wait(5h + 58m)  // to 14:59
+    tab.click("Post query")
+    expect tab.has_text(css(".form-error"), "Mar 2, 2027, 3:00 PM")
+    wait(2m)
+    tab.click("Post query")
+    expect tab.address() == "/queries/22"
+  })
+}
+
+test "a member's 101st reply in 24 hours is refused, and has no effect" with scenarios, test_tabs {
+  play(() => {
+    (ann, bo, cy) = (joined("ann"), researcher("bo", [kent("Smith")]), joined("cy"))
+    for surname in ["Jones", "Brown", "Smith"] { ask(bo, kent(surname), "A miller") }
+    bo.send(dismissal(3, 0))
+    for number in 0..100 {
+      ann.send(Server.replies.add(if number < 60 { 1 } else { 2 }, "Try Wye."))
+    }
+
+    wait(50m)
+
+    (tab, since) = (open_blank_tab(), checkpoint())
+    tab.set_time_zone("America/New_York")
+    tab.visit("/queries/3")
+    sign_in_by_form(tab, "ann", "a-password")
+    tab.type("Your reply", "Try Chilham.")
+    tab.click("Post reply")
+    expect tab.texts(css(".form-error"))
+      == ["You can post 100 replies in 24 hours. You can post your next on Mar 2, 2027, 4:00 AM."]
+    expect tab.value("Your reply") == "Try Chilham." and tab.is_visible("No replies yet")
+    wait(1m)
+    expect since.outgoing_calls("MAIL").is_empty() and waiting_for(bo).is_empty()
+
+    cy.send(Server.replies.add(3, "Try Wye."))
+    expect waiting_for(bo) == [3]
+    ask(ann, kent("Smith"), "A baker")
+  })
+}
+
+test "moderators and admins have no limit" with scenarios {
+  play(() => {
+    (mo, _) = invited("mo", each(:moderator, :admin))
+    for _ in 0..21 { ask(mo, kent("Smith"), "A miller") }
+    for _ in 0..101 { mo.send(Server.replies.add(1, "Try Wye.")) }
+  })
+}
