@@ -1,15 +1,17 @@
 import calls { Edit }
 import test_tabs { css, open_blank_tab }
 import server/scenarios { TestClient, checkpoint, kill, start, wait }
-import ./account { joined, sign_in_by_form }
+import ./account { joined, sign_in_by_form, signed_in }
 import ./dismissals { dismissal, waiting_for }
 import ./front_page { ask, researcher }
 import ./main { play }
 import ./people { invited }
 import ./replies
 import ./research { fill_line }
+import ./roles { Role }
 import ./samples { about, kent }
 import ./threads
+import ./browse
 
 const query_words = "What you know, and what you're looking for"
 
@@ -86,5 +88,115 @@ test "moderators and admins have no limit" with scenarios {
     (mo, _) = invited("mo", each(:moderator, :admin))
     for _ in 0..21 { ask(mo, kent("Smith"), "A miller") }
     for _ in 0..101 { mo.send(Server.replies.add(1, "Try Wye.")) }
+  })
+}
+
+// ## Generated histories
+// The model keeps every post that was ever accepted, and counts them as the ticket says.
+
+type Author = ann | bo
+type Kind = query | reply
+type Burst = one | half | all
+
+// No sum of these comes to just 24 hours, where the seconds that the steps take would matter.
+table Pause | length: Duration {
+  short     | 7h + 1m
+  long      | 17h + 1m
+  almost    | 23h + 50m
+}
+
+type Step =
+  | post(Author, Kind, Burst)
+  | pause(Pause)
+  | remove_newest_threads
+  | edit_a_query
+  | promote_or_demote(Author)
+  | crash
+
+type Steps = List<Step> where it.size <= 10
+
+data Accepted { author: Author, kind: Kind, at: Duration }
+
+data Forum {
+  admin: TestClient,
+  authors: List<(TestClient, Text)>,
+  thread: Int,  // The admin asks this, and the others reply to it.
+  now: Duration = 0s,
+  accepted: List<Accepted> = [],
+  moderators: Set<Author> = Set(),
+}
+
+fn Forum.post(edit self, author: Author, kind: Kind, burst: Burst) {
+  limit = if kind is :query { 20 } else { 100 }
+  size = match burst {
+    :one => 1
+    :half => limit / 2
+    :all => limit + 1
+  }
+
+  for _ in 0..size {
+    client = @authors[Int(author)].0
+    reply = match kind {
+      :query => client.post_call(Server.threads.ask(about(kent("Smith"))))
+      :reply => client.post_call(Server.replies.add(@thread, "Try Wye."))
+    }
+
+    recent = @accepted.count(it => it.author == author and it.kind == kind and @now - it.at < 24h)
+    is_allowed = recent < limit or @moderators.has(author)
+    expect reply.status() == if is_allowed { 200 } else { 403 }
+    if not is_allowed { return }
+    @accepted.push(Accepted { author, kind, at: @now })
+  }
+}
+
+fn Forum.take_step(edit self, step: Step) {
+  match step {
+    :post(author, kind, burst) => @post(author, kind, burst)
+    :pause(pause) => {
+      wait(pause.length)
+      @now += pause.length
+    }
+    :remove_newest_threads => {
+      for listed in @admin.send(Server.browse.search(:everything, "", "", 1)).threads {
+        @admin.send(Server.threads.remove(threads.as_seen(@admin, listed.summary.number)))
+      }
+
+      @thread = @admin.send(Server.threads.ask(about(kent("Smith"))))
+    }
+    :edit_a_query => {
+      for (client, _) in @authors {
+        own = copy client.send(Server.browse.search(:mine, "", "", 1)).threads.first() else continue
+        number = own.summary.number
+        question = client.send(Server.threads.to_change(number))
+        _ = client.send(Server.threads.change(number, Edit.of(question, about(kent("Smyth")))))
+      }
+    }
+    :promote_or_demote(author) => {
+      was_moderator = @moderators.swap_remove(author)
+      if not was_moderator { @moderators.add(author) }
+      role = if was_moderator { Role.member } else { Role.moderator }
+      @admin.send(Server.people.set_role(@authors[Int(author)].1, role))
+    }
+    :crash => {
+      kill()
+      start([])
+    }
+  }
+}
+
+test "after any history, a post is accepted just if its author has some allowance left" (
+  first: Kind,
+  steps: Steps,
+) with scenarios {
+  set_time_limit(5m)
+  play(() => {
+    admin = signed_in("admin")
+    thread = admin.send(Server.threads.ask(about(kent("Smith"))))
+    var forum = Forum { admin, authors: Author.all.map(author => invited(author.name)), thread }
+
+    // Generated steps seldom reach a limit, so each history begins and ends with a burst.
+    forum.post(:ann, first, :half)
+    for step in steps { forum.take_step(step) }
+    forum.post(:ann, first, :all)
   })
 }
