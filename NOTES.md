@@ -1,9 +1,7 @@
 # Notes
 
 ## Open questions
-The brief leaves these open. Each says what the forum does today.
-
-1. **Should posting have a limit?** Today it has none, and anyone can join. One account can post 10,000 queries in a few seconds, which buries the real ones on matching front pages, and enough long ones would fill the server's memory. A moderator can disable the account, but has to remove its posts one by one. The alternative is a daily quota, and a way to remove all of one member's posts.
+None.
 
 ## Rules that always hold
 Who may do what:
@@ -30,12 +28,15 @@ Privacy:
 Posts:
 - Nobody else changes my name once I've joined, even after I've left. A moderator only names someone who is still invited.
 - Nobody else posts under my account, or changes my words.
+- Apart from moderators and admins, nobody posts more than 20 queries or 100 replies in any 24 hours. Removing a post doesn't give its place back, and nor does a restart. Edits and refused posts don't count.
 - Only I or a moderator can remove what I posted, so an asker can't delete a query while it has replies.
 
 ## Other rules that a member would notice
 - Years run from 1000 to 2100, and both ends count, so 1800–1850 overlaps 1850–1900.
 - A research list has up to 200 lines, and none of them twice.
 - A front page has the member's own queries too if they match. It's in order of the latest reply, or else of asking.
+- A post that's over the allowance is refused with the minute in which a place comes free, in the member's own time zone. What they typed stays in the form.
+- What someone posted as a moderator counts against their allowance if they lose the role.
 - A thread shows 20 replies to a page, oldest first. Posting one goes to the last page.
 - On a narrow screen, the choice of a line is above the cards, and takes one row however long the list is.
 - A member can't undo a dismissal, but can still read the thread under Dismissed.

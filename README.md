@@ -30,7 +30,7 @@ These are about the server. They take its libraries on trust, including that sig
 - **Changes.** No mutation can change another member's research list or dismissals, post under another's account or edit their words. Only a moderator can link or unlink spellings, remove another's post, or remove a query that has replies. `State.rules` in src/state.stet has the whole list, and no change skips it. Only an admin can give out a role, apart from the admin whom the settings add.
 - **Names.** No mutation can give someone else a name unless a moderator makes it and their account is still invited. Nor can it erase someone else's name while they have an account that has joined, or are recorded as having left.
 - **Long threads.** No more of a thread's replies are sent at once than fit on a page, and the total and the number of pages are right. That a page holds 20, and which those are, are only tested.
-- **Accepting.** A well-formed query, or a reply to a thread that exists, is accepted by its mutation and saved. A dismissal is saved if it's accepted. So is adding, changing or removing a line, and the rest of that list stays as it was. That people can do the rest of what they're allowed to is only tested.
+- **Accepting.** A well-formed query, or a reply to a thread that exists, is accepted by its mutation and saved, unless its author has used up their allowance. A dismissal is saved if it's accepted. So is adding, changing or removing a line, and the rest of that list stays as it was. That people can do the rest of what they're allowed to is only tested.
 
 The compiler also checks that only two functions can open a row of a research list or a dismissal: one for its owner, and the one that counts. That doesn't cover the tables' keys and index, which show whose each row is, a line's county and code, and a dismissal's thread. Only the privacy proofs and tests cover those. It checks too that nothing makes a line or a dismissal to save, apart from adding or changing a line, and dismissing.
 

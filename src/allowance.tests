@@ -1,6 +1,8 @@
 import calls { Edit }
+import tasks
 import test_tabs { css, open_blank_tab }
 import server/scenarios { TestClient, checkpoint, kill, start, wait }
+import server/store
 import ./account { joined, sign_in_by_form, signed_in }
 import ./dismissals { dismissal, waiting_for }
 import ./front_page { ask, researcher }
@@ -88,6 +90,36 @@ test "moderators and admins have no limit" with scenarios {
     (mo, _) = invited("mo", each(:moderator, :admin))
     for _ in 0..21 { ask(mo, kent("Smith"), "A miller") }
     for _ in 0..101 { mo.send(Server.replies.add(1, "Try Wye.")) }
+  })
+}
+
+test "a place is free again after just 24 hours" {
+  var times: PostTimes = store.Table()
+  (ann, posted) = (backend.fake_user("ann"), Moment.epoch())
+  for _ in 0..20 { spend(edit times, :queries, ann, posted) }
+  expect spend(edit times, :queries, ann, posted + 24h - 1ms) fails _
+  spend(edit times, :queries, ann, posted + 24h)
+}
+
+test "of four queries that race for the last two places, two are accepted" with scenarios {
+  play(() => {
+    ann = joined("ann")
+    for _ in 0..18 { ask(ann, kent("Smith"), "A miller") }
+    simulate(only: [], () => {
+      answers = tasks.map_index(4, _ => ann.post_call(Server.threads.ask(about(kent("Smith")))))
+      expect answers.map(it => it.status()).sorted() == [200, 200, 403, 403]
+    })
+  })
+}
+
+test "a query that's sent again after a crash takes only one place" with scenarios {
+  play(() => {
+    (ann, asking) = (joined("ann"), Server.threads.ask(about(kent("Smith"))))
+    for _ in 0..18 { _ = ann.send(asking) }
+    same_call = ann.with_header("idempotency-key", "miller")
+    _ = simulate(() => same_call.post_call(asking))
+    expect same_call.send(asking) == 19 and ann.send(asking) == 20
+    expect ann.send(asking) fails e and e.code == "over_allowance"
   })
 }
 

@@ -1,7 +1,7 @@
 import test_tabs { BrowserTab, css, role }
 import server/scenarios { TestClient, becomes_true, wait }
 import ../share/post { Title }
-import ./account { joined }
+import ./account { joined, signed_in }
 import ./dismissals { dismissal }
 import ./main { play }
 import ./people { invited }
@@ -132,7 +132,8 @@ test "a link brings a thread to an open front page, and unlinking takes it off" 
 test "the oldest matches are on the next page" with test_tabs {
   play(() => {
     ann = researcher("ann", [kent("Smith")])
-    for number in 1..=22 { ask(ann, kent("Smith"), "Query {number}") }
+    admin = signed_in("admin")
+    for number in 1..=22 { ask(admin, kent("Smith"), "Query {number}") }
     tab = ann.open_tab("/")
     expect titles(tab).size == 20 and titles(tab)[19] == "Query 3"
     tab.click("Next page")
@@ -151,8 +152,9 @@ fn pages_of(member: TestClient, shelf: Shelf, line: Int?) -> List<List<Int>> {
 test "each shelf and each line has pages of its own, which reach the oldest match" {
   play(() => {
     ann = researcher("ann", [kent("Smith"), kent("Jones")])
+    admin = signed_in("admin")
     for number in 1..=63 {
-      ask(ann, kent(if number % 3 == 0 { "Jones" } else { "Smith" }), "Query {number}")
+      ask(admin, kent(if number % 3 == 0 { "Jones" } else { "Smith" }), "Query {number}")
     }
 
     newest_first = List.filled_by(63, i => 63 - i)

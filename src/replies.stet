@@ -4,8 +4,10 @@ import server/backend { Tx, User }
 import ../share/post { Body }
 import ./access
 import ./account
+import ./allowance
 import ./listing { Paging }
 import ./reply_mail
+import ./rules
 import ./state { Reply, State }
 
 // A reply as someone saw it when they chose to remove it.
@@ -52,13 +54,16 @@ fn shown(db: State, user: User, key: (Int, Int), asker_id: Str) -> ShownReply {
 }
 
 export mutation add(user: User, edit db: State, edit tx: Tx, thread: Int, body: Body) {
-  claim succeeds == ((old db).threads.row(thread) is not none)
+  spec has_room = rules.has_room((old db).reply_times.row(user.id) else [], 100, (old tx).now)
+  claim succeeds
+    == ((old db).threads.row(thread) is not none and (has_room or access.is_moderator(user)))
   claim if succeeds {
     db.threads.row(thread) is some(current)
       and db.replies.row((thread, current.last_reply))?.body == body
   }
 
   var saved = access.thread(db, user, thread, :reply)
+  allowance.spend(edit db.reply_times, :replies, user, tx.now)
   saved.last_reply += 1
   saved.active_at = tx.now
   reply = Reply { author_id: user.id, body, sent_at: tx.now }

@@ -127,6 +127,13 @@ pub fn replies_as_self(before: State, after: State, actor: Actor) -> Bool {
   })
 }
 
+// Whether someone who has posted at these times, oldest first, may post again now.
+pub fn has_room(times: [Moment], limit: Int, now: Moment) -> Bool {
+  require limit > 0
+
+  times.size < limit or times[times.size - limit] + 24h <= now
+}
+
 // A dismissal outlives its thread, so a number that was used again would hide a new query.
 pub fn thread_numbers_rise(before: State, after: State) -> Bool {
   after.last_thread >= before.last_thread

@@ -60,6 +60,10 @@ pub ThreadIndexes is store.Indexes<Int, Thread> {
 
 pub data Reply { author_id: Text, body: Body, sent_at: Moment, is_edited: Bool = false }
 
+// By member id, when they made their latest posts of one kind, oldest first. Only as many are kept
+// as their allowance, and removing a post leaves its time here.
+pub type PostTimes = store.Table<Text, List<Moment>>
+
 pub data Link { pair: Pair, moderator_id: Text, linked_at: Moment }
 
 pub data LinkIndexes { spelling: store.Index<Text> }
@@ -97,6 +101,8 @@ pub type State {
   pub threads: store.Table<Int, Thread, store.InMemory, ThreadIndexes> = store.Table(),
   pub last_thread: Int = 0,  // A number is never used again, even if its thread is removed.
   pub replies: store.Table<(Int, Int), Reply> = store.Table(),  // by thread and number
+  pub query_times: PostTimes = store.Table(),
+  pub reply_times: PostTimes = store.Table(),
 
   pub links: store.Table<PairKey, Link, store.InMemory, LinkIndexes> = store.Table(),
 
@@ -142,6 +148,8 @@ pub State is saved_state.Stored {
       threads: _,
       last_thread: _,
       replies: _,
+      query_times: _,
+      reply_times: _,
       links: _,
       suggestions: _,
     } = after

@@ -4,9 +4,11 @@ import server/backend { Tx, User }
 import ../share/post { Question }
 import ./access
 import ./account
+import ./allowance
 import ./cousins
 import ./dismissals { Standing }
 import ./front_page { Reason }
+import ./rules
 import ./state { State, Thread }
 
 // A thread as someone saw it when they chose to remove it.
@@ -59,8 +61,13 @@ export query to_change(user: User, db: State, number: Int) -> Question {
 
 // Returns the new thread's number.
 export mutation ask(user: User, edit db: State, edit tx: Tx, question: Question) -> Int {
-  claim succeeds and db.threads.row(result) is some(saved) and saved.question == question.tidied()
+  spec has_room = rules.has_room((old db).query_times.row(user.id) else [], 20, (old tx).now)
+  claim succeeds == (has_room or access.is_moderator(user))
+  claim if succeeds {
+    db.threads.row(result) is some(saved) and saved.question == question.tidied()
+  }
 
+  allowance.spend(edit db.query_times, :queries, user, tx.now)
   thread = Thread {
     asker_id: user.id,
     question: question.tidied(),

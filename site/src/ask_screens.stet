@@ -7,6 +7,7 @@ import ../../src/research
 import ../../src/threads
 import ./layout { Field }
 import ./line_fields { LineFields }
+import ./refusals { in_local_time }
 import ./shell { Shell }
 
 // `line` is the number of one of the member's lines, to start the label from.
@@ -31,7 +32,7 @@ view AskScreen(line: Int? = none) at "/ask" in Shell {
       edits={edit @draft}
       key={1}
       on.submit={
-        number = await Server.threads.ask(form)
+        number = await Server.threads.ask(form) catch refusal { fail in_local_time(refusal) }
         form.reset()
         router.push("/queries/{number}")
       }

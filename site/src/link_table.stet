@@ -9,7 +9,15 @@ import ../../src/spellings { ShownLink }
 import ./labels { SoundCode }
 
 // The table's search takes Þ for a letter of its own, so `aliases` has the surnames both ways.
-data Row { first: Text, second: Text, aliases: Text, note: Text, moderator: Text, linked_at: Moment }
+data Row {
+  first: Text,
+  second: Text,
+  aliases: Text,
+  note: Text,
+  moderator: Text,
+  linked_at: Moment,
+}
+
 Row is fields.Fields
 
 fn Row.new(link: ShownLink) -> Row {

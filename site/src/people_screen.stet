@@ -21,7 +21,9 @@ view PeopleScreen() at "/people" in Shell {
   <header>
     <hgroup>
       <h1>"People"</h1>
-      <p>"A disabled member can't sign in, and gets no mail. They're still counted for queries, and their posts stay."</p>
+      <p>
+        "A disabled member can't sign in, and gets no mail. They're still counted for queries, and their posts stay."
+      </p>
     </hgroup>
     <button class="primary" on.click={@is_inviting = true}>"Invite someone"</button>
   </header>

@@ -6,6 +6,7 @@ import widgets/dialog
 import ../../share/post { Body }
 import ../../src/replies { SeenReply, ShownReply }
 import ./labels { Byline }
+import ./refusals { in_local_time }
 
 pub view Replies(thread: Int, shown: List<ShownReply>, total: Int) {
   if shown.is_empty() {
@@ -96,7 +97,7 @@ pub view ReplyForm(thread: Int, on.post) {
     edits={edit @draft}
     key={thread}
     on.submit={
-      await Server.replies.add(thread, form)
+      await Server.replies.add(thread, form) catch refusal { fail in_local_time(refusal) }
       form.reset()
       await on.post()
     }
