@@ -3,7 +3,7 @@
 import server/members { Members }
 import server/private_rows { Private }
 import ./dismissals
-import ./state { Dismissal, max_lines, State }
+import ./state { Dismissal, max_lines, PostTimes, State }
 
 // Who is making the change.
 pub data Actor { id: Text, is_moderator: Bool }
@@ -127,6 +127,55 @@ pub fn replies_as_self(before: State, after: State, actor: Actor) -> Bool {
   })
 }
 
+pub fn asks_within_allowance(before: State, after: State, actor: Actor, now: Moment) -> Bool {
+  adds_none =
+    after.threads.all_changes(before.threads, (_, old_thread, _) => old_thread is not none)
+  adds_one_at_most = after.threads.all_changes(before.threads, (number, old_thread, _) => {
+    old_thread is not none or number == after.last_thread
+  })
+
+  adds_one_at_most
+    and is_counted(before.query_times, after.query_times, not adds_none, 20, actor, now)
+}
+
+pub fn replies_within_allowance(before: State, after: State, actor: Actor, now: Moment) -> Bool {
+  adds_none = after.replies.all_changes(before.replies, (_, old_reply, _) => old_reply is not none)
+  adds_one_at_most = after.replies.all_changes(before.replies, (key, old_reply, _) => {
+    old_reply is not none
+      or after.replies.all_changes(
+        before.replies,
+        (other, old_other, _) => old_other is not none or other == key,
+      )
+  })
+
+  adds_one_at_most
+    and is_counted(before.reply_times, after.reply_times, not adds_none, 100, actor, now)
+}
+
+// A post needs room, and adds its time to its author's. Nothing else changes anyone's times.
+fn is_counted(
+  before: PostTimes,
+  after: PostTimes,
+  has_posted: Bool,
+  limit: Int,
+  actor: Actor,
+  now: Moment,
+) -> Bool {
+  require limit > 0
+
+  earlier = before.get(actor.id) else []
+  is_added = (actor.is_moderator or has_room(earlier, limit, now))
+    and after.get(actor.id) == latest(earlier + [now], limit)
+  (is_added or not has_posted)
+    and after.all_changes(before, (id, _, _) => has_posted and id == actor.id)
+}
+
+fn latest(times: [Moment], limit: Int) -> List<Moment> {
+  require limit > 0
+
+  times[max(0, times.size - limit)..]
+}
+
 // Whether someone who has posted at these times, oldest first, may post again now.
 pub fn has_room(times: [Moment], limit: Int, now: Moment) -> Bool {
   require limit > 0
@@ -231,4 +280,18 @@ pub spec fn only_replies_bring_back(before: State, after: State, accounts: Membe
       }
     }
   }
+}
+
+// `history` has the time of every post of one kind that an account has made, removed or not. If its
+// saved times are the latest of those, they are after its next post too. And it has room exactly
+// when it has made fewer than its allowance in the last 24 hours.
+pub proof fn latest_times_are_enough(history: List<Moment>, limit: Int, now: Moment) {
+  require limit > 0, history.size < Size.max_items()
+  require every i, earlier in history {
+    every later in history[i..] { earlier <= later }
+  }
+
+  spec saved = latest(history, limit)
+  claim latest(saved + [now], limit) == latest(history + [now], limit)
+  claim has_room(saved, limit, now) == (history.count(at => now < at + 24h) < limit)
 }

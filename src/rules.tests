@@ -18,12 +18,19 @@ fn thread_by(asker_id: Str) -> Thread {
   }
 }
 
+// Every change here is made at the epoch.
+fn count_post(edit times: PostTimes, author_id: Str) {
+  times.put(author_id, (times.get(author_id) else []) + [Moment.epoch()])
+}
+
 fn add_thread(edit db: State, asker_id: Str, number: Int) {
+  count_post(edit db.query_times, asker_id)
   db.threads.put(number, thread_by(asker_id))
   db.last_thread = max(db.last_thread, number)
 }
 
 fn add_reply(edit db: State, author_id: Str, number: Int) {
+  if not db.replies.has((1, number)) { count_post(edit db.reply_times, author_id) }
   db.replies.put((1, number), Reply { author_id, body: "Try Wye.", sent_at: Moment.epoch() })
   _ = db.threads.update(1, thread => { thread.last_reply = max(thread.last_reply, number) })
 }
@@ -54,8 +61,7 @@ fn forum() -> State {
 }
 
 // Returns whether the rules let this person make this edit to the forum. Mo is a moderator.
-fn is_allowed(user_id: Str, make_edit: fn(edit State)) -> Bool {
-  before = forum()
+fn is_allowed(user_id: Str, before: State = forum(), make_edit: fn(edit State)) -> Bool {
   role = if user_id == "mo" { Role.moderator } else { Role.member }
   var after = copy before, tx = saved_state.fake_tx(user_id, Moment.epoch(), role.rank())
   make_edit(edit after)
@@ -230,10 +236,49 @@ test "only its author writes or edits a reply, and only they or a moderator remo
   expect is_allowed(who, db => db.replies.remove((1, 2))) == (who != "ann")
 }
 
+test "a member posts no more than 20 queries or 100 replies in 24 hours" {
+  (who, is_query, age) = (each("bo", "mo"), each(true, false), each(24h - 1ms, 24h))
+  limit = if is_query { 20 } else { 100 }
+  earlier = List.filled(each(limit - 1, limit), Moment.epoch() - age)
+  var before = forum()
+  before.query_times.put(who, if is_query { earlier } else { [] })
+  before.reply_times.put(who, if is_query { [] } else { earlier })
+  is_saved = is_allowed(who, before: before, db => {
+    if is_query { add_thread(edit db, who, 4) } else { add_reply(edit db, who, 3) }
+    edit times = if is_query { db.query_times } else { db.reply_times }
+    times.put(who, earlier[..limit - 1] + [Moment.epoch()])
+  })
+
+  expect is_saved == (who == "mo" or earlier.size < limit or age == 24h)
+}
+
+test "every post is counted, and nothing else takes or gives back a place" {
+  who = each("bo", "mo")
+  is_second = each(true, false)
+  expect not is_allowed(who, db => {
+    if is_second { add_thread(edit db, who, 4) }
+    db.threads.put(5, thread_by(who))
+    db.last_thread = 5
+  })
+
+  expect not is_allowed(who, db => {
+    if is_second { add_reply(edit db, who, 3) }
+    db.replies.put((1, 4), Reply { author_id: who, body: "Try Wye.", sent_at: Moment.epoch() })
+    _ = db.threads.update(1, thread => { thread.last_reply = 4 })
+  })
+
+  expect not is_allowed(who, db => count_post(edit db.query_times, "bo"))
+  expect not is_allowed(who, db => db.reply_times.remove("bo"))
+}
+
 test "each new thread has a higher number than any before it" {
   number = each(0, 3, 4)
   expect is_allowed("bo", db => add_thread(edit db, "bo", number)) == (number == 4)
-  expect not is_allowed("bo", db => db.threads.put(4, thread_by("bo")))
+  expect not is_allowed("bo", db => {
+    add_thread(edit db, "bo", 4)
+    db.last_thread = 3
+  })
+
   expect not is_allowed("mo", db => { db.last_thread = 2 })
 }
 

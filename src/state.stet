@@ -220,6 +220,18 @@ pub State is saved_state.Stored {
     )
     proved require kept_replies
 
+    kept_query_allowance = tx.keeps_rule(
+      "every query is counted, and a member posts no more than 20 in 24 hours",
+      rules.asks_within_allowance(before, after, actor, tx.now),
+    )
+    proved require kept_query_allowance
+
+    kept_reply_allowance = tx.keeps_rule(
+      "every reply is counted, and a member posts no more than 100 in 24 hours",
+      rules.replies_within_allowance(before, after, actor, tx.now),
+    )
+    proved require kept_reply_allowance
+
     kept_thread_numbers = tx.keeps_rule(
       "each new thread has a higher number than any before it",
       rules.thread_numbers_rise(before, after),
