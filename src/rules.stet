@@ -152,7 +152,8 @@ pub fn replies_within_allowance(before: State, after: State, actor: Actor, now: 
     and is_counted(before.reply_times, after.reply_times, not adds_none, 100, actor, now)
 }
 
-// A post needs room, and adds its time to its author's. Nothing else changes anyone's times.
+// A post needs room, and adds its time to its author's. Nothing else changes anyone's times, though
+// a start may fill in those of someone who has none.
 fn is_counted(
   before: PostTimes,
   after: PostTimes,
@@ -163,11 +164,14 @@ fn is_counted(
 ) -> Bool {
   require limit > 0
 
+  if not has_posted {
+    return after.all_changes(before, (_, old_times, _) => old_times is none and actor.id == "")
+  }
+
   earlier = before.get(actor.id) else []
-  is_added = (actor.is_moderator or has_room(earlier, limit, now))
+  (actor.is_moderator or has_room(earlier, limit, now))
     and after.get(actor.id) == latest(earlier + [now], limit)
-  (is_added or not has_posted)
-    and after.all_changes(before, (id, _, _) => has_posted and id == actor.id)
+    and after.all_changes(before, (id, _, _) => id == actor.id)
 }
 
 fn latest(times: [Moment], limit: Int) -> List<Moment> {

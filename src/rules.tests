@@ -253,6 +253,9 @@ test "a member posts no more than 20 queries or 100 replies in 24 hours" {
 }
 
 test "every post is counted, and nothing else takes or gives back a place" {
+  expect is_allowed("", db => count_post(edit db.query_times, "bo"))
+  expect not is_allowed("", db => db.reply_times.put("bo", []))
+
   who = each("bo", "mo")
   is_second = each(true, false)
   expect not is_allowed(who, db => {
