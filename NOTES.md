@@ -30,6 +30,7 @@ Posts:
 - Nobody else posts under my account, or changes my words.
 - Apart from moderators and admins, nobody posts more than 20 queries or 100 replies in any 24 hours. Removing a post doesn't give its place back, and nor does a restart. Edits and refused posts don't count.
 - Only I or a moderator can remove what I posted, so an asker can't delete a query while it has replies.
+- A moderator can remove all of an author's posts at once only if that author is disabled or has left. That removes all their replies, and each query of theirs that holds nobody else's reply, with the same effects as by hand. It never removes anyone else's words.
 
 ## Other rules that a member would notice
 - Years run from 1000 to 2100, and both ends count, so 1800–1850 overlaps 1850–1900.

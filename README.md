@@ -24,11 +24,12 @@ These are about the server. They take its libraries on trust, including that sig
 - **Matching.** A line matches a query exactly when their counties are the same, their years overlap, and their surnames share a code or a link. Working out a Soundex code, and telling that two counties or two spellings are the same, are only tested.
 - **The front page.** However old a match is, it's on exactly one of the pages that the server offers, and nothing else is on them. That holds for all of a member's lines together and for each alone. A match is under Dismissed exactly when they've dismissed it and it has no later reply. The cards are in order of each thread's saved time of activity, the totals are exact, and every one of the member's lines is sent with them. Setting that time, and a card's words and reasons, are only tested.
 - **The count.** On a thread's page and in a search, the asker is sent exactly the number of other members who have a matching line, whether or not they're disabled. Nobody else is sent a number. A count depends only on the query, the lists and the links, and inviting, withdrawing, disabling, enabling or giving a role changes none of those.
-- **Privacy.** Whatever lines and dismissals the other members have, a member gets the same reply or refusal, as long as the counts of their own queries are the same. That goes for moderators and admins too. src/privacy.stet proves this for each export about the front page, research, threads, replies, dismissals, spellings, search, or a member's own name and mail choice. None of those copies a line or a dismissal to another table, either. The proofs leave out joining, signing in, passwords, leaving and People, and also mail and how long a reply takes.
+- **Privacy.** Whatever lines and dismissals the other members have, a member gets the same reply or refusal, as long as the counts of their own queries are the same. That goes for moderators and admins too. src/privacy.stet proves this for each export about the front page, research, threads, replies, removing an author's posts, dismissals, spellings, search, or a member's own name and mail choice. None of those copies a line or a dismissal to another table, either. The proofs leave out joining, signing in, passwords, leaving and People, and also mail and how long a reply takes.
 - **Dismissals.** A dismissed thread stays dismissed through every change, unless that change gives it a reply or closes the member's account. A thread's number is never used again, so an old dismissal can't hide a new query. That a new reply does bring a thread back is only tested.
 - **Leaving and disabling.** Only three mutations close, disable or enable an account, and each records that it has. No mutation can make or remove that record unless the account agrees. Someone who leaves keeps no lines, dismissals or suggestions, and nobody who has left or is disabled can add any.
 - **Changes.** No mutation can change another member's research list or dismissals, post under another's account or edit their words. Only a moderator can link or unlink spellings, remove another's post, or remove a query that has replies. `State.rules` in src/state.stet has the whole list, and no change skips it. Only an admin can give out a role, apart from the admin whom the settings add.
 - **The allowance.** No mutation can add a query or a reply without adding its time to its author's, and nothing else changes those times once they're saved. Unless its author is a moderator or an admin, that needs fewer than 20 queries, or 100 replies, in the last 24 hours, so long as the server's clock isn't set back. The time that a refusal gives is only tested, and so is counting the posts that a release from before the allowance saved.
+- **Removing all of an author's posts.** It's only accepted from a moderator or an admin, and for an author who is recorded as disabled or gone. It leaves none of their replies, and only those of their queries that hold someone else's. Everyone else's words stay, and so does each query that they replied to. The figures that the moderator is told, and putting back each thread's time of activity, are only tested.
 - **Names.** No mutation can give someone else a name unless a moderator makes it and their account is still invited. Nor can it erase someone else's name while they have an account that has joined, or are recorded as having left.
 - **Long threads.** No more of a thread's replies are sent at once than fit on a page, and the total and the number of pages are right. That a page holds 20, and which those are, are only tested.
 - **Accepting.** A well-formed query, or a reply to a thread that exists, is accepted by its mutation and saved, unless its author has used up their allowance. A dismissal is saved if it's accepted. So is adding, changing or removing a line, and the rest of that list stays as it was. That people can do the rest of what they're allowed to is only tested.

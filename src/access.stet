@@ -157,6 +157,28 @@ pub fn reply(db: State, user: User, thread: Int, number: Int, action: ReplyActio
   saved
 }
 
+// ## All of an author's posts
+
+pub fn may_remove_all(db: State, user: User, author_id: Text) -> Bool {
+  is_moderator(user) and db.former_members.has(author_id)
+}
+
+// Returns who wrote this reply, or else this thread's query, if `user` may remove all their posts.
+pub fn author_to_clear(db: State, user: User, number: Int, reply_number: Int?) -> Text {
+  author_id = match reply_number {
+    some(it) => reply(db, user, number, it, :remove).author_id
+    none => thread(db, user, number, :remove).asker_id
+  }
+
+  if not may_remove_all(db, user, author_id) {
+    fail calls.forbidden(
+      "You can only remove all the posts of someone who is disabled or has left."
+    )
+  }
+
+  author_id
+}
+
 // ## Suggestions
 
 // A suggestion hints at what its member is researching. So other members don't see it, and

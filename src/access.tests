@@ -4,6 +4,7 @@ import server/scenarios { TestClient, anonymous }
 import server/two_worlds
 import ../share/pair { Pair }
 import ./account { joined, signed_in }
+import ./bulk_removal { Post }
 import ./dismissals { dismissal }
 import ./front_page { ask, researcher }
 import ./main { play }
@@ -216,12 +217,18 @@ fn set_up_users(name: Str) -> Customer {
 
   // This has no replies, so it can be removed.
   _ = threads.as_seen(user, user.send(Server.threads.ask(question)))
+
+  // Someone who has left has a query, so that all their posts can be removed.
+  flooder = joined("flooder-{name}")
+  flood = flooder.send(Server.threads.ask(about(kent("Brown"))))
+  flooder.send(Server.account.leave())
+  _ = admin.send(Server.bulk_removal.plan(Post { thread: flood }))
   Customer {
     people: [user],
     staff: [copy admin, copy moderator],  // They may see every user's data.
     staff_only: [
       "/_calls/people/*", "/_calls/spellings/link", "/_calls/spellings/unlink",
-      "/_calls/spellings/decline",
+      "/_calls/spellings/decline", "/_calls/bulk_removal/*",
     ],
     refused: [(signed_out, "/_calls/account/me"), (moderator, only_for_admins)],
     leavers: [(leaver, admin.new_call(Server.people.set_disabled(leaver_id, true)))],

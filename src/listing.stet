@@ -29,7 +29,7 @@ pub fn summary(db: State, number: Int) -> Summary {
     asked_at: thread.asked_at,
     reply_count: db.replies.count_under(number),
     last_reply: thread.last_reply,
-    latest_reply: db.latest_reply(number).map(reply => LatestReply {
+    latest_reply: state.latest_reply(db.replies, number).map(reply => LatestReply {
       author: account.name_of(db, reply.author_id),
       sent_at: reply.sent_at,
     }),

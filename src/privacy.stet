@@ -9,6 +9,7 @@ import ../share/post { Body, Question }
 import ./access { OwnLine }
 import ./account { UserName }
 import ./browse { Scope, SearchText }
+import ./bulk_removal { Plan, Post }
 import ./counting
 import ./cousins
 import ./dismissals { Progress }
@@ -117,6 +118,12 @@ pub fn browse_search(
   other = trial.other()
   is_same = trial.same_reply(db => browse.search(trial.user, db, scope, surname, words, page))
   proof_only(is_same or not agree_on_own_counts(trial.db, other, trial.user))
+}
+
+pub fn bulk_removal_plan(trial: Trial, staff: Staff, post: Post) -> ProofOnly<Bool> fails nothing {
+  claim result
+
+  trial.same_reply(db => bulk_removal.plan(staff, db, post))
 }
 
 pub fn front_page_get(trial: Trial, shelf: Shelf, line: Int?, page: Int) -> ProofOnly<Bool>
@@ -232,6 +239,13 @@ pub fn account_set_wants_mail(trial: Trial, caller: User, wants_mail: Bool) -> P
   claim result
 
   trial.same_effect((db, tx) => account.set_wants_mail(caller, edit db, edit tx, wants_mail))
+}
+
+pub fn bulk_removal_remove(trial: Trial, staff: Staff, seen: Seen<Plan>) -> ProofOnly<Bool>
+    fails nothing {
+  claim result
+
+  trial.same_effect((db, _) => bulk_removal.remove(staff, edit db, seen))
 }
 
 pub fn replies_add(trial: Trial, caller: User, thread: Int, body: Body) -> ProofOnly<Bool>

@@ -8,7 +8,7 @@ import ./allowance
 import ./listing { Paging }
 import ./reply_mail
 import ./rules
-import ./state { Reply, State }
+import ./state { Replies, Reply, State, Threads }
 
 // A reply as someone saw it when they chose to remove it.
 pub data SeenReply { thread: Int, number: Int, body: Body }
@@ -93,8 +93,11 @@ export mutation remove(user: User, edit db: State, seen: Seen<SeenReply>) {
   reply = access.reply(db, user, thread, number, :remove)
   seen.check_unchanged(SeenReply { thread, number, body: reply.body })
   db.replies.remove((thread, number))
+  reset_activity(edit db.threads, db.replies, thread)
+}
 
-  // A reply that has gone shouldn't hold its thread at the top of the lists.
-  latest = db.latest_reply(thread)?.sent_at
-  _ = db.threads.update(thread, saved => { saved.active_at = latest else saved.asked_at })
+// A reply that has gone shouldn't hold its thread at the top of the lists.
+pub fn reset_activity(edit threads: Threads, replies: Replies, thread: Int) {
+  latest = state.latest_reply(replies, thread)?.sent_at
+  _ = threads.update(thread, saved => { saved.active_at = latest else saved.asked_at })
 }

@@ -31,7 +31,7 @@ const allowance = rate.Rate { name: "reply_mails", n: 10, per: 24h }
 
 // Call this in the change that saves the reply, before it does so.
 pub fn queue(db: State, edit tx: Tx, thread: Int, reply: Int, author_id: Str) {
-  if db.latest_reply(thread) is some(previous)
+  if state.latest_reply(db.replies, thread) is some(previous)
       and previous.author_id == author_id
       and tx.now - previous.sent_at < quiet_time {
     return

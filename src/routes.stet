@@ -4,6 +4,7 @@ import server/http
 import ./account
 import ./account_mail
 import ./browse
+import ./bulk_removal
 import ./dismissals
 import ./front_page
 import ./people
@@ -25,6 +26,7 @@ pub fn config() -> http.Config {
 pub fn add(edit router: backend.Router) {
   account.add_routes(edit router)
   browse.add_routes(edit router)
+  bulk_removal.add_routes(edit router)
   dismissals.add_routes(edit router)
   front_page.add_routes(edit router)
   people.add_routes(edit router)

@@ -58,7 +58,11 @@ pub ThreadIndexes is store.Indexes<Int, Thread> {
   }
 }
 
+pub type Threads = store.Table<Int, Thread, store.InMemory, ThreadIndexes>
+
 pub data Reply { author_id: Text, body: Body, sent_at: Moment, is_edited: Bool = false }
+
+pub type Replies = store.Table<(Int, Int), Reply>
 
 // By member id, when they made their latest posts of one kind, oldest first. Only as many are kept
 // as their allowance, and removing a post leaves its time here.
@@ -98,9 +102,9 @@ pub type State {
   pub dismissals: store.Table<(Text, Int), Private<Dismissal>> = store.Table(),
 
   // By number.
-  pub threads: store.Table<Int, Thread, store.InMemory, ThreadIndexes> = store.Table(),
+  pub threads: Threads = store.Table(),
   pub last_thread: Int = 0,  // A number is never used again, even if its thread is removed.
-  pub replies: store.Table<(Int, Int), Reply> = store.Table(),  // by thread and number
+  pub replies: Replies = store.Table(),  // by thread and number
   pub query_times: PostTimes = store.Table(),
   pub reply_times: PostTimes = store.Table(),
 
@@ -112,8 +116,8 @@ pub type State {
 
 pub State is store.Tables
 
-pub fn State.latest_reply(self, thread: Int) -> Reply? {
-  @replies.all().under(thread).reversed().limit(1).values().first()
+pub fn latest_reply(replies: Replies, thread: Int) -> Reply? {
+  replies.all().under(thread).reversed().limit(1).values().first()
 }
 
 pub const database = saved_state.Database<State>.new()

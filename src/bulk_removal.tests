@@ -1,0 +1,203 @@
+import tasks
+import server/scenarios { TestClient, checkpoint, set_peer, wait }
+import ./account { joined, signed_in }
+import ./browse
+import ./dismissals { dismissal, waiting_for }
+import ./front_page { ask, researcher }
+import ./main { play }
+import ./people { invited }
+import ./samples { about, kent }
+import ./state { Reply }
+import ./replies
+
+with scenarios
+
+data Forum { ann: TestClient, bo: TestClient, cy: TestClient, mo: TestClient, cy_id: Text }
+
+// Cy asks three queries. The first has no replies, the second has one of hers, and the third has
+// Ann's and then hers. Ann asks a fourth, which Bo dismisses, and Cy's reply brings it back.
+fn Forum.new() -> Forum {
+  (ann, bo) = (joined("ann"), researcher("bo", [kent("Smith")]))
+  ((cy, cy_id), (mo, _)) = (invited("cy"), invited("mo", :moderator))
+  for _ in 0..3 { ask(cy, kent("Jones"), "Buy watches") }
+  cy.send(Server.replies.add(2, "Cheap"))
+  ann.send(Server.replies.add(3, "Try Wye."))
+  cy.send(Server.replies.add(3, "Cheaper"))
+  ask(ann, kent("Smith"), "A miller")
+  bo.send(dismissal(4, 0))
+  cy.send(Server.replies.add(4, "Cheapest"))
+  expect waiting_for(bo) == [4]
+  Forum { ann, bo, cy, mo, cy_id }
+}
+
+fn Forum.disable_cy(self) { @mo.send(Server.people.set_disabled(@cy_id, true)) }
+
+// Each thread's number and the words of its replies, with the latest activity first.
+fn Forum.posts(self) -> List<(Int, List<Text>)> {
+  @ann.send(Server.browse.search(:everything, "", "", 1)).threads.map(listed => {
+    number = listed.summary.number
+    (number, @ann.send(Server.replies.list(number, 1)).replies.map(it => Text(it.body)))
+  })
+}
+
+fn Forum.expect_cleared(self) {
+  expect @posts() == [(4, []), (3, ["Try Wye."])]
+  dismissed = @bo.send(Server.front_page.get(:dismissed, none, 1)).cards
+  expect waiting_for(@bo).is_empty() and dismissed.map(card => card.summary.number) == [4]
+}
+
+fn removal_from(moderator: TestClient, post: Post) -> calls.ExportCall<()> {
+  Server.bulk_removal.remove(Seen.of(moderator.send(Server.bulk_removal.plan(post))))
+}
+
+fn counts(plan: Plan) -> (Int, Int, Int) {
+  (plan.queries_to_go, plan.replies_to_go, plan.queries_to_stay)
+}
+
+test "from any post of someone who is disabled or has left, a moderator removes them all" {
+  play(() => {
+    forum = Forum()
+    if each(true, false) { forum.disable_cy() } else { forum.cy.send(Server.account.leave()) }
+    post = each(
+      Post { thread: 1 },
+      Post { thread: 3 },
+      Post { thread: 2, reply: 1 },
+      Post { thread: 4, reply: 1 },
+    )
+    plan = forum.mo.send(Server.bulk_removal.plan(post))
+    expect counts(plan) == (2, 3, 1) and plan.removes_thread == (post.thread <= 2)
+    forum.mo.send(Server.bulk_removal.remove(Seen.of(plan)))
+    forum.expect_cleared()
+  })
+}
+
+test "it's refused for any other author, even if they were disabled a moment ago" {
+  play(() => {
+    forum = Forum()
+    before = forum.posts()
+    expect forum.mo.send(Server.bulk_removal.plan(Post { thread: 1 })) fails e
+      and e.kind is :forbidden
+
+    forum.disable_cy()
+    for anns in [Post { thread: 4 }, Post { thread: 3, reply: 1 }] {
+      expect forum.mo.send(Server.bulk_removal.plan(anns)) fails e and e.kind is :forbidden
+    }
+
+    removal = removal_from(forum.mo, Post { thread: 1 })
+    forum.mo.send(Server.people.set_disabled(forum.cy_id, false))
+    expect forum.mo.send(removal) fails e and e.kind is :forbidden
+    expect forum.posts() == before
+  })
+}
+
+test "it's refused for a member, and it leaves the posts of another who has the same name" {
+  play(() => {
+    (forum, namesake) = (Forum(), joined("di"))
+    _ = namesake.send(Server.account.rename(calls.Edit.of("di", "cy")))
+    ask(namesake, kent("Brown"), "A baker")
+    namesake.send(Server.replies.add(5, "Any news?"))
+    forum.cy.send(Server.account.leave())
+
+    removal = removal_from(forum.mo, Post { thread: 1 })
+    expect forum.ann.send(Server.bulk_removal.plan(Post { thread: 1 })) fails e
+      and e.kind is :forbidden
+    expect forum.ann.send(removal) fails e and e.kind is :forbidden
+    forum.mo.send(removal)
+    expect forum.posts() == [(5, ["Any news?"]), (4, []), (3, ["Try Wye."])]
+  })
+}
+
+test "a thread loses its place, and unsent mail is dropped, as when a reply is removed by hand" {
+  play(() => {
+    forum = Forum()
+    wait(1h)
+    set_peer("smtp", :down)
+    ask(forum.ann, kent("Brown"), "A baker")
+    wait(1m)
+    forum.cy.send(Server.replies.add(5, "Cheap"))
+    wait(25h)
+    forum.cy.send(Server.replies.add(3, "Cheap"))
+    forum.disable_cy()
+    forum.mo.send(removal_from(forum.mo, Post { thread: 1 }))
+    expect forum.posts() == [(5, []), (4, []), (3, ["Try Wye."])]
+
+    since = checkpoint()
+    set_peer("smtp", :ok)
+    wait(24h)
+    expect since.outgoing_calls("MAIL ann@example.com").is_empty()
+  })
+}
+
+test "a reply that races the removal is either refused or kept" {
+  play(() => {
+    forum = Forum()
+    forum.disable_cy()
+    removal = removal_from(forum.mo, Post { thread: 1 })
+    simulate(only: [], () => {
+      answers = tasks.map_index(2, i => {
+        if i == 0 {
+          forum.mo.post_call(removal)
+        } else {
+          forum.bo.post_call(Server.replies.add(1, "Stop it."))
+        }
+      })
+
+      if answers[1].status() == 200 {
+        expect answers[0].contains("none were removed") and forum.posts().size == 4
+        expect forum.posts().has((1, ["Stop it."]))
+      } else {
+        expect answers.map(it => it.status()) == [200, 404]
+        forum.expect_cleared()
+      }
+    })
+  })
+}
+
+// ## Generated forums
+
+type Author = ann | bo | cy
+
+data Sketch { asker: Author, repliers: List<Author> }
+
+// Thread n is asked n hours after the epoch, and its replies follow a minute apart.
+fn time_of(thread: Int, reply: Int) -> Moment { Moment.epoch() + 1h * thread + 1m * reply }
+
+test "in any forum, the moderator is told what goes, and each thread's time is put right" (
+  sketches: List<Sketch>,
+) {
+  var db = State {}
+  for number, sketch in sketches {
+    db.threads.put(number, Thread {
+      asker_id: sketch.asker.name,
+      question: about(kent("Smith")),
+      asked_at: time_of(number, 0),
+      active_at: time_of(number, sketch.repliers.size),
+    })
+
+    for at, author in sketch.repliers {
+      reply = Reply { author_id: author.name, body: "Try Wye.", sent_at: time_of(number, at + 1) }
+      db.replies.put((number, at + 1), reply)
+    }
+  }
+
+  posts = posts_by(db, "cy")
+  told = counts(plan_for(db, Post { thread: 0 }, posts))
+  erase(edit db.threads, edit db.replies, posts)
+
+  var gone = 0, stayed = 0
+  for number, sketch in sketches {
+    kept = List
+      .filled_by(sketch.repliers.size, at => at + 1)
+      .filter(n => sketch.repliers[n - 1] is not :cy)
+    expect db.replies.all().under(number).keys().map(key => key.1) == kept
+    if sketch.asker is :cy and kept.is_empty() {
+      gone += 1
+      expect not db.threads.has(number)
+    } else {
+      if sketch.asker is :cy { stayed += 1 }
+      expect db.threads.get(number)?.active_at == time_of(number, kept.last() else 0)
+    }
+  }
+
+  expect told == (gone, sketches.sum(it => it.repliers.count(author => author is :cy)), stayed)
+}
