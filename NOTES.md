@@ -47,6 +47,7 @@ Posts:
 - A reply is mailed to the asker and to everyone else who has replied, unless they've turned that off. One that follows its author's own reply within a day isn't mailed, unless that one has been removed. Nobody is mailed more than ten of one member's replies in one thread in a day, though a restart begins that count again.
 - A reply that's removed before its mail has gone out isn't sent. If the next reply is by the same member, that's sent in its place, and may then arrive twice.
 - When a member leaves, their posts stay, under their name. A moderator or an admin has to give up the role before leaving.
+- Removing all of an author's posts is offered on a thread's page, beside each of those posts. It's refused if the figures have changed since the moderator was told them.
 - Members can change their names, and two may have the same one.
 - A suggested link is seen by its member, and by moderators, who aren't told whose it is. A member may have 20 waiting.
 - An asker can mark their query as solved. It goes on matching, since a cousin would still want to read it.

@@ -1,4 +1,5 @@
 import tasks
+import test_tabs { css }
 import server/scenarios { TestClient, checkpoint, set_peer, wait }
 import ./account { joined, signed_in }
 import ./browse
@@ -68,6 +69,61 @@ test "from any post of someone who is disabled or has left, a moderator removes 
     expect counts(plan) == (2, 3, 1) and plan.removes_thread == (post.thread <= 2)
     forum.mo.send(Server.bulk_removal.remove(Seen.of(plan)))
     forum.expect_cleared()
+  })
+}
+
+test "a moderator is told what will go and what will stay, and has to confirm" with test_tabs {
+  play(() => {
+    forum = Forum()
+    forum.disable_cy()
+    (address, place, ends_at) = each(
+      ("/queries/1", "the query", "/"),
+      ("/queries/2", "reply 1", "/"),
+      ("/queries/3", "the query", "/queries/3"),
+      ("/queries/4", "reply 1", "/queries/4"),
+    )
+
+    tab = forum.mo.open_tab(address)
+    tab.click("Remove all their posts, from {place}")
+    expect tab.is_visible("Remove all of cy's posts?")
+      and tab.is_visible(
+        "2 queries and 3 replies will go, and can't be brought back. 1 query will stay, since someone else has replied to it."
+      )
+    tab.click("Cancel")
+    expect forum.posts().size == 4
+
+    tab.click("Remove all their posts, from {place}")
+    tab.click("Remove all")
+    expect tab.is_visible("The posts have been removed.") and tab.address() == ends_at
+    forum.expect_cleared()
+  })
+}
+
+test "it's only offered to moderators, and on the posts that it's allowed for" with test_tabs {
+  play(() => {
+    forum = Forum()
+    offers = css("button", text: "Remove all their posts")
+    expect forum.mo.open_tab("/queries/3").count(offers) == 0
+    forum.disable_cy()
+    expect forum.ann.open_tab("/queries/3").count(offers) == 0
+    tab = forum.mo.open_tab("/queries/3")
+    expect tab.count(offers) == 2 and not tab.is_visible("Remove all their posts, from reply 1")
+  })
+}
+
+test "if the figures change before the moderator confirms, they're asked again" with test_tabs {
+  play(() => {
+    forum = Forum()
+    forum.disable_cy()
+    tab = forum.mo.open_tab("/queries/4")
+    tab.click("Remove all their posts, from reply 1")
+    forum.bo.send(Server.replies.add(1, "Stop it."))
+    tab.click("Remove all")
+    expect tab.has_text(css("body"), "none were removed") and forum.posts().size == 4
+
+    tab.click("Remove all their posts, from reply 1")
+    expect tab.has_text(css("dialog"), "1 query and 3 replies will go")
+      and tab.has_text(css("dialog"), "2 queries will stay")
   })
 }
 

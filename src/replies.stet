@@ -22,6 +22,7 @@ pub data ShownReply {
   is_edited: Bool,
   may_edit: Bool,
   may_remove: Bool,
+  may_remove_all: Bool,  // of the author's posts
 }
 
 pub data ReplyPage { replies: List<ShownReply>, paging: Paging }
@@ -50,6 +51,7 @@ fn shown(db: State, user: User, key: (Int, Int), asker_id: Str) -> ShownReply {
     is_edited: reply.is_edited,
     may_edit: access.reply_refusal(user, reply, :change) is none,
     may_remove: access.reply_refusal(user, reply, :remove) is none,
+    may_remove_all: access.may_remove_all(db, user, reply.author_id),
   }
 }
 

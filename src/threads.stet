@@ -26,7 +26,8 @@ pub data ThreadPage {
   is_solved: Bool,
   may_change: Bool,
   may_remove: Bool,
-  cousin_count: Size?,  // only for the asker
+  may_remove_all: Bool,  // of the asker's posts
+  cousin_count: Size?,   // only for the asker
   reasons: List<Reason>,
   standing: Standing,
 }
@@ -48,6 +49,7 @@ export query one(user: User, db: State, number: Int) -> ThreadPage {
     is_solved: thread.is_solved,
     may_change: access.thread_refusal(db, user, number, thread, :change) is none,
     may_remove: access.thread_refusal(db, user, number, thread, :remove) is none,
+    may_remove_all: access.may_remove_all(db, user, thread.asker_id),
     cousin_count: cousins.count(db, user, thread),
     reasons: front_page.reasons_for(db, access.own_lines(db, user), thread.question.line),
     standing: dismissals.standing(db, user, number),

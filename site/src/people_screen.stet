@@ -22,7 +22,7 @@ view PeopleScreen() at "/people" in Shell {
     <hgroup>
       <h1>"People"</h1>
       <p>
-        "A disabled member can't sign in, and gets no mail. They're still counted for queries, and their posts stay."
+        "A disabled member can't sign in, and gets no mail. They're still counted for queries, and their posts stay unless you remove them."
       </p>
     </hgroup>
     <button class="primary" on.click={@is_inviting = true}>"Invite someone"</button>

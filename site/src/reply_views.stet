@@ -4,9 +4,11 @@ import drafts
 import editing { Draft }
 import widgets/dialog
 import ../../share/post { Body }
+import ../../src/bulk_removal { Post }
 import ../../src/replies { SeenReply, ShownReply }
 import ./labels { Byline }
 import ./refusals { in_local_time }
+import ./remove_all_button { RemoveAllButton }
 
 pub view Replies(thread: Int, shown: List<ShownReply>, total: Int) {
   if shown.is_empty() {
@@ -36,6 +38,12 @@ view ReplyPost(thread: Int, reply: ShownReply) {
         }
         if reply.may_remove {
           <RemoveButton reply={SeenReply { thread, number: reply.number, body: reply.body }}/>
+        }
+        if reply.may_remove_all {
+          <RemoveAllButton
+            post={Post { thread, reply: reply.number }}
+            aria-label="Remove all their posts, from reply {reply.number}"
+          />
         }
       </div>
     </header>

@@ -3,9 +3,11 @@ import calls
 import router
 import widgets/dialog
 import widgets/toasts
+import ../../src/bulk_removal { Post }
 import ../../src/replies
 import ../../src/threads { SeenThread, ThreadPage }
 import ./labels { Byline, LineLabel }
+import ./remove_all_button { RemoveAllButton }
 import ./reply_views { Replies, ReplyForm }
 import ./shell { Shell }
 import ./thread_aside { ThreadAside }
@@ -45,6 +47,12 @@ view QueryPost(page: ThreadPage) {
           <AskerButtons number={page.thread.number} is_solved={page.is_solved}/>
         }
         if page.may_remove { <RemoveButton thread={page.thread}/> }
+        if page.may_remove_all {
+          <RemoveAllButton
+            post={Post { thread: page.thread.number }}
+            aria-label="Remove all their posts, from the query"
+          />
+        }
       </div>
     </footer>
   </article>

@@ -1,0 +1,38 @@
+// Removes all the posts of one post's author, once the moderator has been told what that takes.
+import calls { Seen }
+import router
+import widgets/dialog
+import widgets/toasts
+import ../../src/bulk_removal { Plan, Post }
+
+pub view RemoveAllButton(post: Post, ...button) {
+  <button class="ghost small" on.click={await remove_all(post)} ...>
+    "Remove all their posts"
+  </button>
+}
+
+fn remove_all(post: Post) {
+  plan = await Server.bulk_removal.plan(post)
+  if await dialog.confirm(
+    "Remove all of {plan.author}'s posts?",
+    detail: consequences(plan),
+    accept: "Remove all",
+    is_destructive: true,
+  ) {
+    await Server.bulk_removal.remove(Seen.of(plan))
+    toasts.show("The posts have been removed.")
+    if plan.removes_thread { router.push("/") }
+  }
+}
+
+fn consequences(plan: Plan) -> Text {
+  queries = plan.queries_to_go.with_noun("query", "queries")
+  replies = plan.replies_to_go.with_noun("reply", "replies")
+  staying = match plan.queries_to_stay {
+    0 => "No queries will stay."
+    1 => "1 query will stay, since someone else has replied to it."
+    else => "{plan.queries_to_stay} queries will stay, since others have replied to them."
+  }
+
+  "{queries} and {replies} will go, and can't be brought back. {staying}"
+}
