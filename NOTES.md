@@ -39,7 +39,7 @@ Posts:
 - A post that's over the allowance is refused with the minute in which a place comes free, in the member's own time zone. What they typed stays in the form.
 - What someone posted as a moderator counts against their allowance if they lose the role.
 - A thread shows 20 replies to a page, oldest first. Posting one goes to the last page.
-- On a narrow screen, the choice of a line is above the cards, and takes one row however long the list is.
+- On a narrow screen, the choice of a line is above the cards, and is one field however long the list is.
 - A member can't undo a dismissal, but can still read the thread under Dismissed.
 - Any new reply brings a dismissed thread back, even the member's own. If that reply is removed, the thread is dismissed again.
 - A dismissal is refused if a reply has come that the member's screen didn't have.

@@ -52,7 +52,7 @@ The compiler also checks that only two functions can open a row of a research li
 - share/ is for both sides: lines, Soundex and the gazetteer of counties.
 - site/ is the page, which starts in site/src/app.stet.
 
-The page uses Stet's look, data_table, combobox, tabs, menus, dialog, toasts and icons. It leaves out range_slider, since a year is easier to type than to find on a slider of 1,100. Threads are listed as cards and not in a data_table, since each has a paragraph and a drawing.
+The page uses Stet's look, data_table, combobox, tabs, menus, dialog, toasts and icons. It leaves out range_slider, since a year is easier to type than to find on a slider of 1,100. On a phone a line is chosen with a plain select and not a combobox, since that would open the keyboard over the cards. Threads are listed as cards and not in a data_table, since each has a paragraph and a drawing.
 
 ## Putting it online
 Stet's pages are experimental.

@@ -193,6 +193,33 @@ test "the tabs count the chosen line's matches, and the side counts them all" wi
   })
 }
 
+test "on a phone, the choice of a line and the first card show without scrolling" with test_tabs {
+  play(() => {
+    ann = joined("ann")
+    for number in 1..=20 {
+      ask(ann, kent("Smith", 1800 + number, 1800 + number), "Query {number}")
+    }
+
+    tab = researcher("bo", List.filled_by(30, i => kent("Smith", 1801 + i, 1801 + i))).open_tab("/")
+    tab.resize(390, 844)
+    choice = css(".line-select select")
+    (select, title) = (tab.bounding_box(choice), tab.bounding_boxes(css(".thread-card h2"))[0])
+    expect 0 < select.y and select.height < 60 and select.y + select.height < title.y
+    expect title.y + title.height < tab.bounding_box(css(".shell > header nav")).y < 844
+    expect not tab.is_visible(css(".line-filter")) and not tab.overflows_horizontally(css("html"))
+
+    tab.type(choice, "Smith of Kent, England, 1807 (1)")
+    expect titles(tab) == ["Query 7"] and tab.address() == "/?line=7"
+    tab.reload()
+    expect tab.value(choice) == "7"
+    tab.type(choice, "All lines (20)")
+    expect titles(tab).size == 20 and tab.address() == "/"
+
+    tab.resize(1280, 800)
+    expect tab.is_visible(css(".line-filter")) and not tab.is_visible(choice)
+  })
+}
+
 test "a card leaves out a reply that was removed, and can still be dismissed" with test_tabs {
   play(() => {
     (ann, bo, cy) = (joined("ann"), researcher("bo", [kent("Smith")]), joined("cy"))

@@ -15,6 +15,15 @@ small { display: block }
 .line-filter a:hover { background: var(--secondary) }
 .line-filter a[aria-current] { background: var(--accent) }
 
+.line-select { display: none }
+.line-select select { width: 100%; min-width: 0; text-overflow: ellipsis }
+
+/* At this width, .with-aside puts its aside below. */
+@media (width < 60rem) {
+  .line-select { display: grid }
+  .your-lines { display: none }
+}
+
 .own-queries ul { padding: 0; list-style: none }
 .own-queries li a { font-family: var(--font-heading); font-size: 1.05rem; line-height: 1.25; color: inherit; text-decoration: none }
 .own-queries li a:hover { text-decoration: underline }

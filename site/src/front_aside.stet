@@ -1,18 +1,18 @@
 // What goes beside a front page: the member's lines, and the queries that they've asked.
+import router
 import ../../src/browse { Results }
 import ../../src/front_page { LineCount }
 import ./labels { members_matching }
 
 pub view LineFilter(lines: List<LineCount>, total: Int, chosen: Int?) {
-  <section class="stack aside">
+  <section class="stack aside your-lines">
     <h2>"Your lines"</h2>
     <nav class="line-filter" aria-label="Your lines">
       <a href="/" aria-current={if chosen is none { "true" }}>
         <strong>"All lines"</strong>
         <span class="badge">"{total}"</span>
       </a>
-      for counted in lines.sorted_by(it => it.own.line.surname.lower_ascii())
-          key counted.own.number {
+      for counted in by_surname(lines) key counted.own.number {
         own = counted.own
         <a
           href="/?line={own.number}"
@@ -29,6 +29,28 @@ pub view LineFilter(lines: List<LineCount>, total: Int, chosen: Int?) {
     </nav>
     <a href="/research">"Add or edit lines"</a>
   </section>
+}
+
+// On a narrow screen the list above would come after all the cards, so this goes before them.
+pub view LineSelect(lines: List<LineCount>, total: Int, chosen: Int?) {
+  <label class="line-select">
+    "Your lines"
+    <select
+      value={chosen}
+      on.change={
+        if value is some(number) { router.push("/?line={number}") } else { router.push("/") }
+      }
+    >
+      <option value="">"All lines ({total})"</option>
+      for counted in by_surname(lines) key counted.own.number {
+        <option value={counted.own.number}>"{counted.own.line.summary()} ({counted.count})"</option>
+      }
+    </select>
+  </label>
+}
+
+fn by_surname(lines: [LineCount]) -> List<LineCount> {
+  lines.sorted_by(it => it.own.line.surname.lower_ascii())
 }
 
 const most_shown = 3

@@ -5,7 +5,7 @@ import ../../src/browse { Results }
 import ../../src/dismissals { Progress }
 import ../../src/front_page { Card, Shelf }
 import ./dismiss_button { DismissButton }
-import ./front_aside { LineFilter, OwnQueries }
+import ./front_aside { LineFilter, LineSelect, OwnQueries }
 import ./reason_view { ReasonView }
 import ./research_screen { NewLineForm }
 import ./shell { Shell }
@@ -32,6 +32,7 @@ view FrontScreen(
     </header>
     <div class="with-aside">
       <div class="stack">
+        <LineSelect lines={@front.lines} total={@front.all_lines_count} chosen={line}/>
         <tabs.Tabs
           id="shelves"
           aria-label="Matches"

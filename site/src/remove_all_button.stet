@@ -19,6 +19,7 @@ fn remove_all(post: Post) {
     accept: "Remove all",
     is_destructive: true,
   ) {
+    // allow(unchecked-edit): the dialog shows this very plan, which no refresh can change
     await Server.bulk_removal.remove(Seen.of(plan))
     toasts.show("The posts have been removed.")
     if plan.removes_thread { router.push("/") }
