@@ -45,7 +45,8 @@ The compiler also checks that only two functions can open a row of a research li
 - Generated histories of lines, queries, replies, links, dismissals, disabling and crashes, against a model of the brief (src/routes.tests). That includes a new reply bringing a thread back.
 - Soundex, against the National Archives' examples and a second implementation.
 - The screens, what a search finds, mail and accounts, with stale pages, races, lost replies and crashes. Mail is also tried on generated histories of replies and removals, with and without an outage.
-- A forum of 10,000 queries, and a thread with 280 MB of replies, in the built server (test/large_forum.py).
+- Generated histories of posts, removals, roles and crashes against the allowance, and generated forums against removing an author's posts.
+- A forum of 10,000 queries, a thread with 280 MB of replies, and removing a flood of 5,000 posts, in the built server (test/large_forum.py). That removal is one request, so it's refused whole if the queries that the author replied to come to over about 250 MB, which is 6,000 of the very longest.
 
 ## Finding your way
 - src/ is the server. Start with state.stet for the data, rules.stet for how it may change, access.stet for who may see it, and matching.stet. privacy.stet has only proofs.

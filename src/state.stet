@@ -1,5 +1,6 @@
 // What the server saves, and the rules that it follows. Rows are held in memory, and each change is
 // synced to a log on disk before the reply is sent.
+import system
 import server/members
 import server/private_rows { Private }
 import server/saved_state
@@ -131,6 +132,8 @@ pub const store_options: saved_state.Options = saved_state.Options {
     // the rest.
     top_role: Role.admin.rank(),
   },
+  // Removing all of an author's posts saves each thread that they replied to, however many.
+  max_change_bytes: system.no_limit,
 }
 
 pub State is saved_state.Stored {

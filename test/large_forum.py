@@ -2,8 +2,8 @@
 """Fills the built server with a large forum, and checks its answers before and after a restart.
 
 The forum has 10,000 queries, a research list at its limit, and a long thread of the longest
-replies. Last, one thread is flooded with more than a request has the memory to hold. Each timing
-is printed, and none is judged, since machines differ.
+replies. Then one thread is flooded with more than a request has the memory to hold, and last, one
+author's flood is removed at once. Each timing is printed, and none is judged, since machines differ.
 """
 import contextlib
 import json
@@ -134,9 +134,34 @@ def check_flooded_thread():
     call("threads/remove", seen=timed("threads/one", number=2)["thread"])
 
 
+def remove_a_flood():
+    """Ann is made a moderator, so that she can post as much as anyone could before the allowance.
+
+    Her replies are in 80 MB of someone else's queries, and each of those has to be saved again.
+    """
+    question = {"line": line(0, 2000, 2000), "title": "Who?", "body": "𝔄" * 10_000}
+    ann = next(person["id"] for person in call("people/list") if person["name"] == "ann")
+    call("people/set_role", id=ann, role="moderator")
+    with ThreadPoolExecutor(16) as pool:
+        threads = list(pool.map(lambda _: call("threads/ask", question=question), range(2000)))
+        call("account/sign_in", email="ann@example.com", password="a-long-password")
+        list(pool.map(lambda number: call("replies/add", thread=number, body="Buy"), threads))
+        list(pool.map(ask, range(3000)))
+    call("account/sign_in", **ADMIN)
+    call("people/set_disabled", id=ann, is_disabled=True)
+    plan = timed("bulk_removal/plan", post={"thread": threads[0], "reply": 1})
+    assert (plan["queries_to_go"], plan["replies_to_go"], plan["queries_to_stay"]) == (3000, 2000, 0)
+    timed("bulk_removal/remove", seen=plan)
+
+
 with running_server():
     fill()
     check()
 with running_server():
     check()
     check_flooded_thread()
+    remove_a_flood()
+with running_server():
+    # Of the first 10,000 queries, one has replies and one was removed.
+    found = timed("browse/search", scope="unanswered", surname="", words="", page=1)
+    assert found["paging"]["total"] == 9998 + 2000, found["paging"]
