@@ -7,7 +7,7 @@ None.
 Who may do what:
 - A **visitor** can join or sign in, and sees nothing that members have written.
 - A **member** keeps a research list, reads every thread, posts queries and replies, dismisses threads from their own front page, and suggests spellings to link.
-- A **moderator** also links and unlinks spellings, removes any query or reply, sees members' email addresses, and invites or disables members.
+- A **moderator** also links and unlinks spellings, removes any query or reply, has no limit on posting, sees members' email addresses, and invites or disables members.
 - An **admin** also gives out roles.
 
 Matching:
@@ -37,7 +37,7 @@ Posts:
 - A research list has up to 200 lines, and none of them twice.
 - A front page has the member's own queries too if they match. It's in order of the latest reply, or else of asking.
 - A post that's over the allowance is refused with the minute in which a place comes free, in the member's own time zone. What they typed stays in the form.
-- What someone posted as a moderator counts against their allowance if they lose the role.
+- An allowance is an account's, so someone who joins again has a new one. What they posted as a moderator counts against it if they lose the role, and so does what they posted before the forum had allowances.
 - A thread shows 20 replies to a page, oldest first. Posting one goes to the last page.
 - On a narrow screen, the choice of a line is above the cards, and is one field however long the list is.
 - A member can't undo a dismissal, but can still read the thread under Dismissed.

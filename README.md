@@ -2,7 +2,7 @@
 
 A family history forum where an old question resurfaces when someone arrives who is researching a similar surname in the same county and years.
 
-Members keep a private list of the lines that they're researching, and post queries that are labeled the same way. Each front page shows the threads that match, however old, and says why. Askers see how many members match, and are mailed when somebody replies. Members suggest spellings that Soundex misses, and moderators link them. SPEC.md is the brief, and NOTES.md has the rules and the open questions.
+Members keep a private list of the lines that they're researching, and post queries that are labeled the same way. Each front page shows the threads that match, however old, and says why. Askers see how many members match, and are mailed when somebody replies. Members suggest spellings that Soundex misses, and moderators link them. SPEC.md is the brief, and NOTES.md has the rules.
 
 A count is exact and immediate, and has limits. It may include disabled members, who can't reply. It also shows that somebody has such a line, so an asker may guess who in a small forum, or just after someone joins or leaves.
 
@@ -30,7 +30,7 @@ These are about the server. They take its libraries on trust, including that sig
 - **Changes.** No mutation can change another member's research list or dismissals, post under another's account or edit their words. Only a moderator can link or unlink spellings, remove another's post, or remove a query that has replies. `State.rules` in src/state.stet has the whole list, and no change skips it. Only an admin can give out a role, apart from the admin whom the settings add.
 - **The allowance.** No mutation can add a query or a reply without adding its time to its author's, and nothing else changes those times once they're saved. Unless its author is a moderator or an admin, that needs fewer than 20 queries, or 100 replies, in the last 24 hours, so long as the server's clock isn't set back. The time that a refusal gives is only tested, and so is counting the posts that a release from before the allowance saved.
 - **Removing all of an author's posts.** It's only accepted from a moderator or an admin, and for an author who is recorded as disabled or gone. It leaves none of their replies, and only those of their queries that hold someone else's. Everyone else's words stay, and so does each query that they replied to. The figures that the moderator is told, and putting back each thread's time of activity, are only tested.
-- **Names.** No mutation can give someone else a name unless a moderator makes it and their account is still invited. Nor can it erase someone else's name while they have an account that has joined, or are recorded as having left.
+- **Names.** No mutation can give someone else a name unless a moderator makes it and their account is still invited. Nor can it erase the name of someone else who has joined, unless their account is gone and it leaves no record that they left, as when an invitation is withdrawn.
 - **Long threads.** No more of a thread's replies are sent at once than fit on a page, and the total and the number of pages are right. That a page holds 20, and which those are, are only tested.
 - **Accepting.** A well-formed query, or a reply to a thread that exists, is accepted by its mutation and saved, unless its author has used up their allowance. A dismissal is saved if it's accepted. So is adding, changing or removing a line, and the rest of that list stays as it was. That people can do the rest of what they're allowed to is only tested.
 
