@@ -17,13 +17,21 @@ Matching:
 - A query's number is never used again, so dismissing one never hides another.
 - Only a moderator links or unlinks spellings.
 
+What's new:
+- I've seen a thread once I've opened its page, written in it, dismissed it or marked it as seen, whether or not it matched then.
+- A thread is new for me while it's under Waiting and I haven't seen it. One that I've seen is never new for me again.
+- "Mark all as seen" dismisses nothing, and never marks a thread that my screen hadn't counted.
+- If I want mail about new matches, I'm told of each thread that stays new for me exactly once, and never of one that isn't new for me. A crash or a broken connection during sending may repeat that one mail.
+- That mail has neither the queries' words nor my own lines, and doesn't make a thread seen.
+
 Privacy:
 - Nobody else is shown my research list or what I've dismissed, not even a moderator or an admin, and nobody else can change them. README.md says what can be guessed from a count.
+- What I've seen, what I've been told of and my choice of mail about new matches are just as private, and nobody else can change what I've seen or chosen.
 - Only the asker sees how many members match a query. That counts each current member once, never counts the asker, and never says who they are.
 - A member is current from joining until they leave, even while they're disabled, and however long ago they last signed in.
 - Nothing that a moderator or an admin does to someone's account changes any query's count.
 - A disabled member can't sign in, and gets no mail.
-- Someone who has left has no account, research list, dismissals or suggestions. Someone who has been disabled keeps theirs.
+- Someone who has left has no account, research list, dismissals or suggestions, and nothing is kept of what they saw, were told of or chose. Someone who has been disabled keeps theirs.
 
 Posts:
 - Nobody else changes my name once I've joined, even after I've left. A moderator only names someone who is still invited.
@@ -36,6 +44,14 @@ Posts:
 - Years run from 1000 to 2100, and both ends count, so 1800–1850 overlaps 1850–1900.
 - A research list has up to 200 lines, and none of them twice.
 - A front page has the member's own queries too if they match. It's in order of the latest reply, or else of asking.
+- A new thread's card says "New". It's under the New tab as well as Waiting, where the front page opens. On the New tab, choosing a line stays there, and each line's figure counts its new threads.
+- "Mark all as seen" is on the New tab, and covers all its pages, for the chosen line or for all. A thread that arrived after the screen counted stays new, and the rest are marked.
+- A card shows the first three lines that match, and says how many more there are. The thread's page shows them all.
+- Mail about new matches is daily at 07:00 UTC, weekly on Mondays at that time, or never. It starts as daily, whatever the choice about replies.
+- One such mail tells of all that's new when it's sent and hasn't been told of, and isn't sent if that's nothing. Its subject gives the number. It lists the first 20 in the front page's order, and the rest count as told of too.
+- A mail that was due while the server or the relay was down goes once it's back, as one mail. It still goes if the member has since changed between daily and weekly, but not if they've chosen never or been disabled.
+- Someone who is enabled again, or changes from never, hears of what's still new in the next mail that's due. So does someone whose mail the relay refused for good.
+- In a forum from before this mail, members start as having seen the threads that they've dismissed or have a post in, and at never if they had turned off mail about replies. The first mail is at the next 07:00.
 - A post that's over the allowance is refused with the minute in which a place comes free, in the member's own time zone. What they typed stays in the form.
 - An allowance is an account's, so someone who joins again has a new one. What they posted as a moderator counts against it if they lose the role, and so does what they posted before the forum had allowances.
 - A thread shows 20 replies to a page, oldest first. Posting one goes to the last page.
@@ -47,7 +63,7 @@ Posts:
 - A reply is mailed to the asker and to everyone else who has replied, unless they've turned that off. One that follows its author's own reply within a day isn't mailed, unless that one has been removed. Nobody is mailed more than ten of one member's replies in one thread in a day, though a restart begins that count again.
 - A reply that's removed before its mail has gone out isn't sent. If the next reply is by the same member, that's sent in its place, and may then arrive twice.
 - When a member leaves, their posts stay, under their name. A moderator or an admin has to give up the role before leaving.
-- Removing all of an author's posts is offered on a thread's page, beside each of those posts. It's refused if the figures have changed since the moderator was told them.
+- Removing all of an author's posts is offered on a thread's page, beside each of those posts. It's refused if the figures have changed since the moderator was told them, and a figure that's zero is left out.
 - Members can change their names, and two may have the same one.
 - A suggested link is seen by its member, and by moderators, who aren't told whose it is. A member may have 20 waiting.
 - An asker can mark their query as solved. It goes on matching, since a cousin would still want to read it.
