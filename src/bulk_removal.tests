@@ -127,6 +127,25 @@ test "if the figures change before the moderator confirms, they're asked again" 
   })
 }
 
+test "a figure that's zero is left out of what a moderator is told" with test_tabs {
+  play(() => {
+    (admin, ann, bo, cy) = (signed_in("admin"), joined("ann"), joined("bo"), joined("cy"))
+    ask(ann, kent("Smith"), "A miller")
+    bo.send(Server.replies.add(1, "Try Wye."))
+    ask(cy, kent("Jones"), "Buy watches")
+    for member in [ann, bo, cy] { member.send(Server.account.leave()) }
+    (address, place, told) = each(
+      ("/queries/1", "reply 1", "1 reply will go, and can't be brought back."),
+      ("/queries/2", "the query", "1 query will go, and can't be brought back."),
+      ("/queries/1", "the query", "1 query will stay, since someone else has replied to it."),
+    )
+
+    tab = admin.open_tab(address)
+    tab.click("Remove all their posts, from {place}")
+    expect tab.is_visible(told)
+  })
+}
+
 test "it's refused for any other author, even if they were disabled a moment ago" {
   play(() => {
     forum = Forum()

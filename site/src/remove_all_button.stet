@@ -26,14 +26,20 @@ fn remove_all(post: Post) {
   }
 }
 
+// A figure that's zero is left out.
 fn consequences(plan: Plan) -> Text {
-  queries = plan.queries_to_go.with_noun("query", "queries")
-  replies = plan.replies_to_go.with_noun("reply", "replies")
-  staying = match plan.queries_to_stay {
-    0 => "No queries will stay."
-    1 => "1 query will stay, since someone else has replied to it."
-    else => "{plan.queries_to_stay} queries will stay, since others have replied to them."
+  var going = List<Text>(), sentences = List<Text>()
+  if plan.queries_to_go > 0 { going.push(plan.queries_to_go.with_noun("query", "queries")) }
+  if plan.replies_to_go > 0 { going.push(plan.replies_to_go.with_noun("reply", "replies")) }
+  if not going.is_empty() {
+    sentences.push("{going.join(" and ")} will go, and can't be brought back.")
   }
 
-  "{queries} and {replies} will go, and can't be brought back. {staying}"
+  match plan.queries_to_stay {
+    0 => {}
+    1 => sentences.push("1 query will stay, since someone else has replied to it.")
+    else => sentences.push("{plan.queries_to_stay} queries will stay, since others have replied to them.")
+  }
+
+  sentences.join(" ")
 }
