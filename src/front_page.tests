@@ -237,3 +237,17 @@ test "a card leaves out a reply that was removed, and can still be dismissed" wi
     expect titles(tab).is_empty()
   })
 }
+
+test "a card shows three reasons at most, and its thread's page shows them all" with test_tabs {
+  play(() => {
+    ask(joined("ann"), kent("Smith", 1820, 1830), "A miller")
+    lines = [kent("Smith"), kent("Smyth"), kent("Smythe"), kent("Smithe"), kent("Schmidt")]
+    count = each(3, 4, 5)
+    tab = researcher("bo", lines[..count]).open_tab("/")
+    expect tab.count(css(".reason")) == 3
+    expect tab.texts(css(".more-reasons"))
+      == if count == 3 { [] } else { ["It matches {count - 3} more of your lines."] }
+    tab.click("A miller")
+    expect tab.count(css(".reason")) == count
+  })
+}

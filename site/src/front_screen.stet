@@ -105,8 +105,12 @@ view EmptyShelf(shelf: Shelf) {
   </div>
 }
 
+// Any more would fill a phone's screen. The thread's page has them all.
+const most_reasons = 3
+
 view MatchCard(card: Card) {
   live summary = card.summary
+  live shown = min(most_reasons, card.reasons.size)
 
   <ThreadCard summary={@summary}>
     view badges() {
@@ -121,6 +125,9 @@ view MatchCard(card: Card) {
         />
       }
     }
-    for reason in card.reasons { <ReasonView reason={reason} label={@summary.line}/> }
+    for reason in card.reasons[..@shown] { <ReasonView reason={reason} label={@summary.line}/> }
+    if card.reasons.size > @shown {
+      <p class="muted more-reasons">"It matches {card.reasons.size - @shown} more of your lines."</p>
+    }
   </ThreadCard>
 }
