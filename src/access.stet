@@ -2,6 +2,7 @@
 // or to change one, a query or a mutation asks here. cousins.stet alone reads other people's lines.
 import calls
 import server/backend { User }
+import server/members { Members }
 import server/private_rows { Private }
 import ../share/line { Line }
 import ../share/pair { Pair }
@@ -86,6 +87,14 @@ pub fn own_line(db: State, user: User, number: Int) -> Line {
 pub fn own_dismissal(db: State, user: User, thread: Int) -> Dismissal? {
   stored = try db.dismissals.get((user.id, thread))
   own(user, stored)
+}
+
+// ## What a member has seen
+
+// Nothing is kept about someone who has left. A number that has no thread may yet be given to one.
+pub fn may_keep_mark(db: State, accounts: Members, member_id: Text, thread: Int) -> Bool {
+  db.threads.has(thread)
+    and (accounts.get(member_id) is not none or not db.former_members.has(member_id))
 }
 
 // ## Threads

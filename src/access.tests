@@ -15,6 +15,7 @@ import ./spellings
 import ./threads
 import ./replies
 import ./research
+import ./sightings
 
 // This fails if a user can see or change what's another's, or use what's only for staff. It finds
 // each export by itself. What the forum is meant to share is listed here.
@@ -28,6 +29,7 @@ test "each route keeps users apart" with scenarios {
     :shared("/_calls/replies/list"),
     :shared("/_calls/replies/add"),
     :shared("/_calls/dismissals/dismiss"),  // Anyone may dismiss any thread, for themselves.
+    :shared("/_calls/sightings/mark"),      // The same goes for seeing one.
     :shared("/_calls/spellings/links"),
   ])
 }
@@ -149,6 +151,11 @@ test "nobody can tell what a member has dismissed" with scenarios {
     take_part(bo)
     take_part(admin)
   })
+}
+
+test "nobody can tell what a member has seen" with scenarios {
+  set_time_limit(5m)
+  check_is_secret([kent("Smith")], Server.sightings.mark([1]))
 }
 
 test "a visitor can't tell what members have written" with scenarios {

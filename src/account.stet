@@ -92,5 +92,6 @@ export mutation leave(user: User, edit db: State, edit tx: Tx) {
   db.mail_refusals.remove(user.id)
   _ = db.lines.remove_range(:under(user.id))
   _ = db.dismissals.remove_range(:under(user.id))
+  _ = db.sightings.remove_range(:under(user.id))
   _ = db.suggestions.remove_range(:under(user.id))
 }

@@ -119,6 +119,7 @@ test "a member who leaves is no longer counted, and their posts stay" with scena
     bo.send(Server.spellings.suggest(knowles()))
     private_tables = ["lines", "dismissals", "suggestions"]
     expect private_tables.all(name => stored_rows(name).size == 1)
+    expect stored_rows("sightings").size == 2
     tab = bo.open_tab("/account")
     tab.click("Leave the forum")
     tab.click("Leave")
@@ -128,6 +129,7 @@ test "a member who leaves is no longer counted, and their posts stay" with scena
     expect ann.send(Server.threads.one(1)).cousin_count == 0
     expect ann.send(Server.replies.list(1, 1)).replies[0].author == "bo"
     expect private_tables.all(name => stored_rows(name).is_empty())
+    expect stored_rows("sightings").size == 1  // Ann's
 
     wait(1h)
     _ = researcher("bo", [kent("Smith")])  // He comes back, with the same address.

@@ -1,6 +1,6 @@
-// Proves that what a member is sent doesn't depend on anyone else's research list or dismissals,
-// apart from the counts of their own queries. Each proof is named after an export, which it calls
-// in two forums that differ only in those secrets. Nothing calls this code.
+// Proves that what a member is sent doesn't depend on anyone else's secrets, apart from the counts
+// of their own queries. `with_secrets` lists those. Each proof is named after an export, which it
+// calls in two forums that differ only in them. Nothing calls this code.
 import calls { Edit, Seen }
 import server/backend { Staff, Tx, User }
 import ../share/line { Line }
@@ -16,12 +16,13 @@ import ./dismissals { Progress }
 import ./front_page { Shelf }
 import ./replies { SeenReply }
 import ./research
+import ./sightings
 import ./spellings
 import ./state { State }
 import ./threads { SeenThread }
 
-// Any user in any forum, and any other lines and dismissals that the rest of its members might have
-// had. Only those two tables of `secrets` are used.
+// Any user in any forum, and any other secrets that the rest of its members might have had. Only
+// the private tables of `secrets` are used.
 pub type Trial { user: User, db: State, secrets: State, tx: Tx }
   claim agree_on_own_rows(@db, @secrets, @user)
 
@@ -31,6 +32,7 @@ fn with_secrets(db: State, secrets: State) -> State {
   var other = copy db
   other.lines = copy secrets.lines
   other.dismissals = copy secrets.dismissals
+  other.sightings = copy secrets.sightings
   other
 }
 
@@ -39,6 +41,7 @@ spec fn agree_on_own_rows(one: State, other: State, user: User) -> Bool {
     key = (user.id, number)
     identical(one.lines.row(key), other.lines.row(key))
       and identical(one.dismissals.row(key), other.dismissals.row(key))
+      and identical(one.sightings.row(key), other.sightings.row(key))
   }
 }
 
@@ -222,6 +225,12 @@ pub fn research_remove(trial: Trial, seen: Seen<OwnLine>) -> ProofOnly<Bool> fai
   claim result
 
   trial.same_effect((db, _) => research.remove(trial.user, edit db, seen))
+}
+
+pub fn sightings_mark(trial: Trial, threads: List<Int>) -> ProofOnly<Bool> fails nothing {
+  claim result
+
+  trial.same_effect((db, tx) => sightings.mark(trial.user, edit db, edit tx, threads))
 }
 
 // ## Other mutations

@@ -8,6 +8,7 @@ import ./allowance
 import ./listing { Paging }
 import ./reply_mail
 import ./rules
+import ./sightings
 import ./state { Replies, Reply, State, Threads }
 
 // A reply as someone saw it when they chose to remove it.
@@ -72,6 +73,7 @@ export mutation add(user: User, edit db: State, edit tx: Tx, thread: Int, body: 
   reply_mail.queue(db, edit tx, thread, saved.last_reply, user.id)
   db.replies.insert((thread, saved.last_reply), reply)
   db.threads.put(thread, saved)
+  sightings.record(edit db, tx.members, user.id, thread)
 }
 
 export mutation change(

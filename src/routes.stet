@@ -12,6 +12,7 @@ import ./replies
 import ./reply_mail
 import ./research
 import ./reset
+import ./sightings
 import ./spellings
 import ./state { database }
 import ./threads
@@ -33,6 +34,7 @@ pub fn add(edit router: backend.Router) {
   replies.add_routes(edit router)
   research.add_routes(edit router)
   reset.add_routes(edit router)
+  sightings.add_routes(edit router)
   spellings.add_routes(edit router)
   threads.add_routes(edit router)
   backend.add_sign_out(edit router, database)

@@ -3,7 +3,7 @@
 import server/members { Members }
 import server/private_rows { Private }
 import ./dismissals
-import ./state { Dismissal, max_lines, PostTimes, State }
+import ./state { Dismissal, Mark, max_lines, PostTimes, State }
 
 // Who is making the change.
 pub data Actor { id: Text, is_moderator: Bool }
@@ -50,10 +50,11 @@ pub fn is_recorded(db: State, accounts: Members, id: Text) -> Bool {
 // Someone who has been disabled keeps their rows, but can't add to them either.
 pub fn leavers_keep_nothing(before: State, after: State, accounts: Members) -> Bool {
   is_erased = after.former_members.all_changes(before.former_members, (id, _, since) => {
-    has_left = since is not none and accounts.get(id) is none
-    not has_left
+    is_leaving = since is not none and accounts.get(id) is none
+    not is_leaving
       or (after.lines.count_under(id) == 0
         and after.dismissals.count_under(id) == 0
+        and after.sightings.count_under(id) == 0
         and after.suggestions.count_under(id) == 0)
   })
 
@@ -98,6 +99,40 @@ pub fn dismisses_for_self(before: State, after: State, actor: Actor, accounts: M
     after.threads.get(number) is some(thread)
       and row == Private(member_id, Dismissal { last_reply: thread.last_reply })
   })
+}
+
+pub fn sees_for_self(before: State, after: State, actor: Actor, accounts: Members) -> Bool {
+  after.sightings.all_changes(before.sightings, (key, _, mark) => {
+    key.0 == actor.id and is_fair_mark(after, accounts, key, mark)
+  })
+}
+
+// A mark is added for a thread that exists, and stays until its member leaves.
+fn is_fair_mark(after: State, accounts: Members, key: (Text, Int), mark: Mark?) -> Bool {
+  is_gone = has_left(after, accounts, key.0)
+  if mark is none { is_gone } else { not is_gone and after.threads.has(key.1) }
+}
+
+pub fn has_left(db: State, accounts: Members, id: Text) -> Bool {
+  db.former_members.has(id) and accounts.get(id) is none
+}
+
+// A reply may be removed, so it can't be the record of that itself.
+pub fn authors_have_seen(before: State, after: State, accounts: Members) -> Bool {
+  after.threads.all_changes(before.threads, (number, old_thread, new_thread) => {
+    old_thread is not none
+      or new_thread is not some(thread)
+      or is_sighted(after, accounts, thread.asker_id, number)
+  })
+    and after.replies.all_changes(before.replies, (key, old_reply, new_reply) => {
+      old_reply is not none
+        or new_reply is not some(reply)
+        or is_sighted(after, accounts, reply.author_id, key.0)
+    })
+}
+
+fn is_sighted(db: State, accounts: Members, id: Text, thread: Int) -> Bool {
+  db.sightings.has((id, thread)) or has_left(db, accounts, id)
 }
 
 pub fn asks_as_self(before: State, after: State, actor: Actor) -> Bool {

@@ -27,12 +27,18 @@ fn add_thread(edit db: State, asker_id: Str, number: Int) {
   count_post(edit db.query_times, asker_id)
   db.threads.put(number, thread_by(asker_id))
   db.last_thread = max(db.last_thread, number)
+  see(edit db, asker_id, number)
 }
 
 fn add_reply(edit db: State, author_id: Str, number: Int) {
   if not db.replies.has((1, number)) { count_post(edit db.reply_times, author_id) }
   db.replies.put((1, number), Reply { author_id, body: "Try Wye.", sent_at: Moment.epoch() })
   _ = db.threads.update(1, thread => { thread.last_reply = max(thread.last_reply, number) })
+  see(edit db, author_id, 1)
+}
+
+fn see(edit db: State, member_id: Str, thread: Int) {
+  db.sightings.put((member_id, thread), Mark {})
 }
 
 pub fn add_link(edit db: State, pair: Pair) {
@@ -118,8 +124,8 @@ test "only a moderator ends someone else's membership, or restores one" {
 // What a change has done to an account.
 type Fate = open | disabled | closed
 
-// Di is a moderator with a real account, a line, a dismissal and a suggestion. Returns whether the
-// rules let her make this edit, which is given her id.
+// Di is a moderator with a real account and a private row of each kind. Returns whether the rules
+// let her make this edit, which is given her id.
 fn is_allowed_to_di(fate: Fate, was_former: Bool = false, make_edit: fn(edit State, Text)) -> Bool {
   var tx = saved_state.fake_tx("", Moment.epoch(), Role.moderator.rank())
   id = copy members.add_account(edit tx, "di@example.com", members.no_password(), database).id
@@ -140,7 +146,7 @@ fn is_allowed_to_di(fate: Fate, was_former: Bool = false, make_edit: fn(edit Sta
   tx.broken_rule is none
 }
 
-type PrivateRow = line | dismissal | suggestion
+type PrivateRow = line | dismissal | suggestion | sighting
 
 fn add_private_rows(edit db: State, id: Text, rows: [PrivateRow], number: Int) {
   if rows.has(:line) {
@@ -154,6 +160,8 @@ fn add_private_rows(edit db: State, id: Text, rows: [PrivateRow], number: Int) {
   if rows.has(:suggestion) {
     db.suggestions.put((id, "A", "{number}"), Suggestion { pair: knowles() })
   }
+
+  if rows.has(:sighting) { see(edit db, id, number) }
 }
 
 fn mark_as_former(edit db: State, id: Text, erased: [PrivateRow]) {
@@ -161,6 +169,7 @@ fn mark_as_former(edit db: State, id: Text, erased: [PrivateRow]) {
   if erased.has(:line) { db.lines.remove((id, 1)) }
   if erased.has(:dismissal) { db.dismissals.remove((id, 1)) }
   if erased.has(:suggestion) { db.suggestions.remove((id, "A", "1")) }
+  if erased.has(:sighting) { db.sightings.remove((id, 1)) }
 }
 
 test "a member is only recorded as former, or restored, along with their account" {
@@ -187,6 +196,32 @@ test "someone who has left has no research list, dismissals or suggestions" {
     was_former: fate is not :open,
     (db, id) => add_private_rows(edit db, id, [row], 2),
   ) == (fate is :open)
+}
+
+test "nothing is kept of what someone who has left saw" {
+  others = PrivateRow.all.filter(it => it != :sighting)
+  expect not is_allowed_to_di(:closed, (db, id) => mark_as_former(edit db, id, others))
+  expect not is_allowed_to_di(:closed, was_former: true, (db, id) => see(edit db, id, 2))
+  expect not is_allowed_to_di(:disabled, (db, id) => mark_as_former(edit db, id, [:sighting]))
+}
+
+test "a member sees a thread only for themselves, and can't undo that" {
+  who = each("ann", "bo", "mo", "")
+  expect is_allowed(who, db => see(edit db, "bo", 2)) == (who == "bo")
+  expect not is_allowed(who, db => see(edit db, "bo", 4))
+  expect not is_allowed(who, db => db.sightings.remove(("bo", 1)))
+}
+
+test "whoever writes in a thread has seen it" {
+  (is_query, is_seen) = (each(true, false), each(true, false))
+  is_saved = is_allowed("mo", db => {
+    if is_query { add_thread(edit db, "mo", 4) } else { add_reply(edit db, "mo", 3) }
+    if not is_seen {
+      db.sightings.remove(("mo", if is_query { 4 } else { 1 }))
+    }
+  })
+
+  expect is_saved == is_seen
 }
 
 test "only a member chooses whether they're mailed" {
@@ -262,12 +297,14 @@ test "every post is counted, and nothing else takes or gives back a place" {
     if is_second { add_thread(edit db, who, 4) }
     db.threads.put(5, thread_by(who))
     db.last_thread = 5
+    see(edit db, who, 5)
   })
 
   expect not is_allowed(who, db => {
     if is_second { add_reply(edit db, who, 3) }
     db.replies.put((1, 4), Reply { author_id: who, body: "Try Wye.", sent_at: Moment.epoch() })
     _ = db.threads.update(1, thread => { thread.last_reply = 4 })
+    see(edit db, who, 1)
   })
 
   expect not is_allowed(who, db => count_post(edit db.query_times, "bo"))

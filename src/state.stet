@@ -40,6 +40,12 @@ pub InterestIndexes is store.Indexes<(Text, Int), Private<Interest>> {
 // `last_reply` is what the thread's was when the member dismissed it.
 pub data Dismissal { last_reply: Int }
 
+// Sets of threads, by member id and thread. The key says it all, so a `Private` would hide nothing,
+// and it's privacy.stet that shows that nobody else learns of one.
+pub type Marks = store.Table<(Text, Int), Mark>
+
+pub data Mark {}
+
 pub data Thread {
   asker_id: Text,
   question: Question,
@@ -102,6 +108,9 @@ pub type State {
   // By member id and thread.
   pub dismissals: store.Table<(Text, Int), Private<Dismissal>> = store.Table(),
 
+  // The threads that each member has opened, written in or marked as seen.
+  pub sightings: Marks = store.Table(),
+
   // By number.
   pub threads: Threads = store.Table(),
   pub last_thread: Int = 0,  // A number is never used again, even if its thread is removed.
@@ -152,6 +161,7 @@ pub State is saved_state.Stored {
       mail_refusals: _,
       lines: _,
       dismissals: _,
+      sightings: _,
       threads: _,
       last_thread: _,
       replies: _,
@@ -182,7 +192,7 @@ pub State is saved_state.Stored {
     proved require kept_accounts
 
     kept_erasure = tx.keeps_rule(
-      "someone who has left has no research list, dismissals or suggestions",
+      "nothing that was private to someone who has left is kept",
       rules.leavers_keep_nothing(before, after, tx.members),
     )
     proved require kept_erasure
@@ -208,6 +218,18 @@ pub State is saved_state.Stored {
       rules.dismisses_for_self(before, after, actor, tx.members),
     )
     proved require kept_dismissals
+
+    kept_sightings = tx.keeps_rule(
+      "a member sees a thread only for themselves, and can't undo that",
+      rules.sees_for_self(before, after, actor, tx.members),
+    )
+    proved require kept_sightings
+
+    kept_authors_sightings = tx.keeps_rule(
+      "whoever writes in a thread has seen it",
+      rules.authors_have_seen(before, after, tx.members),
+    )
+    proved require kept_authors_sightings
 
     kept_queries = tx.keeps_rule(
       "only its asker writes or edits a query",

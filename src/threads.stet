@@ -9,6 +9,7 @@ import ./cousins
 import ./dismissals { Standing }
 import ./front_page { Reason }
 import ./rules
+import ./sightings
 import ./state { State, Thread }
 
 // A thread as someone saw it when they chose to remove it.
@@ -30,6 +31,7 @@ pub data ThreadPage {
   cousin_count: Size?,   // only for the asker
   reasons: List<Reason>,
   standing: Standing,
+  is_seen: Bool,
 }
 
 export query one(user: User, db: State, number: Int) -> ThreadPage {
@@ -53,6 +55,7 @@ export query one(user: User, db: State, number: Int) -> ThreadPage {
     cousin_count: cousins.count(db, user, thread),
     reasons: front_page.reasons_for(db, access.own_lines(db, user), thread.question.line),
     standing: dismissals.standing(db, user, number),
+    is_seen: sightings.has_seen(db, user.id, number),
   }
 }
 
@@ -78,8 +81,10 @@ export mutation ask(user: User, edit db: State, edit tx: Tx, question: Question)
   }
 
   db.last_thread += 1
-  db.threads.insert(db.last_thread, thread)
-  db.last_thread
+  number = db.last_thread
+  db.threads.insert(number, thread)
+  sightings.record(edit db, tx.members, user.id, number)
+  number
 }
 
 export mutation change(

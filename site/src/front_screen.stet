@@ -127,7 +127,9 @@ view MatchCard(card: Card) {
     }
     for reason in card.reasons[..@shown] { <ReasonView reason={reason} label={@summary.line}/> }
     if card.reasons.size > @shown {
-      <p class="muted more-reasons">"It matches {card.reasons.size - @shown} more of your lines."</p>
+      <p class="muted more-reasons">
+        "It matches {card.reasons.size - @shown} more of your lines."
+      </p>
     }
   </ThreadCard>
 }

@@ -38,7 +38,8 @@ fn consequences(plan: Plan) -> Text {
   match plan.queries_to_stay {
     0 => {}
     1 => sentences.push("1 query will stay, since someone else has replied to it.")
-    else => sentences.push("{plan.queries_to_stay} queries will stay, since others have replied to them.")
+    else =>
+      sentences.push("{plan.queries_to_stay} queries will stay, since others have replied to them.")
   }
 
   sentences.join(" ")

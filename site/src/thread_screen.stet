@@ -5,6 +5,7 @@ import widgets/dialog
 import widgets/toasts
 import ../../src/bulk_removal { Post }
 import ../../src/replies
+import ../../src/sightings
 import ../../src/threads { SeenThread, ThreadPage }
 import ./labels { Byline, LineLabel }
 import ./remove_all_button { RemoveAllButton }
@@ -16,6 +17,16 @@ import ./thread_card { Pages }
 view ThreadScreen(number: Int, edit page: Int = 1) at "/queries/{number}" in Shell {
   live query = await Server.threads.one(number)
   live shown = await Server.replies.list(number, @page)
+
+  // Nobody asked for this save, so if it fails it's tried again, and they aren't troubled with it.
+  task mark_as_seen {
+    run while not @query.is_seen
+
+    loop {
+      _ = await Server.sightings.mark([number]) catch _ {}
+      await sleep(10s)
+    }
+  }
 
   <title>{@query.thread.question.title}</title>
   <div class="with-aside">
