@@ -36,7 +36,7 @@ test "a dismissed thread is set aside, and comes back marked when it gets a repl
     tab = bo.open_tab("/")
     tab.click("Dismiss A miller")
     expect titles(tab) == ["A baker"]
-    expect tab.texts(role(:tab)) == ["Waiting (1)", "Dismissed (1)"]
+    expect tab.texts(role(:tab)) == ["Waiting (1)", "New (1)", "Dismissed (1)"]
     expect tab.texts(css(".line-filter .badge")) == ["1", "1"]
     tab.click("Dismissed (1)")
     expect titles(tab) == ["A miller"] and not tab.is_visible("Dismiss A miller")
@@ -44,7 +44,7 @@ test "a dismissed thread is set aside, and comes back marked when it gets a repl
     tab.click("Waiting (1)")
     ann.send(Server.replies.add(1, "I've found his will."))
     expect becomes_true(15s, () => titles(tab) == ["A miller", "A baker"])
-    expect tab.texts(css(".thread-card .badge")) == ["Back with a new reply"]
+    expect tab.texts(css(".thread-card .badge")) == ["Back with a new reply", "New"]
   })
 }
 

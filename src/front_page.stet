@@ -6,28 +6,35 @@ import ./counting
 import ./dismissals { Standing }
 import ./listing { Paging, Summary }
 import ./matching { Likeness }
+import ./sightings
 import ./state { State }
 
 // One of the member's own lines that a thread matches.
 pub data Reason { key line_number: Int, line: Line, likeness: Likeness }
 
-pub type Shelf = waiting | dismissed
+// A thread that's new is waiting too.
+pub type Shelf = waiting | new | dismissed
 
-pub data Card { summary: Summary, reasons: List<Reason>, standing: Standing }
+// The shelf that choosing a line leads to, and so the one that's counted beside each line.
+fn Shelf.for_lines(self) -> Shelf {
+  if self is :new { :new } else { :waiting }
+}
 
-// `count` leaves out the threads that have been dismissed.
+pub data Card { summary: Summary, reasons: List<Reason>, standing: Standing, is_new: Bool }
+
 pub data LineCount { own: OwnLine, count: Int }
 
 pub data FrontPage {
   cards: List<Card>,
   paging: Paging,
   waiting_count: Int,
+  new_count: Int,
   dismissed_count: Int,
   lines: List<LineCount>,
   all_lines_count: Int,
 }
 
-// `line` narrows the cards, and the two shelves' counts, to one of the member's lines.
+// `line` narrows the cards, and the shelves' counts, to one of the member's lines.
 export query get(user: User, db: State, shelf: Shelf, line: Int?, page: Int) -> FrontPage {
   claim succeeds and is_right_page(db, user, shelf, line, page, result)
 
@@ -54,12 +61,15 @@ spec fn is_right_page(
     front.cards.strictly_sorted((a, b) => listing.is_ahead(db, a.summary.number, b.summary.number))
   has_right_badges = every card in front.cards {
     card.standing == dismissals.standing_of(db, user.id, card.summary.number)
+      and card.is_new == belongs_on(db, user, :new, none, card.summary.number)
   }
 
+  counted: Shelf = if shelf is :new { :new } else { :waiting }
   has_right_totals = front.waiting_count == on_shelf(db, user, :waiting, line).size
+    and front.new_count == on_shelf(db, user, :new, line).size
     and front.dismissed_count == on_shelf(db, user, :dismissed, line).size
-    and front.all_lines_count == on_shelf(db, user, :waiting, none).size
-    and every it in front.lines { it.count == on_shelf(db, user, :waiting, it.own.number).size }
+    and front.all_lines_count == on_shelf(db, user, counted, none).size
+    and every it in front.lines { it.count == on_shelf(db, user, counted, it.own.number).size }
 
   // The page takes an empty list for a newcomer's, and shows no cards.
   has_every_line = every number: Int {
@@ -94,13 +104,16 @@ pub proof fn no_match_is_lost(
   }
 }
 
-// The thread matches one of the member's lines, or the one that they chose, and this is its shelf.
+// The thread matches one of the member's lines, or the one that they chose, and this shelf has it.
 spec fn belongs_on(db: State, user: User, shelf: Shelf, line: Int?, thread: Int) -> Bool {
   standing = dismissals.standing_of(db, user.id, thread)
-  (shelf is :dismissed) == dismissals.is_dismissed(db, user.id, thread) and any line_number: Int {
-    (line is none or line == line_number)
-      and is_true(db, user, Match { line_number, thread, standing })
-  }
+  is_seen = sightings.has_seen(db, user.id, thread)
+  (shelf is :dismissed) == dismissals.is_dismissed(db, user.id, thread)
+    and not (shelf is :new and is_seen)
+    and any line_number: Int {
+      (line is none or line == line_number)
+        and is_true(db, user, Match { line_number, thread, standing, is_seen })
+    }
 }
 
 spec fn on_shelf(db: State, user: User, shelf: Shelf, line: Int?) -> [Int] {
@@ -122,12 +135,21 @@ spec fn place_of(db: State, user: User, shelf: Shelf, line: Int?, thread: Int) -
 }
 
 // A thread has one of these for each of the member's lines that it matches.
-data Match { line_number: Int, thread: Int, standing: Standing }
+data Match { line_number: Int, thread: Int, standing: Standing, is_seen: Bool }
+
+fn Match.is_on(self, shelf: Shelf) -> Bool {
+  match shelf {
+    :waiting => @standing is not :dismissed
+    :new => @standing is not :dismissed and not @is_seen
+    :dismissed => @standing is :dismissed
+  }
+}
 
 spec fn is_true(db: State, user: User, found: Match) -> Bool {
   access.line_at(db, user, found.line_number) is some(line)
     and matching.thread_matches(db, line, found.thread)
     and found.standing == dismissals.standing_of(db, user.id, found.thread)
+    and found.is_seen == sightings.has_seen(db, user.id, found.thread)
 }
 
 spec fn are_all_matches(db: State, user: User, matches: [Match]) -> Bool {
@@ -146,6 +168,7 @@ fn matches_for(db: State, user: User, lines: [OwnLine]) -> List<Match> {
     line_number,
     thread,
     standing: dismissals.standing(db, user, thread),
+    is_seen: sightings.has_seen(db, user.id, thread),
   })
 }
 
@@ -201,18 +224,20 @@ fn lay_out(
   cards = shown.map(number => card(db, user, lines, matches, number))
   prove every it in cards {
     it.standing == dismissals.standing_of(db, user.id, it.summary.number)
+      and it.is_new == belongs_on(db, user, :new, none, it.summary.number)
   }
 
   FrontPage {
     cards,
     paging,
     waiting_count: threads_on(db, user, matches, :waiting, line).size,
+    new_count: threads_on(db, user, matches, :new, line).size,
     dismissed_count: threads_on(db, user, matches, :dismissed, line).size,
     lines: lines.map(own => LineCount {
       own,
-      count: threads_on(db, user, matches, :waiting, own.number).size,
+      count: threads_on(db, user, matches, shelf.for_lines(), own.number).size,
     }),
-    all_lines_count: threads_on(db, user, matches, :waiting, none).size,
+    all_lines_count: threads_on(db, user, matches, shelf.for_lines(), none).size,
   }
 }
 
@@ -225,10 +250,7 @@ fn threads_on(db: State, user: User, matches: [Match], shelf: Shelf, line: Int?)
   claim result.all_distinct(thread => thread)
   claim result.size == on_shelf(db, user, shelf, line).size
 
-  chosen = matches.filter(
-    it => (it.standing is :dismissed) == (shelf is :dismissed)
-      and (line is none or line == it.line_number)
-  )
+  chosen = matches.filter(it => it.is_on(shelf) and (line is none or line == it.line_number))
   threads = Set.of(chosen.map(it => it.thread)).keys()
   prove every thread: Int {
     threads.has(thread) == belongs_on(db, user, shelf, line, thread)
@@ -270,11 +292,12 @@ fn card(db: State, user: User, lines: [OwnLine], matches: [Match], number: Int) 
   proved require matches.any(it => it.thread == number)
   claim result.summary.number == number
   claim result.standing == dismissals.standing_of(db, user.id, number)
+  claim result.is_new == belongs_on(db, user, :new, none, number)
 
   found = matches.first_where(it => it.thread == number) else never
   summary = listing.summary(db, number)
   reasons = reasons_for(db, lines, summary.line)
-  Card { summary, reasons, standing: found.standing }
+  Card { summary, reasons, standing: found.standing, is_new: found.is_on(:new) }
 }
 
 pub fn reasons_for(db: State, lines: [OwnLine], label: Line) -> List<Reason> {

@@ -181,9 +181,9 @@ test "the tabs count the chosen line's matches, and the side counts them all" wi
     bo = researcher("bo", [kent("Smith"), kent("Jones")])
     for number in [1, 4] { bo.send(dismissal(number, 0)) }
     tab = bo.open_tab("/")
-    expect tab.texts(role(:tab)) == ["Waiting (5)", "Dismissed (2)"]
+    expect tab.texts(role(:tab)) == ["Waiting (5)", "New (5)", "Dismissed (2)"]
     tab.click("Smith of Kent, England, 1800–1850")
-    expect tab.texts(role(:tab)) == ["Waiting (2)", "Dismissed (1)"]
+    expect tab.texts(role(:tab)) == ["Waiting (2)", "New (2)", "Dismissed (1)"]
     expect tab.texts(css(".line-filter .badge")) == ["5", "3", "2"]
 
     asker = ann.open_tab("/")
@@ -249,5 +249,54 @@ test "a card shows three reasons at most, and its thread's page shows them all" 
       == if count == 3 { [] } else { ["It matches {count - 3} more of your lines."] }
     tab.click("A miller")
     expect tab.count(css(".reason")) == count
+  })
+}
+
+test "a match is new until it's opened, and is waiting all the while" with test_tabs {
+  play(() => {
+    (ann, bo) = (researcher("ann", [kent("Smith")]), researcher("bo", [kent("Smith")]))
+    for title in ["A miller", "A baker"] { ask(ann, kent("Smyth"), title) }
+    expect ann.open_tab("/").texts(role(:tab)) == ["Waiting (2)", "New (0)", "Dismissed (0)"]
+
+    tab = bo.open_tab("/")
+    expect tab.texts(role(:tab)) == ["Waiting (2)", "New (2)", "Dismissed (0)"]
+    expect tab.texts(css("[role=tab][aria-selected=true]")) == ["Waiting (2)"]
+    expect tab.texts(css(".thread-card .badge")) == ["New", "New"]
+    tab.click("A baker")
+    tab.back()
+    expect tab.texts(role(:tab)) == ["Waiting (2)", "New (1)", "Dismissed (0)"]
+    expect titles(tab) == ["A baker", "A miller"]
+    expect tab.texts(css(".thread-card:last-child .badge")) == ["New"]
+    expect tab.count(css(".thread-card .badge")) == 1
+
+    tab.click("New (1)")
+    expect titles(tab) == ["A miller"]
+    tab.click("Dismiss A miller")
+    expect titles(tab).is_empty() and tab.has_text(css("main"), "Nothing is new.")
+  })
+}
+
+test "the New tab has its own pages, and its own figure for each line" with test_tabs {
+  play(() => {
+    (admin, bo) = (signed_in("admin"), researcher("bo", [kent("Smith"), kent("Jones")]))
+    for number in 1..=26 {
+      ask(admin, kent(if number <= 3 { "Jones" } else { "Smith" }), "Query {number}")
+    }
+
+    bo.send(Server.sightings.mark([2, 26]))
+    tab = bo.open_tab("/?shelf=new")
+    expect tab.texts(css(".line-filter .badge")) == ["24", "2", "22"]
+    expect titles(tab) == List.filled_by(20, i => "Query {25 - i}")
+    tab.click("Next page")
+    expect titles(tab) == ["Query 5", "Query 4", "Query 3", "Query 1"]
+
+    tab.click("Smith of Kent, England, 1800–1850")
+    expect tab.texts(role(:tab)) == ["Waiting (23)", "New (22)", "Dismissed (0)"]
+    expect titles(tab)[0] == "Query 25"
+    tab.resize(390, 844)
+    tab.type(css(".line-select select"), "Jones of Kent, England, 1800–1850 (2)")
+    expect titles(tab) == ["Query 3", "Query 1"]
+    tab.type(css(".line-select select"), "All lines (24)")
+    expect tab.address() == "/?shelf=new"
   })
 }

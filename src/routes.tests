@@ -21,9 +21,10 @@ type Step =
   | ask(Member, Sketch)
   | relabel(is_newest: Bool, label: Sketch)
   | remove_thread(is_newest: Bool)
-  | reply(is_newest: Bool)
+  | reply(Member?, is_newest: Bool)  // by the admin, if it's by no member
   | remove_reply(is_newest: Bool)
   | dismiss(Member, is_newest: Bool)
+  | see(Member, is_newest: Bool)
   | link_or_unlink(Joined)
   | disable_or_enable(Member)
   | crash
@@ -37,6 +38,7 @@ data ModelThread {
   label: Sketch,
   replies: List<Int> = [],
   dismissals: Map<Member, Int> = Map(),
+  seen_by: List<Member>,
 }
 
 data Model {
@@ -56,7 +58,9 @@ fn Model.shelf(self, member: Member, shelf: Shelf) -> List<Int> {
     .filter(thread => {
       is_dismissed =
         thread.dismissals.get(member) is some(time) and thread.replies.all(sent => sent < time)
-      @matches(member, thread) and is_dismissed == (shelf is :dismissed)
+      @matches(member, thread)
+        and is_dismissed == (shelf is :dismissed)
+        and (shelf is not :new or not thread.seen_by.has(member))
     })
     .map(thread => thread.number)
 }
@@ -96,7 +100,7 @@ fn Forum.take_step(edit self, edit model: Model, step: Step) {
     :ask(asker, label) => {
       client = @client(model, asker) else return
       number = client.send(Server.threads.ask(about(label.line())))
-      model.threads.push(ModelThread { number, asker, label })
+      model.threads.push(ModelThread { number, asker, label, seen_by: [asker] })
     }
     :relabel(is_newest, label) => {
       at = model.position(is_newest) else return
@@ -111,10 +115,13 @@ fn Forum.take_step(edit self, edit model: Model, step: Step) {
       @admin.send(Server.threads.remove(threads.as_seen(@admin, model.threads[at].number)))
       model.threads.remove(at)
     }
-    :reply(is_newest) => {
+    :reply(author, is_newest) => {
+      client =
+        (if author is some(member) { @client(model, member) } else { copy @admin }) else return
       at = model.position(is_newest) else return
-      @admin.send(Server.replies.add(model.threads[at].number, "Try Wye."))
+      client.send(Server.replies.add(model.threads[at].number, "Try Wye."))
       model.threads[at].replies.push(model.now)
+      if author is some(member) { model.threads[at].seen_by.push(member) }
     }
     :remove_reply(is_newest) => {
       at = model.position(is_newest) else return
@@ -129,6 +136,13 @@ fn Forum.take_step(edit self, edit model: Model, step: Step) {
       number = model.threads[at].number
       client.send(dismissal(number, client.send(Server.threads.one(number)).thread.last_reply))
       model.threads[at].dismissals[member] = model.now
+      model.threads[at].seen_by.push(member)
+    }
+    :see(member, is_newest) => {
+      client = @client(model, member) else return
+      at = model.position(is_newest) else return
+      client.send(Server.sightings.mark([model.threads[at].number]))
+      model.threads[at].seen_by.push(member)
     }
     :link_or_unlink(link) => {
       if link.shares_code() { return }
@@ -164,6 +178,7 @@ fn Forum.compare(self, model: Model) {
     for shelf in Shelf.all {
       cards = client.send(Server.front_page.get(shelf, none, 1)).cards
       expect cards.map(card => card.summary.number).sorted() == model.shelf(member, shelf)
+      expect cards.all(card => card.is_new == model.shelf(member, :new).has(card.summary.number))
     }
 
     listed = client.send(Server.browse.search(:everything, "", "", 1)).threads

@@ -1,21 +1,21 @@
 // What goes beside a front page: the member's lines, and the queries that they've asked.
 import router
 import ../../src/browse { Results }
-import ../../src/front_page { LineCount }
+import ../../src/front_page { LineCount, Shelf }
 import ./labels { members_matching }
 
-pub view LineFilter(lines: List<LineCount>, total: Int, chosen: Int?) {
+pub view LineFilter(lines: List<LineCount>, total: Int, chosen: Int?, shelf: Shelf) {
   <section class="stack aside your-lines">
     <h2>"Your lines"</h2>
     <nav class="line-filter" aria-label="Your lines">
-      <a href="/" aria-current={if chosen is none { "true" }}>
+      <a href={address_of(shelf, none)} aria-current={if chosen is none { "true" }}>
         <strong>"All lines"</strong>
         <span class="badge">"{total}"</span>
       </a>
       for counted in by_surname(lines) key counted.own.number {
         own = counted.own
         <a
-          href="/?line={own.number}"
+          href={address_of(shelf, own.number)}
           aria-label={own.line.summary()}
           aria-current={if chosen == own.number { "true" }}
         >
@@ -32,21 +32,26 @@ pub view LineFilter(lines: List<LineCount>, total: Int, chosen: Int?) {
 }
 
 // On a narrow screen the list above would come after all the cards, so this goes before them.
-pub view LineSelect(lines: List<LineCount>, total: Int, chosen: Int?) {
+pub view LineSelect(lines: List<LineCount>, total: Int, chosen: Int?, shelf: Shelf) {
   <label class="line-select">
     "Your lines"
-    <select
-      value={chosen}
-      on.change={
-        if value is some(number) { router.push("/?line={number}") } else { router.push("/") }
-      }
-    >
+    <select value={chosen} on.change={router.push(address_of(shelf, value))}>
       <option value="">"All lines ({total})"</option>
       for counted in by_surname(lines) key counted.own.number {
         <option value={counted.own.number}>"{counted.own.line.summary()} ({counted.count})"</option>
       }
     </select>
   </label>
+}
+
+// Choosing a line stays on the New tab, and goes to Waiting from the others.
+fn address_of(shelf: Shelf, line: Int?) -> Href {
+  match (shelf, line) {
+    (:new, some(number)) => "/?line={number}&shelf=new"
+    (:new, none) => "/?shelf=new"
+    (_, some(number)) => "/?line={number}"
+    (_, none) => "/"
+  }
 }
 
 fn by_surname(lines: [LineCount]) -> List<LineCount> {

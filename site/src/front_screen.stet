@@ -32,7 +32,12 @@ view FrontScreen(
     </header>
     <div class="with-aside">
       <div class="stack">
-        <LineSelect lines={@front.lines} total={@front.all_lines_count} chosen={line}/>
+        <LineSelect
+          lines={@front.lines}
+          total={@front.all_lines_count}
+          chosen={line}
+          shelf={@shelf}
+        />
         <tabs.Tabs
           id="shelves"
           aria-label="Matches"
@@ -43,6 +48,7 @@ view FrontScreen(
           view label(tab) {
             match tab {
               :waiting => "Waiting ({@front.waiting_count})"
+              :new => "New ({@front.new_count})"
               :dismissed => "Dismissed ({@front.dismissed_count})"
             }
           }
@@ -54,7 +60,12 @@ view FrontScreen(
         <Pages paging={@front.paging} page={edit @page}/>
       </div>
       <aside class="stack">
-        <LineFilter lines={@front.lines} total={@front.all_lines_count} chosen={line}/>
+        <LineFilter
+          lines={@front.lines}
+          total={@front.all_lines_count}
+          chosen={line}
+          shelf={@shelf}
+        />
         if not @asked.threads.is_empty() { <OwnQueries asked={@asked}/> }
       </aside>
     </div>
@@ -100,6 +111,7 @@ view EmptyShelf(shelf: Shelf) {
       :waiting => <p>
         "Nothing is waiting just now. Ask a query of your own, and it will wait for the next cousin to arrive."
       </p>
+      :new => <p>"Nothing is new. A query that finds you is listed here until you've seen it."</p>
       :dismissed => <p>"A query that you dismiss is kept here until it gets a new reply."</p>
     }
   </div>
@@ -114,6 +126,7 @@ view MatchCard(card: Card) {
 
   <ThreadCard summary={@summary}>
     view badges() {
+      if card.is_new { <span class="badge primary">"New"</span> }
       if card.standing is :returned { <span class="badge warning">"Back with a new reply"</span> }
     }
     view buttons() {
