@@ -32,6 +32,10 @@ pub data FrontPage {
   dismissed_count: Int,
   lines: List<LineCount>,
   all_lines_count: Int,
+
+  // The threads on every page of the New shelf, if that's the one shown. "Mark all as seen" sends
+  // these back, so that it can't take in one that has arrived since.
+  to_mark: List<Int>,
 }
 
 // `line` narrows the cards, and the shelves' counts, to one of the member's lines.
@@ -71,6 +75,10 @@ spec fn is_right_page(
     and front.all_lines_count == on_shelf(db, user, counted, none).size
     and every it in front.lines { it.count == on_shelf(db, user, counted, it.own.number).size }
 
+  marks_just_the_new = every thread: Int {
+    front.to_mark.has(thread) == (shelf is :new and belongs_on(db, user, :new, line, thread))
+  }
+
   // The page takes an empty list for a newcomer's, and shows no cards.
   has_every_line = every number: Int {
     if access.line_at(db, user, number) is some(listed) {
@@ -83,6 +91,7 @@ spec fn is_right_page(
     and is_in_order
     and has_right_badges
     and has_right_totals
+    and marks_just_the_new
     and has_every_line
 }
 
@@ -227,17 +236,19 @@ fn lay_out(
       and it.is_new == belongs_on(db, user, :new, none, it.summary.number)
   }
 
+  new_threads = threads_on(db, user, matches, :new, line)
   FrontPage {
     cards,
     paging,
     waiting_count: threads_on(db, user, matches, :waiting, line).size,
-    new_count: threads_on(db, user, matches, :new, line).size,
+    new_count: new_threads.size,
     dismissed_count: threads_on(db, user, matches, :dismissed, line).size,
     lines: lines.map(own => LineCount {
       own,
       count: threads_on(db, user, matches, shelf.for_lines(), own.number).size,
     }),
     all_lines_count: threads_on(db, user, matches, shelf.for_lines(), none).size,
+    to_mark: if shelf is :new { new_threads } else { [] },
   }
 }
 

@@ -4,6 +4,7 @@ import widgets/tabs
 import ../../src/browse { Results }
 import ../../src/dismissals { Progress }
 import ../../src/front_page { Card, Shelf }
+import ../../src/sightings
 import ./dismiss_button { DismissButton }
 import ./front_aside { LineFilter, LineSelect, OwnQueries }
 import ./reason_view { ReasonView }
@@ -55,6 +56,7 @@ view FrontScreen(
         </tabs.Tabs>
         <tabs.Panel id="shelves" class="stack">
           if @front.cards.is_empty() { <EmptyShelf shelf={@shelf}/> }
+          if not @front.to_mark.is_empty() { <MarkAllButton threads={@front.to_mark}/> }
           for card in @front.cards key card.summary.number { <MatchCard card={card}/> }
         </tabs.Panel>
         <Pages paging={@front.paging} page={edit @page}/>
@@ -114,6 +116,15 @@ view EmptyShelf(shelf: Shelf) {
       :new => <p>"Nothing is new. A query that finds you is listed here until you've seen it."</p>
       :dismissed => <p>"A query that you dismiss is kept here until it gets a new reply."</p>
     }
+  </div>
+}
+
+view MarkAllButton(threads: List<Int>) {
+  <div class="row">
+    <button class="small end" on.click={await Server.sightings.mark(threads)}>
+      <Icon name={icons.check_check}/>
+      "Mark all as seen"
+    </button>
   </div>
 }
 
