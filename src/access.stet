@@ -7,7 +7,7 @@ import server/private_rows { Private }
 import ../share/line { Line }
 import ../share/pair { Pair }
 import ./roles { Role }
-import ./state { Dismissal, Reply, State, Thread }
+import ./state { Dismissal, Frequency, Reply, State, Thread }
 
 pub fn is_moderator(user: User) -> Bool { user.role >= Role.moderator.rank() }
 
@@ -95,6 +95,13 @@ pub fn own_dismissal(db: State, user: User, thread: Int) -> Dismissal? {
 pub fn may_keep_mark(db: State, accounts: Members, member_id: Text, thread: Int) -> Bool {
   db.threads.has(thread)
     and (accounts.get(member_id) is not none or not db.former_members.has(member_id))
+}
+
+// ## Mail about new matches
+
+pub fn own_frequency(db: State, user: User) -> Frequency {
+  stored = db.match_mail_choices.get(user.id) else return :daily
+  own(user, stored)?.frequency else panic("a choice is saved under its owner's id")
 }
 
 // ## Threads

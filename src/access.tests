@@ -158,6 +158,11 @@ test "nobody can tell what a member has seen" with scenarios {
   check_is_secret([kent("Smith")], Server.sightings.mark([1]))
 }
 
+test "nobody can tell how often a member has chosen to be mailed" with scenarios {
+  set_time_limit(5m)
+  check_is_secret([kent("Smith")], Server.account.set_match_mail(:off))
+}
+
 test "a visitor can't tell what members have written" with scenarios {
   set_time_limit(5m)
   two_worlds.run(play, worlds => {

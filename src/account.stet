@@ -2,12 +2,13 @@
 import calls { Edit }
 import server/backend { Password, Session, Tx, User }
 import server/members
+import server/private_rows { Private }
 import ../share/joining { anyone_may_join }
 import ./access
 import ./account_mail
 import ./roles { Role }
 import ./rules
-import ./state { database, State }
+import ./state { database, Frequency, MailChoice, State }
 
 pub type UserName = state.UserName
 
@@ -21,7 +22,8 @@ pub data Me {
   name: UserName,
   is_moderator: Bool,
   is_admin: Bool,
-  wants_mail: Bool,
+  wants_mail: Bool,  // about replies
+  match_mail: Frequency,
   suggestions_to_settle: Int,
 }
 
@@ -31,6 +33,7 @@ export query me(user: User, db: State) -> Me {
     is_moderator: access.is_moderator(user),
     is_admin: user.role >= Role.admin.rank(),
     wants_mail: not db.mail_refusals.has(user.id),
+    match_mail: access.own_frequency(db, user),
     suggestions_to_settle: if access.is_moderator(user) { db.suggestions.size() } else { 0 },
   }
 }
@@ -43,6 +46,14 @@ export mutation rename(user: User, edit db: State, change: Edit<UserName>) -> Us
 
 export mutation set_wants_mail(user: User, edit db: State, edit tx: Tx, wants_mail: Bool) {
   if wants_mail { db.mail_refusals.remove(user.id) } else { db.mail_refusals.put(user.id, tx.now) }
+}
+
+export mutation set_match_mail(user: User, edit db: State, frequency: Frequency) {
+  claim if succeeds { access.own_frequency(db, user) == frequency }
+  claim identical(db, State { ..old db, match_mail_choices: db.match_mail_choices })
+
+  access.check_is_active(db, user)
+  db.match_mail_choices.put(user.id, Private(user.id, MailChoice { frequency }))
 }
 
 // The page calls this twice: the first call mails a code, and the second brings it. Without that, a
@@ -90,6 +101,7 @@ export mutation leave(user: User, edit db: State, edit tx: Tx) {
   if tx.members.get(user.id) is not none { panic("the account has just been removed") }
   db.former_members.put(user.id, tx.now)
   db.mail_refusals.remove(user.id)
+  db.match_mail_choices.remove(user.id)
   _ = db.lines.remove_range(:under(user.id))
   _ = db.dismissals.remove_range(:under(user.id))
   _ = db.sightings.remove_range(:under(user.id))

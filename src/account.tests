@@ -101,6 +101,24 @@ test "a member's new name is on their earlier posts" with scenarios, test_tabs {
   })
 }
 
+test "mail about new matches starts as daily, and is chosen apart from mail about replies"
+    with scenarios, test_tabs {
+  play(() => {
+    ann = joined("ann")
+    (tab, choice) = (ann.open_tab("/account"), css("select"))
+    tab.click("Email me replies to threads that I've written in")
+    tab.reload()
+    expect tab.value(choice) == "daily"
+    tab.click("Email me replies to threads that I've written in")
+    for (label, frequency) in [("Never", Frequency.off), ("Weekly", :weekly), ("Daily", :daily)] {
+      tab.type(choice, label)
+      tab.reload()
+      me = ann.send(Server.account.me())
+      expect tab.value(choice) == frequency.name and me.match_mail == frequency and me.wants_mail
+    }
+  })
+}
+
 test "a long name doesn't push another member's front page sideways" with scenarios, test_tabs {
   play(() => {
     ann = joined("ann")
@@ -117,7 +135,8 @@ test "a member who leaves is no longer counted, and their posts stay" with scena
     bo.send(Server.replies.add(1, "Try Wye."))
     bo.send(dismissal(1, 1))
     bo.send(Server.spellings.suggest(knowles()))
-    private_tables = ["lines", "dismissals", "suggestions"]
+    bo.send(Server.account.set_match_mail(:weekly))
+    private_tables = ["lines", "dismissals", "suggestions", "match_mail_choices"]
     expect private_tables.all(name => stored_rows(name).size == 1)
     expect stored_rows("sightings").size == 2
     tab = bo.open_tab("/account")

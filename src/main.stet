@@ -25,12 +25,13 @@ import ./routes
 import ./rules
 import ./state { database }
 
-// Only these functions can look inside a research list or a dismissal, whatever is added to the
-// program later.
+// Only these functions can look inside a research list, a dismissal or a choice of mail about new
+// matches, whatever is added to the program later.
 claim never uses private_rows.read_as except [access.own, cousins.count]
 
-// Only these make a line or a dismissal, so nothing else can hide a thread from a member.
+// Only these make one, so nothing else can hide a thread from a member.
 claim never uses private_rows.Private.new except [
+  account.set_match_mail,
   research.add,
   research.change,
   dismissals.dismiss,

@@ -18,7 +18,7 @@ import ./replies { SeenReply }
 import ./research
 import ./sightings
 import ./spellings
-import ./state { State }
+import ./state { Frequency, State }
 import ./threads { SeenThread }
 
 // Any user in any forum, and any other secrets that the rest of its members might have had. Only
@@ -33,16 +33,18 @@ fn with_secrets(db: State, secrets: State) -> State {
   other.lines = copy secrets.lines
   other.dismissals = copy secrets.dismissals
   other.sightings = copy secrets.sightings
+  other.match_mail_choices = copy secrets.match_mail_choices
   other
 }
 
 spec fn agree_on_own_rows(one: State, other: State, user: User) -> Bool {
-  every number: Int {
-    key = (user.id, number)
-    identical(one.lines.row(key), other.lines.row(key))
-      and identical(one.dismissals.row(key), other.dismissals.row(key))
-      and identical(one.sightings.row(key), other.sightings.row(key))
-  }
+  identical(one.match_mail_choices.row(user.id), other.match_mail_choices.row(user.id))
+    and every number: Int {
+      key = (user.id, number)
+      identical(one.lines.row(key), other.lines.row(key))
+        and identical(one.dismissals.row(key), other.dismissals.row(key))
+        and identical(one.sightings.row(key), other.sightings.row(key))
+    }
 }
 
 // This is all that the brief lets an asker learn: how many match, and not who, or by which lines.
@@ -184,6 +186,12 @@ pub fn threads_to_change(trial: Trial, number: Int) -> ProofOnly<Bool> fails not
 
 // ## Mutations of what's private
 // Each of these also claims, where it's written, that it changes no other table.
+
+pub fn account_set_match_mail(trial: Trial, frequency: Frequency) -> ProofOnly<Bool> fails nothing {
+  claim result
+
+  trial.same_effect((db, _) => account.set_match_mail(trial.user, edit db, frequency))
+}
 
 pub fn dismissals_dismiss(trial: Trial, seen: Seen<Progress>) -> ProofOnly<Bool> fails nothing {
   claim result

@@ -55,6 +55,7 @@ pub fn leavers_keep_nothing(before: State, after: State, accounts: Members) -> B
       or (after.lines.count_under(id) == 0
         and after.dismissals.count_under(id) == 0
         and after.sightings.count_under(id) == 0
+        and not after.match_mail_choices.has(id)
         and after.suggestions.count_under(id) == 0)
   })
 
@@ -71,10 +72,17 @@ pub fn leavers_keep_nothing(before: State, after: State, accounts: Members) -> B
       before.suggestions,
       (key, _, row) => row is none or not after.former_members.has(key.0),
     )
+    and after.match_mail_choices.all_changes(
+      before.match_mail_choices,
+      (id, _, row) => row is none or not has_left(after, accounts, id),
+    )
 }
 
 pub fn chooses_own_mail(before: State, after: State, actor: Actor) -> Bool {
   after.mail_refusals.all_changes(before.mail_refusals, (id, _, _) => id == actor.id)
+    and after.match_mail_choices.all_changes(before.match_mail_choices, (id, _, new_row) => {
+      id == actor.id and (new_row is not some(row) or row.owner == id)
+    })
 }
 
 pub fn changes_own_lines(before: State, after: State, actor: Actor) -> Bool {

@@ -7,7 +7,9 @@ import server/saved_state
 import ../share/pair { Pair }
 import ./roles { Role }
 import ./samples { about, kent, knowles }
-import ./state { database, Dismissal, Interest, Link, Reply, Suggestion, Thread }
+import ./state {
+  database, Dismissal, Frequency, Interest, Link, MailChoice, Reply, Suggestion, Thread,
+}
 
 fn thread_by(asker_id: Str) -> Thread {
   Thread {
@@ -47,6 +49,10 @@ pub fn add_link(edit db: State, pair: Pair) {
 
 fn dismiss(edit db: State, member_id: Str, thread: Int, last_reply: Int) {
   db.dismissals.put((member_id, thread), Private(member_id, Dismissal { last_reply }))
+}
+
+fn choose(edit db: State, member_id: Str, frequency: Frequency) {
+  db.match_mail_choices.put(member_id, Private(member_id, MailChoice { frequency }))
 }
 
 // Ann has a line and a suggestion, and has asked two queries. The first has lost its reply 1, and
@@ -146,7 +152,7 @@ fn is_allowed_to_di(fate: Fate, was_former: Bool = false, make_edit: fn(edit Sta
   tx.broken_rule is none
 }
 
-type PrivateRow = line | dismissal | suggestion | sighting
+type PrivateRow = line | dismissal | suggestion | sighting | choice
 
 fn add_private_rows(edit db: State, id: Text, rows: [PrivateRow], number: Int) {
   if rows.has(:line) {
@@ -162,6 +168,9 @@ fn add_private_rows(edit db: State, id: Text, rows: [PrivateRow], number: Int) {
   }
 
   if rows.has(:sighting) { see(edit db, id, number) }
+  if rows.has(:choice) {
+    choose(edit db, id, if number == 1 { :weekly } else { :off })
+  }
 }
 
 fn mark_as_former(edit db: State, id: Text, erased: [PrivateRow]) {
@@ -170,6 +179,7 @@ fn mark_as_former(edit db: State, id: Text, erased: [PrivateRow]) {
   if erased.has(:dismissal) { db.dismissals.remove((id, 1)) }
   if erased.has(:suggestion) { db.suggestions.remove((id, "A", "1")) }
   if erased.has(:sighting) { db.sightings.remove((id, 1)) }
+  if erased.has(:choice) { db.match_mail_choices.remove(id) }
 }
 
 test "a member is only recorded as former, or restored, along with their account" {
@@ -198,10 +208,15 @@ test "someone who has left has no research list, dismissals or suggestions" {
   ) == (fate is :open)
 }
 
-test "nothing is kept of what someone who has left saw" {
-  others = PrivateRow.all.filter(it => it != :sighting)
+test "nothing is kept of what someone who has left saw or chose" {
+  row = each(PrivateRow.sighting, :choice)
+  others = PrivateRow.all.filter(it => it != row)
   expect not is_allowed_to_di(:closed, (db, id) => mark_as_former(edit db, id, others))
-  expect not is_allowed_to_di(:closed, was_former: true, (db, id) => see(edit db, id, 2))
+  expect not is_allowed_to_di(
+    :closed,
+    was_former: true,
+    (db, id) => add_private_rows(edit db, id, [row], 2),
+  )
   expect not is_allowed_to_di(:disabled, (db, id) => mark_as_former(edit db, id, [:sighting]))
 }
 
@@ -227,6 +242,11 @@ test "whoever writes in a thread has seen it" {
 test "only a member chooses whether they're mailed" {
   who = each("ann", "bo", "mo")
   expect is_allowed(who, db => db.mail_refusals.put("ann", Moment.epoch())) == (who == "ann")
+  expect is_allowed(who, db => choose(edit db, "ann", :off)) == (who == "ann")
+  expect not is_allowed("", db => choose(edit db, "ann", :off))
+  expect not is_allowed(who, db => db.match_mail_choices.put("ann", Private("bo", MailChoice {
+    frequency: :off,
+  })))
 }
 
 test "only its owner changes a research list" {

@@ -46,6 +46,11 @@ pub type Marks = store.Table<(Text, Int), Mark>
 
 pub data Mark {}
 
+// How often a member is mailed about new matches.
+pub type Frequency = daily | weekly | off
+
+pub data MailChoice { frequency: Frequency }
+
 pub data Thread {
   asker_id: Text,
   question: Question,
@@ -99,6 +104,9 @@ pub type State {
 
   // When each member who wants no mail about replies said so.
   pub mail_refusals: store.Table<Text, Moment> = store.Table(),
+
+  // By member id. Someone who has no row here is mailed daily.
+  pub match_mail_choices: store.Table<Text, Private<MailChoice>> = store.Table(),
 
   // By member id and a number. Each member's lines are numbered apart from everyone else's, so
   // that a gap can't tell anyone about another list.
@@ -159,6 +167,7 @@ pub State is saved_state.Stored {
       names: _,
       former_members: _,
       mail_refusals: _,
+      match_mail_choices: _,
       lines: _,
       dismissals: _,
       sightings: _,

@@ -3,6 +3,7 @@ import editing { Draft }
 import widgets/dialog
 import widgets/toasts
 import ../../src/account { UserName }
+import ../../src/state { Frequency }
 import ./layout { Field }
 import ./shell { Shell }
 
@@ -12,7 +13,12 @@ view AccountScreen() at "/account" in Shell {
   <title>"Your account"</title>
   <h1>"Your account"</h1>
   <div class="columns">
-    <div class="stack"><NameForm name={@me.name}/> <MailChoice wants_mail={@me.wants_mail}/></div>
+    <div class="stack">
+      <NameForm name={@me.name}/> <MailChoice
+        wants_mail={@me.wants_mail}
+        match_mail={@me.match_mail}
+      />
+    </div>
     <div class="stack">
       <PasswordForm/> if not @me.is_moderator { <Leaving/> }
     </div>
@@ -37,9 +43,10 @@ view NameForm(name: UserName) {
   </form>
 }
 
-view MailChoice(wants_mail: Bool) {
-  // The switch shows what's being saved until the server replies.
+view MailChoice(wants_mail: Bool, match_mail: Frequency) {
+  // Each field shows what's being saved until the server replies.
   live is_on = Server.account.set_wants_mail.pending.last()?.args.wants_mail else wants_mail
+  live frequency = Server.account.set_match_mail.pending.last()?.args.frequency else match_mail
 
   <section class="card stack">
     <h2>"Email"</h2>
@@ -51,6 +58,15 @@ view MailChoice(wants_mail: Bool) {
         on.change={Server.account.set_wants_mail(checked)}
       />
       "Email me replies to threads that I've written in"
+    </label>
+    <label>
+      "Email me about new matches"
+      <select value={@frequency} on.change={Server.account.set_match_mail(value)}>
+        <option value="daily">"Daily"</option>
+        <option value="weekly">"Weekly"</option>
+        <option value="off">"Never"</option>
+      </select>
+      <small>"It's sent at 07:00 UTC if anything is new, and on Mondays if it's weekly."</small>
     </label>
     <p class="muted">
       "A cousin may not turn up for years. Other members aren't shown your address, though moderators are."
@@ -93,7 +109,7 @@ view PasswordForm() {
 }
 
 view Leaving() {
-  live consequences = "Your account and your research list will be erased. Your queries and replies will stay, under your name."
+  live consequences = "Your account, your research list and the record of what you've seen will be erased. Your queries and replies will stay, under your name."
 
   action leave() {
     skip if running
