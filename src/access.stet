@@ -93,8 +93,12 @@ pub fn own_dismissal(db: State, user: User, thread: Int) -> Dismissal? {
 
 // Nothing is kept about someone who has left. A number that has no thread may yet be given to one.
 pub fn may_keep_mark(db: State, accounts: Members, member_id: Text, thread: Int) -> Bool {
-  db.threads.has(thread)
-    and (accounts.get(member_id) is not none or not db.former_members.has(member_id))
+  db.threads.has(thread) and not has_left(db, accounts, member_id)
+}
+
+// Someone who is disabled is a former member too, but still has an account.
+pub fn has_left(db: State, accounts: Members, member_id: Text) -> Bool {
+  accounts.get(member_id) is none and db.former_members.has(member_id)
 }
 
 // ## Mail about new matches

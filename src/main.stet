@@ -24,6 +24,7 @@ import ./research
 import ./routes
 import ./rules
 import ./state { database }
+import ./upgrade
 
 // Only these functions can look inside a research list, a dismissal or a choice of mail about new
 // matches, whatever is added to the program later.
@@ -36,6 +37,7 @@ claim never uses private_rows.Private.new except [
   research.change,
   dismissals.dismiss,
   rules.dismisses_for_self,
+  upgrade.add_choices,
 ]
 
 // Only these mutations close, disable or enable an account, and each records that it has.
@@ -59,6 +61,7 @@ fn main() {
     earlier_pages.remember(edit page, database.upload_folder().path)
     people.add_first_admin()
     allowance.count_earlier_posts()
+    upgrade.run()
 
     // Up to four cores serve requests. They share what's provided above, and each has its own
     // copy of anything that's created inside this call (stet doc SERVICE.cores).

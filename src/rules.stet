@@ -80,8 +80,10 @@ pub fn leavers_keep_nothing(before: State, after: State, accounts: Members) -> B
 
 pub fn chooses_own_mail(before: State, after: State, actor: Actor) -> Bool {
   after.mail_refusals.all_changes(before.mail_refusals, (id, _, _) => id == actor.id)
-    and after.match_mail_choices.all_changes(before.match_mail_choices, (id, _, new_row) => {
-      id == actor.id and (new_row is not some(row) or row.owner == id)
+    and after.match_mail_choices.all_changes(before.match_mail_choices, (id, old_row, new_row) => {
+      is_first_choice =
+        is_upgrade(before, after) and old_row is none and after.mail_refusals.has(id)
+      (id == actor.id or is_first_choice) and (new_row is not some(row) or row.owner == id)
     })
 }
 
@@ -111,7 +113,7 @@ pub fn dismisses_for_self(before: State, after: State, actor: Actor, accounts: M
 
 pub fn sees_for_self(before: State, after: State, actor: Actor, accounts: Members) -> Bool {
   after.sightings.all_changes(before.sightings, (key, _, mark) => {
-    key.0 == actor.id and is_fair_mark(after, accounts, key, mark)
+    (key.0 == actor.id or is_upgrade(before, after)) and is_fair_mark(after, accounts, key, mark)
   })
 }
 
@@ -141,6 +143,13 @@ pub fn authors_have_seen(before: State, after: State, accounts: Members) -> Bool
 
 fn is_sighted(db: State, accounts: Members, id: Text, thread: Int) -> Bool {
   db.sightings.has((id, thread)) or has_left(db, accounts, id)
+}
+
+// The one change in which a start fills in members' sightings and choices for them.
+fn is_upgrade(before: State, after: State) -> Bool { after.is_upgraded and not before.is_upgraded }
+
+pub fn upgrades_once(before: State, after: State, actor: Actor) -> Bool {
+  after.is_upgraded == before.is_upgraded or (after.is_upgraded and actor.id == "")
 }
 
 pub fn asks_as_self(before: State, after: State, actor: Actor) -> Bool {

@@ -239,6 +239,23 @@ test "whoever writes in a thread has seen it" {
   expect is_saved == is_seen
 }
 
+test "only a start upgrades the forum, and only once" {
+  (who, was_upgraded) = (each("", "mo"), each(true, false))
+  var before = State { ..forum(), is_upgraded: was_upgraded }
+  before.mail_refusals.put("ann", Moment.epoch())
+  is_saved = is_allowed(who, before: before, db => {
+    db.is_upgraded = true
+    if each(true, false) { see(edit db, "ann", 1) } else { choose(edit db, "ann", :off) }
+  })
+
+  expect is_saved == (who == "" and not was_upgraded)
+  expect is_allowed(who, before: before, db => { db.is_upgraded = false }) == not was_upgraded
+  expect not is_allowed(who, before: before, db => {
+    db.is_upgraded = true
+    choose(edit db, "bo", :off)
+  })
+}
+
 test "only a member chooses whether they're mailed" {
   who = each("ann", "bo", "mo")
   expect is_allowed(who, db => db.mail_refusals.put("ann", Moment.epoch())) == (who == "ann")

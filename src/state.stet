@@ -130,6 +130,8 @@ pub type State {
 
   // The links that members have asked for, by member id and then the pair's key.
   pub suggestions: store.Table<(Text, Text, Text), Suggestion> = store.Table(),
+
+  pub is_upgraded: Bool = false,  // by upgrade.stet
 }
 
 pub State is store.Tables
@@ -178,6 +180,7 @@ pub State is saved_state.Stored {
       reply_times: _,
       links: _,
       suggestions: _,
+      is_upgraded: _,
     } = after
 
     actor = rules.Actor { id: tx.user_id, is_moderator: tx.role >= Role.moderator.rank() }
@@ -239,6 +242,12 @@ pub State is saved_state.Stored {
       rules.authors_have_seen(before, after, tx.members),
     )
     proved require kept_authors_sightings
+
+    kept_upgrade = tx.keeps_rule(
+      "only a start upgrades the forum, and only once",
+      rules.upgrades_once(before, after, actor),
+    )
+    proved require kept_upgrade
 
     kept_queries = tx.keeps_rule(
       "only its asker writes or edits a query",

@@ -1,0 +1,122 @@
+import test_tabs { css, role }
+import server/members
+import server/saved_state { Tx }
+import server/scenarios { kill, start, stored_rows, wait }
+import server/store
+import ./account { signed_in }
+import ./main { scene_settings }
+import ./samples { about, kent }
+import ./sightings { counts, new_for }
+import ./state { Dismissal, Interest, InterestIndexes, Replies, Reply, Thread, Threads }
+import ./research
+
+with scenarios
+
+// The tables that these scenes use, as the release before saved them.
+type OldState {
+  names: store.Table<Text, Text> = store.Table(),
+  former_members: store.Table<Text, Moment> = store.Table(),
+  mail_refusals: store.Table<Text, Moment> = store.Table(),
+  lines: store.Table<(Text, Int), Private<Interest>, store.InMemory, InterestIndexes> =
+    store.Table(),
+  dismissals: store.Table<(Text, Int), Private<Dismissal>> = store.Table(),
+  threads: Threads = store.Table(),
+  last_thread: Int = 0,
+  replies: Replies = store.Table(),
+}
+
+OldState is store.Tables
+
+OldState is saved_state.Stored {
+  keeps_members = true
+  keeps_jobs = true
+  fn rules(_before: OldState, _after: OldState, edit _tx: Tx) {}
+}
+
+const old_database = saved_state.Database<OldState>.new()
+
+// Ann has asked three queries. Bo has replied to the first. He dismissed the second, and Cy's reply
+// brought it back. Cy has turned off mail about replies. Di, who is disabled, has turned it off
+// too, and Ed has left. Both of them have replied to the first.
+fn save_old_forum() {
+  with saved_state.Store = old_database.open(state.store_options) {
+    password = members.hash_password("a-password", old_database)
+    old_database.change(rules.no_caller(), (db, tx) => {
+      var ids = List<Text>()
+      for name in ["ann", "bo", "cy", "di", "ed"] {
+        id = copy members.add_account(edit tx, "{name}@example.com", password, old_database).id
+        db.names.put(id, name)
+        ids.push(id)
+      }
+
+      [ann, bo, cy, di, ed] = ids else panic("there are five")
+      for id in [bo, cy, di] {
+        db.lines.put((id, 1), Private(id, Interest { line: kent("Smith") }))
+      }
+
+      for number in 1..=3 {
+        db.last_thread = number
+        db.threads.put(number, Thread {
+          asker_id: ann,
+          question: about(kent("Smith", 1820, 1830), "Query {number}"),
+          asked_at: tx.now,
+          active_at: tx.now,
+          last_reply: [3, 1, 0][number - 1],
+        })
+      }
+
+      for (key, author_id) in [((1, 1), bo), ((1, 2), di), ((1, 3), ed), ((2, 1), cy)] {
+        db.replies.put(key, Reply { author_id, body: "Try Wye.", sent_at: tx.now })
+      }
+
+      db.dismissals.put((bo, 2), Private(bo, Dismissal { last_reply: 0 }))
+      for id in [cy, di] { db.mail_refusals.put(id, tx.now) }
+      members.disable(edit tx, di, members.allowed_by_app(), old_database)
+      members.remove_account(edit tx, ed, members.allowed_by_app(), old_database)
+      for id in [di, ed] { db.former_members.put(id, tx.now) }
+    })
+
+    old_database.close()
+  }
+}
+
+fn either_build() -> u8 {
+  if Env.get("BUILD") == "new" { return main.main() }
+  save_old_forum() catch e { panic("the old forum wasn't saved: {e}") }
+  0
+}
+
+// Starts this release on the old forum, on Monday at noon.
+fn play_upgraded(scene: fn()) {
+  scenarios.run(either_build, settings: scene_settings(), () => {
+    wait(3h)
+    start(["BUILD=new"])
+    scene()
+  })
+}
+
+test "in an old forum, members have seen just what they wrote in or dismissed" {
+  play_upgraded(() => {
+    (ann, bo, cy) = (signed_in("ann"), signed_in("bo"), signed_in("cy"))
+    expect counts(bo) == (3, 1, 0) and new_for(bo) == [3] and new_for(cy) == [3, 1]
+    ann.send(Server.research.add(kent("Smith")))
+    expect counts(ann) == (3, 0, 0)
+
+    // Ann has three, and Bo, Cy and Di have one each. Ed has none.
+    expect stored_rows("sightings").size == 6
+  })
+}
+
+test "only those who had already turned off mail about replies start at never" {
+  play_upgraded(() => {
+    (bo, cy) = (signed_in("bo"), signed_in("cy"))
+    expect cy.send(Server.account.me()).match_mail == :off
+    expect stored_rows("match_mail_choices").size == 2  // Cy's and Di's
+    bo.send(Server.account.set_wants_mail(false))
+    cy.send(Server.account.set_match_mail(:weekly))
+    kill()
+    start([])
+    expect bo.send(Server.account.me()).match_mail == :daily
+    expect cy.send(Server.account.me()).match_mail == :weekly
+  })
+}
