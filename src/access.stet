@@ -104,7 +104,7 @@ pub fn has_left(db: State, accounts: Members, member_id: Text) -> Bool {
 // ## Mail about new matches
 
 pub fn own_frequency(db: State, user: User) -> Frequency {
-  stored = db.match_mail_choices.get(user.id) else return :daily
+  stored = db.match_mail_choices.get(user.id) else return state.first_frequency
   own(user, stored)?.frequency else panic("a choice is saved under its owner's id")
 }
 

@@ -105,5 +105,6 @@ export mutation leave(user: User, edit db: State, edit tx: Tx) {
   _ = db.lines.remove_range(:under(user.id))
   _ = db.dismissals.remove_range(:under(user.id))
   _ = db.sightings.remove_range(:under(user.id))
+  _ = db.told.remove_range(:under(user.id))
   _ = db.suggestions.remove_range(:under(user.id))
 }

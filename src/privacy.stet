@@ -33,6 +33,7 @@ fn with_secrets(db: State, secrets: State) -> State {
   other.lines = copy secrets.lines
   other.dismissals = copy secrets.dismissals
   other.sightings = copy secrets.sightings
+  other.told = copy secrets.told
   other.match_mail_choices = copy secrets.match_mail_choices
   other
 }
@@ -44,6 +45,7 @@ spec fn agree_on_own_rows(one: State, other: State, user: User) -> Bool {
       identical(one.lines.row(key), other.lines.row(key))
         and identical(one.dismissals.row(key), other.dismissals.row(key))
         and identical(one.sightings.row(key), other.sightings.row(key))
+        and identical(one.told.row(key), other.told.row(key))
     }
 }
 

@@ -55,6 +55,7 @@ pub fn leavers_keep_nothing(before: State, after: State, accounts: Members) -> B
       or (after.lines.count_under(id) == 0
         and after.dismissals.count_under(id) == 0
         and after.sightings.count_under(id) == 0
+        and after.told.count_under(id) == 0
         and not after.match_mail_choices.has(id)
         and after.suggestions.count_under(id) == 0)
   })
@@ -114,6 +115,12 @@ pub fn dismisses_for_self(before: State, after: State, actor: Actor, accounts: M
 pub fn sees_for_self(before: State, after: State, actor: Actor, accounts: Members) -> Bool {
   after.sightings.all_changes(before.sightings, (key, _, mark) => {
     (key.0 == actor.id or is_upgrade(before, after)) and is_fair_mark(after, accounts, key, mark)
+  })
+}
+
+pub fn stays_told(before: State, after: State, actor: Actor, accounts: Members) -> Bool {
+  after.told.all_changes(before.told, (key, _, mark) => {
+    actor.id == (if mark is none { key.0 } else { "" }) and is_fair_mark(after, accounts, key, mark)
   })
 }
 

@@ -152,7 +152,7 @@ fn is_allowed_to_di(fate: Fate, was_former: Bool = false, make_edit: fn(edit Sta
   tx.broken_rule is none
 }
 
-type PrivateRow = line | dismissal | suggestion | sighting | choice
+type PrivateRow = line | dismissal | suggestion | sighting | telling | choice
 
 fn add_private_rows(edit db: State, id: Text, rows: [PrivateRow], number: Int) {
   if rows.has(:line) {
@@ -168,6 +168,7 @@ fn add_private_rows(edit db: State, id: Text, rows: [PrivateRow], number: Int) {
   }
 
   if rows.has(:sighting) { see(edit db, id, number) }
+  if rows.has(:telling) { db.told.put((id, number), Mark {}) }
   if rows.has(:choice) {
     choose(edit db, id, if number == 1 { :weekly } else { :off })
   }
@@ -179,6 +180,7 @@ fn mark_as_former(edit db: State, id: Text, erased: [PrivateRow]) {
   if erased.has(:dismissal) { db.dismissals.remove((id, 1)) }
   if erased.has(:suggestion) { db.suggestions.remove((id, "A", "1")) }
   if erased.has(:sighting) { db.sightings.remove((id, 1)) }
+  if erased.has(:telling) { db.told.remove((id, 1)) }
   if erased.has(:choice) { db.match_mail_choices.remove(id) }
 }
 
@@ -208,8 +210,8 @@ test "someone who has left has no research list, dismissals or suggestions" {
   ) == (fate is :open)
 }
 
-test "nothing is kept of what someone who has left saw or chose" {
-  row = each(PrivateRow.sighting, :choice)
+test "nothing is kept of what someone who has left saw, was told of or chose" {
+  row = each(PrivateRow.sighting, :telling, :choice)
   others = PrivateRow.all.filter(it => it != row)
   expect not is_allowed_to_di(:closed, (db, id) => mark_as_former(edit db, id, others))
   expect not is_allowed_to_di(
@@ -225,6 +227,18 @@ test "a member sees a thread only for themselves, and can't undo that" {
   expect is_allowed(who, db => see(edit db, "bo", 2)) == (who == "bo")
   expect not is_allowed(who, db => see(edit db, "bo", 4))
   expect not is_allowed(who, db => db.sightings.remove(("bo", 1)))
+}
+
+test "only the server records that a member has been told of a thread, and that stays" {
+  who = each("bo", "mo", "")
+  var before = forum()
+  before.told.put(("bo", 1), Mark {})
+  expect is_allowed(who, before: before, db => db.told.put(("bo", 2), Mark {})) == (who == "")
+  expect not is_allowed(who, before: before, db => db.told.put(("bo", 4), Mark {}))
+  expect not is_allowed(who, before: before, db => db.told.remove(("bo", 1)))
+
+  // Cy has no account here, so she has left.
+  expect not is_allowed(who, db => db.told.put(("cy", 2), Mark {}))
 }
 
 test "whoever writes in a thread has seen it" {

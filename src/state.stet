@@ -49,6 +49,8 @@ pub data Mark {}
 // How often a member is mailed about new matches.
 pub type Frequency = daily | weekly | off
 
+pub const first_frequency = Frequency.daily
+
 pub data MailChoice { frequency: Frequency }
 
 pub data Thread {
@@ -105,7 +107,7 @@ pub type State {
   // When each member who wants no mail about replies said so.
   pub mail_refusals: store.Table<Text, Moment> = store.Table(),
 
-  // By member id. Someone who has no row here is mailed daily.
+  // By member id. Someone who has no row here has `first_frequency`.
   pub match_mail_choices: store.Table<Text, Private<MailChoice>> = store.Table(),
 
   // By member id and a number. Each member's lines are numbered apart from everyone else's, so
@@ -118,6 +120,9 @@ pub type State {
 
   // The threads that each member has opened, written in or marked as seen.
   pub sightings: Marks = store.Table(),
+
+  // The threads that each member has been told of, in a mail about new matches.
+  pub told: Marks = store.Table(),
 
   // By number.
   pub threads: Threads = store.Table(),
@@ -173,6 +178,7 @@ pub State is saved_state.Stored {
       lines: _,
       dismissals: _,
       sightings: _,
+      told: _,
       threads: _,
       last_thread: _,
       replies: _,
@@ -242,6 +248,12 @@ pub State is saved_state.Stored {
       rules.authors_have_seen(before, after, tx.members),
     )
     proved require kept_authors_sightings
+
+    kept_tellings = tx.keeps_rule(
+      "only the server records that a member has been told of a thread, and that stays",
+      rules.stays_told(before, after, actor, tx.members),
+    )
+    proved require kept_tellings
 
     kept_upgrade = tx.keeps_rule(
       "only a start upgrades the forum, and only once",
