@@ -6,6 +6,7 @@ import server/private_rows { Private }
 import ../share/joining { anyone_may_join }
 import ./access
 import ./account_mail
+import ./match_mail
 import ./roles { Role }
 import ./rules
 import ./state { database, Frequency, MailChoice, State }
@@ -107,4 +108,5 @@ export mutation leave(user: User, edit db: State, edit tx: Tx) {
   _ = db.sightings.remove_range(:under(user.id))
   _ = db.told.remove_range(:under(user.id))
   _ = db.suggestions.remove_range(:under(user.id))
+  match_mail.cancel_for(edit tx, user.id)
 }

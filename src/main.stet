@@ -18,6 +18,7 @@ import ./account
 import ./allowance
 import ./cousins
 import ./dismissals
+import ./match_mail
 import ./people
 import ./privacy
 import ./research
@@ -27,8 +28,13 @@ import ./state { database }
 import ./upgrade
 
 // Only these functions can look inside a research list, a dismissal or a choice of mail about new
-// matches, whatever is added to the program later.
-claim never uses private_rows.read_as except [access.own, cousins.count]
+// matches, whatever is added to the program later. The last two return nothing.
+claim never uses private_rows.read_as except [
+  access.own,
+  cousins.count,
+  match_mail.queue_each_morning,
+  match_mail.send_all,
+]
 
 // Only these make one, so nothing else can hide a thread from a member.
 claim never uses private_rows.Private.new except [

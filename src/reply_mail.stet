@@ -69,13 +69,7 @@ fn send(mailer: Mailer, site_url: Href, job: jobs.Job<Notice>) {
   address = smtp.Address.parse_international(member.name)
     else fail jobs.give_up(error.other("the member's address can't be mailed"))
 
-  message = smtp.Mail {
-    sender: smtp.Mailbox { name: "Queries That Wait for Cousins", address: mailer.sender },
-    to: [smtp.Mailbox { name: "", address }],
-    subject: letter.subject,
-    text: letter.text,
-  }
-
+  message = mailer.message(address, letter.subject, letter.text)
   with mail.Transport = mailer.relay { jobs.require_sent(mail.try_send("", message)) }
 }
 

@@ -7,6 +7,7 @@ import ./browse
 import ./bulk_removal
 import ./dismissals
 import ./front_page
+import ./match_mail
 import ./people
 import ./replies
 import ./reply_mail
@@ -41,6 +42,8 @@ pub fn add(edit router: backend.Router) {
   router.background(() => account_mail.send_codes(database))
   router.background(() => account_mail.send_links(database))
   router.background(() => reply_mail.send_all())
+  router.background(() => match_mail.queue_each_morning())
+  router.background(() => match_mail.send_all())
 }
 
 // Says who sent each request.

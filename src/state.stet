@@ -136,6 +136,8 @@ pub type State {
   // The links that members have asked for, by member id and then the pair's key.
   pub suggestions: store.Table<(Text, Text, Text), Suggestion> = store.Table(),
 
+  // When mail about new matches was last queued, or else when the forum was upgraded.
+  pub last_round: Moment = Moment.epoch(),
   pub is_upgraded: Bool = false,  // by upgrade.stet
 }
 
@@ -186,6 +188,7 @@ pub State is saved_state.Stored {
       reply_times: _,
       links: _,
       suggestions: _,
+      last_round: _,
       is_upgraded: _,
     } = after
 

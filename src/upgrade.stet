@@ -13,6 +13,7 @@ pub fn run() {
     if not db.is_upgraded {
       add_sightings(edit db, tx.members)
       add_choices(edit db, tx.members)
+      db.last_round = tx.now
       db.is_upgraded = true
     }
   })

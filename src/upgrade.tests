@@ -1,10 +1,11 @@
 import test_tabs { css, role }
 import server/members
 import server/saved_state { Tx }
-import server/scenarios { kill, start, stored_rows, wait }
+import server/scenarios { checkpoint, kill, start, stored_rows, wait }
 import server/store
 import ./account { signed_in }
 import ./main { scene_settings }
+import ./match_mail { mails_to, wait_until }
 import ./samples { about, kent }
 import ./sightings { counts, new_for }
 import ./state { Dismissal, Interest, InterestIndexes, Replies, Reply, Thread, Threads }
@@ -104,6 +105,43 @@ test "in an old forum, members have seen just what they wrote in or dismissed" {
 
     // Ann has three, and Bo, Cy and Di have one each. Ed has none.
     expect stored_rows("sightings").size == 6
+  })
+}
+
+test "an old forum's first mail is at the next 07:00" {
+  play_upgraded(() => {
+    since = checkpoint()
+    wait_until(:tuesday, 6, minute: 59)
+    expect since.outgoing_calls("MAIL").is_empty()
+    wait_until(:tuesday, 7, minute: 5)
+    expect mails_to("bo", since) == [[3]]
+    wait_until(:next_tuesday, 12)
+    expect since.outgoing_calls("MAIL").size == 1
+  })
+}
+
+test "on a phone, the three tabs, the choice of a line and a card show at once" with test_tabs {
+  play_upgraded(() => {
+    bo = signed_in("bo")
+    for surname in ["Smyth", "Smythe", "Smithe", "Schmidt"] {
+      bo.send(Server.research.add(kent(surname)))
+    }
+
+    tab = bo.open_tab("/")
+    tab.resize(390, 844)
+    expect tab.count(css(".reason")) == 9
+    expect tab.texts(css(".more-reasons"))
+      == List.filled(3, Text("It matches 2 more of your lines."))
+    tab.click(each("Waiting (3)", "New (1)"))
+    boxes = tab.bounding_boxes(role(:tab)) + [
+      tab.bounding_box(css(".line-select select")),
+      tab.bounding_boxes(css(".thread-card h2"))[0],
+    ]
+    bar = tab.bounding_box(css(".shell > header nav"))
+    expect boxes.size == 5 and bar.y < 844
+    expect boxes.all(
+      it => it.y > 0 and it.y + it.height < bar.y and it.x >= 0 and it.x + it.width <= 390
+    )
   })
 }
 
