@@ -1,9 +1,11 @@
 import calls { Edit }
 import test_tabs { css, role }
 import server/scenarios {
-  Checkpoint, TestClient, checkpoint, kill, last_as_reply, set_peer, start, stored_rows, wait,
+  Checkpoint, PeerResponse, TestClient, checkpoint, close, kill, last_as_reply, listen_at,
+  move_clock, send_sigterm, set_peer, start, stored_rows, wait, write_bytes,
 }
 import ../share/line { Line, Surname }
+import ../share/post { Title }
 import ./account { joined, signed_in }
 import ./dismissals { dismissal, waiting_for }
 import ./front_page { ask, researcher, titles }
@@ -30,10 +32,13 @@ pub type Day =
   | next_monday
   | next_tuesday
 
-pub fn wait_until(day: Day, hour: Int, minute: Int = 0) {
+fn moment_of(day: Day, hour: Int, minute: Int) -> Moment {
   first_midnight = time.parse("2027-03-01T00:00:00Z") else panic("that's a time")
-  then = first_midnight + 24h * Int(day) + 1h * hour + 1m * minute
-  wait(Duration.from_ms(then.ms() - checkpoint().at))
+  first_midnight + 24h * Int(day) + 1h * hour + 1m * minute
+}
+
+pub fn wait_until(day: Day, hour: Int, minute: Int = 0) {
+  wait(Duration.from_ms(moment_of(day, hour, minute).ms() - checkpoint().at))
 }
 
 // The threads that each mail about new matches to this member has listed.
@@ -244,4 +249,193 @@ fn tables_that_name(id: Str) -> List<Text> {
     .keys()
     .filter(name => not name.starts_with("kit_"))
     .sorted()
+}
+
+// ## Outages
+
+test "mornings that the server missed are made up for with one mail" {
+  play(() => {
+    forum = Forum()
+    ask_about(forum.ann, "Smith")
+    wait_until(:monday, 12)
+    if each(true, false) { kill() } else { send_sigterm() }
+    wait_until(:thursday, 12)
+    start([])
+    wait_until(:thursday, 12, minute: 5)
+    expect forum.mails("bo") == [[1]]
+    ask_about(forum.ann, "Smith")
+    kill()
+    start([])
+    wait_until(:friday, 6, minute: 59)
+    expect forum.mails("bo") == [[1]]
+    wait_until(:friday, 12)
+    expect forum.mails("bo") == [[1], [2]]
+  })
+}
+
+test "weekly mail is made up for only if the server missed a Monday morning" {
+  play(() => {
+    forum = Forum()
+    forum.bo.send(Server.account.set_match_mail(:weekly))
+    ask_about(forum.ann, "Smith")
+    kill()
+    (day, hour, is_missed) =
+      each((Day.thursday, 12, false), (Day.next_monday, 6, false), (Day.next_tuesday, 6, true))
+    wait_until(day, hour)
+    start([])
+    wait(5m)
+    expect forum.mails("bo") == if is_missed { [[1]] } else { [] }
+    wait_until(:next_tuesday, 12)
+    expect forum.mails("bo") == [[1]]
+  })
+}
+
+test "mornings that the relay missed are made up for with one mail, of what's new by then" {
+  play(() => {
+    forum = Forum()
+    set_peer("smtp", :down)
+    for day in [Day.monday, :tuesday, :wednesday] {
+      wait_until(day, 10)
+      ask_about(forum.ann, "Smith")
+    }
+
+    wait_until(:wednesday, 12)
+    forum.mo.send(Server.threads.remove(threads.as_seen(forum.mo, 1)))
+    wait_until(:thursday, 12)
+    set_peer("smtp", :ok)
+    wait_until(:thursday, 12, minute: 15)
+    expect forum.mails("bo") == [[3, 2]]
+    wait_until(:friday, 7, minute: 5)
+    expect forum.mails("bo") == [[3, 2]]
+  })
+}
+
+test "weekly mail isn't given up, however long the relay is down" {
+  play(() => {
+    forum = Forum()
+    forum.bo.send(Server.account.set_match_mail(:weekly))
+    ask_about(forum.ann, "Smith")
+    set_peer("smtp", :down)
+    wait(24h * 12)
+    set_peer("smtp", :ok)
+    wait(15m)
+    expect forum.mails("bo") == [[1]]
+  })
+}
+
+type Change = mark_one | choose_never | be_disabled | leave
+
+fn Forum.change_bo(self, change: Change) {
+  match change {
+    :mark_one => @bo.send(Server.sightings.mark([1]))
+    :choose_never => @bo.send(Server.account.set_match_mail(:off))
+    :be_disabled => @mo.send(Server.people.set_disabled(@bo_id, true))
+    :leave => @bo.send(Server.account.leave())
+  }
+}
+
+test "a mail that's waiting for the relay follows what its member does" {
+  play(() => {
+    (forum, change) = (Forum(), each(Change.mark_one, :choose_never, :be_disabled, :leave))
+    for _ in 0..2 { ask_about(forum.ann, "Smith") }
+    set_peer("smtp", :down)
+    wait_until(:tuesday, 8)
+    forum.change_bo(change)
+    expect stored_rows("kit_jobs").size == if change is :leave { 0 } else { 1 }
+    set_peer("smtp", :ok)
+    wait_until(:wednesday, 12)
+    expect forum.mails("bo") == if change is :mark_one { [[2]] } else { [] }
+  })
+}
+
+test "while the relay is slow to confirm a mail, the forum answers, and the mail counts" {
+  play(() => {
+    (forum, change) = (Forum(), each(Change.mark_one, :choose_never, :be_disabled, :leave))
+    for _ in 0..2 { ask_about(forum.ann, "Smith") }
+    set_peer("smtp", :slow(5m))
+    wait_until(:tuesday, 7, minute: 1)
+    forum.change_bo(change)
+    expect stored_rows("told").is_empty()
+    wait(5m)  // A longer wait would jump past the time that the relay has to confirm in.
+    wait_until(:wednesday, 12)
+    expect forum.mails("bo") == [[2, 1]]
+    expect stored_rows("told").size == if change is :leave { 0 } else { 2 }
+  })
+}
+
+// Plays a relay for one connection, and returns the mail if the server completes it.
+fn receive_mail(connection: Str) -> Text? {
+  var heard = ""
+  for answer in ["220 Ready", "250 Hello", "250 OK", "250 OK", "354 Go on"] {
+    heard = write_bytes(connection, "{answer}\r\n", 1s).body
+  }
+
+  if not heard.ends_with("\r\n.\r\n") { return none }
+  _ = write_bytes(connection, "250 Taken\r\n", 1s)
+  heard
+}
+
+test "a thread that's seen while the relay is slow to answer is left out after all" {
+  play(() => {
+    forum = Forum()
+    for _ in 0..2 { ask_about(forum.ann, "Smith") }
+    listen_at("relay", 2525)
+    kill()
+    start(["SMTP=127.0.0.1:2525"])
+    wait_until(:tuesday, 6, minute: 59)
+    wait(70s)
+    forum.change_bo(:mark_one)
+    expect receive_mail("relay") is none
+    listen_at("relay", 2525)
+    wait(5s)
+    expect receive_mail("relay") is some(sent)
+      and sent.contains("/queries/2")
+      and not sent.contains("/queries/1")
+  })
+}
+
+test "a mail that the relay refuses for good is tried again on the next morning" {
+  play(() => {
+    forum = Forum()
+    ask_about(forum.ann, "Smith")
+    set_peer("smtp", :status(550))
+    wait_until(:tuesday, 12)
+    since = checkpoint()
+    set_peer("smtp", :ok)
+    wait_until(:wednesday, 6, minute: 59)
+    expect mails_to("bo", since).is_empty()
+    wait_until(:wednesday, 7, minute: 5)
+    expect mails_to("bo", since) == [[1]]
+  })
+}
+
+test "no title can stop a member's mail" {
+  play(() => {
+    forum = Forum()
+    for title in ["a\r.\r\nb", ".", "a\u{0}b\u{7f}\u{1b}", "𝔄".repeat(140)] {
+      ask(forum.ann, label("Smith"), Title(title))
+    }
+
+    wait_until(:tuesday, 7, minute: 5)
+    expect forum.mails("bo") == [[4, 3, 2, 1]]
+  })
+}
+
+test "whatever fails at 07:00, each member is told, and no later mail repeats it" {
+  set_time_limit(5m)
+  play(() => {
+    (ann, _) = (joined("ann"), ["bo", "cy"].map(name => researcher(name, [kent("Smith")])))
+    ask_about(ann, "Smith")
+    since = checkpoint()
+    move_clock(Duration.from_ms(moment_of(:tuesday, 7, 0).ms() - since.at) - 5s)
+    simulate(() => wait(10s))
+    wait(30m)
+    for name in ["bo", "cy"] { expect mails_to(name, since) is [[1]] | [[1], [1]] }
+
+    ask_about(ann, "Smith")
+    later = checkpoint()
+    move_clock(24h)
+    wait(1m)
+    expect mails_to("bo", later) == [[2]] and mails_to("cy", later) == [[2]]
+  })
 }
