@@ -1,18 +1,23 @@
 // Runs generated histories on the real server and on a slow model of the brief, and compares every
-// member's front page and counts after each step.
+// member's front page, counts and mail after each step.
 import calls { Edit, Seen }
-import server/scenarios { TestClient, kill, start }
+import server/scenarios { Checkpoint, TestClient, checkpoint, kill, set_peer, start, wait }
 import ./account { signed_in }
 import ./dismissals { dismissal }
 import ./front_page { Shelf }
 import ./main { play }
 import ./matching { Joined, Sketch, model_matches }
+import ./match_mail { mails_to }
 import ./people { invited }
 import ./replies
 import ./samples { about }
+import ./state { Frequency }
 import ./threads
 
 type Member = ann | bo | cy
+
+type Days = Int where 1 <= it <= 8
+type Outage = server | relay
 
 // A step that needs a line, a thread or a reply takes the oldest or the newest that there is.
 type Step =
@@ -28,6 +33,8 @@ type Step =
   | link_or_unlink(Joined)
   | disable_or_enable(Member)
   | crash
+  | choose(Member, Frequency)
+  | let_pass(Days, Outage?)
 
 type Steps = List<Step> where it.size <= 20
 
@@ -39,6 +46,7 @@ data ModelThread {
   replies: List<Int> = [],
   dismissals: Map<Member, Int> = Map(),
   seen_by: List<Member>,
+  told_to: List<Member> = [],
 }
 
 data Model {
@@ -47,6 +55,9 @@ data Model {
   threads: List<ModelThread> = [],
   links: List<Joined> = [],
   disabled: List<Member> = [],
+  day: Int = 0,  // Day 0 is a Monday, and every step is taken after 07:00.
+  choices: Map<Member, Frequency> = Map(),
+  mails: List<(Member, List<Int>)> = [],
 }
 
 fn Model.matches(self, member: Member, thread: ModelThread) -> Bool {
@@ -70,11 +81,34 @@ fn Model.count(self, member: Member, thread: ModelThread) -> Size? {
   Member.all.count(other => other != member and @matches(other, thread))
 }
 
+// Nobody does anything on these days, so a member gets one mail at most, whatever is down.
+fn Model.let_pass(edit self, days: Int) {
+  has_monday = (@day + days) / 7 > @day / 7
+  @day += days
+  for member in Member.all {
+    choice = @choices.get(member) else :daily
+    if @disabled.has(member) or choice is :off or (choice is :weekly and not has_monday) {
+      continue
+    }
+
+    new = @shelf(member, :new)
+    var told = List<Int>()
+    for edit thread in @threads {
+      if new.has(thread.number) and not thread.told_to.has(member) {
+        thread.told_to.push(member)
+        told.push(thread.number)
+      }
+    }
+
+    if not told.is_empty() { @mails.push((member, told)) }
+  }
+}
+
 fn Model.position(self, is_newest: Bool) -> Int? {
   if @threads.is_empty() { none } else if is_newest { @threads.size - 1 } else { 0 }
 }
 
-data Forum { admin: TestClient, clients: List<TestClient>, ids: List<Text> }
+data Forum { admin: TestClient, clients: List<TestClient>, ids: List<Text>, opened: Checkpoint }
 
 // Returns none if the member can't sign in.
 fn Forum.client(self, model: Model, member: Member) -> TestClient? {
@@ -169,11 +203,34 @@ fn Forum.take_step(edit self, edit model: Model, step: Step) {
       kill()
       start([])
     }
+    :choose(member, frequency) => {
+      client = @client(model, member) else return
+      client.send(Server.account.set_match_mail(frequency))
+      model.choices[member] = frequency
+    }
+    :let_pass(days, outage) => {
+      if outage == :server { kill() }
+      if outage == :relay { set_peer("smtp", :down, optional: true) }
+      wait(24h * days - 15m, jumps: 2 * days)
+      if outage == :server { start([]) }
+      set_peer("smtp", :ok)
+      wait(15m, jumps: 15)
+      model.let_pass(days)
+
+      // A session lasts for 30 days.
+      @admin = signed_in("admin")
+      for member in Member.all {
+        if not model.disabled.has(member) { @clients[Int(member)] = signed_in(member.name) }
+      }
+    }
   }
 }
 
 fn Forum.compare(self, model: Model) {
   for member in Member.all {
+    expect mails_to(member.name, @opened).map(threads => threads.sorted())
+      == model.mails.filter(it => it.0 == member).map(it => copy it.1)
+
     client = @client(model, member) else continue
     for shelf in Shelf.all {
       cards = client.send(Server.front_page.get(shelf, none, 1)).cards
@@ -187,9 +244,12 @@ fn Forum.compare(self, model: Model) {
   }
 }
 
-// Generated lines seldom match, so each history begins with a query that everyone's line does.
-test "after any history, each front page and count is the model's" (shared: Sketch, steps: Steps)
-    with scenarios {
+// Generated lines seldom match, so each history begins with a query that everyone's line does. It
+// ends with a week in which all the mail that's owed goes out.
+test "after any history, each front page, count and mail is the model's" (
+  shared: Sketch,
+  steps: Steps,
+) with scenarios {
   set_time_limit(5m)
   play(() => {
     people = Member.all.map(member => invited(member.name))
@@ -197,11 +257,12 @@ test "after any history, each front page and count is the model's" (shared: Sket
       admin: signed_in("admin"),
       clients: people.map(it => copy it.0),
       ids: people.map(it => copy it.1),
+      opened: checkpoint(),
     }
 
     var model = Model {}
     opening = Member.all.map(member => Step.add_line(member, shared)) + [Step.ask(:ann, shared)]
-    for step in opening + steps {
+    for step in opening + steps + [Step.let_pass(7, none)] {
       forum.take_step(edit model, step)
       forum.compare(model)
     }
