@@ -2,8 +2,9 @@
 """Fills the built server with a large forum, and checks its answers before and after a restart.
 
 The forum has 10,000 queries, a research list at its limit, and a long thread of the longest
-replies. Then one thread is flooded with more than a request has the memory to hold, and last, one
-author's flood is removed at once. Each timing is printed, and none is judged, since machines differ.
+replies. Then one thread is flooded with more than a request has the memory to hold, a newcomer
+marks thousands of matches as seen, and last, one author's flood is removed at once. Each timing is
+printed, and none is judged, since machines differ.
 """
 import contextlib
 import json
@@ -44,7 +45,7 @@ def call(name, /, **arguments):
 def timed(name, **arguments):
     start = time.monotonic()
     result = call(name, **arguments)
-    print(f"{(time.monotonic() - start) * 1000:5.0f} ms  {name} {arguments}")
+    print(f"{(time.monotonic() - start) * 1000:5.0f} ms  {name} {arguments!s:.100}")
     return result
 
 
@@ -134,6 +135,22 @@ def check_flooded_thread():
     call("threads/remove", seen=timed("threads/one", number=2)["thread"])
 
 
+def mark_all_as_seen():
+    """Ann's 200 lines match all 20 queries of each family, but for any that has been removed."""
+    call("account/sign_in", email="ann@example.com", password="a-long-password")
+    for number in range(200):
+        call("research/add", line=line(number, 1700, 1899))
+    front = timed("front_page/get", shelf="new", line=None, page=1)
+    waiting = front["waiting_count"]
+    assert 3999 <= waiting == front["new_count"] == len(front["to_mark"])
+
+    # This is nearly as long a list as a request can hold.
+    timed("sightings/mark", threads=front["to_mark"] + list(range(100_000, 340_000)))
+    front = timed("front_page/get", shelf="new", line=None, page=1)
+    assert (front["waiting_count"], front["new_count"], front["cards"]) == (waiting, 0, [])
+    call("account/sign_in", **ADMIN)
+
+
 def remove_a_flood():
     """Ann is made a moderator, so that she can post as much as anyone could before the allowance.
 
@@ -160,6 +177,7 @@ with running_server():
 with running_server():
     check()
     check_flooded_thread()
+    mark_all_as_seen()
     remove_a_flood()
 with running_server():
     # Of the first 10,000 queries, one has replies and one was removed.
