@@ -6,6 +6,7 @@ import ./counting
 import ./dismissals { Standing }
 import ./listing { Paging, Summary }
 import ./matching { Likeness }
+import ./news
 import ./sightings
 import ./state { State }
 
@@ -111,6 +112,10 @@ pub proof fn no_match_is_lost(
     1 <= its_page <= front.paging.page_count
       and (page != its_page or front.cards.any(card => card.summary.number == thread))
   }
+}
+
+pub proof fn mail_agrees_on_what_is_new(db: State, user: User, thread: Int) {
+  claim news.is_new(db, user.id, thread) == belongs_on(db, user, :new, none, thread)
 }
 
 // The thread matches one of the member's lines, or the one that they chose, and this shelf has it.

@@ -69,6 +69,9 @@ pub fn send_all() {
 
 // Returns the threads that the member has now been told of.
 fn send(mailer: Mailer, site_url: Href, member_id: Text) -> List<Int> {
+  claim if succeeds and not result.is_empty() { mail.try_send_smtp_if returned :done(_) }
+  claim mail.try_send_smtp_if.calls.size <= 1
+
   (threads, letter) = store.read_state(database.state(), db => {
     untold = news.untold(db, private_rows.read_as(member_id))
     (copy untold, news.letter(db, site_url, untold))

@@ -3,8 +3,10 @@ import server/members { Members }
 import server/private_rows { Reader }
 import ../share/line { Line }
 import ./access
+import ./dismissals
 import ./listing
 import ./matching
+import ./rules
 import ./sightings
 import ./state { Frequency, Mark, State, first_frequency }
 
@@ -17,20 +19,84 @@ pub fn frequency_for(db: State, reader: Reader) -> Frequency {
 
 // The threads that a mail to the reader would tell of now, in the front page's order.
 pub fn untold(db: State, reader: Reader) -> List<Int> {
+  claim every thread: Int {
+    result.has(thread)
+      == (wants_mail(db, reader.owner)
+        and is_new(db, reader.owner, thread)
+        and db.told.row((reader.owner, thread)) is none)
+  }
+
+  claim result.strictly_sorted((a, b) => listing.is_ahead(db, a, b))
+
   if frequency_for(db, reader) is :off { return [] }
   id = reader.owner
-  matches = Set.of(lines_of(db, reader).flat_map(line => matching.threads_for(db, line))).keys()
-  matches
+  threads = matches_for(db, reader)
     .filter(thread => not sightings.has_seen(db, id, thread) and not db.told.has((id, thread)))
-    .sorted_by(thread => listing.recency(db, thread))
+  prove threads.all_distinct(thread => thread)
+  threads.sorted_by(thread => listing.recency(db, thread))
 }
 
-fn lines_of(db: State, reader: Reader) -> List<Line> {
-  db.lines.all().under(reader.owner).values().filter_map(stored => copy stored.read(reader)?.line)
+spec fn wants_mail(db: State, member_id: Text) -> Bool {
+  db.former_members.row(member_id) is none
+    and db.match_mail_choices.row(member_id)?.read(private_rows.read_as(member_id))?.frequency
+      != :off
+}
+
+// `front_page.mail_agrees_on_what_is_new` shows that these are the threads under the New tab.
+pub spec fn is_new(db: State, member_id: Text, thread: Int) -> Bool {
+  not dismissals.is_dismissed(db, member_id, thread)
+    and not sightings.has_seen(db, member_id, thread)
+    and is_match_for(db, member_id, thread)
+}
+
+spec fn is_match_for(db: State, member_id: Text, thread: Int) -> Bool {
+  any number: Int {
+    line_at(db, member_id, number) is some(line) and matching.thread_matches(db, line, thread)
+  }
+}
+
+spec fn line_at(db: State, member_id: Text, number: Int) -> Line? {
+  db.lines.row((member_id, number))?.read(private_rows.read_as(member_id))?.line
+}
+
+fn matches_for(db: State, reader: Reader) -> List<Int> {
+  claim every thread: Int { result.has(thread) == is_match_for(db, reader.owner, thread) }
+  claim result.all_distinct(thread => thread)
+
+  id = reader.owner
+  keys = db.lines.keys_in(:under(id))
+  var found = List<Int>()
+  for done, key in keys {
+    invariant every thread in found { is_match_for(db, id, thread) }
+    invariant every earlier in keys[..done] {
+      every thread: Int {
+        if line_at(db, id, earlier.1) is some(line) and matching.thread_matches(db, line, thread) {
+          found.has(thread)
+        }
+      }
+    }
+
+    if find_line(db, reader, key.1) is some(line) { found.append(matching.threads_for(db, line)) }
+  }
+
+  Set.of(found).keys()
+}
+
+fn find_line(db: State, reader: Reader, number: Int) -> Line? {
+  claim result == line_at(db, reader.owner, number)
+
+  stored = try db.lines.get((reader.owner, number))
+  stored.read(reader)?.line
 }
 
 // The member may have been disabled while the mail was on its way, and has still been told.
 pub fn record_told(edit db: State, accounts: Members, member_id: Text, threads: [Int]) {
+  claim if not rules.has_left(old db, accounts, member_id) {
+    sightings.adds_just(old db, (old db).told, db.told, member_id, threads)
+  }
+
+  claim identical(db, State { ..old db, told: db.told })
+
   for thread in threads {
     if access.may_keep_mark(db, accounts, member_id, thread) {
       db.told.put((member_id, thread), Mark {})

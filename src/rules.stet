@@ -3,6 +3,7 @@
 import server/members { Members }
 import server/private_rows { Private }
 import ./dismissals
+import ./sightings
 import ./state { Dismissal, Mark, max_lines, PostTimes, State }
 
 // Who is making the change.
@@ -296,6 +297,8 @@ pub fn numbers_were_given_out(db: State) -> Bool {
 
   db.threads.all().keys().all(number => number <= db.last_thread)
     and db.dismissals.all().keys().all(((_, number)) => number <= db.last_thread)
+    and db.sightings.all().keys().all(((_, number)) => number <= db.last_thread)
+    and db.told.all().keys().all(((_, number)) => number <= db.last_thread)
     and db.replies.all().keys().all(((number, reply)) => {
       db.threads.get(number) is some(thread) and reply <= thread.last_reply
     })
@@ -309,7 +312,7 @@ pub spec fn is_valid(db: State) -> Bool {
     if db.threads.row(number) is not none { number <= db.last_thread }
   })
     and (every key: (Text, Int) {
-      if db.dismissals.row(key) is not none { key.1 <= db.last_thread }
+      if is_known(db, key) { key.1 <= db.last_thread }
     })
     and every key: (Int, Int) {
       if db.replies.row(key) is not none {
@@ -318,14 +321,34 @@ pub spec fn is_valid(db: State) -> Bool {
     }
 }
 
+// This member has dismissed this thread, seen it or been told of it.
+spec fn is_known(db: State, key: (Text, Int)) -> Bool {
+  db.dismissals.row(key) is not none
+    or db.sightings.row(key) is not none
+    or db.told.row(key) is not none
+}
+
 pub proof fn a_new_forum_is_valid() { claim is_valid(State {}) }
 
-// Nobody misses a new query because they once dismissed another.
-pub spec fn new_threads_are_undismissed(before: State, after: State) -> Bool {
+// Nobody misses a new query because they once dismissed, saw or were told of another.
+pub spec fn new_threads_are_unknown(before: State, after: State) -> Bool {
   every key: (Text, Int) {
     if before.threads.row(key.1) is none and after.threads.row(key.1) is not none {
-      before.dismissals.row(key) is none
+      not is_known(before, key)
     }
+  }
+}
+
+// While a member has an account, no thread can become new for them again, or be mailed again.
+pub spec fn nothing_is_forgotten(before: State, after: State, accounts: Members) -> Bool {
+  every key: (Text, Int) {
+    (member_id, thread) = key
+    stays_seen = if sightings.has_seen(before, member_id, thread) {
+      sightings.has_seen(after, member_id, thread)
+    }
+
+    is_still_told = if before.told.row(key) is not none { after.told.row(key) is not none }
+    accounts.get(member_id) is none or (stays_seen and is_still_told)
   }
 }
 

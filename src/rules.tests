@@ -376,7 +376,9 @@ test "each new thread has a higher number than any before it" {
 test "a start refuses a number that's higher than its counter" {
   var db = forum()
   expect numbers_were_given_out(db)
-  match each("thread", "dismissal", "reply") {
+  match each("thread", "dismissal", "sighting", "telling", "reply") {
+    "sighting" => see(edit db, "bo", 4)
+    "telling" => db.told.put(("bo", 4), Mark {})
     "thread" => db.threads.put(4, thread_by("bo"))
     "dismissal" => dismiss(edit db, "bo", 4, 0)
     else => _ = db.threads.update(1, thread => { thread.last_reply = 1 })

@@ -321,7 +321,8 @@ pub State is saved_state.Stored {
     // These never run. They say what the rules above are for, in case those allow too much.
     if not tx.skips_proof {
       proved require if rules.is_valid(before) { rules.is_valid(after) }
-      proved require if rules.is_valid(before) { rules.new_threads_are_undismissed(before, after) }
+      proved require if rules.is_valid(before) { rules.new_threads_are_unknown(before, after) }
+      proved require rules.nothing_is_forgotten(before, after, tx.members)
       proved require if rules.is_valid(before) {
         rules.only_replies_bring_back(before, after, tx.members)
       }

@@ -40,6 +40,7 @@ export query one(user: User, db: State, number: Int) -> ThreadPage {
     result.thread.question == saved.question
       and cousins.is_right_count(db, user, saved, result.cousin_count)
       and result.standing == dismissals.standing_of(db, user.id, number)
+      and result.is_seen == sightings.has_seen(db, user.id, number)
   }
 
   thread = access.thread(db, user, number, :read)
