@@ -1,6 +1,6 @@
 import calls { Edit, Seen }
 import server/access_test { Customer }
-import server/scenarios { TestClient, anonymous }
+import server/scenarios { TestClient, anonymous, wait }
 import server/two_worlds
 import ../share/pair { Pair }
 import ./account { joined, signed_in }
@@ -161,6 +161,23 @@ test "nobody can tell what a member has seen" with scenarios {
 test "nobody can tell how often a member has chosen to be mailed" with scenarios {
   set_time_limit(5m)
   check_is_secret([kent("Smith")], Server.account.set_match_mail(:off))
+}
+
+test "neither the asker nor staff can tell whether a member has been mailed" with scenarios {
+  set_time_limit(5m)
+  two_worlds.run(play, worlds => {
+    (ann, bo) = (joined("ann"), researcher("bo", [kent("Smith")]))
+    ((mo, _), admin) = (invited("mo", :moderator), signed_in("admin"))
+    ask(ann, kent("Smith"), "A miller")
+    _ = worlds.secretly(
+      owner: bo,
+      outsiders: [copy ann, copy mo, copy admin],
+      () => bo.post_call(Server.account.set_match_mail(:off)),
+    )
+
+    wait(24h, jumps: 2)
+    for member in [ann, mo, admin] { take_part(member) }
+  })
 }
 
 test "a visitor can't tell what members have written" with scenarios {
