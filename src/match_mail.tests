@@ -1,14 +1,14 @@
 import calls { Edit }
-import test_tabs { css, role }
+import test_tabs { css, open_tab }
 import server/scenarios {
-  Checkpoint, PeerResponse, TestClient, checkpoint, close, kill, last_as_reply, listen_at,
-  move_clock, send_sigterm, set_peer, start, stored_rows, wait, write_bytes,
+  Checkpoint, PeerResponse, TestClient, becomes_true, checkpoint, close, kill, last_as_reply,
+  listen_at, move_clock, send_sigterm, set_peer, start, stored_rows, wait, write_bytes,
 }
 import ../share/line { Line, Surname }
 import ../share/post { Title }
-import ./account { joined, signed_in }
-import ./dismissals { dismissal, waiting_for }
-import ./front_page { ask, researcher, titles }
+import ./account { joined, sign_in_by_form, signed_in }
+import ./dismissals { dismissal }
+import ./front_page { ask, researcher }
 import ./main { play }
 import ./people { invited }
 import ./replies
@@ -239,6 +239,21 @@ test "a disabled member is told once they're enabled, and one who leaves is forg
     expect tables_that_name(bo_id) == ["lines", "match_mail_choices", "names", "sightings", "told"]
     bo.send(Server.account.leave())
     expect tables_that_name(bo_id) == ["former_members", "names"]
+  })
+}
+
+test "a mail's links work for someone who has to sign in first" with test_tabs {
+  play(() => {
+    forum = Forum()
+    for _ in 0..2 { ask_about(forum.ann, "Smith") }
+    tab = open_tab("/queries/1", browser: "laptop")
+    expect new_for(forum.bo) == [2, 1]
+    sign_in_by_form(tab, "bo", "a-password")
+    expect becomes_true(5s, () => new_for(forum.bo) == [2])
+
+    phone = open_tab("/?shelf=new", browser: "phone")
+    sign_in_by_form(phone, "bo", "a-password")
+    expect phone.texts(css("[role=tab][aria-selected=true]")) == ["New (1)"]
   })
 }
 
