@@ -445,7 +445,14 @@ test "whatever fails at 07:00, each member is told, and no later mail repeats it
     move_clock(Duration.from_ms(moment_of(:tuesday, 7, 0).ms() - since.at) - 5s)
     simulate(() => wait(10s))
     wait(30m)
-    for name in ["bo", "cy"] { expect mails_to(name, since) is [[1]] | [[1], [1]] }
+
+    // Each crash or failed try may repeat that one mail, and nothing else may.
+    setbacks =
+      since.log_lines().count(it => it.contains("listening on") or it.contains("will be retried"))
+    for name in ["bo", "cy"] {
+      mails = mails_to(name, since)
+      expect 1 <= mails.size <= 1 + setbacks and mails.all(threads => threads == [1])
+    }
 
     ask_about(ann, "Smith")
     later = checkpoint()
