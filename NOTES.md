@@ -1,19 +1,19 @@
 # Notes
 
 ## Open questions
-None.
+- Should replies that are moved from a duplicate bring the kept query back for members who had dismissed it? The brief says that only a new reply does, and a moved one keeps its time and mails nobody, so for now they don't. Such a member may then miss a moved reply until somebody writes again.
 
 ## Rules that always hold
 Who may do what:
 - A **visitor** can join or sign in, and sees nothing that members have written.
 - A **member** keeps a research list, reads every thread, posts queries and replies, dismisses threads from their own front page, and suggests spellings to link.
-- A **moderator** also links and unlinks spellings, removes any query or reply, has no limit on posting, sees members' email addresses, and invites or disables members.
+- A **moderator** also links and unlinks spellings, removes any query or reply, moves a duplicate's replies to the query that's kept, has no limit on posting, sees members' email addresses, and invites or disables members.
 - An **admin** also gives out roles.
 
 Matching:
 - A thread matches one of my lines only when the county is the same, the years overlap, and the surnames share a Soundex code or a moderator's link.
 - Every thread that matches one of my lines is on my front page, however old it is, unless I've dismissed it.
-- A thread that I've dismissed comes back only when it gets a new reply. Editing it, linking spellings or changing my lines doesn't bring it back.
+- A thread that I've dismissed comes back only when it gets a new reply. Editing it, moving replies to it, linking spellings or changing my lines doesn't bring it back.
 - A query's number is never used again, so dismissing one never hides another.
 - Only a moderator links or unlinks spellings.
 
@@ -39,11 +39,13 @@ Posts:
 - Apart from moderators and admins, nobody posts more than 20 queries or 100 replies in any 24 hours. Removing a post doesn't give its place back, and nor does a restart. Edits and refused posts don't count.
 - Only I or a moderator can remove what I posted, so an asker can't delete a query while it has replies.
 - A moderator can remove all of an author's posts at once only if that author is disabled or has left. That removes all their replies, and each query of theirs that holds nobody else's reply, with the same effects as by hand. It never removes anyone else's words.
+- Only a moderator or an admin can move replies, and only by removing their query as a duplicate. Either the duplicate goes and every one of its replies moves, or nothing changes. No reply is lost, doubled or reworded, and each keeps its author, its time and any "edited" mark.
+- A move doesn't change the kept query's asker, words, label or "Solved" mark. Nobody is mailed about it, and it uses nobody's allowance.
 
 ## Other rules that a member would notice
 - Years run from 1000 to 2100, and both ends count, so 1800–1850 overlaps 1850–1900.
 - A research list has up to 200 lines, and none of them twice.
-- A front page has the member's own queries too if they match. It's in order of the latest reply, or else of asking.
+- A front page has the member's own queries too if they match. It's in order of the latest reply, or of asking if that's later, and so is Queries.
 - A new thread's card says "New". It's under the New tab as well as Waiting, where the front page opens. On the New tab, choosing a line stays there, and each line's figure counts its new threads.
 - "Mark all as seen" is on the New tab, and covers all its pages, for the chosen line or for all. A thread that arrived after the screen counted stays new, and the rest are marked.
 - A card shows the first three lines that match, and says how many more there are. The thread's page shows them all.
@@ -54,16 +56,21 @@ Posts:
 - In a forum from before this mail, members start as having seen the threads that they've dismissed or have a post in, and at never if they had turned off mail about replies. The first mail is at the next 07:00.
 - A post that's over the allowance is refused with the minute in which a place comes free, in the member's own time zone. What they typed stays in the form.
 - An allowance is an account's, so someone who joins again has a new one. What they posted as a moderator counts against it if they lose the role, and so does what they posted before the forum had allowances.
-- A thread shows 20 replies to a page, oldest first. Posting one goes to the last page.
+- A thread shows 20 replies to a page, in order of the times at which they were sent, with its own before moved ones in a tie. Posting one goes to the last page.
 - On a narrow screen, the choice of a line is above the cards, and is one field however long the list is.
 - A member can't undo a dismissal, but can still read the thread under Dismissed.
 - Any new reply brings a dismissed thread back, even the member's own. If that reply is removed, the thread is dismissed again.
-- A dismissal is refused if a reply has come that the member's screen didn't have.
+- A dismissal is refused if a reply has come that the member's screen didn't have, even a moved one. So is removing the query.
 - A member who has dismissed a query is still in its count, or else the count would give the dismissal away.
 - A reply is mailed to the asker and to everyone else who has replied, unless they've turned that off. One that follows its author's own reply within a day isn't mailed, unless that one has been removed. Nobody is mailed more than ten of one member's replies in one thread in a day, though a restart begins that count again.
 - A reply that's removed before its mail has gone out isn't sent. If the next reply is by the same member, that's sent in its place, and may then arrive twice.
 - When a member leaves, their posts stay, under their name. A moderator or an admin has to give up the role before leaving.
 - Removing all of an author's posts is offered on a thread's page, beside each of those posts. It's refused if the figures have changed since the moderator was told them, and a figure that's zero is left out.
+- "Remove as a duplicate" is on a thread's page, and takes the number of the query to keep. The moderator is shown that query's title and label, and how many replies will move if any will, and is on its page afterward.
+- It's refused, with the reason, for the duplicate's own number or one that isn't a query's. It's also refused if, since the moderator was asked to confirm, either query has gone, or the duplicate has been edited or has had a reply, even a moved one. Other changes to the kept query don't stop it, and nor does editing or removing a reply.
+- Having seen, dismissed or been told of a duplicate doesn't carry over to the kept query. So that may still be new for the author of a moved reply.
+- The author of a moved reply is mailed later replies, as if they had replied there, and a reply that follows their moved one within a day is part of its run. The duplicate's asker isn't mailed them unless they have a reply too.
+- A reply that's moved before its mail has gone out is still sent to those who were owed it, with the kept query's title and link.
 - Members can change their names, and two may have the same one.
 - A suggested link is seen by its member, and by moderators, who aren't told whose it is. A member may have 20 waiting.
 - An asker can mark their query as solved. It goes on matching, since a cousin would still want to read it.
