@@ -37,7 +37,7 @@ export query list(user: User, db: State, thread: Int, page: Int) -> ReplyPage {
   }
 
   asker_id = access.thread(db, user, thread, :read).asker_id
-  (keys, paging) = listing.page_of(db.replies.keys_in(:under(thread)), page)
+  (keys, paging) = listing.page_of(db.replies.all_by(it => it.sent).under(thread).keys(), page)
   ReplyPage { replies: keys.map(key => shown(db, user, key, asker_id)), paging }
 }
 
@@ -103,5 +103,7 @@ export mutation remove(user: User, edit db: State, seen: Seen<SeenReply>) {
 // A reply that has gone shouldn't hold its thread at the top of the lists.
 pub fn reset_activity(edit threads: Threads, replies: Replies, thread: Int) {
   latest = state.latest_reply(replies, thread)?.sent_at
-  _ = threads.update(thread, saved => { saved.active_at = latest else saved.asked_at })
+  _ = threads.update(thread, saved => {
+    saved.active_at = max(latest else saved.asked_at, saved.asked_at)
+  })
 }

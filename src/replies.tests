@@ -5,6 +5,7 @@ import ./account { joined }
 import ./main { play }
 import ./people { invited }
 import ./samples { about, kent }
+import ./state { Thread }
 import ./threads
 
 with scenarios
@@ -116,4 +117,27 @@ test "a reply is saved once, even if the server crashes or its disk fails" {
     same_call.send(Server.replies.add(1, "Thank you!"))
     expect ann.send(Server.replies.list(1, 1)).replies.size == 2
   })
+}
+
+test "a thread's latest reply and its place in the lists go by the times, and not the numbers" (
+  minutes: List<u8>,
+) {
+  (asked_at, times) = (Moment.epoch() + 100m, minutes.map(it => Moment.epoch() + 1m * it))
+  var db = State {}
+  db.threads.put(1, Thread {
+    asker_id: "ann",
+    question: about(kent("Smith")),
+    asked_at,
+    active_at: Moment.epoch(),
+  })
+
+  for at, sent_at in times {
+    db.replies.put((1, at + 1), Reply { author_id: "{at}", body: "Try Wye.", sent_at })
+  }
+
+  db.replies.put((2, 1), Reply { author_id: "bo", body: "Elsewhere", sent_at: asked_at + 24h })
+  reset_activity(edit db.threads, db.replies, 1)
+  expect db.threads.get(1)?.active_at == (times + [asked_at]).max()
+  expect state.latest_reply(db.replies, 1)?.author_id
+    == times.find_last_where(it => it == times.max()).map(at => Text("{at}"))
 }

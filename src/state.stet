@@ -57,7 +57,7 @@ pub data Thread {
   asker_id: Text,
   question: Question,
   asked_at: Moment,
-  active_at: Moment,    // when its latest reply was sent, or else when it was asked
+  active_at: Moment,    // when its latest reply was sent, or when it was asked if that's later
   last_reply: Int = 0,  // A reply's number is never used again, even if it's removed.
   is_edited: Bool = false,
   is_solved: Bool = false,
@@ -76,7 +76,14 @@ pub type Threads = store.Table<Int, Thread, store.InMemory, ThreadIndexes>
 
 pub data Reply { author_id: Text, body: Body, sent_at: Moment, is_edited: Bool = false }
 
-pub type Replies = store.Table<(Int, Int), Reply>
+// A thread's replies are shown in this order, and by their numbers in a tie.
+pub data ReplyIndexes { sent: store.Index<(Int, Moment)> }
+
+pub ReplyIndexes is store.Indexes<(Int, Int), Reply> {
+  fn add_keys(edit self, key: (Int, Int), reply: Reply) { @sent.add((key.0, reply.sent_at)) }
+}
+
+pub type Replies = store.Table<(Int, Int), Reply, store.InMemory, ReplyIndexes>
 
 // By member id, when they made their latest posts of one kind, oldest first. Only as many are kept
 // as their allowance, and removing a post leaves its time here.
@@ -144,7 +151,7 @@ pub type State {
 pub State is store.Tables
 
 pub fn latest_reply(replies: Replies, thread: Int) -> Reply? {
-  replies.all().under(thread).reversed().limit(1).values().first()
+  replies.all_by(it => it.sent).under(thread).reversed().limit(1).values().first()
 }
 
 pub const database = saved_state.Database<State>.new()
