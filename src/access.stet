@@ -110,7 +110,7 @@ pub fn own_frequency(db: State, user: User) -> Frequency {
 
 // ## Threads
 
-pub type ThreadAction = read | reply | change | remove
+pub type ThreadAction = read | reply | change | remove | move_replies
 
 // Returns why `user` may not do `action` to this thread, or none if they may. Its page asks this
 // too, so it offers only what the server would allow.
@@ -143,6 +143,8 @@ table thread_rules(
   :remove         | true | _    | false => none
   :remove         | true | _    | true  => "This query has replies, so only a moderator can remove it."
   :remove         | _    | _    | _     => "Only its asker or a moderator can remove a query."
+  :move_replies   | _    | true | _     => none
+  :move_replies   | _    | _    | _     => "Only a moderator can remove a query as a duplicate."
 }
 
 // Returns the thread if `user` may do `action` to it. Otherwise the page shows why they may not.

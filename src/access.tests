@@ -257,7 +257,7 @@ fn set_up_users(name: Str) -> Customer {
     staff: [copy admin, copy moderator],  // They may see every user's data.
     staff_only: [
       "/_calls/people/*", "/_calls/spellings/link", "/_calls/spellings/unlink",
-      "/_calls/spellings/decline", "/_calls/bulk_removal/*",
+      "/_calls/spellings/decline", "/_calls/bulk_removal/*", "/_calls/duplicates/*",
     ],
     refused: [(signed_out, "/_calls/account/me"), (moderator, only_for_admins)],
     leavers: [(leaver, admin.new_call(Server.people.set_disabled(leaver_id, true)))],

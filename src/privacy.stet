@@ -13,6 +13,7 @@ import ./bulk_removal { Plan, Post }
 import ./counting
 import ./cousins
 import ./dismissals { Progress }
+import ./duplicates
 import ./front_page { Shelf }
 import ./replies { SeenReply }
 import ./research
@@ -131,6 +132,13 @@ pub fn bulk_removal_plan(trial: Trial, staff: Staff, post: Post) -> ProofOnly<Bo
   claim result
 
   trial.same_reply(db => bulk_removal.plan(staff, db, post))
+}
+
+pub fn duplicates_plan(trial: Trial, staff: Staff, duplicate: Int, kept: Int) -> ProofOnly<Bool>
+    fails nothing {
+  claim result
+
+  trial.same_reply(db => duplicates.plan(staff, db, duplicate, kept))
 }
 
 pub fn front_page_get(trial: Trial, shelf: Shelf, line: Int?, page: Int) -> ProofOnly<Bool>
@@ -265,6 +273,17 @@ pub fn bulk_removal_remove(trial: Trial, staff: Staff, seen: Seen<Plan>) -> Proo
   claim result
 
   trial.same_effect((db, _) => bulk_removal.remove(staff, edit db, seen))
+}
+
+pub fn duplicates_remove(
+  trial: Trial,
+  staff: Staff,
+  seen: Seen<SeenThread>,
+  kept: Int,
+) -> ProofOnly<Bool> fails nothing {
+  claim result
+
+  trial.same_effect((db, _) => duplicates.remove(staff, edit db, seen, kept))
 }
 
 pub fn replies_add(trial: Trial, caller: User, thread: Int, body: Body) -> ProofOnly<Bool>

@@ -6,6 +6,7 @@ import ./account_mail
 import ./browse
 import ./bulk_removal
 import ./dismissals
+import ./duplicates
 import ./front_page
 import ./match_mail
 import ./people
@@ -30,6 +31,7 @@ pub fn add(edit router: backend.Router) {
   browse.add_routes(edit router)
   bulk_removal.add_routes(edit router)
   dismissals.add_routes(edit router)
+  duplicates.add_routes(edit router)
   front_page.add_routes(edit router)
   people.add_routes(edit router)
   replies.add_routes(edit router)

@@ -4,7 +4,7 @@ import server/members { Members }
 import server/private_rows { Private }
 import ./dismissals
 import ./sightings
-import ./state { Dismissal, Mark, max_lines, PostTimes, State }
+import ./state { Dismissal, Mark, max_lines, PostTimes, Reply, State }
 
 // Who is making the change.
 pub data Actor { id: Text, is_moderator: Bool }
@@ -135,7 +135,8 @@ pub fn has_left(db: State, accounts: Members, id: Text) -> Bool {
   db.former_members.has(id) and accounts.get(id) is none
 }
 
-// A reply may be removed, so it can't be the record of that itself.
+// A reply may be removed, so it can't be the record of that itself. One that's moved was written in
+// another thread.
 pub fn authors_have_seen(before: State, after: State, accounts: Members) -> Bool {
   after.threads.all_changes(before.threads, (number, old_thread, new_thread) => {
     old_thread is not none
@@ -145,6 +146,7 @@ pub fn authors_have_seen(before: State, after: State, accounts: Members) -> Bool
     and after.replies.all_changes(before.replies, (key, old_reply, new_reply) => {
       old_reply is not none
         or new_reply is not some(reply)
+        or reply.is_moved()
         or is_sighted(after, accounts, reply.author_id, key.0)
     })
 }
@@ -181,9 +183,48 @@ pub fn replies_as_self(before: State, after: State, actor: Actor) -> Bool {
   after.replies.all_changes(before.replies, (_, old_reply, new_reply) => {
     was_own = old_reply is not some(previous) or previous.author_id == actor.id
     match new_reply {
+      some(reply) if old_reply is none and reply.is_moved() => actor.is_moderator
       some(reply) => was_own and reply.author_id == actor.id
       none => was_own or actor.is_moderator
     }
+  })
+}
+
+// A move is recorded as its duplicate goes, and each of that thread's replies is then in the kept
+// one.
+pub fn moves_all_replies(before: State, after: State, actor: Actor) -> Bool {
+  after.moves.all_changes(before.moves, (duplicate, old_move, new_move) => {
+    move = new_move else return false
+    actor.is_moderator
+      and old_move is none
+      and before.threads.has(duplicate)
+      and not after.threads.has(duplicate)
+      and after.threads.has(move.kept)
+      and before.replies.keys_in(:under(duplicate)).all(key => {
+        new_key = (move.kept, move.offset + key.1)
+        before.replies.get(key) is some(was)
+          and not before.replies.has(new_key)
+          and after.replies.get(new_key)
+            == Reply { ..was, first_thread: was.first_thread else duplicate }
+      })
+  })
+}
+
+// The other rules don't take a moved reply for a new post, so nothing else may pass for one.
+pub fn moves_no_others(before: State, after: State) -> Bool {
+  after.replies.all_changes(before.replies, (key, old_reply, new_reply) => {
+    reply = new_reply else return true
+    if old_reply is some(previous) { return reply.first_thread == previous.first_thread }
+    not reply.is_moved() or is_moved_to(before, after, key)
+  })
+}
+
+// Whether one of this change's moves brings a reply to this key.
+fn is_moved_to(before: State, after: State, key: (Int, Int)) -> Bool {
+  not after.moves.all_changes(before.moves, (duplicate, _, new_move) => {
+    new_move is not some(move)
+      or move.kept != key.0
+      or not before.replies.has((duplicate, key.1 - move.offset))
   })
 }
 
@@ -199,17 +240,24 @@ pub fn asks_within_allowance(before: State, after: State, actor: Actor, now: Mom
 }
 
 pub fn replies_within_allowance(before: State, after: State, actor: Actor, now: Moment) -> Bool {
-  adds_none = after.replies.all_changes(before.replies, (_, old_reply, _) => old_reply is not none)
-  adds_one_at_most = after.replies.all_changes(before.replies, (key, old_reply, _) => {
-    old_reply is not none
+  adds_none = after.replies.all_changes(
+    before.replies,
+    (_, old_reply, new_reply) => not is_posted(old_reply, new_reply),
+  )
+  adds_one_at_most = after.replies.all_changes(before.replies, (key, old_reply, new_reply) => {
+    not is_posted(old_reply, new_reply)
       or after.replies.all_changes(
         before.replies,
-        (other, old_other, _) => old_other is not none or other == key,
+        (other, old_other, new_other) => not is_posted(old_other, new_other) or other == key,
       )
   })
 
   adds_one_at_most
     and is_counted(before.reply_times, after.reply_times, not adds_none, 100, actor, now)
+}
+
+fn is_posted(old_reply: Reply?, new_reply: Reply?) -> Bool {
+  old_reply is none and new_reply is some(reply) and not reply.is_moved()
 }
 
 // A post needs room, and adds its time to its author's. Nothing else changes anyone's times, though

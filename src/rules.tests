@@ -8,7 +8,7 @@ import ../share/pair { Pair }
 import ./roles { Role }
 import ./samples { about, kent, knowles }
 import ./state {
-  database, Dismissal, Frequency, Interest, Link, MailChoice, Reply, Suggestion, Thread,
+  database, Dismissal, Frequency, Interest, Link, MailChoice, Move, Suggestion, Thread,
 }
 
 fn thread_by(asker_id: Str) -> Thread {
@@ -320,6 +320,55 @@ test "only its author writes or edits a reply, and only they or a moderator remo
     == (who == "bo")
   expect not is_allowed(who, db => add_reply(edit db, "mo", 2))
   expect is_allowed(who, db => db.replies.remove((1, 2))) == (who != "ann")
+}
+
+// Removes query 1 as a duplicate of query 2, where Bo's reply keeps its number.
+fn move_reply(edit db: State) {
+  reply = db.replies.get((1, 2)) else panic("Bo has replied")
+  db.replies.remove((1, 2))
+  db.replies.put((2, 2), Reply { ..reply, first_thread: 1 })
+  db.threads.remove(1)
+  _ = db.threads.update(2, thread => { thread.last_reply = 3 })
+  db.moves.put(1, Move { kept: 2, offset: 0 })
+}
+
+test "only a moderator moves replies" {
+  who = each("ann", "bo", "mo", "")
+  expect is_allowed(who, db => move_reply(edit db)) == (who == "mo")
+  expect is_allowed(who, db => {
+    db.threads.remove(2)
+    db.moves.put(2, Move { kept: 1, offset: 2 })
+  }) == (who == "mo")
+}
+
+type Slip = lost | doubled | reworded | reassigned | redated | marked | stays | unrecorded | sighted
+
+test "a duplicate's replies all move, once each and as they were" {
+  slip = each(Slip.all)
+  expect not is_allowed("mo", db => {
+    move_reply(edit db)
+    reply = db.replies.get((2, 2)) else panic("it has moved")
+    match slip {
+      :lost => db.replies.remove((2, 2))
+      :doubled => db.replies.put((2, 3), reply)
+      :reworded => db.replies.put((2, 2), Reply { ..reply, body: "No." })
+      :reassigned => db.replies.put((2, 2), Reply { ..reply, author_id: "mo" })
+      :redated => db.replies.put((2, 2), Reply { ..reply, sent_at: reply.sent_at + 1m })
+      :marked => db.replies.put((2, 2), Reply { ..reply, is_edited: true })
+      :stays => db.threads.put(1, Thread { ..thread_by("ann"), last_reply: 2 })
+      :unrecorded => db.moves.remove(1)
+      :sighted => see(edit db, "bo", 2)
+    }
+  })
+}
+
+test "no other reply passes for a moved one, and a move's record never changes" {
+  expect not is_allowed("bo", db => _ = db.replies.update((1, 2), it => { it.first_thread = 3 }))
+
+  var before = forum()
+  move_reply(edit before)
+  expect not is_allowed("mo", before: before, db => db.moves.remove(1))
+  expect not is_allowed("mo", before: before, db => db.moves.put(1, Move { kept: 2, offset: 1 }))
 }
 
 test "a member posts no more than 20 queries or 100 replies in 24 hours" {

@@ -74,7 +74,15 @@ pub ThreadIndexes is store.Indexes<Int, Thread> {
 
 pub type Threads = store.Table<Int, Thread, store.InMemory, ThreadIndexes>
 
-pub data Reply { author_id: Text, body: Body, sent_at: Moment, is_edited: Bool = false }
+pub data Reply {
+  author_id: Text,
+  body: Body,
+  sent_at: Moment,
+  is_edited: Bool = false,
+  first_thread: Int? = none,  // the one that it was sent to, if it has been moved since
+}
+
+pub fn Reply.is_moved(self) -> Bool { @first_thread is not none }
 
 // A thread's replies are shown in this order, and by their numbers in a tie.
 pub data ReplyIndexes { sent: store.Index<(Int, Moment)> }
@@ -84,6 +92,9 @@ pub ReplyIndexes is store.Indexes<(Int, Int), Reply> {
 }
 
 pub type Replies = store.Table<(Int, Int), Reply, store.InMemory, ReplyIndexes>
+
+// Where a duplicate's replies went. Its reply n became the kept thread's reply `offset + n`.
+pub data Move { kept: Int, offset: Int }
 
 // By member id, when they made their latest posts of one kind, oldest first. Only as many are kept
 // as their allowance, and removing a post leaves its time here.
@@ -135,6 +146,7 @@ pub type State {
   pub threads: Threads = store.Table(),
   pub last_thread: Int = 0,  // A number is never used again, even if its thread is removed.
   pub replies: Replies = store.Table(),  // by thread and number
+  pub moves: store.Table<Int, Move> = store.Table(),  // by the duplicate's number
   pub query_times: PostTimes = store.Table(),
   pub reply_times: PostTimes = store.Table(),
 
@@ -191,6 +203,7 @@ pub State is saved_state.Stored {
       threads: _,
       last_thread: _,
       replies: _,
+      moves: _,
       query_times: _,
       reply_times: _,
       links: _,
@@ -288,6 +301,12 @@ pub State is saved_state.Stored {
       rules.replies_as_self(before, after, actor),
     )
     proved require kept_replies
+
+    kept_moves = tx.keeps_rule(
+      "only a moderator moves replies, and a duplicate's all move, once each and as they were",
+      rules.moves_all_replies(before, after, actor) and rules.moves_no_others(before, after),
+    )
+    proved require kept_moves
 
     kept_query_allowance = tx.keeps_rule(
       "every query is counted, and a member posts no more than 20 in 24 hours",

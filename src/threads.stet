@@ -15,7 +15,7 @@ import ./state { State, Thread }
 // A thread as someone saw it when they chose to remove it.
 pub data SeenThread { number: Int, question: Question, last_reply: Int }
 
-fn SeenThread.new(number: Int, thread: Thread) -> SeenThread {
+pub fn SeenThread.new(number: Int, thread: Thread) -> SeenThread {
   SeenThread { number, question: thread.question, last_reply: thread.last_reply }
 }
 

@@ -1,0 +1,231 @@
+import calls { Edit }
+import server/scenarios { TestClient, checkpoint, kill, start, stored_rows, wait }
+import ../share/post { Body }
+import ./account { joined }
+import ./browse
+import ./bulk_removal { Post }
+import ./front_page { ask }
+import ./listing { Summary }
+import ./main { play }
+import ./match_mail { wait_until }
+import ./people { invited }
+import ./replies
+import ./samples { about, kent, line_in }
+
+with scenarios
+
+data Forum { ann: TestClient, bo: TestClient, cy: TestClient, mo: TestClient, bo_id: Text }
+
+fn Forum.empty() -> Forum {
+  ((bo, bo_id), (mo, _)) = (invited("bo"), invited("mo", :moderator))
+  Forum { ann: joined("ann"), bo, cy: joined("cy"), mo, bo_id }
+}
+
+// Ann asks query 1 at 09:00, and query 2 at 10:00.
+fn Forum.new() -> Forum {
+  forum = Forum.empty()
+  ask(forum.ann, smith(), "A miller")
+  at(10)
+  ask(forum.ann, smith(), "The miller again")
+  forum
+}
+
+fn smith() -> Line { kent("Smith", 1820, 1830) }
+
+fn at(hour: Int, minute: Int = 0) { wait_until(:monday, hour, minute: minute) }
+
+// The call that's made when this moderator, who is asked now, confirms.
+pub fn moving(moderator: TestClient, duplicate: Int, kept: Int) -> calls.ExportCall<()> {
+  told = moderator.send(Server.duplicates.plan(duplicate, kept))
+  Server.duplicates.remove(Seen.of(told.duplicate), kept)
+}
+
+fn Forum.move(self, duplicate: Int, kept: Int) { @mo.send(moving(@mo, duplicate, kept)) }
+
+fn Forum.cards(self) -> List<Summary> {
+  @ann.send(Server.browse.search(:everything, "", "", 1)).threads.map(it => copy it.summary)
+}
+
+fn Forum.listed(self) -> List<Int> { @cards().map(card => card.number) }
+
+fn Forum.replies(self, thread: Int, page: Int = 1) -> List<replies.ShownReply> {
+  @ann.send(Server.replies.list(thread, page)).replies
+}
+
+fn Forum.words(self, thread: Int, page: Int = 1) -> List<Text> {
+  @replies(thread, page: page).map(it => Text(it.body))
+}
+
+// As in "bo at 14:00".
+fn byline(author: Str, sent_at: Moment) -> Text { "{author} at {"{sent_at}"[11..16]}" }
+
+fn latest_on(card: Summary) -> Text? { card.latest_reply.map(it => byline(it.author, it.sent_at)) }
+
+// It's 15:00, and both queries have two replies.
+fn Forum.with_split_replies() -> Forum {
+  forum = Forum()
+  at(11)
+  forum.bo.send(Server.replies.add(1, "Try Wye."))
+  at(12)
+  forum.cy.send(Server.replies.add(2, "Baptized at Wey."))
+  _ = forum.cy.send(Server.replies.change(2, 1, Edit.of("Baptized at Wey.", "Baptized at Wye.")))
+  at(13)
+  forum.ann.send(Server.replies.add(1, "I will."))
+  at(14)
+  forum.bo.send(Server.replies.add(2, "Buried there too."))
+  at(15)
+  forum
+}
+
+test "the kept query has all the replies in the order that they were sent, even after a restart" {
+  play(() => {
+    (forum, since) = (Forum.with_split_replies(), checkpoint())
+    told = forum.mo.send(Server.duplicates.plan(2, 1))
+    expect (told.title, told.label, told.reply_count) == ("A miller", smith(), 2)
+    forum.move(2, 1)
+    if each(false, true) {
+      kill()
+      start([])
+    }
+
+    shown = forum.replies(1)
+    expect shown.map(it => byline(it.author, it.sent_at))
+      == ["bo at 11:00", "cy at 12:00", "ann at 13:00", "bo at 14:00"]
+    expect forum.words(1) == ["Try Wye.", "Baptized at Wye.", "I will.", "Buried there too."]
+    expect shown.map(it => it.is_edited) == [false, true, false, false]
+    expect forum.cards() is [card]
+      and (card.number, card.reply_count) == (1, 4)
+      and latest_on(card) == "bo at 14:00"
+    expect forum.ann.send(Server.browse.search(:mine, "Smith", "again", 1)).threads.is_empty()
+    expect forum.ann.send(Server.threads.one(2)) fails e
+      and e.message == "That query has been removed, or never existed."
+    wait(24h, jumps: 2)
+    expect since.outgoing_calls("MAIL").is_empty()
+  })
+}
+
+test "the author of a moved reply is mailed later ones, and can still edit or remove it" {
+  play(() => {
+    forum = Forum.with_split_replies()
+    forum.move(2, 1)
+    at(16)
+    since = checkpoint()
+    forum.mo.send(Server.replies.add(1, "Well found."))
+    wait(1m)
+    [_, cys, _, bos, mos] = forum.replies(1) else panic("there are five")
+    expect mos.author == "mo"
+    expect ["ann", "bo", "cy", "mo"].map(
+      name => since.outgoing_calls("MAIL {name}@example.com").size
+    ) == [1, 1, 1, 0]
+
+    editing = Server.replies.change(1, cys.number, Edit.of(cys.body, "Baptized in 1821."))
+    expect forum.bo.send(editing) fails e and e.kind is :forbidden
+    expect forum.bo.send(replies.removal(1, cys.number, cys.body)) fails e and e.kind is :forbidden
+    _ = forum.cy.send(editing)
+    forum.mo.send(replies.removal(1, mos.number, mos.body))
+    forum.bo.send(replies.removal(1, bos.number, bos.body))
+    expect forum.words(1) == ["Try Wye.", "Baptized in 1821.", "I will."]
+    expect forum.cards() is [card] and card.reply_count == 3 and latest_on(card) == "ann at 13:00"
+  })
+}
+
+test "the kept query is listed by its latest reply, or by its asking if that's later" {
+  play(() => {
+    forum = Forum.empty()
+    ask(forum.ann, smith(), "First")
+    at(9, minute: 30)
+    forum.bo.send(Server.replies.add(1, "Try Wye."))
+    at(9, minute: 45)
+    ask(forum.cy, smith(), "Second")
+    at(10)
+    ask(forum.ann, smith(), "Third")
+    at(10, minute: 30)
+    forum.move(1, 3)
+    expect forum.listed() == [3, 2]
+
+    at(11)
+    forum.bo.send(Server.replies.add(2, "Or Chilham."))
+    at(12)
+    ask(forum.ann, smith(), "Fourth")
+    at(13)
+    forum.move(2, 3)
+    expect forum.listed() == [4, 3] and forum.words(3) == ["Try Wye.", "Or Chilham."]
+
+    (card, shown) = (copy forum.cards()[1], forum.replies(3))
+    forum.move(4, 3)
+    expect forum.cards() == [card] and forum.replies(3) == shown
+  })
+}
+
+test "a hundred replies are paged in the order that they were sent, and no allowance changes" {
+  play(() => {
+    forum = Forum()
+    for number in 0..100 {
+      forum.bo.send(Server.replies.add(1 + number % 2, Body("Reply {number}")))
+      wait(1s)
+    }
+
+    one_more = Server.replies.add(1, "One more")
+    refusal = forum.bo.post_call(one_more)
+    expect refusal.status() == 403 and refusal.contains("2027-03-02T10:00")
+    forum.move(2, 1)
+    expect forum.ann.send(Server.replies.list(1, 1)).paging.page_count == 5
+    for page in 1..=5 {
+      expect forum.words(1, page: page) == List.filled_by(20, i => "Reply {(page - 1) * 20 + i}")
+    }
+
+    expect forum.bo.send(one_more) fails e and refusal.contains(e.message)
+    expect stored_rows("reply_times").size == 1  // Mo still has none.
+  })
+}
+
+test "the kept query stays its asker's, and takes the replies of those who have gone" {
+  play(() => {
+    forum = Forum.empty()
+    ask(forum.ann, smith(), "A miller")
+    forum.ann.send(Server.threads.set_solved(1, true))
+    ask(forum.cy, line_in("Devon, England", "Jones", 1820, 1830), "A baker")
+    forum.cy.send(Server.replies.add(2, "Any news?"))
+    forum.bo.send(Server.replies.add(2, "Buy watches"))
+    forum.cy.send(Server.account.leave())
+    forum.mo.send(Server.people.set_disabled(forum.bo_id, true))
+    forum.move(2, 1)
+
+    page = forum.ann.send(Server.threads.one(1))
+    expect page.asker == "ann" and page.thread.question == about(smith(), "A miller")
+    expect page.is_solved and not page.is_edited
+    shown = forum.replies(1)
+    expect shown.map(it => (copy it.author, it.is_by_asker)) == [("cy", false), ("bo", false)]
+
+    bos = forum.mo.send(Server.bulk_removal.plan(Post { thread: 1, reply: shown[1].number }))
+    forum.mo.send(Server.bulk_removal.remove(Seen.of(bos)))
+    expect forum.words(1) == ["Any news?"]
+  })
+}
+
+test "it's refused for a member, for a wrong number, and if either query has changed too much" {
+  play(() => {
+    forum = Forum()
+    forum.bo.send(Server.replies.add(2, "Try Wye."))
+    confirming = moving(forum.mo, 2, 1)
+    for member in [copy forum.ann, copy forum.bo] {
+      expect member.send(Server.duplicates.plan(2, 1)) fails e and e.kind is :forbidden
+      expect member.send(confirming) fails e and e.kind is :forbidden
+    }
+
+    seen = threads.as_seen(forum.mo, 2)
+    for (kept, reason) in [(2, "this query's own number"), (99, "no. 99 has been removed, or")] {
+      expect forum.mo.send(Server.duplicates.plan(2, kept)) fails e and e.message.contains(reason)
+      expect forum.mo.send(Server.duplicates.remove(seen, kept)) fails e
+        and e.message.contains(reason)
+    }
+
+    forum.cy.send(Server.replies.add(2, "Or Chilham."))
+    expect forum.mo.send(confirming) fails e and e.message.contains("edited or replied to")
+
+    again = moving(forum.mo, 2, 1)
+    forum.ann.send(Server.threads.remove(threads.as_seen(forum.ann, 1)))
+    expect forum.mo.send(again) fails e and e.message.contains("no. 1 has been removed")
+    expect forum.words(2) == ["Try Wye.", "Or Chilham."]
+  })
+}
