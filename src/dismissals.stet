@@ -38,12 +38,19 @@ pub fn standing(db: State, user: User, thread: Int) -> Standing {
 }
 
 // This looks for the reply itself, so that spam that has been removed doesn't bring a thread back.
+// Nor does a reply that was moved from a duplicate, which isn't new.
 fn has_reply_after(db: State, thread: Int, number: Int) -> Bool {
-  claim result == any key: (Int, Int) {
-    key.0 == thread and key.1 > number and db.replies.row(key) is not none
-  }
+  claim result
+    == any key: (Int, Int) { key.0 == thread and key.1 > number and was_sent_to(db, key) }
 
-  db.replies.all().under(thread).keys().any(key => key.1 > number)
+  db.replies.all().under(thread).keys().any(key => {
+    key.1 > number and db.replies.read(key, reply => reply.is_moved()) == false
+  })
+}
+
+// There's a reply with this key, and it has always been in this thread.
+pub spec fn was_sent_to(db: State, key: (Int, Int)) -> Bool {
+  db.replies.row(key) is some(reply) and reply.first_thread is none
 }
 
 pub spec fn standing_of(db: State, member_id: Text, thread: Int) -> Standing {
@@ -51,11 +58,11 @@ pub spec fn standing_of(db: State, member_id: Text, thread: Int) -> Standing {
   if db.dismissals.row((member_id, thread))?.owner == member_id { :returned } else { :undismissed }
 }
 
-// The member has dismissed the thread, and it has no reply that came after that.
+// The member has dismissed the thread, and it has no reply that was sent to it after that.
 pub spec fn is_dismissed(db: State, member_id: Text, thread: Int) -> Bool {
   db.dismissals.row((member_id, thread)) is some(stored)
     and stored.read(private_rows.read_as(member_id)) is some(dismissal)
     and every key: (Int, Int) {
-      if key.0 == thread and db.replies.row(key) is not none { key.1 <= dismissal.last_reply }
+      if key.0 == thread and was_sent_to(db, key) { key.1 <= dismissal.last_reply }
     }
 }

@@ -4,13 +4,15 @@ import ../share/post { Body }
 import ./account { joined }
 import ./browse
 import ./bulk_removal { Post }
-import ./front_page { ask }
+import ./dismissals { dismissal, waiting_for }
+import ./front_page { ask, researcher }
 import ./listing { Summary }
 import ./main { play }
 import ./match_mail { wait_until }
 import ./people { invited }
 import ./replies
 import ./samples { about, kent, line_in }
+import ./sightings { counts, new_for }
 
 with scenarios
 
@@ -227,5 +229,60 @@ test "it's refused for a member, for a wrong number, and if either query has cha
     forum.ann.send(Server.threads.remove(threads.as_seen(forum.ann, 1)))
     expect forum.mo.send(again) fails e and e.message.contains("no. 1 has been removed")
     expect forum.words(2) == ["Try Wye.", "Or Chilham."]
+  })
+}
+
+// ## Front pages
+
+test "a move doesn't bring a dismissed query back, and the next reply does" {
+  play(() => {
+    (forum, di) = (Forum(), researcher("di", [smith()]))
+    is_dismissed_first = each(true, false)
+    if is_dismissed_first { di.send(dismissal(1, 0)) }
+    for _ in 0..3 { forum.bo.send(Server.replies.add(2, "Try Wye.")) }
+    if not is_dismissed_first { di.send(dismissal(1, 0)) }
+    forum.move(2, 1)
+    expect counts(di) == (0, 0, 1)
+    forum.cy.send(Server.replies.add(1, "Or Chilham."))
+    expect waiting_for(di) == [1]
+  })
+}
+
+test "a query that a reply has brought back stays back" {
+  play(() => {
+    (forum, di) = (Forum(), researcher("di", [smith()]))
+    di.send(dismissal(1, 0))
+    for thread in [1, 2] { forum.bo.send(Server.replies.add(thread, "Try Wye.")) }
+    forum.move(2, 1)
+    expect waiting_for(di) == [1]
+  })
+}
+
+test "having dismissed the duplicate, or written in it, says nothing of the kept query" {
+  play(() => {
+    (forum, di) = (Forum(), researcher("di", [smith()]))
+    di.send(Server.replies.add(2, "Try Wye."))
+    di.send(dismissal(2, 1))
+    forum.move(2, 1)
+    expect counts(di) == (1, 1, 0) and new_for(di) == [1]
+  })
+}
+
+test "a screen from before a move can't dismiss or remove the replies that it didn't have" {
+  play(() => {
+    forum = Forum()
+    ask(forum.ann, smith(), "And again")
+    forum.bo.send(Server.replies.add(2, "Try Wye."))
+    stale = [
+      dismissal(1, 0),
+      Server.threads.remove(threads.as_seen(forum.mo, 1)),
+      moving(forum.mo, 1, 3),
+    ]
+    forum.move(2, 1)
+    for call in stale {
+      expect forum.mo.send(call) fails e and e.code == "changed_elsewhere"
+    }
+
+    expect forum.words(1) == ["Try Wye."]
   })
 }

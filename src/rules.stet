@@ -400,8 +400,8 @@ pub spec fn nothing_is_forgotten(before: State, after: State, accounts: Members)
   }
 }
 
-// A thread stays dismissed unless this very change gives it a reply, or closes the member's
-// account.
+// A thread stays dismissed unless this very change gives it a new reply, and not a moved one, or
+// closes the member's account.
 pub spec fn only_replies_bring_back(before: State, after: State, accounts: Members) -> Bool {
   every key: (Text, Int) {
     (member_id, thread) = key
@@ -410,7 +410,7 @@ pub spec fn only_replies_bring_back(before: State, after: State, accounts: Membe
       accounts.get(member_id) is none or any reply: (Int, Int) {
         reply.0 == thread
           and before.replies.row(reply) is none
-          and after.replies.row(reply) is not none
+          and dismissals.was_sent_to(after, reply)
       }
     }
   }
