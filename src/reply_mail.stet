@@ -81,9 +81,10 @@ fn letter_for(db: State, site_url: Href, notice: Notice) -> Letter? {
     return none
   }
 
-  thread = try db.threads.get(notice.thread)
-  reply = try reply_for(db, notice)
-  thread_link: Href = "{site_url}/queries/{notice.thread}"
+  place = place_of(db, notice)
+  thread = try db.threads.get(place.thread)
+  reply = try reply_for(db, place, notice.author_id)
+  thread_link: Href = "{site_url}/queries/{place.thread}"
   account_link: Href = "{site_url}/account"
   Letter {
     subject: "A reply about {thread.question.line.summary()}",
@@ -98,11 +99,32 @@ fn letter_for(db: State, site_url: Href, notice: Notice) -> Letter? {
   }
 }
 
+// Where a notice's reply is now, or would be if it hadn't been removed. `homes` has each thread
+// that it has been in.
+data Place { thread: Int, number: Int, homes: List<Int> }
+
+fn place_of(db: State, notice: Notice) -> Place {
+  var place = Place { thread: notice.thread, number: notice.reply, homes: [notice.thread] }
+  while db.moves.get(place.thread) is some(move) {
+    place.thread = move.kept
+    place.number += move.offset
+    place.homes.push(move.kept)
+  }
+
+  place
+}
+
 // The rest of a run have no notices of their own, so if its first reply has been removed, the next
-// is sent in its place.
-fn reply_for(db: State, notice: Notice) -> Reply? {
-  if db.replies.get((notice.thread, notice.reply)) is some(reply) { return reply }
-  later =
-    db.replies.all().under(notice.thread).after((notice.thread, notice.reply)).limit(1).values()
-  later.first_where(it => it.author_id == notice.author_id)
+// is sent in its place. One that was moved in from another thread is no part of the run.
+fn reply_for(db: State, place: Place, author_id: Str) -> Reply? {
+  key = (place.thread, place.number)
+  if db.replies.get(key) is some(reply) { return reply }
+  for row in db.replies.all().under(place.thread).after(key) {
+    next = row.value()
+    if place.homes.has(next.first_thread else place.thread) {
+      return if next.author_id == author_id { next } else { none }
+    }
+  }
+
+  none
 }

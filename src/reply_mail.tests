@@ -2,6 +2,7 @@ import test_tabs
 import server/scenarios { Checkpoint, TestClient, checkpoint, last_as_reply, set_peer, wait }
 import ../share/post { Body }
 import ./account { joined, signed_in }
+import ./duplicates { moving }
 import ./front_page { ask, researcher }
 import ./main { play }
 import ./people { invited }
@@ -93,6 +94,70 @@ test "a reply is still mailed if the one before it is removed while mail is down
     set_peer("smtp", :ok)
     wait(1h)
     expect mailed_to_ann(since, :bo) == ["Try Wye."]
+  })
+}
+
+test "mail that's owed follows its reply from one duplicate to the next" {
+  play(() => {
+    (admin, ann, bo, cy) = (signed_in("admin"), joined("ann"), joined("bo"), joined("cy"))
+    ask(ann, kent("Smith"), "A miller")
+    for title in ["A baker", "A brewer"] { ask(cy, kent("Jones"), title) }
+    for thread in [2, 2, 3] { cy.send(Server.replies.add(thread, "Any news?")) }
+    set_peer("smtp", :down)
+    bo.send(Server.replies.add(1, "Try Wye."))
+    wait(1m)
+    admin.send(moving(admin, 1, 2))
+    admin.send(moving(admin, 2, 3))
+
+    since = checkpoint()
+    set_peer("smtp", :ok)
+    wait(1h)
+    expect since.outgoing_calls("MAIL").size == 1
+    mail = last_as_reply(since.outgoing_calls("MAIL ann@example.com"))
+    expect mail.body.lines()[..5] == [
+      "bo has replied to \"A brewer\":",
+      "",
+      "Try Wye.",
+      "",
+      "To read the thread or to answer, open https://app.example/queries/3",
+    ]
+  })
+}
+
+test "a removed reply's place is taken by the next of its run, and never by another thread's" {
+  play(() => {
+    (admin, ann, bo, cy) = (signed_in("admin"), joined("ann"), joined("bo"), joined("cy"))
+    ask(ann, kent("Smith"), "A miller")
+    ask(cy, kent("Smith"), "The miller again")
+    bo.send(Server.replies.add(2, "Old news"))
+    wait(1m)
+    set_peer("smtp", :down)
+    bo.send(Server.replies.add(1, "Try Wey."))
+
+    ((duplicate, kept), next_comes) = (each((1, 2), (2, 1)), each("before", "after", "never"))
+    if next_comes == "before" { bo.send(Server.replies.add(1, "Try Wye.")) }
+    admin.send(moving(admin, duplicate, kept))
+    if next_comes == "after" { bo.send(Server.replies.add(kept, "Try Wye.")) }
+    slip = copy bo.send(Server.replies.list(kept, 1)).replies[1]
+    bo.send(replies.removal(kept, slip.number, "Try Wey."))
+
+    since = checkpoint()
+    set_peer("smtp", :ok)
+    wait(1h)
+    expect mailed_to_ann(since, :bo) == if next_comes == "never" { [] } else { ["Try Wye."] }
+  })
+}
+
+test "a run is told by the reply that was sent last, and not by the one that was moved last" {
+  play(() => {
+    (admin, ann, bo, cy) = (signed_in("admin"), joined("ann"), joined("bo"), joined("cy"))
+    for _ in 0..2 { ask(ann, kent("Smith"), "A miller") }
+    cy.send(Server.replies.add(2, "Try Chilham."))
+    wait(1m)
+    expect mailed_after_reply(bo) == ["ann"]
+    admin.send(moving(admin, 2, 1))
+    expect mailed_after_reply(bo).is_empty()
+    expect mailed_after_reply(cy) == ["ann", "bo"]
   })
 }
 
