@@ -24,10 +24,11 @@
 h2, h3 { font-family: var(--font-heading) }
 
 /* Whatever a member writes may be one long word. */
-h1, h2, h3, article, aside { overflow-wrap: anywhere }
+h1, h2, h3, article, aside, dialog p { overflow-wrap: anywhere }
 .prose { font-family: var(--font-heading); font-size: 1.125rem; line-height: 1.55; white-space: pre-wrap }
 article.stack :is(p, h1, h2, header, footer) { margin-block: 0 }
 article.stack h1 { text-wrap: pretty }
+.query > footer { justify-content: start }
 p.alert { max-width: none }
 form.card > footer { margin-block-start: 0; padding-block-start: 0; border: 0 }
 textarea.long { min-height: 12rem }

@@ -1,7 +1,8 @@
 import calls { Edit }
-import server/scenarios { TestClient, checkpoint, kill, start, stored_rows, wait }
+import test_tabs { BrowserTab, css }
+import server/scenarios { TestClient, becomes_true, checkpoint, kill, start, stored_rows, wait }
 import ../share/post { Body }
-import ./account { joined }
+import ./account { joined, signed_in }
 import ./browse
 import ./bulk_removal { Post }
 import ./dismissals { dismissal, waiting_for }
@@ -284,5 +285,104 @@ test "a screen from before a move can't dismiss or remove the replies that it di
     }
 
     expect forum.words(1) == ["Try Wye."]
+  })
+}
+
+// ## The page
+
+const number_field = "Number of the query to keep"
+
+// Returns the tab of a moderator who has given a number, on the duplicate's page.
+fn asking(moderator: TestClient, duplicate: Int, kept: Str) -> BrowserTab {
+  tab = moderator.open_tab("/queries/{duplicate}")
+  tab.click("Remove as a duplicate")
+  tab.type(number_field, kept)
+  tab.click("Continue")
+  tab
+}
+
+test "a moderator or an admin is told what stays, confirms, and is then on it" with test_tabs {
+  play(() => {
+    forum = Forum.with_split_replies()
+    tab = asking(signed_in(each("mo", "admin")), 2, "1")
+    expect tab.is_visible("Remove this query as a duplicate of no. 1?")
+      and tab.is_visible(
+        "The query that stays is “A miller”, about Smith of Kent, England, 1820–1830. 2 replies will move to it. This can't be undone."
+      )
+    tab.click("Cancel")
+    expect forum.listed() == [2, 1]
+
+    tab.click("Continue")
+    tab.set_network(each(:ok, :lost_reply(1)))
+    tab.click("Remove duplicate")
+    expect becomes_true(45s, () => tab.address() == "/queries/1")
+    expect tab.texts(css("h1")) == ["A miller"] and not tab.is_visible(number_field)
+    expect tab.texts(css(".reply strong")) == ["bo", "cy", "ann", "bo"]
+    expect tab.texts(css(".reply .byline .muted")).map(it => it.ends_with("edited"))
+      == [false, true, false, false]
+    tab.visit("/queries")
+    expect tab.has_text(css(".thread-card"), "4 replies, the latest from bo")
+    tab.visit("/queries/2")
+    expect tab.is_visible("That query has been removed, or never existed.")
+  })
+}
+
+test "nothing is said of replies if there are none to move" with test_tabs {
+  play(() => {
+    tab = asking(Forum().mo, 2, "1")
+    expect tab.has_text(css("dialog"), "A miller") and not tab.has_text(css("dialog"), "repl")
+    tab.click("Remove duplicate")
+    expect tab.address() == "/queries/1"
+  })
+}
+
+test "it isn't offered to a member, not even the asker" with test_tabs {
+  play(() => {
+    forum = Forum()
+    for member in [forum.ann, forum.bo] {
+      tab = member.open_tab("/queries/2")
+      expect tab.is_visible("The miller again") and not tab.is_visible("Remove as a duplicate")
+    }
+  })
+}
+
+test "a moderator is shown why they're refused, and can start again" with test_tabs {
+  play(() => {
+    forum = Forum()
+    forum.bo.send(Server.replies.add(2, "Try Wye."))
+    (tab, error) = (asking(forum.mo, 2, "2"), css(".form-error"))
+    expect tab.texts(error)
+      == ["That's this query's own number. Give the number of the one to keep."]
+    tab.type(number_field, "99")
+    tab.click("Continue")
+    expect tab.texts(error) == ["Query no. 99 has been removed, or never existed."]
+
+    tab.type(number_field, "1")
+    tab.click("Continue")
+    expect tab.has_text(css("dialog"), "1 reply will move")
+    forum.cy.send(Server.replies.add(2, "Or Chilham."))
+    expect becomes_true(15s, () => tab.has_text(css("main"), "2 replies"))
+    tab.click("Remove duplicate")
+    expect tab.texts(error)
+      == ["This query has just been edited or replied to, so it wasn't removed."]
+
+    tab.click("Continue")
+    expect tab.has_text(css("dialog"), "2 replies will move")
+    forum.ann.send(Server.threads.remove(threads.as_seen(forum.ann, 1)))
+    tab.click("Remove duplicate")
+    expect tab.texts(error) == ["Query no. 1 has been removed, or never existed."]
+    expect tab.address() == "/queries/2" and forum.words(2) == ["Try Wye.", "Or Chilham."]
+  })
+}
+
+test "a moderator is told if the duplicate goes while they're being asked" with test_tabs {
+  play(() => {
+    forum = Forum()
+    tab = asking(forum.mo, 2, "1")
+    forum.ann.send(Server.threads.remove(threads.as_seen(forum.ann, 2)))
+    wait(each(0s, 15s))
+    if tab.is_visible("Remove duplicate") { tab.click("Remove duplicate") }
+    expect tab.has_text(css("body"), "That query has been removed")
+      and tab.address() == "/queries/2"
   })
 }

@@ -54,6 +54,13 @@ test "every screen fits, with the longest word that each field allows" with scen
         tab.visit(address)
         if tab.overflows_horizontally(css("html")) { too_wide.push("{address} at {width}") }
       }
+
+      tab.visit("/queries/2")
+      tab.click("Remove as a duplicate")
+      tab.type("Number of the query to keep", "1")
+      tab.click("Continue")
+      if tab.overflows_horizontally(css("dialog")) { too_wide.push("the dialog at {width}") }
+      tab.click("Cancel")
     }
 
     expect too_wide == []

@@ -27,6 +27,7 @@ pub data ThreadPage {
   is_solved: Bool,
   may_change: Bool,
   may_remove: Bool,
+  may_move_replies: Bool,
   may_remove_all: Bool,  // of the asker's posts
   cousin_count: Size?,   // only for the asker
   reasons: List<Reason>,
@@ -52,6 +53,7 @@ export query one(user: User, db: State, number: Int) -> ThreadPage {
     is_solved: thread.is_solved,
     may_change: access.thread_refusal(db, user, number, thread, :change) is none,
     may_remove: access.thread_refusal(db, user, number, thread, :remove) is none,
+    may_move_replies: access.thread_refusal(db, user, number, thread, :move_replies) is none,
     may_remove_all: access.may_remove_all(db, user, thread.asker_id),
     cousin_count: cousins.count(db, user, thread),
     reasons: front_page.reasons_for(db, access.own_lines(db, user), thread.question.line),

@@ -7,6 +7,7 @@ import ../../src/bulk_removal { Post }
 import ../../src/replies
 import ../../src/sightings
 import ../../src/threads { SeenThread, ThreadPage }
+import ./duplicate_form { DuplicateForm }
 import ./labels { Byline, LineLabel }
 import ./remove_all_button { RemoveAllButton }
 import ./reply_views { Replies, ReplyForm }
@@ -42,6 +43,7 @@ view ThreadScreen(number: Int, edit page: Int = 1) at "/queries/{number}" in She
 
 view QueryPost(page: ThreadPage) {
   live question = page.thread.question
+  var is_duplicate = false
 
   <article class="card stack query">
     <p class="row muted">
@@ -58,6 +60,15 @@ view QueryPost(page: ThreadPage) {
           <AskerButtons number={page.thread.number} is_solved={page.is_solved}/>
         }
         if page.may_remove { <RemoveButton thread={page.thread}/> }
+        if page.may_move_replies {
+          <button
+            class="ghost small"
+            aria-expanded={@is_duplicate}
+            on.click={@is_duplicate = not @is_duplicate}
+          >
+            "Remove as a duplicate"
+          </button>
+        }
         if page.may_remove_all {
           <RemoveAllButton
             post={Post { thread: page.thread.number }}
@@ -66,6 +77,9 @@ view QueryPost(page: ThreadPage) {
         }
       </div>
     </footer>
+    if @is_duplicate {
+      <DuplicateForm duplicate={page.thread.number} on.close={@is_duplicate = false}/>
+    }
   </article>
 }
 
