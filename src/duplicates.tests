@@ -1,6 +1,9 @@
 import calls { Edit }
+import tasks
 import test_tabs { BrowserTab, css }
-import server/scenarios { TestClient, becomes_true, checkpoint, kill, start, stored_rows, wait }
+import server/scenarios {
+  TestClient, becomes_true, checkpoint, kill, move_clock, start, stored_rows, wait,
+}
 import ../share/post { Body }
 import ./account { joined, signed_in }
 import ./browse
@@ -230,6 +233,92 @@ test "it's refused for a member, for a wrong number, and if either query has cha
     forum.ann.send(Server.threads.remove(threads.as_seen(forum.ann, 1)))
     expect forum.mo.send(again) fails e and e.message.contains("no. 1 has been removed")
     expect forum.words(2) == ["Try Wye.", "Or Chilham."]
+  })
+}
+
+test "it's refused if the duplicate was edited, and not for a change that doesn't matter" {
+  play(() => {
+    forum = Forum()
+    for words in ["Try Wey.", "Buy watches"] { forum.bo.send(Server.replies.add(2, words)) }
+    stale = moving(forum.mo, 2, 1)
+    was = about(smith(), "The miller again")
+    _ = forum.ann.send(Server.threads.change(2, Edit.of(was, about(smith(), "His son"))))
+    expect forum.mo.send(stale) fails e and e.message.contains("edited or replied to")
+
+    confirming = moving(forum.mo, 2, 1)
+    _ = forum.bo.send(Server.replies.change(2, 1, Edit.of("Try Wey.", "Try Wye.")))
+    forum.bo.send(replies.removal(2, 2, "Buy watches"))
+    forum.cy.send(Server.replies.add(1, "Or Chilham."))
+    _ = forum.ann.send(Server.threads.change(1, Edit.of(about(smith(), "A miller"), was)))
+    forum.mo.send(confirming)
+    expect forum.words(1) == ["Try Wye.", "Or Chilham."]
+    expect forum.mo.send(confirming) fails e and e.kind is :not_found
+  })
+}
+
+test "in a tie, the kept query's own replies come first, and the others keep their order" {
+  play(() => {
+    forum = Forum()
+    move_clock(0s - 50s)  // The time of each change stands still until the clock has caught up.
+    for (thread, words) in [(2, "Third"), (1, "First"), (2, "Fourth"), (1, "Second")] {
+      forum.bo.send(Server.replies.add(thread, words))
+    }
+
+    forum.move(2, 1)
+    expect Set.of(forum.replies(1).map(it => it.sent_at.ms())).size == 1
+    expect forum.words(1) == ["First", "Second", "Third", "Fourth"]
+  })
+}
+
+// ## Races and faults
+
+test "of replies that race a move, each that's accepted is kept once" {
+  play(() => {
+    forum = Forum()
+    forum.bo.send(Server.replies.add(2, "Early"))
+    calls = [
+      (copy forum.mo, moving(forum.mo, 2, 1)),
+      (copy forum.bo, Server.replies.add(2, "To the duplicate")),
+      (copy forum.cy, Server.replies.add(1, "To the kept")),
+    ]
+    simulate(only: [], () => {
+      answers = tasks.map_index(3, i => calls[i].0.post_call(calls[i].1).status())
+      if answers[0] == 200 {
+        expect answers == [200, 404, 200] and forum.listed() == [1]
+        expect forum.words(1) == ["Early", "To the kept"]
+      } else {
+        expect answers == [400, 200, 200] and forum.words(1) == ["To the kept"]
+        expect forum.words(2) == ["Early", "To the duplicate"]
+      }
+    })
+  })
+}
+
+test "if two moderators each remove the query that the other keeps, one has all the replies" {
+  play(() => {
+    (forum, admin) = (Forum.with_split_replies(), signed_in("admin"))
+    calls = [(copy forum.mo, moving(forum.mo, 2, 1)), (copy admin, moving(admin, 1, 2))]
+    simulate(only: [], () => {
+      answers = tasks.map_index(2, i => calls[i].0.post_call(calls[i].1).status())
+      expect answers.sorted() == [200, 400]
+      expect forum.listed() is [kept]
+        and forum.words(kept) == ["Try Wye.", "Baptized at Wye.", "I will.", "Buried there too."]
+    })
+  })
+}
+
+test "a move is whole or not made at all, even if the server crashes or its disk fails" {
+  play(() => {
+    forum = Forum.with_split_replies()
+    confirming = moving(forum.mo, 2, 1)
+    answer = simulate(() => forum.mo.post_call(confirming))
+    if forum.listed() == [1] {
+      expect forum.words(1) == ["Try Wye.", "Baptized at Wye.", "I will.", "Buried there too."]
+      expect stored_rows("replies").size == 4
+    } else {
+      expect answer.end != :status(200) and forum.words(1) == ["Try Wye.", "I will."]
+      expect forum.words(2) == ["Baptized at Wye.", "Buried there too."]
+    }
   })
 }
 

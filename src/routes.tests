@@ -2,8 +2,10 @@
 // member's front page, counts and mail after each step.
 import calls { Edit, Seen }
 import server/scenarios { Checkpoint, TestClient, checkpoint, kill, set_peer, start, wait }
+import ../share/post { Body }
 import ./account { signed_in }
 import ./dismissals { dismissal }
+import ./duplicates { moving }
 import ./front_page { Shelf }
 import ./main { play }
 import ./matching { Joined, Sketch, model_matches }
@@ -26,7 +28,8 @@ type Step =
   | ask(Member, Sketch)
   | relabel(is_newest: Bool, label: Sketch)
   | remove_thread(is_newest: Bool)
-  | reply(Member?, is_newest: Bool)  // by the admin, if it's by no member
+  | remove_duplicate(is_newest: Bool)  // and keep the thread at the other end
+  | reply(Member?, is_newest: Bool)    // by the admin, if it's by no member
   | remove_reply(is_newest: Bool)
   | dismiss(Member, is_newest: Bool)
   | see(Member, is_newest: Bool)
@@ -38,12 +41,15 @@ type Step =
 
 type Steps = List<Step> where it.size <= 20
 
-// `replies` has the time of each one, and `dismissals` the time of each member's latest.
+data ModelReply { sent: Int, is_moved: Bool = false }
+
+// `dismissals` has the time of each member's latest.
 data ModelThread {
   number: Int,
   asker: Member,
   label: Sketch,
-  replies: List<Int> = [],
+  asked: Int,
+  replies: List<ModelReply> = [],
   dismissals: Map<Member, Int> = Map(),
   seen_by: List<Member>,
   told_to: List<Member> = [],
@@ -67,8 +73,8 @@ fn Model.matches(self, member: Member, thread: ModelThread) -> Bool {
 fn Model.shelf(self, member: Member, shelf: Shelf) -> List<Int> {
   @threads
     .filter(thread => {
-      is_dismissed =
-        thread.dismissals.get(member) is some(time) and thread.replies.all(sent => sent < time)
+      is_dismissed = thread.dismissals.get(member) is some(time)
+        and thread.replies.all(it => it.is_moved or it.sent < time)
       @matches(member, thread)
         and is_dismissed == (shelf is :dismissed)
         and (shelf is not :new or not thread.seen_by.has(member))
@@ -134,7 +140,7 @@ fn Forum.take_step(edit self, edit model: Model, step: Step) {
     :ask(asker, label) => {
       client = @client(model, asker) else return
       number = client.send(Server.threads.ask(about(label.line())))
-      model.threads.push(ModelThread { number, asker, label, seen_by: [asker] })
+      model.threads.push(ModelThread { number, asker, label, asked: model.now, seen_by: [asker] })
     }
     :relabel(is_newest, label) => {
       at = model.position(is_newest) else return
@@ -149,12 +155,21 @@ fn Forum.take_step(edit self, edit model: Model, step: Step) {
       @admin.send(Server.threads.remove(threads.as_seen(@admin, model.threads[at].number)))
       model.threads.remove(at)
     }
+    :remove_duplicate(is_newest) => {
+      (some(at), some(kept)) =
+        (model.position(is_newest), model.position(not is_newest)) else return
+      if at == kept { return }
+      @admin.send(moving(@admin, model.threads[at].number, model.threads[kept].number))
+      moved = model.threads[at].replies.map(it => ModelReply { sent: it.sent, is_moved: true })
+      model.threads[kept].replies = (model.threads[kept].replies + moved).sorted_by(it => it.sent)
+      model.threads.remove(at)
+    }
     :reply(author, is_newest) => {
       client =
         (if author is some(member) { @client(model, member) } else { copy @admin }) else return
       at = model.position(is_newest) else return
-      client.send(Server.replies.add(model.threads[at].number, "Try Wye."))
-      model.threads[at].replies.push(model.now)
+      client.send(Server.replies.add(model.threads[at].number, Body("Sent at {model.now}")))
+      model.threads[at].replies.push(ModelReply { sent: model.now })
       if author is some(member) { model.threads[at].seen_by.push(member) }
     }
     :remove_reply(is_newest) => {
@@ -227,6 +242,14 @@ fn Forum.take_step(edit self, edit model: Model, step: Step) {
 }
 
 fn Forum.compare(self, model: Model) {
+  by_activity = model.threads.sorted_by(it => -max(it.asked, it.replies.last()?.sent else 0))
+  everything = @admin.send(Server.browse.search(:everything, "", "", 1)).threads
+  expect everything.map(it => it.summary.number) == by_activity.map(it => it.number)
+  for thread in model.threads {
+    expect @admin.send(Server.replies.list(thread.number, 1)).replies.map(it => Text(it.body))
+      == thread.replies.map(it => Text("Sent at {it.sent}"))
+  }
+
   for member in Member.all {
     expect mails_to(member.name, @opened).map(threads => threads.sorted())
       == model.mails.filter(it => it.0 == member).map(it => copy it.1)
@@ -246,11 +269,7 @@ fn Forum.compare(self, model: Model) {
 
 // Generated lines seldom match, so each history begins with a query that everyone's line does. It
 // ends with a week in which all the mail that's owed goes out.
-test "after any history, each front page, count and mail is the model's" (
-  shared: Sketch,
-  steps: Steps,
-) with scenarios {
-  set_time_limit(5m)
+fn check_history(shared: Sketch, steps: List<Step>) {
   play(() => {
     people = Member.all.map(member => invited(member.name))
     var forum = Forum {
@@ -267,4 +286,33 @@ test "after any history, each front page, count and mail is the model's" (
       forum.compare(model)
     }
   })
+}
+
+test "after any history, each front page, count and mail is the model's" (
+  shared: Sketch,
+  steps: Steps,
+) with scenarios {
+  set_time_limit(5m)
+  check_history(shared, steps)
+}
+
+// Those histories seldom move a reply, so in these a duplicate with replies is asked and removed.
+type Round { before: FewSteps, removes_newest: Bool }
+type FewSteps = List<Step> where it.size <= 4
+type Rounds = List<Round> where it.size <= 3
+
+test "the same goes for a history in which replies are moved again and again" (
+  shared: Sketch,
+  rounds: Rounds,
+) with scenarios {
+  set_time_limit(5m)
+  check_history(shared, rounds.flat_map(round => {
+    opening: List<Step> = [
+      :ask(:bo, shared),
+      :reply(:cy, is_newest: true),
+      :reply(:bo, is_newest: false),
+      :dismiss(:ann, is_newest: not round.removes_newest),
+    ]
+    opening + round.before + [Step.remove_duplicate(round.removes_newest)]
+  }))
 }
