@@ -1,4 +1,5 @@
 // The server's routes.
+import system
 import server/backend
 import server/http
 import ./account
@@ -31,7 +32,6 @@ pub fn add(edit router: backend.Router) {
   browse.add_routes(edit router)
   bulk_removal.add_routes(edit router)
   dismissals.add_routes(edit router)
-  duplicates.add_routes(edit router)
   front_page.add_routes(edit router)
   people.add_routes(edit router)
   replies.add_routes(edit router)
@@ -40,6 +40,9 @@ pub fn add(edit router: backend.Router) {
   sightings.add_routes(edit router)
   spellings.add_routes(edit router)
   threads.add_routes(edit router)
+
+  // A move saves every one of a thread's replies in one change, however long the thread is.
+  router.with(http.Options { memory: system.no_limit }, group => duplicates.add_routes(edit group))
   backend.add_sign_out(edit router, database)
   router.background(() => account_mail.send_codes(database))
   router.background(() => account_mail.send_links(database))

@@ -2,9 +2,9 @@
 """Fills the built server with a large forum, and checks its answers before and after a restart.
 
 The forum has 10,000 queries, a research list at its limit, and a long thread of the longest
-replies. Then one thread is flooded with more than a request has the memory to hold, a newcomer
-marks thousands of matches as seen, and last, one author's flood is removed at once. Each timing is
-printed, and none is judged, since machines differ.
+replies. Then a duplicate is flooded with more than a request usually has the memory to hold, and
+its replies are moved. A newcomer marks thousands of matches as seen, and last, one author's flood is
+removed at once. Each timing is printed, and none is judged, since machines differ.
 """
 import contextlib
 import json
@@ -125,9 +125,15 @@ def check():
 
 
 def check_flooded_thread():
-    """Its 7,000 replies come to 280 MB. It can still be answered, read and removed."""
+    """Its 7,000 replies come to 280 MB. They can still be moved, answered, read and removed."""
+    question = {"line": line(0, 2000, 2000), "title": "Who?", "body": "Asked twice"}
+    duplicate = call("threads/ask", question=question)
     with ThreadPoolExecutor(16) as pool:
-        list(pool.map(lambda _: call("replies/add", thread=2, body="𝔄" * 10_000), range(7000)))
+        body = "𝔄" * 10_000
+        list(pool.map(lambda _: call("replies/add", thread=duplicate, body=body), range(7000)))
+    plan = timed("duplicates/plan", duplicate=duplicate, kept=2)
+    assert plan["reply_count"] == 7000
+    timed("duplicates/remove", seen=plan["duplicate"], kept=2)
     join("ann")
     timed("replies/add", thread=2, body="Try Wye.")
     assert timed("replies/list", thread=2, page=351)["replies"][-1]["body"] == "Try Wye."
