@@ -78,13 +78,18 @@ pub spec fn Paging.is_for(self, total: Int, wanted: Int) -> Bool {
 pub spec fn page_at(place: Int) -> Int { place / page_size + 1 }
 
 // A page past the end gives the last one, since a list can shrink while it's on the screen.
+pub fn paging_for(total: Size, wanted: Int) -> Paging {
+  claim result.is_for(total, wanted)
+
+  page_count = max(1, total.ceil_div(page_size))
+  Paging { page: wanted.clamp(1, page_count), page_count, total }
+}
+
 pub fn page_of<T: Copy + Owned>(items: [T], wanted: Int) -> (List<T>, Paging) {
   claim result.1.is_for(items.size, wanted)
   spec start = (result.1.page - 1) * page_size
   claim identical(result.0[..], items[start..min(items.size, start + page_size)])
 
-  page_count = max(1, items.size.ceil_div(page_size))
-  page = wanted.clamp(1, page_count)
-  shown = items[(page - 1) * page_size..min(items.size, page * page_size)]
-  (shown, Paging { page, page_count, total: items.size })
+  paging = paging_for(items.size, wanted)
+  (items[(paging.page - 1) * page_size..min(items.size, paging.page * page_size)], paging)
 }

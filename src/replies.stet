@@ -37,8 +37,13 @@ export query list(user: User, db: State, thread: Int, page: Int) -> ReplyPage {
   }
 
   asker_id = access.thread(db, user, thread, :read).asker_id
-  (keys, paging) = listing.page_of(db.replies.all_by(it => it.sent).under(thread).keys(), page)
-  ReplyPage { replies: keys.map(key => shown(db, user, key, asker_id)), paging }
+  paging = listing.paging_for(db.replies.count_under(thread), page)
+  end = paging.page * listing.page_size
+  keys = db.replies.all_by(it => it.sent).under(thread).limit(end).keys()
+  ReplyPage {
+    replies: keys[end - listing.page_size..].map(key => shown(db, user, key, asker_id)),
+    paging,
+  }
 }
 
 fn shown(db: State, user: User, key: (Int, Int), asker_id: Str) -> ShownReply {
