@@ -32,7 +32,7 @@ These are about the server. They take its libraries on trust, including that sig
 - **Changes.** No mutation can change another member's research list, dismissals or mail choices, or what they've seen or been told of. The first start fills in what members have seen and chosen, and can only do so once. No mutation can post under another's account or edit their words. Only a moderator can link or unlink spellings, move replies, remove another's post, or remove a query that has replies. `State.rules` in src/state.stet has the whole list, and no change skips it. Only an admin can give out a role, apart from the admin whom the settings add.
 - **The allowance.** No mutation can add a query or a reply, other than by moving one, without adding its time to its author's, and nothing else changes those times once they're saved. Unless its author is a moderator or an admin, that needs fewer than 20 queries, or 100 replies, in the last 24 hours, so long as the server's clock isn't set back. The time that a refusal gives is only tested, and so is counting the posts that a release from before the allowance saved.
 - **Removing all of an author's posts.** It's only accepted from a moderator or an admin, and for an author who is recorded as disabled or gone. It leaves none of their replies, and only those of their queries that hold someone else's. Everyone else's words stay, and so does each query that they replied to. The figures that the moderator is told, and putting back each thread's time of activity, are only tested.
-- **Removing a duplicate.** It's accepted exactly when a moderator or an admin gives the number of another query, and the duplicate's words and label are as they were shown and it has had no reply since. Then the duplicate goes, and each of its replies is in the kept query once, with its author, words, time and "edited" mark. The kept query's asker, words, label and marks stay, and so do all other replies and queries, and everyone's allowance and secrets. If it's refused, nothing changes. What the moderator is told, the order of the replies, the kept query's card and place in the lists, and that nobody is mailed, are only tested.
+- **Removing a duplicate.** It's accepted exactly when a moderator or an admin gives the number of another query, and the duplicate's words, label and latest reply number are as they were when the moderator was asked. Then the duplicate goes, and each of its replies is in the kept query once, with its author, words, time and "edited" mark. The kept query's asker, words, label and marks stay, and so do all other replies and queries, and everyone's allowance and secrets. If it's refused, nothing changes. What the moderator is told, the order of the replies, the kept query's card and place in the lists, and that nobody is mailed, are only tested.
 - **Names.** No mutation can give someone else a name unless a moderator makes it and their account is still invited. Nor can it erase the name of someone else who has joined, unless their account is gone and it leaves no record that they left, as when an invitation is withdrawn.
 - **Long threads.** No more of a thread's replies are sent at once than fit on a page, and the total and the number of pages are right. That a page holds 20, and which those are, are only tested.
 - **Accepting.** A well-formed query, or a reply to a thread that exists, is accepted by its mutation and saved, unless its author has used up their allowance. A dismissal is saved if it's accepted. So is adding, changing or removing a line, and the rest of that list stays as it was. That people can do the rest of what they're allowed to is only tested.

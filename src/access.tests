@@ -16,6 +16,7 @@ import ./threads
 import ./replies
 import ./research
 import ./sightings
+import ./duplicates
 
 // This fails if a user can see or change what's another's, or use what's only for staff. It finds
 // each export by itself. What the forum is meant to share is listed here.
@@ -218,6 +219,11 @@ fn take_part(member: TestClient) {
   member.send(Server.research.remove(Seen.of(OwnLine { number: 2, line: kent("Jones") })))
   number = member.send(Server.threads.ask(about(kent("Brown"))))
   member.send(dismissal(number, 0))
+
+  // This is refused unless they're staff.
+  again = member.send(Server.threads.ask(about(kent("Brown"))))
+  member.send(Server.replies.add(again, "Try Wye."))
+  _ = member.post_call(Server.duplicates.remove(threads.as_seen(member, again), number))
   member.send(Server.threads.remove(threads.as_seen(member, number)))
 }
 
