@@ -19,28 +19,28 @@ Then open http://127.0.0.1:8081. This needs Node 22.15 or later. Anyone can join
     stet accept                       # records the saved types, after they change
 
 ## What's proved
-These are about the server. They take its libraries on trust, including that sign-in finds the right member, and say nothing of a call that panics.
+These are about the server, and not the page. They take its libraries on trust, including that sign-in finds the right member, and say nothing of a call that panics or runs out of memory. "A moderator" includes an admin.
 
 - **Matching.** A line matches a query exactly when their counties are the same, their years overlap, and their surnames share a code or a link. Working out a Soundex code, and telling that two counties or two spellings are the same, are only tested.
-- **The front page.** However old a match is, it's on exactly one of the pages that the server offers, and nothing else is on them. That holds for all of a member's lines together and for each alone. A match is under Dismissed exactly when they've dismissed it and it has no later reply, not counting any that were moved to it. It's under New, and its card says so, exactly when it's waiting and they haven't seen it. The cards are in order of each thread's saved time of activity, the totals are exact, and every one of the member's lines is sent with them. Setting that time, and a card's words and reasons, are only tested.
-- **Seeing.** Asking, replying, dismissing and marking each leave a thread seen, and no change undoes that while the member has an account. Nobody has seen a query, or been told of it, before it's asked. The New tab is sent just the threads that it counts, and marking those marks no others and changes nothing else. That the page sends them back, and marks a thread when it's opened, is only tested.
-- **Mail about new matches.** The threads chosen for a mail are exactly those under the member's New tab that they haven't been told of, in the front page's order, and there are none if they're disabled or have chosen never. A try only reports threads as told if the relay accepted a mail, and once that's recorded it stays while they have an account. When a mail is sent, its words and address, and that the threads recorded are the ones that it told of, are only tested.
-- **The count.** On a thread's page and in a search, the asker is sent exactly the number of other members who have a matching line, whether or not they're disabled. Nobody else is sent a number. A count depends only on the query, the lists and the links, and inviting, withdrawing, disabling, enabling or giving a role changes none of those.
-- **Privacy.** A member's secrets are their lines, their dismissals, what they've seen and been told of, and their choice of mail about new matches. Whatever secrets the other members have, a member gets the same reply or refusal, as long as the counts of their own queries are the same. That goes for moderators and admins too. src/privacy.stet proves this for each export about the front page, research, threads, replies, removing a duplicate or an author's posts, dismissals, seeing, spellings, search, or a member's own name and mail choices. None of those copies a secret to a table that isn't secret, either. The proofs leave out joining, signing in, passwords, leaving and People, and also mail and how long a reply takes.
-- **Dismissals.** A dismissed thread stays dismissed through every change, unless that change gives it a new reply or closes the member's account. So moving replies to it doesn't bring it back. A thread's number is never used again, so an old dismissal can't hide a new query. That a new reply does bring a thread back is only tested.
-- **Leaving and disabling.** Only three mutations close, disable or enable an account, and each records that it has. No mutation can make or remove that record unless the account agrees. Someone who leaves keeps no lines, dismissals or suggestions, and nobody who has left or is disabled can add any. Nor is anything kept in the forum's tables, or added later, of what a leaver saw, was told of or chose.
-- **Changes.** No mutation can change another member's research list, dismissals or mail choices, or what they've seen or been told of. The first start fills in what members have seen and chosen, and can only do so once. No mutation can post under another's account or edit their words. Only a moderator can link or unlink spellings, move replies, remove another's post, or remove a query that has replies. `State.rules` in src/state.stet has the whole list, and no change skips it. Only an admin can give out a role, apart from the admin whom the settings add.
-- **The allowance.** No mutation can add a query or a reply, other than by moving one, without adding its time to its author's, and nothing else changes those times once they're saved. Unless its author is a moderator or an admin, that needs fewer than 20 queries, or 100 replies, in the last 24 hours, so long as the server's clock isn't set back. The time that a refusal gives is only tested, and so is counting the posts that a release from before the allowance saved.
-- **Removing all of an author's posts.** It's only accepted from a moderator or an admin, and for an author who is recorded as disabled or gone. It leaves none of their replies, and only those of their queries that hold someone else's. Everyone else's words stay, and so does each query that they replied to. The figures that the moderator is told, and putting back each thread's time of activity, are only tested.
-- **Removing a duplicate.** It's accepted exactly when a moderator or an admin gives the number of another query, and the duplicate's words, label and latest reply number are as they were when the moderator was asked. Then the duplicate goes, and each of its replies is in the kept query once, with its author, words, time and "edited" mark. The kept query's asker, words, label and marks stay, and so do all other replies and queries, and everyone's allowance and secrets. If it's refused, nothing changes. What the moderator is told, the order of the replies, the kept query's card and place in the lists, and that nobody is mailed, are only tested.
-- **Names.** No mutation can give someone else a name unless a moderator makes it and their account is still invited. Nor can it erase the name of someone else who has joined, unless their account is gone and it leaves no record that they left, as when an invitation is withdrawn.
-- **Long threads.** No more of a thread's replies are sent at once than fit on a page, and the total and the number of pages are right. That a page holds 20, and which those are, are only tested.
-- **Accepting.** A well-formed query, or a reply to a thread that exists, is accepted by its mutation and saved, unless its author has used up their allowance. A dismissal is saved if it's accepted. So is adding, changing or removing a line, and the rest of that list stays as it was. That people can do the rest of what they're allowed to is only tested.
+- **The front page.** However old a match is, it's on exactly one of the front page's numbered pages, and nothing else is on them. That holds for all of a member's lines together and for each alone. A match is under Dismissed exactly when they've dismissed it and it has had no reply since, not counting any that were moved to it. It's under New, and its card says so, exactly when it's waiting and doesn't count as seen. The totals are exact, all of the member's lines are listed, and the cards are in order of each thread's saved time of activity. Setting that time, and a card's words and reasons, are only tested.
+- **Seeing.** Asking, replying, dismissing and marking a thread as seen are each recorded, and the record stays while the member has an account. Nobody has such a record for a query before it's asked, or has been told of it. "Mark all as seen" is given just the threads that the New tab counts, and marking those changes nothing else. That these records are what makes a thread count as seen, on the front page and in mail, is only tested. So is the page's marking a thread when it's opened, and the right ones for "Mark all as seen".
+- **Mail about new matches.** The threads chosen for a mail are exactly those under the member's New tab that they haven't been told of, in the front page's order. None are chosen if they're disabled or have chosen never. Sending only reports that they've been told if the relay accepted a mail, and that record stays while they have an account. When a mail is sent, its words and address, and that the threads recorded are the ones that it told of, are only tested.
+- **The count.** On a thread's page and in a search, the asker is sent exactly the number of other members who have a matching line, whether or not they're disabled. Nobody else is sent a number. A count depends only on the query, the lists and the links, so inviting someone, withdrawing an invitation, disabling, enabling or giving a role never changes one.
+- **Privacy.** A member's secrets are their lines, their dismissals, what they've seen and been told of, and their choice of mail about new matches. Apart from the counts of their own queries, nothing that a member or a moderator is sent depends on anyone else's secrets, not even a refusal. Nor is a secret copied to a table that isn't secret. src/privacy.stet proves this for every call but those for joining, signing in or out, passwords, leaving and People. It also leaves out mail, how a page is kept up to date, and how long a call takes. The counts can give a lot away, since an asker who keeps changing their query's label can find any line that's listed, though a count doesn't say whose it is.
+- **Dismissals.** A dismissed thread stays dismissed until it gets a new reply or the member leaves. Moving replies to it doesn't bring it back. A thread's number is never used again, so an old dismissal can't hide a new query. That a new reply does bring a thread back is only tested.
+- **Leaving and disabling.** An account is only closed, disabled or enabled by leaving, by withdrawing an invitation, or by Disable and Enable. Each of those keeps the forum's record of who has left or is disabled in step with the account, and nothing can change that record to disagree. Someone who leaves keeps no lines, dismissals or suggestions, and nobody who has left or is disabled can add any. Nor do the forum's tables keep, or gain later, what a leaver saw or was told of, or their choice of mail about new matches. Erasing their choice about replies is neither proved nor tested.
+- **Who can change what.** Nobody can change another member's research list, dismissals or mail choices, or what they've seen or been told of. The server's first start fills in what members have seen and chosen, and can only do so once. Nobody can post under another's account or edit their words. Only a moderator can link or unlink spellings, move replies, remove another's post, or remove a query that has replies. Only an admin can give out a role, apart from the admin whom the settings add. `State.rules` in src/state.stet has the whole list, and no change skips it.
+- **The allowance.** Nobody but a moderator can post more than 20 queries or 100 replies from one account in 24 hours, so long as the server's clock isn't set back. Every post is counted, and removing one doesn't give its place back. Moving a reply uses nobody's allowance. The time that a refusal gives is only tested, and so is counting the posts from before the forum had allowances.
+- **Removing all of an author's posts.** Only a moderator can do it, and only to an author who is recorded as disabled or gone. It leaves none of their replies, and only those of their queries that hold someone else's reply. Everyone else's words stay, and so does each query that they replied to. The figures that the moderator is told, and putting back each thread's time of activity, are only tested.
+- **Removing a duplicate.** It's accepted exactly when a moderator gives the number of another query, and the duplicate has the words and label that they confirmed and has had no reply since. Then the duplicate goes, and each of its replies is in the kept query once, with its author, words, time and "edited" mark. The kept query's asker, words, label and marks stay, and so do all other replies and queries, and everyone's allowance and secrets. If it's refused, nothing changes. What the moderator is shown, and that they then confirm the query that they chose, are only tested. So are the kept query's card and place in the lists, and that nobody is mailed.
+- **Names.** Nobody can rename someone else, except that a moderator names someone who is still invited. Once someone has joined, nobody else can erase their name while they have an account. After they leave, it's kept as long as the record that they left is, and that this record stays is only tested.
+- **Long threads.** No more than a page of a thread's replies is sent at once, and the total and the number of pages are right. That a page holds 20, and that every reply is shown on one of them, in order, are only tested.
+- **Saving.** A well-formed query, or a reply to a thread that exists, is accepted and saved unless its author has used up their allowance. A dismissal is saved if it's accepted, and so is adding or removing a line. Adding, changing or removing one line leaves the rest of the list as it was. That a changed line has what was typed is only tested, and so is the tidying of a line or a label before it's saved, which should only trim its surname. That people can do the rest of what they're allowed to is only tested too.
 
-The compiler also checks that only four functions can open a row of a research list, a dismissal or a choice of mail about new matches: one for its owner, the one that counts, and the two that queue and send that mail. That doesn't cover the tables' keys and index, which show whose each row is, a line's county and code, and the threads that a member has dismissed, seen or been told of. Only the privacy proofs and tests cover those. It checks too that nothing makes such a row to save, apart from adding or changing a line, dismissing, choosing, and the first start.
+The compiler also checks that only four functions can open a row of a research list, a dismissal or a choice of mail about new matches: one for its owner, the one that counts, and the two that queue and send that mail. It checks too that such a row is only saved by adding or changing a line, dismissing, choosing, or the first start. The tables' keys and index are open to all of the server's code. They show whose each row is, a line's county and code, and the threads that a member has dismissed, seen or been told of, so only the privacy proofs and tests cover those.
 
 ## What's checked as it runs
-- The prover can't see into the library's accounts. So each of those three mutations checks, on every call, that the account really has been closed, disabled or enabled, and otherwise saves nothing. Inviting checks in the same way that the account is still invited.
+- The prover can't see into the library's accounts. So leaving, withdrawing an invitation, and Disable and Enable each check, on every call, that the account really has been closed, disabled or enabled, and otherwise saves nothing. Inviting checks in the same way that the account is still invited.
 - Just before a mail about new matches is completed, the server checks again that the member wants it and that each thread is still new. If not, it drops the mail and writes another.
 - A move checks that each of the duplicate's replies has a number that its thread gave out, and that its new number is free, and otherwise saves nothing.
 - The proofs about dismissals, and that a new query starts unseen, need saved numbers to be no higher than their counters. Each change is proved to keep that true, and a release checks it when it starts on rows that another has saved. It also checks that every reply has a thread. The other rules are about changes, so older rows aren't checked against them.
