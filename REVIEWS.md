@@ -33,3 +33,34 @@ Each of these follows the rules as they're written, and I saw each happen.
    - A restart let one member's replies in a thread send Ann 20 mails in half an hour, where the limit is ten a day.
    - Removing all of an author's posts was refused whole, for want of memory, when they had replied to 7,000 of the longest queries.
    - A front page with 200 overlapping lines took 10 s against 10,000 queries about that one family, and was refused for want of memory against 30,000. My research makes the same call, and is the only place to remove a line.
+
+## 2027-01-09, at 1e66dd2
+A second look at the same code, away from moves. Two small bugs, both mail that shouldn't have been sent. No post was lost, and nobody could see or change what isn't theirs.
+
+### What I tried
+- **Accounts:** expired invitations and codes, two admins demoting each other at once 200 times, a restart after the first admin has left, Back after signing out, and another member signing in under an open form.
+- **Saved data:** upgrades from builds of 25e230a and 2d8fa3b, one with mail still owed, going back to them, a log cut short, and two servers on one folder.
+- **Mail:** a relay that defers or refuses some mailboxes and takes the rest, and a clock that's ten days fast and then put right. In a copy with only the hour changed, a morning's round for 250 members and 2,003 matches took 3 s, and mailed nobody twice.
+- **The page in Chromium, against the built server:** double clicks and taps, a held key, cards that move under the pointer, and typed counties. In scenes, I tried drafts, and a line that's replaced while it's being edited.
+- **Two gaps that README.md names:** the asker's open page was sent nothing when another member saw or dismissed her query, or added a line that didn't match it. A leaver's choice of mail about replies was erased.
+
+### Bugs
+**1. After an outage of the relay, a member is mailed more than ten of one member's replies in a day.**
+- Input: in a scene, Ann asks a query and the relay goes down. Bo and Cy then reply by turns, 80 minutes apart, 14 times each. The relay is back after 37 hours, and the server is never restarted.
+- Right: Ann gets at most ten of Bo's in any one day. NOTES.md says so, and its only exception is a restart. Dropping the other four would lose mail that she's owed, so the owner may prefer to change the rule.
+- Seen: she got all 14 within three hours. They began with his 10th, 8th, 9th and 6th, and none says when it was written.
+
+**2. A disabled member is mailed if anyone tries to join with their address.**
+- Input: an admin disables Bo. A visitor then fills in "Create an account" with Bo's address.
+- Right: Bo gets nothing. NOTES.md and the People screen say that a disabled member "gets no mail", and "Forgot your password?" does send him none.
+- Seen: he's mailed "Your code to join". Eight tries in the built server sent him five. The code doesn't let him in.
+
+### For the owner to decide
+I saw each of these happen.
+1. **A full mailbox loses a reply's mail for good.** The relay answers "552 mailbox full" once, and is working a minute later. Ann is never mailed Bo's reply, nor his next an hour later, which is part of its run. Mail about new matches is tried again after such a refusal. This is a quicker way to the last review's second bug, so try it with that fix.
+2. **A correction isn't mailed.** Bo replies with a wrong date, posts the right one a minute later, and removes the first. Ann is mailed only the wrong one. A run also has no end: of eight replies that were 23 hours apart, she was mailed only the first. Should the day count from the last reply that was mailed?
+3. **An unused invitation keeps its owner out, though anyone else can join.** After a week, "Create an account" refuses the address and "Forgot your password?" mails nothing. Both say to ask to be invited again, but a visitor is shown nobody to ask. People still lists them as "invited", with no sign that it has expired. Should they be able to join by a code?
+4. **A search for a county misses names that matching takes as the same.** "County Cork" and "Co. Cork" don't find a query labeled "Cork, Ireland", and the page says "No queries were found" and suggests asking one. Likewise "Saint Louis" misses "St. Louis, Missouri", and "Ross County" misses "Ross, Ohio". The field's label begins "A county".
+5. **A county typed without its state can be filled in as a British or Irish one.** On leaving the field, "Queens" becomes "Laois, Ireland", and "Ross" becomes "Ross and Cromarty, Scotland", though the field's own example is "Ross, Ohio". Someone who doesn't look back lists a line in the wrong country. Meanwhile "York, PA" and "Cook, India" aren't filled in, and have to be picked.
+6. **A stray dismissal can't be undone, and its notice doesn't name the query.** A double click dismisses only one. But on a phone's screen, two taps half a second apart dismissed two, since the next card's button moves into the same place. Should there be an Undo?
+7. **A front page that's narrowed to a line that has since been removed says "Nothing is waiting just now",** while the member's other lines have matches. That takes an old address such as `/?line=1`, and the figures beside the lines are still right.
