@@ -1,10 +1,14 @@
+import tasks
 import test_tabs
-import server/scenarios { Checkpoint, TestClient, checkpoint, last_as_reply, set_peer, wait }
+import server/saved_state
+import server/scenarios {
+  Checkpoint, TestClient, checkpoint, kill, last_as_reply, set_peer, start, wait,
+}
 import ../share/post { Body }
 import ./account { joined, signed_in }
 import ./duplicates { moving }
 import ./front_page { ask, researcher }
-import ./main { play }
+import ./main { play, scene_settings }
 import ./people { invited }
 import ./replies
 import ./samples { kent }
@@ -173,6 +177,182 @@ test "a member turns the mail off and on, and one who is disabled gets none" wit
 
     cy.send(Server.people.set_disabled(ann_id, true))
     expect mailed_after_reply(bo) == ["cy"]
+  })
+}
+
+// ## Outages and refusals
+
+data Cousins {
+  ann: TestClient,
+  bo: TestClient,
+  cy: TestClient,
+  mo: TestClient,
+  ann_id: Text,
+  opened: Checkpoint,
+}
+
+// Ann has asked query 1, and Cy query 2.
+fn Cousins.new() -> Cousins {
+  ((ann, ann_id), bo, cy, (mo, _)) =
+    (invited("ann"), joined("bo"), joined("cy"), invited("mo", :moderator))
+  ask(ann, kent("Smith"), "A miller")
+  ask(cy, kent("Smith"), "The miller again")
+  Cousins { ann, bo, cy, mo, ann_id, opened: checkpoint() }
+}
+
+// The words of each reply that this member has been mailed.
+fn Cousins.mailed(self, name: Str) -> List<Text> {
+  @opened.outgoing_calls("MAIL {name}@example.com")
+    .map(call => Text(last_as_reply([call]).body.lines()[2]))
+}
+
+fn reply(author: TestClient, thread: Int, words: Str) {
+  author.send(Server.replies.add(thread, Body(words)))
+  wait(1s)
+}
+
+fn restart() {
+  kill()
+  start([])
+}
+
+test "an outage of any length only delays a reply's mail" {
+  play(() => {
+    (forum, (length, restarts)) = (Cousins(), each((74h, false), (240h, true)))
+    set_peer("smtp", :down)
+    reply(forum.bo, 1, "Try Wye.")
+    wait(length / 2)
+    if restarts { restart() }
+    wait(length / 2)
+    set_peer("smtp", :ok)
+    for time in [15m, 48h] {
+      wait(time)
+      expect forum.mailed("ann") == ["Try Wye."]
+    }
+  })
+}
+
+type Ending = removed | turned_off | disabled | left
+
+test "a mail that's held up isn't sent once its reply has gone, or its reader doesn't want it" {
+  play(() => {
+    forum = Cousins()
+    set_peer("smtp", each(:down, :status(552)))
+    reply(forum.bo, 1, "Try Wye.")
+    reply(forum.bo, 2, "Try Chilham.")
+    wait(73h, jumps: 10)
+    match each(Ending.all) {
+      :removed => forum.bo.send(replies.removal(1, 1, "Try Wye."))
+      :turned_off => forum.ann.send(Server.account.set_wants_mail(false))
+      :disabled => forum.mo.send(Server.people.set_disabled(forum.ann_id, true))
+      :left => forum.ann.send(Server.account.leave())
+    }
+
+    wait(1h, jumps: 10)
+    set_peer("smtp", :ok)
+    wait(25h, jumps: 10)
+    expect forum.mailed("ann").is_empty() and forum.mailed("cy") == ["Try Chilham."]
+  })
+}
+
+test "a mail that's refused for an hour goes on the next day, even after a restart" {
+  play(() => {
+    forum = Cousins()
+    set_peer("smtp", :status(552))
+    reply(forum.bo, 1, "Try Wye.")
+    wait(1h)
+    set_peer("smtp", :ok)
+    wait(7h)
+    if each(false, true) { restart() }
+    for time in [17h, 48h] {
+      wait(time)
+      expect forum.mailed("ann") == ["Try Wye."]
+    }
+  })
+}
+
+test "a mail that's refused is tried again once a day for a week, and then dropped" {
+  play(() => {
+    (forum, code, days) = (Cousins(), each(552, 554), each(5, 7, 9))
+    set_peer("smtp", :status(code))
+    reply(forum.bo, 1, "Try Wye.")
+    for day in 1..=days {
+      wait(23h, jumps: 10)
+      offers = forum.opened.log_lines().count(it => it.contains("({code} at recipients)"))
+      expect offers == min(day, 8)
+      restart()
+      if day == days { set_peer("smtp", :ok) }
+      wait(1h, jumps: 10)
+    }
+
+    wait(1h)
+    expect forum.mailed("ann") == if days <= 7 { ["Try Wye."] } else { [] }
+    wait(72h)
+    expect forum.mailed("ann").size == if days <= 7 { 1 } else { 0 }
+  })
+}
+
+test "the limit is on replies as they're written, however long their mail waits for its turn" {
+  play(() => {
+    (forum, admin) = (Cousins(), signed_in("admin"))
+
+    // A relay that wants a login is offered only a few mails a minute.
+    set_peer("smtp", :status(530))
+    for number in 3..=20 {
+      ask(forum.ann, kent("Smith"), "A baker")
+      for _ in 0..3 {
+        for author in [copy admin, copy forum.mo] { author.send(Server.replies.add(number, "No.")) }
+      }
+    }
+
+    for _ in 0..2 {
+      for _ in 0..10 {
+        reply(forum.bo, 1, "Try Wye.")
+        reply(forum.cy, 1, "Try Chilham.")
+      }
+
+      wait(24h + 1m)
+    }
+
+    set_peer("smtp", :ok)
+    wait(24h)
+    expect forum.mailed("ann").count(it => it == "Try Wye.") == 20
+  })
+}
+
+// With BUILD=old, this gives up every mail that's waiting, as earlier releases did after three
+// days.
+fn either_build() -> u8 {
+  if Env.get("BUILD") != "old" { return main.main() }
+  give_up_all() catch e { panic("the store wasn't opened: {e}") }
+  0
+}
+
+fn give_up_all() {
+  with saved_state.Store = database.open(state.store_options) {
+    _ = tasks.within(5s, () => {
+      Notices {}.run_calls(database, :exact, _ => fail jobs.give_up(error.other("it's too late")))
+    })
+
+    database.close()
+  }
+}
+
+test "a mail that an earlier release gave up is sent after all" {
+  scenarios.run(either_build, settings: scene_settings(), () => {
+    forum = Cousins()
+    set_peer("smtp", :down)
+    reply(forum.bo, 1, "Try Wye.")
+    kill()
+    start(["BUILD=old"])
+    wait(1h)
+    expect forum.opened.was_logged("gave up on")
+    set_peer("smtp", :ok)
+    for _ in 0..2 {
+      start(["BUILD=new"])
+      wait(1m)
+      expect forum.mailed("ann") == ["Try Wye."]
+    }
   })
 }
 
