@@ -2,7 +2,7 @@ import tasks
 import test_tabs
 import server/saved_state
 import server/scenarios {
-  Checkpoint, TestClient, checkpoint, kill, last_as_reply, set_peer, start, wait,
+  Checkpoint, PeerResponse, TestClient, checkpoint, kill, last_as_reply, set_peer, start, wait,
 }
 import ../share/post { Body }
 import ./account { joined, signed_in }
@@ -434,5 +434,52 @@ test "after an outage, an asker hears from everyone whose reply is left, and of 
       expect mailed.is_empty() == written.is_empty()
       expect mailed.all(words => written.any(it => it.body == words))
     }
+  })
+}
+
+// Bo replies as each spell begins.
+type Trouble = down | busy | wants_login | mailbox_full | refusing | none_at_all | server_down
+type Days = Int where 1 <= it <= 12
+type Spell { trouble: Trouble, days: Days, ends_in_crash: Bool }
+type Spells = List<Spell> where it.size <= 4
+
+table response_in(trouble: Trouble) -> PeerResponse {
+  :down or :server_down => :down
+  :busy                 => :status(421)
+  :wants_login          => :status(530)
+  :mailbox_full         => :status(552)
+  :refusing             => :status(554)
+  :none_at_all          => :ok
+}
+
+test "through any outages, and up to six days of refusals, each reply is mailed once" (
+  spells: Spells,
+) {
+  set_time_limit(5m)
+  play(() => {
+    _ = joined("bo")
+    ask(joined("ann"), kent("Smith"), "A miller")
+    since = checkpoint()
+    var written = List<Text>(), refusing_days_left = 6
+    for spell in spells {
+      var days: Int = spell.days
+      if spell.trouble is :mailbox_full | :refusing {
+        days = min(days, refusing_days_left)
+        refusing_days_left -= days
+        if days == 0 { continue }
+      }
+
+      set_peer("smtp", response_in(spell.trouble))
+      written.push("Reply {written.size}")
+      reply(signed_in("bo"), 1, written[written.size - 1])
+      if spell.trouble is :server_down { kill() }
+      wait(24h * days, jumps: 4 * days)
+      if spell.trouble is :server_down { start([]) }
+      if spell.ends_in_crash { restart() }
+    }
+
+    set_peer("smtp", :ok)
+    wait(25h)
+    expect mailed_to_ann(since, :bo).sorted() == written
   })
 }
