@@ -24,6 +24,9 @@ What's new:
 - If I want mail about new matches, I'm told of each thread that stays new for me exactly once, and never of one that isn't new for me. A crash or a broken connection during sending may repeat that one mail.
 - That mail has neither the queries' words nor my own lines, and doesn't make a thread seen.
 
+Mail about replies:
+- It isn't lost to an outage of any length, or to a refusal that clears within six days, so long as the reply is there and its reader still wants it. A crash or a broken connection during sending may repeat that one mail.
+
 Privacy:
 - Nobody else is shown my research list or what I've dismissed, not even a moderator or an admin, and nobody else can change them. README.md says what can be guessed from a count.
 - What I've seen, what I've been told of and my choice of mail about new matches are just as private, and nobody else can change what I've seen or chosen.
@@ -62,7 +65,9 @@ Posts:
 - Any new reply brings a dismissed thread back, even the member's own. If that reply is removed, the thread is dismissed again.
 - A dismissal is refused if a reply has come that the member's screen didn't have, even a moved one. So is removing the query.
 - A member who has dismissed a query is still in its count, or else the count would give the dismissal away.
-- A reply is mailed to the asker and to everyone else who has replied, unless they've turned that off. One that follows its author's own reply within a day isn't mailed, unless that one has been removed. Nobody is mailed more than ten of one member's replies in one thread in a day, though a restart begins that count again.
+- A reply is mailed to the asker and to everyone else who has replied, unless they've turned that off. One that follows its author's own reply within a day isn't mailed, unless that one has been removed.
+- Nobody is mailed more than ten of the replies that one member writes in one thread in a day, though a restart begins that count again. The limit is on replies as they're written, so mail that was held up may arrive together, and in any order.
+- A relay's 5xx answer to a mail is a refusal. One that says to try later (4xx) or wants a login is an outage, and days of outage don't count toward a refused mail's week.
 - A reply that's removed before its mail has gone out isn't sent. If the next reply is by the same member, that's sent in its place, and may then arrive twice.
 - When a member leaves, their posts stay, under their name. A moderator or an admin has to give up the role before leaving.
 - Removing all of an author's posts is offered on a thread's page, beside each of those posts. It's refused if the figures have changed since the moderator was told them, and a figure that's zero is left out.

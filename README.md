@@ -6,6 +6,8 @@ Members keep a private list of the lines that they're researching, and post quer
 
 A count is exact and immediate, and has limits. It may include disabled members, who can't reply. It also shows that somebody has such a line, so an asker may guess who in a small forum, or just after someone joins or leaves.
 
+An outage of the mail relay only delays a mail about a reply. If the relay refuses one, as for a full mailbox, it's tried again once a day for a week, and then dropped.
+
 The historic counties of Britain and Ireland are picked from a list. Elsewhere a member types the county and picks its state or country, so two spellings of a typed county are two places.
 
 ## Starting it
@@ -49,6 +51,7 @@ The compiler also checks that only four functions can open a row of a research l
 - **The rest of privacy.** Scenes are played twice, with a different secret, and what the others are sent has to be the same. The secrets are a line that's added, changed or removed, a dismissal, seeing a thread, the choice of mail and being mailed, an address, who made a suggestion, and for a visitor, what members have written. The scenes can't try setting a password by a mailed link. Whoever runs the server can read its data. The library also keeps the time and a checksum of each member's saves for a day, even if they leave.
 - Generated histories of lines, queries, replies, moves, links, dismissals, seeing, mail choices, disabling, crashes and days of outage, against a model of the brief (src/routes.tests). That includes the order of threads and of their replies, a new reply bringing a thread back, and each member being mailed each new thread once.
 - Mail about new matches with a relay that's down, slow or refuses it, and with a crash at 07:00.
+- Mail about replies through generated spells of outages, refusals and crashes, the week for which a refused one is tried, and sending those that an earlier release gave up.
 - What the first start makes of a forum from before that mail (src/upgrade.tests).
 - Soundex, against the National Archives' examples and a second implementation.
 - The screens, what a search finds, mail and accounts, with stale pages, races, lost replies and crashes. Mail is also tried on generated histories of replies and removals, with and without an outage, and on replies that are moved before it goes.

@@ -21,6 +21,7 @@ import ./dismissals
 import ./match_mail
 import ./people
 import ./privacy
+import ./reply_mail
 import ./research
 import ./routes
 import ./rules
@@ -68,6 +69,7 @@ fn main() {
     people.add_first_admin()
     allowance.count_earlier_posts()
     upgrade.run()
+    reply_mail.retry_given_up()
 
     // Up to four cores serve requests. They share what's provided above, and each has its own
     // copy of anything that's created inside this call (stet doc SERVICE.cores).

@@ -2,25 +2,52 @@
 // else who has written in its thread.
 import error
 import json { Json }
+import logging
 import smtp
+import system
 import server/backend { Tx }
 import server/jobs
 import server/mail
 import server/rate
+import server/rules
 import ./account
 import ./mail_settings { Mailer }
 import ./state { database, Reply, State }
 
 // A job holds no address or text, so that nothing is sent after it has been removed.
-data Notice { member_id: Text, thread: Int, reply: Int, author_id: Text = "" }
+data Notice { member_id: Text, thread: Int, reply: Int, author_id: Text = "", refusals: Int = 0 }
 Notice is Json { is_saved = true }
 
+// A notice is counted against the allowance here. This queue never waits for the relay, so that
+// happens as its reply is written.
+data NewNotices {}
+
+NewNotices is jobs.Queue {
+  name = "new_reply_notices"
+  Value = Notice
+}
+
+// Then it's here until the relay takes it or refuses it, however long that is.
 data Notices {}
 
 Notices is jobs.Queue {
   name = "reply_notices"
   Value = Notice
+  max_backlog_from_jobs = system.no_limit
 }
+
+// One that's refused waits here for a day, and then goes back.
+data RefusedNotices {}
+
+RefusedNotices is jobs.Queue {
+  name = "refused_reply_notices"
+  Value = Notice
+  max_backlog_from_jobs = system.no_limit
+}
+
+// These are counted, and not timed, so that an outage doesn't use up the week.
+const max_retries = 7
+const retry_wait = 24h
 
 // A reply isn't mailed if it follows its author's own this closely.
 const quiet_time = 24h
@@ -39,7 +66,7 @@ pub fn queue(db: State, edit tx: Tx, thread: Int, reply: Int, author_id: Str) {
 
   for member_id in participants(db, thread) {
     if member_id != author_id {
-      Notices {}.add(edit tx, member_id, Notice { member_id, thread, reply, author_id })
+      NewNotices {}.add(edit tx, member_id, Notice { member_id, thread, reply, author_id })
     }
   }
 }
@@ -51,40 +78,99 @@ fn participants(db: State, thread: Int) -> Set<Text> {
   ids
 }
 
+pub fn count_all() {
+  NewNotices {}.run(
+    database,
+    :exact,
+    job => spend_allowance(job.value),
+    (_, tx, notice, is_allowed) => {
+      if is_allowed { Notices {}.add(edit tx, notice.member_id, notice) }
+    },
+    options: jobs.Options { give_up: :not_ever },
+  )
+}
+
+fn spend_allowance(notice: Notice) -> Bool {
+  key = "{notice.thread} {notice.author_id} {notice.member_id}"
+  owed_reply(database.state(), notice) is not none and rate.spend(allowance, key, 1)
+}
+
 // Sends the mail until the server stops. account_mail.stet logs what's wrong with the settings.
 pub fn send_all() {
   (mailer, site_url) = (mail_settings.mailer(), mail_settings.site_url()) catch _ { return }
-  Notices {}.run_calls(database, :one_peer, job => send(mailer, site_url, job))
+  Notices {}.run(
+    database,
+    :one_peer,
+    job => send(mailer, site_url, job.value),
+    (_, tx, notice, outcome) => {
+      if outcome is :retry_tomorrow {
+        refused = Notice { ..notice, refusals: notice.refusals + 1 }
+        RefusedNotices {}.add(edit tx, notice.member_id, refused)
+      }
+    },
+    options: jobs.Options { give_up: :not_ever },
+  )
 }
 
-fn send(mailer: Mailer, site_url: Href, job: jobs.Job<Notice>) {
-  notice = job.value
-  letter = letter_for(database.state(), site_url, notice) else return
+pub fn retry_refused() {
+  RefusedNotices {}.run(
+    database,
+    :exact,
+    job => {
+      time_left = job.added_at + retry_wait - Clock.now()
+      if time_left > 0s { fail jobs.again_in(time_left) }
+    },
+    (_, tx, notice, _) => Notices {}.add(edit tx, notice.member_id, notice),
+    options: jobs.Options { waits: [retry_wait], give_up: :not_ever },
+  )
+}
 
-  // Only the first try counts, or else an outage would use up the allowance.
-  key = "{notice.thread} {notice.author_id} {notice.member_id}"
-  if job.earlier_tries == 0 and not rate.spend(allowance, key, 1) { return }
+// Earlier releases gave a mail up at a refusal, or after three days, but kept it for 30 more.
+pub fn retry_given_up() {
+  if database.jobs().count_given_up(Notices {}) > 0 {
+    database.change(rules.no_caller(), (_, tx) => Notices {}.retry_all_now(edit tx))
+  }
+}
 
-  member = database.members().get(notice.member_id) else return
+type Outcome = finished | retry_tomorrow
+
+fn send(mailer: Mailer, site_url: Href, notice: Notice) -> Outcome {
+  letter = letter_for(database.state(), site_url, notice) else return :finished
+  member = database.members().get(notice.member_id) else return :finished
   address = smtp.Address.parse_international(member.name)
     else fail jobs.give_up(error.other("the member's address can't be mailed"))
 
-  message = mailer.message(address, letter.subject, letter.text)
-  with mail.Transport = mailer.relay { jobs.require_sent(mail.try_send("", message)) }
+  verdict =
+    mail.try_send_smtp(mailer.relay, "", mailer.message(address, letter.subject, letter.text))
+  if refusal_in(verdict) is some(reason) {
+    if notice.refusals < max_retries {
+      logging.warn("a mail about a reply waits for a day: {reason}")
+      return :retry_tomorrow
+    }
+
+    logging.warn("a mail about a reply is dropped, after a week of tries: {reason}")
+    return :finished
+  }
+
+  jobs.require_sent(verdict)
+  :finished
+}
+
+// Only its wording tells a refusal such as 554 from a deferral such as 451, which is an outage.
+fn refusal_in(verdict: error.Verdict<Text>) -> error.Error? {
+  match verdict {
+    :give_up(refusal, _) => refusal
+    :retry(refusal) if "{refusal.reason}".starts_with("the mail was refused") => refusal
+    else => none
+  }
 }
 
 data Letter { subject: Text, text: Text }
 
-// Returns none if the reply has gone, or the member shouldn't be mailed.
 fn letter_for(db: State, site_url: Href, notice: Notice) -> Letter? {
-  if db.former_members.has(notice.member_id) or db.mail_refusals.has(notice.member_id) {
-    return none
-  }
-
-  place = place_of(db, notice)
-  thread = try db.threads.get(place.thread)
-  reply = try reply_for(db, place, notice.author_id)
-  thread_link: Href = "{site_url}/queries/{place.thread}"
+  (number, reply) = try owed_reply(db, notice)
+  thread = try db.threads.get(number)
+  thread_link: Href = "{site_url}/queries/{number}"
   account_link: Href = "{site_url}/account"
   Letter {
     subject: "A reply about {thread.question.line.summary()}",
@@ -97,6 +183,16 @@ fn letter_for(db: State, site_url: Href, notice: Notice) -> Letter? {
       To stop these emails, open {account_link}
       """,
   }
+}
+
+// Returns the reply and its thread, or none if it has gone or the member shouldn't be mailed.
+fn owed_reply(db: State, notice: Notice) -> (Int, Reply)? {
+  if db.former_members.has(notice.member_id) or db.mail_refusals.has(notice.member_id) {
+    return none
+  }
+
+  place = place_of(db, notice)
+  (place.thread, try reply_for(db, place, notice.author_id))
 }
 
 // Where a notice's reply is now, or would be if it hadn't been removed. `homes` has each thread

@@ -46,7 +46,9 @@ pub fn add(edit router: backend.Router) {
   backend.add_sign_out(edit router, database)
   router.background(() => account_mail.send_codes(database))
   router.background(() => account_mail.send_links(database))
+  router.background(() => reply_mail.count_all())
   router.background(() => reply_mail.send_all())
+  router.background(() => reply_mail.retry_refused())
   router.background(() => match_mail.queue_each_morning())
   router.background(() => match_mail.send_all())
 }
