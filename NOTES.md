@@ -1,7 +1,7 @@
 # Notes
 
 ## Open questions
-- Should replies that are moved from a duplicate bring the kept query back for members who had dismissed it? The brief says that only a new reply does, and a moved one keeps its time and mails nobody, so for now they don't. Such a member may then miss a moved reply until somebody writes again.
+None. The reviews' questions in REVIEWS.md stay as the program has them, apart from those that the rules below settle.
 
 ## Rules that always hold
 Who may do what:
