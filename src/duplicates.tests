@@ -270,6 +270,94 @@ test "in a tie, the kept query's own replies come first, and the others keep the
   })
 }
 
+// ## Screens from before a move
+
+// Ann has asked query 1 and Cy query 2, and Bo has sent the same reply to both.
+fn Forum.with_twin_replies() -> Forum {
+  forum = Forum.empty()
+  for asker in [copy forum.ann, copy forum.cy] { ask(asker, smith(), "A miller") }
+  for thread in [1, 2] {
+    forum.bo.send(Server.replies.add(thread, "Try Wye."))
+    wait(1m)
+  }
+
+  forum
+}
+
+// Moves query 2's replies to 1, and perhaps on to a third. Returns the query that has them.
+fn Forum.move_once_or_twice(self) -> Int {
+  @move(2, 1)
+  if each(true, false) { return 1 }
+  ask(@ann, smith(), "And again")
+  @move(1, 3)
+  3
+}
+
+// Returns a tab on query 2 that has lost its connection.
+fn lagging_tab(member: TestClient) -> BrowserTab {
+  tab = member.open_tab("/queries/2")
+  tab.set_network(:offline)
+  tab
+}
+
+fn click_and_reconnect(tab: BrowserTab, button: Str) {
+  tab.click(button)
+  tab.set_network(:ok)
+  wait(15s)
+}
+
+test "a reply is removed where it now is, from a screen that still shows the duplicate"
+    with test_tabs {
+  play(() => {
+    forum = Forum.with_twin_replies()
+    (tab, removal) = (lagging_tab(forum.bo), replies.removal(2, 1, "Try Wye."))
+    tab.click("Remove reply 1")
+    kept = forum.move_once_or_twice()
+    expect forum.cy.send(removal) fails e and e.kind is :forbidden
+    [own, _] = forum.replies(kept) else panic("there are two")
+
+    click_and_reconnect(tab, "Remove")
+    expect forum.replies(kept) == [own] and not tab.screen().contains("That reply")
+    expect forum.cards() is [card] and card.latest_reply?.sent_at == own.sent_at
+    expect forum.bo.send(removal) fails e and e.message == "That reply has been removed."
+    expect forum.replies(kept) == [own]
+  })
+}
+
+test "a reply is edited where it now is, from a screen that still shows the duplicate"
+    with test_tabs {
+  play(() => {
+    forum = Forum.with_twin_replies()
+    tab = lagging_tab(forum.bo)
+    tab.click("Edit reply 1")
+    tab.type("Edited reply", "Try Chilham.")
+    kept = forum.move_once_or_twice()
+    click_and_reconnect(tab, "Save")
+    expect forum.replies(kept).map(it => (Text(it.body), it.is_edited))
+      == [("Try Wye.", false), ("Try Chilham.", true)]
+    expect not tab.screen().contains("That reply") and not tab.screen().contains("saved")
+
+    stale = Server.replies.change(2, 1, Edit.of("Try Wye.", "Try Dover."))
+    expect forum.bo.send(stale) fails e and e.code == "changed_elsewhere"
+    expect forum.mo.send(stale) fails e and e.kind is :forbidden
+    expect forum.mo.send(replies.removal(2, 1, "Try Wye.")) fails e
+      and e.code == "changed_elsewhere"
+  })
+}
+
+test "a moved reply still stands for its author, when all their posts are removed" {
+  play(() => {
+    forum = Forum.with_twin_replies()
+    forum.mo.send(Server.people.set_disabled(forum.bo_id, true))
+    planning = Server.bulk_removal.plan(Post { thread: 2, reply: 1 })
+    told = forum.mo.send(planning)
+    kept = forum.move_once_or_twice()
+    expect forum.mo.send(planning) == told and told.replies_to_go == 2
+    forum.mo.send(Server.bulk_removal.remove(Seen.of(told)))
+    expect forum.replies(kept).is_empty()
+  })
+}
+
 // ## Races and faults
 
 test "of replies that race a move, each that's accepted is kept once" {
