@@ -358,6 +358,66 @@ test "a moved reply still stands for its author, when all their posts are remove
   })
 }
 
+type Query = Int where 1 <= it <= 4
+type Event = reply(Query) | remove_reply(Query) | remove_query(Query) | move(Query, Query)
+type Events = List<Event> where it.size <= 10
+
+// The key of each reply that can be read, by its words.
+fn Forum.readable(self) -> Map<Text, (Int, Int)> {
+  Map.of(
+    @listed().flat_map(thread => @replies(thread).map(it => (Text(it.body), (thread, it.number)))),
+    pair => copy pair,
+  )
+}
+
+fn Forum.let_happen(self, event: Event, words: Body) {
+  open = @listed()
+  match event {
+    :reply(thread) if open.has(thread) => @bo.send(Server.replies.add(thread, words))
+    :remove_reply(thread) if open.has(thread) and @replies(thread).first() is some(oldest) =>
+      @bo.send(replies.removal(thread, oldest.number, oldest.body))
+    :remove_query(thread) if open.has(thread) =>
+      @mo.send(Server.threads.remove(threads.as_seen(@mo, thread)))
+    :move(duplicate, kept) if duplicate != kept and open.has(duplicate) and open.has(kept) =>
+      @move(duplicate, kept)
+    else => {}
+  }
+}
+
+test "whichever screen showed a reply, it's called removed exactly when it can't be read" (
+  events: Events,
+) {
+  set_time_limit(5m)
+  play(() => {
+    forum = Forum.empty()
+    for _ in 0..4 { ask(forum.ann, smith(), "A miller") }
+
+    // Generated events seldom move a reply, so each history begins with that.
+    opening: List<Event> = [:reply(1), :reply(2), :reply(3), :move(2, 1)]
+    var shown = Map<(Int, Int), Text>()
+    for step, event in opening + events {
+      forum.let_happen(event, Body("Reply {step}"))
+      for words, key in forum.readable() { shown[key] = words }
+    }
+
+    // This also tries numbers that no screen had, which mustn't reach some other reply.
+    var left = forum.readable()
+    for thread in reverse 1..=4 {
+      for number in [Int.min_value(), -1, 0, 1, 2, 3, 4, 5, 6, Int.max_value()] {
+        words = shown.get((thread, number)) else "Never shown"
+        answer = forum.bo.post_call(replies.removal(thread, number, Body(words)))
+        if left.swap_remove(words) is none {
+          expect answer.contains("That reply has been removed.")
+        } else {
+          expect answer.status() == 200 and forum.readable() == left
+        }
+      }
+    }
+
+    expect forum.readable() == left
+  })
+}
+
 // ## Races and faults
 
 test "of replies that race a move, each that's accepted is kept once" {
