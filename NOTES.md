@@ -43,6 +43,7 @@ Posts:
 - Only I or a moderator can remove what I posted, so an asker can't delete a query while it has replies.
 - A moderator can remove all of an author's posts at once only if that author is disabled or has left. That removes all their replies, and each query of theirs that holds nobody else's reply, with the same effects as by hand. It never removes anyone else's words.
 - Only a moderator or an admin can move replies, and only by removing their query as a duplicate. Either the duplicate goes and every one of its replies moves, or nothing changes. No reply is lost, doubled or reworded, and each keeps its author, its time and any "edited" mark.
+- Nobody is told that a reply has been removed while it can still be read. An edit or a removal from a screen that's older than a move takes effect where the reply now is, with the usual checks.
 - A move doesn't change the kept query's asker, words, label or "Solved" mark. Nobody is mailed about it, and it uses nobody's allowance.
 
 ## Other rules that a member would notice

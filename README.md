@@ -33,7 +33,7 @@ These are about the server, and not the page. They take its libraries on trust, 
 - **Leaving and disabling.** An account is only closed, disabled or enabled by leaving, by withdrawing an invitation, or by Disable and Enable. Each of those keeps the forum's record of who has left or is disabled in step with the account, and nothing can change that record to disagree. Someone who leaves keeps no lines, dismissals or suggestions, and nobody who has left or is disabled can add any. Nor do the forum's tables keep, or gain later, what a leaver saw or was told of, or their choice of mail about new matches. Erasing their choice about replies is neither proved nor tested.
 - **Who can change what.** Nobody can change another member's research list, dismissals or mail choices, or what they've seen or been told of. The server's first start fills in what members have seen and chosen, and can only do so once. Nobody can post under another's account or edit their words. Only a moderator can link or unlink spellings, move replies, remove another's post, or remove a query that has replies. Only an admin can give out a role, apart from the admin whom the settings add. `State.rules` in src/state.stet has the whole list, and no change skips it.
 - **The allowance.** Nobody but a moderator can post more than 20 queries or 100 replies from one account in 24 hours, so long as the server's clock isn't set back. Every post is counted, and removing one doesn't give its place back. Moving a reply uses nobody's allowance. The time that a refusal gives is only tested, and so is counting the posts from before the forum had allowances.
-- **Removing all of an author's posts.** Only a moderator can do it, and only to an author who is recorded as disabled or gone. It leaves none of their replies, and only those of their queries that hold someone else's reply. Everyone else's words stay, and so does each query that they replied to. The figures that the moderator is told, and putting back each thread's time of activity, are only tested.
+- **Removing all of an author's posts.** Only a moderator can do it, and only to an author who is recorded as disabled or gone. It leaves none of their replies, and only those of their queries that hold someone else's reply. Everyone else's words stay, and so does each query that they replied to. The figures that the moderator is told, finding the author by a reply that they chose, and putting back each thread's time of activity, are only tested.
 - **Removing a duplicate.** It's accepted exactly when a moderator gives the number of another query, and the duplicate has the words and label that they confirmed and has had no reply since. Then the duplicate goes, and each of its replies is in the kept query once, with its author, words, time and "edited" mark. The kept query's asker, words, label and marks stay, and so do all other replies and queries, and everyone's allowance and secrets. If it's refused, nothing changes. What the moderator is shown, and that they then confirm the query that they chose, are only tested. So are the kept query's card and place in the lists, and that nobody is mailed.
 - **Names.** Nobody can rename someone else, except that a moderator names someone who is still invited. Once someone has joined, nobody else can erase their name while they have an account. After they leave, it's kept as long as the record that they left is, and that this record stays is only tested.
 - **Long threads.** No more than a page of a thread's replies is sent at once, and the total and the number of pages are right. That a page holds 20, and that every reply is shown on one of them, in order, are only tested.
@@ -52,6 +52,7 @@ The compiler also checks that only four functions can open a row of a research l
 - Generated histories of lines, queries, replies, moves, links, dismissals, seeing, mail choices, disabling, crashes and days of outage, against a model of the brief (src/routes.tests). That includes the order of threads and of their replies, a new reply bringing a thread back, and each member being mailed each new thread once.
 - Mail about new matches with a relay that's down, slow or refuses it, and with a crash at 07:00.
 - Mail about replies through generated spells of outages, refusals and crashes, the week for which a refused one is tried, and sending those that an earlier release gave up.
+- Editing or removing a reply from a screen that's older than a move, and that a reply is only called removed once it can't be read, on generated histories of moves.
 - What the first start makes of a forum from before that mail (src/upgrade.tests).
 - Soundex, against the National Archives' examples and a second implementation.
 - The screens, what a search finds, mail and accounts, with stale pages, races, lost replies and crashes. Mail is also tried on generated histories of replies and removals, with and without an outage, and on replies that are moved before it goes.
@@ -59,7 +60,7 @@ The compiler also checks that only four functions can open a row of a research l
 - A forum of 10,000 queries, moving and reading a thread with 280 MB of replies, marking 4,000 matches as seen, and removing a flood of 5,000 posts, in the built server (test/large_forum.py). That removal is one request, so it's refused whole if the queries that the author replied to come to over about 250 MB, which is 6,000 of the very longest. A move has no such limit, and needs about twice its replies' size in spare memory.
 
 ## Finding your way
-- src/ is the server. Start with state.stet for the data, rules.stet for how it may change, access.stet for who may see it, and matching.stet. sightings.stet, news.stet and match_mail.stet have what's new and its mail, and duplicates.stet moves replies. privacy.stet has only proofs.
+- src/ is the server. Start with state.stet for the data, rules.stet for how it may change, access.stet for who may see it, and matching.stet. sightings.stet, news.stet and match_mail.stet have what's new and its mail. duplicates.stet moves replies, and moves.stet finds them again. privacy.stet has only proofs.
 - share/ is for both sides: lines, Soundex and the gazetteer of counties.
 - site/ is the page, which starts in site/src/app.stet.
 

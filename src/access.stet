@@ -6,6 +6,7 @@ import server/members { Members }
 import server/private_rows { Private }
 import ../share/line { Line }
 import ../share/pair { Pair }
+import ./moves { Found }
 import ./roles { Role }
 import ./state { Dismissal, Frequency, Reply, State, Thread }
 
@@ -173,10 +174,12 @@ table reply_rules(action: ReplyAction, is_author: Bool, moderates: Bool) -> Str?
   :remove | _    | _    => "Only its author or a moderator can remove a reply."
 }
 
-pub fn reply(db: State, user: User, thread: Int, number: Int, action: ReplyAction) -> Reply {
-  saved = db.replies.get((thread, number)) else fail calls.not_found("That reply has been removed.")
-  if reply_refusal(user, saved, action) is some(reason) { fail calls.forbidden(reason) }
-  saved
+// The user's screen may be from before a move, so this also returns where the reply is now.
+pub fn reply(db: State, user: User, thread: Int, number: Int, action: ReplyAction) -> Found {
+  found = moves.find_reply(db.moves, db.replies, (thread, number))
+    else fail calls.not_found("That reply has been removed.")
+  if reply_refusal(user, found.reply, action) is some(reason) { fail calls.forbidden(reason) }
+  found
 }
 
 // ## All of an author's posts
@@ -188,7 +191,7 @@ pub fn may_remove_all(db: State, user: User, author_id: Text) -> Bool {
 // Returns who wrote this reply, or else this thread's query, if `user` may remove all their posts.
 pub fn author_to_clear(db: State, user: User, number: Int, reply_number: Int?) -> Text {
   author_id = match reply_number {
-    some(it) => reply(db, user, number, it, :remove).author_id
+    some(it) => reply(db, user, number, it, :remove).reply.author_id
     none => thread(db, user, number, :remove).asker_id
   }
 

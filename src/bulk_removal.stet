@@ -3,6 +3,7 @@ import calls { Seen }
 import server/backend { Staff, User }
 import ./access
 import ./account
+import ./moves
 import ./replies as replying
 import ./state { Replies, State, Thread, Threads }
 
@@ -97,7 +98,7 @@ spec fn is_alike(one: Thread?, other: Thread?) -> Bool {
 
 spec fn author_of(db: State, post: Post) -> Text? {
   match post.reply {
-    some(number) => db.replies.row((post.thread, number))?.author_id
+    some(number) => moves.find_reply(db.moves, db.replies, (post.thread, number))?.reply.author_id
     none => db.threads.row(post.thread)?.asker_id
   }
 }

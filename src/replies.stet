@@ -6,6 +6,7 @@ import ./access
 import ./account
 import ./allowance
 import ./listing { Paging }
+import ./moves { Found }
 import ./reply_mail
 import ./rules
 import ./sightings
@@ -88,10 +89,10 @@ export mutation change(
   number: Int,
   change: Edit<Body>,
 ) -> Body {
-  reply = access.reply(db, user, thread, number, :change)
+  Found { key, reply } = access.reply(db, user, thread, number, :change)
   body = change.over(reply.body)
   if body != reply.body {
-    db.replies.put((thread, number), Reply { ..reply, body, is_edited: true })
+    db.replies.put(key, Reply { ..reply, body, is_edited: true })
   }
 
   body
@@ -99,10 +100,10 @@ export mutation change(
 
 export mutation remove(user: User, edit db: State, seen: Seen<SeenReply>) {
   SeenReply { thread, number, .. } = seen.value
-  reply = access.reply(db, user, thread, number, :remove)
+  Found { key, reply } = access.reply(db, user, thread, number, :remove)
   seen.check_unchanged(SeenReply { thread, number, body: reply.body })
-  db.replies.remove((thread, number))
-  reset_activity(edit db.threads, db.replies, thread)
+  db.replies.remove(key)
+  reset_activity(edit db.threads, db.replies, key.0)
 }
 
 // A reply that has gone shouldn't hold its thread at the top of the lists.

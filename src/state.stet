@@ -96,6 +96,8 @@ pub type Replies = store.Table<(Int, Int), Reply, store.InMemory, ReplyIndexes>
 // Where a duplicate's replies went. Its reply n became the kept thread's reply `offset + n`.
 pub data Move { kept: Int, offset: Int }
 
+pub type Moves = store.Table<Int, Move>
+
 // By member id, when they made their latest posts of one kind, oldest first. Only as many are kept
 // as their allowance, and removing a post leaves its time here.
 pub type PostTimes = store.Table<Text, List<Moment>>
@@ -146,7 +148,7 @@ pub type State {
   pub threads: Threads = store.Table(),
   pub last_thread: Int = 0,  // A number is never used again, even if its thread is removed.
   pub replies: Replies = store.Table(),  // by thread and number
-  pub moves: store.Table<Int, Move> = store.Table(),  // by the duplicate's number
+  pub moves: Moves = store.Table(),  // by the duplicate's number
   pub query_times: PostTimes = store.Table(),
   pub reply_times: PostTimes = store.Table(),
 
