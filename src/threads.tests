@@ -1,6 +1,7 @@
-import test_tabs { css }
+import test_tabs { BrowserTab, css }
 import server/scenarios { TestClient, anonymous, wait }
-import ./account { joined }
+import ./account { joined, signed_in }
+import ./duplicates { moving }
 import ./main { play }
 import ./people { invited }
 import ./replies
@@ -95,5 +96,33 @@ test "once a query has a reply, only a moderator can remove it" {
     mo.send(Server.threads.remove(as_seen(mo, 1)))
     expect bo.send(Server.replies.add(1, "Or Chilham.")) fails e
       and e.message == "That query has been removed, or never existed."
+  })
+}
+
+// Whether the screen's message, and the first line of what was typed, are in the window and clear
+// of its bars.
+fn shows_message_and_draft(tab: BrowserTab, height: Int) -> Bool {
+  (header, nav) =
+    (tab.bounding_box(css(".shell > header")), tab.bounding_box(css(".shell > header nav")))
+  top = max(0.0, header.y + header.height)
+  bottom = if nav.y > top { nav.y } else { F64(height) }
+  (message, words) = (tab.bounding_box(css("h1")), tab.bounding_boxes(css(".draft dd"))[0])
+  [(message.y, message.height), (words.y, 24.0)].all(((y, size)) => top <= y and y + size <= bottom)
+}
+
+test "a reply that's being typed stays in sight when its query is removed" with test_tabs {
+  play(() => {
+    (cy, admin) = (joined("cy"), signed_in("admin"))
+    for _ in 0..2 { _ = cy.send(Server.threads.ask(about(kent("Smith")))) }
+    (tab, (width, height)) = (cy.open_tab("/queries/2"), each((390, 844), (1280, 800)))
+    tab.resize(width, height)
+    tab.type("Your reply", "Try Wye.")
+    admin.send(
+      if each(true, false) { moving(admin, 2, 1) } else { Server.threads.remove(as_seen(admin, 2)) }
+    )
+    wait(15s)
+    expect tab.texts(css("h1, .draft dd"))
+      == ["That query has been removed, or never existed.", "Try Wye."]
+    expect shows_message_and_draft(tab, height)
   })
 }
