@@ -126,3 +126,30 @@ test "a reply that's being typed stays in sight when its query is removed" with 
     expect shows_message_and_draft(tab, height)
   })
 }
+
+type Width = Int where 360 <= it <= 1920
+type Height = Int where 640 <= it <= 1080
+type Length = Int where 0 <= it <= 20
+
+test "so does a reply of any length, in any window, however far she had scrolled" (
+  width: Width,
+  height: Height,
+  reply_count: Length,
+  paragraphs: Length,
+) with test_tabs {
+  set_time_limit(5m)
+  play(() => {
+    (cy, admin) = (joined("cy"), signed_in("admin"))
+    _ = cy.send(Server.threads.ask(about(kent("Smith"))))
+    for _ in 0..reply_count { admin.send(Server.replies.add(1, "Any news?")) }
+    tab = cy.open_tab("/queries/1")
+    tab.resize(width, height)
+    tab.type("Your reply", "Try Wye." + "\n\n{"Baptized there. ".repeat(30)}".repeat(paragraphs))
+    tab.scroll_by("Post reply", 0.0, 10_000.0)
+    admin.send(Server.threads.remove(as_seen(admin, 1)))
+    wait(15s)
+    expect shows_message_and_draft(tab, height) and not tab.overflows_horizontally(css("html"))
+    tab.reload()
+    expect shows_message_and_draft(tab, height)
+  })
+}
