@@ -61,6 +61,7 @@ Posts:
 - A post that's over the allowance is refused with the minute in which a place comes free, in the member's own time zone. What they typed stays in the form.
 - An allowance is an account's, so someone who joins again has a new one. What they posted as a moderator counts against it if they lose the role, and so does what they posted before the forum had allowances.
 - A thread shows 20 replies to a page, in order of the times at which they were sent, with its own before moved ones in a tie. Posting one goes to the last page.
+- If a query is removed while a member is typing a reply to it, their unsent words are shown just under the message that says so.
 - On a narrow screen, the choice of a line is above the cards, and is one field however long the list is.
 - A member can't undo a dismissal, but can still read the thread under Dismissed.
 - Any new reply brings a dismissed thread back, even the member's own. If that reply is removed, the thread is dismissed again.

@@ -60,6 +60,13 @@ form.new-line > .form-error { grid-column: 1 / -1 }
 .dead-end > h1 { margin: 0 }
 .dead-end > svg { width: 3.5rem; height: 3.5rem; color: var(--primary-text) }
 
+/* A reply that was being typed follows the message. The two fit in the window, however long it is,
+   since the page may have been scrolled to the end of a thread. */
+.dead-end:has(~ .draft) { min-height: 0; gap: 1rem; padding: 0 }
+.dead-end:has(~ .draft) > svg { display: none }
+.dead-end ~ .draft { width: 100%; max-width: 44rem; margin-inline: auto; padding: 1rem; border: 1px solid var(--border); border-radius: var(--radius) }
+.dead-end ~ .draft > dl { max-height: max(6rem, 100dvh - 28rem); overflow-y: auto }
+
 .sign-in { width: 100%; max-width: 24rem; margin-inline: auto }
 .signed-out { visibility: hidden }
 .sign-in-again { width: 26rem; border: 0; background: none; box-shadow: none }

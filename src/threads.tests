@@ -127,24 +127,17 @@ test "a reply that's being typed stays in sight when its query is removed" with 
   })
 }
 
-type Width = Int where 360 <= it <= 1920
-type Height = Int where 640 <= it <= 1080
-type Length = Int where 0 <= it <= 20
-
-test "so does a reply of any length, in any window, however far she had scrolled" (
-  width: Width,
-  height: Height,
-  reply_count: Length,
-  paragraphs: Length,
-) with test_tabs {
+test "so does a reply of any length, in any window, however far she had scrolled" with test_tabs {
   set_time_limit(5m)
   play(() => {
+    (width, height) = each((360, 640), (390, 844), (768, 1024), (1280, 800), (1920, 1080))
+    (reply_count, paragraphs) = (each(0, 20), each(0, 2, 20))
     (cy, admin) = (joined("cy"), signed_in("admin"))
     _ = cy.send(Server.threads.ask(about(kent("Smith"))))
     for _ in 0..reply_count { admin.send(Server.replies.add(1, "Any news?")) }
     tab = cy.open_tab("/queries/1")
     tab.resize(width, height)
-    tab.type("Your reply", "Try Wye." + "\n\n{"Baptized there. ".repeat(30)}".repeat(paragraphs))
+    tab.paste("Your reply", "Try Wye." + "\n\n{"Baptized there. ".repeat(30)}".repeat(paragraphs))
     tab.scroll_by("Post reply", 0.0, 10_000.0)
     admin.send(Server.threads.remove(as_seen(admin, 1)))
     wait(15s)

@@ -1,5 +1,4 @@
 // What the screens share.
-import drafts
 import widgets/dialog
 import widgets/toasts
 import ./sign_in { SignInAgain }
@@ -10,7 +9,7 @@ pub view Layout(children: view()) {
   if Server.session_ended { <SignInAgain/> }
 
   // An invisible screen keeps its typing and its scroll position.
-  <div class.signed-out={Server.session_ended}>children() <drafts.UnsavedDrafts/></div>
+  <div class.signed-out={Server.session_ended}>children()</div>
   <dialog.ConfirmDialog/>
   <toasts.ToastList/>
 

@@ -1,5 +1,6 @@
 // The frame around every screen that needs an account.
 import avatar { Avatar }
+import drafts
 import icons { Icon }
 import router
 import ../../src/account
@@ -41,7 +42,7 @@ pub view Shell(children: view()) in Layout {
         <button class="ghost small" on.click={Server.sign_out("/")}>"Sign out"</button>
       </div>
     </header>
-    <main class="flow">children()</main>
+    <main class="flow">children() <drafts.UnsavedDrafts/></main>
   </div>
 }
 
