@@ -152,19 +152,6 @@ test "a removed reply's place is taken by the next of its run, and never by anot
   })
 }
 
-test "a run is told by the reply that was sent last, and not by the one that was moved last" {
-  play(() => {
-    (admin, ann, bo, cy) = (signed_in("admin"), joined("ann"), joined("bo"), joined("cy"))
-    for _ in 0..2 { ask(ann, kent("Smith"), "A miller") }
-    cy.send(Server.replies.add(2, "Try Chilham."))
-    wait(1m)
-    expect mailed_after_reply(bo) == ["ann"]
-    admin.send(moving(admin, 2, 1))
-    expect mailed_after_reply(bo).is_empty()
-    expect mailed_after_reply(cy) == ["ann", "bo"]
-  })
-}
-
 test "a member turns the mail off and on, and one who is disabled gets none" with test_tabs {
   play(() => {
     ((ann, ann_id), bo, (cy, _)) = (invited("ann"), joined("bo"), invited("cy", :moderator))
@@ -353,6 +340,56 @@ test "a mail that an earlier release gave up is sent after all" {
       wait(1m)
       expect forum.mailed("ann") == ["Try Wye."]
     }
+  })
+}
+
+// ## The end of a run
+
+fn Cousins.move(self, duplicate: Int, kept: Int) { @mo.send(moving(@mo, duplicate, kept)) }
+
+test "a run ends when its replies are moved" {
+  play(() => {
+    forum = Cousins()
+    reply(forum.bo, 2, "At 12:00")
+    wait(1h)
+    forum.move(2, 1)
+    for words in ["At 14:00", "At 15:00"] {
+      wait(1h)
+      reply(forum.bo, 1, words)
+    }
+
+    expect forum.mailed("ann") == ["At 14:00"] and forum.mailed("cy") == ["At 12:00"]
+  })
+}
+
+test "a run ends when replies are moved to its query, even if they're then removed" {
+  play(() => {
+    (forum, removal) = (Cousins(), each("never", "after the move", "before the move"))
+    reply(forum.cy, 2, "At 11:00")
+    wait(1h)
+    reply(forum.bo, 1, "At 12:00")
+    wait(1h)
+    if removal == "before the move" { forum.cy.send(replies.removal(2, 1, "At 11:00")) }
+    forum.move(2, 1)
+    if removal == "after the move" { forum.cy.send(replies.removal(1, 2, "At 11:00")) }
+    wait(1h)
+    reply(forum.bo, 1, "At 14:00")
+    expect forum.mailed("ann")
+      == if removal == "before the move" { ["At 12:00"] } else { ["At 12:00", "At 14:00"] }
+    expect forum.mailed("cy") == if removal == "never" { ["At 14:00"] } else { [] }
+  })
+}
+
+test "a run ends 24 hours after its first reply" {
+  play(() => {
+    (forum, restarts) = (Cousins(), each(false, true))
+    for number in 1..=8 {
+      reply(forum.bo, 1, "Reply {number}")
+      if restarts { restart() }
+      wait(23h, jumps: 2)
+    }
+
+    expect forum.mailed("ann") == ["Reply 1", "Reply 3", "Reply 5", "Reply 7"]
   })
 }
 
