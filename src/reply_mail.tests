@@ -187,9 +187,11 @@ fn Cousins.new() -> Cousins {
   Cousins { ann, bo, cy, mo, ann_id, opened: checkpoint() }
 }
 
+fn Cousins.mailed(self, name: Str) -> List<Text> { mailed_words(@opened, name) }
+
 // The words of each reply that this member has been mailed.
-fn Cousins.mailed(self, name: Str) -> List<Text> {
-  @opened.outgoing_calls("MAIL {name}@example.com")
+fn mailed_words(since: Checkpoint, name: Str) -> List<Text> {
+  since.outgoing_calls("MAIL {name}@example.com")
     .map(call => Text(last_as_reply([call]).body.lines()[2]))
 }
 
@@ -518,5 +520,136 @@ test "through any outages, and up to six days of refusals, each reply is mailed 
     set_peer("smtp", :ok)
     wait(25h)
     expect mailed_to_ann(since, :bo).sorted() == written
+  })
+}
+
+// ## A model of runs
+// Ann has asked three queries. Bo and Cy reply to them, and the admin removes and moves replies.
+
+type Query = Int where 1 <= it <= 3
+type Pause = an_hour | half_a_day | nearly_a_day | a_day
+
+table hours_in(pause: Pause) -> Int {
+  :an_hour      => 1
+  :half_a_day   => 12
+  :nearly_a_day => 23
+  :a_day        => 24
+}
+
+type Event =
+  | write(Author, Query)
+  | pause(Pause)
+  | remove_one(Query, is_newest: Bool)
+  | merge(duplicate: Query, kept: Query)
+  | crash
+
+// That's too few to reach the limit of ten mails.
+type Events = List<(Event, Bool)> where it.size <= 9
+
+data ModelRun { author: Author, began: Int, readers: List<Text>, first: Int, was_cut: Bool = false }
+
+// `query` is none once the reply has been removed.
+data ModelReply { query: Int?, run: Int }
+
+data Model {
+  hour: Int = 0,
+  queries: List<Int> = [1, 2, 3],
+  replies: List<ModelReply> = [],
+  runs: List<ModelRun> = [],
+}
+
+fn Model.replies_in(self, query: Int) -> List<Int> {
+  List.filled_by(@replies.size, i => i).filter(i => @replies[i].query == query)
+}
+
+fn Model.write(edit self, author: Author, query: Int) {
+  earlier = @replies_in(query).map(i => @replies[i].run)
+  if earlier.last() is some(run)
+      and @runs[run].author == author
+      and not @runs[run].was_cut
+      and @hour < @runs[run].began + 24 {
+    return @replies.push(ModelReply { query, run })
+  }
+
+  others = Author.all.filter(it => it != author and earlier.any(run => @runs[run].author == it))
+  readers = others.map(it => Text(it.name)) + [Text("ann")]
+  @runs.push(ModelRun { author, began: @hour, readers, first: @replies.size })
+  @replies.push(ModelReply { query, run: @runs.size - 1 })
+}
+
+fn Model.merge(edit self, duplicate: Int, kept: Int) {
+  @queries.retain(it => it != duplicate)
+  if @replies_in(duplicate).is_empty() { return }
+  for i in @replies_in(duplicate) { @replies[i].query = kept }
+  for i in @replies_in(kept) { @runs[@replies[i].run].was_cut = true }
+}
+
+// Each run is mailed once. If that's held up, it's sent as the first of its replies that's left.
+fn Model.mailed(self, name: Str, was_held: Bool) -> List<Text> {
+  var mailed = List<Text>()
+  for number, run in @runs {
+    sent = if was_held {
+      @replies.find_where(it => it.run == number and it.query is not none)
+    } else {
+      run.first
+    }
+
+    if run.readers.has(name) and sent is some(i) { mailed.push("Reply {i}") }
+  }
+
+  mailed
+}
+
+fn Forum.let_happen(self, edit model: Model, event: Event) {
+  match event {
+    :write(author, query) if model.queries.has(query) => {
+      reply(@authors[Int(author)], query, "Reply {model.replies.size}")
+      model.write(author, query)
+    }
+    :pause(pause) => {
+      wait(1h * hours_in(pause), jumps: 2)
+      model.hour += hours_in(pause)
+    }
+    :remove_one(query, is_newest) if not model.replies_in(query).is_empty() => {
+      (shown, modeled) =
+        (@admin.send(Server.replies.list(query, 1)).replies, model.replies_in(query))
+      at = if is_newest { shown.size - 1 } else { 0 }
+      @admin.send(replies.removal(query, shown[at].number, shown[at].body))
+      model.replies[modeled[at]].query = none
+    }
+    :merge(duplicate, kept)
+        if duplicate != kept and model.queries.has(duplicate) and model.queries.has(kept) => {
+      @admin.send(moving(@admin, duplicate, kept))
+      model.merge(duplicate, kept)
+    }
+    :crash => restart()
+    else => {}
+  }
+}
+
+test "after any history, each member has been mailed one reply of each run, as the model has" (
+  events: Events,
+  is_held: Bool,
+) {
+  set_time_limit(5m)
+  play(() => {
+    (forum, ann, since) = (Forum(), signed_in("ann"), checkpoint())
+    for _ in 0..2 { ask(ann, kent("Smith"), "The miller again") }
+    if is_held { set_peer("smtp", :down) }
+    var model = Model {}
+    opening: List<Event> = [:write(:cy, 2), :write(:bo, 1)]
+    for event in opening { forum.let_happen(edit model, event) }
+
+    // Generated events seldom make a run, so Bo may write in the oldest query after each.
+    for (event, bo_writes) in events {
+      forum.let_happen(edit model, event)
+      if bo_writes { forum.let_happen(edit model, :write(:bo, model.queries[0])) }
+    }
+
+    set_peer("smtp", :ok)
+    wait(1h)
+    for name in ["ann", "bo", "cy"] {
+      expect mailed_words(since, name).sorted() == model.mailed(name, is_held).sorted()
+    }
   })
 }
