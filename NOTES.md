@@ -67,16 +67,17 @@ Posts:
 - Any new reply brings a dismissed thread back, even the member's own. If that reply is removed, the thread is dismissed again.
 - A dismissal is refused if a reply has come that the member's screen didn't have, even a moved one. So is removing the query.
 - A member who has dismissed a query is still in its count, or else the count would give the dismissal away.
-- A reply is mailed to the asker and to everyone else who has replied, unless they've turned that off. One that follows its author's own reply within a day isn't mailed, unless that one has been removed.
+- A reply is mailed to the asker and to everyone else who has replied, unless they've turned that off. Of a run of replies, only the first is mailed.
+- A reply is part of a run if the thread's latest, not counting any that were removed, is its author's own and that one's run hasn't ended. A run ends 24 hours after its first reply was written, even if that has been removed. It also ends when replies are moved into or out of its query, but not when a duplicate with no replies is removed.
 - Nobody is mailed more than ten of the replies that one member writes in one thread in a day, though a restart begins that count again. The limit is on replies as they're written, so mail that was held up may arrive together, and in any order.
 - A relay's 5xx answer to a mail is a refusal. One that says to try later (4xx) or wants a login is an outage, and days of outage don't count toward a refused mail's week.
-- A reply that's removed before its mail has gone out isn't sent. If the next reply is by the same member, that's sent in its place, and may then arrive twice.
+- A reply that's removed before its mail has gone out isn't sent. The next of its run that's left is sent in its place.
 - When a member leaves, their posts stay, under their name. A moderator or an admin has to give up the role before leaving.
 - Removing all of an author's posts is offered on a thread's page, beside each of those posts. It's refused if the figures have changed since the moderator was told them, and a figure that's zero is left out.
 - "Remove as a duplicate" is on a thread's page, and takes the number of the query to keep. The moderator is shown that query's title and label, and how many replies will move if any will, and is on its page afterward.
 - It's refused, with the reason, for the duplicate's own number or one that isn't a query's. It's also refused if, since the moderator was asked to confirm, either query has gone, or the duplicate has been edited or has had a reply, even a moved one. Other changes to the kept query don't stop it, and nor does editing or removing a reply.
 - Having seen, dismissed or been told of a duplicate doesn't carry over to the kept query. So that may still be new for the author of a moved reply.
-- The author of a moved reply is mailed later replies, as if they had replied there, and a reply that follows their moved one within a day is part of its run. The duplicate's asker isn't mailed them unless they have a reply too.
+- The author of a moved reply is mailed later replies, as if they had replied there. The duplicate's asker isn't mailed them unless they have a reply too.
 - A reply that's moved before its mail has gone out is still sent to those who were owed it, with the kept query's title and link.
 - Members can change their names, and two may have the same one.
 - A suggested link is seen by its member, and by moderators, who aren't told whose it is. A member may have 20 waiting.

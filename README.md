@@ -55,12 +55,12 @@ The compiler also checks that only four functions can open a row of a research l
 - Editing or removing a reply from a screen that's older than a move, and that a reply is only called removed once it can't be read, on generated histories of moves.
 - What the first start makes of a forum from before that mail (src/upgrade.tests).
 - Soundex, against the National Archives' examples and a second implementation.
-- The screens, what a search finds, mail and accounts, with stale pages, races, lost replies and crashes. Mail is also tried on generated histories of replies and removals, with and without an outage, and on replies that are moved before it goes.
+- The screens, what a search finds, mail and accounts, with stale pages, races, lost replies and crashes. Mail is also tried against a model of runs, on generated histories of replies, removals and moves, with and without an outage.
 - Generated histories of posts, removals, roles and crashes against the allowance, and generated forums against removing an author's posts.
 - A forum of 10,000 queries, moving and reading a thread with 280 MB of replies, marking 4,000 matches as seen, and removing a flood of 5,000 posts, in the built server (test/large_forum.py). That removal is one request, so it's refused whole if the queries that the author replied to come to over about 250 MB, which is 6,000 of the very longest. A move has no such limit, and needs about twice its replies' size in spare memory.
 
 ## Finding your way
-- src/ is the server. Start with state.stet for the data, rules.stet for how it may change, access.stet for who may see it, and matching.stet. sightings.stet, news.stet and match_mail.stet have what's new and its mail. duplicates.stet moves replies, and moves.stet finds them again. privacy.stet has only proofs.
+- src/ is the server. Start with state.stet for the data, rules.stet for how it may change, access.stet for who may see it, and matching.stet. sightings.stet, news.stet and match_mail.stet have what's new and its mail. duplicates.stet moves replies, and moves.stet finds them again. runs.stet says which replies are mailed, and reply_mail.stet sends them. privacy.stet has only proofs.
 - share/ is for both sides: lines, Soundex and the gazetteer of counties.
 - site/ is the page, which starts in site/src/app.stet.
 

@@ -39,7 +39,8 @@ export mutation remove(moderator: Staff, edit db: State, seen: Seen<SeenThread>,
     message: "This query has just been edited or replied to, so it wasn't removed.",
   )
 
-  move = Move { kept, offset: staying.last_reply }
+  had_replies = db.replies.count_under(duplicate) > 0
+  move = Move { kept, offset: staying.last_reply, had_replies }
   move_replies(edit db.replies, duplicate, going.last_reply, move)
   db.moves.insert(duplicate, move)
   db.threads.remove(duplicate)

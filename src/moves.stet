@@ -24,6 +24,11 @@ pub fn current_key(moves: Moves, key: (Int, Int)) -> (Int, Int)? {
   current
 }
 
+// Whether replies have been moved to this key's thread since the key was given out.
+pub fn has_had_arrivals(moves: Moves, key: (Int, Int)) -> Bool {
+  moves.all_with_key(it => it.replies_to, key.0).values().any(move => move.offset >= key.1)
+}
+
 // The moves that this thread's replies have been through, in order.
 fn moves_from(moves: Moves, thread: Int) -> List<Move> {
   var route = List<Move>()

@@ -9,6 +9,7 @@ import ./listing { Paging }
 import ./moves { Found }
 import ./reply_mail
 import ./rules
+import ./runs
 import ./sightings
 import ./state { Replies, Reply, State, Threads }
 
@@ -75,9 +76,10 @@ export mutation add(user: User, edit db: State, edit tx: Tx, thread: Int, body: 
   allowance.spend(edit db.reply_times, :replies, user, tx.now)
   saved.last_reply += 1
   saved.active_at = tx.now
-  reply = Reply { author_id: user.id, body, sent_at: tx.now }
-  reply_mail.queue(db, edit tx, thread, saved.last_reply, user.id)
-  db.replies.insert((thread, saved.last_reply), reply)
+  key = (thread, saved.last_reply)
+  run = runs.run_for(db.replies, db.moves, key, user.id, tx.now)
+  if run.first == key { reply_mail.queue(db, edit tx, thread, saved.last_reply, user.id) }
+  db.replies.insert(key, Reply { author_id: user.id, body, sent_at: tx.now, run })
   db.threads.put(thread, saved)
   sightings.record(edit db, tx.members, user.id, thread)
 }

@@ -12,6 +12,7 @@ import server/rate
 import server/rules
 import ./account
 import ./mail_settings { Mailer }
+import ./moves
 import ./state { database, Reply, State }
 
 // A job holds no address or text, so that nothing is sent after it has been removed.
@@ -49,21 +50,12 @@ RefusedNotices is jobs.Queue {
 const max_retries = 7
 const retry_wait = 24h
 
-// A reply isn't mailed if it follows its author's own this closely.
-const quiet_time = 24h
-
 // What one member's replies in one thread may send to another. That a reply has been removed makes
 // no difference, so nobody can flood a mailbox by posting and removing.
 const allowance = rate.Rate { name: "reply_mails", n: 10, per: 24h }
 
-// Call this in the change that saves the reply, before it does so.
+// Call this in the change that saves the first reply of a run.
 pub fn queue(db: State, edit tx: Tx, thread: Int, reply: Int, author_id: Str) {
-  if state.latest_reply(db.replies, thread) is some(previous)
-      and previous.author_id == author_id
-      and tx.now - previous.sent_at < quiet_time {
-    return
-  }
-
   for member_id in participants(db, thread) {
     if member_id != author_id {
       NewNotices {}.add(edit tx, member_id, Notice { member_id, thread, reply, author_id })
@@ -191,36 +183,16 @@ fn owed_reply(db: State, notice: Notice) -> (Int, Reply)? {
     return none
   }
 
-  place = place_of(db, notice)
-  (place.thread, try reply_for(db, place, notice.author_id))
-}
-
-// Where a notice's reply is now, or would be if it hadn't been removed. `homes` has each thread
-// that it has been in.
-data Place { thread: Int, number: Int, homes: List<Int> }
-
-fn place_of(db: State, notice: Notice) -> Place {
-  var place = Place { thread: notice.thread, number: notice.reply, homes: [notice.thread] }
-  while db.moves.get(place.thread) is some(move) {
-    place.thread = move.kept
-    place.number += move.offset
-    place.homes.push(move.kept)
+  // The rest of a run have no notices of their own, so if its first reply has been removed, the
+  // next is sent in its place.
+  first = (notice.thread, notice.reply)
+  key = try moves.current_key(db.moves, first)
+  if db.replies.get(key) is some(reply) { return (key.0, reply) }
+  next = try db.replies.all().under(key.0).after(key).limit(1).values().first()
+  is_of_run = match next.run {
+    some(run) => run.first == first
+    none => next.author_id == notice.author_id and (next.first_thread else key.0) == notice.thread
   }
 
-  place
-}
-
-// The rest of a run have no notices of their own, so if its first reply has been removed, the next
-// is sent in its place. One that was moved in from another thread is no part of the run.
-fn reply_for(db: State, place: Place, author_id: Str) -> Reply? {
-  key = (place.thread, place.number)
-  if db.replies.get(key) is some(reply) { return reply }
-  for row in db.replies.all().under(place.thread).after(key) {
-    next = row.value()
-    if place.homes.has(next.first_thread else place.thread) {
-      return if next.author_id == author_id { next } else { none }
-    }
-  }
-
-  none
+  if is_of_run { (key.0, next) } else { none }
 }

@@ -148,7 +148,12 @@ test "a removed reply's place is taken by the next of its run, and never by anot
     since = checkpoint()
     set_peer("smtp", :ok)
     wait(1h)
-    expect mailed_to_ann(since, :bo) == if next_comes == "never" { [] } else { ["Try Wye."] }
+
+    // A reply that comes after the move begins a run of its own, which is the kept asker's to hear.
+    for (name, asked) in [("ann", 1), ("cy", 2)] {
+      is_owed = (next_comes == "before" and asked == 1) or (next_comes == "after" and asked == kept)
+      expect mailed_words(since, name) == if is_owed { ["Try Wye."] } else { [] }
+    }
   })
 }
 
@@ -393,6 +398,15 @@ test "a run ends 24 hours after its first reply" {
 
     expect forum.mailed("ann") == ["Reply 1", "Reply 3", "Reply 5", "Reply 7"]
   })
+}
+
+test "in an earlier release's run, too, the next reply takes a removed one's place" {
+  (author_id, first_thread) = (each("bo", "cy"), each(none, some(2)))
+  next = Reply { author_id, body: "Try Wye.", sent_at: Moment.epoch(), first_thread }
+  var db = State {}
+  db.replies.put((1, 2), next)
+  notice = Notice { member_id: "ann", thread: 1, reply: 1, author_id: "bo" }
+  expect (owed_reply(db, notice) is not none) == (author_id == "bo" and first_thread is none)
 }
 
 // ## Generated histories

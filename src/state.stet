@@ -74,12 +74,17 @@ pub ThreadIndexes is store.Indexes<Int, Thread> {
 
 pub type Threads = store.Table<Int, Thread, store.InMemory, ThreadIndexes>
 
+// One member's replies in a row, of which only the first is mailed. `first` is the key that it was
+// given, and the run outlasts its being removed.
+pub data Run { first: (Int, Int), began_at: Moment }
+
 pub data Reply {
   author_id: Text,
   body: Body,
   sent_at: Moment,
   is_edited: Bool = false,
   first_thread: Int? = none,  // the one that it was sent to, if it has been moved since
+  run: Run? = none,  // Earlier releases saved none.
 }
 
 pub fn Reply.is_moved(self) -> Bool { @first_thread is not none }
@@ -94,9 +99,17 @@ pub ReplyIndexes is store.Indexes<(Int, Int), Reply> {
 pub type Replies = store.Table<(Int, Int), Reply, store.InMemory, ReplyIndexes>
 
 // Where a duplicate's replies went. Its reply n became the kept thread's reply `offset + n`.
-pub data Move { kept: Int, offset: Int }
+pub data Move { kept: Int, offset: Int, had_replies: Bool = true }
 
-pub type Moves = store.Table<Int, Move>
+pub data MoveIndexes { replies_to: store.Index<Int> }
+
+pub MoveIndexes is store.Indexes<Int, Move> {
+  fn add_keys(edit self, _duplicate: Int, move: Move) {
+    if move.had_replies { @replies_to.add(move.kept) }
+  }
+}
+
+pub type Moves = store.Table<Int, Move, store.InMemory, MoveIndexes>
 
 // By member id, when they made their latest posts of one kind, oldest first. Only as many are kept
 // as their allowance, and removing a post leaves its time here.

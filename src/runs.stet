@@ -1,0 +1,38 @@
+// When a member sends several replies in a row, only the first is mailed.
+import ./moves { has_had_arrivals }
+import ./state { Moves, Replies, Run }
+
+const longest_run = 24h
+
+// Returns the run of a reply that's about to be saved with this key.
+pub fn run_for(
+  replies: Replies,
+  moved: Moves,
+  key: (Int, Int),
+  author_id: Str,
+  now: Moment,
+) -> Run {
+  if latest_run(replies, key.0, author_id) is some(run)
+      and now - run.began_at < longest_run
+      and not has_had_arrivals(moved, run.first) {
+    return run
+  }
+
+  Run { first: key, began_at: now }
+}
+
+// Returns the run of the thread's latest reply, if it's this author's and hasn't been moved. Where
+// an earlier release saved none, it goes back for as long as the replies are under a day apart.
+fn latest_run(replies: Replies, thread: Int, author_id: Str) -> Run? {
+  var found: Run? = none
+  for row in replies.all_by(it => it.sent).under(thread).reversed() {
+    reply = row.value()
+    is_apart = found is some(later) and later.began_at - reply.sent_at >= longest_run
+    if reply.author_id != author_id or is_apart { break }
+    if reply.is_moved() { return none }
+    if reply.run is some(run) { return run }
+    found = Run { first: row.key(), began_at: reply.sent_at }
+  }
+
+  found
+}
