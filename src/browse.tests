@@ -78,3 +78,37 @@ test "an asker's own queries are beside their front page, with their counts" wit
       == ["A miller 1 member matches · 1 reply", "A café owner No members match yet · 0 replies"]
   })
 }
+
+test "a search finds a county by any name that matching would accept" with test_tabs {
+  play(() => {
+    (ann, cy) = (joined("ann"), joined("cy"))
+    for asker in [copy ann, cy] { ask(asker, kent("Smith"), "Who were they?") }
+    ask(ann, line_in("Cork, Ireland", "Smith", 1800, 1850), "A miller")
+    ask(ann, line_in("St. Louis, Missouri", "Smith", 1800, 1850), "A pilot")
+    ask(ann, line_in("Ross, Ohio", "Smith", 1800, 1850), "A farmer")
+    ask(ann, kent("Smith"), "A cork cutter")
+    searches: List<(SearchText, List<Int>)> = [
+      ("County Cork", [3]),
+      ("Co. Cork", [3]),
+      ("County Cork, Ireland", [3]),
+      ("miller County Cork", [3]),
+      ("Cork", [6, 3]),
+      ("Saint Louis", [4]),
+      ("Ross County", [5]),
+      ("County Cork baker", []),
+      ("County", []),
+      ("County miller Cork", []),
+      ("County Cork 1799", []),
+      ("Ross County, Iowa", []),
+    ]
+    for (words, numbers) in searches {
+      found = ann.send(Server.browse.search(:everything, "", words, 1)).threads
+      expect found.map(it => it.summary.number) == numbers
+    }
+
+    tab = ann.open_tab("/queries")
+    tab.type("A county, a parish or any words", "Co. Cork")
+    wait(1s)
+    expect titles(tab) == ["A miller"] and tab.is_visible("1 query")
+  })
+}
