@@ -1,5 +1,7 @@
 import test_tabs { css }
 import server/scenarios { TestClient, wait }
+import ../share/counties
+import ../share/line { County }
 import ./account { joined }
 import ./front_page { ask, researcher, titles }
 import ./main { play }
@@ -110,5 +112,58 @@ test "a search finds a county by any name that matching would accept" with test_
     tab.type("A county, a parish or any words", "Co. Cork")
     wait(1s)
     expect titles(tab) == ["A miller"] and tab.is_visible("1 query")
+  })
+}
+
+const labels: List<County> = [
+  "Cork, Ireland", "St. Louis, Missouri", "Ross, Ohio", "Ross County, New York", "De Kalb, Georgia",
+  "Sainte-Thérèse, Quebec", "Inverness-shire, Scotland",
+]
+
+const phrases: List<Text> = [
+  "County", "Co.", "parish", "Cork", "CORK,", "Cork,Ireland", "Ireland", "Saint", "St-Louis",
+  "Louis", "Ross", "Ross Co,", "NewYork", "Ohio", "DeKalb", "Ste Therese", "Inverness shire",
+  "miller", "baker", "1799", "Ross7", "Корк", "-",
+]
+
+// Whether matching would take these words for this county, with its country or state or without.
+fn names_county(words: [Str], county: County) -> Bool {
+  typed = words.join(" ")
+  whole = if typed.cut(',').1 is some(region) and not region.is_blank() {
+    typed
+  } else {
+    "{typed.cut(',').0},{county.cut(',').1 else ""}"
+  }
+
+  not words.any(word => word is "1799" | "Ross7" | "Корк")
+    and counties.key(whole) == counties.key(county)
+}
+
+fn model_finds(search: Str, county: County) -> Bool {
+  text = soundex.fold("Smith of {county}, 1800–1850 A miller I've tried the parish registers.")
+  words = search.words().list()
+  var is_found = words.map(word => text.contains(soundex.fold(word)))
+  for start in 0..words.size {
+    for end in start + 1..=words.size {
+      if names_county(words[start..end], county) { is_found[start..end].fill(true) }
+    }
+  }
+
+  is_found.all(it => it)
+}
+
+test "a query is found exactly when each word is in it, or among words that name its county" {
+  set_time_limit(5m)
+  play(() => {
+    (ann, opening) = (joined("ann"), each("", "County", "Saint", "Ross", "miller", "1799"))
+    for county in labels { ask(ann, line_in(county, "Smith", 1800, 1850), "A miller") }
+    for one in phrases {
+      for other in phrases {
+        words = SearchText("{opening} {one} {other}")
+        found = ann.send(Server.browse.search(:everything, "", words, 1)).threads
+        expect (words, found.map(it => copy it.summary.line.county).reversed())
+          == (words, labels.filter(county => model_finds(words, county)))
+      }
+    }
   })
 }
