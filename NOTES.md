@@ -88,5 +88,6 @@ Posts:
 - A county that's typed and not picked is filled in if it can only be one place. Outside Britain and Ireland, that takes the whole name of its state or country, or a usual abbreviation.
 - A county is the same with or without "County", "Co." or "Parish", and "Saint" and "Sainte" are "St" and "Ste". Spaces, hyphens and dots make no difference.
 - A search by surname finds labels that sound like it, are linked to it or begin with it. A search by words looks in queries, and not in replies.
+- Neighboring words of a search that name a query's county, as matching compares counties, count as found in it. Its other words still have to be there, and another name for the county, such as Salop, doesn't find it.
 - Soundex is the American census kind. Case, accents, spaces, hyphens and apostrophes make no difference, and a surname has to be written in Latin letters.
 - Þ and þ match as "th" in a surname, a county or a search, and are shown as they were written.

@@ -54,6 +54,7 @@ The compiler also checks that only four functions can open a row of a research l
 - Mail about replies through generated spells of outages, refusals and crashes, the week for which a refused one is tried, and sending those that an earlier release gave up.
 - Editing or removing a reply from a screen that's older than a move, and that a reply is only called removed once it can't be read, on generated histories of moves.
 - What the first start makes of a forum from before that mail (src/upgrade.tests).
+- A search's finding a county by the names that matching accepts, against a model.
 - Soundex, against the National Archives' examples and a second implementation.
 - The screens, what a search finds, mail and accounts, with stale pages, races, lost replies and crashes. Mail is also tried against a model of runs, on generated histories of replies, removals and moves, with and without an outage.
 - Generated histories of posts, removals, roles and crashes against the allowance, and generated forums against removing an author's posts.

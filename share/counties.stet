@@ -53,6 +53,30 @@ pub fn key(county: Str) -> Text {
   "{core_of(name)},{spelling(region else "")}"
 }
 
+// For each key that some neighboring words of a search have, the positions of those words.
+pub type Mentions { positions: Map<Text, Set<Int>> }
+
+pub fn Mentions.new(words: [Text]) -> Mentions {
+  var positions = Map<Text, Set<Int>>()
+  for start in 0..words.size {
+    for last in start..words.size {
+      // A key skips whatever isn't a letter, so a year would pass for part of a name.
+      if not soundex.is_plain(words[last].replace(",", "")) { break }
+      edit naming = positions.get_or_insert(key(words[start..=last].join(" ")), Set())
+      for at in start..=last { naming.add(at) }
+    }
+  }
+
+  Mentions { positions }
+}
+
+// The positions of the words that name this county, with its country or state or without.
+pub fn Mentions.of(self, county: Str) -> Set<Int> {
+  whole = key(county)
+  keys: List<Text> = ["{whole.cut(',').0},", whole]
+  Set.of(keys.flat_map(it => @positions.get(it)?.keys() else []))
+}
+
 // Returns the counties that someone may mean by what they've typed so far.
 pub fn suggest(typed: Str) -> List<Text> {
   (name, region) = typed.cut(',')

@@ -1,5 +1,6 @@
 // Looking through all the threads, whether or not they match one's research.
 import server/backend { User }
+import ../share/counties { Mentions }
 import ../share/soundex
 import ./access
 import ./cousins
@@ -16,8 +17,8 @@ pub data Listed { summary: Summary, cousin_count: Size? }
 
 pub data Results { threads: List<Listed>, paging: Paging }
 
-// `surname` finds labels as a research line would, and each of `words` has to be in the query.
-// Either may be blank. The most recently active threads come first.
+// `surname` finds labels as a research line would. Each of `words` has to be in the query, or help
+// to name its county. Either may be blank. The most recently active threads come first.
 export query search(
   user: User,
   db: State,
@@ -39,6 +40,7 @@ fn find(db: State, user: User, scope: Scope, surname: Str, words: Str) -> List<I
   claim every number in result { db.threads.row(number) is not none }
 
   wanted = soundex.fold(words).words().list().map(word => Text(word))
+  mentions = Mentions(wanted)
   var found = List<Int>()
   for row in db.threads.all_by(it => it.active_at).reversed() {
     invariant every number in found { db.threads.row(number) is not none }
@@ -47,7 +49,7 @@ fn find(db: State, user: User, scope: Scope, surname: Str, words: Str) -> List<I
     is_found = row.read(thread => {
       is_in_scope(db, user, scope, number, thread)
         and has_surname(db, thread, surname)
-        and has_words(thread, wanted)
+        and has_words(thread, wanted, mentions)
     })
 
     if is_found { found.push(number) }
@@ -72,11 +74,16 @@ fn has_surname(db: State, thread: Thread, typed: Str) -> Bool {
   soundex.spelling(surname).starts_with(start) or matching.likeness(db, typed, surname) is not none
 }
 
-fn has_words(thread: Thread, folded_words: [Text]) -> Bool {
+fn has_words(thread: Thread, folded_words: [Text], mentions: Mentions) -> Bool {
   if folded_words.is_empty() { return true }
   question = thread.question
   text = soundex.fold("{question.line.summary()} {question.title} {question.body}")
-  folded_words.all(word => text.contains(word))
+  naming_county = mentions.of(question.line.county)
+  for at, word in folded_words {
+    if not naming_county.has(at) and not text.contains(word) { return false }
+  }
+
+  true
 }
 
 fn listed(db: State, user: User, number: Int) -> Listed {

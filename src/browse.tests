@@ -1,6 +1,5 @@
 import test_tabs { css }
 import server/scenarios { TestClient, wait }
-import ../share/counties
 import ../share/line { County }
 import ./account { joined }
 import ./front_page { ask, researcher, titles }

@@ -117,7 +117,13 @@ def check():
     # Each of the 200 lines touches the eleven decades from 1750 to 1850.
     front = timed("front_page/get", shelf="waiting", line=None, page=1)
     assert (front["waiting_count"], len(front["cards"])) == (2200, 20)
-    for surname, words, total in [("", "", 10_000), ("Bobbibb", "", 80), ("", "folio 00042", 1)]:
+    for surname, words, total in [
+        ("", "", 10_000),
+        ("Bobbibb", "", 80),
+        ("", "folio 00042", 1),
+        ("", "County Cork", 2500),
+        ("", "- " * 96 + "Co. Cork", 2500),  # as long as a search can be
+    ]:
         found = timed("browse/search", scope="everything", surname=surname, words=words, page=1)
         assert found["paging"]["total"] == total, found["paging"]
     assert timed("browse/search", scope="mine", surname="", words="", page=1)["threads"]
