@@ -379,7 +379,7 @@ test "while the relay is slow to confirm a mail, the forum answers, and the mail
 }
 
 // Plays a relay for one connection, and returns the mail if the server completes it.
-fn receive_mail(connection: Str) -> Text? {
+pub fn receive_mail(connection: Str) -> Text? {
   var heard = ""
   for answer in ["220 Ready", "250 Hello", "250 OK", "250 OK", "354 Go on"] {
     heard = write_bytes(connection, "{answer}\r\n", 1s).body
