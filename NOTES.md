@@ -33,7 +33,7 @@ Privacy:
 - Only the asker sees how many members match a query. That counts each current member once, never counts the asker, and never says who they are.
 - A member is current from joining until they leave, even while they're disabled, and however long ago they last signed in.
 - Nothing that a moderator or an admin does to someone's account changes any query's count.
-- A disabled member can't sign in, and gets no mail.
+- A disabled member can't sign in, and gets no mail of any kind, even one that was waiting or a code to join. A visitor who tries to join with their address is shown just what they would be for an unused one.
 - Someone who has left has no account, research list, dismissals or suggestions, and nothing is kept of what they saw, were told of or chose. Someone who has been disabled keeps theirs.
 
 Posts:

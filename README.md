@@ -43,7 +43,7 @@ The compiler also checks that only four functions can open a row of a research l
 
 ## What's checked as it runs
 - The prover can't see into the library's accounts. So leaving, withdrawing an invitation, and Disable and Enable each check, on every call, that the account really has been closed, disabled or enabled, and otherwise saves nothing. Inviting checks in the same way that the account is still invited.
-- Just before a mail about new matches is completed, the server checks again that the member wants it and that each thread is still new. If not, it drops the mail and writes another.
+- Just before any mail is completed, the server checks again that it isn't to a disabled member. For one about new matches or a reply, it also checks that the member wants it, and that each thread is still new or the reply is as it was. If not, it drops the mail, and writes another if one is still owed.
 - A move checks that each of the duplicate's replies has a number that its thread gave out, and that its new number is free, and otherwise saves nothing.
 - The proofs about dismissals, and that a new query starts unseen, need saved numbers to be no higher than their counters. Each change is proved to keep that true, and a release checks it when it starts on rows that another has saved. It also checks that every reply has a thread. The other rules are about changes, so older rows aren't checked against them.
 
@@ -53,6 +53,7 @@ The compiler also checks that only four functions can open a row of a research l
 - Mail about new matches with a relay that's down, slow or refuses it, and with a crash at 07:00.
 - Mail about replies through generated spells of outages, refusals and crashes, the week for which a refused one is tried, and sending those that an earlier release gave up.
 - Editing or removing a reply from a screen that's older than a move, and that a reply is only called removed once it can't be read, on generated histories of moves.
+- That none of the five kinds of mail goes to a disabled member, even after an outage or with a slow relay.
 - What the first start makes of a forum from before that mail (src/upgrade.tests).
 - A search's finding a county by the names that matching accepts, against a model.
 - Soundex, against the National Archives' examples and a second implementation.

@@ -132,8 +132,12 @@ fn send(mailer: Mailer, site_url: Href, notice: Notice) -> Outcome {
   address = smtp.Address.parse_international(member.name)
     else fail jobs.give_up(error.other("the member's address can't be mailed"))
 
-  verdict =
-    mail.try_send_smtp(mailer.relay, "", mailer.message(address, letter.subject, letter.text))
+  // A slow relay leaves time for the reply to be removed, or for the member to be disabled.
+  message = mailer.message(address, letter.subject, letter.text)
+  verdict = mail.try_send_smtp_if(mailer.relay, "", message, () => {
+    letter_for(database.state(), site_url, notice) == letter
+  })
+
   if refusal_in(verdict) is some(reason) {
     if notice.refusals < max_retries {
       logging.warn("a mail about a reply waits for a day: {reason}")

@@ -1,14 +1,16 @@
+import calls { Edit }
 import tasks
 import test_tabs
 import server/saved_state
 import server/scenarios {
-  Checkpoint, PeerResponse, TestClient, checkpoint, kill, last_as_reply, set_peer, start, wait,
+  Checkpoint, PeerResponse, TestClient, checkpoint, kill, last_as_reply, listen_at, set_peer, start, wait,
 }
 import ../share/post { Body }
 import ./account { joined, signed_in }
 import ./duplicates { moving }
 import ./front_page { ask, researcher }
 import ./main { play, scene_settings }
+import ./match_mail { receive_mail }
 import ./people { invited }
 import ./replies
 import ./samples { kent }
@@ -311,6 +313,20 @@ test "the limit is on replies as they're written, however long their mail waits 
     set_peer("smtp", :ok)
     wait(24h)
     expect forum.mailed("ann").count(it => it == "Try Wye.") == 20
+  })
+}
+
+test "a reply that's edited while the relay is slow to answer is sent as it now is" {
+  play(() => {
+    forum = Cousins()
+    listen_at("relay", 2525)
+    start(["SMTP=127.0.0.1:2525"])
+    reply(forum.bo, 1, "Try Wey.")
+    _ = forum.bo.send(Server.replies.change(1, 1, Edit.of("Try Wey.", "Try Wye.")))
+    expect receive_mail("relay") is none
+    listen_at("relay", 2525)
+    wait(5s)
+    expect receive_mail("relay") is some(sent) and sent.contains("Try Wye.")
   })
 }
 
