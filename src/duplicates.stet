@@ -39,7 +39,7 @@ export mutation remove(moderator: Staff, edit db: State, seen: Seen<SeenThread>,
     message: "This query has just been edited or replied to, so it wasn't removed.",
   )
 
-  had_replies = db.replies.count_under(duplicate) > 0
+  had_replies = state.latest_reply(db.replies, duplicate) is not none
   move = Move { kept, offset: staying.last_reply, had_replies }
   move_replies(edit db.replies, duplicate, going.last_reply, move)
   db.moves.insert(duplicate, move)

@@ -3,7 +3,8 @@ import tasks
 import test_tabs
 import server/saved_state
 import server/scenarios {
-  Checkpoint, PeerResponse, TestClient, checkpoint, kill, last_as_reply, listen_at, set_peer, start, wait,
+  Checkpoint, PeerResponse, TestClient, checkpoint, kill, last_as_reply, listen_at, set_peer, start,
+  wait,
 }
 import ../share/post { Body }
 import ./account { joined, signed_in }

@@ -84,7 +84,7 @@ pub data Reply {
   sent_at: Moment,
   is_edited: Bool = false,
   first_thread: Int? = none,  // the one that it was sent to, if it has been moved since
-  run: Run? = none,  // Earlier releases saved none.
+  run: Run? = none,           // Earlier releases saved none.
 }
 
 pub fn Reply.is_moved(self) -> Bool { @first_thread is not none }
