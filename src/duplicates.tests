@@ -442,6 +442,24 @@ test "of replies that race a move, each that's accepted is kept once" {
   })
 }
 
+test "an edit and a removal that race a move both take effect" {
+  play(() => {
+    forum = Forum.with_split_replies()
+    editing = Server.replies.change(2, 1, Edit.of("Baptized at Wye.", "Baptized in 1821."))
+    (removing, confirming) = (replies.removal(2, 2, "Buried there too."), moving(forum.mo, 2, 1))
+    simulate(only: [], () => {
+      answers = tasks.map_index(3, i => match i {
+        0 => forum.mo.post_call(confirming).status()
+        1 => forum.cy.post_call(editing).status()
+        else => forum.bo.post_call(removing).status()
+      })
+
+      expect answers == [200, 200, 200]
+      expect forum.words(1) == ["Try Wye.", "Baptized in 1821.", "I will."]
+    })
+  })
+}
+
 test "if two moderators each remove the query that the other keeps, one has all the replies" {
   play(() => {
     (forum, admin) = (Forum.with_split_replies(), signed_in("admin"))

@@ -331,6 +331,25 @@ test "a reply that's edited while the relay is slow to answer is sent as it now 
   })
 }
 
+test "whatever fails as a reply is posted, it's mailed if it was saved" {
+  set_time_limit(5m)
+  play(() => {
+    forum = Cousins()
+    simulate(() => {
+      _ = forum.bo.post_call(Server.replies.add(1, "Try Wye."))
+      wait(5s)
+    })
+
+    wait(25h, jumps: 10)
+    saved = forum.ann.send(Server.replies.list(1, 1)).replies.size
+
+    // Each crash or failed try may repeat that one mail, and nothing else may.
+    setbacks = forum.opened.log_lines()
+      .count(it => it.contains("listening on") or it.contains("will be retried"))
+    expect saved <= forum.mailed("ann").size <= saved * (1 + setbacks)
+  })
+}
+
 // With BUILD=old, this gives up every mail that's waiting, as earlier releases did after three
 // days.
 fn either_build() -> u8 {
