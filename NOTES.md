@@ -70,7 +70,7 @@ Posts:
 - A reply is mailed to the asker and to everyone else who has replied, unless they've turned that off. Of a run of replies, only the first is mailed.
 - A reply is part of a run if the thread's latest, not counting any that were removed, is its author's own and that one's run hasn't ended. A run ends 24 hours after its first reply was written, even if that has been removed. It also ends when replies are moved into or out of its query, but not when a duplicate with no replies is removed.
 - Nobody is mailed more than ten of the replies that one member writes in one thread in a day, though a restart begins that count again. The limit is on replies as they're written, so mail that was held up may arrive together, and in any order.
-- A relay's 5xx answer to a mail is a refusal. One that says to try later (4xx) or wants a login is an outage, and days of outage don't count toward a refused mail's week.
+- A relay's answer that the address or the message is bad, such as 550 or 552, is a refusal. One that says to try later (4xx) or wants a login is an outage. Any other 5xx, such as 554, is a refusal for mail about a reply, and an outage for mail about new matches. Days of outage don't count toward a refused reply's week.
 - A reply that's removed before its mail has gone out isn't sent. The next of its run that's left is sent in its place.
 - When a member leaves, their posts stay, under their name. A moderator or an admin has to give up the role before leaving.
 - Removing all of an author's posts is offered on a thread's page, beside each of those posts. It's refused if the figures have changed since the moderator was told them, and a figure that's zero is left out.
