@@ -6,11 +6,11 @@ import ../share/pair { Pair }
 import ./account { joined, signed_in }
 import ./bulk_removal { Post }
 import ./dismissals { dismissal }
-import ./front_page { ask, researcher }
 import ./main { play }
 import ./people { invited }
 import ./browse { SearchText }
 import ./samples { about, kent, knowles, line_in }
+import ./scenes { ask, researcher }
 import ./spellings
 import ./threads
 import ./replies

@@ -6,11 +6,11 @@ import server/scenarios {
   stored_rows, wait,
 }
 import ./dismissals { dismissal }
-import ./front_page { ask, researcher }
 import ./main { play }
 import ./people { invited }
 import ./replies
 import ./samples { kent, knowles }
+import ./scenes { ask, researcher }
 import ./spellings
 import ./threads
 import ./research

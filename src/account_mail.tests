@@ -1,13 +1,13 @@
 import test_tabs { open_tab }
 import server/scenarios { Reply, anonymous, checkpoint, listen_at, set_peer, start, wait }
 import ./account { joined, signed_in }
-import ./front_page { ask, researcher }
+import ./mailboxes { receive_mail }
 import ./main { play }
-import ./match_mail { receive_mail, wait_until }
 import ./people { invited }
 import ./replies
 import ./reset
 import ./samples { kent }
+import ./scenes { ask, researcher, wait_until }
 
 with scenarios
 

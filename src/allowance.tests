@@ -1,17 +1,17 @@
 import calls { Edit }
 import tasks
 import test_tabs { css, open_blank_tab }
-import server/scenarios { TestClient, checkpoint, kill, start, wait }
+import server/scenarios { TestClient, checkpoint, wait }
 import server/store
 import ./account { joined, sign_in_by_form, signed_in }
 import ./dismissals { dismissal, waiting_for }
-import ./front_page { ask, researcher }
 import ./main { play }
 import ./people { invited }
 import ./replies
 import ./research { fill_line }
 import ./roles { Role }
 import ./samples { about, kent }
+import ./scenes { ask, researcher, restart }
 import ./state { Reply, Thread }
 import ./threads
 import ./browse
@@ -26,8 +26,7 @@ test "a member's 21st query in 24 hours is refused, and they're told when to pos
     wait(6h)  // to 15:00
     for _ in 0..19 { ask(ann, kent("Smith"), "A miller") }
     ann.send(Server.threads.remove(threads.as_seen(ann, 20)))
-    kill()
-    start([])
+    restart()
 
     wait(17h + 59m)  // to 08:59
     tab = ann.open_tab("/ask")
@@ -238,10 +237,7 @@ fn Forum.take_step(edit self, step: Step) {
       role = if was_moderator { Role.member } else { Role.moderator }
       @admin.send(Server.people.set_role(@authors[Int(author)].1, role))
     }
-    :crash => {
-      kill()
-      start([])
-    }
+    :crash => restart()
   }
 }
 

@@ -2,11 +2,12 @@ import test_tabs { css }
 import server/scenarios { TestClient, wait }
 import ../share/line { County }
 import ./account { joined }
-import ./front_page { ask, researcher, titles }
+import ./front_page { titles }
 import ./main { play }
 import ./people { invited }
 import ./replies
 import ./samples { kent, knowles, line_in }
+import ./scenes { ask, researcher }
 import ./spellings
 import ./threads
 import ./research

@@ -4,12 +4,13 @@ import server/scenarios { TestClient, checkpoint, set_peer, wait }
 import ./account { joined, signed_in }
 import ./browse
 import ./dismissals { dismissal, waiting_for }
-import ./front_page { ask, researcher }
 import ./main { play }
 import ./people { invited }
 import ./samples { about, kent }
+import ./scenes { ask, researcher }
 import ./state { Reply }
 import ./replies
+import ./front_page
 
 with scenarios
 

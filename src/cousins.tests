@@ -1,17 +1,17 @@
 import calls { Edit, Seen }
 import test_tabs { BrowserTab, css }
-import server/scenarios { TestClient, anonymous, becomes_true, kill, start }
+import server/scenarios { TestClient, anonymous, becomes_true }
 import ./access { OwnLine }
 import ./account { joined, signed_in }
 import ./browse
 import ./dismissals { dismissal }
-import ./front_page { ask, researcher }
 import ./main { play }
 import ./matching { Joined, Sketch, model_matches }
 import ./people { invited }
 import ./research
 import ./rules { add_link }
 import ./samples { about, kent, knowles, line_in }
+import ./scenes { ask, researcher, restart }
 import ./spellings
 import ./threads
 
@@ -69,8 +69,7 @@ test "a moderator can't find a member's years by disabling them" with scenarios 
 
     mo.send(Server.people.set_disabled(bo_id, true))
     expect listed_counts(mo) == [0, 1, 1, 0]
-    kill()
-    start([])
+    restart()
     expect listed_counts(mo) == [0, 1, 1, 0]
     expect anonymous().send(Server.account.sign_in("bo@example.com", "a-password")) fails _
     mo.send(Server.people.set_disabled(bo_id, false))

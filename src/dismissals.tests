@@ -1,14 +1,15 @@
 import calls { Edit }
 import tasks
 import test_tabs { css, role }
-import server/scenarios { TestClient, becomes_true, kill, start, wait }
+import server/scenarios { TestClient, becomes_true, wait }
 import ./account { joined }
-import ./front_page { ask, researcher, titles }
+import ./front_page { titles }
 import ./main { play }
 import ./people { invited }
 import ./replies
 import ./research
 import ./samples { about, kent, knowles }
+import ./scenes { ask, researcher, restart }
 import ./spellings
 import ./threads
 
@@ -63,8 +64,7 @@ test "nothing but a new reply brings a dismissed thread back" {
     ann.send(replies.removal(1, 2, "Second"))
     bo.send(Server.research.add(kent("Noles")))
     wait(24h * 20)
-    kill()
-    start([])
+    restart()
     expect waiting_for(bo).is_empty()
 
     // The thread again has two replies, as it had when it was dismissed.
@@ -88,8 +88,7 @@ test "the dismissal of a removed query doesn't hide the next one, even after a r
     (ann, bo) = ann_and_bo()
     bo.send(dismissal(1, 0))
     ann.send(Server.threads.remove(threads.as_seen(ann, 1)))
-    kill()
-    start([])
+    restart()
     ask(ann, kent("Knowles"), "A baker")
     expect waiting_for(bo) == [2]
   })

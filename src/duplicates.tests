@@ -2,20 +2,19 @@ import calls { Edit }
 import tasks
 import test_tabs { BrowserTab, css }
 import server/scenarios {
-  TestClient, becomes_true, checkpoint, kill, move_clock, start, stored_rows, wait,
+  TestClient, becomes_true, checkpoint, move_clock, start, stored_rows, wait,
 }
 import ../share/post { Body }
 import ./account { joined, signed_in }
 import ./browse
 import ./bulk_removal { Post }
 import ./dismissals { dismissal, waiting_for }
-import ./front_page { ask, researcher }
 import ./listing { Summary }
 import ./main { play }
-import ./match_mail { wait_until }
 import ./people { invited }
 import ./replies
 import ./samples { about, kent, line_in }
+import ./scenes { ask, researcher, restart, wait_until }
 import ./sightings { counts, new_for }
 
 with scenarios
@@ -89,10 +88,7 @@ test "the kept query has all the replies in the order that they were sent, even 
     told = forum.mo.send(Server.duplicates.plan(2, 1))
     expect (told.title, told.label, told.reply_count) == ("A miller", smith(), 2)
     forum.move(2, 1)
-    if each(false, true) {
-      kill()
-      start([])
-    }
+    if each(false, true) { restart() }
 
     shown = forum.replies(1)
     expect shown.map(it => byline(it.author, it.sent_at))

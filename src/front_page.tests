@@ -1,28 +1,17 @@
 import test_tabs { BrowserTab, css, role }
 import server/scenarios { TestClient, becomes_true, wait }
-import ../share/post { Title }
 import ./account { joined, signed_in }
 import ./dismissals { dismissal }
 import ./main { play }
 import ./people { invited }
 import ./replies
 import ./research { fill_line }
-import ./samples { about, kent, knowles, line_in }
+import ./samples { kent, knowles, line_in }
+import ./scenes { ask, researcher }
 import ./spellings
 import ./threads
 
 with scenarios
-
-pub fn ask(member: TestClient, line: Line, title: Title) {
-  _ = member.send(Server.threads.ask(about(line, title)))
-}
-
-// Returns a new member who is researching these lines.
-pub fn researcher(name: Str, lines: [Line]) -> TestClient {
-  member = joined(name)
-  for line in lines { member.send(Server.research.add(line)) }
-  member
-}
 
 pub fn titles(tab: BrowserTab) -> List<Text> { tab.texts(css(".thread-card h2")) }
 

@@ -1,56 +1,26 @@
 import calls { Edit }
 import test_tabs { css, open_tab }
 import server/scenarios {
-  Checkpoint, PeerResponse, TestClient, becomes_true, checkpoint, close, kill, last_as_reply,
-  listen_at, move_clock, send_sigterm, set_peer, start, stored_rows, wait, write_bytes,
+  Checkpoint, TestClient, becomes_true, checkpoint, close, kill, last_as_reply, listen_at,
+  move_clock, send_sigterm, set_peer, start, stored_rows, wait,
 }
 import ../share/line { Line, Surname }
 import ../share/post { Title }
 import ./account { joined, sign_in_by_form, signed_in }
 import ./dismissals { dismissal }
-import ./front_page { ask, researcher }
+import ./mailboxes { mails_to, receive_mail }
 import ./main { play }
 import ./people { invited }
 import ./replies
 import ./research
 import ./samples { about, kent, knowles }
+import ./scenes { Day, ask, moment_of, researcher, restart, wait_until }
 import ./sightings { counts, mark_all, new_for }
 import ./spellings
 import ./threads
+import ./front_page
 
 with scenarios
-
-// A scene begins on the first of these, just after 09:00.
-pub type Day =
-  | monday
-  | tuesday
-  | wednesday
-  | thursday
-  | friday
-  | saturday
-  | sunday
-  | next_monday
-  | next_tuesday
-
-fn moment_of(day: Day, hour: Int, minute: Int) -> Moment {
-  first_midnight = time.parse("2027-03-01T00:00:00Z") else panic("that's a time")
-  first_midnight + 24h * Int(day) + 1h * hour + 1m * minute
-}
-
-pub fn wait_until(day: Day, hour: Int, minute: Int = 0) {
-  wait(Duration.from_ms(moment_of(day, hour, minute).ms() - checkpoint().at))
-}
-
-// The threads that each mail about new matches to this member has listed.
-pub fn mails_to(name: Str, since: Checkpoint) -> List<List<Int>> {
-  since.outgoing_calls("MAIL {name}@example.com")
-    .map(call => last_as_reply([call]))
-    .filter(it => it.header("subject").ends_with("your research"))
-    .map(
-      it => it.body.lines()
-        .filter_map(line => line.strip_prefix("https://app.example/queries/")?.to_int())
-    )
-}
 
 data Forum {
   ann: TestClient,
@@ -116,8 +86,7 @@ test "a member is told of a match once, on the next morning, and it's new until 
     expect opened.outgoing_calls("MAIL").size == 1 and counts(bo) == (1, 1, 0)
     open_thread(bo, 1)
     expect counts(bo) == (1, 0, 0)
-    kill()
-    start([])
+    restart()
     relabel(ann, 1, "Smythe")
     cy.send(Server.replies.add(1, "Try Wye."))
     expect counts(bo) == (1, 0, 0) and ann.send(Server.threads.one(1)).cousin_count == 1
@@ -279,8 +248,7 @@ test "mornings that the server missed are made up for with one mail" {
     wait_until(:thursday, 12, minute: 5)
     expect forum.mails("bo") == [[1]]
     ask_about(forum.ann, "Smith")
-    kill()
-    start([])
+    restart()
     wait_until(:friday, 6, minute: 59)
     expect forum.mails("bo") == [[1]]
     wait_until(:friday, 12)
@@ -376,18 +344,6 @@ test "while the relay is slow to confirm a mail, the forum answers, and the mail
     expect forum.mails("bo") == [[2, 1]]
     expect stored_rows("told").size == if change is :leave { 0 } else { 2 }
   })
-}
-
-// Plays a relay for one connection, and returns the mail if the server completes it.
-pub fn receive_mail(connection: Str) -> Text? {
-  var heard = ""
-  for answer in ["220 Ready", "250 Hello", "250 OK", "250 OK", "354 Go on"] {
-    heard = write_bytes(connection, "{answer}\r\n", 1s).body
-  }
-
-  if not heard.ends_with("\r\n.\r\n") { return none }
-  _ = write_bytes(connection, "250 Taken\r\n", 1s)
-  heard
 }
 
 test "a thread that's seen while the relay is slow to answer is left out after all" {

@@ -1,12 +1,12 @@
 import test_tabs { css }
 import server/scenarios { TestClient, anonymous, checkpoint, stored_rows }
 import ./account { mailed_code, signed_in }
-import ./front_page { ask }
 import ./main { play }
 import ./people
 import ./reset
 import ./roles { Role }
 import ./samples { kent }
+import ./scenes { ask }
 import ./threads
 
 // Returns someone whom the admin has invited, and their account's id.

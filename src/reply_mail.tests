@@ -9,12 +9,12 @@ import server/scenarios {
 import ../share/post { Body }
 import ./account { joined, signed_in }
 import ./duplicates { moving }
-import ./front_page { ask, researcher }
+import ./mailboxes { mailed_words, receive_mail }
 import ./main { play, scene_settings }
-import ./match_mail { receive_mail }
 import ./people { invited }
 import ./replies
 import ./samples { kent }
+import ./scenes { ask, researcher, restart }
 
 with scenarios
 
@@ -197,20 +197,9 @@ fn Cousins.new() -> Cousins {
 
 fn Cousins.mailed(self, name: Str) -> List<Text> { mailed_words(@opened, name) }
 
-// The words of each reply that this member has been mailed.
-fn mailed_words(since: Checkpoint, name: Str) -> List<Text> {
-  since.outgoing_calls("MAIL {name}@example.com")
-    .map(call => Text(last_as_reply([call]).body.lines()[2]))
-}
-
 fn reply(author: TestClient, thread: Int, words: Str) {
   author.send(Server.replies.add(thread, Body(words)))
   wait(1s)
-}
-
-fn restart() {
-  kill()
-  start([])
 }
 
 test "an outage of any length only delays a reply's mail" {

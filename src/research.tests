@@ -1,9 +1,10 @@
 import test_tabs { BrowserTab, css, role }
-import server/scenarios { anonymous, kill, start }
+import server/scenarios { anonymous }
 import ./account { joined }
-import ./front_page { ask, researcher, titles }
+import ./front_page { titles }
 import ./main { play }
 import ./samples { kent }
+import ./scenes { ask, researcher, restart }
 
 pub fn fill_line(tab: BrowserTab, surname: Str, county: Str, first_year: Int, last_year: Int) {
   tab.type(role(:field, "Surname"), surname)
@@ -27,8 +28,7 @@ test "a member's lines are listed for them alone, and outlast a restart" with sc
       == ["Smith", "S530", "Kent, England", "1800–1850"]
     expect tab.value(role(:field, "Surname")) == ""
 
-    kill()
-    start([])
+    restart()
     expect ann.send(Server.research.list()).size == 1
     expect joined("bo").send(Server.research.list()).is_empty()
     expect anonymous().send(Server.research.list()) fails e and e.kind is :signed_out

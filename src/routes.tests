@@ -7,12 +7,13 @@ import ./account { signed_in }
 import ./dismissals { dismissal }
 import ./duplicates { moving }
 import ./front_page { Shelf }
+import ./mailboxes { mails_to }
 import ./main { play }
 import ./matching { Joined, Sketch, model_matches }
-import ./match_mail { mails_to }
 import ./people { invited }
 import ./replies
 import ./samples { about }
+import ./scenes { restart }
 import ./state { Frequency }
 import ./threads
 
@@ -214,10 +215,7 @@ fn Forum.take_step(edit self, edit model: Model, step: Step) {
         model.disabled.push(member)
       }
     }
-    :crash => {
-      kill()
-      start([])
-    }
+    :crash => restart()
     :choose(member, frequency) => {
       client = @client(model, member) else return
       client.send(Server.account.set_match_mail(frequency))

@@ -1,13 +1,14 @@
 import calls { Edit }
 import tasks
-import test_tabs { css, role }
-import server/scenarios { TestClient, becomes_true, kill, set_disk_fault, start, stored_rows, wait }
+import test_tabs { role }
+import server/scenarios { TestClient, becomes_true, set_disk_fault, stored_rows, wait }
 import ./account { joined, signed_in }
 import ./dismissals { dismissal }
-import ./front_page { ask, researcher, titles }
+import ./front_page { titles }
 import ./main { play }
 import ./replies
 import ./samples { about, kent }
+import ./scenes { ask, researcher, restart }
 import ./threads
 
 with scenarios
@@ -55,8 +56,7 @@ test "however a thread was seen, and though it didn't match, it stays seen" with
     change = Edit.of(about(kent("Smith"), "A miller"), about(kent("Jones")))
     _ = ann.send(Server.threads.change(1, change))
     cy.send(Server.replies.add(1, "Try Wye."))
-    kill()
-    start([])
+    restart()
     expect is_seen(bo, 1) and not is_seen(bo, 2)
   })
 }

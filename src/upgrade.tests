@@ -1,12 +1,13 @@
 import test_tabs { css, role }
 import server/members
 import server/saved_state { Tx }
-import server/scenarios { checkpoint, kill, start, stored_rows, wait }
+import server/scenarios { checkpoint, start, stored_rows, wait }
 import server/store
 import ./account { signed_in }
+import ./mailboxes { mails_to }
 import ./main { scene_settings }
-import ./match_mail { mails_to, wait_until }
 import ./samples { about, kent }
+import ./scenes { restart, wait_until }
 import ./sightings { counts, new_for }
 import ./state { Dismissal, Interest, InterestIndexes, Replies, Reply, Thread, Threads }
 import ./research
@@ -152,8 +153,7 @@ test "only those who had already turned off mail about replies start at never" {
     expect stored_rows("match_mail_choices").size == 2  // Cy's and Di's
     bo.send(Server.account.set_wants_mail(false))
     cy.send(Server.account.set_match_mail(:weekly))
-    kill()
-    start([])
+    restart()
     expect bo.send(Server.account.me()).match_mail == :daily
     expect cy.send(Server.account.me()).match_mail == :weekly
   })
