@@ -10,9 +10,9 @@ import ./people { invited }
 import ./replies
 import ./research { fill_line }
 import ./roles { Role }
-import ./samples { about, kent }
+import ./samples { about, kent, thread_by }
 import ./scenes { ask, researcher, restart }
-import ./state { Reply, Thread }
+import ./state { Reply }
 import ./threads
 import ./browse
 
@@ -108,12 +108,7 @@ test "posts that an earlier release saved are counted, once" {
   // Ann has asked on each of the last 30 hours, and Bo has replied 4 times to each query.
   for number in 1..=30 {
     at = now - 1h * (30 - number)
-    db.threads.put(number, Thread {
-      asker_id: "ann",
-      question: about(kent("Smith")),
-      asked_at: at,
-      active_at: at,
-    })
+    db.threads.put(number, thread_by("ann", asked_at: at))
 
     for reply in 1..=4 {
       db.replies.put((31 - number, reply), Reply { author_id: "bo", body: "Try Wye.", sent_at: at })

@@ -6,7 +6,7 @@ import ./browse
 import ./dismissals { dismissal, waiting_for }
 import ./main { play }
 import ./people { invited }
-import ./samples { about, kent }
+import ./samples { kent, thread_by }
 import ./scenes { ask, researcher }
 import ./state { Reply }
 import ./replies
@@ -244,9 +244,7 @@ test "in any forum, the moderator is told what goes, and each thread's time is p
   var db = State {}
   for number, sketch in sketches {
     db.threads.put(number, Thread {
-      asker_id: sketch.asker.name,
-      question: about(kent("Smith")),
-      asked_at: time_of(number, 0),
+      ..thread_by(sketch.asker.name, asked_at: time_of(number, 0)),
       active_at: time_of(number, sketch.repliers.size),
     })
 

@@ -9,8 +9,7 @@ import ./main { play }
 import ./matching { Joined, Sketch, model_matches }
 import ./people { invited }
 import ./research
-import ./rules { add_link }
-import ./samples { about, kent, knowles, line_in }
+import ./samples { about, add_link, kent, knowles, line_in, thread_by }
 import ./scenes { ask, researcher, restart }
 import ./spellings
 import ./threads
@@ -128,7 +127,6 @@ test "the members are just those that the model finds" (
     if member is not :asker and model_matches(line, label, links) { expected.add(member.name) }
   }
 
-  at = Moment.epoch()
-  thread = Thread { asker_id: "asker", question: about(label.line()), asked_at: at, active_at: at }
+  thread = thread_by("asker", question: about(label.line()))
   expect matching_members(db, thread) == expected
 }

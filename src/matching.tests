@@ -1,8 +1,6 @@
 import ../share/line { County, Surname }
 import ../share/pair { Pair }
-import ./rules { add_link }
-import ./samples { about, kent, knowles, line_in }
-import ./state { Thread }
+import ./samples { about, add_link, kent, knowles, line_in, thread_by }
 
 fn with_link() -> State {
   var db = State {}
@@ -95,13 +93,7 @@ test "the search finds just what the model does, each once" (
   var db = State {}, expected = List<Int>()
   for link in links { add_link(edit db, link.pair()) }
   for number, label in labels {
-    at = Moment.epoch()
-    db.threads.put(number, Thread {
-      asker_id: "ann",
-      question: about(label.line()),
-      asked_at: at,
-      active_at: at,
-    })
+    db.threads.put(number, thread_by("ann", question: about(label.line())))
 
     if model_matches(line, label, links) { expected.push(number) }
   }

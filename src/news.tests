@@ -1,8 +1,8 @@
 import server/private_rows { Private }
 import server/saved_state
 import ../share/post { Title }
-import ./samples { about, kent }
-import ./state { Dismissal, Interest, MailChoice, Thread }
+import ./samples { about, kent, thread_by }
+import ./state { Dismissal, Interest, MailChoice }
 
 // Bo lists Smith and Smyth, and Ann has asked about Smith once for each title.
 fn forum(titles: [Title]) -> State {
@@ -10,12 +10,7 @@ fn forum(titles: [Title]) -> State {
   db.lines.put(("bo", 1), Private("bo", Interest { line: kent("Smith") }))
   db.lines.put(("bo", 2), Private("bo", Interest { line: kent("Smyth") }))
   for i, title in titles {
-    db.threads.put(i + 1, Thread {
-      asker_id: "ann",
-      question: about(kent("Smith", 1820, 1830), title),
-      asked_at: Moment.epoch(),
-      active_at: Moment.epoch(),
-    })
+    db.threads.put(i + 1, thread_by("ann", question: about(kent("Smith", 1820, 1830), title)))
   }
 
   db

@@ -4,7 +4,7 @@ import server/scenarios { TestClient, becomes_true }
 import ./account { joined }
 import ./main { play }
 import ./people { invited }
-import ./samples { about, kent }
+import ./samples { about, kent, thread_by }
 import ./state { Thread }
 import ./threads
 
@@ -124,12 +124,7 @@ test "a thread's latest reply and its place in the lists go by the times, and no
 ) {
   (asked_at, times) = (Moment.epoch() + 100m, minutes.map(it => Moment.epoch() + 1m * it))
   var db = State {}
-  db.threads.put(1, Thread {
-    asker_id: "ann",
-    question: about(kent("Smith")),
-    asked_at,
-    active_at: Moment.epoch(),
-  })
+  db.threads.put(1, Thread { ..thread_by("ann", asked_at: asked_at), active_at: Moment.epoch() })
 
   for at, sent_at in times {
     db.replies.put((1, at + 1), Reply { author_id: "{at}", body: "Try Wye.", sent_at })

@@ -6,19 +6,8 @@ import server/private_rows { Private }
 import server/saved_state
 import ../share/pair { Pair }
 import ./roles { Role }
-import ./samples { about, kent, knowles }
-import ./state {
-  database, Dismissal, Frequency, Interest, Link, MailChoice, Move, Suggestion, Thread,
-}
-
-fn thread_by(asker_id: Str) -> Thread {
-  Thread {
-    asker_id,
-    question: about(kent("Smith")),
-    asked_at: Moment.epoch(),
-    active_at: Moment.epoch(),
-  }
-}
+import ./samples { add_link, kent, knowles, thread_by }
+import ./state { database, Dismissal, Frequency, Interest, MailChoice, Move, Suggestion, Thread }
 
 // Every change here is made at the epoch.
 fn count_post(edit times: PostTimes, author_id: Str) {
@@ -41,10 +30,6 @@ fn add_reply(edit db: State, author_id: Str, number: Int) {
 
 fn see(edit db: State, member_id: Str, thread: Int) {
   db.sightings.put((member_id, thread), Mark {})
-}
-
-pub fn add_link(edit db: State, pair: Pair) {
-  db.links.put(pair.key(), Link { pair, moderator_id: "mo", linked_at: Moment.epoch() })
 }
 
 fn dismiss(edit db: State, member_id: Str, thread: Int, last_reply: Int) {

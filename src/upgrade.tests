@@ -6,7 +6,7 @@ import server/store
 import ./account { signed_in }
 import ./mailboxes { mails_to }
 import ./main { scene_settings }
-import ./samples { about, kent }
+import ./samples { about, kent, thread_by }
 import ./scenes { restart, wait_until }
 import ./sightings { counts, new_for }
 import ./state { Dismissal, Interest, InterestIndexes, Replies, Reply, Thread, Threads }
@@ -58,11 +58,9 @@ fn save_old_forum() {
 
       for number in 1..=3 {
         db.last_thread = number
+        question = about(kent("Smith", 1820, 1830), "Query {number}")
         db.threads.put(number, Thread {
-          asker_id: ann,
-          question: about(kent("Smith", 1820, 1830), "Query {number}"),
-          asked_at: tx.now,
-          active_at: tx.now,
+          ..thread_by(ann, question: question, asked_at: tx.now),
           last_reply: [3, 1, 0][number - 1],
         })
       }
