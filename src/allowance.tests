@@ -172,7 +172,7 @@ type Steps = List<Step> where it.size <= 10
 
 data Accepted { author: Author, kind: Kind, at: Duration }
 
-data Forum {
+data History {
   admin: TestClient,
   authors: List<(TestClient, Text)>,
   thread: Int,  // The admin asks this, and the others reply to it.
@@ -181,7 +181,7 @@ data Forum {
   moderators: Set<Author> = Set(),
 }
 
-fn Forum.post(edit self, author: Author, kind: Kind, burst: Burst) {
+fn History.post(edit self, author: Author, kind: Kind, burst: Burst) {
   limit = if kind is :query { 20 } else { 100 }
   size = match burst {
     :one => 1
@@ -204,7 +204,7 @@ fn Forum.post(edit self, author: Author, kind: Kind, burst: Burst) {
   }
 }
 
-fn Forum.take_step(edit self, step: Step) {
+fn History.take_step(edit self, step: Step) {
   match step {
     :post(author, kind, burst) => @post(author, kind, burst)
     :pause(pause) => {
@@ -244,11 +244,11 @@ test "after any history, a post is accepted just if its author has some allowanc
   play(() => {
     admin = signed_in("admin")
     thread = admin.send(Server.threads.ask(about(kent("Smith"))))
-    var forum = Forum { admin, authors: Author.all.map(author => invited(author.name)), thread }
+    var history = History { admin, authors: Author.all.map(author => invited(author.name)), thread }
 
     // Generated steps seldom reach a limit, so each history begins and ends with a burst.
-    forum.post(:ann, first, :half)
-    for step in steps { forum.take_step(step) }
-    forum.post(:ann, first, :all)
+    history.post(:ann, first, :half)
+    for step in steps { history.take_step(step) }
+    history.post(:ann, first, :all)
   })
 }

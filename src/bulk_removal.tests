@@ -3,24 +3,24 @@ import test_tabs { css }
 import server/scenarios { TestClient, checkpoint, set_peer, wait }
 import ./account { joined, signed_in }
 import ./browse
+import ./cast { Forum }
 import ./dismissals { dismissal, waiting_for }
 import ./main { play }
-import ./people { invited }
 import ./samples { kent, thread_by }
-import ./scenes { ask, researcher }
+import ./scenes { ask }
 import ./state { Reply }
 import ./replies
 import ./front_page
+import ./research
 
 with scenarios
 
-data Forum { ann: TestClient, bo: TestClient, cy: TestClient, mo: TestClient, cy_id: Text }
-
 // Cy asks three queries. The first has no replies, the second has one of hers, and the third has
 // Ann's and then hers. Ann asks a fourth, which Bo dismisses, and Cy's reply brings it back.
-fn Forum.new() -> Forum {
-  (ann, bo) = (joined("ann"), researcher("bo", [kent("Smith")]))
-  ((cy, cy_id), (mo, _)) = (invited("cy"), invited("mo", :moderator))
+fn flooded_forum() -> Forum {
+  forum = Forum()
+  Forum { ann, bo, cy, .. } = forum
+  bo.send(Server.research.add(kent("Smith")))
   for _ in 0..3 { ask(cy, kent("Jones"), "Buy watches") }
   cy.send(Server.replies.add(2, "Cheap"))
   ann.send(Server.replies.add(3, "Try Wye."))
@@ -29,10 +29,8 @@ fn Forum.new() -> Forum {
   bo.send(dismissal(4, 0))
   cy.send(Server.replies.add(4, "Cheapest"))
   expect waiting_for(bo) == [4]
-  Forum { ann, bo, cy, mo, cy_id }
+  forum
 }
-
-fn Forum.disable_cy(self) { @mo.send(Server.people.set_disabled(@cy_id, true)) }
 
 // Each thread's number and the words of its replies, with the latest activity first.
 fn Forum.posts(self) -> List<(Int, List<Text>)> {
@@ -58,8 +56,8 @@ fn counts(plan: Plan) -> (Int, Int, Int) {
 
 test "from any post of someone who is disabled or has left, a moderator removes them all" {
   play(() => {
-    forum = Forum()
-    if each(true, false) { forum.disable_cy() } else { forum.cy.send(Server.account.leave()) }
+    forum = flooded_forum()
+    if each(true, false) { forum.disable("cy") } else { forum.cy.send(Server.account.leave()) }
     post = each(
       Post { thread: 1 },
       Post { thread: 3 },
@@ -75,8 +73,8 @@ test "from any post of someone who is disabled or has left, a moderator removes 
 
 test "a moderator is told what will go and what will stay, and has to confirm" with test_tabs {
   play(() => {
-    forum = Forum()
-    forum.disable_cy()
+    forum = flooded_forum()
+    forum.disable("cy")
     (address, place, ends_at) = each(
       ("/queries/1", "the query", "/"),
       ("/queries/2", "reply 1", "/"),
@@ -102,10 +100,10 @@ test "a moderator is told what will go and what will stay, and has to confirm" w
 
 test "it's only offered to moderators, and on the posts that it's allowed for" with test_tabs {
   play(() => {
-    forum = Forum()
+    forum = flooded_forum()
     offers = css("button", text: "Remove all their posts")
     expect forum.mo.open_tab("/queries/3").count(offers) == 0
-    forum.disable_cy()
+    forum.disable("cy")
     expect forum.ann.open_tab("/queries/3").count(offers) == 0
     tab = forum.mo.open_tab("/queries/3")
     expect tab.count(offers) == 2 and not tab.is_visible("Remove all their posts, from reply 1")
@@ -114,8 +112,8 @@ test "it's only offered to moderators, and on the posts that it's allowed for" w
 
 test "if the figures change before the moderator confirms, they're asked again" with test_tabs {
   play(() => {
-    forum = Forum()
-    forum.disable_cy()
+    forum = flooded_forum()
+    forum.disable("cy")
     tab = forum.mo.open_tab("/queries/4")
     tab.click("Remove all their posts, from reply 1")
     forum.bo.send(Server.replies.add(1, "Stop it."))
@@ -149,18 +147,18 @@ test "a figure that's zero is left out of what a moderator is told" with test_ta
 
 test "it's refused for any other author, even if they were disabled a moment ago" {
   play(() => {
-    forum = Forum()
+    forum = flooded_forum()
     before = forum.posts()
     expect forum.mo.send(Server.bulk_removal.plan(Post { thread: 1 })) fails e
       and e.kind is :forbidden
 
-    forum.disable_cy()
+    forum.disable("cy")
     for anns in [Post { thread: 4 }, Post { thread: 3, reply: 1 }] {
       expect forum.mo.send(Server.bulk_removal.plan(anns)) fails e and e.kind is :forbidden
     }
 
     removal = removal_from(forum.mo, Post { thread: 1 })
-    forum.mo.send(Server.people.set_disabled(forum.cy_id, false))
+    forum.enable("cy")
     expect forum.mo.send(removal) fails e and e.kind is :forbidden
     expect forum.posts() == before
   })
@@ -168,7 +166,7 @@ test "it's refused for any other author, even if they were disabled a moment ago
 
 test "it's refused for a member, and it leaves the posts of another who has the same name" {
   play(() => {
-    (forum, namesake) = (Forum(), joined("di"))
+    (forum, namesake) = (flooded_forum(), joined("di"))
     _ = namesake.send(Server.account.rename(calls.Edit.of("di", "cy")))
     ask(namesake, kent("Brown"), "A baker")
     namesake.send(Server.replies.add(5, "Any news?"))
@@ -185,7 +183,7 @@ test "it's refused for a member, and it leaves the posts of another who has the 
 
 test "a thread loses its place, and unsent mail is dropped, as when a reply is removed by hand" {
   play(() => {
-    forum = Forum()
+    forum = flooded_forum()
     wait(1h)
     set_peer("smtp", :down)
     ask(forum.ann, kent("Brown"), "A baker")
@@ -193,7 +191,7 @@ test "a thread loses its place, and unsent mail is dropped, as when a reply is r
     forum.cy.send(Server.replies.add(5, "Cheap"))
     wait(25h)
     forum.cy.send(Server.replies.add(3, "Cheap"))
-    forum.disable_cy()
+    forum.disable("cy")
     forum.mo.send(removal_from(forum.mo, Post { thread: 1 }))
     expect forum.posts() == [(5, []), (4, []), (3, ["Try Wye."])]
 
@@ -206,8 +204,8 @@ test "a thread loses its place, and unsent mail is dropped, as when a reply is r
 
 test "a reply that races the removal is either refused or kept" {
   play(() => {
-    forum = Forum()
-    forum.disable_cy()
+    forum = flooded_forum()
+    forum.disable("cy")
     removal = removal_from(forum.mo, Post { thread: 1 })
     simulate(only: [], () => {
       answers = tasks.map_index(2, i => {

@@ -5,13 +5,13 @@ import server/scenarios {
   TestClient, becomes_true, checkpoint, move_clock, start, stored_rows, wait,
 }
 import ../share/post { Body }
-import ./account { joined, signed_in }
+import ./account { signed_in }
 import ./browse
 import ./bulk_removal { Post }
+import ./cast { Forum }
 import ./dismissals { dismissal, waiting_for }
 import ./listing { Summary }
 import ./main { play }
-import ./people { invited }
 import ./replies
 import ./samples { about, kent, line_in }
 import ./scenes { ask, researcher, restart, wait_until }
@@ -19,16 +19,9 @@ import ./sightings { counts, new_for }
 
 with scenarios
 
-data Forum { ann: TestClient, bo: TestClient, cy: TestClient, mo: TestClient, bo_id: Text }
-
-fn Forum.empty() -> Forum {
-  ((bo, bo_id), (mo, _)) = (invited("bo"), invited("mo", :moderator))
-  Forum { ann: joined("ann"), bo, cy: joined("cy"), mo, bo_id }
-}
-
 // Ann asks query 1 at 09:00, and query 2 at 10:00.
-fn Forum.new() -> Forum {
-  forum = Forum.empty()
+fn asked_twice() -> Forum {
+  forum = Forum()
   ask(forum.ann, smith(), "A miller")
   at(10)
   ask(forum.ann, smith(), "The miller again")
@@ -44,8 +37,6 @@ pub fn moving(moderator: TestClient, duplicate: Int, kept: Int) -> calls.ExportC
   told = moderator.send(Server.duplicates.plan(duplicate, kept))
   Server.duplicates.remove(Seen.of(told.duplicate), kept)
 }
-
-fn Forum.move(self, duplicate: Int, kept: Int) { @mo.send(moving(@mo, duplicate, kept)) }
 
 fn Forum.cards(self) -> List<Summary> {
   @ann.send(Server.browse.search(:everything, "", "", 1)).threads.map(it => copy it.summary)
@@ -67,8 +58,8 @@ fn byline(author: Str, sent_at: Moment) -> Text { "{author} at {"{sent_at}"[11..
 fn latest_on(card: Summary) -> Text? { card.latest_reply.map(it => byline(it.author, it.sent_at)) }
 
 // It's 15:00, and both queries have two replies.
-fn Forum.with_split_replies() -> Forum {
-  forum = Forum()
+fn with_split_replies() -> Forum {
+  forum = asked_twice()
   at(11)
   forum.bo.send(Server.replies.add(1, "Try Wye."))
   at(12)
@@ -84,7 +75,7 @@ fn Forum.with_split_replies() -> Forum {
 
 test "the kept query has all the replies in the order that they were sent, even after a restart" {
   play(() => {
-    (forum, since) = (Forum.with_split_replies(), checkpoint())
+    (forum, since) = (with_split_replies(), checkpoint())
     told = forum.mo.send(Server.duplicates.plan(2, 1))
     expect (told.title, told.label, told.reply_count) == ("A miller", smith(), 2)
     forum.move(2, 1)
@@ -108,7 +99,7 @@ test "the kept query has all the replies in the order that they were sent, even 
 
 test "the author of a moved reply is mailed later ones, and can still edit or remove it" {
   play(() => {
-    forum = Forum.with_split_replies()
+    forum = with_split_replies()
     forum.move(2, 1)
     at(16)
     since = checkpoint()
@@ -133,7 +124,7 @@ test "the author of a moved reply is mailed later ones, and can still edit or re
 
 test "the kept query is listed by its latest reply, or by its asking if that's later" {
   play(() => {
-    forum = Forum.empty()
+    forum = Forum()
     ask(forum.ann, smith(), "First")
     at(9, minute: 30)
     forum.bo.send(Server.replies.add(1, "Try Wye."))
@@ -161,7 +152,7 @@ test "the kept query is listed by its latest reply, or by its asking if that's l
 
 test "a hundred replies are paged in the order that they were sent, and no allowance changes" {
   play(() => {
-    forum = Forum()
+    forum = asked_twice()
     for number in 0..100 {
       forum.bo.send(Server.replies.add(1 + number % 2, Body("Reply {number}")))
       wait(1s)
@@ -183,14 +174,14 @@ test "a hundred replies are paged in the order that they were sent, and no allow
 
 test "the kept query stays its asker's, and takes the replies of those who have gone" {
   play(() => {
-    forum = Forum.empty()
+    forum = Forum()
     ask(forum.ann, smith(), "A miller")
     forum.ann.send(Server.threads.set_solved(1, true))
     ask(forum.cy, line_in("Devon, England", "Jones", 1820, 1830), "A baker")
     forum.cy.send(Server.replies.add(2, "Any news?"))
     forum.bo.send(Server.replies.add(2, "Buy watches"))
     forum.cy.send(Server.account.leave())
-    forum.mo.send(Server.people.set_disabled(forum.bo_id, true))
+    forum.disable("bo")
     forum.move(2, 1)
 
     page = forum.ann.send(Server.threads.one(1))
@@ -207,7 +198,7 @@ test "the kept query stays its asker's, and takes the replies of those who have 
 
 test "it's refused for a member, for a wrong number, and if either query has changed too much" {
   play(() => {
-    forum = Forum()
+    forum = asked_twice()
     forum.bo.send(Server.replies.add(2, "Try Wye."))
     confirming = moving(forum.mo, 2, 1)
     for member in [copy forum.ann, copy forum.bo] {
@@ -234,7 +225,7 @@ test "it's refused for a member, for a wrong number, and if either query has cha
 
 test "it's refused if the duplicate was edited, and not for a change that doesn't matter" {
   play(() => {
-    forum = Forum()
+    forum = asked_twice()
     for words in ["Try Wey.", "Buy watches"] { forum.bo.send(Server.replies.add(2, words)) }
     stale = moving(forum.mo, 2, 1)
     was = about(smith(), "The miller again")
@@ -254,7 +245,7 @@ test "it's refused if the duplicate was edited, and not for a change that doesn'
 
 test "in a tie, the kept query's own replies come first, and the others keep their order" {
   play(() => {
-    forum = Forum()
+    forum = asked_twice()
     move_clock(0s - 50s)  // The time of each change stands still until the clock has caught up.
     for (thread, words) in [(2, "Third"), (1, "First"), (2, "Fourth"), (1, "Second")] {
       forum.bo.send(Server.replies.add(thread, words))
@@ -269,8 +260,8 @@ test "in a tie, the kept query's own replies come first, and the others keep the
 // ## Screens from before a move
 
 // Ann has asked query 1 and Cy query 2, and Bo has sent the same reply to both.
-fn Forum.with_twin_replies() -> Forum {
-  forum = Forum.empty()
+fn with_twin_replies() -> Forum {
+  forum = Forum()
   for asker in [copy forum.ann, copy forum.cy] { ask(asker, smith(), "A miller") }
   for thread in [1, 2] {
     forum.bo.send(Server.replies.add(thread, "Try Wye."))
@@ -305,7 +296,7 @@ fn click_and_reconnect(tab: BrowserTab, button: Str) {
 test "a reply is removed where it now is, from a screen that still shows the duplicate"
     with test_tabs {
   play(() => {
-    forum = Forum.with_twin_replies()
+    forum = with_twin_replies()
     (tab, removal) = (lagging_tab(forum.bo), replies.removal(2, 1, "Try Wye."))
     tab.click("Remove reply 1")
     kept = forum.move_once_or_twice()
@@ -323,7 +314,7 @@ test "a reply is removed where it now is, from a screen that still shows the dup
 test "a reply is edited where it now is, from a screen that still shows the duplicate"
     with test_tabs {
   play(() => {
-    forum = Forum.with_twin_replies()
+    forum = with_twin_replies()
     tab = lagging_tab(forum.bo)
     tab.click("Edit reply 1")
     tab.type("Edited reply", "Try Chilham.")
@@ -343,8 +334,8 @@ test "a reply is edited where it now is, from a screen that still shows the dupl
 
 test "a moved reply still stands for its author, when all their posts are removed" {
   play(() => {
-    forum = Forum.with_twin_replies()
-    forum.mo.send(Server.people.set_disabled(forum.bo_id, true))
+    forum = with_twin_replies()
+    forum.disable("bo")
     planning = Server.bulk_removal.plan(Post { thread: 2, reply: 1 })
     told = forum.mo.send(planning)
     kept = forum.move_once_or_twice()
@@ -385,7 +376,7 @@ test "whichever screen showed a reply, it's called removed exactly when it can't
 ) {
   set_time_limit(5m)
   play(() => {
-    forum = Forum.empty()
+    forum = Forum()
     for _ in 0..4 { ask(forum.ann, smith(), "A miller") }
 
     // Generated events seldom move a reply, so each history begins with that.
@@ -418,7 +409,7 @@ test "whichever screen showed a reply, it's called removed exactly when it can't
 
 test "of replies that race a move, each that's accepted is kept once" {
   play(() => {
-    forum = Forum()
+    forum = asked_twice()
     forum.bo.send(Server.replies.add(2, "Early"))
     calls = [
       (copy forum.mo, moving(forum.mo, 2, 1)),
@@ -440,7 +431,7 @@ test "of replies that race a move, each that's accepted is kept once" {
 
 test "an edit and a removal that race a move both take effect" {
   play(() => {
-    forum = Forum.with_split_replies()
+    forum = with_split_replies()
     editing = Server.replies.change(2, 1, Edit.of("Baptized at Wye.", "Baptized in 1821."))
     (removing, confirming) = (replies.removal(2, 2, "Buried there too."), moving(forum.mo, 2, 1))
     simulate(only: [], () => {
@@ -458,7 +449,7 @@ test "an edit and a removal that race a move both take effect" {
 
 test "if two moderators each remove the query that the other keeps, one has all the replies" {
   play(() => {
-    (forum, admin) = (Forum.with_split_replies(), signed_in("admin"))
+    (forum, admin) = (with_split_replies(), signed_in("admin"))
     calls = [(copy forum.mo, moving(forum.mo, 2, 1)), (copy admin, moving(admin, 1, 2))]
     simulate(only: [], () => {
       answers = tasks.map_index(2, i => calls[i].0.post_call(calls[i].1).status())
@@ -471,7 +462,7 @@ test "if two moderators each remove the query that the other keeps, one has all 
 
 test "a move is whole or not made at all, even if the server crashes or its disk fails" {
   play(() => {
-    forum = Forum.with_split_replies()
+    forum = with_split_replies()
     confirming = moving(forum.mo, 2, 1)
     answer = simulate(() => forum.mo.post_call(confirming))
     if forum.listed() == [1] {
@@ -488,7 +479,7 @@ test "a move is whole or not made at all, even if the server crashes or its disk
 
 test "a move doesn't bring a dismissed query back, and the next reply does" {
   play(() => {
-    (forum, di) = (Forum(), researcher("di", [smith()]))
+    (forum, di) = (asked_twice(), researcher("di", [smith()]))
     is_dismissed_first = each(true, false)
     if is_dismissed_first { di.send(dismissal(1, 0)) }
     for _ in 0..3 { forum.bo.send(Server.replies.add(2, "Try Wye.")) }
@@ -502,7 +493,7 @@ test "a move doesn't bring a dismissed query back, and the next reply does" {
 
 test "a query that a reply has brought back stays back" {
   play(() => {
-    (forum, di) = (Forum(), researcher("di", [smith()]))
+    (forum, di) = (asked_twice(), researcher("di", [smith()]))
     di.send(dismissal(1, 0))
     for thread in [1, 2] { forum.bo.send(Server.replies.add(thread, "Try Wye.")) }
     forum.move(2, 1)
@@ -512,7 +503,7 @@ test "a query that a reply has brought back stays back" {
 
 test "having dismissed the duplicate, or written in it, says nothing of the kept query" {
   play(() => {
-    (forum, di) = (Forum(), researcher("di", [smith()]))
+    (forum, di) = (asked_twice(), researcher("di", [smith()]))
     di.send(Server.replies.add(2, "Try Wye."))
     di.send(dismissal(2, 1))
     forum.move(2, 1)
@@ -522,7 +513,7 @@ test "having dismissed the duplicate, or written in it, says nothing of the kept
 
 test "a screen from before a move can't dismiss or remove the replies that it didn't have" {
   play(() => {
-    forum = Forum()
+    forum = asked_twice()
     ask(forum.ann, smith(), "And again")
     forum.bo.send(Server.replies.add(2, "Try Wye."))
     stale = [
@@ -554,7 +545,7 @@ fn asking(moderator: TestClient, duplicate: Int, kept: Str) -> BrowserTab {
 
 test "a moderator or an admin is told what stays, confirms, and is then on it" with test_tabs {
   play(() => {
-    forum = Forum.with_split_replies()
+    forum = with_split_replies()
     tab = asking(signed_in(each("mo", "admin")), 2, "1")
     expect tab.is_visible("Remove this query as a duplicate of no. 1?")
       and tab.is_visible(
@@ -580,7 +571,7 @@ test "a moderator or an admin is told what stays, confirms, and is then on it" w
 
 test "nothing is said of replies if there are none to move" with test_tabs {
   play(() => {
-    tab = asking(Forum().mo, 2, "1")
+    tab = asking(asked_twice().mo, 2, "1")
     expect tab.has_text(css("dialog"), "A miller") and not tab.has_text(css("dialog"), "repl")
     tab.click("Remove duplicate")
     expect tab.address() == "/queries/1"
@@ -589,7 +580,7 @@ test "nothing is said of replies if there are none to move" with test_tabs {
 
 test "it isn't offered to a member, not even the asker" with test_tabs {
   play(() => {
-    forum = Forum()
+    forum = asked_twice()
     for member in [forum.ann, forum.bo] {
       tab = member.open_tab("/queries/2")
       expect tab.is_visible("The miller again") and not tab.is_visible("Remove as a duplicate")
@@ -599,7 +590,7 @@ test "it isn't offered to a member, not even the asker" with test_tabs {
 
 test "a moderator is shown why they're refused, and can start again" with test_tabs {
   play(() => {
-    forum = Forum()
+    forum = asked_twice()
     forum.bo.send(Server.replies.add(2, "Try Wye."))
     (tab, error) = (asking(forum.mo, 2, "2"), css(".form-error"))
     expect tab.texts(error)
@@ -628,7 +619,7 @@ test "a moderator is shown why they're refused, and can start again" with test_t
 
 test "a moderator is told if the duplicate goes while they're being asked" with test_tabs {
   play(() => {
-    forum = Forum()
+    forum = asked_twice()
     tab = asking(forum.mo, 2, "1")
     forum.ann.send(Server.threads.remove(threads.as_seen(forum.ann, 2)))
     wait(each(0s, 15s))

@@ -2,7 +2,7 @@
 import server/scenarios { Checkpoint, last_as_reply, write_bytes }
 
 // The threads that each mail about new matches to this member has listed.
-pub fn mails_to(name: Str, since: Checkpoint) -> List<List<Int>> {
+pub fn mailed_matches(since: Checkpoint, name: Str) -> List<List<Int>> {
   since.outgoing_calls("MAIL {name}@example.com")
     .map(call => last_as_reply([call]))
     .filter(it => it.header("subject").ends_with("your research"))
@@ -12,10 +12,12 @@ pub fn mails_to(name: Str, since: Checkpoint) -> List<List<Int>> {
     )
 }
 
-// The words of each reply that this member has been mailed.
-pub fn mailed_words(since: Checkpoint, name: Str) -> List<Text> {
+// The words of each reply that this member has been mailed, or just of those by one author.
+pub fn mailed_replies(since: Checkpoint, name: Str, author: Str = "") -> List<Text> {
   since.outgoing_calls("MAIL {name}@example.com")
-    .map(call => Text(last_as_reply([call]).body.lines()[2]))
+    .map(call => last_as_reply([call]))
+    .filter(it => it.body.starts_with(author))
+    .map(it => Text(it.body.lines()[2]))
 }
 
 // Plays a relay for one connection, and returns the mail if the server completes it.

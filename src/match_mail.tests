@@ -1,16 +1,17 @@
 import calls { Edit }
 import test_tabs { css, open_tab }
 import server/scenarios {
-  Checkpoint, TestClient, becomes_true, checkpoint, close, kill, last_as_reply, listen_at,
-  move_clock, send_sigterm, set_peer, start, stored_rows, wait,
+  TestClient, becomes_true, checkpoint, close, kill, last_as_reply, listen_at, move_clock,
+  send_sigterm, set_peer, start, stored_rows, wait,
 }
 import ../share/line { Line, Surname }
 import ../share/post { Title }
 import ./account { joined, sign_in_by_form, signed_in }
+import ./cast { Forum }
 import ./dismissals { dismissal }
-import ./mailboxes { mails_to, receive_mail }
+import ./mailboxes { mailed_matches, receive_mail }
 import ./main { play }
-import ./people { invited }
+import ./people { id_of }
 import ./replies
 import ./research
 import ./samples { about, kent, knowles }
@@ -22,23 +23,11 @@ import ./front_page
 
 with scenarios
 
-data Forum {
-  ann: TestClient,
-  bo: TestClient,
-  cy: TestClient,
-  mo: TestClient,
-  bo_id: Text,
-  opened: Checkpoint,
+fn bo_lists_smith() -> Forum {
+  forum = Forum()
+  forum.bo.send(Server.research.add(kent("Smith")))
+  forum
 }
-
-// Bo lists Smith.
-fn Forum.new() -> Forum {
-  ((bo, bo_id), (mo, _)) = (invited("bo"), invited("mo", :moderator))
-  bo.send(Server.research.add(kent("Smith")))
-  Forum { ann: joined("ann"), bo, cy: joined("cy"), mo, bo_id, opened: checkpoint() }
-}
-
-fn Forum.mails(self, name: Str) -> List<List<Int>> { mails_to(name, @opened) }
 
 fn label(surname: Surname) -> Line { kent(surname, 1820, 1830) }
 
@@ -60,7 +49,7 @@ fn open_thread(member: TestClient, thread: Int) {
 test "a member is told of a match once, on the next morning, and it's new until they open it"
     with test_tabs {
   play(() => {
-    forum = Forum()
+    forum = bo_lists_smith()
     Forum { ann, bo, cy, opened, .. } = forum
     ann.send(Server.research.add(kent("Smith")))
     ask_about(ann, "Smyth")
@@ -95,7 +84,7 @@ test "a member is told of a match once, on the next morning, and it's new until 
 
 test "an old query that a link finds is new, and is told of once however often it's linked" {
   play(() => {
-    forum = Forum()
+    forum = bo_lists_smith()
     Forum { ann, bo, mo, .. } = forum
     bo.send(Server.research.add(kent("Knowles")))
     ask_about(ann, "Noles")
@@ -106,20 +95,20 @@ test "an old query that a link finds is new, and is told of once however often i
     last = bo.send(Server.front_page.get(:waiting, none, 3)).cards[4]
     expect counts(bo) == (45, 1, 0) and last.summary.number == 1 and last.is_new
     wait_until(:tuesday, 8)
-    expect forum.mails("bo") == [[1]]
+    expect forum.mailed_matches("bo") == [[1]]
 
     mo.send(Server.spellings.unlink(knowles()))
     expect counts(bo) == (44, 0, 0)
     wait_until(:wednesday, 12)
     mo.send(Server.spellings.link(knowles()))
     wait_until(:thursday, 12)
-    expect counts(bo) == (45, 1, 0) and forum.mails("bo") == [[1]]
+    expect counts(bo) == (45, 1, 0) and forum.mailed_matches("bo") == [[1]]
   })
 }
 
 test "a mail leaves out what has been opened, dismissed, removed or relabeled" with test_tabs {
   play(() => {
-    forum = Forum()
+    forum = bo_lists_smith()
     Forum { ann, bo, cy, mo, .. } = forum
     for _ in 0..5 { ask_about(ann, "Smith") }
     open_thread(bo, 1)
@@ -129,22 +118,22 @@ test "a mail leaves out what has been opened, dismissed, removed or relabeled" w
     relabel(ann, 4, "Jones")
     expect counts(bo) == (3, 1, 0)
     wait_until(:tuesday, 12)
-    expect forum.mails("bo") == [[5]]
+    expect forum.mailed_matches("bo") == [[5]]
     relabel(ann, 4, "Smith")
     wait_until(:wednesday, 12)
-    expect forum.mails("bo") == [[5], [4]]
+    expect forum.mailed_matches("bo") == [[5], [4]]
   })
 }
 
 test "a mail lists the latest 20, and the rest count as told of" with test_tabs {
   play(() => {
-    forum = Forum()
+    forum = bo_lists_smith()
     Forum { ann, bo, mo, opened, .. } = forum
     bo.send(Server.research.add(kent("Jones")))
     ask_about(ann, "Jones")
     for _ in 0..25 { ask_about(mo, "Smith") }
     wait_until(:wednesday, 12)
-    expect forum.mails("bo") == [List.filled_by(20, i => 26 - i)]
+    expect forum.mailed_matches("bo") == [List.filled_by(20, i => 26 - i)]
     sent = last_as_reply(opened.outgoing_calls("MAIL bo@example.com"))
     expect sent.header("subject").starts_with("26 new") and sent.contains("There are 6 more.")
 
@@ -160,7 +149,7 @@ test "a mail lists the latest 20, and the rest count as told of" with test_tabs 
 
 test "weekly mail waits for Monday, and someone who chose never can catch up" {
   play(() => {
-    forum = Forum()
+    forum = bo_lists_smith()
     Forum { ann, bo, cy, opened, .. } = forum
     bo.send(Server.account.set_match_mail(:weekly))
     cy.send(Server.research.add(kent("Smith")))
@@ -174,7 +163,7 @@ test "weekly mail waits for Monday, and someone who chose never can catch up" {
     wait_until(:next_monday, 6, minute: 59)
     expect opened.outgoing_calls("MAIL").is_empty()
     wait_until(:next_monday, 7, minute: 5)
-    expect forum.mails("bo") == [[3, 2]] and counts(cy) == (2, 2, 0)
+    expect forum.mailed_matches("bo") == [[3, 2]] and counts(cy) == (2, 2, 0)
     ann.send(Server.replies.add(1, "Try Wye."))
     wait_until(:next_monday, 12)
     expect opened.outgoing_calls("MAIL cy@example.com").size == 1
@@ -182,24 +171,24 @@ test "weekly mail waits for Monday, and someone who chose never can catch up" {
     cy.send(Server.account.set_match_mail(:daily))
     ask_about(cy, "Smith")  // This is new for Bo, who won't hear of it for a week.
     wait_until(:next_tuesday, 6, minute: 59)
-    expect forum.mails("cy").is_empty()
+    expect forum.mailed_matches("cy").is_empty()
     wait_until(:next_tuesday, 7, minute: 5)
-    expect forum.mails("cy") == [[3, 2]] and forum.mails("bo") == [[3, 2]]
+    expect forum.mailed_matches("cy") == [[3, 2]] and forum.mailed_matches("bo") == [[3, 2]]
   })
 }
 
 test "a disabled member is told once they're enabled, and one who leaves is forgotten" {
   play(() => {
-    forum = Forum()
-    Forum { ann, mo, bo_id, .. } = forum
+    forum = bo_lists_smith()
+    (ann, bo_id) = (copy forum.ann, id_of(forum.mo, "bo"))
     ask_about(ann, "Smith")
-    mo.send(Server.people.set_disabled(bo_id, true))
+    forum.disable("bo")
     wait_until(:tuesday, 12)
-    mo.send(Server.people.set_disabled(bo_id, false))
+    forum.enable("bo")
     wait_until(:wednesday, 6, minute: 59)
-    expect forum.mails("bo").is_empty()
+    expect forum.mailed_matches("bo").is_empty()
     wait_until(:wednesday, 7, minute: 5)
-    expect forum.mails("bo") == [[1]]
+    expect forum.mailed_matches("bo") == [[1]]
 
     bo = signed_in("bo")
     mark_all(bo)
@@ -213,7 +202,7 @@ test "a disabled member is told once they're enabled, and one who leaves is forg
 
 test "a mail's links work for someone who has to sign in first" with test_tabs {
   play(() => {
-    forum = Forum()
+    forum = bo_lists_smith()
     for _ in 0..2 { ask_about(forum.ann, "Smith") }
     tab = open_tab("/queries/1", browser: "laptop")
     expect new_for(forum.bo) == [2, 1]
@@ -239,26 +228,26 @@ fn tables_that_name(id: Str) -> List<Text> {
 
 test "mornings that the server missed are made up for with one mail" {
   play(() => {
-    forum = Forum()
+    forum = bo_lists_smith()
     ask_about(forum.ann, "Smith")
     wait_until(:monday, 12)
     if each(true, false) { kill() } else { send_sigterm() }
     wait_until(:thursday, 12)
     start([])
     wait_until(:thursday, 12, minute: 5)
-    expect forum.mails("bo") == [[1]]
+    expect forum.mailed_matches("bo") == [[1]]
     ask_about(forum.ann, "Smith")
     restart()
     wait_until(:friday, 6, minute: 59)
-    expect forum.mails("bo") == [[1]]
+    expect forum.mailed_matches("bo") == [[1]]
     wait_until(:friday, 12)
-    expect forum.mails("bo") == [[1], [2]]
+    expect forum.mailed_matches("bo") == [[1], [2]]
   })
 }
 
 test "weekly mail is made up for only if the server missed a Monday morning" {
   play(() => {
-    forum = Forum()
+    forum = bo_lists_smith()
     forum.bo.send(Server.account.set_match_mail(:weekly))
     ask_about(forum.ann, "Smith")
     kill()
@@ -267,15 +256,15 @@ test "weekly mail is made up for only if the server missed a Monday morning" {
     wait_until(day, hour)
     start([])
     wait(5m)
-    expect forum.mails("bo") == if is_missed { [[1]] } else { [] }
+    expect forum.mailed_matches("bo") == if is_missed { [[1]] } else { [] }
     wait_until(:next_tuesday, 12)
-    expect forum.mails("bo") == [[1]]
+    expect forum.mailed_matches("bo") == [[1]]
   })
 }
 
 test "mornings that the relay missed are made up for with one mail, of what's new by then" {
   play(() => {
-    forum = Forum()
+    forum = bo_lists_smith()
     set_peer("smtp", :down)
     for day in [Day.monday, :tuesday, :wednesday] {
       wait_until(day, 10)
@@ -287,22 +276,22 @@ test "mornings that the relay missed are made up for with one mail, of what's ne
     wait_until(:thursday, 12)
     set_peer("smtp", :ok)
     wait_until(:thursday, 12, minute: 15)
-    expect forum.mails("bo") == [[3, 2]]
+    expect forum.mailed_matches("bo") == [[3, 2]]
     wait_until(:friday, 7, minute: 5)
-    expect forum.mails("bo") == [[3, 2]]
+    expect forum.mailed_matches("bo") == [[3, 2]]
   })
 }
 
 test "weekly mail isn't given up, however long the relay is down" {
   play(() => {
-    forum = Forum()
+    forum = bo_lists_smith()
     forum.bo.send(Server.account.set_match_mail(:weekly))
     ask_about(forum.ann, "Smith")
     set_peer("smtp", :down)
     wait(24h * 12)
     set_peer("smtp", :ok)
     wait(15m)
-    expect forum.mails("bo") == [[1]]
+    expect forum.mailed_matches("bo") == [[1]]
   })
 }
 
@@ -312,14 +301,14 @@ fn Forum.change_bo(self, change: Change) {
   match change {
     :mark_one => @bo.send(Server.sightings.mark([1]))
     :choose_never => @bo.send(Server.account.set_match_mail(:off))
-    :be_disabled => @mo.send(Server.people.set_disabled(@bo_id, true))
+    :be_disabled => @disable("bo")
     :leave => @bo.send(Server.account.leave())
   }
 }
 
 test "a mail that's waiting for the relay follows what its member does" {
   play(() => {
-    (forum, change) = (Forum(), each(Change.mark_one, :choose_never, :be_disabled, :leave))
+    (forum, change) = (bo_lists_smith(), each(Change.mark_one, :choose_never, :be_disabled, :leave))
     for _ in 0..2 { ask_about(forum.ann, "Smith") }
     set_peer("smtp", :down)
     wait_until(:tuesday, 8)
@@ -327,13 +316,13 @@ test "a mail that's waiting for the relay follows what its member does" {
     expect stored_rows("kit_jobs").size == if change is :leave { 0 } else { 1 }
     set_peer("smtp", :ok)
     wait_until(:wednesday, 12)
-    expect forum.mails("bo") == if change is :mark_one { [[2]] } else { [] }
+    expect forum.mailed_matches("bo") == if change is :mark_one { [[2]] } else { [] }
   })
 }
 
 test "while the relay is slow to confirm a mail, the forum answers, and the mail counts" {
   play(() => {
-    (forum, change) = (Forum(), each(Change.mark_one, :choose_never, :be_disabled, :leave))
+    (forum, change) = (bo_lists_smith(), each(Change.mark_one, :choose_never, :be_disabled, :leave))
     for _ in 0..2 { ask_about(forum.ann, "Smith") }
     set_peer("smtp", :slow(5m))
     wait_until(:tuesday, 7, minute: 1)
@@ -341,14 +330,14 @@ test "while the relay is slow to confirm a mail, the forum answers, and the mail
     expect stored_rows("told").is_empty()
     wait(5m)  // A longer wait would jump past the time that the relay has to confirm in.
     wait_until(:wednesday, 12)
-    expect forum.mails("bo") == [[2, 1]]
+    expect forum.mailed_matches("bo") == [[2, 1]]
     expect stored_rows("told").size == if change is :leave { 0 } else { 2 }
   })
 }
 
 test "a thread that's seen while the relay is slow to answer is left out after all" {
   play(() => {
-    forum = Forum()
+    forum = bo_lists_smith()
     for _ in 0..2 { ask_about(forum.ann, "Smith") }
     listen_at("relay", 2525)
     kill()
@@ -367,28 +356,28 @@ test "a thread that's seen while the relay is slow to answer is left out after a
 
 test "a mail that the relay refuses for good is tried again on the next morning" {
   play(() => {
-    forum = Forum()
+    forum = bo_lists_smith()
     ask_about(forum.ann, "Smith")
     set_peer("smtp", :status(550))
     wait_until(:tuesday, 12)
     since = checkpoint()
     set_peer("smtp", :ok)
     wait_until(:wednesday, 6, minute: 59)
-    expect mails_to("bo", since).is_empty()
+    expect mailed_matches(since, "bo").is_empty()
     wait_until(:wednesday, 7, minute: 5)
-    expect mails_to("bo", since) == [[1]]
+    expect mailed_matches(since, "bo") == [[1]]
   })
 }
 
 test "no title can stop a member's mail" {
   play(() => {
-    forum = Forum()
+    forum = bo_lists_smith()
     for title in ["a\r.\r\nb", ".", "a\u{0}b\u{7f}\u{1b}", "𝔄".repeat(140)] {
       ask(forum.ann, label("Smith"), Title(title))
     }
 
     wait_until(:tuesday, 7, minute: 5)
-    expect forum.mails("bo") == [[4, 3, 2, 1]]
+    expect forum.mailed_matches("bo") == [[4, 3, 2, 1]]
   })
 }
 
@@ -406,7 +395,7 @@ test "whatever fails at 07:00, each member is told, and no later mail repeats it
     setbacks =
       since.log_lines().count(it => it.contains("listening on") or it.contains("will be retried"))
     for name in ["bo", "cy"] {
-      mails = mails_to(name, since)
+      mails = mailed_matches(since, name)
       expect 1 <= mails.size <= 1 + setbacks and mails.all(threads => threads == [1])
     }
 
@@ -414,6 +403,6 @@ test "whatever fails at 07:00, each member is told, and no later mail repeats it
     later = checkpoint()
     move_clock(24h)
     wait(1m)
-    expect mails_to("bo", later) == [[2]] and mails_to("cy", later) == [[2]]
+    expect mailed_matches(later, "bo") == [[2]] and mailed_matches(later, "cy") == [[2]]
   })
 }

@@ -3,13 +3,13 @@ import tasks
 import test_tabs
 import server/saved_state
 import server/scenarios {
-  Checkpoint, PeerResponse, TestClient, checkpoint, kill, last_as_reply, listen_at, set_peer, start,
-  wait,
+  PeerResponse, TestClient, checkpoint, kill, last_as_reply, listen_at, set_peer, start, wait,
 }
 import ../share/post { Body }
 import ./account { joined, signed_in }
+import ./cast { Forum }
 import ./duplicates { moving }
-import ./mailboxes { mailed_words, receive_mail }
+import ./mailboxes { mailed_replies, receive_mail }
 import ./main { play, scene_settings }
 import ./people { invited }
 import ./replies
@@ -100,7 +100,7 @@ test "a reply is still mailed if the one before it is removed while mail is down
     since = checkpoint()
     set_peer("smtp", :ok)
     wait(1h)
-    expect mailed_to_ann(since, :bo) == ["Try Wye."]
+    expect mailed_replies(since, "ann", author: "bo") == ["Try Wye."]
   })
 }
 
@@ -155,7 +155,7 @@ test "a removed reply's place is taken by the next of its run, and never by anot
     // A reply that comes after the move begins a run of its own, which is the kept asker's to hear.
     for (name, asked) in [("ann", 1), ("cy", 2)] {
       is_owed = (next_comes == "before" and asked == 1) or (next_comes == "after" and asked == kept)
-      expect mailed_words(since, name) == if is_owed { ["Try Wye."] } else { [] }
+      expect mailed_replies(since, name) == if is_owed { ["Try Wye."] } else { [] }
     }
   })
 }
@@ -177,25 +177,13 @@ test "a member turns the mail off and on, and one who is disabled gets none" wit
 
 // ## Outages and refusals
 
-data Cousins {
-  ann: TestClient,
-  bo: TestClient,
-  cy: TestClient,
-  mo: TestClient,
-  ann_id: Text,
-  opened: Checkpoint,
-}
-
 // Ann has asked query 1, and Cy query 2.
-fn Cousins.new() -> Cousins {
-  ((ann, ann_id), bo, cy, (mo, _)) =
-    (invited("ann"), joined("bo"), joined("cy"), invited("mo", :moderator))
-  ask(ann, kent("Smith"), "A miller")
-  ask(cy, kent("Smith"), "The miller again")
-  Cousins { ann, bo, cy, mo, ann_id, opened: checkpoint() }
+fn with_two_queries() -> Forum {
+  forum = Forum()
+  ask(forum.ann, kent("Smith"), "A miller")
+  ask(forum.cy, kent("Smith"), "The miller again")
+  forum
 }
-
-fn Cousins.mailed(self, name: Str) -> List<Text> { mailed_words(@opened, name) }
 
 fn reply(author: TestClient, thread: Int, words: Str) {
   author.send(Server.replies.add(thread, Body(words)))
@@ -204,7 +192,7 @@ fn reply(author: TestClient, thread: Int, words: Str) {
 
 test "an outage of any length only delays a reply's mail" {
   play(() => {
-    (forum, (length, restarts)) = (Cousins(), each((74h, false), (240h, true)))
+    (forum, (length, restarts)) = (with_two_queries(), each((74h, false), (240h, true)))
     set_peer("smtp", :down)
     reply(forum.bo, 1, "Try Wye.")
     wait(length / 2)
@@ -213,7 +201,7 @@ test "an outage of any length only delays a reply's mail" {
     set_peer("smtp", :ok)
     for time in [15m, 48h] {
       wait(time)
-      expect forum.mailed("ann") == ["Try Wye."]
+      expect forum.mailed_replies("ann") == ["Try Wye."]
     }
   })
 }
@@ -222,7 +210,7 @@ type Ending = removed | turned_off | disabled | left
 
 test "a mail that's held up isn't sent once its reply has gone, or its reader doesn't want it" {
   play(() => {
-    forum = Cousins()
+    forum = with_two_queries()
     set_peer("smtp", each(:down, :status(552)))
     reply(forum.bo, 1, "Try Wye.")
     reply(forum.bo, 2, "Try Chilham.")
@@ -230,20 +218,20 @@ test "a mail that's held up isn't sent once its reply has gone, or its reader do
     match each(Ending.all) {
       :removed => forum.bo.send(replies.removal(1, 1, "Try Wye."))
       :turned_off => forum.ann.send(Server.account.set_wants_mail(false))
-      :disabled => forum.mo.send(Server.people.set_disabled(forum.ann_id, true))
+      :disabled => forum.disable("ann")
       :left => forum.ann.send(Server.account.leave())
     }
 
     wait(1h, jumps: 10)
     set_peer("smtp", :ok)
     wait(25h, jumps: 10)
-    expect forum.mailed("ann").is_empty() and forum.mailed("cy") == ["Try Chilham."]
+    expect forum.mailed_replies("ann").is_empty() and forum.mailed_replies("cy") == ["Try Chilham."]
   })
 }
 
 test "a mail that's refused for an hour goes on the next day, even after a restart" {
   play(() => {
-    forum = Cousins()
+    forum = with_two_queries()
     set_peer("smtp", :status(552))
     reply(forum.bo, 1, "Try Wye.")
     wait(1h)
@@ -252,14 +240,14 @@ test "a mail that's refused for an hour goes on the next day, even after a resta
     if each(false, true) { restart() }
     for time in [17h, 48h] {
       wait(time)
-      expect forum.mailed("ann") == ["Try Wye."]
+      expect forum.mailed_replies("ann") == ["Try Wye."]
     }
   })
 }
 
 test "a mail that's refused is tried again once a day for a week, and then dropped" {
   play(() => {
-    (forum, code, days) = (Cousins(), each(552, 554), each(5, 7, 9))
+    (forum, code, days) = (with_two_queries(), each(552, 554), each(5, 7, 9))
     set_peer("smtp", :status(code))
     reply(forum.bo, 1, "Try Wye.")
     for day in 1..=days {
@@ -272,15 +260,15 @@ test "a mail that's refused is tried again once a day for a week, and then dropp
     }
 
     wait(1h)
-    expect forum.mailed("ann") == if days <= 7 { ["Try Wye."] } else { [] }
+    expect forum.mailed_replies("ann") == if days <= 7 { ["Try Wye."] } else { [] }
     wait(72h)
-    expect forum.mailed("ann").size == if days <= 7 { 1 } else { 0 }
+    expect forum.mailed_replies("ann").size == if days <= 7 { 1 } else { 0 }
   })
 }
 
 test "the limit is on replies as they're written, however long their mail waits for its turn" {
   play(() => {
-    (forum, admin) = (Cousins(), signed_in("admin"))
+    (forum, admin) = (with_two_queries(), signed_in("admin"))
 
     // A relay that wants a login is offered only a few mails a minute.
     set_peer("smtp", :status(530))
@@ -302,13 +290,13 @@ test "the limit is on replies as they're written, however long their mail waits 
 
     set_peer("smtp", :ok)
     wait(24h)
-    expect forum.mailed("ann").count(it => it == "Try Wye.") == 20
+    expect forum.mailed_replies("ann").count(it => it == "Try Wye.") == 20
   })
 }
 
 test "a reply that's edited while the relay is slow to answer is sent as it now is" {
   play(() => {
-    forum = Cousins()
+    forum = with_two_queries()
     listen_at("relay", 2525)
     start(["SMTP=127.0.0.1:2525"])
     reply(forum.bo, 1, "Try Wey.")
@@ -323,7 +311,7 @@ test "a reply that's edited while the relay is slow to answer is sent as it now 
 test "whatever fails as a reply is posted, it's mailed if it was saved" {
   set_time_limit(5m)
   play(() => {
-    forum = Cousins()
+    forum = with_two_queries()
     simulate(() => {
       _ = forum.bo.post_call(Server.replies.add(1, "Try Wye."))
       wait(5s)
@@ -335,7 +323,7 @@ test "whatever fails as a reply is posted, it's mailed if it was saved" {
     // Each crash or failed try may repeat that one mail, and nothing else may.
     setbacks = forum.opened.log_lines()
       .count(it => it.contains("listening on") or it.contains("will be retried"))
-    expect saved <= forum.mailed("ann").size <= saved * (1 + setbacks)
+    expect saved <= forum.mailed_replies("ann").size <= saved * (1 + setbacks)
   })
 }
 
@@ -359,7 +347,7 @@ fn give_up_all() {
 
 test "a mail that an earlier release gave up is sent after all" {
   scenarios.run(either_build, settings: scene_settings(), () => {
-    forum = Cousins()
+    forum = with_two_queries()
     set_peer("smtp", :down)
     reply(forum.bo, 1, "Try Wye.")
     kill()
@@ -370,18 +358,16 @@ test "a mail that an earlier release gave up is sent after all" {
     for _ in 0..2 {
       start(["BUILD=new"])
       wait(1m)
-      expect forum.mailed("ann") == ["Try Wye."]
+      expect forum.mailed_replies("ann") == ["Try Wye."]
     }
   })
 }
 
 // ## The end of a run
 
-fn Cousins.move(self, duplicate: Int, kept: Int) { @mo.send(moving(@mo, duplicate, kept)) }
-
 test "a run ends when its replies are moved" {
   play(() => {
-    forum = Cousins()
+    forum = with_two_queries()
     reply(forum.bo, 2, "At 12:00")
     wait(1h)
     forum.move(2, 1)
@@ -390,13 +376,14 @@ test "a run ends when its replies are moved" {
       reply(forum.bo, 1, words)
     }
 
-    expect forum.mailed("ann") == ["At 14:00"] and forum.mailed("cy") == ["At 12:00"]
+    expect forum.mailed_replies("ann") == ["At 14:00"]
+      and forum.mailed_replies("cy") == ["At 12:00"]
   })
 }
 
 test "a run ends when replies are moved to its query, even if they're then removed" {
   play(() => {
-    (forum, removal) = (Cousins(), each("never", "after the move", "before the move"))
+    (forum, removal) = (with_two_queries(), each("never", "after the move", "before the move"))
     reply(forum.cy, 2, "At 11:00")
     wait(1h)
     reply(forum.bo, 1, "At 12:00")
@@ -406,22 +393,22 @@ test "a run ends when replies are moved to its query, even if they're then remov
     if removal == "after the move" { forum.cy.send(replies.removal(1, 2, "At 11:00")) }
     wait(1h)
     reply(forum.bo, 1, "At 14:00")
-    expect forum.mailed("ann")
+    expect forum.mailed_replies("ann")
       == if removal == "before the move" { ["At 12:00"] } else { ["At 12:00", "At 14:00"] }
-    expect forum.mailed("cy") == if removal == "never" { ["At 14:00"] } else { [] }
+    expect forum.mailed_replies("cy") == if removal == "never" { ["At 14:00"] } else { [] }
   })
 }
 
 test "a run ends 24 hours after its first reply" {
   play(() => {
-    (forum, restarts) = (Cousins(), each(false, true))
+    (forum, restarts) = (with_two_queries(), each(false, true))
     for number in 1..=8 {
       reply(forum.bo, 1, "Reply {number}")
       if restarts { restart() }
       wait(23h, jumps: 2)
     }
 
-    expect forum.mailed("ann") == ["Reply 1", "Reply 3", "Reply 5", "Reply 7"]
+    expect forum.mailed_replies("ann") == ["Reply 1", "Reply 3", "Reply 5", "Reply 7"]
   })
 }
 
@@ -435,41 +422,27 @@ test "in an earlier release's run, too, the next reply takes a removed one's pla
 }
 
 // ## Generated histories
-// Ann asks a query and stays away, while Bo and Cy reply and the admin removes replies.
+// Ann asks a query and stays away, while Bo and Cy reply and Mo removes replies.
 
 type Author = bo | cy
 type Step = reply(Author) | remove(is_newest: Bool)
 type Steps = List<Step> where it.size <= 5
 
-data Forum { admin: TestClient, authors: List<TestClient>, replies_sent: Int = 0 }
-
-fn Forum.new() -> Forum {
-  ask(joined("ann"), kent("Smith"), "A miller")
-  Forum { admin: signed_in("admin"), authors: Author.all.map(author => joined(author.name)) }
+fn Forum.client(self, author: Author) -> TestClient {
+  if author is :bo { copy @bo } else { copy @cy }
 }
 
-fn Forum.take_step(edit self, step: Step) {
+fn Forum.take_step(self, step: Step, words: Body) {
   match step {
-    :reply(author) => {
-      @replies_sent += 1
-      @authors[Int(author)].send(Server.replies.add(1, Body("Reply {@replies_sent}")))
-    }
+    :reply(author) => @client(author).send(Server.replies.add(1, words))
     :remove(is_newest) => {
-      shown =
-        @admin.send(Server.replies.list(1, if is_newest { Int.max_value() } else { 1 })).replies
+      shown = @mo.send(Server.replies.list(1, if is_newest { Int.max_value() } else { 1 })).replies
       reply = (if is_newest { shown.last() } else { shown.first() }) else return
-      @admin.send(replies.removal(1, reply.number, reply.body))
+      @mo.send(replies.removal(1, reply.number, reply.body))
     }
   }
 
   wait(1s)
-}
-
-// The words of each of the author's replies that Ann has been mailed.
-fn mailed_to_ann(since: Checkpoint, author: Author) -> List<Text> {
-  mails = since.outgoing_calls("MAIL ann@example.com")
-    .map(it => last_as_reply([it]).body.lines().map(line => Text(line)))
-  mails.filter(lines => lines[0].starts_with(author.name)).map(lines => copy lines[2])
 }
 
 test "whatever is repeated in a thread, nobody is sent over ten mails a day by one member" (
@@ -477,14 +450,14 @@ test "whatever is repeated in a thread, nobody is sent over ten mails a day by o
 ) {
   set_time_limit(5m)
   play(() => {
-    var forum = Forum()
-    since = checkpoint()
-    for _ in 0..11 {
-      for step in steps { forum.take_step(step) }
+    forum = Forum()
+    ask(forum.ann, kent("Smith"), "A miller")
+    for round in 0..11 {
+      for number, step in steps { forum.take_step(step, Body("Reply {round}.{number}")) }
     }
 
     for author in Author.all {
-      mail_count = mailed_to_ann(since, author).size
+      mail_count = mailed_replies(forum.opened, "ann", author: author.name).size
       expect mail_count <= 10 and (mail_count > 0) == steps.has(:reply(author))
     }
   })
@@ -495,20 +468,21 @@ test "after an outage, an asker hears from everyone whose reply is left, and of 
 ) {
   set_time_limit(5m)
   play(() => {
-    var forum = Forum()
+    forum = Forum()
+    ask(forum.ann, kent("Smith"), "A miller")
     set_peer("smtp", :down)
 
     // Generated steps seldom make a run of replies, so each history begins with one.
     opening: List<Step> = [:reply(:bo), :reply(:bo)]
-    for step in opening + steps { forum.take_step(step) }
+    for number, step in opening + steps { forum.take_step(step, Body("Reply {number}")) }
 
     since = checkpoint()
     set_peer("smtp", :ok)
     wait(1h)
-    left = forum.admin.send(Server.replies.list(1, 1)).replies
+    left = forum.mo.send(Server.replies.list(1, 1)).replies
     for author in Author.all {
-      (mailed, written) =
-        (mailed_to_ann(since, author), left.filter(it => it.author == author.name))
+      mailed = mailed_replies(since, "ann", author: author.name)
+      written = left.filter(it => it.author == author.name)
       expect mailed.is_empty() == written.is_empty()
       expect mailed.all(words => written.any(it => it.body == words))
     }
@@ -558,12 +532,12 @@ test "through any outages, and up to six days of refusals, each reply is mailed 
 
     set_peer("smtp", :ok)
     wait(25h)
-    expect mailed_to_ann(since, :bo).sorted() == written
+    expect mailed_replies(since, "ann", author: "bo").sorted() == written
   })
 }
 
 // ## A model of runs
-// Ann has asked three queries. Bo and Cy reply to them, and the admin removes and moves replies.
+// Ann has asked three queries. Bo and Cy reply to them, and Mo removes and moves replies.
 
 type Query = Int where 1 <= it <= 3
 type Pause = an_hour | half_a_day | nearly_a_day | a_day
@@ -642,7 +616,7 @@ fn Model.mailed(self, name: Str, was_held: Bool) -> List<Text> {
 fn Forum.let_happen(self, edit model: Model, event: Event) {
   match event {
     :write(author, query) if model.queries.has(query) => {
-      reply(@authors[Int(author)], query, "Reply {model.replies.size}")
+      reply(@client(author), query, "Reply {model.replies.size}")
       model.write(author, query)
     }
     :pause(pause) => {
@@ -650,15 +624,14 @@ fn Forum.let_happen(self, edit model: Model, event: Event) {
       model.hour += hours_in(pause)
     }
     :remove_one(query, is_newest) if not model.replies_in(query).is_empty() => {
-      (shown, modeled) =
-        (@admin.send(Server.replies.list(query, 1)).replies, model.replies_in(query))
+      (shown, modeled) = (@mo.send(Server.replies.list(query, 1)).replies, model.replies_in(query))
       at = if is_newest { shown.size - 1 } else { 0 }
-      @admin.send(replies.removal(query, shown[at].number, shown[at].body))
+      @mo.send(replies.removal(query, shown[at].number, shown[at].body))
       model.replies[modeled[at]].query = none
     }
     :merge(duplicate, kept)
         if duplicate != kept and model.queries.has(duplicate) and model.queries.has(kept) => {
-      @admin.send(moving(@admin, duplicate, kept))
+      @move(duplicate, kept)
       model.merge(duplicate, kept)
     }
     :crash => restart()
@@ -672,8 +645,8 @@ test "after any history, each member has been mailed one reply of each run, as t
 ) {
   set_time_limit(5m)
   play(() => {
-    (forum, ann, since) = (Forum(), signed_in("ann"), checkpoint())
-    for _ in 0..2 { ask(ann, kent("Smith"), "The miller again") }
+    forum = Forum()
+    for _ in 0..3 { ask(forum.ann, kent("Smith"), "A miller") }
     if is_held { set_peer("smtp", :down) }
     var model = Model {}
     opening: List<Event> = [:write(:cy, 2), :write(:bo, 1)]
@@ -688,7 +661,7 @@ test "after any history, each member has been mailed one reply of each run, as t
     set_peer("smtp", :ok)
     wait(1h)
     for name in ["ann", "bo", "cy"] {
-      expect mailed_words(since, name).sorted() == model.mailed(name, is_held).sorted()
+      expect forum.mailed_replies(name).sorted() == model.mailed(name, is_held).sorted()
     }
   })
 }

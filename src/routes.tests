@@ -7,7 +7,7 @@ import ./account { signed_in }
 import ./dismissals { dismissal }
 import ./duplicates { moving }
 import ./front_page { Shelf }
-import ./mailboxes { mails_to }
+import ./mailboxes { mailed_matches }
 import ./main { play }
 import ./matching { Joined, Sketch, model_matches }
 import ./people { invited }
@@ -115,14 +115,14 @@ fn Model.position(self, is_newest: Bool) -> Int? {
   if @threads.is_empty() { none } else if is_newest { @threads.size - 1 } else { 0 }
 }
 
-data Forum { admin: TestClient, clients: List<TestClient>, ids: List<Text>, opened: Checkpoint }
+data RealForum { admin: TestClient, clients: List<TestClient>, ids: List<Text>, opened: Checkpoint }
 
 // Returns none if the member can't sign in.
-fn Forum.client(self, model: Model, member: Member) -> TestClient? {
+fn RealForum.client(self, model: Model, member: Member) -> TestClient? {
   if model.disabled.has(member) { none } else { copy @clients[Int(member)] }
 }
 
-fn Forum.take_step(edit self, edit model: Model, step: Step) {
+fn RealForum.take_step(edit self, edit model: Model, step: Step) {
   model.now += 1
   match step {
     :add_line(member, line) => {
@@ -239,7 +239,7 @@ fn Forum.take_step(edit self, edit model: Model, step: Step) {
   }
 }
 
-fn Forum.compare(self, model: Model) {
+fn RealForum.compare(self, model: Model) {
   by_activity = model.threads.sorted_by(it => -max(it.asked, it.replies.last()?.sent else 0))
   everything = @admin.send(Server.browse.search(:everything, "", "", 1)).threads
   expect everything.map(it => it.summary.number) == by_activity.map(it => it.number)
@@ -249,7 +249,7 @@ fn Forum.compare(self, model: Model) {
   }
 
   for member in Member.all {
-    expect mails_to(member.name, @opened).map(threads => threads.sorted())
+    expect mailed_matches(@opened, member.name).map(threads => threads.sorted())
       == model.mails.filter(it => it.0 == member).map(it => copy it.1)
 
     client = @client(model, member) else continue
@@ -270,7 +270,7 @@ fn Forum.compare(self, model: Model) {
 fn check_history(shared: Sketch, steps: List<Step>) {
   play(() => {
     people = Member.all.map(member => invited(member.name))
-    var forum = Forum {
+    var forum = RealForum {
       admin: signed_in("admin"),
       clients: people.map(it => copy it.0),
       ids: people.map(it => copy it.1),

@@ -4,7 +4,7 @@ import server/saved_state { Tx }
 import server/scenarios { checkpoint, start, stored_rows, wait }
 import server/store
 import ./account { signed_in }
-import ./mailboxes { mails_to }
+import ./mailboxes { mailed_matches }
 import ./main { scene_settings }
 import ./samples { about, kent, thread_by }
 import ./scenes { restart, wait_until }
@@ -113,7 +113,7 @@ test "an old forum's first mail is at the next 07:00" {
     wait_until(:tuesday, 6, minute: 59)
     expect since.outgoing_calls("MAIL").is_empty()
     wait_until(:tuesday, 7, minute: 5)
-    expect mails_to("bo", since) == [[3]]
+    expect mailed_matches(since, "bo") == [[3]]
     wait_until(:next_tuesday, 12)
     expect since.outgoing_calls("MAIL").size == 1
   })
