@@ -156,6 +156,19 @@ test "a member who leaves is no longer counted, and their posts stay" with scena
   })
 }
 
+test "a member's choice of mail about replies is erased when they leave" with scenarios {
+  play(() => {
+    bo = joined("bo")
+    bo.send(Server.account.set_wants_mail(false))
+    expect stored_rows("mail_refusals").size == 1
+    bo.send(Server.account.leave())
+    expect stored_rows("mail_refusals").is_empty()
+
+    wait(1h)
+    expect joined("bo").send(Server.account.me()).wants_mail
+  })
+}
+
 test "a line or a dismissal that races its member's leaving isn't left behind" with scenarios {
   play(() => {
     simulate(only: [], () => {

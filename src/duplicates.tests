@@ -150,6 +150,18 @@ test "the kept query is listed by its latest reply, or by its asking if that's l
   })
 }
 
+test "a moved reply lifts the kept query above one that was asked before that reply" {
+  play(() => {
+    forum = asked_twice()
+    at(11)
+    ask(forum.ann, smith(), "A baker")
+    at(12)
+    forum.bo.send(Server.replies.add(2, "Try Wye."))
+    forum.move(2, 1)
+    expect forum.listed() == [1, 3]
+  })
+}
+
 test "a hundred replies are paged in the order that they were sent, and no allowance changes" {
   play(() => {
     forum = asked_twice()

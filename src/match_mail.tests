@@ -369,6 +369,26 @@ test "a mail that the relay refuses for good is tried again on the next morning"
   })
 }
 
+test "a 550 or a 552 puts a mail off until the next morning, but a 451 or a 554 only delays it" {
+  play(() => {
+    forum = bo_lists_smith()
+    (code, is_put_off) = each((550, true), (552, true), (451, false), (554, false))
+    ask_about(forum.ann, "Smith")
+    set_peer("smtp", :status(code))
+    wait_until(:tuesday, 12)
+    set_peer("smtp", :ok)
+    for (day, hour) in [(Day.tuesday, 13), (Day.wednesday, 6)] {
+      wait_until(day, hour)
+      expect forum.mailed_matches("bo") == if is_put_off { [] } else { [[1]] }
+    }
+
+    for day in [Day.wednesday, :friday] {
+      wait_until(day, 8)
+      expect forum.mailed_matches("bo") == [[1]]
+    }
+  })
+}
+
 test "no title can stop a member's mail" {
   play(() => {
     forum = bo_lists_smith()

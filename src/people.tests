@@ -1,6 +1,6 @@
 import test_tabs { css }
 import server/scenarios { TestClient, anonymous, checkpoint, stored_rows }
-import ./account { mailed_code, signed_in }
+import ./account { joined, mailed_code, signed_in }
 import ./main { play }
 import ./people
 import ./reset
@@ -89,6 +89,19 @@ test "inviting someone again renames them, but only until they've joined" with s
     admin.send(Server.people.invite("Ann", "ann@example.com", :member))
     expect admin.send(Server.people.list()).map(it => copy it.name).sorted()
       == ["Admin", "Ann", "bo"]
+  })
+}
+
+test "a withdrawn invitation's link is refused, and its address can join by a code" with scenarios {
+  play(() => {
+    ((mo, _), since) = (invited("mo", :moderator), checkpoint())
+    mo.send(Server.people.invite("di", "di@example.com", :member))
+    accepting = Server.reset.set_password(mailed_code("di", since), "a-password")
+    mo.send(Server.people.withdraw(id_of(mo, "di")))
+    expect anonymous().send(accepting) fails e
+      and e.message == "This link has been used or has expired."
+    expect mo.send(Server.people.list()).map(it => copy it.name).sorted() == ["Admin", "mo"]
+    expect joined("di").send(Server.account.me()).name == "di"
   })
 }
 

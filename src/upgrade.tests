@@ -11,6 +11,7 @@ import ./scenes { restart, wait_until }
 import ./sightings { counts, new_for }
 import ./state { Dismissal, Interest, InterestIndexes, Replies, Reply, Thread, Threads }
 import ./research
+import ./threads
 
 with scenarios
 
@@ -80,15 +81,34 @@ fn save_old_forum() {
   }
 }
 
-fn either_build() -> u8 {
+// Ann has just asked 20 queries.
+fn save_busy_forum() {
+  with saved_state.Store = old_database.open(state.store_options) {
+    password = members.hash_password("a-password", old_database)
+    old_database.change(rules.no_caller(), (db, tx) => {
+      ann = copy members.add_account(edit tx, "ann@example.com", password, old_database).id
+      db.names.put(ann, "ann")
+      for number in 1..=20 { db.threads.put(number, thread_by(ann, asked_at: tx.now)) }
+      db.last_thread = 20
+    })
+
+    old_database.close()
+  }
+}
+
+// BUILD says which program a start runs: this release, or one that stands for an earlier one.
+fn any_build() -> u8 {
   if Env.get("BUILD") == "new" { return main.main() }
-  save_old_forum() catch e { panic("the old forum wasn't saved: {e}") }
+  (if Env.get("BUILD") == "busy" { save_busy_forum() } else { save_old_forum() }) catch e {
+    panic("the old forum wasn't saved: {e}")
+  }
+
   0
 }
 
 // Starts this release on the old forum, on Monday at noon.
 fn play_upgraded(scene: fn()) {
-  scenarios.run(either_build, settings: scene_settings(), () => {
+  scenarios.run(any_build, settings: scene_settings(), () => {
     wait(3h)
     start(["BUILD=new"])
     scene()
@@ -154,5 +174,17 @@ test "only those who had already turned off mail about replies start at never" {
     restart()
     expect bo.send(Server.account.me()).match_mail == :daily
     expect cy.send(Server.account.me()).match_mail == :weekly
+  })
+}
+
+test "queries from before the allowance count against it, even after a restart" {
+  scenarios.run(any_build, settings: scene_settings() + ["BUILD=busy"], () => {
+    wait(1m)
+    start(["BUILD=new"])
+    for _ in 0..2 {
+      expect signed_in("ann").send(Server.threads.ask(about(kent("Smith")))) fails e
+        and e.code == "over_allowance"
+      restart()
+    }
   })
 }
