@@ -5,7 +5,7 @@ import server/members
 import server/private_rows { Private }
 import ../share/joining { anyone_may_join }
 import ./access
-import ./account_mail
+import ./mailing
 import ./match_mail
 import ./roles { Role }
 import ./rules
@@ -71,7 +71,7 @@ export mutation join(
   safe to repeat
 
   if not anyone_may_join { fail calls.forbidden("You need an invitation to join.") }
-  account_mail.check_can_send()
+  mailing.check_can_send()
   backend.sign_up_with_code(edit session, email, password, code, database, (draft, user) => {
     draft.state.names.insert(user.id, name)
   })

@@ -1,55 +1,52 @@
 // The mail that shows that an address is someone's: a code to join, and a link to choose a
 // password.
-import calls
-import error
-import logging
 import smtp
 import unicode
 import server/email_codes
 import server/jobs
-import server/mail
-import server/members
 import server/password_reset
-import ./mail_settings { Mailer }
-import ./state
+import ./mailing { Letter, Mailer }
+import ./state { database }
 
-// Keeps someone from waiting for a mail that can't come.
-pub fn check_can_send() {
-  _ = read_settings() catch _ { fail calls.forbidden("This site can't send email yet.") }
-}
-
-fn read_settings() -> (Mailer, Href) { (mail_settings.mailer(), mail_settings.site_url()) }
-
-// Sends the codes to join until the server stops. `send_links` logs what's wrong with the settings.
-pub fn send_codes<D: email_codes.Database>(database: D) {
-  (mailer, _) = read_settings() catch _ { return }
+// Sends the codes to join until the server stops.
+pub fn send_codes(mailer: Mailer) {
   email_codes.send_codes(database, (address, code) => {
     text = "{code}\n\nEnter that code within an hour. {closing}"
-    send(mailer, address, "Your code to join", text)
+    send(mailer, address, Letter { subject: "Your code to join", text })
   })
 }
 
-// If this fails, it's called again later.
-fn send(mailer: Mailer, address: smtp.Address, subject: Str, text: Str) {
-  // This is decided here, and not as the mail is asked for, so that a visitor can't tell. It's
-  // decided again at the last moment, since the relay may be slow.
-  if is_disabled(address) { return }
-  message = smtp.Mail {
-    sender: smtp.Mailbox { name: "", address: mailer.sender },
-    to: [smtp.Mailbox { name: "", address }],
-    subject,
-    text,
-  }
+// Sends the links to choose a password until the server stops.
+pub fn send_links(mailer: Mailer) {
+  password_reset.send_codes(database, goes_to_name: true, (member, code) => {
+    send(mailer, mailing.address_of(member), link_letter(mailer.site_url, code, member.invited))
+  })
+}
 
-  verdict = mail.try_send_smtp_if(mailer.relay, "", message, () => not is_disabled(address))
-  jobs.require_sent(verdict)
+fn link_letter(site_url: Href, code: Str, is_invitation: Bool) -> Letter {
+  // A browser doesn't send what follows the # to any server, so the code stays out of access logs.
+  link: Href = "{site_url}/reset#{code}"
+  limit = if is_invitation { "a week of being invited" } else { "an hour" }
+  Letter {
+    subject: if is_invitation { "You're invited" } else { "Reset your password" },
+    text: "{link}\n\nTo choose a password, open that link within {limit}. {closing}",
+  }
+}
+
+const closing = "If you didn't expect this email, ignore it.\n"
+
+// If this fails, it's called again later.
+fn send(mailer: Mailer, address: smtp.Address, letter: Letter) {
+  // This is decided here, and not as the mail is asked for, so that a visitor can't tell.
+  if is_disabled(address) { return }
+  jobs.require_sent(mailer.try_send(:bare_address, address, letter, () => not is_disabled(address)))
 }
 
 // An account's name may spell its mailbox in another way, so it isn't looked up by that.
 fn is_disabled(address: smtp.Address) -> Bool {
   wanted = mailbox_key(address)
-  state.database.state().former_members.all().keys().any(id => {
-    state.database.members().get(id) is some(member)
+  database.state().former_members.all().keys().any(id => {
+    database.members().get(id) is some(member)
       and smtp.Address.parse_international(member.name) is some(own)
       and mailbox_key(own) == wanted
   })
@@ -58,30 +55,3 @@ fn is_disabled(address: smtp.Address) -> Bool {
 fn mailbox_key(address: smtp.Address) -> Text {
   unicode.name_key(address.with_ascii_domain().as_str())
 }
-
-// Sends the links to choose a password until the server stops.
-pub fn send_links<D: members.Database>(database: D) {
-  (mailer, site_url) = read_settings() catch e {
-    logging.warn("nobody can join, be invited or reset a password, since mail can't be sent: {e}")
-    return
-  }
-
-  password_reset.send_codes(database, goes_to_name: true, (member, code) => {
-    address = smtp.Address.parse_international(member.name)
-      else fail jobs.give_up(error.other("the member's address can't be mailed"))
-
-    if member.invited {
-      send(mailer, address, "You're invited", link_text(site_url, code, "a week of being invited"))
-    } else {
-      send(mailer, address, "Reset your password", link_text(site_url, code, "an hour"))
-    }
-  })
-}
-
-// A browser doesn't send what follows the # to any server, so the code stays out of access logs.
-fn link_text(site_url: Href, code: Str, limit: Str) -> Text {
-  link: Href = "{site_url}/reset#{code}"
-  "{link}\n\nTo choose a password, open that link within {limit}. {closing}"
-}
-
-const closing = "If you didn't expect this email, ignore it.\n"

@@ -1,5 +1,5 @@
 // Starts the server, which embeds the built page. Its settings are HOST, PORT, HOSTS, DATA,
-// STET_BEHIND_PROXY, ADMIN_EMAIL, ADMIN_PASSWORD and those in mail_settings.stet.
+// STET_BEHIND_PROXY, ADMIN_EMAIL, ADMIN_PASSWORD and those in mailing.stet.
 
 import cores
 import settings
@@ -11,10 +11,12 @@ import server/config
 import server/earlier_pages
 import server/http
 import server/members
+import server/password_reset
 import server/private_rows
 import server/saved_state
 import ./access
 import ./account
+import ./account_mail
 import ./allowance
 import ./cousins
 import ./dismissals
@@ -53,6 +55,9 @@ claim never uses members.delete_account
 claim never uses members.withdraw_invitation except [people.withdraw]
 claim never uses members.disable except [people.set_disabled]
 claim never uses members.enable except [people.set_disabled]
+
+// Whoever has a code for a password link can take over its account. Only this function gets one.
+claim never uses password_reset.send_codes except [account_mail.send_links]
 
 // Only this function sets a role, and it claims that nobody but an admin gives one out.
 claim never uses members.set_role except [people.give_role]

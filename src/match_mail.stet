@@ -1,9 +1,7 @@
 // A member may stay away for months, so they're mailed about the threads that are new for them.
 // Each morning's round queues a job for everyone whose mail is due, and news.stet says what's in
 // it.
-import error
 import logging
-import smtp
 import time
 import zone
 import server/backend { Tx }
@@ -11,7 +9,7 @@ import server/jobs
 import server/mail
 import server/private_rows
 import server/store
-import ./mail_settings { Mailer }
+import ./mailing { Mailer }
 import ./news
 import ./state { database, Frequency, State }
 
@@ -55,37 +53,33 @@ fn latest_monday_morning(now: Moment) -> Moment {
 
 pub fn cancel_for(edit tx: Tx, member_id: Str) { Mailings {}.remove_for(edit tx, member_id) }
 
-// Sends the mail until the server stops. account_mail.stet logs what's wrong with the settings.
-pub fn send_all() {
-  (mailer, site_url) = (mail_settings.mailer(), mail_settings.site_url()) catch _ { return }
+// Sends the mail until the server stops.
+pub fn send_all(mailer: Mailer) {
   Mailings {}.run(
     database,
     :one_peer,
-    job => send(mailer, site_url, job.value),
+    job => send(mailer, job.value),
     (db, tx, member_id, threads) => news.record_told(edit db, tx.members, member_id, threads),
     options: jobs.Options { give_up: :not_ever },
   )
 }
 
 // Returns the threads that the member has now been told of.
-fn send(mailer: Mailer, site_url: Href, member_id: Text) -> List<Int> {
+fn send(mailer: Mailer, member_id: Text) -> List<Int> {
   claim if succeeds and not result.is_empty() { mail.try_send_smtp_if returned :done(_) }
   claim mail.try_send_smtp_if.calls.size <= 1
 
   (threads, letter) = store.read_state(database.state(), db => {
     untold = news.untold(db, private_rows.read_as(member_id))
-    (copy untold, news.letter(db, site_url, untold))
+    (copy untold, news.letter(db, mailer.site_url, untold))
   })
 
   if threads.is_empty() { return [] }
   member = database.members().get(member_id) else return []
-  address = smtp.Address.parse_international(member.name)
-    else fail jobs.give_up(error.other("the member's address can't be mailed"))
 
   // A slow relay leaves time for a thread to be seen or removed, or for the member to be disabled.
   var is_stale = false
-  message = mailer.message(address, letter.subject, letter.text)
-  verdict = mail.try_send_smtp_if(mailer.relay, "", message, () => {
+  verdict = mailer.try_send(:forum_name, mailing.address_of(member), letter, () => {
     is_stale = not are_still_untold(member_id, threads)
     not is_stale
   })
@@ -93,7 +87,7 @@ fn send(mailer: Mailer, site_url: Href, member_id: Text) -> List<Int> {
   if is_stale { fail jobs.again_in(1s) }
 
   // This queue would try for ever, so a mail that's refused for good is left to the next round.
-  if verdict is :give_up(reason, _) {
+  if mailing.final_refusal_in(verdict) is some(reason) {
     logging.warn("a mail about new matches was refused, and waits for the next round: {reason}")
     return []
   }

@@ -5,6 +5,7 @@ import ../share/line { Line }
 import ./access
 import ./dismissals
 import ./listing
+import ./mailing { Letter }
 import ./matching
 import ./rules
 import ./sightings
@@ -103,8 +104,6 @@ pub fn record_told(edit db: State, accounts: Members, member_id: Text, threads: 
     }
   }
 }
-
-pub data Letter { subject: Text, text: Text }
 
 const most_listed = 20
 

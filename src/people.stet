@@ -9,8 +9,8 @@ import server/members
 import server/password_reset
 import ./account
 import ./account { UserName }
-import ./account_mail
 import ./cousins
+import ./mailing
 import ./roles
 import ./roles { Role }
 import ./rules
@@ -60,7 +60,7 @@ export query list(staff: Staff) -> List<Person> {
 // Checking the mail settings needs a port, which a transaction can't use. So this returns `After`,
 // and Invitation's `save` is the transaction.
 export mutation invite(_: Staff, name: UserName, email: Text, role: Role) -> After<Invitation, ()> {
-  account_mail.check_can_send()
+  mailing.check_can_send()
   After(Invitation { name, email, role })
 }
 

@@ -1,17 +1,14 @@
 // An asker may have stopped visiting long before a cousin arrives, so a reply is mailed to everyone
 // else who has written in its thread.
-import error
 import json { Json }
 import logging
-import smtp
 import system
 import server/backend { Tx }
 import server/jobs
-import server/mail
 import server/rate
 import server/rules
 import ./account
-import ./mail_settings { Mailer }
+import ./mailing { Letter, Mailer }
 import ./moves
 import ./state { database, Reply, State }
 
@@ -87,13 +84,12 @@ fn spend_allowance(notice: Notice) -> Bool {
   owed_reply(database.state(), notice) is not none and rate.spend(allowance, key, 1)
 }
 
-// Sends the mail until the server stops. account_mail.stet logs what's wrong with the settings.
-pub fn send_all() {
-  (mailer, site_url) = (mail_settings.mailer(), mail_settings.site_url()) catch _ { return }
+// Sends the mail until the server stops.
+pub fn send_all(mailer: Mailer) {
   Notices {}.run(
     database,
     :one_peer,
-    job => send(mailer, site_url, job.value),
+    job => send(mailer, job.value),
     (_, tx, notice, outcome) => {
       if outcome is :retry_tomorrow {
         refused = Notice { ..notice, refusals: notice.refusals + 1 }
@@ -126,19 +122,17 @@ pub fn retry_given_up() {
 
 type Outcome = finished | retry_tomorrow
 
-fn send(mailer: Mailer, site_url: Href, notice: Notice) -> Outcome {
-  letter = letter_for(database.state(), site_url, notice) else return :finished
+fn send(mailer: Mailer, notice: Notice) -> Outcome {
+  letter = letter_for(database.state(), mailer.site_url, notice) else return :finished
   member = database.members().get(notice.member_id) else return :finished
-  address = smtp.Address.parse_international(member.name)
-    else fail jobs.give_up(error.other("the member's address can't be mailed"))
 
   // A slow relay leaves time for the reply to be removed, or for the member to be disabled.
-  message = mailer.message(address, letter.subject, letter.text)
-  verdict = mail.try_send_smtp_if(mailer.relay, "", message, () => {
-    letter_for(database.state(), site_url, notice) == letter
+  verdict = mailer.try_send(:forum_name, mailing.address_of(member), letter, () => {
+    letter_for(database.state(), mailer.site_url, notice) == letter
   })
 
-  if refusal_in(verdict) is some(reason) {
+  // A 554 counts too, or else this queue would try that mail for ever.
+  if mailing.any_refusal_in(verdict) is some(reason) {
     if notice.refusals < max_retries {
       logging.warn("a mail about a reply waits for a day: {reason}")
       return :retry_tomorrow
@@ -151,17 +145,6 @@ fn send(mailer: Mailer, site_url: Href, notice: Notice) -> Outcome {
   jobs.require_sent(verdict)
   :finished
 }
-
-// Only its wording tells a refusal such as 554 from a deferral such as 451, which is an outage.
-fn refusal_in(verdict: error.Verdict<Text>) -> error.Error? {
-  match verdict {
-    :give_up(refusal, _) => refusal
-    :retry(refusal) if "{refusal.reason}".starts_with("the mail was refused") => refusal
-    else => none
-  }
-}
-
-data Letter { subject: Text, text: Text }
 
 fn letter_for(db: State, site_url: Href, notice: Notice) -> Letter? {
   (number, reply) = try owed_reply(db, notice)

@@ -1,4 +1,5 @@
 import calls { Edit }
+import error
 import tasks
 import test_tabs
 import server/saved_state

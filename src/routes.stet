@@ -9,6 +9,7 @@ import ./bulk_removal
 import ./dismissals
 import ./duplicates
 import ./front_page
+import ./mailing
 import ./match_mail
 import ./people
 import ./replies
@@ -44,13 +45,18 @@ pub fn add(edit router: backend.Router) {
   // A move saves every one of a thread's replies in one change, however long the thread is.
   router.with(http.Options { memory: system.no_limit }, group => duplicates.add_routes(edit group))
   backend.add_sign_out(edit router, database)
-  router.background(() => account_mail.send_codes(database))
-  router.background(() => account_mail.send_links(database))
+  add_mail_tasks(edit router)
+}
+
+fn add_mail_tasks(edit router: backend.Router) {
+  router.background(() => mailing.warn_unless_set_up())
+  router.background(() => mailing.if_set_up(mailer => account_mail.send_codes(mailer)))
+  router.background(() => mailing.if_set_up(mailer => account_mail.send_links(mailer)))
   router.background(() => reply_mail.count_all())
-  router.background(() => reply_mail.send_all())
+  router.background(() => mailing.if_set_up(mailer => reply_mail.send_all(mailer)))
   router.background(() => reply_mail.retry_refused())
   router.background(() => match_mail.queue_each_morning())
-  router.background(() => match_mail.send_all())
+  router.background(() => mailing.if_set_up(mailer => match_mail.send_all(mailer)))
 }
 
 // Says who sent each request.
