@@ -78,11 +78,9 @@ export mutation add(user: User, edit db: State, edit tx: Tx, thread: Int, body: 
   saved.active_at = tx.now
   key = (thread, saved.last_reply)
   run = runs.run_for(db.replies, db.moves, key, user.id, tx.now)
-  if run.first == key {
-    reply_mail.queue(db, edit tx, thread, saved.last_reply, user.id)
-  }
-
-  db.replies.insert(key, Reply { author_id: user.id, body, sent_at: tx.now, run })
+  reply = Reply { author_id: user.id, body, sent_at: tx.now, run }
+  reply_mail.queue(db, edit tx, key, reply)
+  db.replies.insert(key, reply)
   db.threads.put(thread, saved)
   sightings.record(edit db, tx.members, user.id, thread)
 }

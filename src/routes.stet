@@ -13,7 +13,9 @@ import ./mailing
 import ./match_mail
 import ./people
 import ./replies
+import ./reply_limit
 import ./reply_mail
+import ./reply_retries
 import ./research
 import ./reset
 import ./sightings
@@ -52,9 +54,9 @@ fn add_mail_tasks(edit router: backend.Router) {
   router.background(() => mailing.warn_unless_set_up())
   router.background(() => mailing.if_set_up(mailer => account_mail.send_codes(mailer)))
   router.background(() => mailing.if_set_up(mailer => account_mail.send_links(mailer)))
-  router.background(() => reply_mail.count_all())
+  router.background(() => reply_limit.pass_on_or_drop())
   router.background(() => mailing.if_set_up(mailer => reply_mail.send_all(mailer)))
-  router.background(() => reply_mail.retry_refused())
+  router.background(() => reply_retries.pass_back_when_due())
   router.background(() => match_mail.queue_each_morning())
   router.background(() => mailing.if_set_up(mailer => match_mail.send_all(mailer)))
 }

@@ -1,6 +1,6 @@
-// When a member sends several replies in a row, only the first is mailed.
+// A run is one member's replies in a row in a thread, and only one reply of each run is mailed.
 import ./moves { has_had_arrivals }
-import ./state { Moves, Replies, Run }
+import ./state { Moves, Replies, Reply, Run }
 
 const longest_run = 24h
 
@@ -35,4 +35,26 @@ fn latest_run(replies: Replies, thread: Int, author_id: Str) -> Run? {
   }
 
   found
+}
+
+// Only a reply that begins a run is owed a mail.
+pub fn begins_run(key: (Int, Int), reply: Reply) -> Bool { reply.run?.first == key }
+
+// Returns the reply to mail for the run that began at `first`, and the thread that it's now in. If
+// that first reply has been removed, the next of the run that's left takes its place.
+pub fn reply_to_mail(
+  replies: Replies,
+  moved: Moves,
+  first: (Int, Int),
+  author_id: Str,
+) -> (Int, Reply)? {
+  key = try moves.current_key(moved, first)
+  if replies.get(key) is some(reply) { return (key.0, reply) }
+  next = try replies.all().under(key.0).after(key).limit(1).values().first()
+  is_of_run = match next.run {
+    some(run) => run.first == first
+    none => next.author_id == author_id and (next.first_thread else key.0) == first.0
+  }
+
+  if is_of_run { (key.0, next) } else { none }
 }
