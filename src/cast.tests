@@ -4,6 +4,8 @@ import ./account { joined }
 import ./duplicates { moving }
 import ./mailboxes { mailed_matches, mailed_replies }
 import ./people { id_of, invited }
+import ./samples { kent }
+import ./scenes { ask }
 
 // Mo is a moderator, and the others are members. `opened` is just after they all joined.
 pub data Forum {
@@ -18,6 +20,21 @@ pub data Forum {
 pub fn Forum.new() -> Forum {
   (mo, _) = invited("mo", :moderator)
   Forum { ann: joined("ann"), bo: joined("bo"), cy: joined("cy"), mo, opened: checkpoint() }
+}
+
+// Ann has asked query 1, and Cy query 2.
+pub fn with_two_queries() -> Forum {
+  forum = Forum()
+  ask(forum.ann, kent("Smith"), "A miller")
+  ask(forum.cy, kent("Smith"), "The miller again")
+  forum
+}
+
+// Those who reply to Ann in generated histories.
+pub type Author = bo | cy
+
+pub fn Forum.client(self, author: Author) -> TestClient {
+  if author is :bo { copy @bo } else { copy @cy }
 }
 
 pub fn Forum.disable(self, name: Str) {

@@ -2,14 +2,21 @@
 import time
 import server/scenarios { TestClient, checkpoint, kill, start, wait }
 import ../share/line { Line }
-import ../share/post { Title }
+import ../share/post { Body, Title }
 import ./account { joined }
+import ./replies
 import ./research
 import ./samples { about }
 import ./threads
 
 pub fn ask(member: TestClient, line: Line, title: Title) {
   _ = member.send(Server.threads.ask(about(line, title)))
+}
+
+// This leaves time for the reply to be mailed.
+pub fn reply(author: TestClient, thread: Int, words: Str) {
+  author.send(Server.replies.add(thread, Body(words)))
+  wait(1s)
 }
 
 // Returns a new member who is researching these lines.
