@@ -10,9 +10,8 @@ import ./people { invited }
 import ./replies
 import ./research { fill_line }
 import ./roles { Role }
-import ./samples { about, kent, thread_by }
+import ./samples { about, kent }
 import ./scenes { ask, researcher, restart }
-import ./state { Reply }
 import ./threads
 import ./browse
 
@@ -99,29 +98,6 @@ test "a place is free again after just 24 hours" {
   for _ in 0..20 { spend(edit times, :queries, ann, posted) }
   expect spend(edit times, :queries, ann, posted + 24h - 1ms) fails _
   spend(edit times, :queries, ann, posted + 24h)
-}
-
-test "posts that an earlier release saved are counted, once" {
-  (ann, bo, now) = (backend.fake_user("ann"), backend.fake_user("bo"), Moment.epoch() + 100h)
-  var db = State {}
-
-  // Ann has asked on each of the last 30 hours, and Bo has replied 4 times to each query.
-  for number in 1..=30 {
-    at = now - 1h * (30 - number)
-    db.threads.put(number, thread_by("ann", asked_at: at))
-
-    for reply in 1..=4 {
-      db.replies.put((31 - number, reply), Reply { author_id: "bo", body: "Try Wye.", sent_at: at })
-    }
-  }
-
-  add_missing_times(edit db, now)
-  db.threads.remove(30)
-  add_missing_times(edit db, now)
-  expect spend(edit db.query_times, :queries, ann, now) fails e
-    and e.message.ends_with("{now + 5h}")
-  for _ in 0..4 { spend(edit db.reply_times, :replies, bo, now) }
-  expect spend(edit db.reply_times, :replies, bo, now) fails e and e.message.ends_with("{now + 1h}")
 }
 
 test "of four queries that race for the last two places, two are accepted" with scenarios {

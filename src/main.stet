@@ -17,18 +17,16 @@ import server/saved_state
 import ./access
 import ./account
 import ./account_mail
-import ./allowance
 import ./cousins
 import ./dismissals
 import ./match_mail
+import ./old_data
 import ./people
 import ./privacy
-import ./reply_mail
 import ./research
 import ./routes
 import ./rules
 import ./state { database }
-import ./upgrade
 
 // Only these functions can look inside a research list, a dismissal or a choice of mail about new
 // matches, whatever is added to the program later. The last two return nothing.
@@ -46,7 +44,7 @@ claim never uses private_rows.Private.new except [
   research.change,
   dismissals.dismiss,
   rules.dismisses_for_self,
-  upgrade.add_choices,
+  old_data.add_choices,
 ]
 
 // Only these mutations close, disable or enable an account, and each records that it has.
@@ -72,9 +70,7 @@ fn main() {
     // After a deploy, a returning visitor then downloads only what has changed in the scripts.
     earlier_pages.remember(edit page, database.upload_folder().path)
     people.add_first_admin()
-    allowance.count_earlier_posts()
-    upgrade.run()
-    reply_mail.retry_given_up()
+    old_data.upgrade()
 
     // Up to four cores serve requests. They share what's provided above, and each has its own
     // copy of anything that's created inside this call (stet doc SERVICE.cores).

@@ -7,7 +7,6 @@ import logging
 import system
 import server/backend { Tx }
 import server/jobs
-import server/rules
 import ./mailing { Letter, Mailer }
 import ./reply_letter
 import ./reply_limit
@@ -20,7 +19,7 @@ pub data Notice {
   member_id: Text,
   thread: Int,
   reply: Int,
-  author_id: Text = "",
+  author_id: Text = "",  // old_data.stet says when it's empty.
   refusals: Int = 0,
 }
 
@@ -104,11 +103,4 @@ fn send(mailer: Mailer, notice: Notice) -> Outcome {
 fn letter_for(db: State, site_url: Href, notice: Notice) -> Letter? {
   (thread, reply) = try owed_reply(db, notice)
   reply_letter.about(db, site_url, thread, reply)
-}
-
-// Earlier releases gave a mail up at a refusal, or after three days, but kept it for 30 more.
-pub fn retry_given_up() {
-  if database.jobs().count_given_up(Notices {}) > 0 {
-    database.change(rules.no_caller(), (_, tx) => Notices {}.retry_all_now(edit tx))
-  }
 }

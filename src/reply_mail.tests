@@ -1,8 +1,5 @@
 import calls { Edit }
-import error
-import tasks
 import test_tabs
-import server/saved_state
 import server/scenarios {
   PeerResponse, TestClient, checkpoint, kill, last_as_reply, listen_at, set_peer, start, wait,
 }
@@ -11,7 +8,7 @@ import ./account { joined, signed_in }
 import ./cast { Author, Forum, with_two_queries }
 import ./duplicates { moving }
 import ./mailboxes { mailed_replies, receive_mail }
-import ./main { play, scene_settings }
+import ./main { play }
 import ./people { invited }
 import ./replies
 import ./samples { kent }
@@ -159,51 +156,6 @@ test "whatever fails as a reply is posted, it's mailed if it was saved" {
       .count(it => it.contains("listening on") or it.contains("will be retried"))
     expect saved <= forum.mailed_replies("ann").size <= saved * (1 + setbacks)
   })
-}
-
-// With BUILD=old, this gives up every mail that's waiting, as earlier releases did after three
-// days.
-fn either_build() -> u8 {
-  if Env.get("BUILD") != "old" { return main.main() }
-  give_up_all() catch e { panic("the store wasn't opened: {e}") }
-  0
-}
-
-fn give_up_all() {
-  with saved_state.Store = database.open(state.store_options) {
-    _ = tasks.within(5s, () => {
-      Notices {}.run_calls(database, :exact, _ => fail jobs.give_up(error.other("it's too late")))
-    })
-
-    database.close()
-  }
-}
-
-test "a mail that an earlier release gave up is sent after all" {
-  scenarios.run(either_build, settings: scene_settings(), () => {
-    forum = with_two_queries()
-    set_peer("smtp", :down)
-    reply(forum.bo, 1, "Try Wye.")
-    kill()
-    start(["BUILD=old"])
-    wait(1h)
-    expect forum.opened.was_logged("gave up on")
-    set_peer("smtp", :ok)
-    for _ in 0..2 {
-      start(["BUILD=new"])
-      wait(1m)
-      expect forum.mailed_replies("ann") == ["Try Wye."]
-    }
-  })
-}
-
-test "in an earlier release's run, too, the next reply takes a removed one's place" {
-  (author_id, first_thread) = (each("bo", "cy"), each(none, some(2)))
-  next = Reply { author_id, body: "Try Wye.", sent_at: Moment.epoch(), first_thread }
-  var db = State {}
-  db.replies.put((1, 2), next)
-  notice = Notice { member_id: "ann", thread: 1, reply: 1, author_id: "bo" }
-  expect (owed_reply(db, notice) is not none) == (author_id == "bo" and first_thread is none)
 }
 
 // ## Generated histories

@@ -1,6 +1,5 @@
 import server/scenarios { set_peer, wait }
 import ./cast { with_two_queries }
-import ./mailboxes { mailed_replies }
 import ./main { play }
 import ./scenes { reply, restart }
 

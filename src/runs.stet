@@ -1,10 +1,12 @@
 // A run is one member's replies in a row in a thread, and only one reply of each run is mailed.
 import ./moves { has_had_arrivals }
+import ./old_data
 import ./state { Moves, Replies, Reply, Run }
 
-const longest_run = 24h
+pub const longest_run = 24h
 
-// Returns the run of a reply that's about to be saved with this key.
+// Returns the run of a reply that's about to be saved with this key. It joins the latest reply's,
+// unless that run is too old, or replies have been moved to the thread since it began.
 pub fn run_for(
   replies: Replies,
   moved: Moves,
@@ -21,20 +23,11 @@ pub fn run_for(
   Run { first: key, began_at: now }
 }
 
-// Returns the run of the thread's latest reply, if it's this author's and hasn't been moved. Where
-// an earlier release saved none, it goes back for as long as the replies are under a day apart.
+// Returns the run of the thread's latest reply, if it's this author's and hasn't been moved.
 fn latest_run(replies: Replies, thread: Int, author_id: Str) -> Run? {
-  var found: Run? = none
-  for row in replies.all_by(it => it.sent).under(thread).reversed() {
-    reply = row.value()
-    is_apart = found is some(later) and later.began_at - reply.sent_at >= longest_run
-    if reply.author_id != author_id or is_apart { break }
-    if reply.is_moved() { return none }
-    if reply.run is some(run) { return run }
-    found = Run { first: row.key(), began_at: reply.sent_at }
-  }
-
-  found
+  latest = try state.latest_reply(replies, thread)
+  if latest.author_id != author_id or latest.is_moved() { return none }
+  if latest.run is some(run) { run } else { old_data.latest_run(replies, thread, author_id) }
 }
 
 // Only a reply that begins a run is owed a mail.
@@ -53,7 +46,7 @@ pub fn reply_to_mail(
   next = try replies.all().under(key.0).after(key).limit(1).values().first()
   is_of_run = match next.run {
     some(run) => run.first == first
-    none => next.author_id == author_id and (next.first_thread else key.0) == first.0
+    none => old_data.carries_on_run(next, key.0, author_id, first.0)
   }
 
   if is_of_run { (key.0, next) } else { none }

@@ -84,7 +84,7 @@ pub data Reply {
   sent_at: Moment,
   is_edited: Bool = false,
   first_thread: Int? = none,  // the one that it was sent to, if it has been moved since
-  run: Run? = none,           // Earlier releases saved none.
+  run: Run? = none,           // old_data.stet deals with one that has none.
 }
 
 pub fn Reply.is_moved(self) -> Bool { @first_thread is not none }
@@ -99,6 +99,7 @@ pub ReplyIndexes is store.Indexes<(Int, Int), Reply> {
 pub type Replies = store.Table<(Int, Int), Reply, store.InMemory, ReplyIndexes>
 
 // Where a duplicate's replies went. Its reply n became the kept thread's reply `offset + n`.
+// Only an earlier release's moves take the default, and old_data.stet says why it's true.
 pub data Move { kept: Int, offset: Int, had_replies: Bool = true }
 
 pub data MoveIndexes { replies_to: store.Index<Int> }
@@ -172,7 +173,7 @@ pub type State {
 
   // When mail about new matches was last queued, or else when the forum was upgraded.
   pub last_round: Moment = Moment.epoch(),
-  pub is_upgraded: Bool = false,  // by upgrade.stet
+  pub is_upgraded: Bool = false,  // by old_data.stet
 }
 
 pub State is store.Tables

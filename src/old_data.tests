@@ -1,15 +1,22 @@
+import error
+import tasks
 import test_tabs { css, role }
+import server/backend
+import server/jobs { Queue }
 import server/members
 import server/saved_state { Tx }
-import server/scenarios { checkpoint, start, stored_rows, wait }
+import server/scenarios { checkpoint, kill, set_peer, start, stored_rows, wait }
 import server/store
 import ./account { signed_in }
+import ./cast { with_two_queries }
 import ./mailboxes { mailed_matches }
 import ./main { scene_settings }
+import ./reply_mail { Notice }
+import ./runs { at, is_mailed, with_old_replies }
 import ./samples { about, kent, thread_by }
-import ./scenes { restart, wait_until }
+import ./scenes { reply, restart, wait_until }
 import ./sightings { counts, new_for }
-import ./state { Dismissal, Interest, InterestIndexes, Replies, Reply, Thread, Threads }
+import ./state { Dismissal, Interest, InterestIndexes, Move, Replies, Reply, Thread, Threads }
 import ./research
 import ./threads
 
@@ -96,11 +103,28 @@ fn save_busy_forum() {
   }
 }
 
-// BUILD says which program a start runs: this release, or one that stands for an earlier one.
+// Gives up every mail that's waiting, as earlier releases did after three days.
+fn give_up_all() {
+  with saved_state.Store = database.open(state.store_options) {
+    _ = tasks.within(5s, () => {
+      Notices {}.run_calls(database, :exact, _ => fail jobs.give_up(error.other("it's too late")))
+    })
+
+    database.close()
+  }
+}
+
+// BUILD says what a start runs: this release, or something that stands for an earlier one.
 fn any_build() -> u8 {
-  if Env.get("BUILD") == "new" { return main.main() }
-  (if Env.get("BUILD") == "busy" { save_busy_forum() } else { save_old_forum() }) catch e {
-    panic("the old forum wasn't saved: {e}")
+  {
+    match Env.get("BUILD") else "" {
+      "new" => return main.main()
+      "busy" => save_busy_forum()
+      "giving_up" => give_up_all()
+      else => save_old_forum()
+    }
+  } catch e {
+    panic("the old data wasn't saved: {e}")
   }
 
   0
@@ -114,6 +138,8 @@ fn play_upgraded(scene: fn()) {
     scene()
   })
 }
+
+// ## From before mail about new matches
 
 test "in an old forum, members have seen just what they wrote in or dismissed" {
   play_upgraded(() => {
@@ -177,6 +203,32 @@ test "only those who had already turned off mail about replies start at never" {
   })
 }
 
+// ## From before the allowance
+
+test "posts that an earlier release saved are counted, once" {
+  (ann, bo, now) = (backend.fake_user("ann"), backend.fake_user("bo"), Moment.epoch() + 100h)
+  var db = State {}
+
+  // Ann has asked on each of the last 30 hours, and Bo has replied 4 times to each query.
+  for number in 1..=30 {
+    at = now - 1h * (30 - number)
+    db.threads.put(number, thread_by("ann", asked_at: at))
+
+    for reply in 1..=4 {
+      db.replies.put((31 - number, reply), Reply { author_id: "bo", body: "Try Wye.", sent_at: at })
+    }
+  }
+
+  add_missing_times(edit db, now)
+  db.threads.remove(30)
+  add_missing_times(edit db, now)
+  expect allowance.spend(edit db.query_times, :queries, ann, now) fails e
+    and e.message.ends_with("{now + 5h}")
+  for _ in 0..4 { allowance.spend(edit db.reply_times, :replies, bo, now) }
+  expect allowance.spend(edit db.reply_times, :replies, bo, now) fails e
+    and e.message.ends_with("{now + 1h}")
+}
+
 test "queries from before the allowance count against it, even after a restart" {
   scenarios.run(any_build, settings: scene_settings() + ["BUILD=busy"], () => {
     wait(1m)
@@ -187,4 +239,54 @@ test "queries from before the allowance count against it, even after a restart" 
       restart()
     }
   })
+}
+
+// ## From before a reply's mail outlasted an outage
+
+test "a mail that an earlier release gave up is sent after all" {
+  scenarios.run(any_build, settings: scene_settings() + ["BUILD=new"], () => {
+    forum = with_two_queries()
+    set_peer("smtp", :down)
+    reply(forum.bo, 1, "Try Wye.")
+    kill()
+    start(["BUILD=giving_up"])
+    wait(1h)
+    expect forum.opened.was_logged("gave up on")
+    set_peer("smtp", :ok)
+    for _ in 0..2 {
+      start(["BUILD=new"])
+      wait(1m)
+      expect forum.mailed_replies("ann") == ["Try Wye."]
+    }
+  })
+}
+
+// ## From before replies saved their runs
+
+test "a run from an earlier release ends a day after the reply that it mailed" {
+  expect is_mailed(with_old_replies([0, 23, 46]), at(47))
+  expect not is_mailed(with_old_replies([0, 24, 46]), at(47))
+
+  var db = with_old_replies([0, 23, 46])
+  _ = db.replies.update((1, 2), reply => { reply.author_id = "cy" })
+  expect not is_mailed(db, at(47))
+}
+
+test "a run from an earlier release has been ended by a move since it began" {
+  var db = with_old_replies([0, 1])
+  offset = each(0, 1, 2)
+  db.moves.put(2, Move { kept: 1, offset })
+  expect is_mailed(db, at(2)) == (offset > 0)
+  _ = db.replies.update((1, 1), reply => { reply.first_thread = 2 })
+  expect is_mailed(db, at(2))
+}
+
+test "in an earlier release's run, too, the next reply takes a removed one's place" {
+  (author_id, first_thread) = (each("bo", "cy"), each(none, some(2)))
+  next = Reply { author_id, body: "Try Wye.", sent_at: Moment.epoch(), first_thread }
+  var db = State {}
+  db.replies.put((1, 2), next)
+  notice = Notice { member_id: "ann", thread: 1, reply: 1, author_id: "bo" }
+  expect (reply_mail.owed_reply(db, notice) is not none)
+    == (author_id == "bo" and first_thread is none)
 }
