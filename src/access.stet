@@ -1,5 +1,6 @@
 // Who may see and do what. Every member may read the threads, replies and links. For any other row,
-// or to change one, a query or a mutation asks here. cousins.stet alone reads other people's lines.
+// or to change one, a query or a mutation asks here. Two other files read people's lines:
+// cousins.stet to count an asker's matches, and news.stet to write each member's own mail.
 import calls
 import server/backend { User }
 import server/members { Members }
@@ -22,7 +23,7 @@ pub fn check_may_leave(user: User) {
 // Leaving or being disabled ends a member's sessions, so this is a second lock, which the proofs
 // can see.
 pub fn check_is_active(db: State, user: User) {
-  if db.former_members.has(user.id) { fail calls.forbidden("Your account is no longer open.") }
+  if db.left_or_disabled.has(user.id) { fail calls.forbidden("Your account is no longer open.") }
 }
 
 // Returns none if the row is someone else's.
@@ -97,9 +98,9 @@ pub fn may_keep_mark(db: State, accounts: Members, member_id: Text, thread: Int)
   db.threads.has(thread) and not has_left(db, accounts, member_id)
 }
 
-// Someone who is disabled is a former member too, but still has an account.
+// Someone who is disabled still has an account.
 pub fn has_left(db: State, accounts: Members, member_id: Text) -> Bool {
-  accounts.get(member_id) is none and db.former_members.has(member_id)
+  accounts.get(member_id) is none and db.left_or_disabled.has(member_id)
 }
 
 // ## Mail about new matches
@@ -185,7 +186,7 @@ pub fn reply(db: State, user: User, thread: Int, number: Int, action: ReplyActio
 // ## All of an author's posts
 
 pub fn may_remove_all(db: State, user: User, author_id: Text) -> Bool {
-  is_moderator(user) and db.former_members.has(author_id)
+  is_moderator(user) and db.left_or_disabled.has(author_id)
 }
 
 // Returns who wrote this reply, or else this thread's query, if `user` may remove all their posts.

@@ -23,7 +23,7 @@ pub data Me {
   name: UserName,
   is_moderator: Bool,
   is_admin: Bool,
-  wants_mail: Bool,  // about replies
+  wants_mail: Bool,  // about replies, as in `set_wants_mail`
   match_mail: Frequency,
   suggestions_to_settle: Int,
 }
@@ -33,7 +33,7 @@ export query me(user: User, db: State) -> Me {
     name: own_name(db, user),
     is_moderator: access.is_moderator(user),
     is_admin: user.role >= Role.admin.rank(),
-    wants_mail: not db.mail_refusals.has(user.id),
+    wants_mail: not db.reply_mail_opt_outs.has(user.id),
     match_mail: access.own_frequency(db, user),
     suggestions_to_settle: if access.is_moderator(user) { db.suggestions.size() } else { 0 },
   }
@@ -45,8 +45,13 @@ export mutation rename(user: User, edit db: State, change: Edit<UserName>) -> Us
   name
 }
 
+// This is only about replies. It keeps its names, since a page that's open calls it by them.
 export mutation set_wants_mail(user: User, edit db: State, edit tx: Tx, wants_mail: Bool) {
-  if wants_mail { db.mail_refusals.remove(user.id) } else { db.mail_refusals.put(user.id, tx.now) }
+  if wants_mail {
+    db.reply_mail_opt_outs.remove(user.id)
+  } else {
+    db.reply_mail_opt_outs.put(user.id, tx.now)
+  }
 }
 
 export mutation set_match_mail(user: User, edit db: State, frequency: Frequency) {
@@ -100,8 +105,8 @@ export mutation leave(user: User, edit db: State, edit tx: Tx) {
   access.check_may_leave(user)
   members.remove_account(edit tx, user.id, members.as_self(), database)
   if tx.members.get(user.id) is not none { panic("the account has just been removed") }
-  db.former_members.put(user.id, tx.now)
-  db.mail_refusals.remove(user.id)
+  db.left_or_disabled.put(user.id, tx.now)
+  db.reply_mail_opt_outs.remove(user.id)
   db.match_mail_choices.remove(user.id)
   _ = db.lines.remove_range(:under(user.id))
   _ = db.dismissals.remove_range(:under(user.id))

@@ -45,7 +45,7 @@ fn send(mailer: Mailer, address: smtp.Address, letter: Letter) {
 // An account's name may spell its mailbox in another way, so it isn't looked up by that.
 fn is_disabled(address: smtp.Address) -> Bool {
   wanted = mailbox_key(address)
-  database.state().former_members.all().keys().any(id => {
+  database.state().left_or_disabled.all().keys().any(id => {
     database.members().get(id) is some(member)
       and smtp.Address.parse_international(member.name) is some(own)
       and mailbox_key(own) == wanted

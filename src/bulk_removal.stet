@@ -28,7 +28,7 @@ export query plan(moderator: Staff, db: State, post: Post) -> Plan {
 export mutation remove(moderator: Staff, edit db: State, seen: Seen<Plan>) {
   spec author = author_of(old db, seen.value.post)
   claim if succeeds {
-    author is some(id) and (old db).former_members.row(id) is not none
+    author is some(id) and (old db).left_or_disabled.row(id) is not none
   }
 
   claim if succeeds and author is some(id) { spares_others(old db, db, id) }

@@ -1,5 +1,5 @@
-// How many members match a query. This is the only code that reads other people's research lists,
-// and all that it gives out is a number.
+// How many members match a query. This reads other people's research lists, and all that it gives
+// out is a number. news.stet reads them too, but only to mail each list's owner.
 import server/backend { User }
 import server/private_rows { Private }
 import ../share/line { Line }

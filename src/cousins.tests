@@ -120,7 +120,7 @@ test "the members are just those that the model finds" (
   links: List<Joined>,
 ) {
   var db = State {}, expected = Set<Text>()
-  db.former_members.put("disabled", Moment.epoch())
+  db.left_or_disabled.put("disabled", Moment.epoch())
   for link in links { add_link(edit db, link.pair()) }
   for number, (member, line) in lines {
     db.lines.put((member.name, number), Private(member.name, Interest { line: line.line() }))

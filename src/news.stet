@@ -13,7 +13,7 @@ import ./state { Frequency, Mark, State, first_frequency }
 
 // How often the reader is to be mailed now, which is never while they're disabled.
 pub fn frequency_for(db: State, reader: Reader) -> Frequency {
-  if db.former_members.has(reader.owner) { return :off }
+  if db.left_or_disabled.has(reader.owner) { return :off }
   stored = db.match_mail_choices.get(reader.owner) else return first_frequency
   stored.read(reader)?.frequency else panic("a choice is saved under its owner's id")
 }
@@ -22,7 +22,7 @@ pub fn frequency_for(db: State, reader: Reader) -> Frequency {
 pub fn untold(db: State, reader: Reader) -> List<Int> {
   claim every thread: Int {
     result.has(thread)
-      == (wants_mail(db, reader.owner)
+      == (wants_match_mail(db, reader.owner)
         and is_new(db, reader.owner, thread)
         and db.told.row((reader.owner, thread)) is none)
   }
@@ -37,8 +37,8 @@ pub fn untold(db: State, reader: Reader) -> List<Int> {
   threads.sorted_by(thread => listing.recency(db, thread))
 }
 
-spec fn wants_mail(db: State, member_id: Text) -> Bool {
-  db.former_members.row(member_id) is none
+spec fn wants_match_mail(db: State, member_id: Text) -> Bool {
+  db.left_or_disabled.row(member_id) is none
     and db.match_mail_choices.row(member_id)?.read(private_rows.read_as(member_id))?.frequency
       != :off
 }

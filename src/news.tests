@@ -39,7 +39,7 @@ test "there's nothing to tell someone who is disabled, or has chosen never" {
   var db = forum(["A miller"])
   (frequency, is_disabled) = (each(Frequency.daily, :weekly, :off), each(true, false))
   db.match_mail_choices.put("bo", Private("bo", MailChoice { frequency }))
-  if is_disabled { db.former_members.put("bo", Moment.epoch()) }
+  if is_disabled { db.left_or_disabled.put("bo", Moment.epoch()) }
   expect untold_to(db, "bo").is_empty() == (is_disabled or frequency is :off)
 }
 

@@ -57,11 +57,11 @@ fn fill_in(edit times: PostTimes, kind: Allowance, posts: [(Moment, Text)], now:
 // happens only once, since afterward the two choices of mail are separate.
 fn fill_in_for_match_mail() {
   database.change(rules.no_caller(), (db, tx) => {
-    if not db.is_upgraded {
+    if not db.has_match_mail {
       add_sightings(edit db, tx.members)
       add_choices(edit db, tx.members)
       db.last_round = tx.now
-      db.is_upgraded = true
+      db.has_match_mail = true
     }
   })
 }
@@ -80,7 +80,7 @@ fn add_choices(edit db: State, accounts: Members) {
   claim identical(db, State { ..old db, match_mail_choices: db.match_mail_choices })
   claim starts_at_never(old db, db, accounts)
 
-  for id in db.mail_refusals.all().keys() {
+  for id in db.reply_mail_opt_outs.all().keys() {
     invariant starts_at_never(old db, db, accounts)
 
     if not access.has_left(db, accounts, id) and not db.match_mail_choices.has(id) {
@@ -94,7 +94,7 @@ spec fn starts_at_never(before: State, after: State, accounts: Members) -> Bool 
   every id: Text {
     identical(after.match_mail_choices.row(id), before.match_mail_choices.row(id))
       or (before.match_mail_choices.row(id) is none
-        and before.mail_refusals.row(id) is not none
+        and before.reply_mail_opt_outs.row(id) is not none
         and not access.has_left(before, accounts, id)
         and after.match_mail_choices.row(id) == Private(id, MailChoice { frequency: :off }))
   }

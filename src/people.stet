@@ -87,7 +87,7 @@ export mutation withdraw(staff: Staff, edit db: State, edit tx: Tx, id: Text) {
   members.withdraw_invitation(edit tx, id, members.as_staff(staff), database)
   if tx.members.get(id) is not none { panic("the account has just been removed") }
   db.names.remove(id)
-  db.former_members.remove(id)
+  db.left_or_disabled.remove(id)
 }
 
 export mutation set_role(staff: Staff, edit db: State, edit tx: Tx, id: Text, role: Role) {
@@ -121,10 +121,10 @@ export mutation set_disabled(
 
   if is_disabled {
     members.disable(edit tx, id, members.as_staff(staff), database)
-    db.former_members.put(id, tx.now)
+    db.left_or_disabled.put(id, tx.now)
   } else {
     members.enable(edit tx, id, members.as_staff(staff), database)
-    db.former_members.remove(id)
+    db.left_or_disabled.remove(id)
   }
 
   if tx.members.get(id)?.disabled != is_disabled { panic("the account has just been changed") }

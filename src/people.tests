@@ -107,7 +107,7 @@ test "a withdrawn invitation's link is refused, and its address can join by a co
 
 type Decision = invite | disable | enable | withdraw
 
-test "whatever is done to an invitation, the former members are the disabled ones" with scenarios {
+test "whatever is done to an invitation, just the disabled are recorded as such" with scenarios {
   play(() => {
     admin = signed_in("admin")
     inviting = Server.people.invite("ann", "ann@example.com", :member)

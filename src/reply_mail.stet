@@ -20,7 +20,7 @@ pub data Notice {
   thread: Int,
   reply: Int,
   author_id: Text = "",  // old_data.stet says when it's empty.
-  refusals: Int = 0,
+  refusals: Int = 0,     // by the relay
 }
 
 pub Notice is Json { is_saved = true }
@@ -54,7 +54,7 @@ fn participants(db: State, thread: Int) -> Set<Text> {
 
 // Returns the reply and its thread, or none if it has gone or the member shouldn't be mailed.
 pub fn owed_reply(db: State, notice: Notice) -> (Int, Reply)? {
-  if db.former_members.has(notice.member_id) or db.mail_refusals.has(notice.member_id) {
+  if db.left_or_disabled.has(notice.member_id) or db.reply_mail_opt_outs.has(notice.member_id) {
     return none
   }
 

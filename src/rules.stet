@@ -10,12 +10,12 @@ import ./state { Dismissal, Mark, max_lines, PostTimes, Reply, State }
 pub data Actor { id: Text, is_moderator: Bool }
 
 // A moderator names the people whom they invite, and a name goes when its invitation is withdrawn.
-// Someone who has left has no account either, but is recorded as former.
+// Someone who has left has no account either, but is in `left_or_disabled`.
 pub fn sets_own_name(before: State, after: State, actor: Actor, accounts: Members) -> Bool {
   after.names.all_changes(before.names, (id, _, name) => {
     is_invitation = match accounts.get(id) {
       some(account) => account.invited
-      none => name is none and not after.former_members.has(id)
+      none => name is none and not after.left_or_disabled.has(id)
     }
 
     id == actor.id or (actor.is_moderator and is_invitation)
@@ -24,8 +24,8 @@ pub fn sets_own_name(before: State, after: State, actor: Actor, accounts: Member
 
 pub fn moderates_membership(before: State, after: State, actor: Actor) -> Bool {
   actor.is_moderator
-    or after.former_members.all_changes(
-      before.former_members,
+    or after.left_or_disabled.all_changes(
+      before.left_or_disabled,
       (id, _, since) => id == actor.id and since is not none,
     )
 }
@@ -33,24 +33,24 @@ pub fn moderates_membership(before: State, after: State, actor: Actor) -> Bool {
 // A rule can't tell which accounts a change has edited. So main.stet lists the mutations that may
 // close, disable or enable one, and each of those claims `is_recorded`.
 pub fn follows_accounts(before: State, after: State, accounts: Members) -> Bool {
-  after.former_members.all_changes(
-    before.former_members,
+  after.left_or_disabled.all_changes(
+    before.left_or_disabled,
     (id, _, _) => is_recorded(after, accounts, id),
   )
 }
 
-// Whether `former_members` says the same of this person as their account does. Someone whose
-// invitation was withdrawn has no account and no name, and isn't a former member.
+// Whether `left_or_disabled` says the same of this person as their account does. Someone whose
+// invitation was withdrawn has no account and no name, and isn't in it.
 pub fn is_recorded(db: State, accounts: Members, id: Text) -> Bool {
   match accounts.get(id) {
-    some(account) => db.former_members.has(id) == account.disabled
-    none => db.former_members.has(id) or not db.names.has(id)
+    some(account) => db.left_or_disabled.has(id) == account.disabled
+    none => db.left_or_disabled.has(id) or not db.names.has(id)
   }
 }
 
 // Someone who has been disabled keeps their rows, but can't add to them either.
 pub fn leavers_keep_nothing(before: State, after: State, accounts: Members) -> Bool {
-  is_erased = after.former_members.all_changes(before.former_members, (id, _, since) => {
+  is_erased = after.left_or_disabled.all_changes(before.left_or_disabled, (id, _, since) => {
     is_leaving = since is not none and accounts.get(id) is none
     not is_leaving
       or (after.lines.count_under(id) == 0
@@ -64,15 +64,15 @@ pub fn leavers_keep_nothing(before: State, after: State, accounts: Members) -> B
   is_erased
     and after.lines.all_changes(
       before.lines,
-      (key, _, row) => row is none or not after.former_members.has(key.0),
+      (key, _, row) => row is none or not after.left_or_disabled.has(key.0),
     )
     and after.dismissals.all_changes(
       before.dismissals,
-      (key, _, row) => row is none or not after.former_members.has(key.0),
+      (key, _, row) => row is none or not after.left_or_disabled.has(key.0),
     )
     and after.suggestions.all_changes(
       before.suggestions,
-      (key, _, row) => row is none or not after.former_members.has(key.0),
+      (key, _, row) => row is none or not after.left_or_disabled.has(key.0),
     )
     and after.match_mail_choices.all_changes(
       before.match_mail_choices,
@@ -81,10 +81,10 @@ pub fn leavers_keep_nothing(before: State, after: State, accounts: Members) -> B
 }
 
 pub fn chooses_own_mail(before: State, after: State, actor: Actor) -> Bool {
-  after.mail_refusals.all_changes(before.mail_refusals, (id, _, _) => id == actor.id)
+  after.reply_mail_opt_outs.all_changes(before.reply_mail_opt_outs, (id, _, _) => id == actor.id)
     and after.match_mail_choices.all_changes(before.match_mail_choices, (id, old_row, new_row) => {
       is_first_choice =
-        is_upgrade(before, after) and old_row is none and after.mail_refusals.has(id)
+        is_filling_in(before, after) and old_row is none and after.reply_mail_opt_outs.has(id)
       (id == actor.id or is_first_choice) and (new_row is not some(row) or row.owner == id)
     })
 }
@@ -107,7 +107,7 @@ pub fn dismisses_for_self(before: State, after: State, actor: Actor, accounts: M
     (member_id, number) = key
     if member_id != actor.id { return false }
     row = new_row
-      else return after.former_members.has(member_id) and accounts.get(member_id) is none
+      else return after.left_or_disabled.has(member_id) and accounts.get(member_id) is none
     after.threads.get(number) is some(thread)
       and row == Private(member_id, Dismissal { last_reply: thread.last_reply })
   })
@@ -115,7 +115,7 @@ pub fn dismisses_for_self(before: State, after: State, actor: Actor, accounts: M
 
 pub fn sees_for_self(before: State, after: State, actor: Actor, accounts: Members) -> Bool {
   after.sightings.all_changes(before.sightings, (key, _, mark) => {
-    (key.0 == actor.id or is_upgrade(before, after)) and is_fair_mark(after, accounts, key, mark)
+    (key.0 == actor.id or is_filling_in(before, after)) and is_fair_mark(after, accounts, key, mark)
   })
 }
 
@@ -132,7 +132,7 @@ fn is_fair_mark(after: State, accounts: Members, key: (Text, Int), mark: Mark?) 
 }
 
 pub fn has_left(db: State, accounts: Members, id: Text) -> Bool {
-  db.former_members.has(id) and accounts.get(id) is none
+  db.left_or_disabled.has(id) and accounts.get(id) is none
 }
 
 // A reply may be removed, so it can't be the record of that itself. One that's moved was written in
@@ -156,10 +156,12 @@ fn is_sighted(db: State, accounts: Members, id: Text, thread: Int) -> Bool {
 }
 
 // The one change in which a start fills in members' sightings and choices for them.
-fn is_upgrade(before: State, after: State) -> Bool { after.is_upgraded and not before.is_upgraded }
+fn is_filling_in(before: State, after: State) -> Bool {
+  after.has_match_mail and not before.has_match_mail
+}
 
-pub fn upgrades_once(before: State, after: State, actor: Actor) -> Bool {
-  after.is_upgraded == before.is_upgraded or (after.is_upgraded and actor.id == "")
+pub fn fills_in_once(before: State, after: State, actor: Actor) -> Bool {
+  after.has_match_mail == before.has_match_mail or (after.has_match_mail and actor.id == "")
 }
 
 pub fn asks_as_self(before: State, after: State, actor: Actor) -> Bool {

@@ -52,7 +52,7 @@ fn forum() -> State {
   add_link(edit db, knowles())
   dismiss(edit db, "ann", 2, 0)
   dismiss(edit db, "ann", 3, 0)
-  db.former_members.insert("cy", Moment.epoch())
+  db.left_or_disabled.insert("cy", Moment.epoch())
   db.suggestions.insert(("ann", "A", "B"), Suggestion { pair: knowles() })
   db
 }
@@ -97,7 +97,7 @@ test "only a moderator changes someone else's name, and only while they're invit
     members.remove_account(edit tx, id, members.allowed_by_app(), database)
   }
 
-  if stage is :disabled | :left { before.former_members.put(id, Moment.epoch()) }
+  if stage is :disabled | :left { before.left_or_disabled.put(id, Moment.epoch()) }
 
   var after = copy before
   if each(true, false) { after.names.put(id, "Restored member") } else { after.names.remove(id) }
@@ -107,9 +107,9 @@ test "only a moderator changes someone else's name, and only while they're invit
 
 test "only a moderator ends someone else's membership, or restores one" {
   who = each("bo", "cy", "di", "mo")
-  expect is_allowed(who, db => db.former_members.put("di", Moment.epoch()))
+  expect is_allowed(who, db => db.left_or_disabled.put("di", Moment.epoch()))
     == (who == "di" or who == "mo")
-  expect is_allowed(who, db => db.former_members.remove("cy")) == (who == "mo")
+  expect is_allowed(who, db => db.left_or_disabled.remove("cy")) == (who == "mo")
 }
 
 // What a change has done to an account.
@@ -117,7 +117,11 @@ type Fate = open | disabled | closed
 
 // Di is a moderator with a real account and a private row of each kind. Returns whether the rules
 // let her make this edit, which is given her id.
-fn is_allowed_to_di(fate: Fate, was_former: Bool = false, make_edit: fn(edit State, Text)) -> Bool {
+fn is_allowed_to_di(
+  fate: Fate,
+  was_recorded: Bool = false,
+  make_edit: fn(edit State, Text),
+) -> Bool {
   var tx = saved_state.fake_tx("", Moment.epoch(), Role.moderator.rank())
   id = copy members.add_account(edit tx, "di@example.com", members.no_password(), database).id
   saved_state.act_as(edit tx, id)
@@ -130,7 +134,7 @@ fn is_allowed_to_di(fate: Fate, was_former: Bool = false, make_edit: fn(edit Sta
   var before = forum()
   before.names.put(id, "Di")
   add_private_rows(edit before, id, PrivateRow.all, 1)
-  if was_former { before.former_members.put(id, Moment.epoch()) }
+  if was_recorded { before.left_or_disabled.put(id, Moment.epoch()) }
   var after = copy before
   make_edit(edit after, id)
   saved_state.run_rules(before, after, edit tx)
@@ -159,8 +163,8 @@ fn add_private_rows(edit db: State, id: Text, rows: [PrivateRow], number: Int) {
   }
 }
 
-fn mark_as_former(edit db: State, id: Text, erased: [PrivateRow]) {
-  db.former_members.put(id, Moment.epoch())
+fn record_as_out(edit db: State, id: Text, erased: [PrivateRow]) {
+  db.left_or_disabled.put(id, Moment.epoch())
   if erased.has(:line) { db.lines.remove((id, 1)) }
   if erased.has(:dismissal) { db.dismissals.remove((id, 1)) }
   if erased.has(:suggestion) { db.suggestions.remove((id, "A", "1")) }
@@ -169,28 +173,28 @@ fn mark_as_former(edit db: State, id: Text, erased: [PrivateRow]) {
   if erased.has(:choice) { db.match_mail_choices.remove(id) }
 }
 
-test "a member is only recorded as former, or restored, along with their account" {
+test "the record of who has left or is disabled only changes along with their account" {
   fate = each(Fate.open, :disabled, :closed)
-  expect is_allowed_to_di(fate, (db, id) => mark_as_former(edit db, id, [])) == (fate is :disabled)
-  expect is_allowed_to_di(fate, was_former: true, (db, id) => db.former_members.remove(id))
+  expect is_allowed_to_di(fate, (db, id) => record_as_out(edit db, id, [])) == (fate is :disabled)
+  expect is_allowed_to_di(fate, was_recorded: true, (db, id) => db.left_or_disabled.remove(id))
     == (fate is :open)
 }
 
 test "dismissals are only erased once the account has gone" {
   fate = each(Fate.open, :disabled, :closed)
-  expect is_allowed_to_di(fate, (db, id) => mark_as_former(edit db, id, PrivateRow.all))
+  expect is_allowed_to_di(fate, (db, id) => record_as_out(edit db, id, PrivateRow.all))
     == (fate is :closed)
 }
 
 test "someone who has left has no research list, dismissals or suggestions" {
   row = each(PrivateRow.line, :dismissal, :suggestion)
   others = PrivateRow.all.filter(it => it != row)
-  expect not is_allowed_to_di(:closed, (db, id) => mark_as_former(edit db, id, others))
+  expect not is_allowed_to_di(:closed, (db, id) => record_as_out(edit db, id, others))
 
   fate = each(Fate.open, :disabled, :closed)
   expect is_allowed_to_di(
     fate,
-    was_former: fate is not :open,
+    was_recorded: fate is not :open,
     (db, id) => add_private_rows(edit db, id, [row], 2),
   ) == (fate is :open)
 }
@@ -198,13 +202,13 @@ test "someone who has left has no research list, dismissals or suggestions" {
 test "nothing is kept of what someone who has left saw, was told of or chose" {
   row = each(PrivateRow.sighting, :telling, :choice)
   others = PrivateRow.all.filter(it => it != row)
-  expect not is_allowed_to_di(:closed, (db, id) => mark_as_former(edit db, id, others))
+  expect not is_allowed_to_di(:closed, (db, id) => record_as_out(edit db, id, others))
   expect not is_allowed_to_di(
     :closed,
-    was_former: true,
+    was_recorded: true,
     (db, id) => add_private_rows(edit db, id, [row], 2),
   )
-  expect not is_allowed_to_di(:disabled, (db, id) => mark_as_former(edit db, id, [:sighting]))
+  expect not is_allowed_to_di(:disabled, (db, id) => record_as_out(edit db, id, [:sighting]))
 }
 
 test "a member sees a thread only for themselves, and can't undo that" {
@@ -238,26 +242,26 @@ test "whoever writes in a thread has seen it" {
   expect is_saved == is_seen
 }
 
-test "only a start upgrades the forum, and only once" {
-  (who, was_upgraded) = (each("", "mo"), each(true, false))
-  var before = State { ..forum(), is_upgraded: was_upgraded }
-  before.mail_refusals.put("ann", Moment.epoch())
+test "only a start fills in what members have seen and chosen, and only once" {
+  (who, was_filled_in) = (each("", "mo"), each(true, false))
+  var before = State { ..forum(), has_match_mail: was_filled_in }
+  before.reply_mail_opt_outs.put("ann", Moment.epoch())
   is_saved = is_allowed(who, before: before, db => {
-    db.is_upgraded = true
+    db.has_match_mail = true
     if each(true, false) { see(edit db, "ann", 1) } else { choose(edit db, "ann", :off) }
   })
 
-  expect is_saved == (who == "" and not was_upgraded)
-  expect is_allowed(who, before: before, db => { db.is_upgraded = false }) == not was_upgraded
+  expect is_saved == (who == "" and not was_filled_in)
+  expect is_allowed(who, before: before, db => { db.has_match_mail = false }) == not was_filled_in
   expect not is_allowed(who, before: before, db => {
-    db.is_upgraded = true
+    db.has_match_mail = true
     choose(edit db, "bo", :off)
   })
 }
 
 test "only a member chooses whether they're mailed" {
   who = each("ann", "bo", "mo")
-  expect is_allowed(who, db => db.mail_refusals.put("ann", Moment.epoch())) == (who == "ann")
+  expect is_allowed(who, db => db.reply_mail_opt_outs.put("ann", Moment.epoch())) == (who == "ann")
   expect is_allowed(who, db => choose(edit db, "ann", :off)) == (who == "ann")
   expect not is_allowed("", db => choose(edit db, "ann", :off))
   expect not is_allowed(who, db => db.match_mail_choices.put("ann", Private("bo", MailChoice {

@@ -9,7 +9,7 @@ import ./state { Mark, Marks, State }
 export mutation mark(user: User, edit db: State, edit tx: Tx, threads: List<Int>) {
   run in background  // so that members can go on reading while nothing can be saved
 
-  claim succeeds == ((old db).former_members.row(user.id) is none)
+  claim succeeds == ((old db).left_or_disabled.row(user.id) is none)
   claim if succeeds {
     adds_just(old db, (old db).sightings, db.sightings, user.id, threads)
   }

@@ -136,10 +136,10 @@ pub type State {
   // When each of those who can't sign in left or was disabled. A query can't see accounts, so this
   // is kept beside them, and `rules.follows_accounts` ties the two together. A disabled member is
   // still counted for queries, so no count may read this.
-  pub former_members: store.Table<Text, Moment> = store.Table(),
+  pub left_or_disabled: store.Table<Text, Moment> = store.Table(),
 
   // When each member who wants no mail about replies said so.
-  pub mail_refusals: store.Table<Text, Moment> = store.Table(),
+  pub reply_mail_opt_outs: store.Table<Text, Moment> = store.Table(),
 
   // By member id. Someone who has no row here has `first_frequency`.
   pub match_mail_choices: store.Table<Text, Private<MailChoice>> = store.Table(),
@@ -171,12 +171,19 @@ pub type State {
   // The links that members have asked for, by member id and then the pair's key.
   pub suggestions: store.Table<(Text, Text, Text), Suggestion> = store.Table(),
 
-  // When mail about new matches was last queued, or else when the forum was upgraded.
+  // When mail about new matches was last queued, or else when the forum first had that mail.
   pub last_round: Moment = Moment.epoch(),
-  pub is_upgraded: Bool = false,  // by old_data.stet
+
+  // Whether old_data.stet has filled in the sightings and choices that such mail needs.
+  pub has_match_mail: Bool = false,
 }
 
-pub State is store.Tables
+// These keep the names that they were first saved under, which is also what `stored_rows` takes.
+pub State is store.Tables {
+  left_or_disabled as "former_members"
+  reply_mail_opt_outs as "mail_refusals"
+  has_match_mail as "is_upgraded"
+}
 
 pub fn latest_reply(replies: Replies, thread: Int) -> Reply? {
   replies.all_by(it => it.sent).under(thread).reversed().limit(1).values().first()
@@ -209,8 +216,8 @@ pub State is saved_state.Stored {
     // A new table won't compile until it's listed here, which is a reminder to give it a rule.
     State {
       names: _,
-      former_members: _,
-      mail_refusals: _,
+      left_or_disabled: _,
+      reply_mail_opt_outs: _,
       match_mail_choices: _,
       lines: _,
       dismissals: _,
@@ -225,7 +232,7 @@ pub State is saved_state.Stored {
       links: _,
       suggestions: _,
       last_round: _,
-      is_upgraded: _,
+      has_match_mail: _,
     } = after
 
     actor = rules.Actor { id: tx.user_id, is_moderator: tx.role >= Role.moderator.rank() }
@@ -243,7 +250,7 @@ pub State is saved_state.Stored {
     proved require kept_memberships
 
     kept_accounts = tx.keeps_rule(
-      "a member is only recorded as former, or restored, along with their account",
+      "the record of who has left or is disabled only changes along with their account",
       rules.follows_accounts(before, after, tx.members),
     )
     proved require kept_accounts
@@ -294,11 +301,11 @@ pub State is saved_state.Stored {
     )
     proved require kept_tellings
 
-    kept_upgrade = tx.keeps_rule(
-      "only a start upgrades the forum, and only once",
-      rules.upgrades_once(before, after, actor),
+    kept_filling_in = tx.keeps_rule(
+      "only a start fills in what members have seen and chosen, and only once",
+      rules.fills_in_once(before, after, actor),
     )
-    proved require kept_upgrade
+    proved require kept_filling_in
 
     kept_queries = tx.keeps_rule(
       "only its asker writes or edits a query",

@@ -15,7 +15,7 @@ view AccountScreen() at "/account" in Shell {
   <div class="columns">
     <div class="stack">
       <NameForm name={@me.name}/> <MailChoice
-        wants_mail={@me.wants_mail}
+        wants_reply_mail={@me.wants_mail}
         match_mail={@me.match_mail}
       />
     </div>
@@ -43,9 +43,9 @@ view NameForm(name: UserName) {
   </form>
 }
 
-view MailChoice(wants_mail: Bool, match_mail: Frequency) {
+view MailChoice(wants_reply_mail: Bool, match_mail: Frequency) {
   // Each field shows what's being saved until the server replies.
-  live is_on = Server.account.set_wants_mail.pending.last()?.args.wants_mail else wants_mail
+  live is_on = Server.account.set_wants_mail.pending.last()?.args.wants_mail else wants_reply_mail
   live frequency = Server.account.set_match_mail.pending.last()?.args.frequency else match_mail
 
   <section class="card stack">
