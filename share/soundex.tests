@@ -1,4 +1,4 @@
-test "the examples in the National Archives' guide" {
+test "the examples in the National Archives' guide have the codes that it gives" {
   expect code("Washington") == "W252"
   expect code("Lee") == "L000"
   expect code("Gutierrez") == "G362"  // A doubled letter counts once.
@@ -39,7 +39,7 @@ test "any name has the code that the textbook gives it" (first: u8, rest: List<u
   expect code(letters) == textbook_code(letters)
 }
 
-test "so does every name of three letters" {
+test "every name of three letters has the code that the textbook gives it" {
   for number in 0..26 * 26 * 26 {
     letters = [number / 676, number / 26 % 26, number % 26].map(at => 'A' + u8(at)).utf8_lossy()
     expect code(letters) == textbook_code(letters)

@@ -107,7 +107,7 @@ test "no kind of mail goes to a member who is disabled before it does" {
   })
 }
 
-test "nor to one who is disabled while the relay is slow to answer" {
+test "no kind of mail goes to a member who is disabled while the relay is slow to answer" {
   set_time_limit(5m)
   play(() => {
     (kind, is_disabled) = (each(Kind.all), each(false, true))
@@ -120,7 +120,7 @@ test "nor to one who is disabled while the relay is slow to answer" {
   })
 }
 
-test "nor to another spelling of their address" {
+test "a code to join isn't mailed to another spelling of a disabled member's address" {
   play(() => {
     (own, typed) = each(
       ("Bo@Example.com", "bo@example.COM"),

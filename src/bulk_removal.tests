@@ -98,7 +98,7 @@ test "a moderator is told what will go and what will stay, and has to confirm" w
   })
 }
 
-test "it's only offered to moderators, and on the posts that it's allowed for" with test_tabs {
+test "removing all is only offered to moderators, and only on posts that allow it" with test_tabs {
   play(() => {
     forum = flooded_forum()
     offers = css("button", text: "Remove all their posts")
@@ -110,7 +110,7 @@ test "it's only offered to moderators, and on the posts that it's allowed for" w
   })
 }
 
-test "if the figures change before the moderator confirms, they're asked again" with test_tabs {
+test "if the figures for removing all change before it's confirmed, it asks again" with test_tabs {
   play(() => {
     forum = flooded_forum()
     forum.disable("cy")
@@ -145,7 +145,7 @@ test "a figure that's zero is left out of what a moderator is told" with test_ta
   })
 }
 
-test "it's refused for any other author, even if they were disabled a moment ago" {
+test "an active member's posts can't all be removed, even if they were disabled a moment ago" {
   play(() => {
     forum = flooded_forum()
     before = forum.posts()
@@ -164,7 +164,7 @@ test "it's refused for any other author, even if they were disabled a moment ago
   })
 }
 
-test "it's refused for a member, and it leaves the posts of another who has the same name" {
+test "a member can't remove all of an author's posts, and a moderator leaves a namesake's" {
   play(() => {
     (forum, namesake) = (flooded_forum(), joined("di"))
     _ = namesake.send(Server.account.rename(calls.Edit.of("di", "cy")))
@@ -202,7 +202,7 @@ test "a thread loses its place, and unsent mail is dropped, as when a reply is r
   })
 }
 
-test "a reply that races the removal is either refused or kept" {
+test "a reply that races the removal of all an author's posts is either refused or kept" {
   play(() => {
     forum = flooded_forum()
     forum.disable("cy")
@@ -236,7 +236,7 @@ data Sketch { asker: Author, repliers: List<Author> }
 // Thread n is asked n hours after the epoch, and its replies follow a minute apart.
 fn time_of(thread: Int, reply: Int) -> Moment { Moment.epoch() + 1h * thread + 1m * reply }
 
-test "in any forum, the moderator is told what goes, and each thread's time is put right" (
+test "in any forum, removing all of an author's posts says what goes, and puts times right" (
   sketches: List<Sketch>,
 ) {
   var db = State {}

@@ -114,7 +114,7 @@ test "a reader takes up a query's line, and can then dismiss it from its page"
 
 type Member = asker | disabled | bo | cy | di
 
-test "the members are just those that the model finds" (
+test "the members who match a query are just those that the model finds" (
   label: Sketch,
   lines: List<(Member, Sketch)>,
   links: List<Joined>,

@@ -208,7 +208,7 @@ test "the kept query stays its asker's, and takes the replies of those who have 
   })
 }
 
-test "it's refused for a member, for a wrong number, and if either query has changed too much" {
+test "a move is refused for a member, a wrong number, or a query that has changed too much" {
   play(() => {
     forum = asked_twice()
     forum.bo.send(Server.replies.add(2, "Try Wye."))
@@ -235,7 +235,7 @@ test "it's refused for a member, for a wrong number, and if either query has cha
   })
 }
 
-test "it's refused if the duplicate was edited, and not for a change that doesn't matter" {
+test "a move is refused if the duplicate was edited, and not for a change that doesn't matter" {
   play(() => {
     forum = asked_twice()
     for words in ["Try Wey.", "Buy watches"] { forum.bo.send(Server.replies.add(2, words)) }
@@ -555,7 +555,8 @@ fn asking(moderator: TestClient, duplicate: Int, kept: Str) -> BrowserTab {
   tab
 }
 
-test "a moderator or an admin is told what stays, confirms, and is then on it" with test_tabs {
+test "staff who remove a duplicate are told what stays, confirm, and are then on it"
+    with test_tabs {
   play(() => {
     forum = with_split_replies()
     tab = asking(signed_in(each("mo", "admin")), 2, "1")
@@ -581,7 +582,7 @@ test "a moderator or an admin is told what stays, confirms, and is then on it" w
   })
 }
 
-test "nothing is said of replies if there are none to move" with test_tabs {
+test "a move's dialog says nothing of replies if there are none to move" with test_tabs {
   play(() => {
     tab = asking(asked_twice().mo, 2, "1")
     expect tab.has_text(css("dialog"), "A miller") and not tab.has_text(css("dialog"), "repl")
@@ -590,7 +591,7 @@ test "nothing is said of replies if there are none to move" with test_tabs {
   })
 }
 
-test "it isn't offered to a member, not even the asker" with test_tabs {
+test "removing a duplicate isn't offered to a member, not even the asker" with test_tabs {
   play(() => {
     forum = asked_twice()
     for member in [forum.ann, forum.bo] {
@@ -600,7 +601,7 @@ test "it isn't offered to a member, not even the asker" with test_tabs {
   })
 }
 
-test "a moderator is shown why they're refused, and can start again" with test_tabs {
+test "a moderator is shown why a move is refused, and can start again" with test_tabs {
   play(() => {
     forum = asked_twice()
     forum.bo.send(Server.replies.add(2, "Try Wye."))

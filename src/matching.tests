@@ -85,7 +85,7 @@ pub fn model_matches(a: Sketch, b: Sketch, links: [Joined]) -> Bool {
   a.place.id == b.place.id and share_year and (a.name.code == b.name.code or is_linked)
 }
 
-test "the search finds just what the model does, each once" (
+test "a line finds just the threads that the model does, each once" (
   line: Sketch,
   labels: List<Sketch>,
   links: List<Joined>,

@@ -190,7 +190,7 @@ test "on a phone, the three tabs, the choice of a line and a card show at once" 
   })
 }
 
-test "only those who had already turned off mail about replies start at never" {
+test "in an old forum, mail about matches starts at never for those who had turned mail off" {
   play_upgraded(() => {
     (bo, cy) = (signed_in("bo"), signed_in("cy"))
     expect cy.send(Server.account.me()).match_mail == :off
@@ -281,7 +281,7 @@ test "a run from an earlier release has been ended by a move since it began" {
   expect is_mailed(db, at(2))
 }
 
-test "in an earlier release's run, too, the next reply takes a removed one's place" {
+test "in an earlier release's run, the next reply takes a removed one's place" {
   (author_id, first_thread) = (each("bo", "cy"), each(none, some(2)))
   next = Reply { author_id, body: "Try Wye.", sent_at: Moment.epoch(), first_thread }
   var db = State {}

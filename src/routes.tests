@@ -299,7 +299,7 @@ type Round { before: FewSteps, removes_newest: Bool }
 type FewSteps = List<Step> where it.size <= 4
 type Rounds = List<Round> where it.size <= 3
 
-test "the same goes for a history in which replies are moved again and again" (
+test "after replies are moved again and again, each front page, count and mail is the model's" (
   shared: Sketch,
   rounds: Rounds,
 ) with scenarios {

@@ -127,7 +127,7 @@ test "a reply that's being typed stays in sight when its query is removed" with 
   })
 }
 
-test "so does a reply of any length, in any window, however far she had scrolled" with test_tabs {
+test "an unsent reply stays in sight, whatever its length, window or scrolling" with test_tabs {
   set_time_limit(5m)
   play(() => {
     (width, height) = each((360, 640), (390, 844), (768, 1024), (1280, 800), (1920, 1080))
