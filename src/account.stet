@@ -3,7 +3,6 @@ import calls { Edit }
 import server/backend { Password, Session, Tx, User }
 import server/members
 import server/private_rows { Private }
-import ../share/joining { anyone_may_join }
 import ./access
 import ./mailing
 import ./match_mail
@@ -63,9 +62,7 @@ export mutation set_match_mail(user: User, edit db: State, frequency: Frequency)
 }
 
 // The page calls this twice: the first call mails a code, and the second brings it. Without that, a
-// stranger could take someone's address, and be given their records by staff who go by it. The
-// function that's passed last runs in the transaction that adds the user. It can refuse them or
-// save rows.
+// stranger could take someone's address, and pass for them with moderators who go by it.
 export mutation join(
   edit session: Session,
   name: UserName,
@@ -75,7 +72,6 @@ export mutation join(
 ) by anyone {
   safe to repeat
 
-  if not anyone_may_join { fail calls.forbidden("You need an invitation to join.") }
   mailing.check_can_send()
   backend.sign_up_with_code(edit session, email, password, code, database, (draft, user) => {
     draft.state.names.insert(user.id, name)

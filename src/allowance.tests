@@ -123,7 +123,7 @@ test "a query that's sent again after a crash takes only one place" with scenari
 }
 
 // ## Generated histories
-// The model keeps every post that was ever accepted, and counts them as the ticket says.
+// The model keeps every post that was ever accepted, and counts those of the last 24 hours.
 
 type Author = ann | bo
 type Kind = query | reply

@@ -12,7 +12,7 @@ import ./samples { line_in }
 import ./spellings
 import ./threads
 
-// Starts the server and runs a scene. Put any settings that the server needs here, as in "LIMIT=5".
+// Starts the server and runs a scene.
 pub fn play(scene: fn()) { scenarios.run(main, settings: scene_settings(), scene) }
 
 pub fn scene_settings() -> List<Text> {
