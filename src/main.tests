@@ -1,13 +1,14 @@
 // Scenes run the real main on a simulated network, disk and clock.
 import calls { Edit }
-import test_tabs { css }
+import test_tabs { css, open_tab }
 import server/scenarios
 import ../share/line { County, Surname }
 import ../share/pair { Note, Pair }
 import ../share/post { Body, Question, Title }
-import ./account { UserName, joined, signed_in }
+import ./account { UserName, join_by_form, joined, signed_in }
+import ./front_page { titles }
 import ./replies
-import ./research
+import ./research { fill_line }
 import ./samples { line_in }
 import ./spellings
 import ./threads
@@ -23,6 +24,30 @@ pub fn scene_settings() -> List<Text> {
     "MAIL_FROM=app@example.com",
     "SITE_URL=https://app.example",
   ]
+}
+
+test "README.md's example leads Bo from his Smith line to Ann's older Smyth query"
+    with scenarios, test_tabs {
+  play(() => {
+    tab = open_tab("/")
+    join_by_form(tab, "Ann")
+    tab.click("Queries")
+    tab.click("Ask a query")
+    fill_line(tab, "Smyth", "Kent, England", 1820, 1860)
+    tab.type("Title", "Who was Hannah?")
+    tab.type("What you know, and what you're looking for", "She was baptized at Wye.")
+    tab.click("Post query")
+    expect tab.texts(css(".figure")) == ["0 members match your query"]
+    tab.click("Sign out")
+
+    join_by_form(tab, "Bo")
+    fill_line(tab, "Smith", "Kent, England", 1800, 1850)
+    tab.click("Add line")
+    expect titles(tab) == ["Who was Hannah?"] and tab.texts(css(".thread-card .badge")) == ["New"]
+    expect tab.is_visible(
+      "Smyth sounds like your Smith, since both are S530. You share the years 1820–1850."
+    )
+  })
 }
 
 test "every screen fits, with the longest word that each field allows" with scenarios, test_tabs {
