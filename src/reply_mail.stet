@@ -19,7 +19,7 @@ pub data Notice {
   member_id: Text,
   thread: Int,
   reply: Int,
-  author_id: Text = "",  // old_data.stet says when it's empty.
+  author_id: Text = "",  // Only an earlier release left this out. See old_data.stet.
   refusals: Int = 0,     // by the relay
 }
 
